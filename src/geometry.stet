@@ -1,0 +1,101 @@
+// Prepares the reference colors for the solver. This runs once, so it's plain code, in F64.
+//
+// However many bands there are, the mixtures of four colors fill a tetrahedron, which lies in a
+// space of three dimensions. Each subset of the ingredients is a corner, an edge, a face or the
+// inside of that tetrahedron.
+import ./colors { Colors }
+
+// One color is a mixture of the others, or too near one for whole-numbered pixels to tell.
+pub data TooAlike {}
+
+pub TooAlike is Shown {
+  fn text(self) -> Text {
+    "the colors are too alike to tell apart (they have to be in the images' own units)"
+  }
+}
+
+// How far each color has to be from anything that the others span, in image units.
+const min_separation = 1.0
+
+// The tetrahedron's space. Its origin is the shade color, and its axes are at right angles.
+pub data Space {
+  origin: List<F64>,         // a level for each band
+  axes: List<List<F64>>,     // three unit vectors, each with a component for each band
+  corners: List<List<F64>>,  // each ingredient's three coordinates
+}
+
+pub fn Space.new(colors: Colors) -> Space {
+  levels = colors.levels.map(color => color.map(level => F64(level)))
+  for i, color in levels {
+    others = [0, 1, 2, 3].filter(other => other != i).map(other => minus(levels[other], color))
+    sides = [minus(others[1], others[0]), minus(others[2], others[0]), copy others[0]]
+    _ = orthonormal(sides, min_separation) else fail TooAlike {}
+  }
+
+  origin = levels[3]
+  offsets = levels.map(color => minus(color, origin))
+  axes = orthonormal(offsets[..3], min_separation) else fail TooAlike {}
+  Space { origin, axes, corners: offsets.map(offset => axes.map(axis => dot(axis, offset))) }
+}
+
+// A linear function of a point in the Space.
+pub data Form { x: F32, y: F32, z: F32, constant: F32 }
+
+// Returns three functions that fit a point with just the ingredients in `members`.
+//
+// The first `members.size - 1` give the fractions of all but the last member, which takes the rest.
+// The others measure, at right angles, how far the point is from that mixture.
+pub fn Space.forms(self, members: [Int]) -> [Form; 3] {
+  require 1 <= members.size <= 4
+
+  free_count = members.size - 1
+  base = @corners[members[free_count]]
+  outsiders = [0, 1, 2, 3].filter(other => not members.has(other))
+  edges = (members[..free_count] + outsiders).map(other => minus(@corners[other], base))
+  normals = orthonormal(edges, 0.0) else panic("Space.new refuses a flat tetrahedron")
+  columns = edges[..free_count] + normals[free_count..]
+
+  // Each function is a row of the inverse of the matrix that has those columns.
+  var forms = [Form { x: 0.0, y: 0.0, z: 0.0, constant: 0.0 }; 3]
+  for k in 0..3 {
+    across = cross(columns[(k + 1) % 3], columns[(k + 2) % 3])
+    row = scaled(across, 1.0 / dot(across, columns[k]))
+    forms[k] = Form {
+      x: F32(row[0]),
+      y: F32(row[1]),
+      z: F32(row[2]),
+      constant: F32(-dot(row, base)),
+    }
+  }
+
+  forms
+}
+
+// Gram-Schmidt. Returns none if a vector is within `min_height` of the span of those before it.
+fn orthonormal(vectors: [List<F64>], min_height: F64) -> List<List<F64>>? {
+  var axes = List<List<F64>>()
+  for vector in vectors {
+    var rest = copy vector
+    for axis in axes { rest = minus(rest, scaled(axis, dot(axis, rest))) }
+
+    height = dot(rest, rest).sqrt()
+    if height <= min_height { return none }
+    axes.push(scaled(rest, 1.0 / height))
+  }
+
+  axes
+}
+
+fn minus(a: [F64], b: [F64]) -> List<F64> { List.filled_by(a.size, i => a[i] - b[i]) }
+
+fn scaled(a: [F64], factor: F64) -> List<F64> { a.map(component => component * factor) }
+
+fn dot(a: [F64], b: [F64]) -> F64 {
+  var total = 0.0
+  for i, component in a { total += component * b[i] }
+  total
+}
+
+fn cross(a: [F64], b: [F64]) -> List<F64> {
+  [a[1] * b[2] - a[2] * b[1], a[2] * b[0] - a[0] * b[2], a[0] * b[1] - a[1] * b[0]]
+}
