@@ -22,30 +22,36 @@ pub data Space {
   origin: List<F64>,         // a level for each band
   axes: List<List<F64>>,     // three unit vectors, each with a component for each band
   corners: List<List<F64>>,  // each ingredient's three coordinates
+  thinness: F64,             // the longest edge squared, over the least height
 }
 
 pub fn Space.new(colors: Colors) -> Space {
   levels = colors.levels.map(color => color.map(level => F64(level)))
-  for i, color in levels {
-    others = [0, 1, 2, 3].filter(other => other != i).map(other => minus(levels[other], color))
-    sides = [minus(others[1], others[0]), minus(others[2], others[0]), copy others[0]]
-    _ = orthonormal(sides, min_separation) else fail TooAlike {}
-  }
-
   origin = levels[3]
   offsets = levels.map(color => minus(color, origin))
   axes = orthonormal(offsets[..3], min_separation) else fail TooAlike {}
-  Space { origin, axes, corners: offsets.map(offset => axes.map(axis => dot(axis, offset))) }
+  corners = offsets.map(offset => axes.map(axis => dot(axis, offset)))
+
+  var least_height = F64.infinity(), longest_squared = 0.0
+  for i, corner in corners {
+    edges = [1, 2, 3].map(step => minus(corners[(i + step) % 4], corner))
+    across = cross(minus(edges[1], edges[0]), minus(edges[2], edges[0]))
+    least_height = min(least_height, dot(across, edges[0]).abs() / dot(across, across).sqrt())
+    for edge in edges { longest_squared = max(longest_squared, dot(edge, edge)) }
+  }
+
+  if least_height <= min_separation { fail TooAlike {} }
+  Space { origin, axes, corners, thinness: longest_squared / least_height }
 }
 
 // A linear function of a point in the Space.
-pub data Form { x: F32, y: F32, z: F32, constant: F32 }
+pub data Form<T: Float> { x: T, y: T, z: T, constant: T }
 
 // Returns three functions that fit a point with just the ingredients in `members`.
 //
 // The first `members.size - 1` give the fractions of all but the last member, which takes the rest.
 // The others measure, at right angles, how far the point is from that mixture.
-pub fn Space.forms(self, members: [Int]) -> [Form; 3] {
+pub fn Space.forms<T: Float>(self, members: [Int]) -> [Form<T>; 3] {
   require 1 <= members.size <= 4
 
   free_count = members.size - 1
@@ -56,16 +62,11 @@ pub fn Space.forms(self, members: [Int]) -> [Form; 3] {
   columns = edges[..free_count] + normals[free_count..]
 
   // Each function is a row of the inverse of the matrix that has those columns.
-  var forms = [Form { x: 0.0, y: 0.0, z: 0.0, constant: 0.0 }; 3]
+  var forms = [Form<T> { x: 0.0, y: 0.0, z: 0.0, constant: 0.0 }; 3]
   for k in 0..3 {
     across = cross(columns[(k + 1) % 3], columns[(k + 2) % 3])
     row = scaled(across, 1.0 / dot(across, columns[k]))
-    forms[k] = Form {
-      x: F32(row[0]),
-      y: F32(row[1]),
-      z: F32(row[2]),
-      constant: F32(-dot(row, base)),
-    }
+    forms[k] = Form { x: T(row[0]), y: T(row[1]), z: T(row[2]), constant: T(-dot(row, base)) }
   }
 
   forms

@@ -1,6 +1,6 @@
 import ./samples
 
-fn value(form: Form, point: [F64]) -> F64 {
+fn value(form: Form<F32>, point: [F64]) -> F64 {
   dot([F64(form.x), F64(form.y), F64(form.z)], point) + F64(form.constant)
 }
 
@@ -18,7 +18,7 @@ test "at a member's corner, a subset gives it the whole pixel, and no distance" 
   subset = each(1..16)
   members = [0, 1, 2, 3].filter(member => (subset >> member) & 1 == 1)
   for position, member in members {
-    for k, form in space.forms(members) {
+    for k, form in space.forms<F32>(members) {
       is_its_fraction = k == position and k < members.size - 1
       expect value(form, space.corners[member])
         .is_near(if is_its_fraction { 1.0 } else { 0.0 }, 1e-3)

@@ -90,7 +90,7 @@ test "errors match the plain version's for any colors and pixels" (
 test "errors match the plain version's for many bands, and for colors that are alike" (seed: u32) {
   var rng = random.new(seed)
   band_count = [3, 4, 7, 13, 240][rng.below(5)]
-  spread = [3, 100, 30_000][rng.below(3)]
+  spread = [3, 100, 5_000, 30_000, 65_000][rng.below(5)]
   lowest = [-32_768, 0][rng.below(2)]
   direction = List.filled_by(band_count, _ => rng.below(65_536 - spread))
   var levels: [List<Level>; 4] = [[], [], [], []]
@@ -106,4 +106,13 @@ test "errors match the plain version's for many bands, and for colors that are a
 
   far = List.filled_by(band_count, _ => lowest + rng.below(65_536))
   expect_plain_errors(Colors { levels }, near + [far]) catch geometry.TooAlike(_) {}
+}
+
+test "real colors get the fast kernel" { expect Solver.new(landsat()) is :fast(_) }
+
+test "a needle of a tetrahedron, which F32 gets wrong" {
+  colors = Colors.parse(
+    "i,a,b,c,d,e\nleaves,0,0,0,0,0\ndead_wood,0,0,1,1,2\nsoil,2075,0,0,1,0\nshade,0,0,0,0,19824"
+  )
+  expect_plain_errors(colors, [[1, 0, 1, 1, 0], [0, 0, 0, 0, 19_830]])
 }
