@@ -1,0 +1,68 @@
+import random
+import ./envi { Interleave, SampleType }
+
+type Few = Int where 1 <= it <= 5
+
+// Writes levels[band][row][column] as the format describes.
+fn encode(header: Header, levels: [List<List<Int>>]) -> List<u8> {
+  var samples = List<((Int, Int, Int), Int)>()
+  for band, rows in levels {
+    for row, line in rows {
+      for column, level in line {
+        position = match header.interleave {
+          :bsq => (band, row, column)
+          :bil => (row, band, column)
+          :bip => (row, column, band)
+        }
+
+        samples.push((position, level))
+      }
+    }
+  }
+
+  var file = List.filled(header.offset, u8(0xee))
+  for (_, level) in samples.sorted() {
+    if header.sample_type is :unsigned8 {
+      file.push(u8(level))
+    } else if header.is_big_endian {
+      file.put_be16(u16.wrap(level))
+    } else {
+      file.put_le16(u16.wrap(level))
+    }
+  }
+
+  file
+}
+
+test "the strips of any layout hold each sample once, in order" (
+  width: Few,
+  height: Few,
+  band_count: Few,
+  offset: u8,
+  max_samples: u8,
+  seed: u32,
+) {
+  sample_type = each(SampleType.all)
+  interleave = each(Interleave.all)
+  is_big_endian = each(false, true)
+  header = Header { width, height, band_count, sample_type, interleave, is_big_endian, offset }
+  var rng = random.new(seed)
+  levels = List.filled_by(band_count, _ => List.filled_by(height, _ => List.filled_by(width, _ => {
+    [
+      sample_type.lowest,
+      sample_type.highest,
+      rng.between(sample_type.lowest, sample_type.highest),
+    ][rng.below(3)]
+  })))
+
+  file = encode(header, levels)
+  expect file.size == header.file_size()
+
+  var decoded = List.filled(band_count, List<F32>())
+  for strip in cut(header, max_samples) {
+    bytes = strip.extents(header).flat_map(extent => copy file[extent.at..extent.at + extent.size])
+    for band, part in strip.decode(header, bytes) { decoded[band].extend(part) }
+  }
+
+  expect decoded == levels.map(rows => rows.flat_map(line => line.map(level => F32(level))))
+}
