@@ -23,3 +23,8 @@ pub fn mixture(leaves: Int, dead_wood: Int, soil: Int) -> List<Int> {
     (total / 1000.0).round().to_int() else panic("it's a small number")
   })
 }
+
+pub const cloud: List<Int> = [7000, 7200, 7400, 8000, 6500, 5000]
+
+// Nothing in a forest has this color, though it isn't bright in every band.
+pub const blue_roof: List<Int> = [4000, 2000, 900, 1500, 1000, 800]
