@@ -28,3 +28,19 @@ pub const cloud: List<Int> = [7000, 7200, 7400, 8000, 6500, 5000]
 
 // Nothing in a forest has this color, though it isn't bright in every band.
 pub const blue_roof: List<Int> = [4000, 2000, 900, 1500, 1000, 800]
+
+pub const map_info = "UTM, 1, 1, 600000, 9500000, 30, 30, 21, South, WGS-84"
+
+// The header that goes with `image_bytes`.
+pub fn header_text(width: Int, height: Int) -> Text {
+  "ENVI\nsamples = {width}\nlines = {height}\nbands = 6\ndata type = 2\ninterleave = bip\n"
+    + "data ignore value = -9999\nmap info = \{{map_info}}\n"
+}
+
+pub fn image_bytes(pixels: [List<Int>]) -> List<u8> {
+  pixels.flat_map(pixel => pixel.flat_map(level => copy u16.wrap(level).le_bytes()[..]))
+}
+
+pub fn mask_header_text(width: Int, height: Int) -> Text {
+  "ENVI\nsamples = {width}\nlines = {height}\nbands = 1\ndata type = 1\ninterleave = bsq\n"
+}

@@ -1,0 +1,125 @@
+// Input files: the reference colors, and ENVI images, which are read a strip at a time.
+import io
+import system { Setting }
+import ./colors { Colors }
+import ./envi { Header }
+import ./screening { Scene }
+import ./solver { Band }
+import ./strips { Strip }
+
+// A file that can't be used, and why.
+pub data BadFile { name: Text, reason: Text }
+
+pub BadFile is Shown {
+  fn text(self) -> Text { "{@name}: {@reason}" }
+}
+
+pub fn bad_file(path: Path, reason: Str) -> BadFile { BadFile { name: path.display(), reason } }
+
+pub fn read_colors(path: Path) -> Colors {
+  text = io.read_text(path)
+  Colors.parse(text) catch problem { fail bad_file(path, "{problem}") }
+}
+
+pub type Image {
+  pub readonly path: Path,
+  pub readonly header_path: Path,
+  pub readonly header: Header,
+  file: io.File,
+}
+
+// `name` is the file of samples. For a.img, the header is a.img.hdr or else a.hdr.
+pub fn Image.open(name: Setting) -> Image {
+  path: Path = "{name}"
+  if name.lower_ascii().ends_with(".hdr") {
+    fail bad_file(path, "name the image's file of samples, and not its header")
+  }
+
+  file = io.open(path)
+  header_path =
+    find_header(name) else fail bad_file(path, "there's no ENVI header (.hdr) beside it")
+  text = io.read(header_path).utf8_lossy()
+  header = Header.parse(text) catch problem { fail bad_file(header_path, "{problem}") }
+
+  // A file that's too long is refused too, since its header is probably another image's.
+  size = file.size()
+  if size != header.file_size() {
+    fail bad_file(path, "it has {size} bytes, but its header describes {header.file_size()}")
+  }
+
+  Image { path, header_path, header, file }
+}
+
+fn find_header(name: Setting) -> Path? {
+  added: Path = "{name}.hdr"
+  if io.exists(added) { return added }
+  replaced: Path = "{try name.with_extension("hdr")}"
+  if io.exists(replaced) { replaced } else { none }
+}
+
+fn Image.read(self, strip: Strip) -> List<Band> {
+  extents = strip.extents(@header)
+  var bytes = List.filled(extents.sum(extent => extent.size), u8(0)), filled = 0
+  for extent in extents {
+    if @file.read_at(extent.at, edit bytes[filled..filled + extent.size]) < extent.size {
+      fail bad_file(@path, "it shrank while it was being read")
+    }
+
+    filled += extent.size
+  }
+
+  strip.decode(@header, bytes)
+}
+
+// Fails unless each of this image's pixels covers the same ground as `other`'s.
+pub fn Image.check_lines_up(self, other: Image) {
+  (mine, theirs) = (@header, other.header)
+  if (mine.width, mine.height) != (theirs.width, theirs.height) {
+    sizes =
+      "{mine.width} by {mine.height} pixels, but {other.path} is {theirs.width} by {theirs.height}"
+    fail bad_file(@path, "it's {sizes}")
+  }
+}
+
+// One date's image, and its cloud mask if it has one.
+pub type Capture { pub readonly image: Image, mask: Image? }
+
+pub fn Capture.open(image_name: Setting, mask_name: Setting?, colors: Colors) -> Capture {
+  image = Image.open(image_name)
+  Header { band_count, sample_type, .. } = image.header
+  if band_count != colors.band_count() {
+    fail bad_file(
+      image.path,
+      "it has {band_count.with_noun("band", "bands")}, but the colors have {colors.band_count()}",
+    )
+  }
+
+  if colors.lowest() < F64(sample_type.lowest) or colors.highest() > F64(sample_type.highest) {
+    range = "{sample_type.lowest} to {sample_type.highest}"
+    fail bad_file(image.path, "it holds levels from {range}, but the colors go beyond those")
+  }
+
+  mask = Image.open(mask_name else return Capture { image, mask: none })
+  if mask.header.band_count != 1 {
+    fail bad_file(mask.path, "a cloud mask has to have one band")
+  }
+
+  mask.check_lines_up(image)
+  Capture { image, mask }
+}
+
+pub fn Capture.read(self, strip: Strip) -> Scene {
+  cloud_mask = match @mask {
+    some(mask) => mask.read(strip).pop() else panic("a mask has one band")
+    none => List.filled(strip.row_count * @image.header.width, F32(0))
+  }
+
+  Scene { bands: @image.read(strip), cloud_mask, no_data: @image.header.no_data }
+}
+
+// Every file that it's read from.
+pub fn Capture.paths(self) -> List<Path> {
+  var paths: List<Path> = [@image.path, @image.header_path]
+  if @mask is some(mask) { paths.extend([mask.path, mask.header_path]) }
+  paths
+}

@@ -1,0 +1,64 @@
+import system { FakeDisk }
+import ./samples { colors_csv, header_text, image_bytes, landsat, mixture }
+
+fn disk() -> FakeDisk {
+  var disk = FakeDisk.new()
+  disk.files["colors.csv"] = copy colors_csv.bytes
+  disk.files["a.img"] = image_bytes([mixture(1000, 0, 0), mixture(0, 0, 1000)])
+  disk.files["a.hdr"] = header_text(2, 1).into_bytes()
+  disk.files["mask"] = [0, 7]
+  disk.files["mask.hdr"] = samples.mask_header_text(2, 1).into_bytes()
+  disk
+}
+
+with Fs, Disk, FileInfo, FileControl = disk()
+
+fn refusal(image: Setting, mask: Setting? = none) -> Text {
+  _ = Capture.open(image, mask, read_colors("colors.csv")) catch problem { return "{problem}" }
+  "accepted"
+}
+
+fn edit_file(name: Str, from: Str, to: Str) { Fs.files[name] = Fs.files[name].replace(from, to) }
+
+const first_row = Strip { first_row: 0, row_count: 1 }
+
+test "reads an image with its mask" {
+  scene = Capture.open("a.img", "mask", landsat()).read(first_row)
+  expect scene.bands[0] == [120.0, 1800.0] and scene.bands[5] == [680.0, 6650.0]
+  expect scene.cloud_mask == [0.0, 7.0]
+  expect Capture.open("a.img", none, landsat()).read(first_row).cloud_mask == [0.0, 0.0]
+}
+
+test "the header has to be beside the image" {
+  expect refusal("a.hdr") == "a.hdr: name the image's file of samples, and not its header"
+  expect refusal("colors.csv") == "colors.csv: there's no ENVI header (.hdr) beside it"
+  Fs.files["a.img.hdr"] = copy "ENVI".bytes
+  expect refusal("a.img") == "a.img.hdr: `samples` is missing"
+}
+
+test "a file has to be as long as its header says" {
+  size = each(0, 23, 25)
+  Fs.files["a.img"] = List.filled(size, u8(0))
+  expect refusal("a.img") == "a.img: it has {size} bytes, but its header describes 24"
+}
+
+test "a file that shrinks isn't read as zeros" {
+  capture = Capture.open("a.img", none, landsat())
+  io.open_to_write("a.img").resize(20)
+  expect capture.read(first_row) fails BadFile { reason: "it shrank while it was being read", .. }
+}
+
+test "the colors have to suit the image" {
+  expect refusal("mask") == "mask: it has 1 band, but the colors have 6"
+  edit_file("colors.csv", "6250", "40000")
+  expect refusal("a.img")
+    == "a.img: it holds levels from -32768 to 32767, but the colors go beyond those"
+  edit_file("colors.csv", "soil", "sand")
+  expect refusal("a.img") == "colors.csv: line 4: expected leaves, dead_wood, soil or shade"
+}
+
+test "a mask has to suit the image" {
+  expect refusal("a.img", "a.img") == "a.img: a cloud mask has to have one band"
+  Fs.files["mask.hdr"] = samples.mask_header_text(1, 2).into_bytes()
+  expect refusal("a.img", "mask") == "mask: it's 1 by 2 pixels, but a.img is 2 by 1"
+}
