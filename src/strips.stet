@@ -7,6 +7,9 @@ pub data Strip { first_row: Size, row_count: Size }
 // A strip's floats then fit in a core's own cache.
 const samples_per_strip = 1 << 17
 
+// This many strips are shared among the cores at a time, and their results are held in memory.
+pub const batch_size = 128
+
 pub fn cut(header: Header, max_samples: Size = samples_per_strip) -> List<Strip> {
   rows = max(1, max_samples / (header.width * header.band_count))
   List.filled_by(header.height.ceil_div(rows), i => {
