@@ -1,0 +1,60 @@
+import ./samples { blue_roof, cloud, landsat, mixture }
+
+const thresholds = Thresholds { forest_cover: 750, damage_drop: 100, cleared_cover: 400 }
+
+fn verdict(before: [Int], after: [Int], masks: (F32, F32) = (0.0, 0.0)) -> Verdict {
+  limits = Limits { cloud_level: 2000.0, max_error: 200.0, max_shade: 850 }
+  method = Method { solver: Solver.new(landsat()), limits, thresholds }
+  method.compare(scene(before, masks.0), scene(after, masks.1))[0]
+}
+
+fn scene(pixel: [Int], mask: F32) -> Scene {
+  Scene { bands: pixel.map(level => [F32(level)]), cloud_mask: [mask], no_data: -9999.0 }
+}
+
+const forest = mixture(450, 30, 20)  // Its cover is 900.
+const bare = mixture(100, 250, 500)
+
+test "each threshold is exact" {
+  expect verdict(mixture(375, 125, 0), bare) == :cleared
+  expect verdict(mixture(374, 126, 0), bare) == :not_forest
+  expect verdict(forest, mixture(401, 99, 0)) == :intact
+  expect verdict(forest, mixture(400, 100, 0)) == :damaged
+  expect verdict(forest, mixture(200, 100, 200)) == :damaged
+  expect verdict(forest, mixture(199, 100, 201)) == :cleared
+}
+
+test "growth isn't loss" {
+  expect verdict(bare, forest) == :not_forest
+  expect verdict(forest, mixture(500, 0, 0)) == :intact
+}
+
+test "a problem on either date is reported in place of a change" {
+  (pixel, problem) = each(
+    (copy cloud, Verdict.cloudy),
+    (copy blue_roof, Verdict.bad_fit),
+    (mixture(0, 50, 50), Verdict.dark),
+    (List.filled(6, -9999), Verdict.no_data),
+  )
+  expect verdict(forest, pixel) == problem and verdict(pixel, bare) == problem
+}
+
+expect verdict(forest, bare, masks: each((1.0, 0.0), (0.0, 1.0), (1.0, 1.0))) == :cloudy
+expect verdict(blue_roof, cloud) == :cloudy
+
+type Thousandths = Int where 0 <= it <= 1000
+
+test "a change of light alone is never loss" (
+  parts: [u8; 3],
+  lit_before: Thousandths,
+  lit_after: Thousandths,
+) {
+  total = parts.sum(part => Int(part))
+  if total == 0 { return }
+
+  pixels = [lit_before, lit_after].map(lit => {
+    mixture(lit * parts[0] / total, lit * parts[1] / total, lit * parts[2] / total)
+  })
+
+  expect not verdict(pixels[0], pixels[1]).is_loss()
+}
