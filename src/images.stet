@@ -3,6 +3,7 @@ import io
 import system { Setting }
 import ./colors { Colors }
 import ./envi { Header }
+import ./map_info
 import ./screening { Scene }
 import ./solver { Band }
 import ./strips { Strip }
@@ -71,13 +72,18 @@ fn Image.read(self, strip: Strip) -> List<Band> {
   strip.decode(@header, bytes)
 }
 
-// Fails unless each of this image's pixels covers the same ground as `other`'s.
+// Fails if this image's pixels don't cover the same ground as `other`'s, as far as the headers say.
 pub fn Image.check_lines_up(self, other: Image) {
   (mine, theirs) = (@header, other.header)
   if (mine.width, mine.height) != (theirs.width, theirs.height) {
     sizes =
       "{mine.width} by {mine.height} pixels, but {other.path} is {theirs.width} by {theirs.height}"
     fail bad_file(@path, "it's {sizes}")
+  }
+
+  if (mine.map_info, theirs.map_info) is (some(here), some(there))
+      and not map_info.is_same_grid(here, there) {
+    fail bad_file(@path, "its map info differs from that of {other.path}")
   }
 }
 

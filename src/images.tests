@@ -62,3 +62,10 @@ test "a mask has to suit the image" {
   Fs.files["mask.hdr"] = samples.mask_header_text(1, 2).into_bytes()
   expect refusal("a.img", "mask") == "mask: it's 1 by 2 pixels, but a.img is 2 by 1"
 }
+
+test "images that say where they are have to agree" {
+  Fs.files["mask.hdr"].extend("map info = \{{samples.map_info}}")
+  expect refusal("a.img", "mask") == "accepted"
+  edit_file("mask.hdr", "600000", "600030")
+  expect refusal("a.img", "mask") == "mask: its map info differs from that of a.img"
+}
