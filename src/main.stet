@@ -2,14 +2,18 @@
 import cli
 import io
 import system
+import ./change { Cover, CoverDrop, Method, Thresholds }
 import ./colors { Colors }
-import ./images { Capture }
+import ./images { Capture, Image }
+import ./map_info { PixelSize }
 import ./output
+import ./report
 import ./screening { Limits, MaxShade }
 import ./solver { Solver }
+import ./survey { Survey }
 import ./unmix
 
-// Splits satellite pixels into shares of leaves, dead wood, soil and shade.
+// Splits satellite pixels into shares of leaves, dead wood, soil and shade, to reveal logging.
 data Options {
   colors: cli.File,  // the reference colors, as CSV
   max_error: ErrorLimit?,  // the largest fit error to trust (default: 1/40 of the colors' range)
@@ -22,10 +26,21 @@ type ErrorLimit = F32 where it >= 0.0, "can't be negative"
 
 type Command =
   | unmix(image: cli.File, Unmix)  // save an image of each pixel's shares
+  // list patches of intact, damaged and cleared forest
+  | compare(before: cli.File, after: cli.File, Compare)
 
 data Unmix {
   out: cli.File,      // where to save shares.img and shares.hdr
   clouds: cli.File?,  // an image that isn't 0 where there's cloud
+}
+
+data Compare {
+  clouds_before: cli.File?,      // an image that isn't 0 where there's cloud on the first date
+  clouds_after: cli.File?,       // the same for the second date
+  forest_cover: Cover = 750,     // the least leaf cover that's forest, in thousandths
+  damage_drop: CoverDrop = 100,  // the least fall in leaf cover that's loss
+  cleared_cover: Cover = 400,    // loss that leaves less cover than this is clearing
+  pixel_size: PixelSize?,        // a pixel's side (default: from the images' map info)
 }
 
 Options is cli.Cli {
@@ -33,6 +48,12 @@ Options is cli.Cli {
 }
 
 Unmix is cli.Cli { out as "--out FOLDER", clouds as "--clouds MASK" }
+
+Compare is cli.Cli {
+  clouds_before as "--clouds-before MASK",
+  clouds_after as "--clouds-after MASK",
+  pixel_size as "--pixel-size METERS"
+}
 
 fn Options.limits(self, colors: Colors) -> Limits {
   Limits {
@@ -42,25 +63,52 @@ fn Options.limits(self, colors: Colors) -> Limits {
   }
 }
 
+// What both commands start from.
+data Setup { colors_path: Path, colors: Colors, solver: Solver, limits: Limits }
+
 fn run(options: Options) {
   colors_path = options.colors.path()
   colors = images.read_colors(colors_path)
   solver = Solver.new(colors) catch problem { fail images.bad_file(colors_path, "{problem}") }
-  limits = options.limits(colors)
+  setup = Setup { colors_path, colors, solver, limits: options.limits(colors) }
 
   match options.command {
-    :unmix(image, choices) => {
-      capture = Capture.open(image.setting(), choices.clouds?.setting(), colors)
-      header = unmix.header_text(capture.image.header)
-      output.save_image(
-        choices.out.path(),
-        "shares",
-        header,
-        capture.paths() + [colors_path],
-        add => { unmix.write(capture, solver, limits, add) },
-      )
-    }
+    :unmix(image, choices) => run_unmix(setup, image, choices)
+    :compare(before, after, choices) => run_compare(setup, before, after, choices)
   }
+}
+
+fn run_unmix(setup: Setup, image: cli.File, choices: Unmix) {
+  capture = Capture.open(image.setting(), choices.clouds?.setting(), setup.colors)
+  header = unmix.header_text(capture.image.header)
+  inputs = capture.paths() + [setup.colors_path]
+  output.save_image(choices.out.path(), "shares", header, inputs, add => {
+    unmix.write(capture, setup.solver, setup.limits, add)
+  })
+}
+
+fn run_compare(setup: Setup, first: cli.File, second: cli.File, choices: Compare) {
+  before = Capture.open(first.setting(), choices.clouds_before?.setting(), setup.colors)
+  after = Capture.open(second.setting(), choices.clouds_after?.setting(), setup.colors)
+  after.image.check_lines_up(before.image)
+  area = pixel_area(choices.pixel_size, before.image, after.image)
+
+  Compare { forest_cover, damage_drop, cleared_cover, .. } = choices
+  thresholds = Thresholds { forest_cover, damage_drop, cleared_cover }
+  method = Method { solver: setup.solver, limits: setup.limits, thresholds }
+  survey = Survey.of(before, after, method)
+
+  io.with_stdout(add => report.write_patches(survey.patches, area, add))
+  io.print_error(report.summary(survey, area))
+}
+
+fn pixel_area(given_size: PixelSize?, before: Image, after: Image) -> F64 {
+  if given_size is some(size) { return size * size }
+  info = before.header.map_info else after.header.map_info else ""
+  map_info.pixel_area(info) else fail images.bad_file(
+    before.header_path,
+    "it gives no pixel size in meters, so pass --pixel-size",
+  )
 }
 
 fn main() -> u8 {

@@ -115,3 +115,78 @@ test "two runs into one folder act as if one ran after the other" with scenarios
     check_concurrent(unmix_a, "unmix b.img --colors colors.csv --out out")
   })
 }
+
+const compare_a_b = "compare a.img b.img --colors colors.csv"
+const heading = "patch,class,pixels,hectares,top,left,bottom,right\n"
+
+test "compare lists the patches, and accounts for every pixel" with scenarios {
+  with_tool(() => {
+    draw("a", ["FFFFFF.", "FFFFFF.", "FFFFFC?", "FFFFF~F"])
+    draw("b", ["dFFF...", "FdFF..F", "FFdFF..", "CFFdR.F"])
+    expect run_command(compare_a_b) == CommandResult {
+      stdout: heading + """
+        1,intact,12,1.0800,0,0,3,4
+        2,damaged,4,0.3600,0,0,3,3
+        3,cleared,4,0.3600,0,4,1,5
+        4,intact,1,0.0900,3,6,3,6
+
+        """,
+      stderr: """
+        no_data           0.0900 ha
+        intact            1.1700 ha in 2 patches
+        damaged           0.3600 ha in 1 patch
+        cleared           0.3600 ha in 1 patch
+        not_forest        0.1800 ha
+        cloudy            0.1800 ha
+        bad_fit           0.0900 ha
+        dark              0.0900 ha
+
+        """,
+    }
+  })
+}
+
+test "each date's mask hides loss" with scenarios {
+  with_tool(() => {
+    draw("a", ["FFF"])
+    draw("b", ["..."])
+    draw_mask("m", ["#  "])
+    draw_mask("n", ["  #"])
+    expect run_command("{compare_a_b} --clouds-before m.img --clouds-after n.img").stdout
+      == heading + "1,cleared,1,0.0900,0,1,0,1\n"
+  })
+}
+
+test "the thresholds are options" with scenarios {
+  (options, patch) = each(
+    ("", "1,damaged,1,0.0900,0,0,0,0\n"),
+    ("--forest-cover 901", ""),
+    ("--damage-drop 300", "1,intact,1,0.0900,0,0,0,0\n"),
+    ("--cleared-cover 700", "1,cleared,1,0.0900,0,0,0,0\n"),
+    ("--pixel-size 10", "1,damaged,1,0.0100,0,0,0,0\n"),
+  )
+  with_tool(() => {
+    draw("a", ["F"])
+    draw("b", ["d"])
+    expect run_command("{compare_a_b} {options}").stdout == heading + patch
+  })
+}
+
+test "the dates have to line up, and an area is never guessed" with scenarios {
+  with_tool(() => {
+    draw("a", ["FF"])
+    draw("b", ["F", "F"])
+    expect run_command(compare_a_b) == refusal("b.img: it's 1 by 2 pixels, but a.img is 2 by 1")
+    write_file("b.hdr", header_text(2, 1).replace("South", "North"))
+    expect run_command(compare_a_b) == refusal("b.img: its map info differs from that of a.img")
+
+    for name in ["a.hdr", "b.hdr"] {
+      write_file(name, header_text(2, 1).replace("map info", "notes"))
+    }
+
+    expect run_command(compare_a_b)
+      == refusal("a.hdr: it gives no pixel size in meters, so pass --pixel-size")
+    expect run_command("{compare_a_b} --pixel-size 30").exit_code == 0
+    expect run_command("{compare_a_b} --pixel-size 0").exit_code == 2
+  })
+}
