@@ -6,6 +6,7 @@ import ./screening { Limits, Quality, Scene }
 import ./shares { Shares }
 import ./solver { Solver }
 
+// Saved maps hold each case's position.
 pub type Verdict = no_data | intact | damaged | cleared | not_forest | cloudy | bad_fit | dark
 
 pub fn Verdict.is_loss(self) -> Bool { self is :damaged | :cleared }

@@ -29,6 +29,19 @@ pub fn Header.file_size(self) -> i128 {
   i128(@offset) + i128(@width) * @height * @band_count * @sample_type.bytes
 }
 
+// The header of a new image whose pixels are where this one's are.
+pub fn Header.on_same_ground(self, band_count: Dimension, sample_type: SampleType) -> Header {
+  Header {
+    width: @width,
+    height: @height,
+    band_count,
+    sample_type,
+    interleave: :bip,
+    map_info: @map_info,
+    coordinate_system: @coordinate_system,
+  }
+}
+
 pub type Problem =
   | not_envi
   | unclosed_brace

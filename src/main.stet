@@ -3,6 +3,7 @@ import cli
 import io
 import system
 import ./change { Cover, CoverDrop, Method, Thresholds }
+import ./change_map
 import ./colors { Colors }
 import ./images { Capture, Image }
 import ./map_info { PixelSize }
@@ -35,6 +36,7 @@ data Unmix {
 }
 
 data Compare {
+  out: cli.File?,                // where to save a map, as change.img and change.hdr
   clouds_before: cli.File?,      // an image that isn't 0 where there's cloud on the first date
   clouds_after: cli.File?,       // the same for the second date
   forest_cover: Cover = 750,     // the least leaf cover that's forest, in thousandths
@@ -50,6 +52,7 @@ Options is cli.Cli {
 Unmix is cli.Cli { out as "--out FOLDER", clouds as "--clouds MASK" }
 
 Compare is cli.Cli {
+  out as "--out FOLDER",
   clouds_before as "--clouds-before MASK",
   clouds_after as "--clouds-after MASK",
   pixel_size as "--pixel-size METERS"
@@ -91,22 +94,33 @@ fn run_compare(setup: Setup, first: cli.File, second: cli.File, choices: Compare
   before = Capture.open(first.setting(), choices.clouds_before?.setting(), setup.colors)
   after = Capture.open(second.setting(), choices.clouds_after?.setting(), setup.colors)
   after.image.check_lines_up(before.image)
-  area = pixel_area(choices.pixel_size, before.image, after.image)
+
+  // Either date may be the one that says where the images are.
+  placed = if before.image.header.map_info is none { after.image } else { before.image }
+  area = pixel_area(choices.pixel_size, placed)
 
   Compare { forest_cover, damage_drop, cleared_cover, .. } = choices
   thresholds = Thresholds { forest_cover, damage_drop, cleared_cover }
   method = Method { solver: setup.solver, limits: setup.limits, thresholds }
-  survey = Survey.of(before, after, method)
+  survey = match choices.out {
+    none => Survey.of(before, after, method, _ => {})
+    some(folder) => {
+      header = change_map.header_text(placed.header)
+      inputs = before.paths() + after.paths() + [setup.colors_path]
+      output.save_image(folder.path(), "change", header, inputs, add => {
+        Survey.of(before, after, method, verdicts => add(change_map.encode(verdicts)))
+      })
+    }
+  }
 
   io.with_stdout(add => report.write_patches(survey.patches, area, add))
   io.print_error(report.summary(survey, area))
 }
 
-fn pixel_area(given_size: PixelSize?, before: Image, after: Image) -> F64 {
+fn pixel_area(given_size: PixelSize?, image: Image) -> F64 {
   if given_size is some(size) { return size * size }
-  info = before.header.map_info else after.header.map_info else ""
-  map_info.pixel_area(info) else fail images.bad_file(
-    before.header_path,
+  map_info.pixel_area(image.header.map_info else "") else fail images.bad_file(
+    image.header_path,
     "it gives no pixel size in meters, so pass --pixel-size",
   )
 }

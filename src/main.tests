@@ -185,8 +185,36 @@ test "the dates have to line up, and an area is never guessed" with scenarios {
     }
 
     expect run_command(compare_a_b)
-      == refusal("a.hdr: it gives no pixel size in meters, so pass --pixel-size")
+      == refusal("b.hdr: it gives no pixel size in meters, so pass --pixel-size")
     expect run_command("{compare_a_b} --pixel-size 30").exit_code == 0
     expect run_command("{compare_a_b} --pixel-size 0").exit_code == 2
+  })
+}
+
+test "compare can save a map, which is placed by whichever date has map info" with scenarios {
+  unplaced = each("a.hdr", "b.hdr")
+  with_tool(() => {
+    draw("a", ["FFFF", ".FFF"])
+    draw("b", ["?Fd.", ".CR~"])
+    write_file(unplaced, header_text(4, 2).replace("map info", "notes"))
+    expect run_command("{compare_a_b} --out out") == run_command(compare_a_b)
+    expect read_file_bytes("out/change.img") == [0, 1, 2, 3, 4, 5, 6, 7]
+
+    header = read_file("out/change.hdr") else panic("no header was saved")
+    expect header.contains("samples = 4\nlines = 2\nbands = 1\n")
+      and header.contains(samples.map_info)
+    expect header.contains(
+      "\{no_data, intact, damaged, cleared, not_forest, cloudy, bad_fit, dark}"
+    )
+  })
+}
+
+test "a map never overwrites a mask" with scenarios {
+  with_tool(() => {
+    draw("a", ["F"])
+    draw("b", ["."])
+    draw_mask("change", [" "])
+    expect run_command("{compare_a_b} --clouds-after change.img --out .")
+      == refusal("change.img: the output would overwrite this input")
   })
 }

@@ -11,16 +11,7 @@ const band_names: List<Text> = ["leaves", "dead wood", "soil", "shade", "fit err
 const pixel_bytes = 12
 
 pub fn header_text(source: Header) -> Text {
-  header = Header {
-    width: source.width,
-    height: source.height,
-    band_count: band_names.size,
-    sample_type: :unsigned16,
-    interleave: :bip,
-    map_info: source.map_info,
-    coordinate_system: source.coordinate_system,
-  }
-
+  header = source.on_same_ground(band_names.size, :unsigned16)
   header.format([("file type", "ENVI Standard"), ("band names", "\{{band_names.join(", ")}}")])
 }
 
