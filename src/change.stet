@@ -79,8 +79,12 @@ simd fn judge_all(
 
   var verdicts = List.filled(before.shares.size, Verdict.no_data)
   for pixel in 0..verdicts.size {
-    change = classify(before.shares[pixel], after.shares[pixel], thresholds)
-    verdicts[pixel] = judge(before.qualities[pixel], after.qualities[pixel], change)
+    verdicts[pixel] = classify(before.shares[pixel], after.shares[pixel], thresholds)
+  }
+
+  // Merged with the loop above, this leaves that one's arithmetic scalar.
+  for pixel in 0..verdicts.size {
+    verdicts[pixel] = judge(before.qualities[pixel], after.qualities[pixel], verdicts[pixel])
   }
 
   verdicts
