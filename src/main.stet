@@ -39,6 +39,7 @@ data Compare {
   out: cli.File?,                // where to save a map, as change.img and change.hdr
   clouds_before: cli.File?,      // an image that isn't 0 where there's cloud on the first date
   clouds_after: cli.File?,       // the same for the second date
+  cloud_margin: u8 = 2,          // how many pixels around each cloud to count as cloudy
   forest_cover: Cover = 750,     // the least leaf cover that's forest, in thousandths
   damage_drop: CoverDrop = 100,  // the least fall in leaf cover that's loss
   cleared_cover: Cover = 400,    // loss that leaves less cover than this is clearing
@@ -99,16 +100,16 @@ fn run_compare(setup: Setup, first: cli.File, second: cli.File, choices: Compare
   placed = if before.image.header.map_info is none { after.image } else { before.image }
   area = pixel_area(choices.pixel_size, placed)
 
-  Compare { forest_cover, damage_drop, cleared_cover, .. } = choices
+  Compare { forest_cover, damage_drop, cleared_cover, cloud_margin, .. } = choices
   thresholds = Thresholds { forest_cover, damage_drop, cleared_cover }
   method = Method { solver: setup.solver, limits: setup.limits, thresholds }
   survey = match choices.out {
-    none => Survey.of(before, after, method, _ => {})
+    none => Survey.of(before, after, method, cloud_margin, _ => {})
     some(folder) => {
       header = change_map.header_text(placed.header)
       inputs = before.paths() + after.paths() + [setup.colors_path]
       output.save_image(folder.path(), "change", header, inputs, add => {
-        Survey.of(before, after, method, verdicts => add(change_map.encode(verdicts)))
+        Survey.of(before, after, method, cloud_margin, row => add(change_map.encode(row)))
       })
     }
   }

@@ -17,12 +17,19 @@ fn draw(name: Str, rows: [Str]) {
     '.' => mixture(100, 250, 500)  // bare ground
     '~' => mixture(20, 10, 30)     // water or deep shadow
     'C' => cloud
+    'h' => hazy_forest()
     'R' => blue_roof
     else => List.filled(6, -9999)
   }))
 
   write_file("{name}.img", image_bytes(pixels))
   write_file("{name}.hdr", header_text(rows[0].size, rows.size))
+}
+
+// Forest under a twentieth of a cloud. It fits well, but its leaf cover seems to have fallen by 86.
+fn hazy_forest() -> List<Int> {
+  forest = mixture(450, 30, 20)
+  List.filled_by(6, band => (19 * forest[band] + cloud[band]) / 20)
 }
 
 // Writes a mask that's cloudy at each #.
@@ -116,7 +123,8 @@ test "two runs into one folder act as if one ran after the other" with scenarios
   })
 }
 
-const compare_a_b = "compare a.img b.img --colors colors.csv"
+// These images are so small that a margin around their clouds would cover most of them.
+const compare_a_b = "compare a.img b.img --colors colors.csv --cloud-margin 0"
 const heading = "patch,class,pixels,hectares,top,left,bottom,right\n"
 
 test "compare lists the patches, and accounts for every pixel" with scenarios {
@@ -216,5 +224,17 @@ test "a map never overwrites a mask" with scenarios {
     draw_mask("change", [" "])
     expect run_command("{compare_a_b} --clouds-after change.img --out .")
       == refusal("change.img: the output would overwrite this input")
+  })
+}
+
+test "a cloud's thin edge isn't reported as damage, on either date" with scenarios {
+  with_tool(() => {
+    draw("a", ["FFFFFFFFFC"])
+    draw("b", ["ChhFdFFd.F"])
+    compare = "compare a.img b.img --colors colors.csv --out out --damage-drop 80"
+    expect run_command(compare).exit_code == 0
+    expect read_file_bytes("out/change.img") == [5, 5, 5, 1, 2, 1, 1, 5, 5, 5]
+    expect run_command("{compare} --cloud-margin 0").exit_code == 0
+    expect read_file_bytes("out/change.img") == [5, 2, 2, 1, 2, 1, 1, 2, 3, 5]
   })
 }

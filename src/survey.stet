@@ -1,36 +1,43 @@
 // Compares two whole images, on all cores.
 import cores
 import io
+import parallel
 import ./change { Method, Verdict }
 import ./images { Capture }
+import ./margin { Margin, Row }
 import ./patches { Finder, Patch }
-import ./strips
+import ./strips { Strip }
 
 // `totals` has the number of pixels for each Verdict.
 pub data Survey { patches: List<Patch>, totals: List<Int> }
 
-// Passes each strip's verdicts to `on_strip`, from the top.
+// Passes each row's verdicts to `on_row`, from the top.
 pub fn Survey.of(
   before: Capture,
   after: Capture,
   method: Method,
-  on_strip: fn([Verdict]) fails io.Error,
+  cloud_margin: u8,
+  on_row: fn([Verdict]) fails io.Error,
 ) -> Survey {
   header = before.image.header
-  var finder = Finder.new()
-  for batch in strips.cut(header).chunks(strips.batch_size) {
-    results = cores.map(batch, strip => {
-      verdicts = method.compare(before.read(strip), after.read(strip))
-      rows = verdicts.chunks(header.width).map(row => patches.runs(row))
-      (verdicts, rows)
-    })
-
-    for (verdicts, rows) in results {
-      on_strip(verdicts)
-      for runs in rows { finder.add_row(runs) }
+  batches = strips.cut(header).chunks(strips.batch_size).list()
+  var margin = Margin.new(cloud_margin), finder = Finder.new()
+  for index, batch in batches {
+    var judged = List<Row>()
+    for rows in take cores.map(batch, strip => judge_strip(before, after, method, strip)) {
+      judged.append(rows)
     }
+
+    rows = margin.add(judged, is_last: index == batches.size - 1)
+    for row in rows { on_row(row) }
+    for runs in parallel.map(rows, row => patches.runs(row)) { finder.add_row(runs) }
   }
 
   totals = copy finder.totals
   Survey { patches: finder.finish(), totals }
+}
+
+fn judge_strip(before: Capture, after: Capture, method: Method, strip: Strip) -> List<Row> {
+  verdicts = method.compare(before.read(strip), after.read(strip))
+  verdicts.chunks(before.image.header.width).map(row => copy row)
 }

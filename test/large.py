@@ -93,7 +93,8 @@ def best_mixture(pixel):
 def check_compare():
     rows = [line.split(",") for line in run("compare", "before.img", "after.img").splitlines()[1:]]
     blocks = SIDE // 100
-    intact = SIDE * SIDE - SIDE - blocks * 30 * (50 + 40 + 10)
+    cloudy = (blocks * 34 - 2) * 44  # with a margin of 2, except below the image's last row
+    intact = SIDE * SIDE - SIDE - cloudy - blocks * 30 * (50 + 10)
 
     # Corners touch, so the forest on the two sides of the trail is one patch.
     expected = [
@@ -106,7 +107,7 @@ def check_compare():
     with open("out/change.img", "rb") as image:
         verdicts = image.read()
     counts = [verdicts.count(code) for code in range(8)]
-    assert counts == [0, intact, SIDE, blocks * 1500, 0, blocks * 1200, blocks * 300, 0], counts
+    assert counts == [0, intact, SIDE, blocks * 1500, 0, cloudy, blocks * 300, 0], counts
 
 
 def check_unmix():
