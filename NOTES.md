@@ -2,8 +2,9 @@
 
 ## Open questions about the spec
 - **What makes a pixel cloudy?** The spec doesn't say. Here it's cloudy if the researcher's cloud
-  mask marks it, or if it's bright in every band. Without a mask, haze that's thin enough to fit
-  well looks like a little more soil, and can be reported as damage.
+  mask marks it, if it's bright in every band, or if it's within two pixels of one that is. Unmasked
+  haze beyond that margin, if it's thin enough to fit well, looks like a little more soil, and can
+  be reported as damage.
 - **Where do intact, damaged and cleared begin?** The spec gives no thresholds, for these or for a
   bad fit. The defaults are a starting point, and haven't been checked against field data. Each is
   an option.
@@ -19,3 +20,21 @@
 5. Every intact, damaged or cleared pixel is in exactly one patch, so no area is lost or counted
    twice.
 6. Images that are cut short or don't line up are refused, and an input is never overwritten.
+
+## Other rules
+- The default cloud level is the lowest of the bands' brightest reference levels, plus the default
+  largest fit error.
+- The cloud margin is a square, and only `compare` applies it. A pixel with no data stays so, and
+  starts no margin.
+- Rounding moves a share by at most a thousandth. Every pixel gets shares, even one that's cloudy or
+  has no data.
+- Forest that grew, and ground that became forest, are `intact` and `not_forest`.
+- Colors are refused if one is within 1 image unit of the plane of the other three, or lies outside
+  the range of an image's data type. A header's gains and offsets aren't applied.
+- An image's file has to be exactly as long as its header says. For a.img, a.img.hdr is tried before
+  a.hdr.
+- Map info is only compared between images that both have it. Areas are in the map's projection,
+  with no correction for its distortion or for slope.
+- Patches of one size are listed in the order of their first pixels, row by row.
+- Saving replaces an earlier result in the folder, and runs that save there take turns. A run that's
+  killed may leave an image with no header, but never with a wrong one.
