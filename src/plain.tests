@@ -18,7 +18,7 @@ pub fn plain_fit(colors: Colors, pixel: [F64]) -> PlainFit {
   best
 }
 
-pub fn fit_error(colors: Colors, pixel: [F64], fractions: [F64; 4]) -> F64 {
+pub fn fit_error(colors: Colors, pixel: [F64], fractions: [F64]) -> F64 {
   var total = 0.0
   for band, level in pixel {
     var mixed = 0.0

@@ -1,4 +1,3 @@
-import arrays
 import random
 import ./colors { Level }
 import ./plain { fit_error, plain_fit }
@@ -21,7 +20,7 @@ fn expect_plain_errors(colors: Colors, pixels: [List<Int>]) {
     best = plain_fit(colors, levels)
     expect F64(fits.errors[i]).is_near(best.error, tolerance)
 
-    fractions = arrays.map(fits.shares[i].in_order(), share => F64(share) / 1000.0)
+    fractions = fits.shares[i].in_order().map(share => F64(share) / 1000.0)
     expect fit_error(colors, levels, fractions) <= best.error + rounding + tolerance
   }
 }
@@ -79,7 +78,8 @@ test "errors match the plain version's for any colors and pixels" (
   levels: [[u16; 5]; 4],
   pixels: [[u16; 5]; 4],
 ) {
-  colors = Colors { levels: arrays.map(levels, color => color.map(level => Level(F64(level)))) }
+  lists = levels.map(color => color.map(level => Level(F64(level))))
+  colors = Colors { levels: [lists[0], lists[1], lists[2], lists[3]] }
   expect_plain_errors(
     colors,
     pixels.map(pixel => pixel.map(level => Int(level))),
