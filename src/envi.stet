@@ -25,6 +25,8 @@ pub data Header {
   coordinate_system: Text? = none,
 }
 
+pub fn Header.pixel_count(self) -> Size { @width * @height }
+
 pub fn Header.file_size(self) -> i128 {
   i128(@offset) + i128(@width) * @height * @band_count * @sample_type.bytes
 }

@@ -85,9 +85,10 @@ fn run(options: Options) {
 fn run_unmix(setup: Setup, image: cli.File, choices: Unmix) {
   capture = Capture.open(image.setting(), choices.clouds?.setting(), setup.colors)
   header = unmix.header_text(capture.image.header)
+  size = capture.image.header.pixel_count() * unmix.pixel_bytes
   inputs = capture.paths() + [setup.colors_path]
-  output.save_image(choices.out.path(), "shares", header, inputs, add => {
-    unmix.write(capture, setup.solver, setup.limits, add)
+  output.save_image(choices.out.path(), "shares", header, size, inputs, draft => {
+    unmix.write(capture, setup.solver, setup.limits, draft)
   })
 }
 
@@ -108,9 +109,20 @@ fn run_compare(setup: Setup, first: cli.File, second: cli.File, choices: Compare
     some(folder) => {
       header = change_map.header_text(placed.header)
       inputs = before.paths() + after.paths() + [setup.colors_path]
-      output.save_image(folder.path(), "change", header, inputs, add => {
-        Survey.of(before, after, method, cloud_margin, row => add(change_map.encode(row)))
-      })
+      output.save_image(
+        folder.path(),
+        "change",
+        header,
+        placed.header.pixel_count(),
+        inputs,
+        draft => {
+          var at: Size = 0
+          Survey.of(before, after, method, cloud_margin, row => {
+            draft.write_at(at, change_map.encode(row))
+            at += row.size
+          })
+        },
+      )
     }
   }
 

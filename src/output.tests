@@ -1,5 +1,7 @@
+import cores
 import sim
 import system { FakeDisk }
+import tasks
 
 fn disk_with_old_image() -> FakeDisk {
   var disk = FakeDisk.new()
@@ -16,15 +18,41 @@ fn has_no_wrong_header() -> Bool {
 
 test "whatever fails, a header is only beside the image that it describes" {
   always(has_no_wrong_header, () => simulate(() => sim.with_crashes(() => {
-    save_image("out", "map", "new", [], add => add("new")) catch _ {}
+    save_image("out", "map", "new", 3, [], draft => {
+      draft.write_at(1, "ew")
+      _ = tasks.sleep(5ms)  // long enough for a sync in the background
+      draft.write_at(0, "n")
+    }) catch _ {}
   })))
 }
 
 test "if the work fails, the old image stays" {
-  expect save_image("out", "map", "new", [], add => {
-    add("half")
+  expect save_image("out", "map", "new", 8, [], draft => {
+    draft.write_at(0, "half")
     if Fs.files.has("out/map.img") { fail images.bad_file("a.img", "it shrank") }
   }) fails images.BadFile { .. }
 
   expect Fs.files["out/map.img"] == "old".bytes and Fs.files["out/map.hdr"] == "old".bytes
+}
+
+test "a sync that fails in the background fails the save" {
+  expect save_image("out", "map", "new", 3, [], draft => {
+    Disk.sync_yielding.answer_next(:failed(:full))
+    draft.write_at(0, "new")
+    _ = tasks.sleep(5ms)
+  }) fails io.Error { reason: :full, .. }
+
+  expect Fs.files["out/map.img"] == "old".bytes and Fs.files["out/map.hdr"] == "old".bytes
+}
+
+test "several cores write one image" {
+  simulate(() => {
+    save_image("out", "map", "new", 26, [], draft => {
+      _ = cores.map(List.filled_by(26, at => at), at => draft.write_at(at, [u8('a' + at)]))
+    }) catch _ {
+      return
+    }
+
+    expect Fs.files["out/map.img"] == "abcdefghijklmnopqrstuvwxyz".bytes
+  })
 }

@@ -1,26 +1,28 @@
 // Writes an image of each pixel's shares.
 import cores
-import io
 import ./envi { Header }
 import ./images { Capture }
+import ./output { Draft }
 import ./screening { Limits, Readings }
 import ./solver { Solver }
 import ./strips
 
 const band_names: List<Text> = ["leaves", "dead wood", "soil", "shade", "fit error", "quality"]
-const pixel_bytes = 12
+pub const pixel_bytes = 12
 
 pub fn header_text(source: Header) -> Text {
   header = source.on_same_ground(band_names.size, :unsigned16)
   header.format([("file type", "ENVI Standard"), ("band names", "\{{band_names.join(", ")}}")])
 }
 
-pub fn write(capture: Capture, solver: Solver, limits: Limits, add: fn([u8]) fails io.Error) {
-  for batch in strips.cut(capture.image.header).chunks(strips.batch_size) {
-    for bytes in cores.map(batch, strip => encode(capture.read(strip).read(solver, limits))) {
-      add(bytes)
-    }
-  }
+pub fn write(capture: Capture, solver: Solver, limits: Limits, draft: Draft) {
+  header = capture.image.header
+  _ = cores.map(strips.cut(header), strip => {
+    draft.write_at(
+      strip.first_row * header.width * pixel_bytes,
+      encode(capture.read(strip).read(solver, limits)),
+    )
+  })
 }
 
 spec fn written_total(bytes: [u8], at: Int) -> Int {
