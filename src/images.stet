@@ -4,8 +4,7 @@ import system { Setting }
 import ./colors { Colors }
 import ./envi { Header }
 import ./map_info
-import ./screening { Scene }
-import ./solver { Band }
+import ./pixels { Pixels }
 import ./strips { Strip }
 
 // A file that can't be used, and why.
@@ -58,18 +57,16 @@ fn find_header(name: Setting) -> Path? {
   if io.exists(replaced) { replaced } else { none }
 }
 
-fn Image.read(self, strip: Strip) -> List<Band> {
-  extents = strip.extents(@header)
-  var bytes = List.filled(extents.sum(extent => extent.size), u8(0)), filled = 0
-  for extent in extents {
-    if @file.read_at(extent.at, edit bytes[filled..filled + extent.size]) < extent.size {
+// Fills `into` with the bytes of the strip's extents, joined in order.
+fn Image.read(self, strip: Strip, edit into: [u8]) {
+  var filled: Size = 0
+  for extent in strip.extents(@header) {
+    if @file.read_at(extent.at, edit into[filled..filled + extent.size]) < extent.size {
       fail bad_file(@path, "it shrank while it was being read")
     }
 
     filled += extent.size
   }
-
-  strip.decode(@header, bytes)
 }
 
 // Fails if this image's pixels don't cover the same ground as `other`'s, as far as the headers say.
@@ -114,13 +111,32 @@ pub fn Capture.open(image_name: Setting, mask_name: Setting?, colors: Colors) ->
   Capture { image, mask }
 }
 
-pub fn Capture.read(self, strip: Strip) -> Scene {
-  cloud_mask = match @mask {
-    some(mask) => mask.read(strip).pop() else panic("a mask has one band")
-    none => List.filled(strip.row_count * @image.header.width, F32(0))
+// Reads a strip into `into`, which has to be for this capture alone. `scratch` holds any bytes that
+// have to be rearranged.
+pub fn Capture.read(self, strip: Strip, edit into: Pixels, edit scratch: List<u8>) {
+  header = @image.header
+  count = strip.row_count * header.width
+  into.resize(count)
+
+  if @mask is some(mask) {
+    if mask.header.sample_type.bytes == 1 {
+      mask.read(strip, edit into.mask[..count])
+    } else {
+      pixels.grow(edit scratch, 2 * count)
+      mask.read(strip, edit scratch)
+      for i in 0..count { into.mask[i] = scratch[2 * i] | scratch[2 * i + 1] }
+    }
   }
 
-  Scene { bands: @image.read(strip), cloud_mask, no_data: @image.header.no_data }
+  sample_count = count * header.band_count
+  if strip.is_planar(header) {
+    @image.read(strip, edit into.planes)
+  } else {
+    size = sample_count * header.sample_type.bytes
+    pixels.grow(edit scratch, size)
+    @image.read(strip, edit scratch)
+    strip.arrange(header, scratch[..size], edit into.planes[..2 * sample_count])
+  }
 }
 
 // Every file that it's read from.

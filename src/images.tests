@@ -1,4 +1,5 @@
 import system { FakeDisk }
+import ./screening
 import ./samples { colors_csv, header_text, image_bytes, landsat, mixture }
 
 fn disk() -> FakeDisk {
@@ -20,13 +21,23 @@ fn refusal(image: Setting, mask: Setting? = none) -> Text {
 
 fn edit_file(name: Str, from: Str, to: Str) { Fs.files[name] = Fs.files[name].replace(from, to) }
 
-const first_row = Strip { first_row: 0, row_count: 1 }
+fn first_row(capture: Capture) -> screening.Scene {
+  var row = Pixels.new(capture.image.header), scratch = List<u8>()
+  capture.read(Strip { first_row: 0, row_count: 1 }, edit row, edit scratch)
+  row.scene(0, row.count)
+}
 
 test "reads an image with its mask" {
-  scene = Capture.open("a.img", "mask", landsat()).read(first_row)
+  scene = first_row(Capture.open("a.img", "mask", landsat()))
   expect scene.bands[0] == [120.0, 1800.0] and scene.bands[5] == [680.0, 6650.0]
   expect scene.cloud_mask == [0.0, 7.0]
-  expect Capture.open("a.img", none, landsat()).read(first_row).cloud_mask == [0.0, 0.0]
+  expect first_row(Capture.open("a.img", none, landsat())).cloud_mask == [0.0, 0.0]
+}
+
+test "either byte of a 16-bit mask marks a cloud" {
+  Fs.files["mask"] = each(copy [u8(0), 0, 0, 1][..], copy [u8(0), 0, 1, 0][..])
+  edit_file("mask.hdr", "data type = 1", "data type = 12")
+  expect first_row(Capture.open("a.img", "mask", landsat())).cloud_mask == [0.0, 1.0]
 }
 
 test "the header has to be beside the image" {
@@ -45,7 +56,7 @@ test "a file has to be as long as its header says" {
 test "a file that shrinks isn't read as zeros" {
   capture = Capture.open("a.img", none, landsat())
   io.open_to_write("a.img").resize(20)
-  expect capture.read(first_row) fails BadFile { reason: "it shrank while it was being read", .. }
+  expect first_row(capture) fails BadFile { reason: "it shrank while it was being read", .. }
 }
 
 test "the colors have to suit the image" {

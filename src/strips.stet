@@ -1,19 +1,32 @@
 // An image is worked on a strip of rows at a time, so that it never has to fit in memory.
+import cpu/simd512
 import ./envi { Header }
-import ./solver { Band }
 
 pub data Strip { first_row: Size, row_count: Size }
 
-// A strip's floats then fit in a core's own cache.
-const samples_per_strip = 1 << 17
+// Two dates' strips then fit in a core's own cache.
+const samples_per_strip = 3 << 16
 
 // This many strips are shared among the cores at a time, and their results are held in memory.
 pub const batch_size = 128
 
-pub fn cut(header: Header, max_samples: Size = samples_per_strip) -> List<Strip> {
-  rows = max(1, max_samples / (header.width * header.band_count))
-  List.filled_by(header.height.ceil_div(rows), i => {
-    Strip { first_row: i * rows, row_count: min(rows, header.height - i * rows) }
+pub fn Strip.whole(header: Header) -> Strip { Strip { first_row: 0, row_count: header.height } }
+
+// How many rows to read at a time.
+pub fn rows_per_strip(header: Header) -> Size {
+  claim result > 0
+
+  rows = max(1, samples_per_strip / (header.width * header.band_count))
+
+  // Longer strips would save few reads of these files, and a lone row of `bil` is already planar.
+  if header.interleave is not :bsq and rows < 8 { 1 } else { rows }
+}
+
+pub fn Strip.cut(self, rows: Size) -> List<Strip> {
+  require rows > 0
+
+  List.filled_by(@row_count.ceil_div(rows), i => {
+    Strip { first_row: @first_row + i * rows, row_count: min(rows, @row_count - i * rows) }
   })
 }
 
@@ -37,49 +50,97 @@ pub fn Strip.extents(self, header: Header) -> List<Extent> {
   }
 }
 
-// Decodes the bytes of the strip's extents, joined in order.
-pub fn Strip.decode(self, header: Header, bytes: [u8]) -> List<Band> {
-  Header { width, band_count, .. } = header
-  List.filled_by(band_count, band => {
-    var levels = List.filled(@row_count * width, F32(0))
-    for row in 0..@row_count {
-      (first, stride) = match header.interleave {
-        :bsq => ((band * @row_count + row) * width, 1)
-        :bil => ((row * band_count + band) * width, 1)
-        :bip => (row * width * band_count + band, band_count)
-      }
-
-      line = bytes[first * header.sample_type.bytes..]
-      decode_line(header, line, stride, edit levels[row * width..(row + 1) * width])
-    }
-
-    levels
-  })
+// Whether the strip's extents, joined in order, are already *planes*: each band in turn, as
+// little-endian samples of 16 bits.
+pub fn Strip.is_planar(self, header: Header) -> Bool {
+  is_in_order = header.interleave is :bsq or (header.interleave is :bil and @row_count == 1)
+  is_in_order and header.sample_type.bytes == 2 and not header.is_big_endian
 }
 
-// Decodes every `stride`th sample. The loops for adjacent samples are apart, so that they
-// vectorize.
-simd fn decode_line(header: Header, bytes: [u8], stride: envi.Dimension, edit levels: [F32]) {
-  Header { sample_type, is_big_endian, .. } = header
-  bias = u16(-sample_type.lowest)
-  if sample_type is :unsigned8 and stride == 1 {
-    for i, byte in bytes[..levels.size] { levels[i] = F32(byte) }
-  } else if sample_type is :unsigned8 {
-    for i in 0..levels.size { levels[i] = F32(bytes[i * stride]) }
-  } else if stride == 1 {
-    line = bytes[..2 * levels.size]
-    for i in 0..levels.size {
-      levels[i] = level(line.load_le16(2 * i), is_big_endian, bias)
+// Turns the bytes of the strip's extents, joined in order, into planes.
+pub fn Strip.arrange(self, header: Header, stored: [u8], edit planes: [u8]) {
+  Header { width, band_count, sample_type, .. } = header
+  match header.interleave {
+    :bsq => widen(stored, sample_type, edit planes)
+    :bil => for band in 0..band_count {
+      for row in 0..@row_count {
+        line = stored.chunk(row * band_count + band, width * sample_type.bytes)
+        widen(line, sample_type, edit planes.chunk(band * @row_count + row, 2 * width))
+      }
     }
+    :bip => if sample_type.bytes == 2 {
+      split(stored, band_count, edit planes)
+    } else {
+      var wide = List.filled(planes.size, u8(0))
+      widen(stored, sample_type, edit wide)
+      split(wide, band_count, edit planes)
+    }
+  }
+
+  if sample_type.bytes == 2 and header.is_big_endian { swap_each(edit planes) }
+}
+
+simd fn widen(stored: [u8], sample_type: envi.SampleType, edit samples: [u8]) {
+  if sample_type.bytes == 2 {
+    samples.copy_from(stored)
   } else {
-    for i in 0..levels.size {
-      levels[i] = level(bytes.load_le16(2 * i * stride), is_big_endian, bias)
+    edit wide = samples[..2 * stored.size]
+    for i, byte in stored { wide.store_le16(2 * i, byte) }
+  }
+}
+
+simd fn swap_each(edit samples: [u8]) {
+  for i in 0..samples.size / 2 {
+    samples.store_le16(2 * i, samples.load_le16(2 * i).swap_bytes())
+  }
+}
+
+// Splits 16-bit samples that are stored by pixel. Vectors can only be shuffled for a number of
+// bands that's known in advance, so the usual ones each have their own code.
+fn split(stored: [u8], band_count: envi.Dimension, edit planes: [u8]) {
+  done = match band_count {
+    3 => split_groups<3>(stored, edit planes)
+    4 => split_groups<4>(stored, edit planes)
+    5 => split_groups<5>(stored, edit planes)
+    6 => split_groups<6>(stored, edit planes)
+    7 => split_groups<7>(stored, edit planes)
+    8 => split_groups<8>(stored, edit planes)
+    else => 0
+  }
+
+  count = stored.size / (2 * band_count)
+  for band in 0..band_count {
+    edit plane = planes.chunk(band, 2 * count)
+    for i in done..count {
+      plane.store_le16(2 * i, stored.load_le16(2 * (i * band_count + band)))
     }
   }
 }
 
-// `bias` is 32,768 for a signed sample, and otherwise 0.
-inline fn level(stored: u16, is_big_endian: Bool, bias: u16) -> F32 {
-  bits = if is_big_endian { stored.swap_bytes() } else { stored }
-  F32(i32(bits ^ bias) - i32(bias))
+// Splits 32 pixels of `n` bands at a time, and returns how many it did.
+simd fn split_groups<n>(stored: [u8], edit planes: [u8]) -> Size {
+  simd512.enable()
+
+  count = stored.size / (2 * n)
+  for group in 0..count / 32 {
+    bytes = stored.chunk(group, 64 * n)
+    var mixed = [[u16(0); 32]; n], bands = [[u16(0); 32]; n]
+    for part in 0..n {
+      for k in 0..32 { mixed[part][k] = bytes.load_le16(64 * part + 2 * k) }
+    }
+
+    for band in 0..n {
+      for k in 0..32 {
+        bands[band][k] = mixed[(n * k + band) / 32][(n * k + band) % 32]
+      }
+    }
+
+    for band in 0..n {
+      at = 2 * band * count + 64 * group
+      edit samples = planes[at..at + 64]
+      for k in 0..32 { samples.store_le16(2 * k, bands[band][k]) }
+    }
+  }
+
+  count / 32 * 32
 }

@@ -1,5 +1,6 @@
 import random
-import ./envi { Interleave, SampleType }
+import ./envi { Dimension, Interleave, SampleType }
+import ./pixels { Pixels }
 
 type Few = Int where 1 <= it <= 5
 
@@ -39,7 +40,22 @@ test "the strips of any layout hold each sample once, in order" (
   height: Few,
   band_count: Few,
   offset: u8,
-  max_samples: u8,
+  strip_rows: Few,
+  seed: u32,
+) {
+  expect_every_layout(width, height, band_count, offset, strip_rows, seed)
+}
+
+test "rows that are wide enough for vectors are split too" {
+  expect_every_layout(35, 3, each(3..=9), 0, 2, 1)
+}
+
+fn expect_every_layout(
+  width: Dimension,
+  height: Dimension,
+  band_count: Dimension,
+  offset: u8,
+  strip_rows: Few,
   seed: u32,
 ) {
   sample_type = each(SampleType.all)
@@ -59,9 +75,14 @@ test "the strips of any layout hold each sample once, in order" (
   expect file.size == header.file_size()
 
   var decoded = List.filled(band_count, List<F32>())
-  for strip in cut(header, max_samples) {
+  var pixels = Pixels.new(header)
+  for strip in Strip.whole(header).cut(strip_rows) {
     bytes = strip.extents(header).flat_map(extent => copy file[extent.at..extent.at + extent.size])
-    for band, part in strip.decode(header, bytes) { decoded[band].extend(part) }
+    pixels.resize(strip.row_count * width)
+    edit planes = pixels.planes[..2 * strip.row_count * width * band_count]
+    strip.arrange(header, bytes, edit planes)
+    if strip.is_planar(header) { expect planes == bytes }
+    for band, part in pixels.scene(0, pixels.count).bands { decoded[band].extend(part) }
   }
 
   expect decoded == levels.map(rows => rows.flat_map(line => line.map(level => F32(level))))

@@ -6,6 +6,7 @@ import ./change { Method, Verdict }
 import ./images { Capture }
 import ./margin { Margin, Row }
 import ./patches { Finder, Patch }
+import ./pixels { Pixels }
 import ./strips { Strip }
 
 // `totals` has the number of pixels for each Verdict.
@@ -20,7 +21,7 @@ pub fn Survey.of(
   on_row: fn([Verdict]) fails io.Error,
 ) -> Survey {
   header = before.image.header
-  batches = strips.cut(header).chunks(strips.batch_size).list()
+  batches = Strip.whole(header).cut(strips.rows_per_strip(header)).chunks(strips.batch_size).list()
   var margin = Margin.new(cloud_margin), finder = Finder.new()
   for index, batch in batches {
     var judged = List<Row>()
@@ -38,6 +39,10 @@ pub fn Survey.of(
 }
 
 fn judge_strip(before: Capture, after: Capture, method: Method, strip: Strip) -> List<Row> {
-  verdicts = method.compare(before.read(strip), after.read(strip))
+  var first = Pixels.new(before.image.header), second = Pixels.new(after.image.header)
+  var scratch = List<u8>()
+  before.read(strip, edit first, edit scratch)
+  after.read(strip, edit second, edit scratch)
+  verdicts = method.compare(first.scene(0, first.count), second.scene(0, second.count))
   verdicts.chunks(before.image.header.width).map(row => copy row)
 }

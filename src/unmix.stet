@@ -3,9 +3,10 @@ import cores
 import ./envi { Header }
 import ./images { Capture }
 import ./output { Draft }
+import ./pixels { Pixels }
 import ./screening { Limits, Readings }
 import ./solver { Solver }
-import ./strips
+import ./strips { Strip }
 
 const band_names: List<Text> = ["leaves", "dead wood", "soil", "shade", "fit error", "quality"]
 pub const pixel_bytes = 12
@@ -15,14 +16,41 @@ pub fn header_text(source: Header) -> Text {
   header.format([("file type", "ENVI Standard"), ("band names", "\{{band_names.join(", ")}}")])
 }
 
+// A core takes about this many pixels at a time.
+const job_size = 1 << 18
+
+// It unmixes this many at a time, so that their floats stay in its cache.
+const batch_size = 1 << 11
+
+// It writes up to each multiple of this many, where the system can use its larger pages.
+const write_size = 1 << 14
+
 pub fn write(capture: Capture, solver: Solver, limits: Limits, draft: Draft) {
   header = capture.image.header
-  _ = cores.map(strips.cut(header), strip => {
-    draft.write_at(
-      strip.first_row * header.width * pixel_bytes,
-      encode(capture.read(strip).read(solver, limits)),
-    )
-  })
+  jobs = Strip.whole(header).cut(job_size.ceil_div(header.width))
+  _ = cores.map(jobs, rows => write_rows(capture, rows, solver, limits, draft))
+}
+
+fn write_rows(capture: Capture, rows: Strip, solver: Solver, limits: Limits, draft: Draft) {
+  header = capture.image.header
+  var pixels = Pixels.new(header), scratch = List<u8>(), unwritten = List<u8>()
+  var done = rows.first_row * header.width
+  last = done + rows.row_count * header.width
+  unwritten.reserve_exact(min(write_size, last - done) * pixel_bytes)
+  for strip in rows.cut(strips.rows_per_strip(header)) {
+    capture.read(strip, edit pixels, edit scratch)
+    var start: Size = 0
+    while start < pixels.count {
+      size = min(batch_size - done % batch_size, pixels.count - start)
+      unwritten.extend(encode(pixels.scene(start, start + size).read(solver, limits)))
+      start += size
+      done += size
+      if done % write_size == 0 or done == last {
+        draft.write_at(done * pixel_bytes - unwritten.size, unwritten)
+        unwritten.clear()
+      }
+    }
+  }
 }
 
 spec fn written_total(bytes: [u8], at: Int) -> Int {
