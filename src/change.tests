@@ -1,15 +1,17 @@
+import ./pixels { Pixels }
 import ./samples { blue_roof, cloud, landsat, mixture }
 
 const thresholds = Thresholds { forest_cover: 750, damage_drop: 100, cleared_cover: 400 }
 
-fn verdict(before: [Int], after: [Int], masks: (F32, F32) = (0.0, 0.0)) -> Verdict {
-  limits = Limits { cloud_level: 2000.0, max_error: 200.0, max_shade: 850 }
+fn verdict(before: [Int], after: [Int], masks: (u8, u8) = (0, 0)) -> Verdict {
+  limits = Limits { cloud_level: 2000, max_error: 200.0, max_shade: 850 }
   method = Method { solver: Solver.new(landsat()), limits, thresholds }
-  method.compare(scene(before, masks.0), scene(after, masks.1))[0]
+  (first, second) = (strip_of(before, masks.0), strip_of(after, masks.1))
+  method.compare(first.scene(0, 1), second.scene(0, 1))[0]
 }
 
-fn scene(pixel: [Int], mask: F32) -> Scene {
-  Scene { bands: pixel.map(level => [F32(level)]), cloud_mask: [mask], no_data: -9999.0 }
+fn strip_of(pixel: [Int], mask: u8) -> Pixels {
+  Pixels { ..samples.stored([copy pixel], no_data: -9999), mask: [mask] }
 }
 
 const forest = mixture(450, 30, 20)  // Its cover is 900.
@@ -39,7 +41,7 @@ test "a problem on either date is reported in place of a change" {
   expect verdict(forest, pixel) == problem and verdict(pixel, bare) == problem
 }
 
-expect verdict(forest, bare, masks: each((1.0, 0.0), (0.0, 1.0), (1.0, 1.0))) == :cloudy
+expect verdict(forest, bare, masks: each((1, 0), (0, 1), (1, 1))) == :cloudy
 expect verdict(blue_roof, cloud) == :cloudy
 
 type Thousandths = Int where 0 <= it <= 1000

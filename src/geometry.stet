@@ -22,7 +22,31 @@ pub data Space {
   origin: List<F64>,         // a level for each band
   axes: List<List<F64>>,     // three unit vectors, each with a component for each band
   corners: List<List<F64>>,  // each ingredient's three coordinates
-  thinness: F64,             // the longest edge squared, over the least height
+  heights: List<F64>,        // each corner's distance from the plane of the other three
+  longest_edge: F64,
+  thinness: F64,  // the longest edge squared, over the least height
+}
+
+// Rounding is only bounded for pixels that are at most this far from their best mixture.
+pub fn Space.reach(self) -> F64 { @longest_edge / 8.0 }
+
+// Generous bounds on how far rounding can move such a pixel's mixture, as distances in image units.
+// They let a shortcut know when the full search would have to agree with it.
+pub data Rounding {
+  plain: F64,  // by the errors in the pixel's coordinates, and in the fractions that come from them
+  total: F64,  // by those, and by a near tie between two subsets going the wrong way
+}
+
+// `epsilon` is that of the floats that are used, and `distance` is from the pixel to its mixture.
+pub fn Space.rounding(self, epsilon: F64, distance: F64) -> Rounding {
+  radius = @longest_edge + distance  // The pixel is at most this far from the origin.
+  in_point = epsilon * (F64(@origin.size + 4) * radius + dot(@origin, @origin).sqrt())
+  in_form = 4.0 * epsilon * (radius + @longest_edge)
+
+  // A thin tetrahedron magnifies an error. In a tie, two squared distances are each off by up to
+  // 2 * distance * in_form, and that's enough to hide a step sideways of the square root of both.
+  plain = 16.0 * (in_point + in_form) * @thinness / @longest_edge
+  Rounding { plain, total: plain + (4.0 * distance * in_form).sqrt() }
 }
 
 pub fn Space.new(colors: Colors) -> Space {
@@ -32,16 +56,18 @@ pub fn Space.new(colors: Colors) -> Space {
   axes = orthonormal(offsets[..3], min_separation) else fail TooAlike {}
   corners = offsets.map(offset => axes.map(axis => dot(axis, offset)))
 
-  var least_height = F64.infinity(), longest_squared = 0.0
+  var heights = List<F64>(), longest_squared = 0.0
   for i, corner in corners {
     edges = [1, 2, 3].map(step => minus(corners[(i + step) % 4], corner))
     across = cross(minus(edges[1], edges[0]), minus(edges[2], edges[0]))
-    least_height = min(least_height, dot(across, edges[0]).abs() / dot(across, across).sqrt())
+    heights.push(dot(across, edges[0]).abs() / dot(across, across).sqrt())
     for edge in edges { longest_squared = max(longest_squared, dot(edge, edge)) }
   }
 
+  least_height = heights.min() else panic("there are four corners")
   if least_height <= min_separation { fail TooAlike {} }
-  Space { origin, axes, corners, thinness: longest_squared / least_height }
+  thinness = longest_squared / least_height
+  Space { origin, axes, corners, heights, longest_edge: longest_squared.sqrt(), thinness }
 }
 
 // A linear function of a point in the Space.

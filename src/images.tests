@@ -1,5 +1,4 @@
 import system { FakeDisk }
-import ./screening
 import ./samples { colors_csv, header_text, image_bytes, landsat, mixture }
 
 fn disk() -> FakeDisk {
@@ -21,23 +20,24 @@ fn refusal(image: Setting, mask: Setting? = none) -> Text {
 
 fn edit_file(name: Str, from: Str, to: Str) { Fs.files[name] = Fs.files[name].replace(from, to) }
 
-fn first_row(capture: Capture) -> screening.Scene {
+fn first_row(capture: Capture) -> Pixels {
   var row = Pixels.new(capture.image.header), scratch = List<u8>()
   capture.read(Strip { first_row: 0, row_count: 1 }, edit row, edit scratch)
-  row.scene(0, row.count)
+  row
 }
 
 test "reads an image with its mask" {
-  scene = first_row(Capture.open("a.img", "mask", landsat()))
-  expect scene.bands[0] == [120.0, 1800.0] and scene.bands[5] == [680.0, 6650.0]
-  expect scene.cloud_mask == [0.0, 7.0]
-  expect first_row(Capture.open("a.img", none, landsat())).cloud_mask == [0.0, 0.0]
+  row = first_row(Capture.open("a.img", "mask", landsat()))
+  bands = row.scene(0, row.count).bands
+  expect samples.levels(bands[0]) == [120, 1800] and samples.levels(bands[5]) == [680, 6650]
+  expect row.mask == [0, 7]
+  expect first_row(Capture.open("a.img", none, landsat())).mask == [0, 0]
 }
 
 test "either byte of a 16-bit mask marks a cloud" {
   Fs.files["mask"] = each(copy [u8(0), 0, 0, 1][..], copy [u8(0), 0, 1, 0][..])
   edit_file("mask.hdr", "data type = 1", "data type = 12")
-  expect first_row(Capture.open("a.img", "mask", landsat())).cloud_mask == [0.0, 1.0]
+  expect first_row(Capture.open("a.img", "mask", landsat())).mask == [0, 1]
 }
 
 test "the header has to be beside the image" {

@@ -2,6 +2,7 @@
 import cli
 import io
 import system
+import ./bands
 import ./change { Cover, CoverDrop, Method, Thresholds }
 import ./change_map
 import ./colors { Colors }
@@ -61,7 +62,7 @@ Compare is cli.Cli {
 
 fn Options.limits(self, colors: Colors) -> Limits {
   Limits {
-    cloud_level: @cloud_level else screening.default_cloud_level(colors),
+    cloud_level: bands.level_below(@cloud_level else screening.default_cloud_level(colors)),
     max_error: @max_error else screening.default_max_error(colors),
     max_shade: @max_shade,
   }

@@ -1,5 +1,7 @@
 // Colors and pixels that several modules' tests share.
+import ./bands
 import ./colors { Colors }
+import ./pixels { Pixels }
 
 // Surface reflectance times 10,000, in Landsat's six bands.
 pub const colors_csv = """
@@ -16,10 +18,10 @@ pub fn landsat() -> Colors {
 
 // The pixel that has these thousandths of leaves, dead wood and soil. The rest is shade.
 pub fn mixture(leaves: Int, dead_wood: Int, soil: Int) -> List<Int> {
-  levels = landsat().levels
+  colors = landsat().levels
   List.filled_by(6, band => {
     total =
-      F64(leaves) * levels[0][band] + F64(dead_wood) * levels[1][band] + F64(soil) * levels[2][band]
+      F64(leaves) * colors[0][band] + F64(dead_wood) * colors[1][band] + F64(soil) * colors[2][band]
     (total / 1000.0).round().to_int() else panic("it's a small number")
   })
 }
@@ -28,6 +30,23 @@ pub const cloud: List<Int> = [7000, 7200, 7400, 8000, 6500, 5000]
 
 // Nothing in a forest has this color, though it isn't bright in every band.
 pub const blue_roof: List<Int> = [4000, 2000, 900, 1500, 1000, 800]
+
+// Holds pixels as a strip that was just read would. Its samples are signed if any level is
+// negative.
+pub fn stored(pixels: [List<Int>], no_data: bands.Level? = none) -> Pixels {
+  bias: u16 = if pixels.any(pixel => pixel.any(level => level < 0)) { 32_768 } else { 0 }
+  var strip = Pixels { band_count: pixels[0].size, bias, no_data }
+  for band in 0..strip.band_count {
+    for pixel in pixels { strip.planes.put_le16(u16.wrap(pixel[band])) }
+  }
+
+  strip.resize(pixels.size)
+  strip
+}
+
+pub fn levels(band: bands.Band) -> List<Int> {
+  List.filled_by(band.samples.size / 2, pixel => Int(band.level(pixel)))
+}
 
 pub const map_info = "UTM, 1, 1, 600000, 9500000, 30, 30, 21, South, WGS-84"
 

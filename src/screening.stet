@@ -1,7 +1,9 @@
 // Unmixes one date's pixels, and decides which of them can be trusted.
+import cpu/simd512
+import ./bands { Band, Level }
 import ./colors { Colors }
 import ./shares { Share, Shares }
-import ./solver { Band, Solver }
+import ./solver { Solver }
 
 // A pixel gets the first of these problems that it has. Saved images hold each case's position.
 pub type Quality =
@@ -14,7 +16,7 @@ pub type Quality =
 // A good pixel always has a lit part, whose leaf cover can be measured.
 pub type MaxShade = u16 where it < shares.whole
 
-pub data Limits { cloud_level: F32, max_error: F32, max_shade: MaxShade }
+pub data Limits { cloud_level: Level, max_error: F32, max_shade: MaxShade }
 
 // A fortieth of the colors' range, so that it suits images of any scale.
 pub fn default_max_error(colors: Colors) -> F32 { F32((colors.highest() - colors.lowest()) / 40.0) }
@@ -32,17 +34,17 @@ pub fn default_cloud_level(colors: Colors) -> F32 {
 }
 
 // A run of pixels on one date. The mask is 0 where the sky is clear.
-pub data Scene { bands: List<Band>, cloud_mask: Band, no_data: F32? = none }
-  where every band in bands { band.size == cloud_mask.size }
+pub data Scene { bands: List<Band>, cloud_mask: [u8], no_data: Level? = none }
+  where every band in bands { band.samples.size == 2 * cloud_mask.size }
 
 pub fn Scene.pixel_count(self) -> Size { @cloud_mask.size }
 
-pub spec fn Scene.is_cloudy(self, pixel: Int, cloud_level: F32) -> Bool {
-  @cloud_mask[pixel] != 0.0 or every band in @bands { band[pixel] > cloud_level }
+pub spec fn Scene.is_cloudy(self, pixel: Int, cloud_level: Level) -> Bool {
+  @cloud_mask[pixel] != 0 or every band in @bands { band.level(pixel) > cloud_level }
 }
 
 pub spec fn Scene.lacks_data(self, pixel: Int) -> Bool {
-  @no_data is some(no_data) and any band in @bands { band[pixel] == no_data }
+  @no_data is some(no_data) and any band in @bands { band.level(pixel) == no_data }
 }
 
 pub data Readings { shares: List<Shares>, errors: List<F32>, qualities: List<Quality> }
@@ -67,30 +69,39 @@ simd fn Scene.gaps(self) -> List<Bool> {
   claim result.size == @pixel_count()
   claim every pixel in 0..result.size { result[pixel] == @lacks_data(pixel) }
 
+  simd512.enable()
+
   var gaps = List.filled(@pixel_count(), false)
   no_data = @no_data else return gaps
   for band in @bands {
-    for pixel in 0..gaps.size { gaps[pixel] |= band[pixel] == no_data }
+    missing = u16.of(no_data + i32(band.bias)) else continue
+    for pixel in 0..gaps.size { gaps[pixel] |= band.rank(pixel) == missing }
   }
 
   gaps
 }
 
-simd fn Scene.clouds(self, cloud_level: F32) -> List<Bool> {
+simd fn Scene.clouds(self, cloud_level: Level) -> List<Bool> {
   claim result.size == @pixel_count()
   claim every pixel in 0..result.size { result[pixel] == @is_cloudy(pixel, cloud_level) }
 
+  simd512.enable()
+
   var clouds = List.filled(@pixel_count(), true)
   for band in @bands {
-    for pixel in 0..clouds.size { clouds[pixel] &= band[pixel] > cloud_level }
+    if cloud_level < -i32(band.bias) { continue }
+    limit = u16(min(cloud_level + i32(band.bias), 65_535))
+    for pixel in 0..clouds.size { clouds[pixel] &= band.rank(pixel) > limit }
   }
 
-  for pixel in 0..clouds.size { clouds[pixel] |= @cloud_mask[pixel] != 0.0 }
+  for pixel in 0..clouds.size { clouds[pixel] |= @cloud_mask[pixel] != 0 }
   clouds
 }
 
 simd fn grade(fits: solver.Fits, gaps: [Bool], clouds: [Bool], limits: Limits) -> List<Quality> {
   require gaps.size == fits.shares.size, clouds.size == gaps.size
+
+  simd512.enable()
 
   var qualities = List.filled(gaps.size, Quality.good)
   for pixel in 0..qualities.size {

@@ -1,10 +1,11 @@
 import ./samples { blue_roof, cloud, landsat, mixture }
 
-const limits = Limits { cloud_level: 2000.0, max_error: 200.0, max_shade: 850 }
+const limits = Limits { cloud_level: 2000, max_error: 200.0, max_shade: 850 }
 
-fn quality_of(pixel: [Int], mask: F32 = 0.0, no_data: F32? = none) -> Quality {
-  scene = Scene { bands: pixel.map(level => [F32(level)]), cloud_mask: [mask], no_data }
-  scene.read(Solver.new(landsat()), limits).qualities[0]
+fn quality_of(pixel: [Int], mask: u8 = 0, no_data: Level? = none) -> Quality {
+  var strip = samples.stored([copy pixel], no_data)
+  strip.mask[0] = mask
+  strip.scene(0, 1).read(Solver.new(landsat()), limits).qualities[0]
 }
 
 expect default_max_error(landsat()) == 192.5
@@ -14,7 +15,7 @@ expect quality_of(mixture(450, 30, 20)) == :good
 expect quality_of(mixture(0, 0, 1000)) == :good
 expect quality_of(cloud) == :cloudy
 expect quality_of(blue_roof) == :bad_fit
-expect quality_of(mixture(450, 30, 20), mask: each(1.0, 255.0, -1.0)) == :cloudy
+expect quality_of(mixture(450, 30, 20), mask: each(1, 128, 255)) == :cloudy
 
 test "each limit is itself allowed" {
   expect quality_of(mixture(150, 0, 0)) == :good
@@ -28,5 +29,5 @@ test "each limit is itself allowed" {
 test "one missing band is enough" {
   var pixel = mixture(450, 30, 20)
   pixel[each(0..6)] = 0
-  expect quality_of(pixel, mask: each(0.0, 1.0), no_data: 0.0) == :no_data
+  expect quality_of(pixel, mask: each(0, 1), no_data: 0) == :no_data
 }

@@ -6,8 +6,8 @@ import ./samples { landsat, mixture }
 const tolerance = 0.1  // in image units
 
 fn fit_pixels(colors: Colors, pixels: [List<Int>]) -> Fits {
-  bands = List.filled_by(colors.band_count(), band => pixels.map(pixel => F32(pixel[band])))
-  Solver.new(colors).fit(bands, pixels.size)
+  strip = samples.stored(pixels)
+  Solver.new(colors).fit(strip.scene(0, strip.count).bands, strip.count)
 }
 
 // Also checks that the shares belong to that error: rounding them moves no band by more than two
@@ -55,10 +55,10 @@ test "a pixel that's darker than shade is all shade, with the difference as its 
   expect fits.errors[0].is_near(30.0, 0.01)
 }
 
-test "shares and errors match the plain version's, on both sides of a tile's edge" {
+test "shares and errors match the plain version's, in whole groups and in the last one" {
   var rng = random.new(1)
   colors = landsat()
-  pixels = List.filled_by(tile_size + 37, _ => {
+  pixels = List.filled_by(16 * group_size + 37, _ => {
     mixture(rng.between(-300, 900), rng.between(-300, 700), rng.between(-300, 700))
       .map(level => level + rng.between(-100, 100))
   })
@@ -106,6 +106,65 @@ test "errors match the plain version's for many bands, and for colors that are a
 
   far = List.filled_by(band_count, _ => lowest + rng.below(65_536))
   expect_plain_errors(Colors { levels }, near + [far]) catch geometry.TooAlike(_) {}
+}
+
+test "a pixel's fit doesn't depend on its neighbors, even if they repeat it" (seed: u32) {
+  var rng = random.new(seed)
+  var pixel = mixture(450, 30, 20), pixels = List<List<Int>>()
+  for _ in 0..4 * group_size + 3 {
+    if rng.chance(0.04) { pixel[rng.below(6)] += rng.between(-300, 300) }
+    pixels.push(pixel)
+  }
+
+  fits = fit_pixels(landsat(), pixels)
+  for i in 0..pixels.size {
+    if i > 0 and pixels[i] == pixels[i - 1] {
+      expect (fits.shares[i], fits.errors[i]) == (fits.shares[i - 1], fits.errors[i - 1])
+    } else {
+      alone = fit_pixels(landsat(), pixels[i..i + 1])
+      expect (fits.shares[i], fits.errors[i]) == (alone.shares[0], alone.errors[0])
+    }
+  }
+}
+
+// Most of the points are close to an edge or a face, where subsets nearly tie.
+fn expect_same_as_every_subset<T: Float + Ordered>(
+  kernel: Kernel<T>,
+  space: Space,
+  edit rng: random.Rng,
+) {
+  fractions = List.filled_by(3, _ => (rng.float() - 0.2) * [1.0, 0.5, 0.01, 1e-5][rng.below(4)])
+  var point = [T(0); 3]
+  for axis in 0..3 {
+    for i, fraction in fractions { point[axis] += T(fraction * space.corners[i][axis]) }
+  }
+
+  points = Points {
+    x: [point[0]; group_size],
+    y: [point[1]; group_size],
+    z: [point[2]; group_size],
+  }
+
+  (quick, full) = (kernel.nearest(points), kernel.try_every_subset(points))
+  expect Mixtures { ..quick, clearance: full.clearance } == full
+}
+
+test "trying four subsets first changes no answer" (seed: u32) {
+  var rng = random.new(seed)
+  var colors = landsat()
+  if rng.chance(0.5) {
+    spread = [30, 1_000, 30_000][rng.below(3)]
+    for edit color in colors.levels { color = color.map(_ => Level(F64(rng.below(spread)))) }
+  }
+
+  space = Space.new(colors) catch _ { return }
+  solver = Solver.new(colors)
+  for _ in 0..40 {
+    match solver {
+      :fast(kernel) => expect_same_as_every_subset(kernel, space, edit rng)
+      :precise(kernel) => expect_same_as_every_subset(kernel, space, edit rng)
+    }
+  }
 }
 
 test "real colors get the fast kernel" { expect Solver.new(landsat()) is :fast(_) }

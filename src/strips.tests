@@ -1,12 +1,13 @@
 import random
 import ./envi { Dimension, Interleave, SampleType }
 import ./pixels { Pixels }
+import ./samples
 
 type Few = Int where 1 <= it <= 5
 
 // Writes levels[band][row][column] as the format describes.
 fn encode(header: Header, levels: [List<List<Int>>]) -> List<u8> {
-  var samples = List<((Int, Int, Int), Int)>()
+  var placed = List<((Int, Int, Int), Int)>()
   for band, rows in levels {
     for row, line in rows {
       for column, level in line {
@@ -16,13 +17,13 @@ fn encode(header: Header, levels: [List<List<Int>>]) -> List<u8> {
           :bip => (row, column, band)
         }
 
-        samples.push((position, level))
+        placed.push((position, level))
       }
     }
   }
 
   var file = List.filled(header.offset, u8(0xee))
-  for (_, level) in samples.sorted() {
+  for (_, level) in placed.sorted() {
     if header.sample_type is :unsigned8 {
       file.push(u8(level))
     } else if header.is_big_endian {
@@ -74,7 +75,7 @@ fn expect_every_layout(
   file = encode(header, levels)
   expect file.size == header.file_size()
 
-  var decoded = List.filled(band_count, List<F32>())
+  var decoded = List.filled(band_count, List<Int>())
   var pixels = Pixels.new(header)
   for strip in Strip.whole(header).cut(strip_rows) {
     bytes = strip.extents(header).flat_map(extent => copy file[extent.at..extent.at + extent.size])
@@ -82,8 +83,10 @@ fn expect_every_layout(
     edit planes = pixels.planes[..2 * strip.row_count * width * band_count]
     strip.arrange(header, bytes, edit planes)
     if strip.is_planar(header) { expect planes == bytes }
-    for band, part in pixels.scene(0, pixels.count).bands { decoded[band].extend(part) }
+    for band, part in pixels.scene(0, pixels.count).bands {
+      decoded[band].extend(samples.levels(part))
+    }
   }
 
-  expect decoded == levels.map(rows => rows.flat_map(line => line.map(level => F32(level))))
+  expect decoded == levels.map(rows => rows.flatten())
 }

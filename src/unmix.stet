@@ -1,5 +1,6 @@
 // Writes an image of each pixel's shares.
 import cores
+import cpu/simd512
 import ./envi { Header }
 import ./images { Capture }
 import ./output { Draft }
@@ -19,7 +20,7 @@ pub fn header_text(source: Header) -> Text {
 // A core takes about this many pixels at a time.
 const job_size = 1 << 18
 
-// It unmixes this many at a time, so that their floats stay in its cache.
+// It unmixes this many at a time, so that the results stay in its cache.
 const batch_size = 1 << 11
 
 // It writes up to each multiple of this many, where the system can use its larger pages.
@@ -33,21 +34,23 @@ pub fn write(capture: Capture, solver: Solver, limits: Limits, draft: Draft) {
 
 fn write_rows(capture: Capture, rows: Strip, solver: Solver, limits: Limits, draft: Draft) {
   header = capture.image.header
-  var pixels = Pixels.new(header), scratch = List<u8>(), unwritten = List<u8>()
+  var pixels = Pixels.new(header), scratch = List<u8>()
   var done = rows.first_row * header.width
   last = done + rows.row_count * header.width
-  unwritten.reserve_exact(min(write_size, last - done) * pixel_bytes)
+  var bytes = List.filled(min(write_size, last - done) * pixel_bytes, u8(0)), unwritten: Size = 0
   for strip in rows.cut(strips.rows_per_strip(header)) {
     capture.read(strip, edit pixels, edit scratch)
     var start: Size = 0
     while start < pixels.count {
       size = min(batch_size - done % batch_size, pixels.count - start)
-      unwritten.extend(encode(pixels.scene(start, start + size).read(solver, limits)))
+      readings = pixels.scene(start, start + size).read(solver, limits)
+      encode(readings, edit bytes[unwritten..unwritten + size * pixel_bytes])
+      unwritten += size * pixel_bytes
       start += size
       done += size
       if done % write_size == 0 or done == last {
-        draft.write_at(done * pixel_bytes - unwritten.size, unwritten)
-        unwritten.clear()
+        draft.write_at(done * pixel_bytes - unwritten, bytes[..unwritten])
+        unwritten = 0
       }
     }
   }
@@ -57,13 +60,12 @@ spec fn written_total(bytes: [u8], at: Int) -> Int {
   bytes.load_le16(at) + bytes.load_le16(at + 2) + bytes.load_le16(at + 4) + bytes.load_le16(at + 6)
 }
 
-fn encode(readings: Readings) -> List<u8> {
-  claim result.size == readings.shares.size * pixel_bytes
-  claim every pixel in 0..readings.shares.size {
-    written_total(result, pixel * pixel_bytes) == 1000
-  }
+simd fn encode(readings: Readings, edit bytes: [u8]) {
+  require bytes.size == readings.shares.size * pixel_bytes
+  claim every pixel in 0..readings.shares.size { written_total(bytes, pixel * pixel_bytes) == 1000 }
 
-  var bytes = List.filled(readings.shares.size * pixel_bytes, u8(0))
+  simd512.enable()
+
   for pixel, shares in readings.shares {
     at = pixel * pixel_bytes
     bytes.store_le16(at, shares.leaves)
@@ -75,6 +77,4 @@ fn encode(readings: Readings) -> List<u8> {
     bytes.store_le16(at + 8, u16((readings.errors[pixel] + 0.5).to_int_clamped(0, 65_535)))
     bytes.store_le16(at + 10, u16(Int(readings.qualities[pixel])))
   }
-
-  bytes
 }
