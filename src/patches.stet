@@ -2,6 +2,7 @@
 // at a side or a corner, as the pixels of a slanting skid trail do.
 import graph
 import ./change { Verdict }
+import ./patch_list { Patch, PatchList }
 
 // Neighbors in a row that have one verdict. `end` is the column after the last.
 pub data Run { verdict: Verdict, start: u32, end: u32 }
@@ -16,17 +17,6 @@ pub fn runs(row: [Verdict]) -> List<Run> {
   }
 
   found
-}
-
-// The bounds are the first and last row and column that have one of its pixels.
-pub data Patch { verdict: Verdict, pixels: Int, top: u32, left: u32, bottom: u32, right: u32 }
-
-fn Patch.absorb(edit self, other: Patch) {
-  @pixels += other.pixels
-  @top = min(@top, other.top)
-  @left = min(@left, other.left)
-  @bottom = max(@bottom, other.bottom)
-  @right = max(@right, other.right)
 }
 
 // Takes an image's rows from the top, and remembers only the last of them.
@@ -79,6 +69,7 @@ fn Finder.attach(edit self, run: Run, above: [(Run, Size)]) -> Size {
     left: run.start,
     bottom: @row,
     right: run.end - 1,
+    first_column: run.start,
   }
 
   if first_touched is some(piece) {
@@ -92,7 +83,7 @@ fn Finder.attach(edit self, run: Run, above: [(Run, Size)]) -> Size {
 
 // Returns the patches, largest first. Those of one size are in the order that their first pixels
 // came in.
-pub fn Finder.finish(take self) -> List<Patch> {
+pub fn Finder.finish(take self, width: Size) -> PatchList {
   var patches = take @pieces
   for piece in 0..patches.size {
     root = @joined.find(piece)
@@ -101,7 +92,11 @@ pub fn Finder.finish(take self) -> List<Patch> {
     patches[piece].pixels = 0
   }
 
-  patches.retain(patch => patch.pixels > 0)
-  patches.sort_by_int(patch => -patch.pixels)
-  patches
+  var list = PatchList.new(width, @row)
+  for patch in patches {
+    if patch.pixels > 0 { list.add(patch) }
+  }
+
+  list.sort()
+  list
 }

@@ -6,6 +6,12 @@ fn finder_of(grid: [List<Verdict>]) -> Finder {
   finder
 }
 
+fn listed(list: PatchList) -> List<Patch> {
+  var patches = List<Patch>()
+  list.each(0, list.size(), patch => patches.push(patch))
+  patches
+}
+
 // The sizes of the patches of #.
 fn sizes(rows: [Str]) -> List<Int> {
   grid = rows.map(row => row.bytes.map(symbol => if symbol == '#' {
@@ -14,7 +20,7 @@ fn sizes(rows: [Str]) -> List<Int> {
     Verdict.cloudy
   }))
 
-  finder_of(grid).finish().map(patch => patch.pixels)
+  listed(finder_of(grid).finish(grid[0].size)).map(patch => patch.pixels)
 }
 
 expect sizes(["   "]) == []
@@ -55,6 +61,7 @@ fn flood_fill(grid: [List<Verdict>]) -> List<Patch> {
         left: columns[0],
         bottom: rows[last],
         right: columns[last],
+        first_column: u32(first),
       })
     }
   }
@@ -71,5 +78,5 @@ test "patches match a flood fill's, and every pixel is counted once" (seed: u32)
   finder = finder_of(grid)
   expect finder.totals
     == Verdict.all.map(verdict => grid.sum(row => row.count(pixel => pixel == verdict)))
-  expect finder.finish() == flood_fill(grid)
+  expect listed(finder.finish(width)) == flood_fill(grid)
 }

@@ -1,6 +1,6 @@
 // What `compare` prints. Each `pixel_area` is in square meters.
 import ./change { Verdict }
-import ./patches { Patch }
+import ./patch_list { PatchList }
 import ./survey { Survey }
 
 const square_meters_per_hectare = 10_000.0
@@ -9,17 +9,47 @@ fn hectares(pixels: Int, pixel_area: F64) -> Text {
   (F64(pixels) * pixel_area / square_meters_per_hectare).to_fixed(4)
 }
 
-pub fn write_patches<E>(patches: [Patch], pixel_area: F64, add: fn([u8]) fails E) {
+// Each core formats this many lines at a time.
+const lines_per_page = 1 << 11
+
+pub fn write_patches<E>(patches: PatchList, pixel_area: F64, add: fn([u8]) fails E) {
   add("patch,class,pixels,hectares,top,left,bottom,right\n")
-  var line = ""
-  for index, patch in patches {
-    line.clear()
-    line.add(
-      "{index + 1},{patch.verdict.name},{patch.pixels},{hectares(patch.pixels, pixel_area)},"
-    )
-    line.add("{patch.top},{patch.left},{patch.bottom},{patch.right}\n")
-    add(line)
+  count = patches.size()
+  var pages = List.filled(min(count.ceil_div(lines_per_page), 8), List<u8>()), done: Size = 0
+  while done < count {
+    pages.parallel_each((i, edit page) => {
+      start = done + i * lines_per_page
+      format_lines(patches, start, start + lines_per_page, pixel_area, edit page)
+    })
+
+    for page in pages { add(page) }
+    done += pages.size * lines_per_page
   }
+}
+
+fn format_lines(patches: PatchList, start: Size, end: Size, pixel_area: F64, edit page: List<u8>) {
+  page.clear()
+
+  // Neighbors in the list are mostly of one size, and share these columns.
+  var number = start, pixels = 0, area_columns = ""
+  patches.each(start, end, patch => {
+    if patch.pixels != pixels {
+      pixels = patch.pixels
+      area_columns = ",{pixels},{hectares(pixels, pixel_area)}"
+    }
+
+    number += 1
+    page.extend_number(number, 10)
+    page.push(',')
+    page.extend(patch.verdict.name)
+    page.extend(area_columns)
+    for bound in [patch.top, patch.left, patch.bottom, patch.right] {
+      page.push(',')
+      page.extend_number(bound, 10)
+    }
+
+    page.push('\n')
+  })
 }
 
 // Accounts for every pixel, so that a reader sees how much couldn't be judged.
@@ -31,7 +61,7 @@ pub fn summary(survey: Survey, pixel_area: F64) -> Text {
 
     var line = "{verdict.name.pad_end(10)} {hectares(pixels, pixel_area).pad_start(13)} ha"
     if verdict.was_forest() {
-      count = survey.patches.count(patch => patch.verdict == verdict)
+      count = survey.patches.counts[Int(verdict)]
       line.add(" in {count.with_noun("patch", "patches")}")
     }
 

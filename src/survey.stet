@@ -5,12 +5,13 @@ import parallel
 import ./change { Method, Verdict }
 import ./images { Capture }
 import ./margin { Margin, Row }
-import ./patches { Finder, Patch }
+import ./patch_list { PatchList }
+import ./patches { Finder }
 import ./pixels { Pixels }
 import ./strips { Strip }
 
 // `totals` has the number of pixels for each Verdict.
-pub data Survey { patches: List<Patch>, totals: List<Int> }
+pub data Survey { patches: PatchList, totals: List<Int> }
 
 // Passes each row's verdicts to `on_row`, from the top.
 pub fn Survey.of(
@@ -35,7 +36,7 @@ pub fn Survey.of(
   }
 
   totals = copy finder.totals
-  Survey { patches: finder.finish(), totals }
+  Survey { patches: finder.finish(header.width), totals }
 }
 
 fn judge_strip(before: Capture, after: Capture, method: Method, strip: Strip) -> List<Row> {
