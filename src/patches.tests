@@ -1,8 +1,12 @@
 import random
 
-fn finder_of(grid: [List<Verdict>]) -> Finder {
-  var finder = Finder.new()
-  for row in grid { finder.add_row(runs(row)) }
+fn finder_of(grid: [List<Verdict>], edit rng: random.Rng) -> Finder {
+  var finder = Finder.new(grid[0].size, grid.size)
+  for row in grid {
+    finder.add_row(row)
+    if rng.chance(0.3) { finder.settle() }
+  }
+
   finder
 }
 
@@ -20,7 +24,8 @@ fn sizes(rows: [Str]) -> List<Int> {
     Verdict.cloudy
   }))
 
-  listed(finder_of(grid).finish(grid[0].size)).map(patch => patch.pixels)
+  var rng = random.new(0)
+  listed(finder_of(grid, edit rng).finish()).map(patch => patch.pixels)
 }
 
 expect sizes(["   "]) == []
@@ -72,11 +77,21 @@ fn flood_fill(grid: [List<Verdict>]) -> List<Patch> {
 test "patches match a flood fill's, and every pixel is counted once" (seed: u32) {
   var rng = random.new(seed)
   (width, height) = (1 + rng.below(14), 1 + rng.below(14))
+  expect_flood_fill(width, height, edit rng)
+}
+
+test "so do those of rows that are wide enough for vectors, and to need settling" {
+  (width, height) = each((64, 3), (65, 3), (66, 3), (200, 40))
+  var rng = random.new(each(1, 2, 3))
+  expect_flood_fill(width, height, edit rng)
+}
+
+fn expect_flood_fill(width: Size, height: Size, edit rng: random.Rng) {
   palette = List.filled_by(1 + rng.below(5), _ => Verdict.all[rng.below(6)])
   grid = List.filled_by(height, _ => List.filled_by(width, _ => palette[rng.below(palette.size)]))
 
-  finder = finder_of(grid)
-  expect finder.totals
+  finder = finder_of(grid, edit rng)
+  expect finder.totals[..]
     == Verdict.all.map(verdict => grid.sum(row => row.count(pixel => pixel == verdict)))
-  expect listed(finder.finish(width)) == flood_fill(grid)
+  expect listed(finder.finish()) == flood_fill(grid)
 }

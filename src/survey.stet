@@ -1,7 +1,6 @@
 // Compares two whole images, on all cores.
 import cores
 import io
-import parallel
 import ./change { Method, Verdict }
 import ./images { Capture }
 import ./margin { Margin, Row }
@@ -11,7 +10,7 @@ import ./pixels { Pixels }
 import ./strips { Strip }
 
 // `totals` has the number of pixels for each Verdict.
-pub data Survey { patches: PatchList, totals: List<Int> }
+pub data Survey { patches: PatchList, totals: [Int; 8] }
 
 // Passes each row's verdicts to `on_row`, from the top.
 pub fn Survey.of(
@@ -23,7 +22,7 @@ pub fn Survey.of(
 ) -> Survey {
   header = before.image.header
   batches = Strip.whole(header).cut(strips.rows_per_strip(header)).chunks(strips.batch_size).list()
-  var margin = Margin.new(cloud_margin), finder = Finder.new()
+  var margin = Margin.new(cloud_margin), finder = Finder.new(header.width, header.height)
   for index, batch in batches {
     var judged = List<Row>()
     for rows in take cores.map(batch, strip => judge_strip(before, after, method, strip)) {
@@ -32,11 +31,11 @@ pub fn Survey.of(
 
     rows = margin.add(judged, is_last: index == batches.size - 1)
     for row in rows { on_row(row) }
-    for runs in parallel.map(rows, row => patches.runs(row)) { finder.add_row(runs) }
+    for row in rows { finder.add_row(row) }
   }
 
   totals = copy finder.totals
-  Survey { patches: finder.finish(header.width), totals }
+  Survey { patches: finder.finish(), totals }
 }
 
 fn judge_strip(before: Capture, after: Capture, method: Method, strip: Strip) -> List<Row> {
