@@ -1,6 +1,7 @@
 // An ENVI classification image, with a byte for each pixel's Verdict.
 import ./change { Verdict }
 import ./envi { Header }
+import ./output { Draft }
 
 table color(verdict: Verdict) -> Str {
   :no_data    => "0, 0, 0"
@@ -22,4 +23,33 @@ pub fn header_text(source: Header) -> Text {
   ])
 }
 
-pub fn encode(verdicts: [Verdict]) -> List<u8> { verdicts.map(verdict => u8(Int(verdict))) }
+// Gathers verdicts, and writes them to one part of a map.
+pub type MapWriter { at: Size, unwritten: List<u8> = [] }
+
+// It writes up to each multiple of this many, where the system can use its larger pages.
+const write_size = 1 << 17
+
+// `at` is the first verdict's position in the map.
+pub fn MapWriter.new(at: Size) -> MapWriter { MapWriter { at } }
+
+pub fn MapWriter.add(edit self, verdicts: [Verdict], map: Draft) {
+  var done: Size = 0
+  while done < verdicts.size {
+    room = write_size - @at % write_size - @unwritten.size
+    count = min(room, verdicts.size - done)
+    encode(verdicts[done..done + count], edit @unwritten)
+    done += count
+    if count == room { @flush(map) }
+  }
+}
+
+pub fn MapWriter.flush(edit self, map: Draft) {
+  if @unwritten.is_empty() { return }
+  map.write_at(@at, @unwritten)
+  @at += @unwritten.size
+  @unwritten.clear()
+}
+
+simd fn encode(verdicts: [Verdict], edit bytes: List<u8>) {
+  for verdict in verdicts { bytes.push(u8(Int(verdict))) }
+}

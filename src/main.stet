@@ -106,24 +106,14 @@ fn run_compare(setup: Setup, first: cli.File, second: cli.File, choices: Compare
   thresholds = Thresholds { forest_cover, damage_drop, cleared_cover }
   method = Method { solver: setup.solver, limits: setup.limits, thresholds }
   survey = match choices.out {
-    none => Survey.of(before, after, method, cloud_margin, _ => {})
+    none => Survey.of(before, after, method, cloud_margin, none)
     some(folder) => {
       header = change_map.header_text(placed.header)
       inputs = before.paths() + after.paths() + [setup.colors_path]
-      output.save_image(
-        folder.path(),
-        "change",
-        header,
-        placed.header.pixel_count(),
-        inputs,
-        draft => {
-          var at: Size = 0
-          Survey.of(before, after, method, cloud_margin, row => {
-            draft.write_at(at, change_map.encode(row))
-            at += row.size
-          })
-        },
-      )
+      size = placed.header.pixel_count()
+      output.save_image(folder.path(), "change", header, size, inputs, draft => {
+        Survey.of(before, after, method, cloud_margin, draft)
+      })
     }
   }
 

@@ -1,54 +1,84 @@
 // Sets aside the pixels around each cloud. A cloud's edge is thin enough to fit well, as forest
 // with a little more soil, and would otherwise be reported as a ring of damage.
-import parallel
+import cpu/simd512
 import ./change { Verdict }
 
-pub type Row = List<Verdict>
-
-// Takes an image's rows from the top, and holds each back until the rows below it have come.
+// Takes rows from the top, and keeps each until the rows below it have come.
 pub type Margin {
   pixels: u8,
-  rows: List<Row> = [],
-  returned: Size = 0,  // how many of `rows` are only kept for the sake of those below them
+  rows: List<List<Verdict>> = [],  // the last `pixels + 1` rows, as a ring
+  added: Size = 0,
+  clear_rows: List<u16>,  // for each column, how many rows have been added since its last cloud
+  // These have a flag for each column, and a border of `pixels` on both sides.
+  near: List<Bool>,
+  spare: List<Bool>,
 }
 
-pub fn Margin.new(pixels: u8) -> Margin { Margin { pixels } }
+// A cloud that's this many rows up is beyond any margin.
+const far: u16 = 1000
 
-// Returns the next rows that are finished, which is all the rest if these are the image's last.
-pub fn Margin.add(edit self, take rows: List<Row>, is_last: Bool) -> List<Row> {
-  @rows.append(rows)
-  ready = if is_last { @rows.size } else { max(@returned, @rows.size - @pixels) }
-  finished = parallel.filled_by(ready - @returned, i => {
-    at = @returned + i
-    widen_clouds(@rows[at], @rows[max(0, at - @pixels)..min(@rows.size, at + @pixels + 1)], @pixels)
-  })
-
-  unneeded = max(0, ready - @pixels)
-  @rows.remove_range(0, unneeded)
-  @returned = ready - unneeded
-  finished
+pub fn Margin.new(pixels: u8, width: Size) -> Margin {
+  flags = List.filled(width + 2 * Int(pixels), false)
+  Margin { pixels, clear_rows: List.filled(width, far), near: flags, spare: flags }
 }
 
-simd fn widen_clouds(row: [Verdict], nearby_rows: [Row], pixels: u8) -> Row {
-  require every other in nearby_rows { other.size == row.size }
+pub simd fn Margin.add(edit self, row: [Verdict]) {
+  require row.size == @clear_rows.size
+
+  simd512.enable()
+
+  if @added <= @pixels {
+    @rows.push(copy row)
+  } else {
+    @rows[@added % (Int(@pixels) + 1)].copy_from(row)
+  }
+
+  @added += 1
+  for column, edit count in @clear_rows {
+    count = if row[column] == :cloudy { 0 } else { min(count, far) + 1 }
+  }
+}
+
+// Writes the row that's `rows_up` above the last one, with its clouds widened. That has to be the
+// whole margin, unless the last one is the image's last.
+pub simd fn Margin.widen(edit self, rows_up: u8, edit widened: [Verdict]) {
+  require rows_up <= @pixels, rows_up < @added, widened.size == @clear_rows.size
+
+  simd512.enable()
+
+  (border, width) = (Int(@pixels), widened.size)
+  @near[..border].fill(false)
+  @near[border + width..].fill(false)
+  reach = u16(rows_up) + u16(@pixels)
+  edit inside = @near[border..border + width]
+  for column, count in @clear_rows { inside[column] = count <= reach }
+
+  // Each flag stands for `span` columns, and each pass doubles that.
+  var span: Size = 1
+  while span < 2 * border + 1 {
+    step = min(span, 2 * border + 1 - span)
+    either(@near[..@near.size - step], @near[step..], edit @spare[..@near.size - step])
+    swap(edit @near, edit @spare)
+    span += step
+  }
+
+  hide(@rows[(@added - 1 - rows_up) % (border + 1)], @near[..width], edit widened)
+}
+
+inline fn either(a: [Bool], b: [Bool], edit flags: [Bool]) {
+  require a.size == flags.size, b.size == flags.size
+
+  for i in 0..flags.size { flags[i] = a[i] | b[i] }
+}
+
+inline fn hide(row: [Verdict], is_near_cloud: [Bool], edit widened: [Verdict]) {
+  require row.size == widened.size, is_near_cloud.size == widened.size
 
   // The margin never makes a loss.
-  claim result.size == row.size
-  claim every column, verdict in result { verdict == row[column] or verdict == :cloudy }
+  claim every column, verdict in widened { verdict == row[column] or verdict == :cloudy }
 
-  // Whether each column has a cloud in the nearby rows, with a clear border on both sides.
-  var has_cloud = List.filled(row.size + 2 * Int(pixels), false)
-  for other in nearby_rows {
-    for column in 0..row.size { has_cloud[column + pixels] |= other[column] == :cloudy }
+  for column, verdict in row {
+    is_hidden = is_near_cloud[column] & (verdict != :no_data)
+    widened[column] = if is_hidden { :cloudy } else { verdict }
   }
-
-  var widened = copy row
-  for shift in 0..=2 * Int(pixels) {
-    for column in 0..row.size {
-      is_hidden = has_cloud[column + shift] & (row[column] != :no_data)
-      widened[column] = if is_hidden { :cloudy } else { widened[column] }
-    }
-  }
-
-  widened
 }

@@ -1,19 +1,20 @@
 import random
+import ./plain_maps { flood_fill, listed }
 
+// Cuts the rows into sections, and settles them, at random.
 fn finder_of(grid: [List<Verdict>], edit rng: random.Rng) -> Finder {
-  var finder = Finder.new(grid[0].size, grid.size)
-  for row in grid {
-    finder.add_row(row)
-    if rng.chance(0.3) { finder.settle() }
+  (width, height) = (grid[0].size, grid.size)
+  var finder = Finder.new(width, height, 0), section = Finder.new(width, height, 0)
+  chance = [0.0, 0.2, 0.7][rng.below(3)]
+  for y, row in grid {
+    section.add_row(row)
+    if rng.chance(chance) { section.settle() }
+    if y == height - 1 or rng.chance(chance) {
+      finder.append(replace(edit section, Finder.new(width, height, y + 1)))
+    }
   }
 
   finder
-}
-
-fn listed(list: PatchList) -> List<Patch> {
-  var patches = List<Patch>()
-  list.each(0, list.size(), patch => patches.push(patch))
-  patches
 }
 
 // The sizes of the patches of #.
@@ -33,46 +34,6 @@ expect sizes(["# ## #"]) == [2, 1, 1]
 expect sizes(["#  ", " # ", "# #"]) == [4]               // Corners touch.
 expect sizes(["# # #", "# # #", "#####"]) == [11]        // Three pieces meet.
 expect sizes(["  #", "#  ", "   ", "#  "]) == [1, 1, 1]  // Rows don't wrap around.
-
-// A plain version, which floods each patch from its first pixel.
-fn flood_fill(grid: [List<Verdict>]) -> List<Patch> {
-  var seen = Set<(Int, Int)>(), patches = List<Patch>()
-  for top, line in grid {
-    for first, verdict in line {
-      if verdict is not :intact | :damaged | :cleared or seen.has((top, first)) { continue }
-
-      seen.add((top, first))
-      var members: List<(Int, Int)> = [(top, first)], done = 0
-      while done < members.size {
-        (row, column) = members[done]
-        done += 1
-        for y in max(row - 1, 0)..min(row + 2, grid.size) {
-          for x in max(column - 1, 0)..min(column + 2, line.size) {
-            if grid[y][x] == verdict and not seen.has((y, x)) {
-              seen.add((y, x))
-              members.push((y, x))
-            }
-          }
-        }
-      }
-
-      rows = members.map(member => u32(member.0)).sorted()
-      columns = members.map(member => u32(member.1)).sorted()
-      last = members.size - 1
-      patches.push(Patch {
-        verdict,
-        pixels: members.size,
-        top: rows[0],
-        left: columns[0],
-        bottom: rows[last],
-        right: columns[last],
-        first_column: u32(first),
-      })
-    }
-  }
-
-  patches.sorted_by(patch => -patch.pixels)
-}
 
 test "patches match a flood fill's, and every pixel is counted once" (seed: u32) {
   var rng = random.new(seed)

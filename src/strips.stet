@@ -7,10 +7,16 @@ pub data Strip { first_row: Size, row_count: Size }
 // Two dates' strips then fit in a core's own cache.
 const samples_per_strip = 3 << 16
 
-// This many strips are shared among the cores at a time, and their results are held in memory.
-pub const batch_size = 128
-
 pub fn Strip.whole(header: Header) -> Strip { Strip { first_row: 0, row_count: header.height } }
+
+// The row after its last.
+pub fn Strip.end(self) -> Size { @first_row + @row_count }
+
+// Adds this many rows above and below, as far as the image goes.
+pub fn Strip.with_margin(self, rows: Size, header: Header) -> Strip {
+  first_row = max(0, @first_row - rows)
+  Strip { first_row, row_count: min(@end() + rows, header.height) - first_row }
+}
 
 // How many rows to read at a time.
 pub fn rows_per_strip(header: Header) -> Size {

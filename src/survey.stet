@@ -1,9 +1,10 @@
-// Compares two whole images, on all cores.
+// Compares two whole images. Each core surveys a tall section, and the sections are then joined.
 import cores
-import io
 import ./change { Method, Verdict }
+import ./change_map { MapWriter }
 import ./images { Capture }
-import ./margin { Margin, Row }
+import ./margin { Margin }
+import ./output { Draft }
 import ./patch_list { PatchList }
 import ./patches { Finder }
 import ./pixels { Pixels }
@@ -12,37 +13,80 @@ import ./strips { Strip }
 // `totals` has the number of pixels for each Verdict.
 pub data Survey { patches: PatchList, totals: [Int; 8] }
 
-// Passes each row's verdicts to `on_row`, from the top.
+// A section has at least this many pixels.
+const section_size = 1 << 20
+
+// Writes each pixel's verdict to `map`, if there's one.
 pub fn Survey.of(
   before: Capture,
   after: Capture,
   method: Method,
   cloud_margin: u8,
-  on_row: fn([Verdict]) fails io.Error,
+  map: Draft?,
+) -> Survey {
+  // A section also has to judge the margin's rows above and below it, so a wide margin needs a tall
+  // one, as long as that leaves work for every core.
+  header = before.image.header
+  for_margin = min(32 * Int(cloud_margin), header.height.ceil_div(cores.count()))
+  section_rows = max(section_size.ceil_div(header.width), for_margin)
+  Survey.in_sections(before, after, method, cloud_margin, map, section_rows)
+}
+
+fn Survey.in_sections(
+  before: Capture,
+  after: Capture,
+  method: Method,
+  cloud_margin: u8,
+  map: Draft?,
+  section_rows: Size,
 ) -> Survey {
   header = before.image.header
-  batches = Strip.whole(header).cut(strips.rows_per_strip(header)).chunks(strips.batch_size).list()
-  var margin = Margin.new(cloud_margin), finder = Finder.new(header.width, header.height)
-  for index, batch in batches {
-    var judged = List<Row>()
-    for rows in take cores.map(batch, strip => judge_strip(before, after, method, strip)) {
-      judged.append(rows)
-    }
+  finder = cores.fold(
+    Strip.whole(header).cut(section_rows),
+    :in_order,
+    Finder.new(header.width, header.height, first_row: 0),
+    section => survey_section(before, after, method, cloud_margin, map, section),
+    (edit above, take below) => above.append(below),
+  )
 
-    rows = margin.add(judged, is_last: index == batches.size - 1)
-    for row in rows { on_row(row) }
-    for row in rows { finder.add_row(row) }
-  }
-
-  totals = copy finder.totals
+  totals = finder.totals
   Survey { patches: finder.finish(), totals }
 }
 
-fn judge_strip(before: Capture, after: Capture, method: Method, strip: Strip) -> List<Row> {
-  var first = Pixels.new(before.image.header), second = Pixels.new(after.image.header)
-  var scratch = List<u8>()
-  before.read(strip, edit first, edit scratch)
-  after.read(strip, edit second, edit scratch)
-  verdicts = method.compare(first.scene(0, first.count), second.scene(0, second.count))
-  verdicts.chunks(before.image.header.width).map(row => copy row)
+fn survey_section(
+  before: Capture,
+  after: Capture,
+  method: Method,
+  cloud_margin: u8,
+  map: Draft?,
+  section: Strip,
+) -> Finder {
+  header = before.image.header
+  width = header.width
+  var first = Pixels.new(header), second = Pixels.new(after.image.header), scratch = List<u8>()
+  var margin = Margin.new(cloud_margin, width), widened = List.filled(width, Verdict.no_data)
+  var finder = Finder.new(width, header.height, section.first_row)
+  var writer = MapWriter.new(at: section.first_row * width)
+
+  judged = section.with_margin(cloud_margin, header)
+  var next = section.first_row
+  for strip in judged.cut(strips.rows_per_strip(header)) {
+    before.read(strip, edit first, edit scratch)
+    after.read(strip, edit second, edit scratch)
+    verdicts = method.compare(first.scene(0, first.count), second.scene(0, second.count))
+    for row in strip.first_row..strip.end() {
+      margin.add(verdicts.chunk(row - strip.first_row, width))
+      ready = if row + 1 == judged.end() { section.end() } else { row + 1 - cloud_margin }
+      while next < ready {
+        margin.widen(u8(row - next), edit widened)
+        finder.add_row(widened)
+        if map is some(draft) { writer.add(widened, draft) }
+        next += 1
+      }
+    }
+  }
+
+  if map is some(draft) { writer.flush(draft) }
+  finder.settle()
+  finder
 }

@@ -36,7 +36,7 @@ fn write_rows(capture: Capture, rows: Strip, solver: Solver, limits: Limits, dra
   header = capture.image.header
   var pixels = Pixels.new(header), scratch = List<u8>()
   var done = rows.first_row * header.width
-  last = done + rows.row_count * header.width
+  last = rows.end() * header.width
   var bytes = List.filled(min(write_size, last - done) * pixel_bytes, u8(0)), unwritten: Size = 0
   for strip in rows.cut(strips.rows_per_strip(header)) {
     capture.read(strip, edit pixels, edit scratch)
