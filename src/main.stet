@@ -11,6 +11,7 @@ import ./map_info { PixelSize }
 import ./output
 import ./report
 import ./screening { Limits, MaxShade }
+import ./sieve { Sieve }
 import ./solver { Solver }
 import ./survey { Survey }
 import ./unmix
@@ -104,15 +105,15 @@ fn run_compare(setup: Setup, first: cli.File, second: cli.File, choices: Compare
 
   Compare { forest_cover, damage_drop, cleared_cover, cloud_margin, .. } = choices
   thresholds = Thresholds { forest_cover, damage_drop, cleared_cover }
-  method = Method { solver: setup.solver, limits: setup.limits, thresholds }
+  sieve = Sieve.new(Method { solver: setup.solver, limits: setup.limits, thresholds })
   survey = match choices.out {
-    none => Survey.of(before, after, method, cloud_margin, none)
+    none => Survey.of(before, after, sieve, cloud_margin, none)
     some(folder) => {
       header = change_map.header_text(placed.header)
       inputs = before.paths() + after.paths() + [setup.colors_path]
       size = placed.header.pixel_count()
       output.save_image(folder.path(), "change", header, size, inputs, draft => {
-        Survey.of(before, after, method, cloud_margin, draft)
+        Survey.of(before, after, sieve, cloud_margin, draft)
       })
     }
   }

@@ -31,16 +31,32 @@ pub fn grow(edit bytes: List<u8>, size: Size) {
   bytes.grow_to(size, 0)
 }
 
+pub inline fn Pixels.band(self, band: Size, start: Size, count: Size) -> Band {
+  at = 2 * (band * @count + start)
+  Band { samples: @planes[at..at + 2 * count], bias: @bias }
+}
+
+// A copy of the pixels at these positions.
+pub fn Pixels.pick(self, positions: [Size]) -> Pixels {
+  var picked = Pixels { band_count: @band_count, bias: @bias, no_data: @no_data }
+  picked.resize(positions.size)
+  for band in 0..@band_count {
+    samples = @band(band, 0, @count).samples
+    edit plane = picked.planes.chunk(band, 2 * positions.size)
+    for i, pixel in positions { plane.store_le16(2 * i, samples.load_le16(2 * pixel)) }
+  }
+
+  for i, pixel in positions { picked.mask[i] = @mask[pixel] }
+  picked
+}
+
 // The pixels from `start` up to `end`.
 pub fn Pixels.scene(self, start: Size, end: Size) -> Scene {
   require start <= end <= @count
 
   var parts = List<Band>()
   parts.reserve_exact(@band_count)
-  for band in 0..@band_count {
-    samples = @planes[2 * (band * @count + start)..2 * (band * @count + end)]
-    parts.push(Band { samples, bias: @bias })
-  }
+  for band in 0..@band_count { parts.push(@band(band, start, end - start)) }
 
   Scene { bands: parts, cloud_mask: @mask[start..end], no_data: @no_data }
 }

@@ -1,7 +1,10 @@
 // Colors and pixels that several modules' tests share.
 import ./bands
+import ./change { Method, Thresholds }
 import ./colors { Colors }
 import ./pixels { Pixels }
+import ./screening { Limits }
+import ./solver { Solver }
 
 // Surface reflectance times 10,000, in Landsat's six bands.
 pub const colors_csv = """
@@ -14,6 +17,15 @@ pub const colors_csv = """
 
 pub fn landsat() -> Colors {
   Colors.parse(colors_csv) catch _ { panic("the sample is valid") }
+}
+
+// About what the command's defaults are for those colors.
+pub fn method() -> Method {
+  Method {
+    solver: Solver.new(landsat()) catch _ { panic("the sample is valid") },
+    limits: Limits { cloud_level: 2000, max_error: 200.0, max_shade: 850 },
+    thresholds: Thresholds { forest_cover: 750, damage_drop: 100, cleared_cover: 400 },
+  }
 }
 
 // The pixel that has these thousandths of leaves, dead wood and soil. The rest is shade.

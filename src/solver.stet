@@ -18,15 +18,19 @@ pub data Fits { shares: List<Shares>, errors: List<F32> } where shares.size == e
 // 0.1. Beyond it, the same code runs in F64, at half the speed.
 const max_thinness_for_f32 = 200_000.0
 
-pub type Solver = fast(Kernel<F32>) | precise(Kernel<F64>)
+pub type Solver { pub readonly space: Space, precision: Precision }
+
+type Precision = fast(Kernel<F32>) | precise(Kernel<F64>)
 
 pub fn Solver.new(colors: Colors) -> Solver {
   space = Space.new(colors)
-  if space.thinness <= max_thinness_for_f32 {
+  precision: Precision = if space.thinness <= max_thinness_for_f32 {
     :fast(Kernel.new(space, F64(F32.epsilon())))
   } else {
     :precise(Kernel.new(space, F64.epsilon()))
   }
+
+  Solver { space, precision }
 }
 
 // Vector loops take this many pixels at a time.
@@ -63,13 +67,13 @@ pub fn Solver.fit(self, bands: [Band], pixel_count: Size) -> Fits {
 }
 
 fn Solver.fit_groups(self, bands: [Band], edit shares: [Shares], edit errors: [F32]) {
-  match self {
+  match @precision {
     :fast(kernel) => kernel.fit_groups(bands, edit shares, edit errors)
     :precise(kernel) => kernel.fit_groups(bands, edit shares, edit errors)
   }
 }
 
-pub type Kernel<T: Float + Ordered> {
+type Kernel<T: Float + Ordered> {
   projections: List<Projection<T>>,  // one for each band
   forms: [[Form<T>; 3]; 16],  // for each subset, whose index has a bit for each of its members
   clearance: T,  // a fraction of leaves or shade that's too large to be rounding,
@@ -77,16 +81,18 @@ pub type Kernel<T: Float + Ordered> {
 }
 
 // One band's part of the Space: its origin, and its component of each axis.
-data Projection<T: Float> { origin: T, x: T, y: T, z: T }
+pub data Projection<T: Float> { origin: T, x: T, y: T, z: T }
 
-fn Kernel.new<T: Float + Ordered>(space: Space, epsilon: F64) -> Kernel<T> {
-  projections = List.filled_by(space.origin.size, band => Projection {
+pub fn projections<T: Float>(space: Space) -> List<Projection<T>> {
+  List.filled_by(space.origin.size, band => Projection {
     origin: T(space.origin[band]),
     x: T(space.axes[0][band]),
     y: T(space.axes[1][band]),
     z: T(space.axes[2][band]),
   })
+}
 
+fn Kernel.new<T: Float + Ordered>(space: Space, epsilon: F64) -> Kernel<T> {
   var forms = [[Form<T> { x: 0.0, y: 0.0, z: 0.0, constant: 0.0 }; 3]; 16]
   for subset in 1..16 {
     forms[subset] = space.forms([0, 1, 2, 3].filter(member => (subset >> member) & 1 == 1))
@@ -94,7 +100,12 @@ fn Kernel.new<T: Float + Ordered>(space: Space, epsilon: F64) -> Kernel<T> {
 
   reach = space.reach()
   clearance = 4.0 * space.rounding(epsilon, reach).total / min(space.heights[0], space.heights[3])
-  Kernel { projections, forms, clearance: T(clearance), squared_reach: T(reach * reach) }
+  Kernel {
+    projections: projections<T>(space),
+    forms,
+    clearance: T(clearance),
+    squared_reach: T(reach * reach),
+  }
 }
 
 simd fn Kernel.fit_groups(self, bands: [Band], edit shares: [Shares], edit errors: [F32]) {

@@ -160,14 +160,14 @@ test "trying four subsets first changes no answer" (seed: u32) {
   space = Space.new(colors) catch _ { return }
   solver = Solver.new(colors)
   for _ in 0..40 {
-    match solver {
+    match solver.precision {
       :fast(kernel) => expect_same_as_every_subset(kernel, space, edit rng)
       :precise(kernel) => expect_same_as_every_subset(kernel, space, edit rng)
     }
   }
 }
 
-test "real colors get the fast kernel" { expect Solver.new(landsat()) is :fast(_) }
+test "real colors get the fast kernel" { expect Solver.new(landsat()).precision is :fast(_) }
 
 test "a needle of a tetrahedron, which F32 gets wrong" {
   colors = Colors.parse(

@@ -1,6 +1,6 @@
 // Compares two whole images. Each core surveys a tall section, and the sections are then joined.
 import cores
-import ./change { Method, Verdict }
+import ./change { Verdict }
 import ./change_map { MapWriter }
 import ./images { Capture }
 import ./margin { Margin }
@@ -8,6 +8,7 @@ import ./output { Draft }
 import ./patch_list { PatchList }
 import ./patches { Finder }
 import ./pixels { Pixels }
+import ./sieve { Sieve }
 import ./strips { Strip }
 
 // `totals` has the number of pixels for each Verdict.
@@ -20,7 +21,7 @@ const section_size = 1 << 20
 pub fn Survey.of(
   before: Capture,
   after: Capture,
-  method: Method,
+  sieve: Sieve,
   cloud_margin: u8,
   map: Draft?,
 ) -> Survey {
@@ -29,13 +30,13 @@ pub fn Survey.of(
   header = before.image.header
   for_margin = min(32 * Int(cloud_margin), header.height.ceil_div(cores.count()))
   section_rows = max(section_size.ceil_div(header.width), for_margin)
-  Survey.in_sections(before, after, method, cloud_margin, map, section_rows)
+  Survey.in_sections(before, after, sieve, cloud_margin, map, section_rows)
 }
 
 fn Survey.in_sections(
   before: Capture,
   after: Capture,
-  method: Method,
+  sieve: Sieve,
   cloud_margin: u8,
   map: Draft?,
   section_rows: Size,
@@ -45,7 +46,7 @@ fn Survey.in_sections(
     Strip.whole(header).cut(section_rows),
     :in_order,
     Finder.new(header.width, header.height, first_row: 0),
-    section => survey_section(before, after, method, cloud_margin, map, section),
+    section => survey_section(before, after, sieve, cloud_margin, map, section),
     (edit above, take below) => above.append(below),
   )
 
@@ -56,7 +57,7 @@ fn Survey.in_sections(
 fn survey_section(
   before: Capture,
   after: Capture,
-  method: Method,
+  sieve: Sieve,
   cloud_margin: u8,
   map: Draft?,
   section: Strip,
@@ -73,7 +74,7 @@ fn survey_section(
   for strip in judged.cut(strips.rows_per_strip(header)) {
     before.read(strip, edit first, edit scratch)
     after.read(strip, edit second, edit scratch)
-    verdicts = method.compare(first.scene(0, first.count), second.scene(0, second.count))
+    verdicts = sieve.compare(first, second)
     for row in strip.first_row..strip.end() {
       margin.add(verdicts.chunk(row - strip.first_row, width))
       ready = if row + 1 == judged.end() { section.end() } else { row + 1 - cloud_margin }

@@ -1,11 +1,8 @@
 import random
 import system { FakeDisk }
-import ./change { Thresholds }
 import ./output
 import ./plain_maps { flood_fill, listed, plain_margin }
 import ./samples { blue_roof, cloud, header_text, image_bytes, landsat, mixture }
-import ./screening { Limits }
-import ./solver { Solver }
 
 with Fs, Disk, FileInfo, FileControl = FakeDisk.new()
 
@@ -30,19 +27,14 @@ test "a survey in sections, on several cores, matches a plain one of the whole i
     Fs.files["{name}.hdr"] = header_text(width, height).into_bytes()
   }
 
-  method = Method {
-    solver: Solver.new(landsat()),
-    limits: Limits { cloud_level: 2000, max_error: 200.0, max_shade: 850 },
-    thresholds: Thresholds { forest_cover: 750, damage_drop: 100, cleared_cover: 400 },
-  }
-
+  method = samples.method()
   (first, second) = (samples.stored(dates[0], -9999), samples.stored(dates[1], -9999))
   verdicts = method.compare(first.scene(0, first.count), second.scene(0, second.count))
   grid = plain_margin(verdicts.chunks(width).map(row => copy row), margin)
 
   (before, after) = (Capture.open("a.img", none, landsat()), Capture.open("b.img", none, landsat()))
   survey = output.save_image("out", "map", "", width * height, [], map => {
-    Survey.in_sections(before, after, method, u8(margin), map, section_rows)
+    Survey.in_sections(before, after, Sieve.new(method), u8(margin), map, section_rows)
   })
 
   expect Fs.files["out/map.img"] == grid.flatten().map(verdict => u8(Int(verdict)))

@@ -1,0 +1,95 @@
+import random
+import ./change { Thresholds }
+import ./colors { Colors, Level }
+import ./samples { landsat, mixture }
+import ./screening { Limits }
+import ./solver { Solver }
+
+fn any_colors(edit rng: random.Rng) -> Colors {
+  if rng.chance(0.5) { return landsat() }
+  (band_count, spread) = ([3, 4, 6, 13][rng.below(4)], [255, 3_000, 30_000][rng.below(3)])
+  lowest = [-30_000, 0, 0, 35_000][rng.below(4)]
+  var levels: [List<Level>; 4] = [[], [], [], []]
+  for edit color in levels {
+    color = List.filled_by(band_count, _ => Level(F64(lowest) + F64(spread) * rng.float()))
+  }
+
+  Colors { levels }
+}
+
+// Just above or below `limit`, by anything from nothing to a lot.
+fn near(limit: F64, edit rng: random.Rng) -> F64 {
+  limit + (rng.float() - 0.5) * [0.002, 0.02, 0.1, 1.0][rng.below(4)]
+}
+
+fn any_pixel(colors: Colors, limits: Limits, cover: F64, edit rng: random.Rng) -> List<Int> {
+  lit = near([0.5, 0.5, 1.0, 1.0 - F64(limits.max_shade) / 1000.0][rng.below(4)], edit rng)
+  wood = (1.0 - cover) * near([0.0, 0.5, 1.0][rng.below(3)], edit rng)
+  fractions = [lit * cover, lit * wood, lit * (1.0 - cover - wood), 1.0 - lit]
+  noise = F64(limits.max_error) * [0.0, 0.0, 0.2, 1.4][rng.below(4)]
+  (lowest, highest) = if colors.lowest() < 0.0 { (-32_768, 32_767) } else { (0, 65_535) }
+  List.filled_by(colors.band_count(), band => {
+    var level = if rng.chance(0.5) { noise } else { -noise }
+    for i, fraction in fractions { level += fraction * colors.levels[i][band] }
+    level.round().to_int_clamped(lowest, highest)
+  })
+}
+
+test "it agrees with the full fit on pixels that are near every limit" (seed: u32) {
+  var rng = random.new(seed)
+  colors = any_colors(edit rng)
+  solver = Solver.new(colors) catch _ { return }
+  limits = Limits {
+    cloud_level: bands.level_below(
+      [screening.default_cloud_level(colors), F32(colors.lowest()), -1e9, 1e9, 1e9][rng.below(5)]
+    ),
+    max_error: screening.default_max_error(colors) * [F32(0), 0.5, 1.0, 1.0, 50.0][rng.below(5)],
+    max_shade: u16([0, 500, 850, 850, 999][rng.below(5)]),
+  }
+
+  thresholds = Thresholds {
+    forest_cover: i32([0, 400, 750, 750, 1000][rng.below(5)]),
+    damage_drop: i32([1, 100, 100, 500, 1000][rng.below(5)]),
+    cleared_cover: 400,
+  }
+
+  var before = List<List<Int>>(), after = List<List<Int>>()
+  for _ in 0..2 * group_size + rng.below(3) {
+    cover = near([0.95, F64(thresholds.forest_cover) / 1000.0][rng.below(2)], edit rng)
+    drop = near([0.0, F64(thresholds.damage_drop) / 1000.0][rng.below(2)], edit rng)
+    before.push(any_pixel(colors, limits, cover, edit rng))
+    after.push(any_pixel(colors, limits, cover - drop, edit rng))
+  }
+
+  var first = samples.stored(before, no_data: [i32(before[0][1]), -9999][rng.below(2)])
+  var second = samples.stored(after)
+  if rng.chance(0.5) { second.no_data = i32(after[1][2]) }
+  for _ in 0..4 {
+    first.mask[rng.below(first.count)] = 1
+    second.mask[rng.below(first.count)] = 128
+  }
+
+  method = Method { solver, limits, thresholds }
+  expect Sieve.new(method).compare(first, second)
+    == method.compare(first.scene(0, first.count), second.scene(0, second.count))
+}
+
+test "with real colors, only loss and other problems need the full fit" {
+  (forest, bare) = (mixture(450, 30, 20), mixture(100, 250, 500))
+  (before, after, expected, needs_fit) = each(
+    (copy forest, mixture(600, 0, 30), Verdict.intact, false),
+    (copy bare, copy forest, Verdict.not_forest, false),
+    (copy forest, copy samples.cloud, Verdict.cloudy, false),
+    (List.filled(6, -9999), copy samples.cloud, Verdict.no_data, false),
+    (copy forest, List.filled(6, -9999), Verdict.no_data, false),
+    (copy forest, copy bare, Verdict.cleared, true),
+    (copy forest, copy samples.blue_roof, Verdict.bad_fit, true),
+  )
+  sieve = Sieve.new(samples.method())
+  count = if expected is :cleared { batch_size + group_size } else { group_size }
+  first = samples.stored(List.filled(count, before), -9999)
+  second = samples.stored(List.filled(count, after), -9999)
+  var verdicts = List.filled(count, Verdict.no_data)
+  expect sieve.sift(first, second, edit verdicts).size == if needs_fit { count } else { 0 }
+  expect sieve.compare(first, second) == List.filled(count, expected)
+}
