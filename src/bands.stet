@@ -28,6 +28,15 @@ pub inline fn Band.level(self, pixel: Size) -> i32 {
   i32(@rank(pixel)) - i32(@bias)
 }
 
+// The same as `F32(@level(pixel))`, in fewer instructions. The low bits of the float 2^23 count
+// ones.
+pub inline fn Band.float_level(self, pixel: Size) -> F32 {
+  require 2 * pixel + 2 <= @samples.size
+
+  zero = 0x4b00_0000 | u32(@bias)
+  F32.from_bits(u32(@samples.load_le16(2 * pixel)) ^ zero) - F32.from_bits(zero)
+}
+
 pub inline fn Band.part(self, first: Size, count: Size) -> Band {
   require 2 * (first + count) <= @samples.size
 

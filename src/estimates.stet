@@ -67,7 +67,7 @@ pub inline fn Estimator.fit(self, pixels: Pixels, start: Size) -> Estimates {
   for band, axis in @projections {
     part = pixels.band(band, start, group_size)
     for k in 0..group_size {
-      offset = F32(part.level(k)) - axis.origin
+      offset = part.float_level(k) - axis.origin
       xs[k] = offset.mul_add(axis.x, xs[k])
       ys[k] = offset.mul_add(axis.y, ys[k])
       zs[k] = offset.mul_add(axis.z, zs[k])

@@ -1,5 +1,6 @@
-// A survey's finished patches. Nearly all of them are specks, which are packed into 8 bytes each.
+// A survey's finished patches. Nearly all of them are specks, which are packed into 4 bytes each.
 import ./change { Verdict }
+import ./envi
 
 // The bounds are the first and last row and column that have one of its pixels.
 pub data Patch {
@@ -20,81 +21,117 @@ pub inline fn Patch.absorb(edit self, other: Patch) {
   @right = max(@right, other.right)
 }
 
-// A speck has at most this many pixels, so the steps across it take 5 bits each.
-const speck_size = 32
+// A speck has at most this many pixels, so the steps across it take 4 bits each.
+const speck_size = 16
 
-// That leaves room for a row and a column below this. A longer image's specks aren't packed.
-const packed_side = 1 << 23
+// The image's pixels, row by row, are cut into zones. A speck only says where in its zone it
+// begins.
+const zone_size = 1 << 18
 
-pub type PatchList {
-  pub readonly counts: [Int; 8] = [0; 8],  // the number of patches for each Verdict
-  specks: List<List<u64>>,                 // those of one pixel, those of two, and so on
+// Gathers the patches that begin at or below some row, in any order.
+pub type PatchPile {
+  width: envi.Dimension,
+  first_zone: Size,
+  specks: List<List<u32>> = [],  // for each zone, those of one pixel, those of two, and so on
   others: List<Patch> = [],
+  counts: [Int; 8] = [0; 8],
 }
 
-pub fn PatchList.new(width: Size, height: Size) -> PatchList {
-  sizes = if max(width, height) <= packed_side { speck_size } else { 0 }
-  PatchList { specks: List.filled(sizes, List<u64>()) }
+pub fn PatchPile.new(width: envi.Dimension, first_row: u32) -> PatchPile {
+  PatchPile { width, first_zone: first_row * width / zone_size }
 }
 
-pub fn PatchList.size(self) -> Size { @others.size + @specks.sum(specks => specks.size) }
-
-pub inline fn PatchList.add(edit self, patch: Patch) {
+pub inline fn PatchPile.add(edit self, patch: Patch) {
   @counts[Int(patch.verdict)] += 1
-  if patch.pixels <= @specks.size {
-    @specks[patch.pixels - 1].push(pack(patch))
-  } else {
+  if patch.pixels > speck_size {
     @others.push(patch)
+    return
+  }
+
+  position = patch.top * @width + patch.first_column
+  index = (position / zone_size - @first_zone) * speck_size + patch.pixels - 1
+  if index >= @specks.size { @specks.grow_to(index + 1, []) }
+  @specks[index].push(pack(patch, position % zone_size))
+}
+
+// `other` has to be for the same image, and for a row that's no higher.
+pub fn PatchPile.append(edit self, take other: PatchPile) {
+  for i, count in other.counts { @counts[i] += count }
+  @others.extend(other.others)
+
+  shift = (other.first_zone - @first_zone) * speck_size
+  @specks.grow_to(max(@specks.size, shift + other.specks.size), [])
+  for i, specks in other.specks {
+    @specks[shift + i].reserve_exact(specks.size)
+    @specks[shift + i].extend(specks)
   }
 }
 
-// `other` has to be for the same image.
-pub fn PatchList.append(edit self, take other: PatchList) {
-  for i, count in other.counts { @counts[i] += count }
-  for i, specks in other.specks { @specks[i].extend(specks) }
-  @others.extend(other.others)
+// Patches, largest first. Those of one size are in the order of their first pixels, row by row.
+pub type PatchList {
+  pub readonly size: Size,
+  pub readonly counts: [Int; 8],  // the number of patches for each Verdict
+  width: envi.Dimension,
+  others: List<Patch>,
+  blocks: List<Block>,
 }
 
-// Puts the largest first. Those of one size go in the order of their first pixels, row by row.
-pub fn PatchList.sort(edit self) {
+// The specks of one size in one zone. `start` is the first one's position in the PatchList.
+data Block { start: Size, pixels: Int, zone: Size, specks: List<u32> }
+
+pub fn PatchPile.sorted(take self) -> PatchList {
   @others.sort_by(patch => (-patch.pixels, patch.top, patch.first_column))
-  for edit specks in @specks { specks.sort() }
+  @specks.parallel_each((_, edit specks) => specks.sort())
+
+  var blocks = List<Block>(), size: Size = @others.size
+  blocks.reserve_exact(@specks.count(specks => not specks.is_empty()))
+  for pixels in reverse 1..=speck_size {
+    for index in pixels - 1..@specks.size by speck_size {
+      specks = replace(edit @specks[index], [])
+      if specks.is_empty() { continue }
+      start = size
+      size += specks.size
+      blocks.push(Block { start, pixels, zone: @first_zone + index / speck_size, specks })
+    }
+  }
+
+  PatchList { size, counts: @counts, width: @width, others: take @others, blocks }
 }
 
 // Visits the patches from position `start` up to `end`.
 pub inline fn PatchList.each(self, start: Size, end: Size, visit: fn(Patch)) {
   for i in start..min(end, @others.size) { visit(@others[i]) }
 
-  var passed: Size = @others.size
-  for i, specks in reverse @specks {
-    for at in max(start - passed, 0)..min(end - passed, specks.size) {
-      visit(unpack(specks[at], i + 1))
+  passed = @blocks.partition_point(block => block.start + block.specks.size <= start)
+  for block in @blocks[passed..] {
+    if block.start >= end { break }
+    for i in max(start - block.start, 0)..min(end - block.start, block.specks.size) {
+      visit(block.unpack(block.specks[i], @width))
     }
-
-    passed += specks.size
   }
 }
 
-// The first pixel takes the highest bits, so that these numbers sort as their specks should.
-inline fn pack(speck: Patch) -> u64 {
-  (u64(speck.top) << 41)
-    | (u64(speck.first_column) << 18)
-    | (u64(speck.first_column - speck.left) << 13)
-    | (u64(speck.right - speck.left) << 8)
-    | (u64(speck.bottom - speck.top) << 3)
-    | u64(Int(speck.verdict))
+// Its place in the zone takes the highest bits, so that these numbers sort as their specks should.
+// The three verdicts that patches have fit in the lowest two.
+inline fn pack(speck: Patch, place: Int) -> u32 {
+  (u32(place) << 14)
+    | ((speck.first_column - speck.left) << 10)
+    | ((speck.right - speck.left) << 6)
+    | ((speck.bottom - speck.top) << 2)
+    | u32(Int(speck.verdict))
 }
 
-inline fn unpack(bits: u64, pixels: Int) -> Patch {
-  (top, first_column) = (u32(bits >> 41), u32((bits >> 18) % packed_side))
-  left = first_column - u32((bits >> 13) & 31)
+inline fn Block.unpack(self, bits: u32, width: envi.Dimension) -> Patch {
+  position = @zone * zone_size + (bits >> 14)
+  (top, first_column) = (u32(position / width), u32(position % width))
+  left = first_column - ((bits >> 10) & 15)
   Patch {
-    verdict: Verdict.all[Int(bits & 7)],
-    pixels,
+    verdict: Verdict.all[Int(bits & 3)],
+    pixels: @pixels,
     top,
     left,
-    bottom: top + u32((bits >> 3) & 31),
-    right: left + u32((bits >> 8) & 31),
+    bottom: top + ((bits >> 2) & 15),
+    right: left + ((bits >> 6) & 15),
     first_column,
   }
 }

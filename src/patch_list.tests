@@ -1,9 +1,11 @@
 import random
 
-fn any_patch(side: Size, edit rng: random.Rng) -> Patch {
-  pixels = [1, 2, 3, 31, 32, 33, 40][rng.below(7)]
+// A patch that begins within a few zones of `first_row`.
+fn any_patch(width: Size, first_row: Size, edit rng: random.Rng) -> Patch {
+  pixels = [1, 2, 3, 15, 16, 17, 40][rng.below(7)]
   (rows, columns) = ([0, pixels - 1][rng.below(2)], [0, pixels - 1][rng.below(2)])
-  (top, left) = ([0, 1, side - 1 - rows][rng.below(3)], [0, 1, side - 1 - columns][rng.below(3)])
+  top = first_row + [0, 1, zone_size / width, 3 * zone_size / width][rng.below(4)]
+  left = [0, 1, width - 1 - columns, rng.below(width - columns)][rng.below(4)]
   Patch {
     verdict: Verdict.all[1 + rng.below(3)],
     pixels,
@@ -15,26 +17,25 @@ fn any_patch(side: Size, edit rng: random.Rng) -> Patch {
   }
 }
 
-test "patches come back whole and in order, however large the image is" (seed: u32) {
+test "patches come back whole and in order, wherever in the image they are" (seed: u32) {
   var rng = random.new(seed)
-  side = each(100, packed_side, packed_side + 1, (1 << 31) - 1)
-  var list = PatchList.new(side, side), other = PatchList.new(side, side), patches = List<Patch>()
+  (width, first_row) =
+    ([100, zone_size, zone_size + 1][rng.below(3)], [0, 2_000_000_000][rng.below(2)])
+  lower_row = first_row + rng.below(3)
+  var pile = PatchPile.new(width, u32(first_row)), lower = PatchPile.new(width, u32(lower_row))
+  var patches = List<Patch>(), firsts = Set<(u32, u32)>()
   for _ in 0..rng.below(30) {
-    patch = any_patch(side, edit rng)
-    if patches.any(
-      old_one => (old_one.top, old_one.first_column) == (patch.top, patch.first_column)
-    ) {
-      continue
-    }
-
+    patch = any_patch(width, first_row, edit rng)
+    if firsts.has((patch.top, patch.first_column)) { continue }
+    firsts.add((patch.top, patch.first_column))
     patches.push(patch)
-    if rng.chance(0.5) { list.add(patch) } else { other.add(patch) }
+    if patch.top >= lower_row and rng.chance(0.7) { lower.add(patch) } else { pile.add(patch) }
   }
 
-  list.append(other)
-  list.sort()
+  pile.append(lower)
+  list = pile.sorted()
   patches.sort_by(patch => (-patch.pixels, patch.top, patch.first_column))
-  expect list.size() == patches.size
+  expect list.size == patches.size
   expect list.counts[..] == Verdict.all.map(kind => patches.count(patch => patch.verdict == kind))
 
   end = rng.between(0, patches.size)
@@ -42,4 +43,22 @@ test "patches come back whole and in order, however large the image is" (seed: u
   var visited = List<Patch>()
   list.each(start, end, patch => visited.push(patch))
   expect visited == patches[start..end]
+}
+
+test "a speck can be at the end of the widest row" {
+  last: u32 = (1 << 31) - 2
+  patch = Patch {
+    verdict: :cleared,
+    pixels: 1,
+    top: last,
+    left: last,
+    bottom: last,
+    right: last,
+    first_column: last,
+  }
+
+  var pile = PatchPile.new((1 << 31) - 1, last), visited = List<Patch>()
+  pile.add(patch)
+  pile.sorted().each(0, 1, found => visited.push(found))
+  expect visited == [patch]
 }

@@ -3,7 +3,8 @@
 import masks
 import cpu/simd512
 import ./change { Verdict }
-import ./patch_list { Patch, PatchList }
+import ./envi
+import ./patch_list { Patch, PatchList, PatchPile }
 
 // Neighbors in a row that have one verdict. `end` is the column after the last.
 data Run { verdict: Verdict, start: u32, end: u32, piece: Size }
@@ -16,7 +17,7 @@ data Piece { patch: Patch, parent: Size }
 pub type Finder {
   // The pixels that have each Verdict, whether or not they're forest.
   pub readonly totals: [Int; 8] = [0; 8],
-  finished: PatchList,
+  finished: PatchPile,
   pieces: List<Piece> = [],  // in the order of their first pixels
   top: List<Run> = [],       // the first row's runs of forest, which may touch the section above
   above: List<Run> = [],     // the last row's
@@ -27,12 +28,12 @@ pub type Finder {
   ends: List<u32> = [],
 }
 
-pub fn Finder.new(width: Size, height: Size, first_row: Size) -> Finder {
-  Finder { finished: PatchList.new(width, height), first_row: u32(first_row), row: u32(first_row) }
+pub fn Finder.new(width: envi.Dimension, first_row: u32) -> Finder {
+  Finder { finished: PatchPile.new(width, first_row), first_row, row: first_row }
 }
 
 // Finished patches are moved out when about this many pieces have gathered.
-const piece_allowance = 1 << 10
+const piece_allowance = 1 << 8
 
 pub fn Finder.add_row(edit self, verdicts: [Verdict]) {
   if @pieces.size > 2 * (@top.size + @above.size) + piece_allowance { @settle() }
@@ -187,6 +188,5 @@ pub fn Finder.settle(edit self) {
 pub fn Finder.finish(take self) -> PatchList {
   @above.clear()
   @settle()
-  @finished.sort()
-  take @finished
+  (take @finished).sorted()
 }

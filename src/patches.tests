@@ -4,13 +4,13 @@ import ./plain_maps { flood_fill, listed }
 // Cuts the rows into sections, and settles them, at random.
 fn finder_of(grid: [List<Verdict>], edit rng: random.Rng) -> Finder {
   (width, height) = (grid[0].size, grid.size)
-  var finder = Finder.new(width, height, 0), section = Finder.new(width, height, 0)
+  var finder = Finder.new(width, 0), section = Finder.new(width, 0)
   chance = [0.0, 0.2, 0.7][rng.below(3)]
   for y, row in grid {
     section.add_row(row)
     if rng.chance(chance) { section.settle() }
     if y == height - 1 or rng.chance(chance) {
-      finder.append(replace(edit section, Finder.new(width, height, y + 1)))
+      finder.append(replace(edit section, Finder.new(width, u32(y + 1))))
     }
   }
 

@@ -60,6 +60,6 @@ pub fn flood_fill(grid: [List<Verdict>]) -> List<Patch> {
 
 pub fn listed(list: PatchList) -> List<Patch> {
   var patches = List<Patch>()
-  list.each(0, list.size(), patch => patches.push(patch))
+  list.each(0, list.size, patch => patches.push(patch))
   patches
 }

@@ -14,7 +14,7 @@ const lines_per_page = 1 << 11
 
 pub fn write_patches<E>(patches: PatchList, pixel_area: F64, add: fn([u8]) fails E) {
   add("patch,class,pixels,hectares,top,left,bottom,right\n")
-  count = patches.size()
+  count = patches.size
   var pages = List.filled(min(count.ceil_div(lines_per_page), 8), List<u8>()), done: Size = 0
   while done < count {
     pages.parallel_each((i, edit page) => {

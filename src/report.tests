@@ -1,8 +1,8 @@
-import ./patch_list { Patch }
+import ./patch_list { Patch, PatchPile }
 
 test "a list of many pages is printed as it would be a line at a time" {
   count = each(0, 1, lines_per_page, 8 * lines_per_page + 1)
-  var patches = PatchList.new(100, count + 100)
+  var patches = PatchPile.new(100, 0)
   var expected = "patch,class,pixels,hectares,top,left,bottom,right\n"
   for i in 0..count {
     (verdict, pixels) = (Verdict.all[1 + i % 3], max(1, 40 - i / 70))
@@ -13,6 +13,6 @@ test "a list of many pages is printed as it would be a line at a time" {
   }
 
   var printed = List<u8>()
-  write_patches(patches, 900.0, bytes => printed.extend(bytes))
+  write_patches(patches.sorted(), 900.0, bytes => printed.extend(bytes))
   expect printed == expected.bytes
 }

@@ -129,7 +129,7 @@ simd fn Kernel.fit_groups(self, bands: [Band], edit shares: [Shares], edit error
     for band, axis in @projections {
       part = bands[band].part(first, group_size)
       for k in 0..group_size {
-        offset = T(part.level(k)) - axis.origin
+        offset = T(part.float_level(k)) - axis.origin
         xs[k] = offset.mul_add(axis.x, xs[k])
         ys[k] = offset.mul_add(axis.y, ys[k])
         zs[k] = offset.mul_add(axis.z, zs[k])
@@ -143,7 +143,7 @@ simd fn Kernel.fit_groups(self, bands: [Band], edit shares: [Shares], edit error
       part = bands[band].part(first, group_size)
       for k in 0..group_size {
         rest = xs[k].mul_add(axis.x, ys[k].mul_add(axis.y, zs[k].mul_add(axis.z, axis.origin)))
-          - T(part.level(k))
+          - T(part.float_level(k))
         unexplained[k] = rest.mul_add(rest, unexplained[k])
       }
     }

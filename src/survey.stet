@@ -45,7 +45,7 @@ fn Survey.in_sections(
   finder = cores.fold(
     Strip.whole(header).cut(section_rows),
     :in_order,
-    Finder.new(header.width, header.height, first_row: 0),
+    Finder.new(header.width, first_row: 0),
     section => survey_section(before, after, sieve, cloud_margin, map, section),
     (edit above, take below) => above.append(below),
   )
@@ -66,7 +66,7 @@ fn survey_section(
   width = header.width
   var first = Pixels.new(header), second = Pixels.new(after.image.header), scratch = List<u8>()
   var margin = Margin.new(cloud_margin, width), widened = List.filled(width, Verdict.no_data)
-  var finder = Finder.new(width, header.height, section.first_row)
+  var finder = Finder.new(width, u32(section.first_row))
   var writer = MapWriter.new(at: section.first_row * width)
 
   judged = section.with_margin(cloud_margin, header)
