@@ -36,6 +36,19 @@ pub fn Sieve.compare(self, before: Pixels, after: Pixels) -> List<Verdict> {
 
   var verdicts = List.filled(before.count, Verdict.no_data)
   doubtful = @sift(before, after, edit verdicts)
+
+  // It's quicker to fit a few more pixels than to pick out nearly all of them.
+  if doubtful.size > before.count / 4 * 3 {
+    for start in 0..before.count by batch_size {
+      end = min(start + batch_size, before.count)
+      verdicts[start..end].copy_from(
+        @method.compare(before.scene(start, end), after.scene(start, end))
+      )
+    }
+
+    return verdicts
+  }
+
   for batch in doubtful.chunks(batch_size) {
     (first, second) = (before.pick(batch), after.pick(batch))
     judged = @method.compare(first.scene(0, batch.size), second.scene(0, batch.size))

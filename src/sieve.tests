@@ -70,8 +70,14 @@ test "it agrees with the full fit on pixels that are near every limit" (seed: u3
   }
 
   method = Method { solver, limits, thresholds }
-  expect Sieve.new(method).compare(first, second)
-    == method.compare(first.scene(0, first.count), second.scene(0, second.count))
+  sieve = Sieve.new(method)
+  expected = method.compare(first.scene(0, first.count), second.scene(0, second.count))
+  expect sieve.compare(first, second) == expected
+
+  // What it settles is right too, even if there's too little of that to use.
+  var settled = List.filled(first.count, Verdict.no_data)
+  for pixel in sieve.sift(first, second, edit settled) { settled[pixel] = expected[pixel] }
+  expect settled == expected
 }
 
 test "with real colors, only loss and other problems need the full fit" {
@@ -92,4 +98,26 @@ test "with real colors, only loss and other problems need the full fit" {
   var verdicts = List.filled(count, Verdict.no_data)
   expect sieve.sift(first, second, edit verdicts).size == if needs_fit { count } else { 0 }
   expect sieve.compare(first, second) == List.filled(count, expected)
+}
+
+test "more doubtful pixels than fit in a batch are each put back in their place" {
+  (forest, bare) = (mixture(450, 30, 20), mixture(100, 250, 500))
+  count = 2 * batch_size + 99
+  after = List.filled_by(count, i => if i % 2 == 0 {
+    copy forest
+  } else if i % 7 == 0 {
+    copy samples.blue_roof
+  } else {
+    copy bare
+  })
+
+  (first, second) = (samples.stored(List.filled(count, forest)), samples.stored(after))
+  expect Sieve.new(samples.method()).compare(first, second)
+    == List.filled_by(count, i => if i % 2 == 0 {
+      Verdict.intact
+    } else if i % 7 == 0 {
+      Verdict.bad_fit
+    } else {
+      Verdict.cleared
+    })
 }

@@ -2,6 +2,7 @@
 import cores
 import ./change { Verdict }
 import ./change_map { MapWriter }
+import ./envi { Header }
 import ./images { Capture }
 import ./margin { Margin }
 import ./output { Draft }
@@ -14,9 +15,6 @@ import ./strips { Strip }
 // `totals` has the number of pixels for each Verdict.
 pub data Survey { patches: PatchList, totals: [Int; 8] }
 
-// A section has at least this many pixels.
-const section_size = 1 << 20
-
 // Writes each pixel's verdict to `map`, if there's one.
 pub fn Survey.of(
   before: Capture,
@@ -25,12 +23,18 @@ pub fn Survey.of(
   cloud_margin: u8,
   map: Draft?,
 ) -> Survey {
-  // A section also has to judge the margin's rows above and below it, so a wide margin needs a tall
-  // one, as long as that leaves work for every core.
-  header = before.image.header
-  for_margin = min(32 * Int(cloud_margin), header.height.ceil_div(cores.count()))
-  section_rows = max(section_size.ceil_div(header.width), for_margin)
-  Survey.in_sections(before, after, sieve, cloud_margin, map, section_rows)
+  rows = rows_per_section(before.image.header, cloud_margin, cores.count())
+  Survey.in_sections(before, after, sieve, cloud_margin, map, rows)
+}
+
+// A section also has to judge the margin's rows above and below it, and to make its buffers,
+// so it should be tall, as long as that leaves work for every core.
+fn rows_per_section(header: Header, cloud_margin: u8, core_count: Size) -> Size {
+  require core_count > 0
+
+  ideal = max((1 << 20).ceil_div(header.width), 32 * Int(cloud_margin))
+  least = max(strips.rows_per_strip(header), 2 * Int(cloud_margin))
+  max(least, min(ideal, header.height.ceil_div(core_count)))
 }
 
 fn Survey.in_sections(
