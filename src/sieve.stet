@@ -27,12 +27,23 @@ pub fn Sieve.new(method: Method) -> Sieve {
   }
 }
 
+spec fn Sieve.can_see(self, pixels: Pixels, pixel: Int) -> Bool {
+  scene = pixels.scene(0, pixels.count)
+  not scene.lacks_data(pixel) and not scene.is_cloudy(pixel, @method.limits.cloud_level)
+}
+
 // The full fit takes this many pixels at a time, so that its results stay in the cache.
 const batch_size = 1 << 11
 
 // Gives the same verdicts as `Method.compare`.
 pub fn Sieve.compare(self, before: Pixels, after: Pixels) -> List<Verdict> {
   require before.count == after.count
+  claim result.size == before.count
+
+  // A pixel that's cloudy or lacks data, on either date, is never reported as forest loss.
+  tested claim every pixel, verdict in result {
+    if verdict.is_loss() { @can_see(before, pixel) and @can_see(after, pixel) }
+  }
 
   var verdicts = List.filled(before.count, Verdict.no_data)
   doubtful = @sift(before, after, edit verdicts)
@@ -60,6 +71,11 @@ pub fn Sieve.compare(self, before: Pixels, after: Pixels) -> List<Verdict> {
 
 // Settles what it can, and returns the other pixels. `verdicts` has to start as `no_data`.
 simd fn Sieve.sift(self, before: Pixels, after: Pixels, edit verdicts: [Verdict]) -> List<Size> {
+  // An estimate never makes a loss.
+  claim every pixel, verdict in verdicts {
+    if verdict.is_loss() { verdict == old verdicts[pixel] }
+  }
+
   simd512.enable()
 
   var doubtful = List<Size>()

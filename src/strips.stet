@@ -20,8 +20,6 @@ pub fn Strip.with_margin(self, rows: Size, header: Header) -> Strip {
 
 // How many rows to read at a time.
 pub fn rows_per_strip(header: Header) -> Size {
-  claim result > 0
-
   rows = max(1, samples_per_strip / (header.width * header.band_count))
 
   // Longer strips would save few reads of these files, and a lone row of `bil` is already planar.

@@ -2,7 +2,7 @@
 """Runs the built program, $PROGRAM, on two large noisy images whose patches are known.
 
 It covers what the simulated tests can't: real vector instructions, every core, and patches that
-cross strips and batches. Pass 7800 as the side for a whole Landsat scene, which takes 2 GB of disk.
+cross strips and sections. Pass 7800 as the side for a whole Landsat scene, which takes 2 GB of disk.
 """
 import array
 import collections
