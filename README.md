@@ -41,9 +41,9 @@ The exit code is 1 for a file that can't be used, and 2 for a wrong command line
 
 ## How a pixel is judged
 
-Each of the 15 subsets of ingredients is fitted by least squares, and the best fit with no negative
-share wins. Its *fit error* is the root mean square difference over the bands. *Leaf cover* is the
-leaves' thousandths of the part that isn't shade. The first row that applies decides:
+A pixel's mixture is the best least-squares fit, among the 15 subsets of ingredients, that has no
+negative share. Its *fit error* is the root mean square difference over the bands. *Leaf cover* is
+the leaves' thousandths of the part that isn't shade. The first row that applies decides:
 
 | Class | When | Options, and their defaults |
 |-|-|-|
@@ -60,9 +60,26 @@ Pixels of one class that touch at a side or a corner are one patch.
 
 ## Speed
 
-On four cores, comparing two whole Landsat scenes (7,800 by 7,800 pixels, six bands) that are in
-the disk cache takes 0.6 s with AVX-512, or 0.9 s with AVX2, and under 20 MB. Memory grows with the
-number of patches: a checkerboard of 46 million takes 9 s and 1.1 GB.
+These times are for whole Landsat scenes (7,800 by 7,800 pixels, six bands, with cloud masks) that
+are in the disk cache, on four cores with AVX-512. They include syncing the saved image.
+
+| Command | Time | Memory |
+|-|-|-|
+| `compare`, saving a map and listing 300,000 patches | 0.2 s, or 0.24 s with AVX2 | 14 MB |
+| `unmix` | 0.47 s, which is how long the disk takes to write 730 MB | 6 MB |
+
+Memory grows with the number of patches: 8 million single pixels take 0.5 s and 50 MB. To time a
+season of six pairs, which needs 15 GB of disk:
+
+    python3 demo/make_season.py tmp/season
+    python3 demo/time_season.py tmp/forest tmp/season tmp/out
+
+Two shortcuts save most of the work, and both leave room for rounding so as to change no answer:
+
+- The solver tries the four subsets that have both leaves and shade first, and the other eleven only
+  if those leave any doubt.
+- `compare` *sifts* its pixels. It settles those that are missing or cloudy, and those that an
+  estimate shows to be well inside intact or not_forest. The rest get the *full fit*.
 
 ## What's proved, and what's tested
 
@@ -70,20 +87,23 @@ Proved, for every input:
 
 - A pixel's shares are nonnegative whole numbers that total exactly 1,000, and so are the four that
   `unmix` encodes.
-- A pixel is never judged damaged or cleared if, on either date, it lacks data, is masked, is above
-  the cloud level in every band, or has a computed fit error above the limit. The cloud margin can
-  only change a pixel's class to cloudy.
-- A pixel is only judged damaged or cleared if its shares show forest on the first date, and less
+- Sifting never judges a pixel damaged or cleared, and the cloud margin can only change a pixel's
+  class to cloudy.
+- The full fit never judges a pixel damaged or cleared if, on either date, it lacks data, is masked,
+  is above the cloud level in every band, or has a computed fit error above the limit.
+- It only judges a pixel damaged or cleared if its shares show forest on the first date, and less
   leaf cover on the second.
-- Before the margin, a pixel that's free of those problems, and isn't dark, is classed by its shares.
+- It classes a pixel by its shares if it's free of those problems, and isn't dark.
 
 Only tested:
 
+- Sifting gives the classes that the full fit would, and each pixel that it passes on gets its own
+  class back. The last three points above rely on this to hold for the whole of `compare`.
 - The fit is the best one. Its error is within 0.1 image units of a plain F64 version's, for 3 to
-  240 bands, and for colors that are nearly alike.
+  240 bands, and for colors that are nearly alike. Trying four subsets first changes no answer.
 - The exact thresholds, and that a change of light alone isn't loss.
-- Which pixels the cloud margin covers, grouping pixels into patches (against a flood fill), and the
-  areas and classes that are printed.
+- Which pixels the cloud margin covers, grouping pixels into patches (against a flood fill), joining
+  the sections that the cores work on, and the areas and classes that are printed.
 - Reading images, refusing those that don't go together, and saving safely.
 
 All of the test images are made up. It hasn't been tried on real satellite data, or with GDAL itself.
