@@ -102,8 +102,9 @@ Only tested:
 - The fit is the best one. Its error is within 0.1 image units of a plain F64 version's, for 3 to
   240 bands, and for colors that are nearly alike. Trying four subsets first changes no answer.
 - The exact thresholds, and that a change of light alone isn't loss.
-- Which pixels the cloud margin covers, grouping pixels into patches (against a flood fill), joining
-  the sections that the cores work on, and the areas and classes that are printed.
+- Which pixels the cloud margin covers, and that the rows it holds back come out in order.
+- Grouping pixels into patches (against a flood fill), joining the sections that the cores work on,
+  and the areas and classes that are printed.
 - Reading images, refusing those that don't go together, and saving safely.
 
 All of the test images are made up. It hasn't been tried on real satellite data, or with GDAL itself.
