@@ -42,3 +42,21 @@ pub inline fn Band.part(self, first: Size, count: Size) -> Band {
 
   Band { samples: @samples[2 * first..2 * first + 2 * count], bias: @bias }
 }
+
+// One band of one pixel, apart from where it's stored.
+pub data Sample { bits: u16, bias: u16 }
+
+pub spec fn Sample.level(self) -> Int { Int(@bits ^ @bias) - @bias }
+
+pub spec fn Sample.float_level(self) -> F32 {
+  zero = 0x4b00_0000 | u32(@bias)
+  F32.from_bits(u32(@bits) ^ zero) - F32.from_bits(zero)
+}
+
+pub spec fn Band.sample(self, pixel: Int) -> Sample {
+  Sample { bits: @samples.le16(2 * pixel) else 0, bias: @bias }
+}
+
+pub spec fn samples_at(bands: [Band], pixel: Int) -> [Sample] {
+  bands.map(band => band.sample(pixel))
+}

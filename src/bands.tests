@@ -5,8 +5,12 @@ test "a limit that isn't whole divides the samples as it would in floats" (sampl
   expect (exact_level(limit) is some(exact) and exact == level) == (F32(level) == limit)
 }
 
-test "a sample is the same level as a float and as a whole number" (sample: u16) {
-  bytes = each(sample, 0, 32_767, 32_768, 65_535).le_bytes()
-  band = Band { samples: bytes, bias: each(0, 32_768) }
-  expect band.float_level(0) == F32(band.level(0))
+test "every sample is the same level as a float and as a whole number" {
+  bias: u16 = each(0, 32_768)
+  for sample in 0..65_536 {
+    bytes = u16(sample).le_bytes()
+    band = Band { samples: bytes, bias }
+    level = if bias > 0 and sample >= 32_768 { sample - 65_536 } else { sample }
+    expect Int(band.level(0)) == level and band.float_level(0) == F32(level)
+  }
 }
