@@ -46,7 +46,9 @@ pub inline fn Band.part(self, first: Size, count: Size) -> Band {
 // One band of one pixel, apart from where it's stored.
 pub data Sample { bits: u16, bias: u16 }
 
-pub spec fn Sample.level(self) -> Int { Int(@bits ^ @bias) - @bias }
+pub spec fn Sample.rank(self) -> u16 { @bits ^ @bias }
+
+pub spec fn Sample.level(self) -> Int { @rank() - @bias }
 
 pub spec fn Sample.float_level(self) -> F32 {
   zero = 0x4b00_0000 | u32(@bias)

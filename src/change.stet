@@ -2,7 +2,7 @@
 //
 // The measure is leaf cover: the leaves' thousandths of the part of a pixel that isn't shade.
 // Logging replaces leaves with dead wood and soil, while the sun's angle only changes the shade.
-import ./screening { Limits, Quality, Scene }
+import ./screening { Limits, Pixel, Quality, Scene }
 import ./shares { Shares }
 import ./solver { Solver }
 
@@ -12,6 +12,8 @@ pub type Verdict = no_data | intact | damaged | cleared | not_forest | cloudy | 
 pub fn Verdict.is_loss(self) -> Bool { self is :damaged | :cleared }
 
 pub fn Verdict.was_forest(self) -> Bool { self is :intact | :damaged | :cleared }
+
+pub spec fn Verdict.is_set_aside(self) -> Bool { self is :no_data | :cloudy | :bad_fit | :dark }
 
 pub type Cover = i32 where 0 <= it <= 1000
 pub type CoverDrop = i32 where 1 <= it <= 1000
@@ -25,47 +27,63 @@ pub data Thresholds {
 // All that's needed to compare two scenes.
 pub data Method { solver: Solver, limits: Limits, thresholds: Thresholds }
 
-// Whether a pixel is there, has no cloud, and has a fit that's within the limit.
-spec fn Method.can_trust(self, scene: Scene, pixel: Int, fits: solver.Fits) -> Bool {
-  not scene.lacks_data(pixel)
-    and not scene.is_cloudy(pixel, @limits.cloud_level)
-    and fits.errors[pixel] <= @limits.max_error
+// The README's table, for one pixel.
+pub spec fn Method.verdict(self, before: Pixel, after: Pixel) -> Verdict {
+  opaque
+
+  (first, second) = (before.quality(@solver, @limits), after.quality(@solver, @limits))
+  if first == :no_data or second == :no_data { return :no_data }
+  if first == :cloudy or second == :cloudy { return :cloudy }
+  if first == :bad_fit or second == :bad_fit { return :bad_fit }
+  if first == :dark or second == :dark { return :dark }
+  change_of(@shares_of(before), @shares_of(after), @thresholds)
 }
 
-spec fn lost_leaves(before: Shares, after: Shares, forest_cover: Cover) -> Bool {
-  before.leaves * 1000 >= forest_cover * before.lit()
-    and after.leaves * before.lit() < before.leaves * after.lit()
+spec fn Method.shares_of(self, pixel: Pixel) -> Shares { @solver.fit_of(pixel.samples).shares }
+
+spec fn change_of(before: Shares, after: Shares, thresholds: Thresholds) -> Verdict {
+  (lit_before, lit_after) = (1000 - before.shade, 1000 - after.shade)
+  fall = 1000 * (before.leaves * lit_after - after.leaves * lit_before)
+  if 1000 * before.leaves < thresholds.forest_cover * lit_before { return :not_forest }
+  if fall < thresholds.damage_drop * lit_before * lit_after { return :intact }
+  if 1000 * after.leaves < thresholds.cleared_cover * lit_after { :cleared } else { :damaged }
+}
+
+// Whether a pixel is there, and has no cloud.
+pub spec fn Method.can_see(self, pixel: Pixel) -> Bool {
+  not pixel.lacks_data() and not pixel.is_cloudy(@limits.cloud_level)
+}
+
+// Whether it also has a fit that's within the limit.
+pub spec fn Method.can_trust(self, pixel: Pixel) -> Bool {
+  @can_see(pixel) and @solver.fit_of(pixel.samples).error <= @limits.max_error
+}
+
+// Whether it also isn't too dark.
+pub spec fn Method.can_judge(self, pixel: Pixel) -> Bool {
+  @can_trust(pixel) and @shares_of(pixel).shade <= @limits.max_shade
+}
+
+// Whether there was forest, and its leaves now take less of what's lit.
+pub spec fn Method.lost_leaves(self, before: Pixel, after: Pixel) -> Bool {
+  (was, now) = (@shares_of(before), @shares_of(after))
+  was.leaves * 1000 >= @thresholds.forest_cover * was.lit()
+    and now.leaves * was.lit() < was.leaves * now.lit()
+}
+
+// What the table can't do, whatever its limits are.
+pub proof fn table_is_safe(method: Method, before: Pixel, after: Pixel) {
+  about method.verdict(before, after)
+  spec verdict = method.verdict(before, after)
+  claim if verdict.is_loss() { method.can_trust(before) and method.can_trust(after) }
+  claim if verdict.is_loss() { method.lost_leaves(before, after) }
+  claim verdict.is_set_aside() == not (method.can_judge(before) and method.can_judge(after))
 }
 
 pub fn Method.compare(self, before: Scene, after: Scene) -> List<Verdict> {
   require before.pixel_count() == after.pixel_count()
   claim result.size == before.pixel_count()
-
-  spec first = @solver.fit(before.bands, before.pixel_count())
-  spec second = @solver.fit(after.bands, after.pixel_count())
-
-  // A cloudy or badly fitting pixel, on either date, is never reported as forest loss.
-  claim every pixel, verdict in result {
-    if verdict.is_loss() {
-      @can_trust(before, pixel, first) and @can_trust(after, pixel, second)
-    }
-  }
-
-  // Where there's loss there was forest, and its leaves now take less of what's lit.
-  claim every pixel, verdict in result {
-    if verdict.is_loss() {
-      lost_leaves(first.shares[pixel], second.shares[pixel], @thresholds.forest_cover)
-    }
-  }
-
-  // No other pixel is set aside, unless it's too dark.
-  claim every pixel, verdict in result {
-    if @can_trust(before, pixel, first)
-        and @can_trust(after, pixel, second)
-        and max(first.shares[pixel].shade, second.shares[pixel].shade) <= @limits.max_shade {
-      verdict == classify(first.shares[pixel], second.shares[pixel], @thresholds)
-    }
-  }
+  claim every at, verdict in result { verdict == @verdict(before.pixel(at), after.pixel(at)) }
 
   judge_all(before.read(@solver, @limits), after.read(@solver, @limits), @thresholds)
 }
@@ -109,6 +127,8 @@ inline fn judge(before: Quality, after: Quality, change: Verdict) -> Verdict {
 
 // Covers are fractions, so they're compared by multiplying across, which is exact.
 inline fn classify(before: Shares, after: Shares, thresholds: Thresholds) -> Verdict {
+  claim result == change_of(before, after, thresholds)
+
   (leaves_before, lit_before) = (i32(before.leaves), i32(before.lit()))
   (leaves_after, lit_after) = (i32(after.leaves), i32(after.lit()))
   drop = leaves_before * lit_after - leaves_after * lit_before

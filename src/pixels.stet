@@ -1,7 +1,7 @@
 // A strip of one date's pixels, still as whole numbers. Its memory is reused for the next strip.
-import ./bands { Band, Level }
+import ./bands { Band, Level, Sample }
 import ./envi { Header }
-import ./screening { Scene }
+import ./screening { Pixel, Scene }
 
 pub data Pixels {
   band_count: envi.Dimension,
@@ -32,31 +32,74 @@ pub fn grow(edit bytes: List<u8>, size: Size) {
 }
 
 pub inline fn Pixels.band(self, band: Size, start: Size, count: Size) -> Band {
+  claim result.samples.size == 2 * count and result.bias == @bias
+  claim every at in 0..count { result.sample(at) == @sample(band, start + at) }
+
   at = 2 * (band * @count + start)
   Band { samples: @planes[at..at + 2 * count], bias: @bias }
 }
 
+pub spec fn Pixels.sample(self, band: Int, at: Int) -> Sample {
+  Sample { bits: @planes.le16(2 * (band * @count + at)) else 0, bias: @bias }
+}
+
+pub spec fn Pixels.pixel(self, at: Int) -> Pixel {
+  samples = range_list(0, @band_count).map(band => @sample(band, at))
+  Pixel { samples, mask: @mask.get(at) else 0, no_data: @no_data }
+}
+
 // A copy of the pixels at these positions.
 pub fn Pixels.pick(self, positions: [Size]) -> Pixels {
+  claim result.count == positions.size
+  claim every i, at in positions { result.pixel(i) == @pixel(at) }
+
   var picked = Pixels { band_count: @band_count, bias: @bias, no_data: @no_data }
   picked.resize(positions.size)
   for band in 0..@band_count {
-    samples = @band(band, 0, @count).samples
-    edit plane = picked.planes.chunk(band, 2 * positions.size)
-    for i, pixel in positions { plane.store_le16(2 * i, samples.load_le16(2 * pixel)) }
+    invariant picked.count == positions.size and picked.bias == @bias
+    invariant every done in 0..band {
+      every i, at in positions { picked.sample(done, i) == @sample(done, at) }
+    }
+
+    spec earlier = picked
+    pick_samples(
+      @band(band, 0, @count),
+      positions,
+      edit picked.planes.chunk(band, 2 * positions.size),
+    )
+    prove every done in 0..band {
+      every i in 0..positions.size { picked.sample(done, i) == earlier.sample(done, i) }
+    }
   }
 
   for i, pixel in positions { picked.mask[i] = @mask[pixel] }
   picked
 }
 
+inline fn pick_samples(band: Band, positions: [Size], edit plane: [u8]) {
+  claim every i, at in positions {
+    2 * at + 2 <= band.samples.size and plane.le16(2 * i) == band.sample(at).bits
+  }
+
+  for i, at in positions { plane.store_le16(2 * i, band.samples.load_le16(2 * at)) }
+}
+
 // The pixels from `start` up to `end`.
 pub fn Pixels.scene(self, start: Size, end: Size) -> Scene {
   require start <= end <= @count
+  claim result.pixel_count() == end - start
+  claim every at in 0..end - start { result.pixel(at) == @pixel(start + at) }
 
   var parts = List<Band>()
   parts.reserve_exact(@band_count)
-  for band in 0..@band_count { parts.push(@band(band, start, end - start)) }
+  for band in 0..@band_count {
+    invariant parts.size == band
+    invariant every i, part in parts {
+      every at in 0..end - start { part.sample(at) == @sample(i, start + at) }
+    }
+
+    parts.push(@band(band, start, end - start))
+  }
 
   Scene { bands: parts, cloud_mask: @mask[start..end], no_data: @no_data }
 }

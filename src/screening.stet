@@ -1,6 +1,6 @@
 // Unmixes one date's pixels, and decides which of them can be trusted.
 import cpu/simd512
-import ./bands { Band, Level }
+import ./bands { Band, Level, Sample, samples_at }
 import ./colors { Colors }
 import ./shares { Share, Shares }
 import ./solver { Solver }
@@ -39,12 +39,27 @@ pub data Scene { bands: List<Band>, cloud_mask: [u8], no_data: Level? = none }
 
 pub fn Scene.pixel_count(self) -> Size { @cloud_mask.size }
 
-pub spec fn Scene.is_cloudy(self, pixel: Int, cloud_level: Level) -> Bool {
-  @cloud_mask[pixel] != 0 or every band in @bands { band.level(pixel) > cloud_level }
+// All that's known of one pixel on one date.
+pub spec data Pixel { samples: List<Sample>, mask: u8, no_data: Level? }
+
+pub spec fn Scene.pixel(self, at: Int) -> Pixel {
+  Pixel { samples: samples_at(@bands, at), mask: @cloud_mask.get(at) else 0, no_data: @no_data }
 }
 
-pub spec fn Scene.lacks_data(self, pixel: Int) -> Bool {
-  @no_data is some(no_data) and any band in @bands { band.level(pixel) == no_data }
+pub spec fn Pixel.is_cloudy(self, cloud_level: Level) -> Bool {
+  @mask != 0 or every sample in @samples { sample.level() > cloud_level }
+}
+
+pub spec fn Pixel.lacks_data(self) -> Bool {
+  @no_data is some(no_data) and any sample in @samples { sample.level() == no_data }
+}
+
+pub spec fn Pixel.quality(self, solver: Solver, limits: Limits) -> Quality {
+  fit = solver.fit_of(@samples)
+  if @lacks_data() { return :no_data }
+  if @is_cloudy(limits.cloud_level) { return :cloudy }
+  if not (fit.error <= limits.max_error) { return :bad_fit }
+  if fit.shares.shade > limits.max_shade { :dark } else { :good }
 }
 
 pub data Readings { shares: List<Shares>, errors: List<F32>, qualities: List<Quality> }
@@ -52,13 +67,11 @@ pub data Readings { shares: List<Shares>, errors: List<F32>, qualities: List<Qua
 
 pub fn Scene.read(self, solver: Solver, limits: Limits) -> Readings {
   claim result.shares.size == @pixel_count()
-  claim every pixel in 0..@pixel_count() {
-    (result.qualities[pixel] == :good)
-      == (not @lacks_data(pixel)
-        and not @is_cloudy(pixel, limits.cloud_level)
-        and result.errors[pixel] <= limits.max_error
-        and result.shares[pixel].shade <= limits.max_shade)
+  claim every at in 0..@pixel_count() {
+    solver.fit_of(@pixel(at).samples).matches(result.shares[at], result.errors[at])
   }
+
+  claim every at in 0..@pixel_count() { result.qualities[at] == @pixel(at).quality(solver, limits) }
 
   fits = solver.fit(@bands, @pixel_count())
   qualities = grade(fits, @gaps(), @clouds(limits.cloud_level), limits)
@@ -67,7 +80,7 @@ pub fn Scene.read(self, solver: Solver, limits: Limits) -> Readings {
 
 simd fn Scene.gaps(self) -> List<Bool> {
   claim result.size == @pixel_count()
-  claim every pixel in 0..result.size { result[pixel] == @lacks_data(pixel) }
+  claim every at in 0..result.size { result[at] == @pixel(at).lacks_data() }
 
   simd512.enable()
 
@@ -83,15 +96,24 @@ simd fn Scene.gaps(self) -> List<Bool> {
 
 simd fn Scene.clouds(self, cloud_level: Level) -> List<Bool> {
   claim result.size == @pixel_count()
-  claim every pixel in 0..result.size { result[pixel] == @is_cloudy(pixel, cloud_level) }
+  claim every at in 0..result.size { result[at] == @pixel(at).is_cloudy(cloud_level) }
 
   simd512.enable()
 
   var clouds = List.filled(@pixel_count(), true)
-  for band in @bands {
+  for i, band in @bands {
+    invariant clouds.size == @pixel_count()
+    invariant every at in 0..clouds.size {
+      clouds[at] == every done in 0..i { @bands[done].sample(at).level() > cloud_level }
+    }
+
     if cloud_level < -i32(band.bias) { continue }
     limit = u16(min(cloud_level + i32(band.bias), 65_535))
     for pixel in 0..clouds.size { clouds[pixel] &= band.rank(pixel) > limit }
+  }
+
+  prove every at in 0..clouds.size {
+    every i, band in @bands { @pixel(at).samples[i] == band.sample(at) }
   }
 
   for pixel in 0..clouds.size { clouds[pixel] |= @cloud_mask[pixel] != 0 }
