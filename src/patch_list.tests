@@ -40,9 +40,7 @@ test "patches come back whole and in order, wherever in the image they are" (see
 
   end = rng.between(0, patches.size)
   start = rng.between(0, end)
-  var visited = List<Patch>()
-  list.each(start, end, patch => visited.push(patch))
-  expect visited == patches[start..end]
+  expect list.part(start, end) == patches[start..end]
 }
 
 test "a speck can be at the end of the widest row" {
@@ -57,8 +55,7 @@ test "a speck can be at the end of the widest row" {
     first_column: last,
   }
 
-  var pile = PatchPile.new((1 << 31) - 1, last), visited = List<Patch>()
+  var pile = PatchPile.new((1 << 31) - 1, last)
   pile.add(patch)
-  pile.sorted().each(0, 1, found => visited.push(found))
-  expect visited == [patch]
+  expect pile.sorted().part(0, 1) == [patch]
 }

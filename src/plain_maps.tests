@@ -58,8 +58,4 @@ pub fn flood_fill(grid: [List<Verdict>]) -> List<Patch> {
   patches.sorted_by(patch => -patch.pixels)
 }
 
-pub fn listed(list: PatchList) -> List<Patch> {
-  var patches = List<Patch>()
-  list.each(0, list.size, patch => patches.push(patch))
-  patches
-}
+pub fn listed(list: PatchList) -> List<Patch> { list.part(0, list.size) }

@@ -1,6 +1,6 @@
 // What `compare` prints. Each `pixel_area` is in square meters.
 import ./change { Verdict }
-import ./patch_list { PatchList }
+import ./patch_list { Patch, PatchList }
 import ./survey { Survey }
 
 const square_meters_per_hectare = 10_000.0
@@ -18,8 +18,9 @@ pub fn write_patches<E>(patches: PatchList, pixel_area: F64, add: fn([u8]) fails
   var pages = List.filled(min(count.ceil_div(lines_per_page), 8), List<u8>()), done: Size = 0
   while done < count {
     pages.parallel_each((i, edit page) => {
-      start = done + i * lines_per_page
-      format_lines(patches, start, start + lines_per_page, pixel_area, edit page)
+      start = min(done + i * lines_per_page, count)
+      listed = patches.part(start, min(start + lines_per_page, count))
+      format_lines(listed, start, pixel_area, edit page)
     })
 
     for page in pages { add(page) }
@@ -27,12 +28,13 @@ pub fn write_patches<E>(patches: PatchList, pixel_area: F64, add: fn([u8]) fails
   }
 }
 
-fn format_lines(patches: PatchList, start: Size, end: Size, pixel_area: F64, edit page: List<u8>) {
+// `start` is the number of patches that come before these.
+fn format_lines(patches: [Patch], start: Size, pixel_area: F64, edit page: List<u8>) {
   page.clear()
 
   // Neighbors in the list are mostly of one size, and share these columns.
   var number = start, pixels = 0, area_columns = ""
-  patches.each(start, end, patch => {
+  for patch in patches {
     if patch.pixels != pixels {
       pixels = patch.pixels
       area_columns = ",{pixels},{hectares(pixels, pixel_area)}"
@@ -49,7 +51,7 @@ fn format_lines(patches: PatchList, start: Size, end: Size, pixel_area: F64, edi
     }
 
     page.push('\n')
-  })
+  }
 }
 
 // Accounts for every pixel, so that a reader sees how much couldn't be judged.

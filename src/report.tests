@@ -1,4 +1,4 @@
-import ./patch_list { Patch, PatchPile }
+import ./patch_list { PatchPile }
 
 test "a list of many pages is printed as it would be a line at a time" {
   count = each(0, 1, lines_per_page, 8 * lines_per_page + 1)
