@@ -1,10 +1,9 @@
 // Groups pixels into patches. Two pixels are in one patch if they have the same verdict, and touch
 // at a side or a corner, as the pixels of a slanting skid trail do.
-import masks
-import cpu/simd512
 import ./change { Verdict }
 import ./envi
 import ./patch_list { Patch, PatchList, PatchPile }
+import ./runs
 
 // Neighbors in a row that have one verdict. `end` is the column after the last.
 data Run { verdict: Verdict, start: u32, end: u32, piece: Size }
@@ -38,7 +37,7 @@ const piece_allowance = 1 << 8
 pub fn Finder.add_row(edit self, verdicts: [Verdict]) {
   if @pieces.size > 2 * (@top.size + @above.size) + piece_allowance { @settle() }
 
-  find_run_ends(verdicts, edit @ends)
+  runs.find_ends(verdicts, edit @ends)
   @spare_runs.clear()
   var start: u32 = 0, nearest: Size = 0
   for end in @ends {
@@ -88,30 +87,6 @@ pub fn Finder.append(edit self, take below: Finder) {
   @row = below.row
   @finished.append(take below.finished)
   @settle()
-}
-
-// Lists the column after each run's last.
-simd fn find_run_ends(verdicts: [Verdict], edit ends: List<u32>) {
-  simd512.enable()
-
-  ends.clear()
-  var column: Size = 1
-  while column + 64 <= verdicts.size {
-    window = verdicts[column - 1..column + 64]
-    var changes = masks.bitmask_x64(k => window[k] != window[k + 1])
-    while changes != 0 {
-      ends.push(u32(column + masks.first_set_bit(changes)))
-      changes = masks.clear_first_set_bit(changes)
-    }
-
-    column += 64
-  }
-
-  for rest in column..verdicts.size {
-    if verdicts[rest] != verdicts[rest - 1] { ends.push(u32(rest)) }
-  }
-
-  ends.push(u32(verdicts.size))
 }
 
 // Adds a run's pixels to a piece, and returns which.
