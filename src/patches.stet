@@ -1,16 +1,18 @@
 // Groups pixels into patches. Two pixels are in one patch if they have the same verdict, and touch
 // at a side or a corner, as the pixels of a slanting skid trail do.
+part proofs/patches
+
 import ./change { Verdict }
 import ./envi
 import ./patch_list { Patch, PatchList, PatchPile }
-import ./runs
+import ./pieces {
+  Piece, absorb, append_pieces, are_sound, differ_only_in_links, find_root, join, keeps, times_held,
+}
+import ./regions { Cell, Region, describes, is_forest, is_partition, pixels_with, times_counted }
+import ./runs { is_even, run_start }
 
 // Neighbors in a row that have one verdict. `end` is the column after the last.
 data Run { verdict: Verdict, start: u32, end: u32, piece: Size }
-
-// A piece begins at each run that touches nothing above it. Later rows may join pieces, and then
-// the earliest of them is the root, which holds all of their pixels.
-data Piece { patch: Patch, parent: Size }
 
 // Takes the rows of a section of an image from the top, and remembers only its first and last.
 pub type Finder {
@@ -20,14 +22,29 @@ pub type Finder {
   pieces: List<Piece> = [],  // in the order of their first pixels
   top: List<Run> = [],       // the first row's runs of forest, which may touch the section above
   above: List<Run> = [],     // the last row's
-  first_row: u32,
-  row: u32,  // the next row
+  pub readonly first_row: u32,
+  pub readonly row: u32,  // the next row
   // These only save making a list for each row.
   spare_runs: List<Run> = [],
   ends: List<u32> = [],
+  // The rows that it has taken, and the pixels of each finished patch.
+  pub readonly rows: ProofOnly<List<List<Verdict>>> = proof_only([]),
+  regions: ProofOnly<List<Region>> = proof_only([]),
 }
+  claim @rows.size == @row - @first_row
+  claim every verdict: Verdict { @totals[Int(verdict)] == pixels_with(@rows, verdict) }
+  // Each pixel that was forest is in one finished patch or one root, and no other pixel is in any.
+  claim every cell: Cell {
+    times_counted(@regions, cell) + times_held(@pieces, cell)
+      == Int(is_forest(@rows, @first_row, cell))
+  }
+  claim are_piled(@regions, @finished.added)
+  claim are_sound(@pieces) and begin_within(@pieces, @first_row, @row)
+  claim are_attached(@top, @pieces) and are_attached(@above, @pieces)
 
 pub fn Finder.new(width: envi.Dimension, first_row: u32) -> Finder {
+  claim result.first_row == first_row and result.rows == []
+
   Finder { finished: PatchPile.new(width, first_row), first_row, row: first_row }
 }
 
@@ -35,133 +52,306 @@ pub fn Finder.new(width: envi.Dimension, first_row: u32) -> Finder {
 const piece_allowance = 1 << 8
 
 pub fn Finder.add_row(edit self, verdicts: [Verdict]) {
+  claim @rows == old @rows + [copy verdicts] and @first_row == old @first_row
+
   if @pieces.size > 2 * (@top.size + @above.size) + piece_allowance { @settle() }
 
   runs.find_ends(verdicts, edit @ends)
-  @spare_runs.clear()
-  var start: u32 = 0, nearest: Size = 0
-  for end in @ends {
-    verdict = verdicts[start]
-    @totals[Int(verdict)] += end - start
-    if verdict.was_forest() {
-      while nearest < @above.size and @above[nearest].end < start { nearest += 1 }
-      patch = Patch {
-        verdict,
-        pixels: end - start,
-        top: @row,
-        left: start,
-        bottom: @row,
-        right: end - 1,
-        first_column: start,
-      }
+  count_runs(verdicts, @ends, edit @totals)
+  attach_row(edit @pieces, verdicts, @ends, @row, @above, edit @spare_runs)
+  swap(edit @above, edit @spare_runs)
+  if @row == @first_row and @row > 0 { @top = copy @above }
+  @row += 1
+  @rows = proof_only(@rows + [copy verdicts])
+}
 
-      piece = attach(edit @pieces, patch, @above[nearest..])
-      @spare_runs.push(Run { verdict, start, end, piece })
+inline fn count_runs(verdicts: [Verdict], ends: [u32], edit totals: [Int; 8]) {
+  proved require runs.are_run_ends(ends, verdicts), run_start(ends, ends.size) == verdicts.size
+  claim every verdict: Verdict {
+    totals[Int(verdict)] == old totals[Int(verdict)] + verdicts.count_of(verdict)
+  }
+
+  spec earlier = totals
+  var start: u32 = 0
+  for i, end in ends {
+    invariant start == run_start(ends, i) and start <= verdicts.size
+    invariant every verdict: Verdict {
+      totals[Int(verdict)] == earlier[Int(verdict)] + verdicts[..start].count_of(verdict)
+    }
+
+    proof run_is_counted(verdicts, start, end)
+    totals[Int(verdicts[start])] += end - start
+    start = end
+  }
+}
+
+// Adds a row's forest to the pieces, and lists its runs.
+inline fn attach_row(
+  edit pieces: List<Piece>,
+  verdicts: [Verdict],
+  ends: [u32],
+  row: u32,
+  above: [Run],
+  edit found: List<Run>,
+) {
+  proved require runs.are_run_ends(ends, verdicts), run_start(ends, ends.size) == verdicts.size
+  proved require are_sound(pieces), begin_within(pieces, 0, row + 1), are_attached(above, pieces)
+  claim are_sound(pieces) and grows_in_row(pieces, old pieces, row) and are_attached(found, pieces)
+  claim every cell: Cell {
+    times_held(pieces, cell)
+      == times_held(old pieces, cell) + Int(is_forest([copy verdicts], row, cell))
+  }
+
+  spec earlier = pieces
+  found.clear()
+  var start: u32 = 0, nearest: Size = 0
+  for i, end in ends {
+    invariant start == run_start(ends, i) and nearest <= above.size
+    invariant are_sound(pieces)
+      and grows_in_row(pieces, earlier, row)
+      and are_attached(found, pieces)
+    invariant every cell: Cell {
+      times_held(pieces, cell)
+        == times_held(earlier, cell)
+          + Int(cell.column < start and is_forest([copy verdicts], row, cell))
+    }
+
+    verdict = verdicts[start]
+    if verdict.was_forest() {
+      while nearest < above.size and above[nearest].end < start { nearest += 1 }
+      piece = attach(edit pieces, verdict, row, start, end, above[nearest..])
+      found.push(Run { verdict, start, end, piece })
     }
 
     start = end
   }
+}
 
-  swap(edit @above, edit @spare_runs)
-  if @row == @first_row and @row > 0 { @top = copy @above }
-  @row += 1
+// Adds a run's pixels to a piece, joins all that it touches, and returns their root. `above` begins
+// with the first run that could touch it.
+inline fn attach(
+  edit pieces: List<Piece>,
+  verdict: Verdict,
+  row: u32,
+  start: u32,
+  end: u32,
+  above: [Run],
+) -> Size {
+  proved require start < end,
+    are_sound(pieces),
+    begin_within(pieces, 0, row + 1),
+    are_attached(above, pieces)
+  claim are_sound(pieces) and grows_in_row(pieces, old pieces, row)
+  claim result < pieces.size and pieces[result].patch.verdict == verdict
+  claim every cell: Cell {
+    times_held(pieces, cell)
+      == times_held(old pieces, cell) + Int(is_in_run(cell, verdict, row, start, end))
+  }
+
+  patch = Patch {
+    verdict,
+    pixels: end - start,
+    top: row,
+    left: start,
+    bottom: row,
+    right: end - 1,
+    first_column: start,
+  }
+
+  cells: ProofOnly<List<Cell>> = proof_only(cells_of(verdict, row, start, end))
+  proof run_is_described(patch, cells)
+
+  spec earlier = pieces
+  var touched: Size? = none
+  for other in above {
+    invariant are_sound(pieces) and keeps(pieces, earlier) and pieces.size == earlier.size
+    invariant if touched is some(root) {
+      root < pieces.size and pieces[root].is_root and pieces[root].patch.verdict == verdict
+    }
+
+    invariant every cell: Cell {
+      times_held(pieces, cell)
+        == times_held(earlier, cell) + if touched is none { 0 } else { cells.count_of(cell) }
+    }
+
+    if other.start > end { break }
+    if other.verdict != verdict { continue }
+    root = find_root(edit pieces, other.piece)
+    if touched is some(own) {
+      touched = join(edit pieces, own, root)
+    } else {
+      absorb(edit pieces, root, patch, cells)
+      touched = root
+    }
+  }
+
+  if touched is some(root) { return root }
+  pieces.push(Piece { patch, parent: pieces.size, cells, is_root: proof_only(true) })
+  pieces.size - 1
 }
 
 // Adds the section that's just below this one. This one has to begin at the image's top.
 pub fn Finder.append(edit self, take below: Finder) {
+  require @first_row == 0, below.first_row == @row, below.row > @row
+  claim @rows == old @rows + below.rows and @first_row == 0
+
   for i, pixels in below.totals { @totals[i] += pixels }
   shift = @pieces.size
-  for piece in below.pieces {
-    @pieces.push(Piece { ..piece, parent: piece.parent + shift })
-  }
+  append_pieces(edit @pieces, below.pieces)
+  join_rows(edit @pieces, @above, shifted(below.top, shift))
 
-  var nearest: Size = 0
-  for run in below.top {
-    while nearest < @above.size and @above[nearest].end < run.start { nearest += 1 }
-    if join_touched(edit @pieces, run.verdict, run.end, @above[nearest..]) is some(root) {
-      _ = join(edit @pieces, root, find_root(edit @pieces, run.piece + shift))
-    }
-  }
-
-  @above = below.above.map(run => Run { ..run, piece: run.piece + shift })
+  @above = shifted(below.above, shift)
   @row = below.row
+  @rows = proof_only(@rows + below.rows)
+  @regions = proof_only(@regions + below.regions)
   @finished.append(take below.finished)
   @settle()
 }
 
-// Adds a run's pixels to a piece, and returns which.
-inline fn attach(edit pieces: List<Piece>, run: Patch, above: [Run]) -> Size {
-  if join_touched(edit pieces, run.verdict, run.right + 1, above) is some(root) {
-    pieces[root].patch.absorb(run)
-    return root
+fn shifted(line: [Run], shift: Size) -> List<Run> {
+  claim result.size == line.size
+  claim every i, run in line {
+    result[i].verdict == run.verdict
+      and result[i].start == run.start
+      and result[i].end == run.end
+      and result[i].piece == run.piece + shift
   }
 
-  pieces.push(Piece { patch: run, parent: pieces.size })
-  pieces.size - 1
+  line.map(run => Run { ..run, piece: run.piece + shift })
 }
 
-// Joins the pieces that a run touches, and returns their root. `above` begins with the first run
-// that could touch it.
-inline fn join_touched(edit pieces: [Piece], verdict: Verdict, end: u32, above: [Run]) -> Size? {
-  var touched: Size? = none
-  for other in above {
-    if other.start > end { break }
-    if other.verdict != verdict { continue }
-    root = find_root(edit pieces, other.piece)
-    touched = if touched is some(earlier) { join(edit pieces, earlier, root) } else { root }
+// Joins the pieces of the runs that touch, in two rows that are next to each other.
+fn join_rows(edit pieces: [Piece], above: [Run], below: [Run]) {
+  proved require are_sound(pieces), are_attached(above, pieces), are_attached(below, pieces)
+  claim are_sound(pieces) and keeps(pieces, old pieces)
+  claim every cell: Cell { times_held(pieces, cell) == times_held(old pieces, cell) }
+
+  spec earlier = pieces
+  var nearest: Size = 0
+  for run in below {
+    invariant are_sound(pieces) and keeps(pieces, earlier) and nearest <= above.size
+    invariant every cell: Cell { times_held(pieces, cell) == times_held(earlier, cell) }
+
+    while nearest < above.size and above[nearest].end < run.start { nearest += 1 }
+    for other in above[nearest..] {
+      invariant are_sound(pieces) and keeps(pieces, earlier)
+      invariant every cell: Cell { times_held(pieces, cell) == times_held(earlier, cell) }
+
+      if other.start > run.end { break }
+      if other.verdict != run.verdict { continue }
+      upper = find_root(edit pieces, other.piece)
+      lower = find_root(edit pieces, run.piece)
+      _ = join(edit pieces, upper, lower)
+    }
   }
-
-  touched
-}
-
-inline fn find_root(edit pieces: [Piece], piece: Size) -> Size {
-  var at = piece
-  while pieces[at].parent != at {
-    pieces[at].parent = pieces[pieces[at].parent].parent
-    at = pieces[at].parent
-  }
-
-  at
-}
-
-// Joins two roots, and returns the one that's left.
-inline fn join(edit pieces: [Piece], a: Size, b: Size) -> Size {
-  if a == b { return a }
-  (earlier, later) = (min(a, b), max(a, b))
-  pieces[later].parent = earlier
-  addition = pieces[later].patch
-  pieces[earlier].patch.absorb(addition)
-  earlier
 }
 
 // Moves out each patch that can't grow any more, and keeps only the roots of the rest.
 pub fn Finder.settle(edit self) {
-  var is_open = List.filled(@pieces.size, false)
-  for run in @top { is_open[find_root(edit @pieces, run.piece)] = true }
-  for run in @above { is_open[find_root(edit @pieces, run.piece)] = true }
+  claim @rows == old @rows and @first_row == old @first_row
 
-  var moved_to = List.filled(@pieces.size, Size(0)), kept: Size = 0
-  for i in 0..@pieces.size {
-    Piece { patch, parent } = @pieces[i]
+  var is_open = List.filled(@pieces.size, false)
+  open_roots(edit @pieces, edit @top, edit is_open)
+  open_roots(edit @pieces, edit @above, edit is_open)
+  moved_to = move_out(edit @pieces, is_open, edit @finished, edit @regions)
+  renumber(edit @top, moved_to)
+  renumber(edit @above, moved_to)
+}
+
+// Points each run at its root, and marks that root.
+inline fn open_roots(edit pieces: [Piece], edit line: [Run], edit is_open: [Bool]) {
+  proved require are_sound(pieces), are_attached(line, pieces), marks_roots(is_open, pieces)
+  claim are_sound(pieces) and differ_only_in_links(pieces, old pieces)
+  claim every cell: Cell { times_held(pieces, cell) == times_held(old pieces, cell) }
+  claim are_attached(line, pieces) and marks_roots(is_open, pieces)
+  claim every run in line { is_open[run.piece] }
+  claim every i, was_open in old is_open {
+    if was_open { is_open[i] }
+  }
+
+  spec earlier = pieces
+  spec opened = is_open
+  for done in 0..line.size {
+    invariant are_sound(pieces) and differ_only_in_links(pieces, earlier)
+    invariant every cell: Cell { times_held(pieces, cell) == times_held(earlier, cell) }
+    invariant are_attached(line, pieces) and marks_roots(is_open, pieces)
+    invariant every i in 0..done { is_open[line[i].piece] }
+    invariant every i, was_open in opened {
+      if was_open { is_open[i] }
+    }
+
+    root = find_root(edit pieces, line[done].piece)
+    line[done].piece = root
+    is_open[root] = true
+  }
+}
+
+// Keeps just the open roots, and returns where each has moved to. The other roots are finished.
+inline fn move_out(
+  edit pieces: List<Piece>,
+  is_open: [Bool],
+  edit finished: PatchPile,
+  edit regions: ProofOnly<List<Region>>,
+) -> List<Size> {
+  proved require are_sound(pieces), marks_roots(is_open, pieces), are_piled(regions, finished.added)
+  claim are_sound(pieces) and are_piled(regions, finished.added)
+  claim every cell: Cell {
+    times_counted(regions, cell) + times_held(pieces, cell)
+      == times_counted(old regions, cell) + times_held(old pieces, cell)
+  }
+
+  claim result.size == is_open.size
+  claim have_moved(pieces, old pieces, is_open, result, is_open.size)
+
+  spec earlier = pieces
+  var moved_to = List.filled(pieces.size, Size(0)), kept: Size = 0
+  for i in 0..is_open.size {
+    invariant kept <= i and pieces.size == earlier.size and moved_to.size == earlier.size
+    invariant every j in i..earlier.size { identical(pieces[j], earlier[j]) }
+    invariant are_sound(pieces[..kept]) and are_piled(regions, finished.added)
+    invariant have_moved(pieces[..kept], earlier, is_open, moved_to, i)
+    invariant every cell: Cell {
+      times_counted(regions, cell) + times_held(pieces[..kept], cell)
+        == times_counted(old regions, cell) + times_held(earlier[..i], cell)
+    }
+
+    piece = pieces[i]
     if is_open[i] {
-      @pieces[kept] = Piece { patch, parent: kept }
+      spec done = pieces[..kept]
+      pieces[kept] = Piece { ..piece, parent: kept }
+      prove identical(pieces[..kept + 1], done + [pieces[kept]])
       moved_to[i] = kept
       kept += 1
-    } else if parent == i {
-      @finished.add(patch)
-    } else {
-      moved_to[i] = moved_to[parent]
+    } else if piece.parent == i {
+      finished.add(piece.patch)
+      regions = proof_only(regions + [Region { patch: piece.patch, cells: piece.cells }])
     }
   }
 
-  @pieces.truncate(kept)
-  for edit run in @top { run.piece = moved_to[run.piece] }
-  for edit run in @above { run.piece = moved_to[run.piece] }
+  pieces.truncate(kept)
+  moved_to
 }
 
+inline fn renumber(edit line: [Run], moved_to: [Size]) {
+  claim every i, run in old line {
+    run.piece < moved_to.size and line[i] == Run { ..run, piece: moved_to[run.piece] }
+  }
+
+  for edit run in line { run.piece = moved_to[run.piece] }
+}
+
+// An image's patches, and the pixels that each stands for.
+pub data Found { patches: PatchList, regions: ProofOnly<List<Region>> }
+
 // Returns the whole image's patches, sorted.
-pub fn Finder.finish(take self) -> PatchList {
-  @above.clear()
-  @settle()
-  (take @finished).sorted()
+pub fn Finder.finish(take self) -> Found {
+  require @first_row == 0
+
+  // Every intact, damaged or cleared pixel is in exactly one of the listed patches.
+  claim is_partition(result.regions, (old self).rows)
+  claim is_permutation(result.patches.all, result.regions.map(region => region.patch))
+
+  _ = move_out(edit @pieces, List.filled(@pieces.size, false), edit @finished, edit @regions)
+  prove @pieces.size == 0
+  Found { regions: @regions, patches: (take @finished).sorted() }
 }

@@ -26,7 +26,7 @@ fn sizes(rows: [Str]) -> List<Int> {
   }))
 
   var rng = random.new(0)
-  listed(finder_of(grid, edit rng).finish()).map(patch => patch.pixels)
+  listed(finder_of(grid, edit rng).finish().patches).map(patch => patch.pixels)
 }
 
 expect sizes(["   "]) == []
@@ -54,5 +54,5 @@ fn expect_flood_fill(width: Size, height: Size, edit rng: random.Rng) {
   finder = finder_of(grid, edit rng)
   expect finder.totals[..]
     == Verdict.all.map(verdict => grid.sum(row => row.count(pixel => pixel == verdict)))
-  expect listed(finder.finish()) == flood_fill(grid)
+  expect listed(finder.finish().patches) == flood_fill(grid)
 }

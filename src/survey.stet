@@ -55,7 +55,7 @@ fn Survey.in_sections(
   )
 
   totals = finder.totals
-  Survey { patches: finder.finish(), totals }
+  Survey { patches: finder.finish().patches, totals }
 }
 
 fn survey_section(

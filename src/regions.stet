@@ -1,0 +1,61 @@
+// What it means for patches to be right. Only claims use this.
+import ./change { Verdict }
+import ./patch_list { Patch }
+
+// A pixel of a map.
+pub spec data Cell { row: Int, column: Int, verdict: Verdict }
+
+// A patch, and the pixels that it stands for.
+pub spec data Region { patch: Patch, cells: List<Cell> }
+
+// Whether a patch has these pixels' verdict, their number and just their bounds.
+pub spec fn describes(patch: Patch, cells: [Cell]) -> Bool {
+  opaque
+
+  patch.pixels == cells.size
+    and (every cell in cells {
+      cell.verdict == patch.verdict
+        and patch.top <= cell.row <= patch.bottom
+        and patch.left <= cell.column <= patch.right
+    })
+    and (any cell in cells { cell.row == patch.top })
+    and (any cell in cells { cell.row == patch.bottom })
+    and (any cell in cells { cell.column == patch.left })
+    and (any cell in cells { cell.column == patch.right })
+}
+
+// Whether a map's rows, which begin at `first_row`, have this pixel, and it was forest.
+pub spec fn is_forest(rows: [List<Verdict>], first_row: Int, cell: Cell) -> Bool {
+  y = cell.row - first_row
+  cell.verdict is :intact | :damaged | :cleared
+    and 0 <= y < rows.size
+    and 0 <= cell.column < rows[y].size
+    and rows[y][cell.column] == cell.verdict
+}
+
+// How often the regions count a pixel.
+pub spec fn times_counted(regions: [Region], cell: Cell) -> Int {
+  regions.sum(region => region.cells.count_of(cell))
+}
+
+// Whether each pixel that was forest is in exactly one region, and no other pixel is in any.
+pub spec fn is_partition(regions: [Region], rows: [List<Verdict>]) -> Bool {
+  (every region in regions { describes(region.patch, region.cells) }) and every cell: Cell {
+    times_counted(regions, cell) == Int(is_forest(rows, 0, cell))
+  }
+}
+
+pub spec fn pixels_with(rows: [List<Verdict>], verdict: Verdict) -> Int {
+  rows.sum(row => row.count_of(verdict))
+}
+
+pub proof fn describes_both(a: Patch, a_cells: [Cell], b: Patch, b_cells: [Cell], both: Patch) {
+  require describes(a, a_cells),
+    describes(b, b_cells),
+    a.verdict == b.verdict,
+    both.verdict == a.verdict
+  require both.pixels == a.pixels + b.pixels
+  require both.top == min(a.top, b.top), both.bottom == max(a.bottom, b.bottom)
+  require both.left == min(a.left, b.left), both.right == max(a.right, b.right)
+  claim describes(both, a_cells + b_cells)
+}
