@@ -6,9 +6,13 @@ import ./change { Verdict }
 import ./envi
 import ./patch_list { Patch, PatchList, PatchPile }
 import ./pieces {
-  Piece, absorb, append_pieces, are_sound, differ_only_in_links, find_root, join, keeps, times_held,
+  Piece, absorb, append_pieces, are_sound, differ_only_in_links, find_root, join, holds_all, keeps,
+  root_of, share_piece, times_held,
 }
-import ./regions { Cell, Region, describes, is_forest, is_partition, pixels_with, times_counted }
+import ./regions {
+  Cell, Region, are_whole, describes, is_forest, is_partition, pixels_with, share_region,
+  times_counted, touch,
+}
 import ./runs { is_even, run_start }
 
 // Neighbors in a row that have one verdict. `end` is the column after the last.
@@ -38,9 +42,20 @@ pub type Finder {
     times_counted(@regions, cell) + times_held(@pieces, cell)
       == Int(is_forest(@rows, @first_row, cell))
   }
+  // Pixels that touch are in the same one.
+  claim every a: Cell {
+    every b: Cell {
+      if is_forest(@rows, @first_row, a) and is_forest(@rows, @first_row, b) and touch(a, b) {
+        are_together(@regions, @pieces, a, b)
+      }
+    }
+  }
   claim are_piled(@regions, @finished.added)
   claim are_sound(@pieces) and begin_within(@pieces, @first_row, @row)
-  claim are_attached(@top, @pieces) and are_attached(@above, @pieces)
+  claim are_attached(@top, @first_row, @pieces) and are_attached(@above, @row - 1, @pieces)
+  claim are_in_order(@top) and are_in_order(@above)
+  claim @first_row == 0 or covers_row(@top, @first_row, @rows, @first_row)
+  claim covers_row(@above, @row - 1, @rows, @first_row)
 
 pub fn Finder.new(width: envi.Dimension, first_row: u32) -> Finder {
   claim result.first_row == first_row and result.rows == []
@@ -58,7 +73,9 @@ pub fn Finder.add_row(edit self, verdicts: [Verdict]) {
 
   runs.find_ends(verdicts, edit @ends)
   count_runs(verdicts, @ends, edit @totals)
+  spec earlier = @pieces
   attach_row(edit @pieces, verdicts, @ends, @row, @above, edit @spare_runs)
+  proof sharing_is_kept(@pieces, earlier)
   swap(edit @above, edit @spare_runs)
   if @row == @first_row and @row > 0 { @top = copy @above }
   @row += 1
@@ -95,8 +112,15 @@ inline fn attach_row(
   edit found: List<Run>,
 ) {
   proved require runs.are_run_ends(ends, verdicts), run_start(ends, ends.size) == verdicts.size
-  proved require are_sound(pieces), begin_within(pieces, 0, row + 1), are_attached(above, pieces)
-  claim are_sound(pieces) and grows_in_row(pieces, old pieces, row) and are_attached(found, pieces)
+  proved require are_sound(pieces),
+    begin_within(pieces, 0, row + 1),
+    are_attached(above, row - 1, pieces),
+    are_in_order(above)
+  claim are_sound(pieces)
+    and grows_in_row(pieces, old pieces, row)
+    and are_attached(found, row, pieces)
+  claim are_in_order(found) and covers_row(found, row, [copy verdicts], row)
+  claim is_joined_up_to(pieces, verdicts, row, above, verdicts.size)
   claim every cell: Cell {
     times_held(pieces, cell)
       == times_held(old pieces, cell) + Int(is_forest([copy verdicts], row, cell))
@@ -109,7 +133,16 @@ inline fn attach_row(
     invariant start == run_start(ends, i) and nearest <= above.size
     invariant are_sound(pieces)
       and grows_in_row(pieces, earlier, row)
-      and are_attached(found, pieces)
+      and are_attached(found, row, pieces)
+    invariant are_in_order(found) and every run in found { run.end <= start }
+    invariant every j in 0..nearest { above[j].end < start }
+    invariant every cell: Cell {
+      if cell.column < start and is_forest([copy verdicts], row, cell) {
+        is_in_line(cell, found, row)
+      }
+    }
+
+    invariant is_joined_up_to(pieces, verdicts, row, above, start)
     invariant every cell: Cell {
       times_held(pieces, cell)
         == times_held(earlier, cell)
@@ -118,8 +151,10 @@ inline fn attach_row(
 
     verdict = verdicts[start]
     if verdict.was_forest() {
-      while nearest < above.size and above[nearest].end < start { nearest += 1 }
-      piece = attach(edit pieces, verdict, row, start, end, above[nearest..])
+      nearest = first_near(above, nearest, start)
+      spec before = pieces
+      piece = attach(edit pieces, verdict, row, start, end, above, nearest)
+      proof run_is_joined(pieces, before, piece, verdicts, row, above, start, end)
       found.push(Run { verdict, start, end, piece })
     }
 
@@ -127,8 +162,8 @@ inline fn attach_row(
   }
 }
 
-// Adds a run's pixels to a piece, joins all that it touches, and returns their root. `above` begins
-// with the first run that could touch it.
+// Adds a run's pixels to a piece, joins all that it touches, and returns their root. `nearest` is
+// the first run above that could touch it.
 inline fn attach(
   edit pieces: List<Piece>,
   verdict: Verdict,
@@ -136,12 +171,16 @@ inline fn attach(
   start: u32,
   end: u32,
   above: [Run],
+  nearest: Size,
 ) -> Size {
   proved require start < end,
     are_sound(pieces),
     begin_within(pieces, 0, row + 1),
-    are_attached(above, pieces)
+    are_attached(above, row - 1, pieces)
+  proved require are_in_order(above), is_first_near(above, nearest, start)
   claim are_sound(pieces) and grows_in_row(pieces, old pieces, row)
+  claim result < pieces.size
+    and holds_touching(pieces[result].cells, verdict, row, start, end, above)
   claim result < pieces.size and pieces[result].patch.verdict == verdict
   claim every cell: Cell {
     times_held(pieces, cell)
@@ -163,8 +202,19 @@ inline fn attach(
 
   spec earlier = pieces
   var touched: Size? = none
-  for other in above {
+  for i in nearest..above.size {
     invariant are_sound(pieces) and keeps(pieces, earlier) and pieces.size == earlier.size
+    invariant if touched is some(root) {
+      root < pieces.size and holds_all(pieces[root].cells, cells)
+    }
+
+    invariant every j in 0..i {
+      if above[j].touches(verdict, start, end) {
+        touched is some(root)
+          and holds_run(pieces[root].cells, verdict, row - 1, above[j].start, above[j].end)
+      }
+    }
+
     invariant if touched is some(root) {
       root < pieces.size and pieces[root].is_root and pieces[root].patch.verdict == verdict
     }
@@ -174,13 +224,21 @@ inline fn attach(
         == times_held(earlier, cell) + if touched is none { 0 } else { cells.count_of(cell) }
     }
 
+    other = above[i]
     if other.start > end { break }
     if other.verdict != verdict { continue }
+    spec before = pieces
     root = find_root(edit pieces, other.piece)
+    prove holds_run(pieces[root].cells, verdict, row - 1, other.start, other.end)
     if touched is some(own) {
-      touched = join(edit pieces, own, root)
+      joined = join(edit pieces, own, root)
+      prove holds_all(pieces[joined].cells, before[own].cells)
+      prove holds_run(pieces[joined].cells, verdict, row - 1, other.start, other.end)
+      proof runs_are_kept(pieces[joined].cells, before[own].cells)
+      touched = joined
     } else {
       absorb(edit pieces, root, patch, cells)
+      prove holds_run(pieces[root].cells, verdict, row - 1, other.start, other.end)
       touched = root
     }
   }
@@ -188,6 +246,16 @@ inline fn attach(
   if touched is some(root) { return root }
   pieces.push(Piece { patch, parent: pieces.size, cells, is_root: proof_only(true) })
   pieces.size - 1
+}
+
+// Moves on from `from` to the first run that doesn't end well before `start`.
+inline fn first_near(line: [Run], from: Size, start: u32) -> Size {
+  proved require from <= line.size, every i in 0..from { line[i].end < start }
+  claim is_first_near(line, result, start)
+
+  var nearest = from
+  while nearest < line.size and line[nearest].end < start { nearest += 1 }
+  nearest
 }
 
 // Adds the section that's just below this one. This one has to begin at the image's top.
@@ -198,7 +266,9 @@ pub fn Finder.append(edit self, take below: Finder) {
   for i, pixels in below.totals { @totals[i] += pixels }
   shift = @pieces.size
   append_pieces(edit @pieces, below.pieces)
-  join_rows(edit @pieces, @above, shifted(below.top, shift))
+  spec apart = @pieces
+  join_rows(edit @pieces, @above, shifted(below.top, shift), proof_only(@row))
+  proof sharing_is_kept(@pieces, apart)
 
   @above = shifted(below.above, shift)
   @row = below.row
@@ -221,29 +291,85 @@ fn shifted(line: [Run], shift: Size) -> List<Run> {
 }
 
 // Joins the pieces of the runs that touch, in two rows that are next to each other.
-fn join_rows(edit pieces: [Piece], above: [Run], below: [Run]) {
-  proved require are_sound(pieces), are_attached(above, pieces), are_attached(below, pieces)
+fn join_rows(edit pieces: [Piece], above: [Run], below: [Run], row: ProofOnly<Int>) {
+  proved require are_sound(pieces),
+    are_attached(above, row - 1, pieces),
+    are_attached(below, row, pieces)
+  proved require are_in_order(above), are_in_order(below)
   claim are_sound(pieces) and keeps(pieces, old pieces)
   claim every cell: Cell { times_held(pieces, cell) == times_held(old pieces, cell) }
+  claim every a: Cell {
+    every b: Cell {
+      if is_in_line(a, below, row) and is_in_line(b, above, row - 1) and touch(a, b) {
+        share_piece(pieces, a, b)
+      }
+    }
+  }
 
   spec earlier = pieces
   var nearest: Size = 0
-  for run in below {
+  for done, run in below {
     invariant are_sound(pieces) and keeps(pieces, earlier) and nearest <= above.size
     invariant every cell: Cell { times_held(pieces, cell) == times_held(earlier, cell) }
-
-    while nearest < above.size and above[nearest].end < run.start { nearest += 1 }
-    for other in above[nearest..] {
-      invariant are_sound(pieces) and keeps(pieces, earlier)
-      invariant every cell: Cell { times_held(pieces, cell) == times_held(earlier, cell) }
-
-      if other.start > run.end { break }
-      if other.verdict != run.verdict { continue }
-      upper = find_root(edit pieces, other.piece)
-      lower = find_root(edit pieces, run.piece)
-      _ = join(edit pieces, upper, lower)
+    invariant every j in 0..nearest { done > 0 and above[j].end < below[done - 1].start }
+    invariant every i in 0..done {
+      every a: Cell {
+        every b: Cell {
+          if is_in_run(a, below[i].verdict, row, below[i].start, below[i].end)
+              and is_in_line(b, above, row - 1)
+              and touch(a, b) {
+            share_piece(pieces, a, b)
+          }
+        }
+      }
     }
+
+    nearest = first_near(above, nearest, run.start)
+    spec before = pieces
+    root = join_run(edit pieces, run, above, nearest, row)
+    proof sharing_is_kept(pieces, before)
+    prove holds_touching(pieces[root].cells, run.verdict, row, run.start, run.end, above)
   }
+}
+
+// Joins a run's piece to all that it touches, and returns their root.
+inline fn join_run(
+  edit pieces: [Piece],
+  run: Run,
+  above: [Run],
+  nearest: Size,
+  row: ProofOnly<Int>,
+) -> Size {
+  proved require are_sound(pieces),
+    are_attached(above, row - 1, pieces),
+    are_attached([run], row, pieces)
+  proved require run.start < run.end, are_in_order(above), is_first_near(above, nearest, run.start)
+  claim are_sound(pieces) and keeps(pieces, old pieces)
+  claim every cell: Cell { times_held(pieces, cell) == times_held(old pieces, cell) }
+  claim result < pieces.size
+    and holds_touching(pieces[result].cells, run.verdict, row, run.start, run.end, above)
+
+  spec earlier = pieces
+  var own = find_root(edit pieces, run.piece)
+  for i in nearest..above.size {
+    invariant are_sound(pieces) and keeps(pieces, earlier)
+    invariant every cell: Cell { times_held(pieces, cell) == times_held(earlier, cell) }
+    invariant own < pieces.size and pieces[own].is_root and pieces[own].patch.verdict == run.verdict
+    invariant holds_touching(pieces[own].cells, run.verdict, row, run.start, run.end, above[..i])
+
+    other = above[i]
+    if other.start > run.end { break }
+    if other.verdict != run.verdict { continue }
+    spec held = pieces[own].cells
+    root = find_root(edit pieces, other.piece)
+    prove holds_run(pieces[root].cells, run.verdict, row - 1, other.start, other.end)
+    own = join(edit pieces, own, root)
+    prove holds_all(pieces[own].cells, held)
+    prove holds_run(pieces[own].cells, run.verdict, row - 1, other.start, other.end)
+    proof runs_are_kept(pieces[own].cells, held)
+  }
+
+  own
 }
 
 // Moves out each patch that can't grow any more, and keeps only the roots of the rest.
@@ -251,19 +377,27 @@ pub fn Finder.settle(edit self) {
   claim @rows == old @rows and @first_row == old @first_row
 
   var is_open = List.filled(@pieces.size, false)
-  open_roots(edit @pieces, edit @top, edit is_open)
-  open_roots(edit @pieces, edit @above, edit is_open)
+  open_roots(edit @pieces, edit @top, proof_only(@first_row), edit is_open)
+  open_roots(edit @pieces, edit @above, proof_only(@row - 1), edit is_open)
+  proof sharing_is_kept(@pieces, old @pieces)
   moved_to = move_out(edit @pieces, is_open, edit @finished, edit @regions)
   renumber(edit @top, moved_to)
   renumber(edit @above, moved_to)
 }
 
 // Points each run at its root, and marks that root.
-inline fn open_roots(edit pieces: [Piece], edit line: [Run], edit is_open: [Bool]) {
-  proved require are_sound(pieces), are_attached(line, pieces), marks_roots(is_open, pieces)
+inline fn open_roots(
+  edit pieces: [Piece],
+  edit line: [Run],
+  row: ProofOnly<Int>,
+  edit is_open: [Bool],
+) {
+  proved require are_sound(pieces), are_attached(line, row, pieces), marks_roots(is_open, pieces)
   claim are_sound(pieces) and differ_only_in_links(pieces, old pieces)
   claim every cell: Cell { times_held(pieces, cell) == times_held(old pieces, cell) }
-  claim are_attached(line, pieces) and marks_roots(is_open, pieces)
+  claim differ_only_in_pieces(line, old line)
+    and are_attached(line, row, pieces)
+    and marks_roots(is_open, pieces)
   claim every run in line { is_open[run.piece] }
   claim every i, was_open in old is_open {
     if was_open { is_open[i] }
@@ -274,7 +408,9 @@ inline fn open_roots(edit pieces: [Piece], edit line: [Run], edit is_open: [Bool
   for done in 0..line.size {
     invariant are_sound(pieces) and differ_only_in_links(pieces, earlier)
     invariant every cell: Cell { times_held(pieces, cell) == times_held(earlier, cell) }
-    invariant are_attached(line, pieces) and marks_roots(is_open, pieces)
+    invariant differ_only_in_pieces(line, old line)
+      and are_attached(line, row, pieces)
+      and marks_roots(is_open, pieces)
     invariant every i in 0..done { is_open[line[i].piece] }
     invariant every i, was_open in opened {
       if was_open { is_open[i] }
@@ -300,6 +436,12 @@ inline fn move_out(
       == times_counted(old regions, cell) + times_held(old pieces, cell)
   }
 
+  claim every a: Cell {
+    every b: Cell {
+      if are_together(old regions, old pieces, a, b) { are_together(regions, pieces, a, b) }
+    }
+  }
+
   claim result.size == is_open.size
   claim have_moved(pieces, old pieces, is_open, result, is_open.size)
 
@@ -313,6 +455,13 @@ inline fn move_out(
     invariant every cell: Cell {
       times_counted(regions, cell) + times_held(pieces[..kept], cell)
         == times_counted(old regions, cell) + times_held(earlier[..i], cell)
+    }
+
+    invariant (old regions).is_prefix_of(regions)
+    invariant every j in 0..i {
+      if earlier[j].is_root and not is_open[j] {
+        any region in regions { region.cells == earlier[j].cells }
+      }
     }
 
     piece = pieces[i]
@@ -329,6 +478,14 @@ inline fn move_out(
   }
 
   pieces.truncate(kept)
+  prove every j in 0..earlier.size {
+    every a in earlier[j].cells {
+      every b in earlier[j].cells { are_together(regions, pieces, a, b) }
+    }
+  } by {
+    prove holds_all(earlier[root_of(earlier, j)].cells, earlier[j].cells)
+  }
+
   moved_to
 }
 
@@ -349,6 +506,9 @@ pub fn Finder.finish(take self) -> Found {
 
   // Every intact, damaged or cleared pixel is in exactly one of the listed patches.
   claim is_partition(result.regions, (old self).rows)
+
+  // Pixels of one class that touch are in the same one.
+  claim are_whole(result.regions, (old self).rows)
   claim is_permutation(result.patches.all, result.regions.map(region => region.patch))
 
   _ = move_out(edit @pieces, List.filled(@pieces.size, false), edit @finished, edit @regions)

@@ -19,6 +19,7 @@ pub spec fn are_sound(pieces: [Piece]) -> Bool {
     piece.parent <= i
       and piece.is_root == (piece.parent == i)
       and pieces[piece.parent].patch.verdict == piece.patch.verdict
+      and holds_all(pieces[piece.parent].cells, piece.cells)
       and describes(piece.patch, piece.cells)
   })
     and every j in 0..pieces.size {
@@ -26,15 +27,40 @@ pub spec fn are_sound(pieces: [Piece]) -> Bool {
     }
 }
 
+pub spec fn holds_all(cells: [Cell], part: [Cell]) -> Bool {
+  every cell in part { cells.has(cell) }
+}
+
+pub spec fn share_piece(pieces: [Piece], a: Cell, b: Cell) -> Bool {
+  any piece in pieces { piece.cells.has(a) and piece.cells.has(b) }
+}
+
+pub spec fn root_of(pieces: [Piece], piece: Int) -> Int {
+  decreases piece
+  claim if are_sound(pieces) and 0 <= piece < pieces.size {
+    0 <= result < pieces.size
+      and pieces[result].is_root
+      and holds_all(pieces[result].cells, pieces[piece].cells)
+  }
+
+  if 0 <= piece < pieces.size and pieces[piece].parent < piece {
+    root_of(pieces, pieces[piece].parent)
+  } else {
+    piece
+  }
+}
+
 // How often the roots count a pixel.
 pub spec fn times_held(pieces: [Piece], cell: Cell) -> Int {
   pieces.sum(piece => if piece.is_root { piece.cells.count_of(cell) } else { 0 })
 }
 
-// Whether each earlier piece is still there, with its verdict and its first row.
+// Whether each earlier piece is still there, with its verdict, its first row and its pixels.
 pub spec fn keeps(pieces: [Piece], earlier: [Piece]) -> Bool {
   pieces.size >= earlier.size and every i, piece in earlier {
-    pieces[i].patch.verdict == piece.patch.verdict and pieces[i].patch.top == piece.patch.top
+    pieces[i].patch.verdict == piece.patch.verdict
+      and pieces[i].patch.top == piece.patch.top
+      and holds_all(pieces[i].cells, piece.cells)
   }
 }
 
@@ -43,13 +69,15 @@ pub inline fn find_root(edit pieces: [Piece], piece: Size) -> Size {
   claim are_sound(pieces) and differ_only_in_links(pieces, old pieces)
   claim result < pieces.size and pieces[result].is_root
   claim pieces[result].patch.verdict == pieces[piece].patch.verdict
+  claim holds_all(pieces[result].cells, pieces[piece].cells)
   claim every cell: Cell { times_held(pieces, cell) == times_held(old pieces, cell) }
 
   spec earlier = pieces
   var at = piece
   while pieces[at].parent != at {
     invariant are_sound(pieces) and differ_only_in_links(pieces, earlier)
-    invariant at < pieces.size and pieces[at].patch.verdict == pieces[piece].patch.verdict
+    invariant at < pieces.size and holds_all(pieces[at].cells, pieces[piece].cells)
+    invariant pieces[at].patch.verdict == pieces[piece].patch.verdict
     invariant every cell: Cell { times_held(pieces, cell) == times_held(earlier, cell) }
 
     pieces[at].parent = pieces[pieces[at].parent].parent
@@ -75,13 +103,16 @@ pub inline fn join(edit pieces: [Piece], a: Size, b: Size) -> Size {
     pieces[a].patch.verdict == pieces[b].patch.verdict
   claim are_sound(pieces) and keeps(pieces, old pieces)
   claim (result == a or result == b) and pieces[result].is_root
+  claim holds_all(pieces[result].cells, pieces[a].cells)
+    and holds_all(pieces[result].cells, pieces[b].cells)
   claim every cell: Cell { times_held(pieces, cell) == times_held(old pieces, cell) }
 
   if a == b { return a }
   (earlier, later) = (min(a, b), max(a, b))
   addition = pieces[later]
-  pieces[later] = Piece { ..addition, parent: earlier, is_root: proof_only(false) }
   absorb(edit pieces, earlier, addition.patch, addition.cells)
+  pieces[later].parent = earlier
+  pieces[later].is_root = proof_only(false)
   earlier
 }
 
@@ -93,6 +124,8 @@ pub inline fn absorb(edit pieces: [Piece], root: Size, patch: Patch, cells: Proo
     describes(patch, cells)
   proved require patch.verdict == pieces[root].patch.verdict, patch.top >= pieces[root].patch.top
   claim are_sound(pieces) and keeps(pieces, old pieces) and pieces[root].is_root
+  claim holds_all(pieces[root].cells, cells)
+  claim every i, piece in old pieces { i == root or identical(pieces[i], piece) }
   claim every cell: Cell {
     times_held(pieces, cell) == times_held(old pieces, cell) + cells.count_of(cell)
   }

@@ -45,6 +45,26 @@ pub spec fn is_partition(regions: [Region], rows: [List<Verdict>]) -> Bool {
   }
 }
 
+// Whether two pixels have one verdict, and meet at a side or a corner.
+pub spec fn touch(a: Cell, b: Cell) -> Bool {
+  a.verdict == b.verdict and -1 <= a.row - b.row <= 1 and -1 <= a.column - b.column <= 1
+}
+
+pub spec fn share_region(regions: [Region], a: Cell, b: Cell) -> Bool {
+  any region in regions { region.cells.has(a) and region.cells.has(b) }
+}
+
+// Whether pixels of forest that touch are always in the same region.
+pub spec fn are_whole(regions: [Region], rows: [List<Verdict>]) -> Bool {
+  every a: Cell {
+    every b: Cell {
+      if is_forest(rows, 0, a) and is_forest(rows, 0, b) and touch(a, b) {
+        share_region(regions, a, b)
+      }
+    }
+  }
+}
+
 pub spec fn pixels_with(rows: [List<Verdict>], verdict: Verdict) -> Int {
   rows.sum(row => row.count_of(verdict))
 }

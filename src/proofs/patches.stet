@@ -17,10 +17,60 @@ spec fn grows_in_row(pieces: [Piece], earlier: [Piece], row: Int) -> Bool {
   keeps(pieces, earlier) and every i in earlier.size..pieces.size { pieces[i].patch.top == row }
 }
 
-// Whether each run points at a piece that has its verdict.
-spec fn are_attached(line: [Run], pieces: [Piece]) -> Bool {
+// Whether each run of a row points at a piece that has its pixels.
+spec fn are_attached(line: [Run], row: Int, pieces: [Piece]) -> Bool {
   every run in line {
-    run.piece < pieces.size and pieces[run.piece].patch.verdict == run.verdict
+    run.piece < pieces.size
+      and pieces[run.piece].patch.verdict == run.verdict
+      and holds_run(pieces[run.piece].cells, run.verdict, row, run.start, run.end)
+  }
+}
+
+spec fn holds_run(cells: [Cell], verdict: Verdict, row: Int, start: Int, end: Int) -> Bool {
+  every cell: Cell {
+    if is_in_run(cell, verdict, row, start, end) { cells.has(cell) }
+  }
+}
+
+spec fn are_in_order(line: [Run]) -> Bool {
+  (every run in line { run.start < run.end }) and every j in 0..line.size {
+    every i in 0..j { line[i].end <= line[j].start }
+  }
+}
+
+// Whether one of a row's runs has this pixel.
+spec fn is_in_line(cell: Cell, line: [Run], row: Int) -> Bool {
+  any run in line { is_in_run(cell, run.verdict, row, run.start, run.end) }
+}
+
+// Whether the runs have all of one row's forest.
+spec fn covers_row(line: [Run], row: Int, rows: [List<Verdict>], first_row: Int) -> Bool {
+  every cell: Cell {
+    if cell.row == row and is_forest(rows, first_row, cell) { is_in_line(cell, line, row) }
+  }
+}
+
+spec fn differ_only_in_pieces(line: [Run], earlier: [Run]) -> Bool {
+  line.size == earlier.size and every i, run in earlier {
+    line[i].verdict == run.verdict and line[i].start == run.start and line[i].end == run.end
+  }
+}
+
+// Whether a run touches the one with this verdict and these columns, in a row next to its own.
+spec fn Run.touches(self, verdict: Verdict, start: Int, end: Int) -> Bool {
+  @verdict == verdict and @start <= end and @end >= start
+}
+
+spec fn are_together(regions: [Region], pieces: [Piece], a: Cell, b: Cell) -> Bool {
+  share_region(regions, a, b) or share_piece(pieces, a, b)
+}
+
+proof fn sharing_is_kept(pieces: [Piece], earlier: [Piece]) {
+  require keeps(pieces, earlier)
+  claim every a: Cell {
+    every b: Cell {
+      if share_piece(earlier, a, b) { share_piece(pieces, a, b) }
+    }
   }
 }
 
@@ -82,4 +132,74 @@ proof fn run_is_counted(verdicts: [Verdict], start: Int, end: Int) {
   }
 
   if end > start + 1 { run_is_counted(verdicts, start, end - 1) }
+}
+
+spec fn is_first_near(line: [Run], nearest: Int, start: Int) -> Bool {
+  0 <= nearest <= line.size
+    and (every i in 0..nearest { line[i].end < start })
+    and (nearest == line.size or line[nearest].end >= start)
+}
+
+// Whether these pixels include a run's, and those of each run above that it touches.
+spec fn holds_touching(
+  cells: [Cell],
+  verdict: Verdict,
+  row: Int,
+  start: Int,
+  end: Int,
+  above: [Run],
+) -> Bool {
+  holds_run(cells, verdict, row, start, end) and every other in above {
+    if other.touches(verdict, start, end) {
+      holds_run(cells, verdict, row - 1, other.start, other.end)
+    }
+  }
+}
+
+// Whether a row's forest, up to `end`, shares a piece with all that it touches beside it and above.
+spec fn is_joined_up_to(
+  pieces: [Piece],
+  verdicts: [Verdict],
+  row: Int,
+  above: [Run],
+  end: Int,
+) -> Bool {
+  every a: Cell {
+    every b: Cell {
+      if a.column < end
+          and is_forest([copy verdicts], row, a)
+          and (is_forest([copy verdicts], row, b) or is_in_line(b, above, row - 1))
+          and touch(a, b) {
+        share_piece(pieces, a, b)
+      }
+    }
+  }
+}
+
+proof fn run_is_joined(
+  pieces: [Piece],
+  earlier: [Piece],
+  root: Int,
+  verdicts: [Verdict],
+  row: Int,
+  above: [Run],
+  start: Int,
+  end: Int,
+) {
+  require keeps(pieces, earlier), is_joined_up_to(earlier, verdicts, row, above, start)
+  require is_even(verdicts, start, end)
+  require start == 0 or verdicts[start - 1] != verdicts[start],
+    end == verdicts.size or verdicts[end] != verdicts[end - 1]
+  require 0 <= root < pieces.size,
+    holds_touching(pieces[root].cells, verdicts[start], row, start, end, above)
+  claim is_joined_up_to(pieces, verdicts, row, above, end)
+
+  sharing_is_kept(pieces, earlier)
+}
+
+proof fn runs_are_kept(cells: [Cell], earlier: [Cell]) {
+  require holds_all(cells, earlier)
+  claim every cell: Cell {
+    if earlier.has(cell) { cells.has(cell) }
+  }
 }
