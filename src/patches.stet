@@ -10,7 +10,7 @@ import ./pieces {
   root_of, share_piece, times_held,
 }
 import ./regions {
-  Cell, Region, are_whole, describes, is_forest, is_partition, pixels_with, share_region,
+  Cell, Region, are_whole, describes, is_forest, is_partition, meet, pixels_with, share_region,
   times_counted, touch,
 }
 import ./runs { is_even, run_start }
@@ -230,13 +230,16 @@ inline fn attach(
     spec before = pieces
     root = find_root(edit pieces, other.piece)
     prove holds_run(pieces[root].cells, verdict, row - 1, other.start, other.end)
+    prove other.touches(verdict, start, end)
     if touched is some(own) {
+      proof runs_meet(pieces[own].cells, pieces[root].cells, verdict, row, start, end, other)
       joined = join(edit pieces, own, root)
       prove holds_all(pieces[joined].cells, before[own].cells)
       prove holds_run(pieces[joined].cells, verdict, row - 1, other.start, other.end)
       proof runs_are_kept(pieces[joined].cells, before[own].cells)
       touched = joined
     } else {
+      proof runs_meet(cells, pieces[root].cells, verdict, row, start, end, other)
       absorb(edit pieces, root, patch, cells)
       prove holds_run(pieces[root].cells, verdict, row - 1, other.start, other.end)
       touched = root
@@ -363,6 +366,15 @@ inline fn join_run(
     spec held = pieces[own].cells
     root = find_root(edit pieces, other.piece)
     prove holds_run(pieces[root].cells, run.verdict, row - 1, other.start, other.end)
+    proof runs_meet(
+      pieces[own].cells,
+      pieces[root].cells,
+      run.verdict,
+      row,
+      run.start,
+      run.end,
+      other,
+    )
     own = join(edit pieces, own, root)
     prove holds_all(pieces[own].cells, held)
     prove holds_run(pieces[own].cells, run.verdict, row - 1, other.start, other.end)

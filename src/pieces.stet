@@ -3,7 +3,7 @@
 // A piece begins at each run that touches nothing above it. Later rows may join pieces, and then
 // the earliest of them is the root, which holds all of their pixels.
 import ./patch_list { Patch }
-import ./regions { Cell, describes }
+import ./regions { Cell, describes, meet }
 
 pub data Piece {
   patch: Patch,
@@ -101,6 +101,7 @@ pub inline fn join(edit pieces: [Piece], a: Size, b: Size) -> Size {
   proved require pieces[a].is_root,
     pieces[b].is_root,
     pieces[a].patch.verdict == pieces[b].patch.verdict
+  proved require a == b or meet(pieces[a].cells, pieces[b].cells)
   claim are_sound(pieces) and keeps(pieces, old pieces)
   claim (result == a or result == b) and pieces[result].is_root
   claim holds_all(pieces[result].cells, pieces[a].cells)
@@ -123,6 +124,7 @@ pub inline fn absorb(edit pieces: [Piece], root: Size, patch: Patch, cells: Proo
     pieces[root].is_root,
     describes(patch, cells)
   proved require patch.verdict == pieces[root].patch.verdict, patch.top >= pieces[root].patch.top
+  proved require meet(pieces[root].cells, cells)
   claim are_sound(pieces) and keeps(pieces, old pieces) and pieces[root].is_root
   claim holds_all(pieces[root].cells, cells)
   claim every i, piece in old pieces { i == root or identical(pieces[i], piece) }

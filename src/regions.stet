@@ -8,11 +8,12 @@ pub spec data Cell { row: Int, column: Int, verdict: Verdict }
 // A patch, and the pixels that it stands for.
 pub spec data Region { patch: Patch, cells: List<Cell> }
 
-// Whether a patch has these pixels' verdict, their number and just their bounds.
+// Whether these pixels hang together, and a patch has their verdict, number and exact bounds.
 pub spec fn describes(patch: Patch, cells: [Cell]) -> Bool {
   opaque
 
   patch.pixels == cells.size
+    and is_connected(cells)
     and (every cell in cells {
       cell.verdict == patch.verdict
         and patch.top <= cell.row <= patch.bottom
@@ -50,6 +51,29 @@ pub spec fn touch(a: Cell, b: Cell) -> Bool {
   a.verdict == b.verdict and -1 <= a.row - b.row <= 1 and -1 <= a.column - b.column <= 1
 }
 
+pub spec fn meet(these: [Cell], those: [Cell]) -> Bool {
+  any a in these {
+    any b in those { touch(a, b) }
+  }
+}
+
+// A way to cut a map in two: these pixels are on one side, and the rest are on the other.
+pub spec data Cut { side: List<Cell> }
+
+spec fn Cut.parts(self, a: Cell, b: Cell) -> Bool { @side.has(a) != @side.has(b) }
+
+// Whether the only way to part some of these pixels is to part two of them that touch.
+spec fn is_connected(cells: [Cell]) -> Bool {
+  every cut: Cut {
+    (any a in cells {
+      any b in cells { touch(a, b) and cut.parts(a, b) }
+    })
+      or every a in cells {
+        every b in cells { not cut.parts(a, b) }
+      }
+  }
+}
+
 pub spec fn share_region(regions: [Region], a: Cell, b: Cell) -> Bool {
   any region in regions { region.cells.has(a) and region.cells.has(b) }
 }
@@ -74,8 +98,24 @@ pub proof fn describes_both(a: Patch, a_cells: [Cell], b: Patch, b_cells: [Cell]
     describes(b, b_cells),
     a.verdict == b.verdict,
     both.verdict == a.verdict
-  require both.pixels == a.pixels + b.pixels
+  require meet(a_cells, b_cells), both.pixels == a.pixels + b.pixels
   require both.top == min(a.top, b.top), both.bottom == max(a.bottom, b.bottom)
   require both.left == min(a.left, b.left), both.right == max(a.right, b.right)
   claim describes(both, a_cells + b_cells)
+
+  prove is_connected(a_cells + b_cells) by { meeting_connects(a_cells, b_cells) }
+}
+
+proof fn meeting_connects(these: [Cell], those: [Cell]) {
+  require is_connected(these), is_connected(those), meet(these, those)
+  claim is_connected(these + those)
+}
+
+pub proof fn describes_one(patch: Patch, cell: Cell) {
+  require patch.pixels == 1, patch.verdict == cell.verdict
+  require patch.top == cell.row,
+    patch.bottom == cell.row,
+    patch.left == cell.column,
+    patch.right == cell.column
+  claim describes(patch, [cell])
 }

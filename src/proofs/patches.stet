@@ -117,9 +117,19 @@ spec fn cells_of(verdict: Verdict, row: Int, start: Int, end: Int) -> [Cell] {
 proof fn run_is_described(patch: Patch, cells: [Cell]) {
   require patch.top == patch.bottom, patch.pixels == patch.right + 1 - patch.left, patch.pixels > 0
   require cells == cells_of(patch.verdict, patch.top, patch.left, patch.right + 1)
+  decreases patch.pixels
   claim describes(patch, cells)
 
-  prove cells[0].column == patch.left and cells[cells.size - 1].column == patch.right
+  last = Cell { row: patch.top, column: patch.right, verdict: patch.verdict }
+  tip = Patch { ..patch, pixels: 1, left: patch.right }
+  regions.describes_one(tip, last)
+  if patch.pixels > 1 {
+    shorter = Patch { ..patch, pixels: patch.pixels - 1, right: u32(patch.right - 1) }
+    rest = cells_of(patch.verdict, patch.top, patch.left, patch.right)
+    run_is_described(shorter, rest)
+    prove touch(rest[rest.size - 1], last)
+    regions.describes_both(shorter, rest, tip, [last], patch)
+  }
 }
 
 proof fn run_is_counted(verdicts: [Verdict], start: Int, end: Int) {
@@ -202,4 +212,23 @@ proof fn runs_are_kept(cells: [Cell], earlier: [Cell]) {
   claim every cell: Cell {
     if earlier.has(cell) { cells.has(cell) }
   }
+}
+
+proof fn runs_meet(
+  lower: [Cell],
+  upper: [Cell],
+  verdict: Verdict,
+  row: Int,
+  start: Int,
+  end: Int,
+  other: Run,
+) {
+  require start < end, other.start < other.end, other.touches(verdict, start, end)
+  require holds_run(lower, verdict, row, start, end),
+    holds_run(upper, verdict, row - 1, other.start, other.end)
+  claim meet(lower, upper) and meet(upper, lower)
+
+  a = Cell { row, column: min(max(other.start, start), end - 1), verdict }
+  b = Cell { row: row - 1, column: min(max(a.column, other.start), other.end - 1), verdict }
+  prove lower.has(a) and upper.has(b) and touch(a, b)
 }
