@@ -1,4 +1,6 @@
 // What it means for patches to be right. Only claims use this.
+part proofs/regions
+
 import ./change { Verdict }
 import ./patch_list { Patch }
 
@@ -93,29 +95,28 @@ pub spec fn pixels_with(rows: [List<Verdict>], verdict: Verdict) -> Int {
   rows.sum(row => row.count_of(verdict))
 }
 
-pub proof fn describes_both(a: Patch, a_cells: [Cell], b: Patch, b_cells: [Cell], both: Patch) {
-  require describes(a, a_cells),
-    describes(b, b_cells),
-    a.verdict == b.verdict,
-    both.verdict == a.verdict
-  require meet(a_cells, b_cells), both.pixels == a.pixels + b.pixels
-  require both.top == min(a.top, b.top), both.bottom == max(a.bottom, b.bottom)
-  require both.left == min(a.left, b.left), both.right == max(a.right, b.right)
-  claim describes(both, a_cells + b_cells)
-
-  prove is_connected(a_cells + b_cells) by { meeting_connects(a_cells, b_cells) }
+// The pixels that the patches of one verdict say they have.
+pub spec fn area_with(patches: [Patch], verdict: Verdict) -> Int {
+  patches.sum(patch => if patch.verdict == verdict { patch.pixels } else { 0 })
 }
 
-proof fn meeting_connects(these: [Cell], those: [Cell]) {
-  require is_connected(these), is_connected(those), meet(these, those)
-  claim is_connected(these + those)
-}
+// No area is lost or counted twice.
+pub proof fn areas_add_up(
+  patches: [Patch],
+  regions: [Region],
+  rows: [List<Verdict>],
+  verdict: Verdict,
+) {
+  require is_partition(regions, rows), is_permutation(patches, regions.map(region => region.patch))
+  claim area_with(patches, verdict)
+    == if verdict.was_forest() { pixels_with(rows, verdict) } else { 0 }
 
-pub proof fn describes_one(patch: Patch, cell: Cell) {
-  require patch.pixels == 1, patch.verdict == cell.verdict
-  require patch.top == cell.row,
-    patch.bottom == cell.row,
-    patch.left == cell.column,
-    patch.right == cell.column
-  claim describes(patch, [cell])
+  permutation_sum(
+    patches,
+    regions.map(region => region.patch),
+    patch => if patch.verdict == verdict { patch.pixels } else { 0 },
+  )
+  areas_are_cells(regions, verdict)
+  prove is_permutation(cells_in(regions), forest_in(rows))
+  permutation_sum(cells_in(regions), forest_in(rows), cell => Int(cell.verdict == verdict))
 }

@@ -7,13 +7,42 @@ import ./images { Capture }
 import ./margin { Margin }
 import ./output { Draft }
 import ./patch_list { PatchList }
-import ./patches { Finder }
+import ./patches { Finder, Found }
 import ./pixels { Pixels }
+import ./regions { Region, are_whole, area_with, areas_add_up, is_partition, pixels_with }
 import ./sieve { Sieve }
 import ./strips { Strip }
 
-// `totals` has the number of pixels for each Verdict.
-pub data Survey { patches: PatchList, totals: [Int; 8] }
+pub type Survey {
+  pub readonly patches: PatchList,
+  pub readonly totals: [Int; 8],  // the number of pixels for each Verdict
+  // Each pixel's verdict, and the pixels that each patch stands for.
+  pub readonly rows: ProofOnly<List<List<Verdict>>>,
+  regions: ProofOnly<List<Region>>,
+}
+  claim every verdict: Verdict { @totals[Int(verdict)] == pixels_with(@rows, verdict) }
+  // Every intact, damaged or cleared pixel is in exactly one patch, with all that it touches.
+  claim is_permutation(@patches.all, @regions.map(region => region.patch))
+  claim is_partition(@regions, @rows) and are_whole(@regions, @rows)
+  // So no area is lost or counted twice.
+  claim every verdict: Verdict {
+    area_with(@patches.all, verdict) == if verdict.was_forest() { @totals[Int(verdict)] } else { 0 }
+  }
+
+fn Survey.new(take finder: Finder) -> Survey {
+  claim result.rows == (old finder).rows
+
+  (totals, rows) = (finder.totals, finder.rows)
+  Found { patches, regions } = finder.finish()
+  prove every verdict: Verdict {
+    area_with(patches.all, verdict)
+      == if verdict.was_forest() { pixels_with(rows, verdict) } else { 0 }
+  } by {
+    areas_add_up(patches.all, regions, rows, verdict)
+  }
+
+  Survey { patches, totals, rows, regions }
+}
 
 // Writes each pixel's verdict to `map`, if there's one.
 pub fn Survey.of(
@@ -54,8 +83,7 @@ fn Survey.in_sections(
     (edit above, take below) => above.append(below),
   )
 
-  totals = finder.totals
-  Survey { patches: finder.finish().patches, totals }
+  Survey.new(finder)
 }
 
 fn survey_section(
