@@ -26,8 +26,21 @@ pub fn rows_per_strip(header: Header) -> Size {
   if header.interleave is not :bsq and rows < 8 { 1 } else { rows }
 }
 
+// Where one of its parts begins, or where it ends if there are no more.
+pub spec fn Strip.row_at(self, parts: [Strip], i: Int) -> Int {
+  if 0 <= i < parts.size { parts[i].first_row } else { @first_row + @row_count }
+}
+
 pub fn Strip.cut(self, rows: Size) -> List<Strip> {
   require rows > 0
+
+  // The parts follow one another, and have each row once.
+  claim @row_at(result, 0) == @first_row
+  claim every i, part in result {
+    part.row_count > 0
+      and part.first_row >= @first_row
+      and part.first_row + part.row_count == @row_at(result, i + 1) <= @first_row + @row_count
+  }
 
   List.filled_by(@row_count.ceil_div(rows), i => {
     Strip { first_row: @first_row + i * rows, row_count: min(rows, @row_count - i * rows) }

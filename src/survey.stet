@@ -1,15 +1,13 @@
 // Compares two whole images. Each core surveys a tall section, and the sections are then joined.
 import cores
 import ./change { Verdict }
-import ./change_map { MapWriter }
 import ./envi { Header }
 import ./images { Capture }
-import ./margin { Margin }
 import ./output { Draft }
 import ./patch_list { PatchList }
 import ./patches { Finder, Found }
-import ./pixels { Pixels }
 import ./regions { Region, are_whole, area_with, areas_add_up, is_partition, pixels_with }
+import ./section { Section }
 import ./sieve { Sieve }
 import ./strips { Strip }
 
@@ -79,47 +77,9 @@ fn Survey.in_sections(
     Strip.whole(header).cut(section_rows),
     :in_order,
     Finder.new(header.width, first_row: 0),
-    section => survey_section(before, after, sieve, cloud_margin, map, section),
-    (edit above, take below) => above.append(below),
+    part => Section.survey(before, after, sieve, cloud_margin, map, part),
+    (edit above, take below) => above.append(take below.finder),
   )
 
   Survey.new(finder)
-}
-
-fn survey_section(
-  before: Capture,
-  after: Capture,
-  sieve: Sieve,
-  cloud_margin: u8,
-  map: Draft?,
-  section: Strip,
-) -> Finder {
-  header = before.image.header
-  width = header.width
-  var first = Pixels.new(header), second = Pixels.new(after.image.header), scratch = List<u8>()
-  var margin = Margin.new(cloud_margin, width), widened = List.filled(width, Verdict.no_data)
-  var finder = Finder.new(width, u32(section.first_row))
-  var writer = MapWriter.new(at: section.first_row * width)
-
-  judged = section.with_margin(cloud_margin, header)
-  var next = section.first_row
-  for strip in judged.cut(strips.rows_per_strip(header)) {
-    before.read(strip, edit first, edit scratch)
-    after.read(strip, edit second, edit scratch)
-    verdicts = sieve.compare(first, second)
-    for row in strip.first_row..strip.end() {
-      margin.add(verdicts.chunk(row - strip.first_row, width))
-      ready = if row + 1 == judged.end() { section.end() } else { row + 1 - cloud_margin }
-      while next < ready {
-        margin.widen(u8(row - next), edit widened)
-        finder.add_row(widened)
-        if map is some(draft) { writer.add(widened, draft) }
-        next += 1
-      }
-    }
-  }
-
-  if map is some(draft) { writer.flush(draft) }
-  finder.settle()
-  finder
 }

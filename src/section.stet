@@ -1,0 +1,169 @@
+// Surveys some of an image's rows, on one core.
+import ./change { Verdict }
+import ./change_map { MapWriter, wrote_all, wrote_only }
+import ./images { Capture }
+import ./margin { Margin, is_widened }
+import ./output { Draft }
+import ./patches { Finder }
+import ./pixels { Pixels }
+import ./sieve { Sieve }
+import ./strips { Strip }
+
+// `judged` has the sieve's verdicts, for the section's rows and for the margin's around them.
+pub data Section { finder: Finder, judged: ProofOnly<List<List<Verdict>>> }
+
+// Writes each pixel's verdict to `map`, if there's one.
+pub fn Section.survey(
+  before: Capture,
+  after: Capture,
+  sieve: Sieve,
+  cloud_margin: u8,
+  map: Draft?,
+  part: Strip,
+) -> Section {
+  require part.row_count > 0, part.end() <= before.image.header.height
+
+  spec top = max(0, part.first_row - cloud_margin)
+  spec bottom = min(part.end() + cloud_margin, before.image.header.height)
+  spec first_pixel = part.first_row * before.image.header.width
+
+  // It judges each of its rows, and each that's within the margin of one.
+  claim if succeeds {
+    result.judged.size == bottom - top
+      and were_judged(result.judged, top, before.image.header.width)
+  }
+
+  // Its patches and totals are for just its own rows, with their clouds widened.
+  claim if succeeds {
+    result.finder.first_row == part.first_row
+      and result.finder.rows.size == part.row_count
+      and are_widened(result.finder.rows, result.judged, part.first_row - top, cloud_margin)
+  }
+
+  // The map gets those same verdicts, each at its own position, and nothing else.
+  claim if succeeds { wrote_only(first_pixel, end_to_end(result.finder.rows)) }
+  claim if succeeds and map is not none {
+    wrote_all(first_pixel, first_pixel + end_to_end(result.finder.rows).size)
+  }
+
+  header = before.image.header
+  width = header.width
+  var judge = Judge { first: Pixels.new(header), second: Pixels.new(after.image.header) }
+  var margin = Margin.new(cloud_margin, width), widened = List.filled(width, Verdict.no_data)
+  var finder = Finder.new(width, u32(part.first_row))
+  var writer = MapWriter.new(at: part.first_row * width)
+
+  needed = part.with_margin(cloud_margin, header)
+  cuts = needed.cut(strips.rows_per_strip(header))
+  for number, strip in cuts {
+    invariant margin.seen.size == needed.row_at(cuts, number) - top
+    invariant margin.pixels == cloud_margin and were_judged(margin.seen, top, width)
+    invariant finder.first_row == part.first_row
+    invariant finder.row
+      == if needed.row_at(cuts, number) == bottom {
+        part.end()
+      } else {
+        max(part.first_row, needed.row_at(cuts, number) - cloud_margin)
+      }
+
+    invariant are_widened(finder.rows, margin.seen, part.first_row - top, cloud_margin)
+    invariant is_writing(writer, first_pixel, finder.rows, map is not none)
+
+    verdicts = judge.strip(before, after, sieve, strip)
+    for row in strip.first_row..strip.end() {
+      invariant margin.seen.size == row - top
+      invariant margin.pixels == cloud_margin and were_judged(margin.seen, top, width)
+      invariant finder.first_row == part.first_row
+      invariant finder.row
+        == if row == bottom { part.end() } else { max(part.first_row, row - cloud_margin) }
+      invariant are_widened(finder.rows, margin.seen, part.first_row - top, cloud_margin)
+      invariant is_writing(writer, first_pixel, finder.rows, map is not none)
+
+      spec seen = margin.seen
+      line = verdicts.chunk(row - strip.first_row, width)
+      margin.add(line)
+      proof later_rows_are_too_far(finder.rows, seen, copy line, part.first_row - top, cloud_margin)
+
+      ready = if row + 1 == needed.end() { part.end() } else { row + 1 - cloud_margin }
+      while finder.row < ready {
+        invariant margin.seen.size == row + 1 - top
+          and margin.seen == seen + [copy line]
+          and margin.pixels == cloud_margin
+        invariant finder.first_row == part.first_row
+          and finder.row <= max(part.first_row, ready)
+          and finder.row >= row - cloud_margin
+        invariant are_widened(finder.rows, margin.seen, part.first_row - top, cloud_margin)
+        invariant is_writing(writer, first_pixel, finder.rows, map is not none)
+
+        margin.widen(u8(row - finder.row), edit widened)
+        spec earlier = finder.rows
+        finder.add_row(widened)
+        prove end_to_end(finder.rows) == end_to_end(earlier) + widened
+        prove wrote_only(first_pixel, end_to_end(finder.rows))
+        if map is some(draft) { writer.add(widened, draft) }
+      }
+    }
+  }
+
+  if map is some(draft) { writer.flush(draft) }
+  finder.settle()
+  Section { finder, judged: margin.seen }
+}
+
+// The buffers that each strip is read into.
+data Judge { first: Pixels, second: Pixels, scratch: List<u8> = [] }
+
+fn Judge.strip(
+  edit self,
+  before: Capture,
+  after: Capture,
+  sieve: Sieve,
+  strip: Strip,
+) -> List<Verdict> {
+  before.read(strip, edit @first, edit @scratch)
+  after.read(strip, edit @second, edit @scratch)
+  sieve.compare(@first, @second)
+}
+
+// Whether each of these rows, which begin at row `top`, is that row of a strip that was judged.
+spec fn were_judged(rows: [List<Verdict>], top: Int, width: Int) -> Bool {
+  every i, row in rows {
+    any Judge.strip(_, _, _, _, strip) returned verdicts {
+      is_row_of(row, top + i - strip.first_row, width, verdicts)
+    }
+  }
+}
+
+spec fn is_row_of(row: [Verdict], y: Int, width: Int, verdicts: [Verdict]) -> Bool {
+  opaque
+
+  0 <= y * width <= y * width + width <= verdicts.size
+    and row == verdicts[y * width..y * width + width]
+}
+
+// Whether these are the grid's rows from `first` on, with their clouds widened.
+spec fn are_widened(rows: [List<Verdict>], grid: [List<Verdict>], first: Int, pixels: Int) -> Bool {
+  every i, row in rows { is_widened(grid, first + i, pixels, row) }
+}
+
+proof fn later_rows_are_too_far(
+  rows: [List<Verdict>],
+  grid: [List<Verdict>],
+  next: List<Verdict>,
+  first: Int,
+  pixels: Int,
+) {
+  require are_widened(rows, grid, first, pixels),
+    rows.size == 0 or first + rows.size + pixels <= grid.size
+  claim are_widened(rows, grid + [next], first, pixels)
+}
+
+// Whether the writer has had just these rows, and all that it no longer holds is in the map.
+spec fn is_writing(writer: MapWriter, start: Int, rows: [List<Verdict>], has_map: Bool) -> Bool {
+  writer.start == start
+    and (not has_map or writer.given == end_to_end(rows))
+    and wrote_only(start, end_to_end(rows))
+    and wrote_all(start, writer.at)
+}
+
+spec fn end_to_end(rows: [List<Verdict>]) -> [Verdict] { rows.flat_map(row => row) }
