@@ -72,6 +72,8 @@ fn Survey.in_sections(
   map: Draft?,
   section_rows: Size,
 ) -> Survey {
+  claim if succeeds { result.rows.size == before.image.header.height }
+
   header = before.image.header
   finder = cores.fold(
     Strip.whole(header).cut(section_rows),
@@ -81,5 +83,6 @@ fn Survey.in_sections(
     (edit above, take below) => above.append(take below.finder),
   )
 
+  if finder.row != header.height { panic("the sections cover the image") }
   Survey.new(finder)
 }
