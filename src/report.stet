@@ -19,8 +19,7 @@ pub fn write_patches<E>(patches: PatchList, pixel_area: F64, add: fn([u8]) fails
   while done < count {
     pages.parallel_each((i, edit page) => {
       start = min(done + i * lines_per_page, count)
-      listed = patches.part(start, min(start + lines_per_page, count))
-      format_lines(listed, start, pixel_area, edit page)
+      format_lines(patches, start, min(start + lines_per_page, count), pixel_area, edit page)
     })
 
     for page in pages { add(page) }
@@ -28,30 +27,61 @@ pub fn write_patches<E>(patches: PatchList, pixel_area: F64, add: fn([u8]) fails
   }
 }
 
-// `start` is the number of patches that come before these.
-fn format_lines(patches: [Patch], start: Size, pixel_area: F64, edit page: List<u8>) {
+spec fn line_of(number: Int, patch: Patch, pixel_area: F64) -> [u8] {
+  opaque
+
+  Patch { verdict, pixels, top, left, bottom, right, .. } = patch
+  "{number},{verdict.name},{pixels},{hectares(pixels, pixel_area)},{top},{left},{bottom},{right}\n".bytes
+}
+
+// The lines for the patches from position `start` up to `end`.
+spec fn lines_of(patches: [Patch], start: Int, end: Int, pixel_area: F64) -> [u8] {
+  if not (0 <= start < end <= patches.size) { return [] }
+  lines_of(patches, start, end - 1, pixel_area) + line_of(end, patches[end - 1], pixel_area)
+}
+
+fn format_lines(patches: PatchList, start: Size, end: Size, pixel_area: F64, edit page: List<u8>) {
+  claim page == lines_of(patches.all, start, end, pixel_area)
+
   page.clear()
 
   // Neighbors in the list are mostly of one size, and share these columns.
-  var number = start, pixels = 0, area_columns = ""
-  for patch in patches {
+  var pixels = 0, area_columns = format_area(0, pixel_area)
+  for i, patch in patches.part(start, end) {
+    invariant page == lines_of(patches.all, start, start + i, pixel_area)
+    invariant area_columns == format_area(pixels, pixel_area)
+
     if patch.pixels != pixels {
       pixels = patch.pixels
-      area_columns = ",{pixels},{hectares(pixels, pixel_area)}"
+      area_columns = format_area(pixels, pixel_area)
     }
 
-    number += 1
-    page.extend_number(number, 10)
-    page.push(',')
-    page.extend(patch.verdict.name)
-    page.extend(area_columns)
-    for bound in [patch.top, patch.left, patch.bottom, patch.right] {
-      page.push(',')
-      page.extend_number(bound, 10)
-    }
-
-    page.push('\n')
+    format_line(start + i + 1, patch, area_columns, proof_only(pixel_area), edit page)
   }
+}
+
+fn format_area(pixels: Int, pixel_area: F64) -> Text { ",{pixels},{hectares(pixels, pixel_area)}" }
+
+inline fn format_line(
+  number: Size,
+  patch: Patch,
+  area_columns: Str,
+  pixel_area: ProofOnly<F64>,
+  edit page: List<u8>,
+) {
+  proved require area_columns == format_area(patch.pixels, pixel_area)
+  claim page == old page + line_of(number, patch, pixel_area)
+
+  page.extend_number(number, 10)
+  page.push(',')
+  page.extend(patch.verdict.name)
+  page.extend(area_columns)
+  for bound in [patch.top, patch.left, patch.bottom, patch.right] {
+    page.push(',')
+    page.extend_number(bound, 10)
+  }
+
+  page.push('\n')
 }
 
 // Accounts for every pixel, so that a reader sees how much couldn't be judged.
