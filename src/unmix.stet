@@ -5,7 +5,8 @@ import ./envi { Header }
 import ./images { Capture }
 import ./output { Draft }
 import ./pixels { Pixels }
-import ./screening { Limits, Readings }
+import ./screening { Limits, Quality, Readings }
+import ./shares { Shares }
 import ./solver { Solver }
 import ./strips { Strip }
 
@@ -60,9 +61,21 @@ spec fn written_total(bytes: [u8], at: Int) -> Int {
   bytes.load_le16(at) + bytes.load_le16(at + 2) + bytes.load_le16(at + 4) + bytes.load_le16(at + 6)
 }
 
+// Whether the shares and the quality are in the bands that the header names for them.
+spec fn is_written(bytes: [u8], at: Int, shares: Shares, quality: Quality) -> Bool {
+  bytes.le16(at) == shares.leaves
+    and bytes.le16(at + 2) == shares.dead_wood
+    and bytes.le16(at + 4) == shares.soil
+    and bytes.le16(at + 6) == shares.shade
+    and bytes.le16(at + 10) == u16(Int(quality))
+}
+
 simd fn encode(readings: Readings, edit bytes: [u8]) {
   require bytes.size == readings.shares.size * pixel_bytes
   claim every pixel in 0..readings.shares.size { written_total(bytes, pixel * pixel_bytes) == 1000 }
+  claim every pixel, shares in readings.shares {
+    is_written(bytes, pixel * pixel_bytes, shares, readings.qualities[pixel])
+  }
 
   simd512.enable()
 
