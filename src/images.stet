@@ -30,6 +30,11 @@ pub type Image {
 
 // `name` is the file of samples. For a.img, the header is a.img.hdr or else a.hdr.
 pub fn Image.open(name: Setting) -> Image {
+  // A file that's cut short is refused.
+  claim if succeeds {
+    any io.File.size(_) returned size { size == result.header.file_size() }
+  }
+
   path: Path = "{name}"
   if name.lower_ascii().ends_with(".hdr") {
     fail bad_file(path, "name the image's file of samples, and not its header")
@@ -69,8 +74,18 @@ fn Image.read(self, strip: Strip, edit into: [u8]) {
   }
 }
 
+pub spec fn lines_up(a: Header, b: Header) -> Bool {
+  a.width == b.width
+    and a.height == b.height
+    and if (a.map_info, b.map_info) is (some(here), some(there)) {
+      map_info.is_same_grid(here, there)
+    }
+}
+
 // Fails if this image's pixels don't cover the same ground as `other`'s, as far as the headers say.
 pub fn Image.check_lines_up(self, other: Image) {
+  claim succeeds == lines_up(@header, other.header)
+
   (mine, theirs) = (@header, other.header)
   if (mine.width, mine.height) != (theirs.width, theirs.height) {
     sizes =
@@ -86,6 +101,9 @@ pub fn Image.check_lines_up(self, other: Image) {
 
 // One date's image, and its cloud mask if it has one.
 pub type Capture { pub readonly image: Image, mask: Image? }
+  claim if @mask is some(mask) {
+    mask.header.band_count == 1 and lines_up(mask.header, @image.header)
+  }
 
 pub fn Capture.open(image_name: Setting, mask_name: Setting?, colors: Colors) -> Capture {
   image = Image.open(image_name)

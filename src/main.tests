@@ -227,6 +227,32 @@ test "a map never overwrites a mask" with scenarios {
   })
 }
 
+test "no input of compare is overwritten, whichever it is" with scenarios {
+  line =
+    "compare a.img b.img --clouds-before m.img --clouds-after n.img --colors colors.csv --out ."
+  (input, output) = each(
+    ("a.img", "change.img"),
+    ("b.img", "change.img"),
+    ("m.img", "change.img"),
+    ("n.img", "change.img"),
+    ("colors.csv", "change.img"),
+    ("colors.csv", "change.hdr"),
+  )
+  with_tool(() => {
+    for name in ["a", "b"] { draw(name, ["F"]) }
+    for name in ["m", "n"] { draw_mask(name, [" "]) }
+    original = read_file_bytes(input) else panic("it was just written")
+    write_file(output, original)
+    if read_file(input.replace(".img", ".hdr")) is some(header) and input != "colors.csv" {
+      write_file("change.img.hdr", header)
+    }
+
+    expect run_command(line.replace(input, output))
+      == refusal("{output}: the output would overwrite this input")
+    expect read_file_bytes(output) == original
+  })
+}
+
 test "a cloud's thin edge isn't reported as damage, on either date" with scenarios {
   with_tool(() => {
     draw("a", ["FFFFFFFFFC"])
