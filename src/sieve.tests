@@ -1,6 +1,7 @@
 import random
 import ./change { Thresholds }
 import ./colors { Colors, Level }
+import ./hard_cases { Palette, any_forest }
 import ./samples { landsat, mixture }
 import ./screening { Limits }
 import ./solver { Solver }
@@ -78,6 +79,51 @@ test "it agrees with the full fit on pixels that are near every limit" (seed: u3
   var settled = List.filled(first.count, Verdict.no_data)
   for pixel in sieve.sift(first, second, edit settled) { settled[pixel] = expected[pixel] }
   expect settled == expected
+}
+
+// The thresholds are chosen to suit the pixel, so that it's within a thousandth of each.
+test "a pixel that only just is forest, or only just falls far enough, is never misjudged" {
+  palette = each(Palette.all)
+  var rng = random.new(1)
+  for _ in 0..6 {
+    solver = Solver.new(hard_cases.any_colors(palette, edit rng))
+    dates = List.filled_by(2, _ => {
+      samples.stored(List.filled_by(group_size, _ => any_forest(solver.space, edit rng)))
+    })
+
+    (first, second) = (dates[0].scene(0, group_size), dates[1].scene(0, group_size))
+    (before, after) = (solver.fit(first.bands, group_size), solver.fit(second.bands, group_size))
+    for k in 0..group_size {
+      (was, now) = (before.shares[k], after.shares[k])
+      (lit_before, lit_after) = (max(1, Int(was.lit())), max(1, Int(now.lit())))
+      cover = 1000 * Int(was.leaves) / lit_before
+      drop = 1000 * (was.leaves * lit_after - now.leaves * lit_before) / (lit_before * lit_after)
+      for (forest_cover, damage_drop) in [
+        (cover, 1000),
+        (min(cover + 1, 1000), 1000),
+        (0, max(drop, 1)),
+      ] {
+        method = Method {
+          solver,
+          limits: Limits {
+            cloud_level: 65_535,
+            max_error: 2.0 * max(before.errors[k], after.errors[k])
+              + F32(solver.space.reach()) / 50.0,
+            max_shade: 999,
+          },
+          thresholds: Thresholds {
+            forest_cover: i32(forest_cover),
+            damage_drop: i32(damage_drop),
+            cleared_cover: 400,
+          },
+        }
+
+        var settled = List.filled(group_size, Verdict.no_data)
+        if Sieve.new(method).sift(dates[0], dates[1], edit settled).has(k) { continue }
+        expect settled[k] == method.compare(dates[0].scene(k, k + 1), dates[1].scene(k, k + 1))[0]
+      }
+    }
+  }
 }
 
 test "with real colors, only loss and other problems need the full fit" {

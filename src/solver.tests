@@ -1,5 +1,8 @@
 import random
 import ./colors { Level }
+import ./hard_cases {
+  Palette, any_colors, any_scale, inner_point, pixel_at, point_at, point_outside, tied_point,
+}
 import ./plain { fit_error, plain_fit }
 import ./samples { landsat, mixture }
 
@@ -163,6 +166,98 @@ test "trying four subsets first changes no answer" (seed: u32) {
     match solver.precision {
       :fast(kernel) => expect_same_as_every_subset(kernel, space, edit rng)
       :precise(kernel) => expect_same_as_every_subset(kernel, space, edit rng)
+    }
+  }
+}
+
+// How far the F32 kernel puts each of a group's mixtures from the plain version's, as a part of
+// what `Space.rounding` allows. Returns the largest.
+fn part_of_bound_used(
+  colors: Colors,
+  pixels: [List<Int>],
+  bound: fn(geometry.Rounding) -> F64,
+) -> F64 {
+  (space, strip, epsilon) = (Space.new(colors), samples.stored(pixels), F64(F32.epsilon()))
+  kernel = Kernel.new<F32>(space, epsilon)
+  found = kernel.try_every_subset(kernel.project(strip.scene(0, group_size).bands, 0))
+
+  var most = 0.0
+  for k in 0..group_size {
+    best = plain_fit(colors, pixels[k].map(level => F64(level)))
+    [leaves, dead_wood, soil, _] = best.fractions
+    [x, y, z] = point_at(space, [
+      F64(found.leaves[k]) - leaves,
+      F64(found.dead_wood[k]) - dead_wood,
+      F64(found.soil[k]) - soil,
+    ])
+    allowed = bound(space.rounding(epsilon, best.error * F64(colors.band_count()).sqrt()))
+    most = max(most, (x * x + y * y + z * z).sqrt() / allowed)
+  }
+
+  most
+}
+
+// A search can't find the very worst pixel. So these two ask for room to spare, and fail long
+// before the bounds are too small. They still pass on 40,000 pixels of each palette.
+test "rounding moves a mixture by far less than its bound" {
+  palette = each(Palette.all)
+  var rng = random.new(1)
+  for _ in 0..20 {
+    colors = any_colors(palette, edit rng)
+    space = Space.new(colors)
+    pixels = List.filled_by(group_size, _ => pixel_at(space, inner_point(space, edit rng)))
+    expect part_of_bound_used(colors, pixels, rounding => rounding.plain) <= 1.0 / 64.0
+  }
+}
+
+test "so does a near tie that goes the wrong way" {
+  palette = each(Palette.all)
+  var rng = random.new(1)
+  for _ in 0..40 {
+    colors = any_colors(palette, edit rng)
+    space = Space.new(colors)
+    pixels =
+      List.filled_by(group_size, _ => pixel_at(space, tied_point(space, space.reach(), edit rng)))
+    expect part_of_bound_used(colors, pixels, rounding => rounding.total) <= 1.0 / 7.0
+  }
+}
+
+// The points have next to no leaves, or next to no shade, and lie outside the other two faces by
+// up to 3,000 times the reach. The subsets that are skipped then nearly tie with the four.
+fn expect_same_near_the_clearance<T: Float + Ordered>(
+  kernel: Kernel<T>,
+  space: Space,
+  edit rng: random.Rng,
+) {
+  var xs = [T(0); group_size], ys = xs, zs = xs
+  for k in 0..group_size {
+    (little, other) = (any_scale(1e-7, 1e-1, edit rng), 0.1 + 0.8 * rng.float())
+    leaves = if rng.chance(0.5) { little } else { 1.0 - other - little }
+    distance = any_scale(0.03, 3_000.0, edit rng).abs() * space.reach()
+    point = if rng.chance(0.5) {
+      point_outside(space, [leaves, 0.0, other], 1, distance)
+    } else {
+      point_outside(space, [leaves, other, 0.0], 2, distance)
+    }
+
+    (xs[k], ys[k], zs[k]) = (T(point[0]), T(point[1]), T(point[2]))
+  }
+
+  points = Points { x: xs, y: ys, z: zs }
+  (quick, full) = (kernel.nearest(points), kernel.try_every_subset(points))
+  expect Mixtures { ..quick, clearance: full.clearance } == full
+}
+
+test "four subsets are only enough where the others are clearly worse" {
+  palette = each(Palette.all)
+  var rng = random.new(1)
+  for _ in 0..10 {
+    solver = Solver.new(any_colors(palette, edit rng))
+    for _ in 0..30 {
+      match solver.precision {
+        :fast(kernel) => expect_same_near_the_clearance(kernel, solver.space, edit rng)
+        :precise(kernel) => expect_same_near_the_clearance(kernel, solver.space, edit rng)
+      }
     }
   }
 }
