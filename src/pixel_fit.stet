@@ -1,5 +1,6 @@
 // The solver's arithmetic for a lone pixel. The vector code is proved to give each pixel this fit,
-// bit for bit. That it's the best fit is tested, against plain.tests.
+// bit for bit. The two share `Kernel.tried`, `Kernel.is_sure` and `Shares.rounded`, so this doesn't
+// say that it's the best fit. That's tested, against plain.tests.
 part of solver
 
 pub data Fit { shares: Shares, error: F32 }

@@ -120,6 +120,8 @@ fn Judge.strip(
   sieve: Sieve,
   strip: Strip,
 ) -> List<Verdict> {
+  claim if succeeds { result == sieve.compare(@first, @second) }
+
   before.read(strip, edit @first, edit @scratch)
   after.read(strip, edit @second, edit @scratch)
   sieve.compare(@first, @second)

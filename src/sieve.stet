@@ -20,6 +20,8 @@ pub type Sieve {
 }
 
 pub fn Sieve.new(method: Method) -> Sieve {
+  claim identical(result.method, method)
+
   Sieve {
     method,
     estimator: Estimator.new(method.solver.space, method.limits),
