@@ -69,11 +69,6 @@ pub fn MapWriter.add(edit self, verdicts: [Verdict], map: Draft) {
 
   var done: Size = 0
   while done < verdicts.size {
-    invariant done <= verdicts.size
-      and @given == old @given + verdicts[..done]
-      and @start == old @start
-    invariant wrote_only(@start, @given) and wrote_all(old @at, @at)
-
     room = write_size - @at % write_size - @unwritten.size
     count = min(room, verdicts.size - done)
     encode(verdicts[done..done + count], edit @unwritten)

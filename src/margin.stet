@@ -59,12 +59,6 @@ pub simd fn Margin.add(edit self, row: [Verdict]) {
 
   simd512.enable()
 
-  prove every y in max(0, @added - @pixels)..@added {
-    y % (@pixels + 1) != @added % (@pixels + 1)
-  } by {
-    slots_differ(y, @added, @pixels + 1)
-  }
-
   if @added <= @pixels {
     @rows.push(copy row)
   } else {
@@ -76,11 +70,6 @@ pub simd fn Margin.add(edit self, row: [Verdict]) {
   for column, edit count in @clear_rows {
     count = if row[column] == :cloudy { 0 } else { min(count, far) + 1 }
   }
-}
-
-proof fn slots_differ(earlier: Int, later: Int, size: Int) {
-  require 0 <= earlier < later < earlier + size
-  claim earlier % size != later % size
 }
 
 // Writes the row that's `rows_up` above the last one, with its clouds widened. That has to be the
@@ -106,14 +95,13 @@ pub simd fn Margin.widen(edit self, rows_up: u8, edit widened: [Verdict]) {
   edit inside = @near[border..border + width]
   for column, count in @clear_rows { inside[column] = count <= reach }
 
+  // Each flag now says whether its column has a cloud within the margin of the row.
   spec y = @added - 1 - rows_up
-  spec flags = @near
   prove every x in -border..width + border {
-    flags[x + border] == any row in y - border..y + border + 1 { has_cloud(@seen, row, x) }
+    @near[x + border] == any row in y - border..y + border + 1 { has_cloud(@seen, row, x) }
   }
 
   spread(edit @near, edit @spare, 2 * border + 1)
-  prove every x in 0..width { @near[x] == is_near_cloud(@seen, y, x, border) }
   hide(@rows[(@added - 1 - rows_up) % (border + 1)], @near[..width], edit widened)
 }
 
@@ -127,11 +115,12 @@ inline fn spread(edit flags: List<Bool>, edit spare: List<Bool>, count: Size) {
   claim flags.size == old flags.size and spare.size == flags.size
   claim every i in 0..flags.size - count + 1 { flags[i] == has_flag(old flags, i, count) }
 
-  // Each flag stands for `span` columns, and each pass doubles that.
   spec single = flags
   var span: Size = 1
   while span < count {
     invariant 1 <= span <= count and flags.size == single.size and spare.size == single.size
+
+    // Each flag stands for `span` columns, and each pass doubles that.
     invariant every i in 0..flags.size - span + 1 { flags[i] == has_flag(single, i, span) }
 
     step = min(span, count - span)

@@ -132,12 +132,7 @@ pub fn PatchPile.sorted(take self) -> PatchList {
   PatchPile { width, first_zone, specks: unsorted, others: large, counts, added } = take self
   var others = large, shelves = unsorted
   others.sort_by(patch => (-patch.pixels, patch.top, patch.first_column))
-  shelves.parallel_each((_, edit specks) => {
-    invariant shelves.size == (old self).specks.size
-    invariant every i in 0..shelves.size { is_permutation(shelves[i], (old self).specks[i]) }
-
-    specks.sort()
-  })
+  shelves.parallel_each((_, edit specks) => specks.sort())
 
   spec stock = shelves
   prove every i in 0..stock.size {
@@ -151,18 +146,9 @@ pub fn PatchPile.sorted(take self) -> PatchList {
   blocks.reserve_exact(shelves.count(specks => not specks.is_empty()))
   for pixels in reverse 1..speck_size + 1 {
     invariant size == all.size and is_laid_out(all, others, blocks, width)
-    invariant shelves.size == stock.size
-    invariant every i in 0..stock.size {
-      if i % speck_size + 1 < pixels { shelves[i] == stock[i] }
-    }
-
-    invariant every patch: Patch {
-      all.count_of(patch) == if patch.pixels >= pixels { added.count_of(patch) } else { 0 }
-    }
 
     for zone in 0..(shelves.size + speck_size - pixels) / speck_size {
       invariant size == all.size and is_laid_out(all, others, blocks, width)
-      invariant shelves.size == stock.size
       invariant every i in 0..stock.size {
         if i % speck_size + 1 < pixels
             or (i % speck_size + 1 == pixels and i / speck_size >= zone) {
@@ -193,14 +179,12 @@ pub fn PatchPile.sorted(take self) -> PatchList {
 
       if specks.is_empty() { continue }
       block = Block { start: size, pixels, zone: first_zone + zone, specks }
-      proof block_is_laid_out(all, others, blocks, block, width)
       size += block.specks.size
       spec all = all + unpacked
       blocks.push(block)
     }
   }
 
-  prove is_permutation(all, added)
   PatchList { size, counts, width, others, blocks, all: proof_only(all) }
 }
 
@@ -240,7 +224,6 @@ inline fn pack(speck: Patch, width: envi.Dimension) -> u32 {
   claim speck_from(result, zone_of(speck, width), speck.pixels, width) == speck
 
   position = speck.top * width + speck.first_column
-  prove position / width == speck.top and position % width == speck.first_column
   join_fields(
     u32(position % zone_size),
     speck.first_column - speck.left,

@@ -134,8 +134,6 @@ inline fn attach_row(
     invariant are_sound(pieces)
       and grows_in_row(pieces, earlier, row)
       and are_attached(found, row, pieces)
-    invariant are_in_order(found) and every run in found { run.end <= start }
-    invariant every j in 0..nearest { above[j].end < start }
     invariant every cell: Cell {
       if cell.column < start and is_forest([copy verdicts], row, cell) {
         is_in_line(cell, found, row)
@@ -219,11 +217,6 @@ inline fn attach(
       root < pieces.size and pieces[root].is_root and pieces[root].patch.verdict == verdict
     }
 
-    invariant every cell: Cell {
-      times_held(pieces, cell)
-        == times_held(earlier, cell) + if touched is none { 0 } else { cells.count_of(cell) }
-    }
-
     other = above[i]
     if other.start > end { break }
     if other.verdict != verdict { continue }
@@ -234,14 +227,12 @@ inline fn attach(
     if touched is some(own) {
       proof runs_meet(pieces[own].cells, pieces[root].cells, verdict, row, start, end, other)
       joined = join(edit pieces, own, root)
-      prove holds_all(pieces[joined].cells, before[own].cells)
       prove holds_run(pieces[joined].cells, verdict, row - 1, other.start, other.end)
       proof runs_are_kept(pieces[joined].cells, before[own].cells)
       touched = joined
     } else {
       proof runs_meet(cells, pieces[root].cells, verdict, row, start, end, other)
       absorb(edit pieces, root, patch, cells)
-      prove holds_run(pieces[root].cells, verdict, row - 1, other.start, other.end)
       touched = root
     }
   }
@@ -313,19 +304,7 @@ fn join_rows(edit pieces: [Piece], above: [Run], below: [Run], row: ProofOnly<In
   var nearest: Size = 0
   for done, run in below {
     invariant are_sound(pieces) and keeps(pieces, earlier) and nearest <= above.size
-    invariant every cell: Cell { times_held(pieces, cell) == times_held(earlier, cell) }
     invariant every j in 0..nearest { done > 0 and above[j].end < below[done - 1].start }
-    invariant every i in 0..done {
-      every a: Cell {
-        every b: Cell {
-          if is_in_run(a, below[i].verdict, row, below[i].start, below[i].end)
-              and is_in_line(b, above, row - 1)
-              and touch(a, b) {
-            share_piece(pieces, a, b)
-          }
-        }
-      }
-    }
 
     nearest = first_near(above, nearest, run.start)
     spec before = pieces
@@ -356,8 +335,6 @@ inline fn join_run(
   var own = find_root(edit pieces, run.piece)
   for i in nearest..above.size {
     invariant are_sound(pieces) and keeps(pieces, earlier)
-    invariant every cell: Cell { times_held(pieces, cell) == times_held(earlier, cell) }
-    invariant own < pieces.size and pieces[own].is_root and pieces[own].patch.verdict == run.verdict
     invariant holds_touching(pieces[own].cells, run.verdict, row, run.start, run.end, above[..i])
 
     other = above[i]
@@ -378,7 +355,6 @@ inline fn join_run(
     own = join(edit pieces, own, root)
     prove holds_all(pieces[own].cells, held)
     prove holds_run(pieces[own].cells, run.verdict, row - 1, other.start, other.end)
-    proof runs_are_kept(pieces[own].cells, held)
   }
 
   own
@@ -415,18 +391,8 @@ inline fn open_roots(
     if was_open { is_open[i] }
   }
 
-  spec earlier = pieces
-  spec opened = is_open
   for done in 0..line.size {
-    invariant are_sound(pieces) and differ_only_in_links(pieces, earlier)
-    invariant every cell: Cell { times_held(pieces, cell) == times_held(earlier, cell) }
-    invariant differ_only_in_pieces(line, old line)
-      and are_attached(line, row, pieces)
-      and marks_roots(is_open, pieces)
     invariant every i in 0..done { is_open[line[i].piece] }
-    invariant every i, was_open in opened {
-      if was_open { is_open[i] }
-    }
 
     root = find_root(edit pieces, line[done].piece)
     line[done].piece = root

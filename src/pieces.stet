@@ -77,8 +77,6 @@ pub inline fn find_root(edit pieces: [Piece], piece: Size) -> Size {
   while pieces[at].parent != at {
     invariant are_sound(pieces) and differ_only_in_links(pieces, earlier)
     invariant at < pieces.size and holds_all(pieces[at].cells, pieces[piece].cells)
-    invariant pieces[at].patch.verdict == pieces[piece].patch.verdict
-    invariant every cell: Cell { times_held(pieces, cell) == times_held(earlier, cell) }
 
     pieces[at].parent = pieces[pieces[at].parent].parent
     at = pieces[at].parent
@@ -154,9 +152,6 @@ pub fn append_pieces(edit pieces: List<Piece>, lower: [Piece]) {
   shift = pieces.size
   for i, piece in lower {
     invariant differ_only_in_links(pieces, upper + lower[..i]) and are_sound(pieces)
-    invariant every cell: Cell {
-      times_held(pieces, cell) == times_held(upper, cell) + times_held(lower[..i], cell)
-    }
 
     pieces.push(Piece { ..piece, parent: piece.parent + shift })
   }

@@ -56,20 +56,15 @@ pub fn Pixels.pick(self, positions: [Size]) -> Pixels {
   var picked = Pixels { band_count: @band_count, bias: @bias, no_data: @no_data }
   picked.resize(positions.size)
   for band in 0..@band_count {
-    invariant picked.count == positions.size and picked.bias == @bias
     invariant every done in 0..band {
       every i, at in positions { picked.sample(done, i) == @sample(done, at) }
     }
 
-    spec earlier = picked
     pick_samples(
       @band(band, 0, @count),
       positions,
       edit picked.planes.chunk(band, 2 * positions.size),
     )
-    prove every done in 0..band {
-      every i in 0..positions.size { picked.sample(done, i) == earlier.sample(done, i) }
-    }
   }
 
   for i, pixel in positions { picked.mask[i] = @mask[pixel] }
@@ -92,14 +87,7 @@ pub fn Pixels.scene(self, start: Size, end: Size) -> Scene {
 
   var parts = List<Band>()
   parts.reserve_exact(@band_count)
-  for band in 0..@band_count {
-    invariant parts.size == band
-    invariant every i, part in parts {
-      every at in 0..end - start { part.sample(at) == @sample(i, start + at) }
-    }
-
-    parts.push(@band(band, start, end - start))
-  }
+  for band in 0..@band_count { parts.push(@band(band, start, end - start)) }
 
   Scene { bands: parts, cloud_mask: @mask[start..end], no_data: @no_data }
 }

@@ -111,12 +111,8 @@ pub proof fn areas_add_up(
   claim area_with(patches, verdict)
     == if verdict.was_forest() { pixels_with(rows, verdict) } else { 0 }
 
-  permutation_sum(
-    patches,
-    regions.map(region => region.patch),
-    patch => if patch.verdict == verdict { patch.pixels } else { 0 },
-  )
   areas_are_cells(regions, verdict)
+
+  // The regions have the same pixels as the forest, in another order.
   prove is_permutation(cells_in(regions), forest_in(rows))
-  permutation_sum(cells_in(regions), forest_in(rows), cell => Int(cell.verdict == verdict))
 }

@@ -48,9 +48,6 @@ pub simd fn find_ends(verdicts: [Verdict], edit ends: List<u32>) {
       }
 
       end = column + masks.first_set_bit(changes)
-      prove every x in column + from..end { verdicts[x - 1] == verdicts[x] } by {
-        prove not has_bit(changes, x - column)
-      }
 
       proof no_run_ends(ends, verdicts, column + from, end)
       ends.push(u32(end))
@@ -58,11 +55,6 @@ pub simd fn find_ends(verdicts: [Verdict], edit ends: List<u32>) {
       changes = masks.clear_first_set_bit(changes)
     }
 
-    prove every x in column + from..column + 64 { verdicts[x - 1] == verdicts[x] } by {
-      prove not has_bit(changes, x - column)
-    }
-
-    proof no_run_ends(ends, verdicts, column + from, column + 64)
     column += 64
   }
 

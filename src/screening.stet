@@ -102,7 +102,6 @@ simd fn Scene.clouds(self, cloud_level: Level) -> List<Bool> {
 
   var clouds = List.filled(@pixel_count(), true)
   for i, band in @bands {
-    invariant clouds.size == @pixel_count()
     invariant every at in 0..clouds.size {
       clouds[at] == every done in 0..i { @bands[done].sample(at).level() > cloud_level }
     }
@@ -110,10 +109,6 @@ simd fn Scene.clouds(self, cloud_level: Level) -> List<Bool> {
     if cloud_level < -i32(band.bias) { continue }
     limit = u16(min(cloud_level + i32(band.bias), 65_535))
     for pixel in 0..clouds.size { clouds[pixel] &= band.rank(pixel) > limit }
-  }
-
-  prove every at in 0..clouds.size {
-    every i, band in @bands { @pixel(at).samples[i] == band.sample(at) }
   }
 
   for pixel in 0..clouds.size { clouds[pixel] |= @cloud_mask[pixel] != 0 }

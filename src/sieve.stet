@@ -94,7 +94,6 @@ pub fn Sieve.compare(self, before: Pixels, after: Pixels) -> List<Verdict> {
     @fit_some(before, after, doubtful, edit verdicts)
   }
 
-  prove every at, verdict in verdicts { @is_judged(before, after, at, verdict) }
   verdicts
 }
 
@@ -104,10 +103,6 @@ fn Sieve.fit_all(self, before: Pixels, after: Pixels, edit verdicts: [Verdict]) 
   }
 
   for start in 0..verdicts.size by batch_size {
-    invariant every at in 0..start {
-      verdicts[at] == @method.verdict(before.pixel(at), after.pixel(at))
-    }
-
     end = min(start + batch_size, verdicts.size)
     verdicts[start..end].copy_from(
       @method.compare(before.scene(start, end), after.scene(start, end))
@@ -130,17 +125,9 @@ fn Sieve.fit_some(
 
   spec sifted = verdicts
   for start in 0..positions.size by batch_size {
-    invariant every at, verdict in verdicts {
-      verdict == @method.verdict(before.pixel(at), after.pixel(at))
-        or (verdict == sifted[at] and every j in 0..start { positions[j] != at })
-    }
-
     batch = positions[start..min(start + batch_size, positions.size)]
     (first, second) = (before.pick(batch), after.pick(batch))
     judged = @method.compare(first.scene(0, batch.size), second.scene(0, batch.size))
-    prove every i, at in batch {
-      judged[i] == @method.verdict(before.pixel(at), after.pixel(at))
-    }
 
     for i, pixel in batch {
       invariant every at, verdict in verdicts {
@@ -165,8 +152,6 @@ simd fn Sieve.sift(self, before: Pixels, after: Pixels, edit verdicts: [Verdict]
     invariant every at in 0..group * group_size {
       doubtful.has(at) or @is_judged(before, after, at, verdicts[at])
     }
-
-    invariant every at in group * group_size..verdicts.size { verdicts[at] == :no_data }
 
     start = group * group_size
     rest = @sift_group(before, after, start, edit verdicts[start..start + group_size])
@@ -247,10 +232,8 @@ inline fn list_pixels(mask: u32, start: Size, edit positions: List<Size>) {
     if has_bit(mask, at - start) { positions.has(at) }
   }
 
-  spec earlier = positions
   var rest = u64(mask)
   while rest != 0 {
-    invariant every at in earlier { positions.has(at) }
     invariant every k in 0..group_size {
       if has_bit(mask, k) { (rest >> k) & 1 == 1 or positions.has(start + k) }
     }

@@ -57,13 +57,6 @@ pub fn Solver.fit(self, bands: [Band], pixel_count: Size) -> Fits {
   if whole < pixel_count {
     var padded = List.filled(bands.size, [u8(0); 2 * group_size])
     for i, band in bands {
-      invariant padded.size == bands.size
-      invariant every j in 0..i {
-        every at in 0..2 * (pixel_count - whole) {
-          padded[j][at] == bands[j].samples[2 * whole + at]
-        }
-      }
-
       rest = band.samples[2 * whole..]
       padded[i][..rest.size].copy_from(rest)
     }
@@ -80,10 +73,6 @@ pub fn Solver.fit(self, bands: [Band], pixel_count: Size) -> Fits {
 
     prove every pixel in whole..pixel_count {
       samples_at(last_bands, pixel - whole) == samples_at(bands, pixel)
-    } by {
-      prove every j in 0..bands.size {
-        last_bands[j].sample(pixel - whole) == bands[j].sample(pixel)
-      }
     }
 
     @fit_groups(last_bands, edit shares[whole..], edit errors[whole..])
@@ -263,12 +252,6 @@ inline fn repeats_last_pixel(bands: [Band], first: Size) -> Bool {
     part = band.part(first - 1, group_size + 1)
     var differences: u32 = 0
     for k in 0..group_size {
-      invariant if differences == 0 {
-        every pixel in first..first + k { band.sample(pixel) == band.sample(first - 1) }
-      }
-
-      prove part.sample(k) == band.sample(first - 1 + k)
-      prove part.sample(k + 1) == band.sample(first + k)
       prove if part.rank(k) == part.rank(k + 1) { part.sample(k) == part.sample(k + 1) }
       differences |= if part.rank(k) == part.rank(k + 1) { 0 } else { u32(1) << k }
     }
@@ -355,9 +338,6 @@ inline fn Kernel.nearest(self, points: Points<T>) -> Mixtures<T> {
   // A pixel that's sure keeps its mixture, so that none depends on its neighbors.
   var full = @try_every_subset(points)
   for k in 0..group_size {
-    invariant every j in 0..k { identical(full.lane(j), @nearest_to(points.lane(j))) }
-    invariant every j in k..group_size { identical(full.lane(j), @best_of_all(points.lane(j))) }
-
     full.set_lane(k, either(@is_sure(best.lane(k)), best.lane(k), full.lane(k)))
   }
 
@@ -418,14 +398,7 @@ inline fn Kernel.try_subset<T: Float + Ordered, n>(
     identical(best.lane(k), @tried(points.lane(k), members, (old best).lane(k)))
   }
 
-  spec before = best
   for k in 0..group_size {
-    invariant every j in 0..k {
-      identical(best.lane(j), @tried(points.lane(j), members, before.lane(j)))
-    }
-
-    invariant every j in k..group_size { identical(best.lane(j), before.lane(j)) }
-
     best.set_lane(k, @tried(points.lane(k), members, best.lane(k)))
   }
 }

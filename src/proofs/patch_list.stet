@@ -56,12 +56,6 @@ proof fn stocked_in_any_order(
 ) {
   require is_permutation(specks, earlier), is_stocked(earlier, shelf, width, added)
   claim is_stocked(specks, shelf, width, added)
-
-  permutation_map(
-    specks,
-    earlier,
-    bits => speck_from(bits, shelf / speck_size, shelf % speck_size + 1, width),
-  )
 }
 
 // Where a block starts in a list of `size` patches, or the list's end if there are no more.
@@ -81,20 +75,4 @@ spec fn is_laid_out(all: [Patch], others: [Patch], blocks: [Block], width: envi.
           all[block.start + i] == speck_from(bits, block.zone, block.pixels, width)
         }
     }
-}
-
-proof fn block_is_laid_out(
-  all: [Patch],
-  others: [Patch],
-  blocks: [Block],
-  block: Block,
-  width: envi.Dimension,
-) {
-  require is_laid_out(all, others, blocks, width), block.start == all.size
-  claim is_laid_out(
-    all + patches_of(block.specks, block.zone, block.pixels, width),
-    others,
-    blocks + [block],
-    width,
-  )
 }

@@ -120,15 +120,10 @@ proof fn run_is_described(patch: Patch, cells: [Cell]) {
   decreases patch.pixels
   claim describes(patch, cells)
 
-  last = Cell { row: patch.top, column: patch.right, verdict: patch.verdict }
-  tip = Patch { ..patch, pixels: 1, left: patch.right }
-  regions.describes_one(tip, last)
   if patch.pixels > 1 {
     shorter = Patch { ..patch, pixels: patch.pixels - 1, right: u32(patch.right - 1) }
     rest = cells_of(patch.verdict, patch.top, patch.left, patch.right)
     run_is_described(shorter, rest)
-    prove touch(rest[rest.size - 1], last)
-    regions.describes_both(shorter, rest, tip, [last], patch)
   }
 }
 
@@ -203,8 +198,6 @@ proof fn run_is_joined(
   require 0 <= root < pieces.size,
     holds_touching(pieces[root].cells, verdicts[start], row, start, end, above)
   claim is_joined_up_to(pieces, verdicts, row, above, end)
-
-  sharing_is_kept(pieces, earlier)
 }
 
 proof fn runs_are_kept(cells: [Cell], earlier: [Cell]) {

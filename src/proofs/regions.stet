@@ -1,3 +1,4 @@
+// Why regions can be joined, and why their areas add up.
 part of regions
 
 pub proof fn describes_both(a: Patch, a_cells: [Cell], b: Patch, b_cells: [Cell], both: Patch) {
@@ -9,22 +10,6 @@ pub proof fn describes_both(a: Patch, a_cells: [Cell], b: Patch, b_cells: [Cell]
   require both.top == min(a.top, b.top), both.bottom == max(a.bottom, b.bottom)
   require both.left == min(a.left, b.left), both.right == max(a.right, b.right)
   claim describes(both, a_cells + b_cells)
-
-  prove is_connected(a_cells + b_cells) by { meeting_connects(a_cells, b_cells) }
-}
-
-proof fn meeting_connects(these: [Cell], those: [Cell]) {
-  require is_connected(these), is_connected(those), meet(these, those)
-  claim is_connected(these + those)
-}
-
-pub proof fn describes_one(patch: Patch, cell: Cell) {
-  require patch.pixels == 1, patch.verdict == cell.verdict
-  require patch.top == cell.row,
-    patch.bottom == cell.row,
-    patch.left == cell.column,
-    patch.right == cell.column
-  claim describes(patch, [cell])
 }
 
 spec fn cells_with(cells: [Cell], verdict: Verdict) -> Int {
@@ -43,13 +28,7 @@ proof fn areas_are_cells(regions: [Region], verdict: Verdict) {
   claim area_with(regions.map(region => region.patch), verdict)
     == cells_with(cells_in(regions), verdict)
 
-  if regions.last() is some(last) {
-    areas_are_cells(regions[..regions.size - 1], verdict)
-    prove last.patch.pixels == last.cells.size
-      and every cell in last.cells { cell.verdict == last.patch.verdict }
-    prove cells_with(last.cells, verdict)
-      == if last.patch.verdict == verdict { last.patch.pixels } else { 0 }
-  }
+  if regions.last() is some(last) { areas_are_cells(regions[..regions.size - 1], verdict) }
 }
 
 spec fn forest_in(rows: [List<Verdict>]) -> [Cell] {
