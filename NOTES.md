@@ -8,6 +8,10 @@
 - **Where do intact, damaged and cleared begin?** The spec gives no thresholds, for these or for a
   bad fit. The defaults are a starting point, and haven't been checked against field data. Each is
   an option.
+- **Should very low limits be refused?** A fall in cover that rounding the shares could explain
+  isn't loss, but an image's own noise can be larger, above all in 8 bits or in deep shade. With a
+  `--damage-drop` near 1 or a `--max-shade` near 999, that can still turn a change of light into
+  loss. Both are allowed.
 - **Which image format?** The spec names none. This reads and writes ENVI, which GDAL and QGIS know.
 
 ## Rules that must always hold
@@ -28,6 +32,8 @@
   starts no margin.
 - Rounding moves a share by at most a thousandth. Every pixel gets shares, even one that's cloudy or
   has no data.
+- A fall in cover is `intact` if moving each date's leaves and lit part by a thousandth could undo
+  it. That never matters with the default limits.
 - Forest that grew, and ground that became forest, are `intact` and `not_forest`.
 - Colors are refused if one is within 1 image unit of the plane of the other three, or lies outside
   the range of an image's data type. A header's gains and offsets aren't applied.

@@ -52,7 +52,7 @@ the leaves' thousandths of the part that isn't shade. The first row that applies
 | bad_fit | on either date, the fit error is too large | `--max-error` 1/40 of the colors' range |
 | dark | on either date, there's too much shade | `--max-shade 850` |
 | not_forest | the first date's cover is too low | `--forest-cover 750` |
-| intact | the cover fell by less than the limit | `--damage-drop 100` |
+| intact | the cover fell by less than the limit, or by no more than rounding could explain | `--damage-drop 100` |
 | cleared | the cover that's left is below the limit | `--cleared-cover 400` |
 | damaged | otherwise | |
 

@@ -46,6 +46,10 @@ spec fn change_of(before: Shares, after: Shares, thresholds: Thresholds) -> Verd
   fall = 1000 * (before.leaves * lit_after - after.leaves * lit_before)
   if 1000 * before.leaves < thresholds.forest_cover * lit_before { return :not_forest }
   if fall < thresholds.damage_drop * lit_before * lit_after { return :intact }
+  if (before.leaves - 1) * (lit_after - 1) <= (after.leaves + 1) * (lit_before + 1) {
+    return :intact
+  }
+
   if 1000 * after.leaves < thresholds.cleared_cover * lit_after { :cleared } else { :damaged }
 }
 
@@ -78,6 +82,30 @@ pub proof fn table_is_safe(method: Method, before: Pixel, after: Pixel) {
   claim if verdict.is_loss() { method.can_trust(before) and method.can_trust(after) }
   claim if verdict.is_loss() { method.lost_leaves(before, after) }
   claim verdict.is_set_aside() == not (method.can_judge(before) and method.can_judge(after))
+}
+
+// Whether shares are within a thousandth of those of a pixel whose cover is `part / whole`.
+spec fn could_have_cover(shares: Shares, part: Int, whole: Int) -> Bool {
+  (shares.leaves - 1) * whole <= part * (shares.lit() + 1)
+    and part * (shares.lit() - 1) <= (shares.leaves + 1) * whole
+}
+
+// If one cover could explain both dates' shares, there's no loss, whatever the light and the
+// limits.
+pub proof fn light_is_not_loss(method: Method, before: Pixel, after: Pixel, part: Int, whole: Int) {
+  require 0 <= part <= whole, whole > 0
+  require could_have_cover(method.shares_of(before), part, whole)
+  require could_have_cover(method.shares_of(after), part, whole)
+  claim not method.verdict(before, after).is_loss()
+}
+
+// With the default limits, or stricter ones, every drop that reaches the limit is beyond rounding.
+pub proof fn rounding_hides_no_usual_loss(before: Shares, after: Shares, thresholds: Thresholds) {
+  require before.shade <= 850, after.shade <= 850, thresholds.damage_drop >= 100
+  require 1000 * before.leaves >= thresholds.forest_cover * before.lit()
+  require 1000 * (before.leaves * after.lit() - after.leaves * before.lit())
+    >= thresholds.damage_drop * before.lit() * after.lit()
+  claim change_of(before, after, thresholds).is_loss()
 }
 
 pub fn Method.compare(self, before: Scene, after: Scene) -> List<Verdict> {
@@ -135,10 +163,13 @@ inline fn classify(before: Shares, after: Shares, thresholds: Thresholds) -> Ver
 
   was_forest = leaves_before * 1000 >= thresholds.forest_cover * lit_before
   has_fallen = drop * 1000 >= thresholds.damage_drop * lit_before * lit_after
+
+  // Rounding moves the leaves and the lit part by up to a thousandth each, on both dates.
+  is_beyond_rounding = (leaves_before - 1) * (lit_after - 1) > (leaves_after + 1) * (lit_before + 1)
   is_bare = leaves_after * 1000 < thresholds.cleared_cover * lit_after
   if not was_forest {
     :not_forest
-  } else if not has_fallen {
+  } else if not (has_fallen & is_beyond_rounding) {
     :intact
   } else if is_bare {
     :cleared

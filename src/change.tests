@@ -46,6 +46,31 @@ expect verdict(blue_roof, cloud) == :cloudy
 
 type Thousandths = Int where 0 <= it <= 1000
 
+// Rounding alone moves these pixels' covers by a few thousandths.
+test "a change of light alone isn't loss, however low the limit on the drop is" {
+  limits = Limits { cloud_level: 2000, max_error: 200.0, max_shade: each(850, 999) }
+  method = Method {
+    ..samples.method(),
+    limits,
+    thresholds: Thresholds { ..thresholds, damage_drop: 1 },
+  }
+
+  full_light = mixture(870, 80, 50)
+  lights = List.filled_by(1000, lit => full_light.map(level => (level * lit + 500) / 1000))
+  (before, after) =
+    (samples.stored(List.filled(1000, lights[each(150, 500)])), samples.stored(lights))
+  expect not method.compare(before.scene(0, 1000), after.scene(0, 1000))
+    .any(found => found.is_loss())
+}
+
+test "a low limit still finds a drop that's just beyond rounding" {
+  low = Thresholds { ..thresholds, damage_drop: 1 }
+  expect classify(Shares.rounded(0.45, 0.05, 0.0), Shares.rounded(0.447, 0.053, 0.0), low)
+    == :intact
+  expect classify(Shares.rounded(0.45, 0.05, 0.0), Shares.rounded(0.446, 0.054, 0.0), low)
+    == :damaged
+}
+
 test "a change of light alone is never loss" (
   parts: [u8; 3],
   lit_before: Thousandths,
