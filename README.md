@@ -83,28 +83,55 @@ Two shortcuts save most of the work, and both leave room for rounding so as to c
 
 ## What's proved, and what's tested
 
+The proofs are about every run that finishes. They don't rule out a panic. They begin with the pixels
+that were read, and end with the bytes that are handed over to be written.
+
 Proved, for every input:
 
-- A pixel's shares are nonnegative whole numbers that total exactly 1,000, and so are the four that
-  `unmix` encodes.
-- Sifting never judges a pixel damaged or cleared, and the cloud margin can only change a pixel's
-  class to cloudy.
-- The full fit never judges a pixel damaged or cleared if, on either date, it lacks data, is masked,
-  is above the cloud level in every band, or has a computed fit error above the limit.
-- It only judges a pixel damaged or cleared if its shares show forest on the first date, and less
-  leaf cover on the second.
-- It classes a pixel by its shares if it's free of those problems, and isn't dark.
+- **Shares.** A pixel's shares are nonnegative whole numbers that total exactly 1,000. `unmix`
+  encodes just those four, and the pixel's quality, each in its own band.
+- **Fits.** The vector code gives each pixel the same shares and error, bit for bit, as the solver's
+  arithmetic gives it alone. Below, a pixel's shares and fit error mean those.
+- **Loss.** `compare` never judges a pixel damaged or cleared if, on either date, it lacks data, is
+  masked, is above the cloud level in every band, or has a fit error above the limit. It only does
+  so if its shares show forest on the first date, and less leaf cover on the second. It doesn't if
+  one cover is within rounding of both dates' shares.
+- **Classes.** Before the margin, each pixel gets its own class from the table above. The one
+  exception is a pixel that has data and no cloud, which an estimate may settle as intact or
+  not_forest. A pixel that has none of the table's first four problems is never set aside.
+- **The margin** makes cloudy just the pixels that have data and a cloud in their square, and leaves
+  the rest as they were, also at the edges of a core's section.
+- **The map.** Each section writes its rows' classes at their own positions, leaves none out, and
+  writes nothing else. Those same rows go to the totals and the patches.
+- **Patches.** Every intact, damaged or cleared pixel is in exactly one listed patch, and no other
+  pixel is in any. Pixels of one class that touch are in the same patch, and a patch's pixels all
+  hang together. This holds through the joining of sections and the packing of small patches.
+- **Totals.** Each class's total is its number of pixels, and the sizes of its patches add up to it.
+  A patch's line has its number, class, pixel count and exact bounds.
+- **Refusals.** An image is only opened if its file is as long as its header says. Two dates, or an
+  image and its mask, are only used if they have one size and their map info was found to agree.
+
+Checked as it runs, with a panic if it's ever false:
+
+- The sections are joined in order, with no gap, down to the image's last row.
+- A small patch fits the four bytes that it's packed into.
 
 Only tested:
 
-- Sifting gives the classes that the full fit would, and each pixel that it passes on gets its own
-  class back. The last three points above rely on this to hold for the whole of `compare`.
 - The fit is the best one. Its error is within 0.1 image units of a plain F64 version's, for 3 to
-  240 bands, and for colors that are nearly alike. Trying four subsets first changes no answer.
-- The exact thresholds, and that a change of light alone isn't loss.
-- Which pixels the cloud margin covers, and that the rows it holds back come out in order.
-- Grouping pixels into patches (against a flood fill), joining the sections that the cores work on,
-  and the areas and classes that are printed.
-- Reading images, refusing those that don't go together, and saving safely.
+  240 bands, and for colors that are nearly alike.
+- Neither shortcut changes an answer. So it's only tested that an estimate never settles a pixel
+  that's really loss, a bad fit or dark. Both rest on bounds on rounding that were derived by hand.
+  Tests measure the real rounding, and fail if it uses more than a seventh of them. They also try
+  pixels that are as near to each limit as they can be.
+- Reading pixels and masks from their files, parsing headers, comparing map info, and turning the
+  options into limits.
+- That every section that writes to the map is also joined into the list, and where `unmix` puts
+  each run of pixels in its file.
+- The order of the list and of its pages, the hectares, and the text of the totals.
+- That an input is never overwritten, and saving safely.
+
+The claims are in the code that they're about. src/pixel_fit.stet and src/regions.stet define their
+terms, and src/proofs/ has only what the proofs need.
 
 All of the test images are made up. It hasn't been tried on real satellite data, or with GDAL itself.
