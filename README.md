@@ -106,8 +106,8 @@ Proved, for every input:
 - **Patches.** Every intact, damaged or cleared pixel is in exactly one listed patch, and no other
   pixel is in any. Pixels of one class that touch are in the same patch, and a patch's pixels all
   hang together. This holds through the joining of sections and the packing of small patches.
-- **Totals.** Each class's total is its number of pixels, and the sizes of its patches add up to it.
-  A patch's line has its number, class, pixel count and exact bounds.
+- **Totals.** Each class's total is its number of pixels, and if it has patches, their sizes add up
+  to that. A patch's line has its number, class, pixel count and exact bounds.
 - **Refusals.** An image is only opened if its file is as long as its header says. Two dates, or an
   image and its mask, are only used if they have one size and their map info was found to agree.
 
