@@ -264,3 +264,13 @@ test "a cloud's thin edge isn't reported as damage, on either date" with scenari
     expect read_file_bytes("out/change.img") == [5, 2, 2, 1, 2, 1, 1, 2, 3, 5]
   })
 }
+
+test "a cloud keeps its margin where the other date has no data" with scenarios {
+  with_tool(() => {
+    draw("a", ["FFF?FFF"])
+    draw("b", ["FhhChhF"])
+    compare = "compare a.img b.img --colors colors.csv --out out --damage-drop 80"
+    expect run_command(compare).stdout
+      == heading + "1,intact,1,0.0900,0,0,0,0\n2,intact,1,0.0900,0,6,0,6\n"
+  })
+}
