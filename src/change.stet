@@ -53,6 +53,11 @@ spec fn change_of(before: Shares, after: Shares, thresholds: Thresholds) -> Verd
   if 1000 * after.leaves < thresholds.cleared_cover * lit_after { :cleared } else { :damaged }
 }
 
+// Whether a pixel is there, and has a cloud.
+pub spec fn Method.sees_cloud(self, pixel: Pixel) -> Bool {
+  not pixel.lacks_data() and pixel.is_cloudy(@limits.cloud_level)
+}
+
 // Whether a pixel is there, and has no cloud.
 pub spec fn Method.can_see(self, pixel: Pixel) -> Bool {
   not pixel.lacks_data() and not pixel.is_cloudy(@limits.cloud_level)
@@ -81,6 +86,7 @@ pub proof fn table_is_safe(method: Method, before: Pixel, after: Pixel) {
   spec verdict = method.verdict(before, after)
   claim if verdict.is_loss() { method.can_trust(before) and method.can_trust(after) }
   claim if verdict.is_loss() { method.lost_leaves(before, after) }
+  claim (verdict == :cloudy) == (method.sees_cloud(before) or method.sees_cloud(after))
   claim verdict.is_set_aside() == not (method.can_judge(before) and method.can_judge(after))
 }
 

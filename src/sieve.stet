@@ -72,6 +72,12 @@ pub fn Sieve.compare(self, before: Pixels, after: Pixels) -> List<Verdict> {
     }
   }
 
+  // Every cloud that either date shows is marked, so that it gets its margin, and nothing else is.
+  claim every at, verdict in result {
+    (verdict == :cloudy)
+      == (@method.sees_cloud(before.pixel(at)) or @method.sees_cloud(after.pixel(at)))
+  }
+
   // Where there's loss there was forest, and its leaves now take less of what's lit.
   claim every at, verdict in result {
     if verdict.is_loss() { @method.lost_leaves(before.pixel(at), after.pixel(at)) }
