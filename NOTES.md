@@ -28,8 +28,8 @@
 ## Other rules
 - The default cloud level is the lowest of the bands' brightest reference levels, plus the default
   largest fit error.
-- The cloud margin is a square, and only `compare` applies it. A pixel with no data stays so, and
-  starts no margin.
+- The cloud margin is a square, and only `compare` applies it. A pixel with no data stays so
+  inside a margin.
 - Rounding moves a share by at most a thousandth. Every pixel gets shares, even one that's cloudy or
   has no data.
 - A fall in cover is `intact` if moving each date's leaves and lit part by a thousandth could undo

@@ -47,8 +47,9 @@ the leaves' thousandths of the part that isn't shade. The first row that applies
 
 | Class | When | Options, and their defaults |
 |-|-|-|
+| cloudy | on either date it has data, and is masked or bright in every band | `--cloud-level` from the colors |
 | no_data | on either date, a band holds the header's `data ignore value` | |
-| cloudy | on either date it's masked or bright in every band, or it's near such a pixel | `--cloud-level` from the colors, `--cloud-margin 2` |
+| cloudy | it's in the *margin* around a pixel that the first row applies to | `--cloud-margin 2` |
 | bad_fit | on either date, the fit error is too large | `--max-error` 1/40 of the colors' range |
 | dark | on either date, there's too much shade | `--max-shade 850` |
 | not_forest | the first date's cover is too low | `--forest-cover 750` |

@@ -32,8 +32,8 @@ pub spec fn Method.verdict(self, before: Pixel, after: Pixel) -> Verdict {
   opaque
 
   (first, second) = (before.quality(@solver, @limits), after.quality(@solver, @limits))
-  if first == :no_data or second == :no_data { return :no_data }
   if first == :cloudy or second == :cloudy { return :cloudy }
+  if first == :no_data or second == :no_data { return :no_data }
   if first == :bad_fit or second == :bad_fit { return :bad_fit }
   if first == :dark or second == :dark { return :dark }
   change_of(@shares_of(before), @shares_of(after), @thresholds)
@@ -146,10 +146,11 @@ simd fn judge_all(
 inline fn judge(before: Quality, after: Quality, change: Verdict) -> Verdict {
   claim if before == :good and after == :good { result == change } else { not result.was_forest() }
 
-  if before == :no_data or after == :no_data {
-    :no_data
-  } else if before == :cloudy or after == :cloudy {
+  // A cloud comes first, since it needs its margin even if the other date has a gap there.
+  if before == :cloudy or after == :cloudy {
     :cloudy
+  } else if before == :no_data or after == :no_data {
+    :no_data
   } else if before == :bad_fit or after == :bad_fit {
     :bad_fit
   } else if before == :dark or after == :dark {

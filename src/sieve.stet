@@ -148,7 +148,7 @@ fn Sieve.fit_some(
 
 // Settles what it can, and returns the other pixels.
 simd fn Sieve.sift(self, before: Pixels, after: Pixels, edit verdicts: [Verdict]) -> List<Size> {
-  proved require verdicts.size == before.count, every verdict in verdicts { verdict == :no_data }
+  proved require verdicts.size == before.count
   claim every at, verdict in verdicts { result.has(at) or @is_judged(before, after, at, verdict) }
 
   simd512.enable()
@@ -186,20 +186,18 @@ inline fn Sieve.sift_group(
 ) -> u32 {
   require settled.size == group_size
   proved require start % group_size == 0, start + group_size <= before.count
-  proved require every verdict in settled { verdict == :no_data }
   claim every k in 0..group_size {
     has_bit(result, k) or @is_judged(before, after, start + k, settled[k])
   }
 
   cloud_level = @method.limits.cloud_level
   (gaps_before, clouds_before) = obscured(before, start, cloud_level)
-  if gaps_before == whole_group { return 0 }
   (gaps_after, clouds_after) = obscured(after, start, cloud_level)
-  gaps = gaps_before | gaps_after
-  hidden = gaps | clouds_before | clouds_after
+  clouds = (clouds_before & ~gaps_before) | (clouds_after & ~gaps_after)
+  hidden = gaps_before | gaps_after | clouds
   prove every k in 0..group_size {
-    has_bit(gaps, k)
-      == (before.pixel(start + k).lacks_data() or after.pixel(start + k).lacks_data())
+    has_bit(clouds, k)
+      == (@method.sees_cloud(before.pixel(start + k)) or @method.sees_cloud(after.pixel(start + k)))
   }
 
   prove every k in 0..group_size {
@@ -224,7 +222,7 @@ inline fn Sieve.sift_group(
 
   for k in 0..group_size {
     seen: Verdict = if has_bit(intact, k) { :intact } else { :not_forest }
-    unseen: Verdict = if has_bit(gaps, k) { :no_data } else { :cloudy }
+    unseen: Verdict = if has_bit(clouds, k) { :cloudy } else { :no_data }
     settled[k] = if has_bit(hidden, k) { unseen } else { seen }
   }
 

@@ -132,7 +132,9 @@ test "with real colors, only loss and other problems need the full fit" {
     (copy forest, mixture(600, 0, 30), Verdict.intact, false),
     (copy bare, copy forest, Verdict.not_forest, false),
     (copy forest, copy samples.cloud, Verdict.cloudy, false),
-    (List.filled(6, -9999), copy samples.cloud, Verdict.no_data, false),
+    (List.filled(6, -9999), copy samples.cloud, Verdict.cloudy, false),
+    (copy samples.cloud, List.filled(6, -9999), Verdict.cloudy, false),
+    (List.filled(6, -9999), copy forest, Verdict.no_data, false),
     (copy forest, List.filled(6, -9999), Verdict.no_data, false),
     (copy forest, copy bare, Verdict.cleared, true),
     (copy forest, copy samples.blue_roof, Verdict.bad_fit, true),

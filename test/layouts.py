@@ -50,7 +50,7 @@ def quality(kind, is_masked):
 
 
 def verdict(before, is_masked_before, after, is_masked_after):
-    for problem in QUALITIES[1:]:
+    for problem in ["cloudy", "no_data", "bad_fit", "dark"]:
         if problem in (quality(before, is_masked_before), quality(after, is_masked_after)):
             return problem
     if before != "forest":
