@@ -274,3 +274,16 @@ test "a cloud keeps its margin where the other date has no data" with scenarios 
       == heading + "1,intact,1,0.0900,0,0,0,0\n2,intact,1,0.0900,0,6,0,6\n"
   })
 }
+
+test "a mask has to line up with the other date too" with scenarios {
+  with_tool(() => {
+    draw("a", ["FF"])
+    draw("b", ["Fh"])
+    write_file("b.hdr", header_text(2, 1).replace("map info", "notes"))
+    draw_mask("n", ["# "])
+    shifted = samples.map_info.replace("600000", "600030")
+    write_file("n.hdr", samples.mask_header_text(2, 1) + "map info = \{{shifted}}")
+    expect run_command("{compare_a_b} --clouds-after n.img --damage-drop 80")
+      == refusal("n.img: its map info differs from that of a.img")
+  })
+}
