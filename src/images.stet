@@ -129,6 +129,17 @@ pub fn Capture.open(image_name: Setting, mask_name: Setting?, colors: Colors) ->
   Capture { image, mask }
 }
 
+// Whether each image of one date, counting its mask, lines up with each of the other's.
+pub spec fn all_line_up(a: Capture, b: Capture) -> Bool {
+  every ours in a.headers() {
+    every theirs in b.headers() { lines_up(ours, theirs) }
+  }
+}
+
+spec fn Capture.headers(self) -> [Header] {
+  if @mask is some(mask) { [@image.header, mask.header] } else { [@image.header] }
+}
+
 // Reads a strip into `into`, which has to be for this capture alone. `scratch` holds any bytes that
 // have to be rearranged.
 pub fn Capture.read(self, strip: Strip, edit into: Pixels, edit scratch: List<u8>) {

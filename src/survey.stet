@@ -2,7 +2,7 @@
 import cores
 import ./change { Verdict }
 import ./envi { Header }
-import ./images { Capture, lines_up }
+import ./images { Capture, all_line_up }
 import ./output { Draft }
 import ./patch_list { PatchList }
 import ./patches { Finder, Found }
@@ -50,7 +50,7 @@ pub fn Survey.of(
   cloud_margin: u8,
   map: Draft?,
 ) -> Survey {
-  proved require lines_up(after.image.header, before.image.header)
+  proved require all_line_up(after, before)
 
   rows = rows_per_section(before.image.header, cloud_margin, cores.count())
   Survey.in_sections(before, after, sieve, cloud_margin, map, rows)
