@@ -74,7 +74,7 @@ fn Image.read(self, strip: Strip, edit into: [u8]) {
   }
 }
 
-pub spec fn lines_up(a: Header, b: Header) -> Bool {
+spec fn lines_up(a: Header, b: Header) -> Bool {
   a.width == b.width
     and a.height == b.height
     and if (a.map_info, b.map_info) is (some(here), some(there)) {
@@ -83,7 +83,7 @@ pub spec fn lines_up(a: Header, b: Header) -> Bool {
 }
 
 // Fails if this image's pixels don't cover the same ground as `other`'s, as far as the headers say.
-pub fn Image.check_lines_up(self, other: Image) {
+fn Image.check_lines_up(self, other: Image) {
   claim succeeds == lines_up(@header, other.header)
 
   (mine, theirs) = (@header, other.header)
@@ -138,6 +138,18 @@ pub spec fn all_line_up(a: Capture, b: Capture) -> Bool {
 
 spec fn Capture.headers(self) -> [Header] {
   if @mask is some(mask) { [@image.header, mask.header] } else { [@image.header] }
+}
+
+// Every pair is checked, since an image that doesn't say where it is lines up with any other.
+pub fn Capture.check_lines_up(self, other: Capture) {
+  claim succeeds == all_line_up(self, other)
+
+  @image.check_lines_up(other.image)
+  if other.mask is some(theirs) { @image.check_lines_up(theirs) }
+  if @mask is some(ours) {
+    ours.check_lines_up(other.image)
+    if other.mask is some(theirs) { ours.check_lines_up(theirs) }
+  }
 }
 
 // Reads a strip into `into`, which has to be for this capture alone. `scratch` holds any bytes that

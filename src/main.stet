@@ -97,7 +97,7 @@ fn run_unmix(setup: Setup, image: cli.File, choices: Unmix) {
 fn run_compare(setup: Setup, first: cli.File, second: cli.File, choices: Compare) {
   before = Capture.open(first.setting(), choices.clouds_before?.setting(), setup.colors)
   after = Capture.open(second.setting(), choices.clouds_after?.setting(), setup.colors)
-  after.image.check_lines_up(before.image)
+  after.check_lines_up(before)
 
   // Either date may be the one that says where the images are.
   placed = if before.image.header.map_info is none { after.image } else { before.image }
