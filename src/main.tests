@@ -287,3 +287,51 @@ test "a mask has to line up with the other date too" with scenarios {
       == refusal("n.img: its map info differs from that of a.img")
   })
 }
+
+// Draws forest in an Albers projection, with one more key in its header.
+fn draw_in_albers(name: Str, key: Str, value: Str) {
+  draw(name, ["F"])
+  header = header_text(1, 1).replace(samples.map_info, samples.albers_map_info)
+  write_file("{name}.hdr", "{header}{key} = \{{value}}\n")
+}
+
+const projection_keys: List<(Text, Text)> = [
+  ("projection info", samples.albers_projection_info),
+  ("coordinate system string", samples.albers_coordinate_system),
+]
+
+test "dates in different projections are refused, though their map info agrees" with scenarios {
+  (key, value) = each(projection_keys)
+  with_tool(() => {
+    for name in ["a", "b"] { draw_in_albers(name, key, value) }
+    expect run_command(compare_a_b).exit_code == 0
+    draw_in_albers("b", key, value.replace("-60.0", "-54.0"))
+    expect run_command(compare_a_b) == refusal("b.img: its {key} differs from that of a.img")
+  })
+}
+
+test "a pixel that's measured in feet isn't taken to be in meters" with scenarios {
+  (key, value) = each(projection_keys)
+  in_feet = value.replace(`"Meter",1.0`, `"Foot",0.3048`).replace("Area", "Area, units=Feet")
+  with_tool(() => {
+    for name in ["a", "b"] { draw_in_albers(name, key, in_feet) }
+    expect run_command(compare_a_b)
+      == refusal("a.hdr: it gives no pixel size in meters, so pass --pixel-size")
+  })
+}
+
+test "a saved image keeps its projection, whichever date gives it" with scenarios {
+  (key, value) = each(projection_keys)
+  giver = each("a", "b")
+  with_tool(() => {
+    for name in ["a", "b"] {
+      draw_in_albers(name, if name == giver { key } else { "notes" }, value)
+    }
+
+    expect run_command("{compare_a_b} --out out").exit_code == 0
+    expect run_command("unmix {giver}.img --colors colors.csv --out out").exit_code == 0
+    for saved in ["out/change.hdr", "out/shares.hdr"] {
+      expect read_file(saved) is some(header) and header.contains("{key} = \{{value}}\n")
+    }
+  })
+}

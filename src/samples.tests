@@ -75,3 +75,18 @@ pub fn image_bytes(pixels: [List<Int>]) -> List<u8> {
 pub fn mask_header_text(width: Int, height: Int) -> Text {
   "ENVI\nsamples = {width}\nlines = {height}\nbands = 1\ndata type = 1\ninterleave = bsq\n"
 }
+
+// This names a kind of projection, and leaves it to the next two to say which one.
+pub const albers_map_info = "Albers Conical Equal Area, 1, 1, 0, 0, 30, 30, WGS-84"
+
+pub const albers_projection_info =
+  "9, 6378137.0, 6356752.3, -32.0, -60.0, 0.0, 0.0, -5.0, -42.0, WGS-84, Albers Conical Equal Area"
+
+pub const albers_coordinate_system = `
+  PROJCS["South_America_Albers",GEOGCS["GCS_WGS_1984",DATUM["D_WGS_1984",
+  SPHEROID["WGS_1984",6378137.0,298.257223563]],PRIMEM["Greenwich",0.0],
+  UNIT["Degree",0.0174532925199433]],PROJECTION["Albers"],PARAMETER["False_Easting",0.0],
+  PARAMETER["False_Northing",0.0],PARAMETER["Central_Meridian",-60.0],
+  PARAMETER["Standard_Parallel_1",-5.0],PARAMETER["Standard_Parallel_2",-42.0],
+  PARAMETER["Latitude_Of_Origin",-32.0],UNIT["Meter",1.0]]
+  `
