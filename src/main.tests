@@ -335,3 +335,38 @@ test "a saved image keeps its projection, whichever date gives it" with scenario
     }
   })
 }
+
+test "any number that moves an image gets it refused, and no spelling of one does" with scenarios {
+  (key, value) = each(projection_keys)
+  number = each("6378137.0", "-32.0", "-60.0", "-5.0", "-42.0")
+  (changed, exit_code) = each(
+    (number.replace(".0", ""), 0),
+    ("{number}0000e+000", 0),
+    ("{number}0000001", 0),
+    (number.replace(".0", "1.0"), 1),
+    (Text("0.0"), 1),
+  )
+  with_tool(() => {
+    draw_in_albers("a", key, value)
+    draw_in_albers("b", key, value.replace(number, changed).upper_ascii().replace(",", ",\n "))
+    expect run_command(compare_a_b).exit_code == exit_code
+    expect run_command("compare b.img a.img --colors colors.csv").exit_code == exit_code
+  })
+}
+
+test "an area needs --pixel-size if either date gives any unit but meters" with scenarios {
+  (key, value) = each(projection_keys)
+  giver = each("a", "b")
+  (unit, meters) = each(("Meters", 1.0), ("Feet", 0.3048), ("Yards", 0.9144), ("Km", 1000.0))
+  measured =
+    value.replace(`"Meter",1.0`, "\"{unit}\",{meters}").replace("Area", "Area, units={unit}")
+  with_tool(() => {
+    for name in ["a", "b"] {
+      draw_in_albers(name, if name == giver { key } else { "notes" }, measured)
+    }
+
+    expect run_command(compare_a_b).exit_code == if unit == "Meters" { 0 } else { 1 }
+    expect run_command("{compare_a_b} --pixel-size 10").stdout
+      == heading + "1,intact,1,0.0100,0,0,0,0\n"
+  })
+}
