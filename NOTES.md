@@ -39,8 +39,11 @@
   the range of an image's data type. A header's gains and offsets aren't applied.
 - An image's file has to be exactly as long as its header says. For a.img, a.img.hdr is tried before
   a.hdr.
-- Map info is only compared between images that both have it. Areas are in the map's projection,
-  with no correction for its distortion or for slope.
+- Two images or masks are compared by their `map info`, and by their `coordinate system string` or
+  else their `projection info`, each only if both have it. Of the last two, only the numbers count,
+  in any order, and to a part in ten million.
+- A saved image gets those three keys from whichever date has them.
+- Areas are in the map's projection, with no correction for its distortion or for slope.
 - Patches of one size are listed in the order of their first pixels, row by row.
 - Saving replaces an earlier result in the folder, and runs that save there take turns. A run that's
   killed may leave an image with no header, but never with a wrong one.

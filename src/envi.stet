@@ -1,4 +1,5 @@
 // ENVI headers. An ENVI image is a file of raw samples, and a text file that describes it.
+import ./placement { Placement }
 
 // The format's sizes are 32-bit numbers.
 pub type Dimension = Int where 1 <= it < 1 << 31
@@ -21,8 +22,7 @@ pub data Header {
   is_big_endian: Bool = false,
   offset: Size = 0,      // the bytes before the first sample
   no_data: F32? = none,  // the level that stands for a missing sample
-  map_info: Text? = none,
-  coordinate_system: Text? = none,
+  placement: Placement = Placement {},
 }
 
 pub fn Header.pixel_count(self) -> Size { @width * @height }
@@ -39,8 +39,7 @@ pub fn Header.on_same_ground(self, band_count: Dimension, sample_type: SampleTyp
     band_count,
     sample_type,
     interleave: :bip,
-    map_info: @map_info,
-    coordinate_system: @coordinate_system,
+    placement: @placement,
   }
 }
 
@@ -75,8 +74,11 @@ pub fn Header.parse(text: Str) -> Header {
     is_big_endian: fields.optional("byte order", "0 or 1", parse_flag) else false,
     offset: fields.optional("header offset", "a size", value => Size.of(try value.to_int())) else 0,
     no_data: fields.optional("data ignore value", "a number", value => value.to_f32()),
-    map_info: fields.text("map info"),
-    coordinate_system: fields.text("coordinate system string"),
+    placement: Placement {
+      map_info: fields.text("map info"),
+      projection_info: fields.text("projection info"),
+      coordinate_system: fields.text("coordinate system string"),
+    },
   }
 }
 
@@ -152,8 +154,11 @@ pub fn Header.format(self, extras: [(Str, Text)]) -> Text {
 
     """
   if @no_data is some(level) { text.add("data ignore value = {level}\n") }
-  if @map_info is some(info) { text.add("map info = \{{info}}\n") }
-  if @coordinate_system is some(system) { text.add("coordinate system string = \{{system}}\n") }
+
+  Placement { map_info, projection_info, coordinate_system } = @placement
+  if map_info is some(info) { text.add("map info = \{{info}}\n") }
+  if projection_info is some(info) { text.add("projection info = \{{info}}\n") }
+  if coordinate_system is some(system) { text.add("coordinate system string = \{{system}}\n") }
   for (key, value) in extras { text.add("{key} = {value}\n") }
   text
 }

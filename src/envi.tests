@@ -13,6 +13,7 @@ const sample = `
   interleave = BIL
   byte order = 1
   map info = {UTM, 1, 1, 600000, 9500000, 30, 30, 21, South,WGS-84}
+  projection info = {3, 6378137.0}
   coordinate system string = {PROJCS["UTM_Zone_21S"]}
   data ignore value = -9999
 
@@ -29,8 +30,11 @@ test "reads a header with comments, braces, and either line ending" {
     is_big_endian: true,
     offset: 128,
     no_data: -9999.0,
-    map_info: "UTM, 1, 1, 600000, 9500000, 30, 30, 21, South,WGS-84",
-    coordinate_system: `PROJCS["UTM_Zone_21S"]`,
+    placement: Placement {
+      map_info: "UTM, 1, 1, 600000, 9500000, 30, 30, 21, South,WGS-84",
+      projection_info: "3, 6378137.0",
+      coordinate_system: `PROJCS["UTM_Zone_21S"]`,
+    },
   }
 
   expect header.file_size() == 128 + 7801 * 7651 * 6 * 2

@@ -3,7 +3,6 @@ import io
 import system { Setting }
 import ./colors { Colors }
 import ./envi { Header }
-import ./map_info
 import ./pixels { Pixels }
 import ./strips { Strip }
 
@@ -75,11 +74,7 @@ fn Image.read(self, strip: Strip, edit into: [u8]) {
 }
 
 spec fn lines_up(a: Header, b: Header) -> Bool {
-  a.width == b.width
-    and a.height == b.height
-    and if (a.map_info, b.map_info) is (some(here), some(there)) {
-      map_info.is_same_grid(here, there)
-    }
+  a.width == b.width and a.height == b.height and a.placement.conflict(b.placement) is none
 }
 
 // Fails if this image's pixels don't cover the same ground as `other`'s, as far as the headers say.
@@ -93,9 +88,8 @@ fn Image.check_lines_up(self, other: Image) {
     fail bad_file(@path, "it's {sizes}")
   }
 
-  if (mine.map_info, theirs.map_info) is (some(here), some(there))
-      and not map_info.is_same_grid(here, there) {
-    fail bad_file(@path, "its map info differs from that of {other.path}")
+  if mine.placement.conflict(theirs.placement) is some(key) {
+    fail bad_file(@path, "its {key} differs from that of {other.path}")
   }
 }
 

@@ -6,9 +6,10 @@ import ./bands
 import ./change { Cover, CoverDrop, Method, Thresholds }
 import ./change_map
 import ./colors { Colors }
-import ./images { Capture, Image }
-import ./map_info { PixelSize }
+import ./envi { Header }
+import ./images { Capture }
 import ./output
+import ./placement { PixelSize, Placement }
 import ./report
 import ./screening { Limits, MaxShade }
 import ./sieve { Sieve }
@@ -100,8 +101,10 @@ fn run_compare(setup: Setup, first: cli.File, second: cli.File, choices: Compare
   after.check_lines_up(before)
 
   // Either date may be the one that says where the images are.
-  placed = if before.image.header.map_info is none { after.image } else { before.image }
-  area = pixel_area(choices.pixel_size, placed)
+  placement = before.image.header.placement.merged(after.image.header.placement)
+  ground = Header { ..before.image.header, placement }
+  placed = if before.image.header.placement.map_info is none { after.image } else { before.image }
+  area = pixel_area(choices.pixel_size, placement, placed.header_path)
 
   Compare { forest_cover, damage_drop, cleared_cover, cloud_margin, .. } = choices
   thresholds = Thresholds { forest_cover, damage_drop, cleared_cover }
@@ -109,9 +112,9 @@ fn run_compare(setup: Setup, first: cli.File, second: cli.File, choices: Compare
   survey = match choices.out {
     none => Survey.of(before, after, sieve, cloud_margin, none)
     some(folder) => {
-      header = change_map.header_text(placed.header)
+      header = change_map.header_text(ground)
       inputs = before.paths() + after.paths() + [setup.colors_path]
-      size = placed.header.pixel_count()
+      size = ground.pixel_count()
       output.save_image(folder.path(), "change", header, size, inputs, draft => {
         Survey.of(before, after, sieve, cloud_margin, draft)
       })
@@ -122,12 +125,10 @@ fn run_compare(setup: Setup, first: cli.File, second: cli.File, choices: Compare
   io.print_error(report.summary(survey, area))
 }
 
-fn pixel_area(given_size: PixelSize?, image: Image) -> F64 {
+fn pixel_area(given_size: PixelSize?, placement: Placement, header_path: Path) -> F64 {
   if given_size is some(size) { return size * size }
-  map_info.pixel_area(image.header.map_info else "") else fail images.bad_file(
-    image.header_path,
-    "it gives no pixel size in meters, so pass --pixel-size",
-  )
+  placement.pixel_area()
+    else fail images.bad_file(header_path, "it gives no pixel size in meters, so pass --pixel-size")
 }
 
 fn main() -> u8 {

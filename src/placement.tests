@@ -1,0 +1,71 @@
+const utm = "UTM, 1, 1, 600000, 9500000, 30, 20, 21, South, WGS-84"
+
+expect is_same_grid(
+  utm,
+  "utm,1.0,1.0,6.0e+05,9500000.000,\n 3.0e+001,20,21,South,WGS-84,units=Meters",
+)
+
+expect not is_same_grid(utm, utm.replace("600000", "600030"))
+expect not is_same_grid(utm, utm.replace("South", "North"))
+expect not is_same_grid(utm, utm + ", rotation=12")
+
+fn pixel_area(map_info: Str) -> F64? { Placement { map_info }.pixel_area() }
+
+expect pixel_area(utm) == 600.0
+expect pixel_area(utm + ", units=Meters") == 600.0
+expect pixel_area(utm + ", units = Feet") is none
+expect pixel_area("Geographic Lat/Lon, 1, 1, -55, -4, 0.00027, 0.00027, WGS-84") is none
+expect pixel_area("Arbitrary, 1, 1, 0, 0, 1, 1") is none
+expect pixel_area(utm.replace("30", each("0", "-30", "1e300", "wide"))) is none
+expect pixel_area("UTM, 1, 1") is none
+
+// One projection in the styles of Esri's WKT, the same with heights in feet, OGC's WKT and WKT 2.
+const esri = `
+  PROJCS["WGS_1984_UTM_Zone_21S",GEOGCS["GCS_WGS_1984",DATUM["D_WGS_1984",
+  SPHEROID["WGS_1984",6378137.0,298.257223563]],PRIMEM["Greenwich",0.0],
+  UNIT["Degree",0.0174532925199433]],PROJECTION["Transverse_Mercator"],
+  PARAMETER["False_Easting",500000.0],PARAMETER["False_Northing",10000000.0],
+  PARAMETER["Central_Meridian",-57.0],PARAMETER["Scale_Factor",0.9996],
+  PARAMETER["Latitude_Of_Origin",0.0],UNIT["Meter",1.0]]
+  `
+
+const with_heights = esri + `,VERTCS["Height",PARAMETER["Direction",1.0],UNIT["Foot",0.3048]]`
+
+const ogc = `
+  PROJCS["UTM Zone 21, Southern Hemisphere",GEOGCS["WGS 84",DATUM["WGS_1984",
+  SPHEROID["WGS 84",6378137,298.257223563,AUTHORITY["EPSG","7030"]]],PRIMEM["Greenwich",0],
+  UNIT["degree",0.017453292519943295]],PROJECTION["Transverse_Mercator"],
+  PARAMETER["central_meridian",-57],PARAMETER["scale_factor",0.9996],
+  PARAMETER["false_easting",500000],PARAMETER["false_northing",10000000],
+  UNIT["metre",1,AUTHORITY["EPSG","9001"]],AXIS["Easting",EAST],AUTHORITY["EPSG","32721"]]
+  `
+
+const wkt2 = `
+  PROJCRS["WGS 84 / UTM zone 21S",BASEGEOGCRS["WGS 84",DATUM["World Geodetic System 1984",
+  ELLIPSOID["WGS 84",6378137,298.257223563,LENGTHUNIT["metre",1]]]],
+  CONVERSION["UTM zone 21S",METHOD["Transverse Mercator",ID["EPSG",9807]],
+  PARAMETER["Latitude of natural origin",0,ANGLEUNIT["degree",0.0174532925199433]],
+  PARAMETER["Longitude of natural origin",-57,ANGLEUNIT["degree",0.0174532925199433]],
+  PARAMETER["Scale factor at natural origin",0.9996,SCALEUNIT["unity",1]],
+  PARAMETER["False easting",500000,LENGTHUNIT["metre",1]],
+  PARAMETER["False northing",10000000,LENGTHUNIT["metre",1]]],
+  CS[Cartesian,2],AXIS["(E)",east],AXIS["(N)",north],LENGTHUNIT["metre",1],ID["EPSG",32721]]
+  `
+
+fn in_system(wkt: Str) -> Placement { Placement { map_info: utm, coordinate_system: wkt } }
+
+test "a coordinate system is known by its numbers, whoever wrote it" {
+  (first, second) = (each(esri, with_heights, ogc, wkt2), each(esri, with_heights, ogc, wkt2))
+  expect in_system(first).conflict(in_system(second)) is none
+  expect in_system(first).pixel_area() == 600.0
+
+  (number, other) = each(("6378137", "6378160"), ("-57", "57"), ("0.9996", "1"), ("10000000", "0"))
+  expect in_system(first).conflict(in_system(second.replace(number, other)))
+    == "coordinate system string"
+}
+
+test "any text agrees with itself" (text: Text, kept: u16) {
+  damaged = esri.first_bytes(kept) + text
+  placement = Placement { map_info: damaged, projection_info: damaged, coordinate_system: damaged }
+  expect placement.conflict(placement) is none
+}
