@@ -370,3 +370,13 @@ test "an area needs --pixel-size if either date gives any unit but meters" with 
       == heading + "1,intact,1,0.0100,0,0,0,0\n"
   })
 }
+
+test "a saved image isn't left under the header of the one that it replaced" with scenarios {
+  with_tool(() => {
+    draw("a", ["Fd"])
+    write_file("shares.img", List.filled(24, u8(0)))
+    write_file("shares.img.hdr", header_text(1, 2).replace("600000", "700000"))
+    expect run_command("unmix a.img --colors colors.csv --out .") == CommandResult {}
+    expect read_file("shares.img.hdr") is none
+  })
+}
