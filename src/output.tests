@@ -13,10 +13,11 @@ fn disk_with_old_image() -> FakeDisk {
 with Fs, Disk, FileInfo, FileControl = disk_with_old_image()
 
 fn has_no_wrong_header() -> Bool {
-  Fs.files.get("out/map.hdr") is none or Fs.files.get("out/map.hdr") == Fs.files.get("out/map.img")
+  Fs.files.all((name, bytes) => not name.ends_with(".hdr") or Fs.files.get("out/map.img") == bytes)
 }
 
 test "whatever fails, a header is only beside the image that it describes" {
+  if each(false, true) { Fs.files["out/map.img.hdr"] = copy "old".bytes }
   always(has_no_wrong_header, () => simulate(() => sim.with_crashes(() => {
     save_image("out", "map", "new", 3, [], draft => {
       draft.write_at(1, "ew")
@@ -24,6 +25,21 @@ test "whatever fails, a header is only beside the image that it describes" {
       draft.write_at(0, "n")
     }) catch _ {}
   })))
+}
+
+test "saving changes no input, whatever its name" {
+  name = each("map.img", "map.hdr", "map.img.hdr", "map.dat", "map")
+  Fs.files["out/{name}"] = copy "input".bytes
+  save_image(
+    "out",
+    "map",
+    "new",
+    3,
+    ["out/{name}"],
+    draft => draft.write_at(0, "new"),
+  ) catch images.BadFile(_) {}
+  expect Fs.files["out/{name}"] == "input".bytes
+  expect (Fs.files["out/map.img"] == "new".bytes) == (name is "map.dat" | "map")
 }
 
 test "if the work fails, the old image stays" {
