@@ -45,5 +45,6 @@
 - A saved image gets those three keys from whichever date has them.
 - Areas are in the map's projection, with no correction for its distortion or for slope.
 - Patches of one size are listed in the order of their first pixels, row by row.
-- Saving replaces an earlier result in the folder, and runs that save there take turns. A run that's
-  killed may leave an image with no header, but never with a wrong one.
+- Saving replaces an earlier result in the folder, and removes its header under either name. Runs
+  that save there take turns. A run that's killed may leave an image with no header, but never with
+  a wrong one. It may also leave a hidden draft, which the next save of that image removes.

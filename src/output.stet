@@ -18,10 +18,13 @@ pub fn save_image<R: Owned, E>(
 ) -> R {
   image_path: Path = "{folder}/{name}.img"
   header_path: Path = "{folder}/{name}.hdr"
+  rival_header: Path = "{folder}/{name}.img.hdr"  // Readers try this name first.
   io.make_folders(folder)
   _lock = io.lock("{folder}/")
   for input in inputs {
-    if io.is_same_file(input, image_path) or io.is_same_file(input, header_path) {
+    if io.is_same_file(input, image_path)
+        or io.is_same_file(input, header_path)
+        or io.is_same_file(input, rival_header) {
       fail images.bad_file(input, "the output would overwrite this input")
     }
   }
@@ -44,6 +47,7 @@ pub fn save_image<R: Owned, E>(
     )
 
     io.remove(header_path)
+    io.remove(rival_header)
     pending.commit()
     filled
   })
