@@ -270,3 +270,10 @@ test "a needle of a tetrahedron, which F32 gets wrong" {
   )
   expect_plain_errors(colors, [[1, 0, 1, 1, 0], [0, 0, 0, 0, 19_830]])
 }
+
+test "a very bright pixel's error matches the plain version's, in 425 bands" {
+  var levels: [List<Level>; 4] = [[], [], [], []]
+  for edit color in levels { color = List.filled(425, Level(0.0)) }
+  for i in 0..3 { levels[i][i] = 2000.0 }
+  expect_plain_errors(Colors { levels }, [List.filled(425, 53_500)])
+}
