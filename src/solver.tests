@@ -277,3 +277,16 @@ test "a very bright pixel's error matches the plain version's, in 425 bands" {
   for i in 0..3 { levels[i][i] = 2000.0 }
   expect_plain_errors(Colors { levels }, [List.filled(425, 53_500)])
 }
+
+// Each band then adds the same amount to the squared error, so that its rounding doesn't cancel.
+test "errors match the plain version's for flat pixels that are far from the colors" {
+  band_count = each(3, 8, 16, 17, 32, 64, 128, 240, 425, 1000)
+  var rng = random.new(1), levels: [List<Level>; 4] = [[], [], [], []]
+  for edit color in levels {
+    color = List.filled(band_count, Level(0.0))
+    for band in 0..3 { color[band] = 2000.0 * rng.float() }
+  }
+
+  pixels = List.filled_by(64, _ => List.filled(band_count, rng.between(40_000, 65_535)))
+  expect_plain_errors(Colors { levels }, pixels)
+}
