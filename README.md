@@ -120,7 +120,7 @@ Checked as it runs, with a panic if it's ever false:
 Only tested:
 
 - The fit is the best one. Its error is within 0.1 image units of a plain F64 version's, for 3 to
-  240 bands, and for colors that are nearly alike.
+  1,000 bands, and for colors that are nearly alike.
 - Neither shortcut changes an answer. So it's only tested that an estimate never settles a pixel
   that's really loss, a bad fit or dark. Both rest on bounds on rounding that were derived by hand.
   Tests measure the real rounding, and fail if it uses more than a seventh of them. They also try

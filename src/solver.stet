@@ -21,13 +21,18 @@ pub data Fits { shares: List<Shares>, errors: List<F32> } where shares.size == e
 // 0.1. Beyond it, the same code runs in F64, at half the speed.
 const max_thinness_for_f32 = 200_000.0
 
+// Adding up the bands in F32 can also move the largest fit errors by about 0.002 for each band.
+const max_bands_for_f32 = 16
+
 pub type Solver { pub readonly space: Space, precision: Precision }
 
 type Precision = fast(Kernel<F32>) | precise(Kernel<F64>)
 
 pub fn Solver.new(colors: Colors) -> Solver {
   space = Space.new(colors)
-  precision: Precision = if space.thinness <= max_thinness_for_f32 {
+  is_f32_enough =
+    space.thinness <= max_thinness_for_f32 and colors.band_count() <= max_bands_for_f32
+  precision: Precision = if is_f32_enough {
     :fast(Kernel.new(space, F64(F32.epsilon())))
   } else {
     :precise(Kernel.new(space, F64.epsilon()))
