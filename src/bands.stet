@@ -50,11 +50,6 @@ pub spec fn Sample.rank(self) -> u16 { @bits ^ @bias }
 
 pub spec fn Sample.level(self) -> Int { @rank() - @bias }
 
-pub spec fn Sample.float_level(self) -> F32 {
-  zero = 0x4b00_0000 | u32(@bias)
-  F32.from_bits(u32(@bits) ^ zero) - F32.from_bits(zero)
-}
-
 pub spec fn Band.sample(self, pixel: Int) -> Sample {
   Sample { bits: @samples.le16(2 * pixel) else 0, bias: @bias }
 }

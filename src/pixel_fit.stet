@@ -38,7 +38,7 @@ spec fn Kernel.point_of(self, samples: [Sample], count: Int) -> Point<T> {
   }
 
   (earlier, axis) = (@point_of(samples, count - 1), @projections[count - 1])
-  offset = T(samples[count - 1].float_level()) - axis.origin
+  offset = T(samples[count - 1].level()) - axis.origin
   Point {
     x: offset.mul_add(axis.x, earlier.x),
     y: offset.mul_add(axis.y, earlier.y),
@@ -52,7 +52,7 @@ spec fn Kernel.unexplained_of(self, samples: [Sample], point: Point<T>, count: I
 
   axis = @projections[count - 1]
   level = point.x.mul_add(axis.x, point.y.mul_add(axis.y, point.z.mul_add(axis.z, axis.origin)))
-  rest = level - T(samples[count - 1].float_level())
+  rest = level - T(samples[count - 1].level())
   rest.mul_add(rest, @unexplained_of(samples, point, count - 1))
 }
 

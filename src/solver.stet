@@ -197,7 +197,7 @@ inline fn Kernel.project(self, bands: [Band], first: Size) -> Points<T> {
 
     part = bands[band].part(first, group_size)
     for k in 0..group_size {
-      offset = T(part.float_level(k)) - axis.origin
+      offset = T(part.level(k)) - axis.origin
       xs[k] = offset.mul_add(axis.x, xs[k])
       ys[k] = offset.mul_add(axis.y, ys[k])
       zs[k] = offset.mul_add(axis.z, zs[k])
@@ -230,8 +230,7 @@ inline fn Kernel.unexplained(
     part = bands[band].part(first, group_size)
     for k in 0..group_size {
       (x, y, z) = (points.x[k], points.y[k], points.z[k])
-      rest = x.mul_add(axis.x, y.mul_add(axis.y, z.mul_add(axis.z, axis.origin)))
-        - T(part.float_level(k))
+      rest = x.mul_add(axis.x, y.mul_add(axis.y, z.mul_add(axis.z, axis.origin))) - T(part.level(k))
       squares[k] = rest.mul_add(rest, squares[k])
     }
   }
