@@ -5,13 +5,22 @@
   mask marks it, if it's bright in every band, or if it's within two pixels of one that is. Unmasked
   haze beyond that margin, if it's thin enough to fit well, looks like a little more soil, and can
   be reported as damage.
+- **Should a cloud that was blanked out have a margin?** A pixel with no data on one date isn't a
+  cloud on that date, even if the mask marks it. So if clouds were replaced by the no-data value,
+  the haze around them can be reported as damage. Trusting the mask there would stop that, but many
+  masks mark every gap, and each border and stripe would then hide a margin of good ground.
+- **Should a header's gains and offsets be applied, or have to agree?** They're ignored, so both
+  dates have to be in the colors' units. If one date's levels are 350 higher, unchanged forest can
+  be reported as damage, even though its header gives that offset. Refusing would also turn away
+  images whose levels agree, but whose gains to radiance vary with the season.
 - **Where do intact, damaged and cleared begin?** The spec gives no thresholds, for these or for a
   bad fit. The defaults are a starting point, and haven't been checked against field data. Each is
   an option.
 - **Should very low limits be refused?** A fall in cover that rounding the shares could explain
   isn't loss, but an image's own noise can be larger, above all in 8 bits or in deep shade. With a
-  `--damage-drop` near 1 or a `--max-shade` near 999, that can still turn a change of light into
-  loss. Both are allowed.
+  `--damage-drop` of about 20 or less, or a `--max-shade` near 999, that can still turn a change of
+  light into loss. Both are allowed.
+- **Are four decimals enough for hectares?** A lone pixel of half a meter is listed as 0.0000.
 - **Which image format?** The spec names none. This reads and writes ENVI, which GDAL and QGIS know.
 
 ## Rules that must always hold
@@ -20,7 +29,7 @@
 3. Each pixel gets the best valid mixture: its fit error is within 0.1 image units of a plain
    version's.
 4. Loss is only reported where there was forest, and its leaf cover fell. A change of shade alone
-   is never loss.
+   is never loss, though an image's noise can be at very low limits (see above).
 5. Every intact, damaged or cleared pixel is in exactly one patch, so no area is lost or counted
    twice.
 6. Images that are cut short or don't line up are refused, and an input is never overwritten.
@@ -36,7 +45,7 @@
   it. That never matters with the default limits.
 - Forest that grew, and ground that became forest, are `intact` and `not_forest`.
 - Colors are refused if one is within 1 image unit of the plane of the other three, or lies outside
-  the range of an image's data type. A header's gains and offsets aren't applied.
+  the range of an image's data type.
 - An image's file has to be exactly as long as its header says. For a.img, a.img.hdr is tried before
   a.hdr.
 - Two images or masks are compared by their `map info`, and by their `coordinate system string` or

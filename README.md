@@ -31,13 +31,15 @@ The exit code is 1 for a file that can't be used, and 2 for a wrong command line
 ## Inputs
 
 - **Images** are ENVI files of 8-bit or 16-bit whole numbers, in any interleave, with a `.hdr`
-  beside them. `gdal_translate -of ENVI` converts a GeoTIFF. Both dates have to be on one grid. If
-  the header gives no pixel size in meters, pass `--pixel-size`.
+  beside them. `gdal_translate -of ENVI` converts a GeoTIFF. Both dates have to be on one grid, and
+  in the same units, since a header's gains and offsets aren't applied. If the header gives no pixel
+  size in meters, pass `--pixel-size`.
 - **Colors** are CSV like [demo/colors.csv](demo/colors.csv), with a column for each of the images'
   bands, in the same order and units. Three bands are the least, but a bad fit needs more to show.
 - **Cloud masks** are optional one-band images that are 0 where the sky is clear. Pass them as
   `--clouds-before` and `--clouds-after`, or to `unmix` as `--clouds`. Use them if you have them:
-  without one, a thin haze that's far from any thick cloud can pass for damage.
+  without one, a thin haze that's far from any thick cloud can pass for damage. Leave the clouds in
+  the images, since one that was replaced by the no-data value gets no margin.
 
 ## How a pixel is judged
 
@@ -99,9 +101,11 @@ Proved, for every input:
   one cover is within rounding of both dates' shares.
 - **Classes.** Before the margin, each pixel gets its own class from the table above. The one
   exception is a pixel that has data and no cloud, which an estimate may settle as intact or
-  not_forest. A pixel that has none of the table's first four problems is never set aside.
-- **The margin** makes cloudy just the pixels that have data and a cloud in their square, and leaves
-  the rest as they were, also at the edges of a core's section.
+  not_forest. A pixel that has data, no cloud, a good fit and enough light on both dates is always
+  judged, unless it's in a margin.
+- **The margin.** Every cloud that either date shows has one, even if the other date has no data
+  there. It makes cloudy just the pixels in the cloud's square that have data, and leaves the rest
+  as they were, also at the edges of a core's section.
 - **The map.** Each section writes its rows' classes at their own positions, leaves none out, and
   writes nothing else. Those same rows go to the totals and the patches.
 - **Patches.** Every intact, damaged or cleared pixel is in exactly one listed patch, and no other
@@ -109,8 +113,9 @@ Proved, for every input:
   hang together. This holds through the joining of sections and the packing of small patches.
 - **Totals.** Each class's total is its number of pixels, and if it has patches, their sizes add up
   to that. A patch's line has its number, class, pixel count and exact bounds.
-- **Refusals.** An image is only opened if its file is as long as its header says. Two dates, or an
-  image and its mask, are only used if they have one size and their map info was found to agree.
+- **Refusals.** An image is only opened if its file is as long as its header says. Images and
+  masks are only used together if they have one size, and no two were found to be in different
+  places.
 
 Checked as it runs, with a panic if it's ever false:
 
@@ -125,11 +130,11 @@ Only tested:
   that's really loss, a bad fit or dark. Both rest on bounds on rounding that were derived by hand.
   Tests measure the real rounding, and fail if it uses more than a seventh of them. They also try
   pixels that are as near to each limit as they can be.
-- Reading pixels and masks from their files, parsing headers, comparing map info, and turning the
-  options into limits.
+- Reading the right date's pixels and mask from their files, parsing headers, comparing map info and
+  projections, and turning the options into limits.
 - That every section that writes to the map is also joined into the list, and where `unmix` puts
   each run of pixels in its file.
-- The order of the list and of its pages, the hectares, and the text of the totals.
+- The order of the list and of its pages, the hectares, the text of the totals, and saved headers.
 - That an input is never overwritten, and saving safely.
 
 The claims are in the code that they're about. src/pixel_fit.stet and src/regions.stet define their
