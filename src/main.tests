@@ -380,3 +380,110 @@ test "a saved image isn't left under the header of the one that it replaced" wit
     expect read_file("shares.img.hdr") is none
   })
 }
+
+const byte_colors_csv = """
+  ingredient,blue,green,red,nir,swir1,swir2
+  leaves,2,8,3,98,38,11
+  dead_wood,24,25,22,48,120,31
+  soil,28,39,49,85,120,104
+  shade,0,0,0,0,0,0
+  """
+
+// Like `draw`, but in 8 bits, with colors to match. The no-data value is bright.
+fn draw_bytes(name: Str, rows: [Str], extra_keys: Str = "") {
+  pixels: List<[u8; 6]> = rows.flat_map(row => row.bytes.map(symbol => match symbol {
+    'F' => [u8(2), 5, 3, 47, 23, 8]
+    'd' => [u8(5), 8, 7, 43, 33, 14]
+    '.' => [u8(15), 18, 19, 49, 73, 35]
+    'h' => [u8(7), 9, 8, 38, 20, 10]
+    else => [u8(127); 6]
+  }))
+
+  header = header_text(rows[0].size, rows.size).replace("type = 2", "type = 1")
+  write_file("colors.csv", byte_colors_csv)
+  write_file("{name}.img", pixels.flat_map(pixel => copy pixel[..]))
+  write_file("{name}.hdr", header.replace("-9999", "127") + extra_keys)
+}
+
+// Writes a mask that holds these digits.
+fn draw_marks(name: Str, rows: [Str], extra_keys: Str = "") {
+  write_file("{name}.img", rows.flat_map(row => row.bytes.map(digit => digit - '0')))
+  write_file("{name}.hdr", samples.mask_header_text(rows[0].size, rows.size) + extra_keys)
+}
+
+const compare_with_margin = "compare a.img b.img --colors colors.csv"
+const nine_is_a_gap = "data ignore value = 9\n"
+
+test "a masked cloud that was blanked out is cloudy, and has its margin" with scenarios {
+  with_tool(() => {
+    draw_bytes("a", ["FFFFFFFFF"])
+    draw_bytes("b", ["FFhh?hhFd"])
+    draw_marks("m", ["000010000"])
+    outcome = run_command("{compare_with_margin} --clouds-after m.img --out out")
+    expect outcome.stdout == heading + """
+      1,intact,2,0.1800,0,0,0,1
+      2,intact,1,0.0900,0,7,0,7
+      3,damaged,1,0.0900,0,8,0,8
+
+      """
+    expect outcome.stderr.contains("cloudy            0.4500 ha")
+    expect read_file_bytes("out/change.img") == [1, 1, 5, 5, 5, 5, 5, 1, 2]
+  })
+}
+
+test "a blanked cloud on the first date has its margin, if its mark isn't a gap's" with scenarios {
+  with_tool(() => {
+    draw_bytes("a", ["FFFFF", "F?FFF", "FFFFF", "FFFFF"])
+    draw_bytes("b", ["ddddF", "d?dFF", "dd.FF", "FF..F"])
+    draw_marks("m", ["00000", "02000", "00000", "00000"], nine_is_a_gap)
+    expect run_command("{compare_with_margin} --clouds-before m.img --cloud-margin 1").stdout
+      == heading + """
+        1,intact,6,0.5400,0,3,3,4
+        2,intact,2,0.1800,3,0,3,1
+        3,cleared,2,0.1800,3,2,3,3
+        4,damaged,1,0.0900,0,3,0,3
+
+        """
+  })
+}
+
+test "a mask's own no-data value is a gap, but only where its image has no data" with scenarios {
+  with_tool(() => {
+    draw_bytes("a", ["FFFFFFFFFFF"])
+    draw_bytes("b", ["Fd?dFFhFhFF"])
+    draw_marks("m", ["00900009000"], nine_is_a_gap)
+    expect run_command("{compare_with_margin} --clouds-after m.img --cloud-margin 1").stdout
+      == heading + """
+        1,intact,2,0.1800,0,4,0,5
+        2,intact,2,0.1800,0,9,0,10
+        3,intact,1,0.0900,0,0,0,0
+        4,damaged,1,0.0900,0,1,0,1
+        5,damaged,1,0.0900,0,3,0,3
+
+        """
+  })
+}
+
+test "a gap isn't a cloud just because the no-data value is bright" with scenarios {
+  with_tool(() => {
+    draw_bytes("a", ["FFFFF"])
+    draw_bytes("b", ["Fd?.F"])
+    draw_marks("m", ["00000"])
+    expect run_command("{compare_with_margin} --clouds-after m.img").stdout == heading + """
+      1,intact,1,0.0900,0,0,0,0
+      2,damaged,1,0.0900,0,1,0,1
+      3,cleared,1,0.0900,0,3,0,3
+      4,intact,1,0.0900,0,4,0,4
+
+      """
+  })
+}
+
+test "unmix tells a blanked cloud from a gap" with scenarios {
+  with_tool(() => {
+    draw_bytes("a", ["???FFF"])
+    draw_marks("m", ["019019"], nine_is_a_gap)
+    expect run_command("{unmix_a} --clouds m.img") == CommandResult {}
+    expect saved_pixels().map(pixel => pixel[5]) == [1, 2, 1, 0, 2, 2]
+  })
+}
