@@ -1,5 +1,6 @@
 import random
 import system { FakeDisk }
+import ./envi { SampleType }
 import ./output
 import ./plain_maps { flood_fill, listed, plain_margin }
 import ./samples { blue_roof, cloud, header_text, image_bytes, landsat, mixture }
@@ -40,4 +41,62 @@ test "a survey in sections, on several cores, matches a plain one of the whole i
   expect Fs.files["out/map.img"] == grid.flatten().map(verdict => u8(Int(verdict)))
   expect listed(survey.patches) == flood_fill(grid)
   expect survey.totals[..] == Verdict.all.map(kind => grid.flatten().count(found => found == kind))
+}
+
+// Saves a mask of any type and byte order, which may declare a no-data value. Returns that, and the
+// values that it holds. Most are 0, and many of the rest share a byte with each other.
+fn any_mask(name: Str, width: Int, height: Int, edit rng: random.Rng) -> (Int?, List<Int>) {
+  (kind, is_big_endian) = (SampleType.all[rng.below(3)], rng.chance(0.5))
+  values = [0, 1, 2, 255, 256, 257, 512, 65_535, -1, -256, -9999]
+  marks = values.filter(value => kind.lowest <= value <= kind.highest)
+  declared = if rng.chance(0.8) { values[rng.below(values.size)] } else { none }
+  mask = List.filled_by(width * height, _ => match rng.below(8) {
+    0 => marks[rng.below(marks.size)]
+    1 if declared is some(value) and marks.has(value) => value
+    else => 0
+  })
+
+  Fs.files["{name}.img"] = mask.flat_map(mark => {
+    bytes = copy u16.wrap(mark).le_bytes()[..kind.bytes]
+    if is_big_endian { bytes.reversed() } else { bytes }
+  })
+
+  var header = samples.mask_header_text(width, height).replace("type = 1", "type = {kind.code}")
+  header.add("byte order = {Int(is_big_endian)}\n")
+  if declared is some(value) { header.add("data ignore value = {value}\n") }
+  Fs.files["{name}.hdr"] = header.into_bytes()
+  (declared, mask)
+}
+
+// All of the forest is cleared, so any pixel that's wrongly left out of a margin shows as loss.
+test "every masked cloud has its margin, blanked or not, and no gap has one" (seed: u32) {
+  var rng = random.new(seed)
+  (width, height, margin) = (1 + rng.below(40), 1 + rng.below(4), rng.below(3))
+  var verdicts = List.filled(width * height, Verdict.cleared)
+  for (name, ground) in [("a", mixture(450, 30, 20)), ("b", mixture(100, 250, 500))] {
+    no_data = [-9999, 20_000][rng.below(2)]
+    (declared, mask) = any_mask("{name}-mask", width, height, edit rng)
+    var pixels = List<List<Int>>()
+    for at, mark in mask {
+      is_blank = rng.chance(if mark == 0 { 0.1 } else { 0.7 })
+      pixels.push(if is_blank { List.filled(6, no_data) } else { copy ground })
+      if mark != 0 and not (is_blank and declared == mark) {
+        verdicts[at] = :cloudy
+      } else if is_blank and verdicts[at] != :cloudy {
+        verdicts[at] = :no_data
+      }
+    }
+
+    Fs.files["{name}.img"] = image_bytes(pixels)
+    Fs.files["{name}.hdr"] = header_text(width, height).replace("-9999", "{no_data}").into_bytes()
+  }
+
+  before = Capture.open("a.img", "a-mask.img", landsat())
+  after = Capture.open("b.img", "b-mask.img", landsat())
+  _ = output.save_image("out", "map", "", width * height, [], map => {
+    Survey.in_sections(before, after, Sieve.new(samples.method()), u8(margin), map, 2)
+  })
+
+  grid = plain_margin(verdicts.chunks(width).map(row => copy row), margin)
+  expect Fs.files["out/map.img"] == grid.flatten().map(verdict => u8(Int(verdict)))
 }

@@ -38,20 +38,21 @@ random.seed(1)
 
 
 def any_date(damaged):
-    """Each pixel's kind, and whether it's masked."""
+    """Each pixel's kind, and its mask's mark: none, a cloud's, or the mask's own no-data value."""
     kinds = random.choices(list(LEVELS), [600, damaged, 60, 10, 1, 10, 10], k=len(PIXELS))
-    return kinds, random.choices([False, True], [999, 1], k=len(PIXELS))
+    weights = {kind: [8, 1, 3] if kind == "no_data" else [1998, 1, 1] for kind in LEVELS}
+    return kinds, [random.choices(["clear", "cloud", "gap"], weights[kind])[0] for kind in kinds]
 
 
-def quality(kind, is_masked):
-    if is_masked and kind != "no_data":
+def quality(kind, mark):
+    if mark == "cloud" or (mark == "gap" and kind != "no_data"):
         return "cloudy"
     return kind if kind in QUALITIES else "good"
 
 
-def verdict(before, is_masked_before, after, is_masked_after):
+def verdict(before, mark_before, after, mark_after):
     for problem in ["cloudy", "no_data", "bad_fit", "dark"]:
-        if problem in (quality(before, is_masked_before), quality(after, is_masked_after)):
+        if problem in (quality(before, mark_before), quality(after, mark_after)):
             return problem
     if before != "forest":
         return "not_forest"
@@ -107,11 +108,13 @@ def write(name, bands, data_type, interleave, byte_order, extra=""):
 
 
 def write_date(name, date, interleave, byte_order, data_type, mask_type):
-    kinds, masked = date
+    kinds, marks = date
     bands = [[LEVELS[kind][band] for kind in kinds] for band in range(6)]
     write(name, bands, data_type, interleave, byte_order, "data ignore value = 12345\n")
-    marks = [1, 128] if mask_type == 1 else [1, 256]
-    write(f"{name}-mask", [[random.choice(marks) if m else 0 for m in masked]], mask_type, interleave, byte_order)
+    gap = {1: 255, 2: -9999, 12: 2}[mask_type]
+    values = {"clear": [0], "cloud": [1, 128] if mask_type == 1 else [1, 256, 512], "gap": [gap % 65536]}
+    mask = [random.choice(values[mark]) for mark in marks]
+    write(f"{name}-mask", [mask], mask_type, interleave, byte_order, f"data ignore value = {gap}\n")
 
 
 def run(*arguments):
