@@ -87,6 +87,7 @@ pub proof fn table_is_safe(method: Method, before: Pixel, after: Pixel) {
   claim if verdict.is_loss() { method.can_trust(before) and method.can_trust(after) }
   claim if verdict.is_loss() { method.lost_leaves(before, after) }
   claim (verdict == :cloudy) == (method.sees_cloud(before) or method.sees_cloud(after))
+  claim if before.is_masked() or after.is_masked() { verdict == :cloudy }
   claim verdict.is_set_aside() == not (method.can_judge(before) and method.can_judge(after))
 }
 

@@ -1,4 +1,5 @@
 // ENVI headers. An ENVI image is a file of raw samples, and a text file that describes it.
+import ./bands
 import ./placement { Placement }
 
 // The format's sizes are 32-bit numbers.
@@ -29,6 +30,14 @@ pub fn Header.pixel_count(self) -> Size { @width * @height }
 
 pub fn Header.file_size(self) -> i128 {
   i128(@offset) + i128(@width) * @height * @band_count * @sample_type.bytes
+}
+
+// The bytes of a sample that holds the no-data value, as a little-endian number, if any sample can.
+pub fn Header.stored_no_data(self) -> u16? {
+  level = try bands.exact_level(try @no_data)
+  if not (@sample_type.lowest <= level <= @sample_type.highest) { return none }
+  bits = u16.wrap(level)
+  if @is_big_endian and @sample_type.bytes == 2 { bits.swap_bytes() } else { bits }
 }
 
 // The header of a new image whose pixels are where this one's are.

@@ -154,12 +154,15 @@ pub fn Capture.read(self, strip: Strip, edit into: Pixels, edit scratch: List<u8
   into.resize(count)
 
   if @mask is some(mask) {
+    gap = mask.header.stored_no_data() else 0
     if mask.header.sample_type.bytes == 1 {
       mask.read(strip, edit into.mask[..count])
+      into.gap_mark = u8(gap)
     } else {
       pixels.grow(edit scratch, 2 * count)
       mask.read(strip, edit scratch)
-      for i in 0..count { into.mask[i] = scratch[2 * i] | scratch[2 * i + 1] }
+      narrow_mask(scratch[..2 * count], gap, edit into.mask[..count])
+      into.gap_mark = narrowed_gap
     }
   }
 
@@ -171,6 +174,22 @@ pub fn Capture.read(self, strip: Strip, edit into: Pixels, edit scratch: List<u8
     pixels.grow(edit scratch, size)
     @image.read(strip, edit scratch)
     strip.arrange(header, scratch[..size], edit into.planes[..2 * sample_count])
+  }
+}
+
+const narrowed_gap: u8 = 2
+
+// Turns a mask of 16 bits into one of 8, in which `gap` is still unlike any other value.
+simd fn narrow_mask(stored: [u8], gap: u16, edit mask: [u8]) {
+  require stored.size == 2 * mask.size
+  claim every i, mark in mask {
+    (mark == 0) == (stored.le16(2 * i) == 0)
+      and (mark == narrowed_gap) == (gap != 0 and stored.le16(2 * i) == gap)
+  }
+
+  for i in 0..mask.size {
+    bits = stored.load_le16(2 * i)
+    mask[i] = if bits == 0 { 0 } else if bits == gap { narrowed_gap } else { 1 }
   }
 }
 

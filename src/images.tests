@@ -1,3 +1,4 @@
+import codec
 import system { FakeDisk }
 import ./samples { colors_csv, header_text, image_bytes, landsat, mixture }
 
@@ -79,4 +80,22 @@ test "images that say where they are have to agree" {
   expect refusal("a.img", "mask") == "accepted"
   edit_file("mask.hdr", "600000", "600030")
   expect refusal("a.img", "mask") == "mask: its map info differs from that of a.img"
+}
+
+test "a mask's no-data value is told from any other that shares its bytes" {
+  (code, byte_order, declared, stored, are_gaps) = each(
+    (1, 1, "9", "0901", [true, false]),
+    (1, 0, "-1", "ff01", [false, false]),
+    (1, 0, "265", "0901", [false, false]),
+    (1, 0, "9.5", "090a", [false, false]),
+    (2, 0, "-1", "ffffff00", [true, false]),
+    (2, 0, "65535", "ffff0200", [false, false]),
+    (12, 0, "2.0", "02000002", [true, false]),
+    (12, 1, "2.0", "02000002", [false, true]),
+  )
+  Fs.files["mask"] = codec.from_hex(stored) else panic("it's hex")
+  edit_file("mask.hdr", "data type = 1", "data type = {code}\nbyte order = {byte_order}")
+  Fs.files["mask.hdr"].extend("data ignore value = {declared}")
+  row = first_row(Capture.open("a.img", "mask", landsat()))
+  expect not row.mask.has(0) and row.mask.map(mark => mark == row.gap_mark) == are_gaps
 }

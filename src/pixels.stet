@@ -10,6 +10,7 @@ pub data Pixels {
   count: Size = 0,
   planes: List<u8> = [],  // each band in turn, as `count` little-endian samples of 16 bits
   mask: List<u8> = [],    // 0 where the sky is clear
+  gap_mark: u8 = 0,       // what `mask` holds for its own no-data value, or 0 if it has none
 }
 
 pub fn Pixels.new(header: Header) -> Pixels {
@@ -45,7 +46,7 @@ pub spec fn Pixels.sample(self, band: Int, at: Int) -> Sample {
 
 pub spec fn Pixels.pixel(self, at: Int) -> Pixel {
   samples = range_list(0, @band_count).map(band => @sample(band, at))
-  Pixel { samples, mask: @mask.get(at) else 0, no_data: @no_data }
+  Pixel { samples, mask: @mask.get(at) else 0, gap_mark: @gap_mark, no_data: @no_data }
 }
 
 // A copy of the pixels at these positions.
@@ -53,7 +54,7 @@ pub fn Pixels.pick(self, positions: [Size]) -> Pixels {
   claim result.count == positions.size
   claim every i, at in positions { result.pixel(i) == @pixel(at) }
 
-  var picked = Pixels { band_count: @band_count, bias: @bias, no_data: @no_data }
+  var picked = Pixels { band_count: @band_count, bias: @bias, no_data: @no_data, gap_mark: @gap_mark }
   picked.resize(positions.size)
   for band in 0..@band_count {
     invariant every done in 0..band {
@@ -89,5 +90,5 @@ pub fn Pixels.scene(self, start: Size, end: Size) -> Scene {
   parts.reserve_exact(@band_count)
   for band in 0..@band_count { parts.push(@band(band, start, end - start)) }
 
-  Scene { bands: parts, cloud_mask: @mask[start..end], no_data: @no_data }
+  Scene { bands: parts, cloud_mask: @mask[start..end], gap_mark: @gap_mark, no_data: @no_data }
 }

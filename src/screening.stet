@@ -33,17 +33,23 @@ pub fn default_cloud_level(colors: Colors) -> F32 {
   F32(level) + default_max_error(colors)
 }
 
-// A run of pixels on one date. The mask is 0 where the sky is clear.
-pub data Scene { bands: List<Band>, cloud_mask: [u8], no_data: Level? = none }
+// A run of pixels on one date. The mask is 0 where the sky is clear, and may be `gap_mark` where
+// there's no data.
+pub data Scene { bands: List<Band>, cloud_mask: [u8], gap_mark: u8, no_data: Level? = none }
   where every band in bands { band.samples.size == 2 * cloud_mask.size }
 
 pub fn Scene.pixel_count(self) -> Size { @cloud_mask.size }
 
 // All that's known of one pixel on one date.
-pub spec data Pixel { samples: List<Sample>, mask: u8, no_data: Level? }
+pub spec data Pixel { samples: List<Sample>, mask: u8, gap_mark: u8, no_data: Level? }
 
 pub spec fn Scene.pixel(self, at: Int) -> Pixel {
-  Pixel { samples: samples_at(@bands, at), mask: @cloud_mask.get(at) else 0, no_data: @no_data }
+  Pixel { samples: samples_at(@bands, at), mask: @cloud_mask.get(at) else 0, gap_mark: @gap_mark, no_data: @no_data }
+}
+
+// Whether the mask marks a cloud, and not just a gap.
+pub spec fn Pixel.is_masked(self) -> Bool {
+  @mask != 0 and not (@mask == @gap_mark and @lacks_data())
 }
 
 pub spec fn Pixel.is_cloudy(self, cloud_level: Level) -> Bool {

@@ -78,6 +78,11 @@ pub fn Sieve.compare(self, before: Pixels, after: Pixels) -> List<Verdict> {
       == (@method.sees_cloud(before.pixel(at)) or @method.sees_cloud(after.pixel(at)))
   }
 
+  // That includes each cloud in a mask, whatever the images hold there.
+  claim every at, verdict in result {
+    if before.pixel(at).is_masked() or after.pixel(at).is_masked() { verdict == :cloudy }
+  }
+
   // Where there's loss there was forest, and its leaves now take less of what's lit.
   claim every at, verdict in result {
     if verdict.is_loss() { @method.lost_leaves(before.pixel(at), after.pixel(at)) }
