@@ -5,10 +5,6 @@
   mask marks it, if it's bright in every band, or if it's within two pixels of one that is. Unmasked
   haze beyond that margin, if it's thin enough to fit well, looks like a little more soil, and can
   be reported as damage.
-- **Should a cloud that was blanked out have a margin?** A pixel with no data on one date isn't a
-  cloud on that date, even if the mask marks it. So if clouds were replaced by the no-data value,
-  the haze around them can be reported as damage. Trusting the mask there would stop that, but many
-  masks mark every gap, and each border and stripe would then hide a margin of good ground.
 - **Should a header's gains and offsets be applied, or have to agree?** They're ignored, so both
   dates have to be in the colors' units. If one date's levels are 350 higher, unchanged forest can
   be reported as damage, even though its header gives that offset. Refusing would also turn away
@@ -33,12 +29,16 @@
 5. Every intact, damaged or cleared pixel is in exactly one patch, so no area is lost or counted
    twice.
 6. Images that are cut short or don't line up are refused, and an input is never overwritten.
+7. No pixel within the margin of a masked cloud, on either date, is reported as loss, whether or not
+   the cloud was blanked out.
 
 ## Other rules
 - The default cloud level is the lowest of the bands' brightest reference levels, plus the default
   largest fit error.
 - The cloud margin is a square, and only `compare` applies it. A pixel with no data stays so
-  inside a margin.
+  inside a margin, unless it's a cloud itself.
+- A mask's `data ignore value` marks no gap if its data type can't hold that value. A mask's 0 is
+  never a cloud, whatever it declares.
 - Rounding moves a share by at most a thousandth. Every pixel gets shares, even one that's cloudy or
   has no data.
 - A fall in cover is `intact` if moving each date's leaves and lit part by a thousandth could undo

@@ -38,8 +38,11 @@ The exit code is 1 for a file that can't be used, and 2 for a wrong command line
   bands, in the same order and units. Three bands are the least, but a bad fit needs more to show.
 - **Cloud masks** are optional one-band images that are 0 where the sky is clear. Pass them as
   `--clouds-before` and `--clouds-after`, or to `unmix` as `--clouds`. Use them if you have them:
-  without one, a thin haze that's far from any thick cloud can pass for damage. Leave the clouds in
-  the images, since one that was replaced by the no-data value gets no margin.
+  without one, a thin haze that's far from any thick cloud can pass for damage. A masked cloud counts
+  even if it was replaced by the no-data value. If a mask marks gaps too, give that mark as the
+  `data ignore value` in the mask's own header. It then means a gap where the image has no data, and
+  still a cloud elsewhere. A mask that marks gaps without declaring that value puts a margin along
+  them.
 
 ## How a pixel is judged
 
@@ -49,7 +52,7 @@ the leaves' thousandths of the part that isn't shade. The first row that applies
 
 | Class | When | Options, and their defaults |
 |-|-|-|
-| cloudy | on either date it has data, and is masked or bright in every band | `--cloud-level` from the colors |
+| cloudy | on either date, the mask marks a cloud, or it has data and is bright in every band | `--cloud-level` from the colors |
 | no_data | on either date, a band holds the header's `data ignore value` | |
 | cloudy | it's in the *margin* around a pixel that the first row applies to | `--cloud-margin 2` |
 | bad_fit | on either date, the fit error is too large | `--max-error` 1/40 of the colors' range |
@@ -103,9 +106,10 @@ Proved, for every input:
   exception is a pixel that has data and no cloud, which an estimate may settle as intact or
   not_forest. A pixel that has data, no cloud, a good fit and enough light on both dates is always
   judged, unless it's in a margin.
-- **The margin.** Every cloud that either date shows has one, even if the other date has no data
-  there. It makes cloudy just the pixels in the cloud's square that have data, and leaves the rest
-  as they were, also at the edges of a core's section.
+- **The margin.** Every cloud on either date has one, even if the other date has no data there, or
+  it's a masked cloud that was blanked out. A gap with no masked cloud has none, however bright the
+  no-data value is. The margin makes cloudy just the pixels in the cloud's square that have data, so
+  none of them is loss, and leaves the rest as they were, also at the edges of a core's section.
 - **The map.** Each section writes its rows' classes at their own positions, leaves none out, and
   writes nothing else. Those same rows go to the totals and the patches.
 - **Patches.** Every intact, damaged or cleared pixel is in exactly one listed patch, and no other
@@ -130,8 +134,8 @@ Only tested:
   that's really loss, a bad fit or dark. Both rest on bounds on rounding that were derived by hand.
   Tests measure the real rounding, and fail if it uses more than a seventh of them. They also try
   pixels that are as near to each limit as they can be.
-- Reading the right date's pixels and mask from their files, parsing headers, comparing map info and
-  projections, and turning the options into limits.
+- Reading the right date's pixels, mask and no-data values from their files, parsing headers,
+  comparing map info and projections, and turning the options into limits.
 - That every section that writes to the map is also joined into the list, and where `unmix` puts
   each run of pixels in its file.
 - The order of the list and of its pages, the hectares, the text of the totals, and saved headers.

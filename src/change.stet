@@ -53,10 +53,7 @@ spec fn change_of(before: Shares, after: Shares, thresholds: Thresholds) -> Verd
   if 1000 * after.leaves < thresholds.cleared_cover * lit_after { :cleared } else { :damaged }
 }
 
-// Whether a pixel is there, and has a cloud.
-pub spec fn Method.sees_cloud(self, pixel: Pixel) -> Bool {
-  not pixel.lacks_data() and pixel.is_cloudy(@limits.cloud_level)
-}
+pub spec fn Method.sees_cloud(self, pixel: Pixel) -> Bool { pixel.is_cloudy(@limits.cloud_level) }
 
 // Whether a pixel is there, and has no cloud.
 pub spec fn Method.can_see(self, pixel: Pixel) -> Bool {

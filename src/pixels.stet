@@ -54,7 +54,13 @@ pub fn Pixels.pick(self, positions: [Size]) -> Pixels {
   claim result.count == positions.size
   claim every i, at in positions { result.pixel(i) == @pixel(at) }
 
-  var picked = Pixels { band_count: @band_count, bias: @bias, no_data: @no_data, gap_mark: @gap_mark }
+  var picked = Pixels {
+    band_count: @band_count,
+    bias: @bias,
+    no_data: @no_data,
+    gap_mark: @gap_mark,
+  }
+
   picked.resize(positions.size)
   for band in 0..@band_count {
     invariant every done in 0..band {

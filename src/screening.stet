@@ -5,11 +5,12 @@ import ./colors { Colors }
 import ./shares { Share, Shares }
 import ./solver { Solver }
 
-// A pixel gets the first of these problems that it has. Saved images hold each case's position.
+// A cloud comes before any other problem, and then the first of these that a pixel has. Saved
+// images hold each case's position.
 pub type Quality =
   | good
   | no_data  // one of its bands holds the image's no-data value
-  | cloudy   // the mask marks it, or it's bright in every band
+  | cloudy   // the mask marks a cloud, or it has data and is bright in every band
   | bad_fit
   | dark  // so much of it is shade that the other shares are mostly noise
 
@@ -44,7 +45,12 @@ pub fn Scene.pixel_count(self) -> Size { @cloud_mask.size }
 pub spec data Pixel { samples: List<Sample>, mask: u8, gap_mark: u8, no_data: Level? }
 
 pub spec fn Scene.pixel(self, at: Int) -> Pixel {
-  Pixel { samples: samples_at(@bands, at), mask: @cloud_mask.get(at) else 0, gap_mark: @gap_mark, no_data: @no_data }
+  Pixel {
+    samples: samples_at(@bands, at),
+    mask: @cloud_mask.get(at) else 0,
+    gap_mark: @gap_mark,
+    no_data: @no_data,
+  }
 }
 
 // Whether the mask marks a cloud, and not just a gap.
@@ -52,8 +58,12 @@ pub spec fn Pixel.is_masked(self) -> Bool {
   @mask != 0 and not (@mask == @gap_mark and @lacks_data())
 }
 
+pub spec fn Pixel.is_bright(self, cloud_level: Level) -> Bool {
+  every sample in @samples { sample.level() > cloud_level }
+}
+
 pub spec fn Pixel.is_cloudy(self, cloud_level: Level) -> Bool {
-  @mask != 0 or every sample in @samples { sample.level() > cloud_level }
+  @is_masked() or (@is_bright(cloud_level) and not @lacks_data())
 }
 
 pub spec fn Pixel.lacks_data(self) -> Bool {
@@ -62,8 +72,8 @@ pub spec fn Pixel.lacks_data(self) -> Bool {
 
 pub spec fn Pixel.quality(self, solver: Solver, limits: Limits) -> Quality {
   fit = solver.fit_of(@samples)
-  if @lacks_data() { return :no_data }
   if @is_cloudy(limits.cloud_level) { return :cloudy }
+  if @lacks_data() { return :no_data }
   if not (fit.error <= limits.max_error) { return :bad_fit }
   if fit.shares.shade > limits.max_shade { :dark } else { :good }
 }
@@ -80,7 +90,8 @@ pub fn Scene.read(self, solver: Solver, limits: Limits) -> Readings {
   claim every at in 0..@pixel_count() { result.qualities[at] == @pixel(at).quality(solver, limits) }
 
   fits = solver.fit(@bands, @pixel_count())
-  qualities = grade(fits, @gaps(), @clouds(limits.cloud_level), limits)
+  gaps = @gaps()
+  qualities = grade(fits, gaps, @clouds(gaps, limits.cloud_level), limits)
   Readings { shares: fits.shares, errors: fits.errors, qualities }
 }
 
@@ -100,7 +111,9 @@ simd fn Scene.gaps(self) -> List<Bool> {
   gaps
 }
 
-simd fn Scene.clouds(self, cloud_level: Level) -> List<Bool> {
+simd fn Scene.clouds(self, gaps: [Bool], cloud_level: Level) -> List<Bool> {
+  require gaps.size == @pixel_count()
+  proved require every at, is_gap in gaps { is_gap == @pixel(at).lacks_data() }
   claim result.size == @pixel_count()
   claim every at in 0..result.size { result[at] == @pixel(at).is_cloudy(cloud_level) }
 
@@ -117,7 +130,11 @@ simd fn Scene.clouds(self, cloud_level: Level) -> List<Bool> {
     for pixel in 0..clouds.size { clouds[pixel] &= band.rank(pixel) > limit }
   }
 
-  for pixel in 0..clouds.size { clouds[pixel] |= @cloud_mask[pixel] != 0 }
+  for pixel, mark in @cloud_mask {
+    is_blanked_cloud = (mark != 0) & (mark != @gap_mark)
+    clouds[pixel] = if gaps[pixel] { is_blanked_cloud } else { clouds[pixel] | (mark != 0) }
+  }
+
   clouds
 }
 
@@ -137,10 +154,10 @@ simd fn grade(fits: solver.Fits, gaps: [Bool], clouds: [Bool], limits: Limits) -
 }
 
 inline fn quality(lacks_data: Bool, is_cloudy: Bool, fits_well: Bool, is_lit: Bool) -> Quality {
-  if lacks_data {
-    :no_data
-  } else if is_cloudy {
+  if is_cloudy {
     :cloudy
+  } else if lacks_data {
+    :no_data
   } else if not fits_well {
     :bad_fit
   } else if not is_lit {

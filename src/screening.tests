@@ -29,5 +29,6 @@ test "each limit is itself allowed" {
 test "one missing band is enough" {
   var pixel = mixture(450, 30, 20)
   pixel[each(0..6)] = 0
-  expect quality_of(pixel, mask: each(0, 1), no_data: 0) == :no_data
+  expect quality_of(pixel, no_data: 0) == :no_data
+  expect quality_of(pixel, mask: 1, no_data: 0) == :cloudy
 }

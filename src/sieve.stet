@@ -198,7 +198,7 @@ inline fn Sieve.sift_group(
   cloud_level = @method.limits.cloud_level
   (gaps_before, clouds_before) = obscured(before, start, cloud_level)
   (gaps_after, clouds_after) = obscured(after, start, cloud_level)
-  clouds = (clouds_before & ~gaps_before) | (clouds_after & ~gaps_after)
+  clouds = clouds_before | clouds_after
   hidden = gaps_before | gaps_after | clouds
   prove every k in 0..group_size {
     has_bit(clouds, k)
@@ -283,8 +283,7 @@ proof fn least_ranks_tell(pixel: Pixel, bias: u16, cloud_level: bands.Level) {
     == (pixel.no_data is some(level)
       and u16.of(level + bias) is some(rank)
       and least_rank(pixel.samples, count, rank) == 0)
-  claim pixel.is_cloudy(cloud_level)
-    == (pixel.mask != 0 or least_rank(pixel.samples, count, 0) > cloud_level + bias)
+  claim pixel.is_bright(cloud_level) == (least_rank(pixel.samples, count, 0) > cloud_level + bias)
 }
 
 // Returns masks of the pixels that lack data, and of those that are cloudy.
@@ -319,8 +318,7 @@ inline fn obscured(pixels: Pixels, start: Size, cloud_level: bands.Level) -> (u3
   }
 
   prove every k in 0..group_size {
-    pixels.pixel(start + k).is_cloudy(cloud_level)
-      == (pixels.pixel(start + k).mask != 0 or darkest[k] > cloud_level + pixels.bias)
+    pixels.pixel(start + k).is_bright(cloud_level) == (darkest[k] > cloud_level + pixels.bias)
   } by {
     least_ranks_tell(pixels.pixel(start + k), pixels.bias, cloud_level)
   }
@@ -330,7 +328,9 @@ inline fn obscured(pixels: Pixels, start: Size, cloud_level: bands.Level) -> (u3
   bright = if limit < 0 { whole_group } else { masks.bitmask_x32(k => darkest[k] > highest_clear) }
   mask = pixels.mask[start..start + group_size]
   gaps = if missing is none { 0 } else { masks.bitmask_x32(k => mismatch[k] == 0) }
-  (gaps, bright | masks.bitmask_x32(k => mask[k] != 0))
+  marked = masks.bitmask_x32(k => mask[k] != 0)
+  marked_gaps = gaps & masks.bitmask_x32(k => mask[k] == pixels.gap_mark)
+  (gaps, (marked & ~marked_gaps) | (bright & ~gaps))
 }
 
 // Returns masks of the pixels that are surely intact, and of those that surely weren't forest.

@@ -70,6 +70,10 @@ test "it agrees with the full fit on pixels that are near every limit" (seed: u3
     second.mask[rng.below(first.count)] = 128
   }
 
+  // These two pixels may lack data.
+  (first.mask[0], first.gap_mark) = (u8(rng.below(3)), u8(rng.below(3)))
+  (second.mask[1], second.gap_mark) = (u8(rng.below(3)), u8(rng.below(3)))
+
   method = Method { solver, limits, thresholds }
   sieve = Sieve.new(method)
   expected = method.compare(first.scene(0, first.count), second.scene(0, second.count))
