@@ -396,6 +396,7 @@ fn draw_bytes(name: Str, rows: [Str], extra_keys: Str = "") {
     'd' => [u8(5), 8, 7, 43, 33, 14]
     '.' => [u8(15), 18, 19, 49, 73, 35]
     'h' => [u8(7), 9, 8, 38, 20, 10]
+    '+' => [u8(8), 11, 9, 53, 29, 14]  // forest, 6 higher in every band
     else => [u8(127); 6]
   }))
 
@@ -485,5 +486,46 @@ test "unmix tells a blanked cloud from a gap" with scenarios {
     draw_marks("m", ["019019"], nine_is_a_gap)
     expect run_command("{unmix_a} --clouds m.img") == CommandResult {}
     expect saved_pixels().map(pixel => pixel[5]) == [1, 2, 1, 0, 2, 2]
+  })
+}
+
+const same_units_hint = "If the levels are comparable anyway, pass --same-units"
+
+test "dates that declare different offsets are refused" with scenarios {
+  with_tool(() => {
+    draw_bytes("a", ["FFF"])
+    draw_bytes("b", ["+++"], "data offset values = \{-6, -6, -6, -6, -6, -6}\n")
+    problem = "its data offset values (in b.hdr) differ from those of a.img"
+    expect run_command(compare_with_margin) == refusal("b.img: {problem}. {same_units_hint}")
+  })
+}
+
+const one_damaged_of_three = heading + "1,intact,2,0.1800,0,0,0,1\n2,damaged,1,0.0900,0,2,0,2\n"
+
+test "--same-units compares dates whose gains differ" with scenarios {
+  with_tool(() => {
+    draw_bytes("a", ["FFF"], "data gain values = \{0.012, 0.012, 0.01, 0.006, 0.0015, 0.0005}\n")
+    draw_bytes("b", ["FFd"], "data gain values = \{0.013, 0.012, 0.01, 0.006, 0.0015, 0.0005}\n")
+    expect run_command("{compare_with_margin} --same-units").stdout == one_damaged_of_three
+  })
+}
+
+test "gains agree however they're spelled, and an offset of 0 is the same as none" with scenarios {
+  with_tool(() => {
+    plain = List.filled(6, Text("0.0000275")).join(", ")
+    rounded = List.filled(6, Text("\n2.74999993e-05")).join(",")
+    offsets = "data offset values = \{0, 0, 0, 0, 0, 0.0}\n"
+    draw_bytes("a", ["FFF"], "data gain values = \{{plain}}\n")
+    draw_bytes("b", ["FFd"], "data gain values = \{{rounded}}\n{offsets}")
+    expect run_command(compare_with_margin).stdout == one_damaged_of_three
+  })
+}
+
+test "a list of gains that lacks a band is refused, though both dates have it" with scenarios {
+  with_tool(() => {
+    draw_bytes("a", ["FFF"], "data gain values = \{1, 1, 1, 1, 1}\n")
+    draw_bytes("b", ["FFd"], "data gain values = \{1, 1, 1, 1, 1}\n")
+    problem = "its data gain values (in b.hdr) aren't one finite number for each band"
+    expect run_command(compare_with_margin) == refusal("b.img: {problem}. {same_units_hint}")
   })
 }
