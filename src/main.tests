@@ -529,3 +529,73 @@ test "a list of gains that lacks a band is refused, though both dates have it" w
     expect run_command(compare_with_margin) == refusal("b.img: {problem}. {same_units_hint}")
   })
 }
+
+const unit_keys: List<Text> = ["data gain values", "data offset values"]
+
+// A header's line that has `value` for one band, and what a missing key stands for in the rest.
+fn units_line(key: Str, band: Int, value: Str) -> Text {
+  var values = List.filled(6, Text(if key == "data gain values" { "1" } else { "0" }))
+  values[band] = value
+  "{key} = \{{values.join(", ")}}\n"
+}
+
+test "a gain or an offset may differ by a millionth, in any band, and no more" with scenarios {
+  (key, band) = (each(unit_keys), each(0, 3, 5))
+  (ours, theirs, exit_code) = each(
+    ("350", "+3.5E+002", 0),
+    ("0", "-0.0", 0),
+    ("1", "0.999999", 0),
+    ("1", "0.9999989", 1),
+    ("-1000000", "-999999", 0),
+    ("-1000000", "-999998.9999", 1),
+    ("1e-30", "1.000002e-30", 1),
+    ("1e-30", "0", 1),
+    ("350", "-350", 1),
+    ("1e308", "-1e308", 1),
+  )
+  with_tool(() => {
+    draw_bytes("a", ["F"], units_line(key, band, ours))
+    draw_bytes("b", ["F"], units_line(key, band, theirs))
+    expect run_command(compare_a_b).exit_code == exit_code
+    expect run_command("compare b.img a.img --colors colors.csv").exit_code == exit_code
+  })
+}
+
+test "odd units on either date are refused, and count nowhere but in that check" with scenarios {
+  (key, giver) = (each(unit_keys), each("a", "b"))
+  line = each(
+    units_line(key, 1, "2"),
+    units_line(key, 2, ""),
+    units_line(key, 3, "nan"),
+    units_line(key, 4, "inf"),
+    units_line(key, 0, "1e999"),
+    units_line(key, 5, "one"),
+    units_line(key, 5, "1").replace("1}", "1, 1}"),
+    "{key} = \{}\n",
+    "{key} = 1\n",
+  )
+  compare = "{compare_a_b} --clouds-before m.img --clouds-after m.img --out out"
+  with_tool(() => {
+    draw_bytes("a", ["FFF"])
+    draw_bytes("b", ["FFd"])
+    draw_marks("m", ["000"], line)
+    earlier = run_command(compare)
+    expect earlier.stdout == one_damaged_of_three
+    earlier_header = read_file("out/change.hdr")
+
+    draw_bytes(giver, ["..."], line)
+    refused = run_command(compare)
+    expect refused.exit_code == 1 and refused.stdout == ""
+    for word in ["{giver}.img", key, "--same-units"] { expect refused.stderr.contains(word) }
+    expect read_file_bytes("out/change.img") == [1, 1, 2]
+      and read_file("out/change.hdr") == earlier_header
+
+    expect run_command("unmix {giver}.img --colors colors.csv --out out") == CommandResult {}
+    shares = saved_pixels()
+    overruled = run_command("{compare} --same-units")
+    draw_bytes(giver, ["..."])
+    expect overruled == run_command(compare)
+    expect run_command("unmix {giver}.img --colors colors.csv --out out") == CommandResult {}
+    expect saved_pixels() == shares
+  })
+}
