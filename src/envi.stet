@@ -1,6 +1,7 @@
 // ENVI headers. An ENVI image is a file of raw samples, and a text file that describes it.
 import ./bands
 import ./placement { Placement }
+import ./units { UnitKey, Units }
 
 // The format's sizes are 32-bit numbers.
 pub type Dimension = Int where 1 <= it < 1 << 31
@@ -24,6 +25,7 @@ pub data Header {
   offset: Size = 0,      // the bytes before the first sample
   no_data: F32? = none,  // the level that stands for a missing sample
   placement: Placement = Placement {},
+  units: Units = Units {},
 }
 
 pub fn Header.pixel_count(self) -> Size { @width * @height }
@@ -88,6 +90,7 @@ pub fn Header.parse(text: Str) -> Header {
       projection_info: fields.text("projection info"),
       coordinate_system: fields.text("coordinate system string"),
     },
+    units: Units { gains: fields.text(UnitKey.gains.key), offsets: fields.text(UnitKey.offsets.key) },
   }
 }
 
@@ -149,7 +152,8 @@ fn Fields.dimension(self, key: Str) -> Dimension {
   @required(key, "from 1 to 2147483647", value => Dimension.of(try value.to_int()))
 }
 
-// Returns the header's text. `extras` are further keys and values, such as the names of the bands.
+// Returns the header's text, without its units. `extras` are further keys and values, such as the
+// names of the bands.
 pub fn Header.format(self, extras: [(Str, Text)]) -> Text {
   var text = """
     ENVI

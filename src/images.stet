@@ -5,6 +5,7 @@ import ./colors { Colors }
 import ./envi { Header }
 import ./pixels { Pixels }
 import ./strips { Strip }
+import ./units { UnitKey }
 
 // A file that can't be used, and why.
 pub data BadFile { name: Text, reason: Text }
@@ -90,6 +91,16 @@ fn Image.check_lines_up(self, other: Image) {
 
   if mine.placement.conflict(theirs.placement) is some(key) {
     fail bad_file(@path, "its {key} differs from that of {other.path}")
+  }
+}
+
+// Whether both have a gain and an offset for each band, and all of them agree.
+pub spec fn have_same_units(a: Header, b: Header) -> Bool {
+  every which: UnitKey {
+    a.units.values(which, a.band_count) is some(ours)
+      and b.units.values(which, b.band_count) is some(theirs)
+      and ours.size == theirs.size
+      and every band, value in ours { units.agree(value, theirs[band]) }
   }
 }
 

@@ -7,7 +7,7 @@ import ./change { Cover, CoverDrop, Method, Thresholds }
 import ./change_map
 import ./colors { Colors }
 import ./envi { Header }
-import ./images { Capture }
+import ./images { Capture, have_same_units }
 import ./output
 import ./placement { PixelSize, Placement }
 import ./report
@@ -47,6 +47,7 @@ data Compare {
   damage_drop: CoverDrop = 100,  // the least fall in leaf cover that's loss
   cleared_cover: Cover = 400,    // loss that leaves less cover than this is clearing
   pixel_size: PixelSize?,        // a pixel's side (default: from the images' map info)
+  same_units: Bool,              // compare the levels whatever gains and offsets are declared
 }
 
 Options is cli.Cli {
@@ -74,6 +75,12 @@ fn Options.limits(self, colors: Colors) -> Limits {
 data Setup { colors_path: Path, colors: Colors, solver: Solver, limits: Limits }
 
 fn run(options: Options) {
+  // Two dates that declare different gains or offsets are never compared, without --same-units.
+  claim before Survey.of(first, second, _, _, _) {
+    (options.command is :compare(_, _, choices) and choices.same_units)
+      or have_same_units(second.image.header, first.image.header)
+  }
+
   colors_path = options.colors.path()
   colors = images.read_colors(colors_path)
   solver = Solver.new(colors) catch problem { fail images.bad_file(colors_path, "{problem}") }
