@@ -5,10 +5,6 @@
   mask marks it, if it's bright in every band, or if it's within two pixels of one that is. Unmasked
   haze beyond that margin, if it's thin enough to fit well, looks like a little more soil, and can
   be reported as damage.
-- **Should a header's gains and offsets be applied, or have to agree?** They're ignored, so both
-  dates have to be in the colors' units. If one date's levels are 350 higher, unchanged forest can
-  be reported as damage, even though its header gives that offset. Refusing would also turn away
-  images whose levels agree, but whose gains to radiance vary with the season.
 - **Where do intact, damaged and cleared begin?** The spec gives no thresholds, for these or for a
   bad fit. The defaults are a starting point, and haven't been checked against field data. Each is
   an option.
@@ -31,6 +27,7 @@
 6. Images that are cut short or don't line up are refused, and an input is never overwritten.
 7. No pixel within the margin of a masked cloud, on either date, is reported as loss, whether or not
    the cloud was blanked out.
+8. Two dates that declare different gains or offsets are never compared without `--same-units`.
 
 ## Other rules
 - The default cloud level is the lowest of the bands' brightest reference levels, plus the default
@@ -52,6 +49,8 @@
   else their `projection info`, each only if both have it. Of the last two, only the numbers count,
   in any order, and to a part in ten million.
 - A saved image gets those three keys from whichever date has them.
+- Gains and offsets are compared as F64s, with room for rounding, so that 1 and 0.999999 agree. A
+  number that's too large for an F64 isn't finite, and one that's too small is 0.
 - Areas are in the map's projection, with no correction for its distortion or for slope.
 - Patches of one size are listed in the order of their first pixels, row by row.
 - Saving replaces an earlier result in the folder, and removes its header under either name. Runs

@@ -31,9 +31,13 @@ The exit code is 1 for a file that can't be used, and 2 for a wrong command line
 ## Inputs
 
 - **Images** are ENVI files of 8-bit or 16-bit whole numbers, in any interleave, with a `.hdr`
-  beside them. `gdal_translate -of ENVI` converts a GeoTIFF. Both dates have to be on one grid, and
-  in the same units, since a header's gains and offsets aren't applied. If the header gives no pixel
-  size in meters, pass `--pixel-size`.
+  beside them. `gdal_translate -of ENVI` converts a GeoTIFF. Both dates have to be on one grid. If
+  the header gives no pixel size in meters, pass `--pixel-size`.
+- **Units** have to be the same on both dates, since gains and offsets are never applied. `compare`
+  refuses two images whose `data gain values` or `data offset values` differ in any band by more
+  than a millionth of the larger, and any list that isn't one finite number for each band. A missing
+  key means a gain of 1, or an offset of 0. If the levels are comparable anyway, as when the headers
+  only give gains to radiance, pass `--same-units`. `unmix` ignores both keys, and so do masks.
 - **Colors** are CSV like [demo/colors.csv](demo/colors.csv), with a column for each of the images'
   bands, in the same order and units. Three bands are the least, but a bad fit needs more to show.
 - **Cloud masks** are optional one-band images that are 0 where the sky is clear. Pass them as
@@ -119,7 +123,8 @@ Proved, for every input:
   to that. A patch's line has its number, class, pixel count and exact bounds.
 - **Refusals.** An image is only opened if its file is as long as its header says. Images and
   masks are only used together if they have one size, and no two were found to be in different
-  places.
+  places. Without `--same-units`, two dates are only compared if each band's gain and offset were
+  found to agree, and that check refuses no others.
 
 Checked as it runs, with a panic if it's ever false:
 
@@ -136,6 +141,7 @@ Only tested:
   pixels that are as near to each limit as they can be.
 - Reading the right date's pixels, mask and no-data values from their files, parsing headers,
   comparing map info and projections, and turning the options into limits.
+- Reading the lists of gains and offsets, with their defaults, and whether two numbers agree.
 - That every section that writes to the map is also joined into the list, and where `unmix` puts
   each run of pixels in its file.
 - The order of the list and of its pages, the hectares, the text of the totals, and saved headers.

@@ -90,7 +90,10 @@ pub fn Header.parse(text: Str) -> Header {
       projection_info: fields.text("projection info"),
       coordinate_system: fields.text("coordinate system string"),
     },
-    units: Units { gains: fields.text(UnitKey.gains.key), offsets: fields.text(UnitKey.offsets.key) },
+    units: Units {
+      gains: fields.text(UnitKey.gains.key),
+      offsets: fields.text(UnitKey.offsets.key),
+    },
   }
 }
 

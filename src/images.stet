@@ -104,6 +104,28 @@ pub spec fn have_same_units(a: Header, b: Header) -> Bool {
   }
 }
 
+// Fails if this image's levels aren't in the same units as `other`'s, as far as the headers say.
+pub fn Image.check_same_units(self, other: Image) {
+  claim succeeds == have_same_units(@header, other.header)
+
+  for which in UnitKey.all {
+    (ours, theirs) = (@unit_values(which), other.unit_values(which))
+    is_same = ours.size == theirs.size
+      and every band, value in ours { units.agree(value, theirs[band]) }
+    if not is_same { fail @bad_units(which, "differ from those of {other.path}") }
+  }
+}
+
+fn Image.unit_values(self, which: UnitKey) -> List<F64> {
+  @header.units.values(which, @header.band_count)
+    else fail @bad_units(which, "aren't one finite number for each band")
+}
+
+fn Image.bad_units(self, which: UnitKey, problem: Str) -> BadFile {
+  hint = "If the levels are comparable anyway, pass --same-units"
+  bad_file(@path, "its {which.key} (in {@header_path}) {problem}. {hint}")
+}
+
 // One date's image, and its cloud mask if it has one.
 pub type Capture { pub readonly image: Image, mask: Image? }
   claim if @mask is some(mask) {

@@ -106,6 +106,7 @@ fn run_compare(setup: Setup, first: cli.File, second: cli.File, choices: Compare
   before = Capture.open(first.setting(), choices.clouds_before?.setting(), setup.colors)
   after = Capture.open(second.setting(), choices.clouds_after?.setting(), setup.colors)
   after.check_lines_up(before)
+  if not choices.same_units { after.image.check_same_units(before.image) }
 
   // Either date may be the one that says where the images are.
   placement = before.image.header.placement.merged(after.image.header.placement)

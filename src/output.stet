@@ -8,7 +8,9 @@ import ./images
 // Saves NAME.img, which has `size` bytes, and NAME.hdr, in `folder`, and returns what `fill` does.
 // `fill` has to write each of those bytes once, in any order and from any core. If it fails, the
 // old image stays. A run that's killed may leave an image with no header, but never a wrong one.
-pub fn save_image<R: Owned, E>(
+//
+// It's inline so that the proofs about `fill` can use what its caller has checked.
+pub inline fn save_image<R: Owned, E>(
   folder: Path,
   name: Str,
   header: Str,
