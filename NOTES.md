@@ -1,19 +1,9 @@
 # Notes
 
 ## Open questions about the spec
-- **What makes a pixel cloudy?** The spec doesn't say. Here it's cloudy if the researcher's cloud
-  mask marks it, if it's bright in every band, or if it's within two pixels of one that is. Unmasked
-  haze beyond that margin, if it's thin enough to fit well, looks like a little more soil, and can
-  be reported as damage.
-- **Where do intact, damaged and cleared begin?** The spec gives no thresholds, for these or for a
-  bad fit. The defaults are a starting point, and haven't been checked against field data. Each is
-  an option.
-- **Should very low limits be refused?** A fall in cover that rounding the shares could explain
-  isn't loss, but an image's own noise can be larger, above all in 8 bits or in deep shade. With a
-  `--damage-drop` of about 20 or less, or a `--max-shade` near 999, that can still turn a change of
-  light into loss. Both are allowed.
-- **Are four decimals enough for hectares?** A lone pixel of half a meter is listed as 0.0000.
-- **Which image format?** The spec names none. This reads and writes ENVI, which GDAL and QGIS know.
+- **Should other keys about units have to agree too?** Only `data gain values` and `data offset
+  values` are compared. Two dates that differ only in `reflectance scale factor`, `data reflectance
+  gain values` or `data reflectance offset values` are compared without a word.
 
 ## Rules that must always hold
 1. A pixel's shares are nonnegative whole numbers that total exactly 1,000.
@@ -21,7 +11,7 @@
 3. Each pixel gets the best valid mixture: its fit error is within 0.1 image units of a plain
    version's.
 4. Loss is only reported where there was forest, and its leaf cover fell. A change of shade alone
-   is never loss, though an image's noise can be at very low limits (see above).
+   is never loss, though an image's noise can be at very low limits (see below).
 5. Every intact, damaged or cleared pixel is in exactly one patch, so no area is lost or counted
    twice.
 6. Images that are cut short or don't line up are refused, and an input is never overwritten.
@@ -32,6 +22,8 @@
 ## Other rules
 - The default cloud level is the lowest of the bands' brightest reference levels, plus the default
   largest fit error.
+- Unmasked haze beyond a cloud's margin, if it's thin enough to fit well, looks like a little more
+  soil, and can be reported as damage.
 - The cloud margin is a square, and only `compare` applies it. A pixel with no data stays so
   inside a margin, unless it's a cloud itself.
 - A mask's `data ignore value` marks no gap if its data type can't hold that value. A mask's 0 is
@@ -40,6 +32,9 @@
   has no data.
 - A fall in cover is `intact` if moving each date's leaves and lit part by a thousandth could undo
   it. That never matters with the default limits.
+- Very low limits are allowed, as the researcher's choice. With a `--damage-drop` of about 20 or
+  less, or a `--max-shade` near 999, an image's noise can turn a change of light into loss, above
+  all in 8 bits or in deep shade.
 - Forest that grew, and ground that became forest, are `intact` and `not_forest`.
 - Colors are refused if one is within 1 image unit of the plane of the other three, or lies outside
   the range of an image's data type.
@@ -52,6 +47,7 @@
 - Gains and offsets are compared as F64s, with room for rounding, so that 1 and 0.999999 agree. A
   number that's too large for an F64 isn't finite, and one that's too small is 0.
 - Areas are in the map's projection, with no correction for its distortion or for slope.
+- Hectares have four decimals, so a lone pixel of half a meter is listed as 0.0000.
 - Patches of one size are listed in the order of their first pixels, row by row.
 - Saving replaces an earlier result in the folder, and removes its header under either name. Runs
   that save there take turns. A run that's killed may leave an image with no header, but never with

@@ -66,7 +66,8 @@ the leaves' thousandths of the part that isn't shade. The first row that applies
 | cleared | the cover that's left is below the limit | `--cleared-cover 400` |
 | damaged | otherwise | |
 
-Pixels of one class that touch at a side or a corner are one patch.
+Pixels of one class that touch at a side or a corner are one patch. The default limits haven't been
+checked against field data.
 
 ## Speed
 
