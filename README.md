@@ -112,9 +112,9 @@ Proved, for every input:
   not_forest. A pixel that has data, no cloud, a good fit and enough light on both dates is always
   judged, unless it's in a margin.
 - **The margin.** Every cloud on either date has one, even if the other date has no data there, or
-  it's a masked cloud that was blanked out. A gap with no masked cloud has none, however bright the
-  no-data value is. The margin makes cloudy just the pixels in the cloud's square that have data, so
-  none of them is loss, and leaves the rest as they were, also at the edges of a core's section.
+  it's a masked cloud that was blanked out. No other gap is a cloud, however bright the no-data
+  value is. The margin makes cloudy just the pixels in the cloud's square that have data, so none of
+  them is loss, and leaves the rest as they were, also at the edges of a core's section.
 - **The map.** Each section writes its rows' classes at their own positions, leaves none out, and
   writes nothing else. Those same rows go to the totals and the patches.
 - **Patches.** Every intact, damaged or cleared pixel is in exactly one listed patch, and no other
