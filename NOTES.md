@@ -1,9 +1,8 @@
 # Notes
 
 ## Open questions about the spec
-- **Should other keys about units have to agree too?** Only `data gain values` and `data offset
-  values` are compared. Two dates that differ only in `reflectance scale factor`, `data reflectance
-  gain values` or `data reflectance offset values` are compared without a word.
+- **Is a pixel size of 0 or less in `map info` usable?** It's taken not to be, so `sites` leaves `x`
+  and `y` empty. Some programs may write a negative height for an image whose top is south.
 
 ## Rules that must always hold
 1. A pixel's shares are nonnegative whole numbers that total exactly 1,000.
@@ -17,15 +16,19 @@
 6. Images that are cut short or don't line up are refused, and an input is never overwritten.
 7. No pixel within the margin of a masked cloud, on either date, is reported as loss, whether or not
    the cloud was blanked out.
-8. Two dates that declare different gains or offsets are never compared without `--same-units`.
+8. Two dates that declare different gains, offsets or reflectance scale factors are never compared
+   without `--same-units`.
+9. Every loss pixel is counted exactly once, in one listed site or as scattered, and no ground belongs
+   to two sites.
+10. Ground that couldn't be judged never adds to a site's loss or forest, or gives its coordinates.
 
 ## Other rules
 - The default cloud level is the lowest of the bands' brightest reference levels, plus the default
   largest fit error.
 - Unmasked haze beyond a cloud's margin, if it's thin enough to fit well, looks like a little more
   soil, and can be reported as damage.
-- The cloud margin is a square, and only `compare` applies it. A pixel with no data stays so
-  inside a margin, unless it's a cloud itself.
+- The cloud margin is a square, and `unmix` doesn't apply it. A pixel with no data stays so inside a
+  margin, unless it's a cloud itself.
 - A mask's `data ignore value` marks no gap if its data type can't hold that value. A mask's 0 is
   never a cloud, whatever it declares.
 - Rounding moves a share by at most a thousandth. Every pixel gets shares, even one that's cloudy or
@@ -44,11 +47,17 @@
   else their `projection info`, each only if both have it. Of the last two, only the numbers count,
   in any order, and to a part in ten million.
 - A saved image gets those three keys from whichever date has them.
-- Gains and offsets are compared as F64s, with room for rounding, so that 1 and 0.999999 agree. A
-  number that's too large for an F64 isn't finite, and one that's too small is 0.
+- Gains, offsets and scale factors are compared as F64s, with room for rounding, so that 1 and
+  0.999999 agree. A number that's too large for an F64 isn't finite, and one that's too small is 0.
+  Each key is compared by itself, so a gain can't make up for a scale factor.
 - Areas are in the map's projection, with no correction for its distortion or for slope.
 - Hectares have four decimals, so a lone pixel of half a meter is listed as 0.0000.
 - Patches of one size are listed in the order of their first pixels, row by row.
+- `canopy_lost` is rounded to the nearest square meter, and a half goes up.
+- A site's `x` and `y` are worked out in F64s, so one that's halfway between two millionths may round
+  either way. Neither is ever `-0`. Both are empty if either is too large for an F64, or if the
+  rotation isn't a number.
+- `in_sites` and `scattered` are printed even if they're 0.
 - Saving replaces an earlier result in the folder, and removes its header under either name. Runs
   that save there take turns. A run that's killed may leave an image with no header, but never with
   a wrong one. It may also leave a hidden draft, which the next save of that image removes.
