@@ -34,10 +34,12 @@ The exit code is 1 for a file that can't be used, and 2 for a wrong command line
   beside them. `gdal_translate -of ENVI` converts a GeoTIFF. Both dates have to be on one grid. If
   the header gives no pixel size in meters, pass `--pixel-size`.
 - **Units** have to be the same on both dates, since gains and offsets are never applied. `compare`
-  refuses two images whose `data gain values` or `data offset values` differ in any band by more
-  than a millionth of the larger, and any list that isn't one finite number for each band. A missing
-  key means a gain of 1, or an offset of 0. If the levels are comparable anyway, as when the headers
-  only give gains to radiance, pass `--same-units`. `unmix` ignores both keys, and so do masks.
+  refuses two images whose `data gain values`, `data offset values`, `data reflectance gain values`
+  or `data reflectance offset values` differ in any band by more than a millionth of the larger, and
+  any list that isn't one finite number for each band. The same goes for `reflectance scale factor`,
+  which is one number. A missing key means a gain or a factor of 1, or an offset of 0. If the levels
+  are comparable anyway, as when the headers only give gains to radiance, pass `--same-units`.
+  `unmix` ignores all of these keys, and so do masks.
 - **Colors** are CSV like [demo/colors.csv](demo/colors.csv), with a column for each of the images'
   bands, in the same order and units. Three bands are the least, but a bad fit needs more to show.
 - **Cloud masks** are optional one-band images that are 0 where the sky is clear. Pass them as

@@ -93,6 +93,9 @@ pub fn Header.parse(text: Str) -> Header {
     units: Units {
       gains: fields.text(UnitKey.gains.key),
       offsets: fields.text(UnitKey.offsets.key),
+      reflectance_gains: fields.text(UnitKey.reflectance_gains.key),
+      reflectance_offsets: fields.text(UnitKey.reflectance_offsets.key),
+      reflectance_scale: fields.text(UnitKey.reflectance_scale.key),
     },
   }
 }

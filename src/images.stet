@@ -94,7 +94,7 @@ fn Image.check_lines_up(self, other: Image) {
   }
 }
 
-// Whether both have a gain and an offset for each band, and all of them agree.
+// Whether both have all of their gains, offsets and scale factor, and all of them agree.
 pub spec fn have_same_units(a: Header, b: Header) -> Bool {
   every which: UnitKey {
     a.units.values(which, a.band_count) is some(ours)
@@ -112,13 +112,21 @@ pub fn Image.check_same_units(self, other: Image) {
     (ours, theirs) = (@unit_values(which), other.unit_values(which))
     is_same = ours.size == theirs.size
       and every band, value in ours { units.agree(value, theirs[band]) }
-    if not is_same { fail @bad_units(which, "differ from those of {other.path}") }
+    if not is_same {
+      differ = if which.is_per_band { "differ from those" } else { "differs from that" }
+      fail @bad_units(which, "{differ} of {other.path}")
+    }
   }
 }
 
 fn Image.unit_values(self, which: UnitKey) -> List<F64> {
-  @header.units.values(which, @header.band_count)
-    else fail @bad_units(which, "aren't one finite number for each band")
+  problem = if which.is_per_band {
+    "aren't one finite number for each band"
+  } else {
+    "isn't one finite number"
+  }
+
+  @header.units.values(which, @header.band_count) else fail @bad_units(which, problem)
 }
 
 fn Image.bad_units(self, which: UnitKey, problem: Str) -> BadFile {

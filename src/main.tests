@@ -530,11 +530,16 @@ test "a list of gains that lacks a band is refused, though both dates have it" w
   })
 }
 
-const unit_keys: List<Text> = ["data gain values", "data offset values"]
+const unit_keys: List<Text> = [
+  "data gain values",
+  "data offset values",
+  "data reflectance gain values",
+  "data reflectance offset values",
+]
 
 // A header's line that has `value` for one band, and what a missing key stands for in the rest.
 fn units_line(key: Str, band: Int, value: Str) -> Text {
-  var values = List.filled(6, Text(if key == "data gain values" { "1" } else { "0" }))
+  var values = List.filled(6, Text(if key.contains("gain") { "1" } else { "0" }))
   values[band] = value
   "{key} = \{{values.join(", ")}}\n"
 }
@@ -597,5 +602,38 @@ test "odd units on either date are refused, and count nowhere but in that check"
     expect overruled == run_command(compare)
     expect run_command("unmix {giver}.img --colors colors.csv --out out") == CommandResult {}
     expect saved_pixels() == shares
+  })
+}
+
+test "dates that declare different reflectance offsets are refused" with scenarios {
+  with_tool(() => {
+    draw_bytes("a", ["FFF"])
+    draw_bytes("b", ["+++"], "data reflectance offset values = \{-6, -6, -6, -6, -6, -6}\n")
+    problem = "its data reflectance offset values (in b.hdr) differ from those of a.img"
+    expect run_command(compare_with_margin) == refusal("b.img: {problem}. {same_units_hint}")
+  })
+}
+
+test "the reflectance scale factor is one number, which has to agree" with scenarios {
+  (differs, is_malformed) = ("differs from that of a.img", "isn't one finite number")
+  (ours, theirs, problem) = each(
+    ("", "1.0", ""),
+    ("10000", "\{1e4}", ""),
+    ("10000", "9999.99", ""),
+    ("10000", "9999.98", differs),
+    ("", "10000", differs),
+    ("", "nan", is_malformed),
+    ("", "\{}", is_malformed),
+    ("", "\{1, 1, 1, 1, 1, 1}", is_malformed),
+  )
+  key = "reflectance scale factor"
+  with_tool(() => {
+    draw_bytes("a", ["FFF"], if ours == "" { "" } else { "{key} = {ours}\n" })
+    draw_bytes("b", ["FFd"], "{key} = {theirs}\n")
+    overruled = run_command("{compare_a_b} --same-units")
+    expect overruled.stdout == one_damaged_of_three
+    refused = refusal("b.img: its {key} (in b.hdr) {problem}. {same_units_hint}")
+    expect run_command(compare_a_b) == if problem == "" { overruled } else { refused }
+    expect run_command("unmix b.img --colors colors.csv --out out") == CommandResult {}
   })
 }

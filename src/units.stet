@@ -1,27 +1,42 @@
 // What an ENVI header says about the units of its levels. It's compared, but never applied.
 
-// Each key has a number for each band. Without the key, every band has the default.
-pub table UnitKey | key: Str             | default: F64 {
-  gains           | "data gain values"   | 1.0
-  offsets         | "data offset values" | 0.0
+// A key has a number for each band, or one for them all. Without the key, each is the default.
+pub table UnitKey     | key: Str                         | default: F64 | is_per_band: Bool {
+  gains               | "data gain values"               | 1.0          | true
+  offsets             | "data offset values"             | 0.0          | true
+  reflectance_gains   | "data reflectance gain values"   | 1.0          | true
+  reflectance_offsets | "data reflectance offset values" | 0.0          | true
+  reflectance_scale   | "reflectance scale factor"       | 1.0          | false
 }
 
 // The lists stay as text, since a bad one only matters when two dates' units are compared.
-pub data Units { gains: Text? = none, offsets: Text? = none }
+pub data Units {
+  gains: Text? = none,
+  offsets: Text? = none,
+  reflectance_gains: Text? = none,
+  reflectance_offsets: Text? = none,
+  reflectance_scale: Text? = none,
+}
 
-// Returns none unless the list is one finite number for each band.
+// Returns none unless the list has as many numbers as its key should, and all are finite.
 pub fn Units.values(self, which: UnitKey, band_count: Size) -> List<F64>? {
-  claim if result is some(values) { values.size == band_count }
+  claim if result is some(values) {
+    values.size == if which.is_per_band { band_count } else { 1 }
+  }
 
   declared = match which {
     :gains => @gains
     :offsets => @offsets
+    :reflectance_gains => @reflectance_gains
+    :reflectance_offsets => @reflectance_offsets
+    :reflectance_scale => @reflectance_scale
   }
 
-  list = declared else return List.filled(band_count, which.default)
+  count = if which.is_per_band { band_count } else { 1 }
+  list = declared else return List.filled(count, which.default)
   var values = List<F64>()
   for field in list.split(',') { values.push(try field.trim().to_float()) }
-  if values.size == band_count { values } else { none }
+  if values.size == count { values } else { none }
 }
 
 // A millionth, and room for the rounding of decimals that are exactly that far apart.
