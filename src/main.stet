@@ -76,7 +76,7 @@ data Setup { colors_path: Path, colors: Colors, solver: Solver, limits: Limits }
 
 fn run(options: Options) {
   // Two dates that declare different gains or offsets are never compared, without --same-units.
-  claim before Survey.of(first, second, _, _, _) {
+  claim before Survey.of(first, second, _, _, _, _) {
     (options.command is :compare(_, _, choices) and choices.same_units)
       or have_same_units(second.image.header, first.image.header)
   }

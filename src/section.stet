@@ -1,7 +1,9 @@
 // Surveys some of an image's rows, on one core.
 import ./change { Verdict }
 import ./change_map { MapWriter, wrote_all, wrote_only }
+import ./falls { Fall }
 import ./images { Capture }
+import ./kept_rows { Row }
 import ./margin { Margin, is_widened }
 import ./output { Draft }
 import ./patches { Finder }
@@ -10,9 +12,9 @@ import ./sieve { Sieve }
 import ./strips { Strip }
 
 // `judged` has the sieve's verdicts, for the section's rows and for the margin's around them.
-pub data Section { finder: Finder, judged: ProofOnly<List<List<Verdict>>> }
+pub data Section { finder: Finder, kept: List<Row>, judged: ProofOnly<List<List<Verdict>>> }
 
-// Writes each pixel's verdict to `map`, if there's one.
+// Writes each pixel's verdict to `map`, if there's one. `kept` is empty unless `keeps_rows`.
 pub fn Section.survey(
   before: Capture,
   after: Capture,
@@ -20,6 +22,7 @@ pub fn Section.survey(
   cloud_margin: u8,
   map: Draft?,
   part: Strip,
+  keeps_rows: Bool,
 ) -> Section {
   require part.row_count > 0, part.end() <= before.image.header.height
 
@@ -53,6 +56,9 @@ pub fn Section.survey(
   var finder = Finder.new(width, u32(part.first_row))
   var writer = MapWriter.new(at: part.first_row * width)
 
+  // A row's falls wait until its clouds have been widened.
+  var kept = List<Row>(), waiting = Deque<List<Fall>>()
+
   needed = part.with_margin(cloud_margin, header)
   cuts = needed.cut(strips.rows_per_strip(header))
   for number, strip in cuts {
@@ -70,6 +76,13 @@ pub fn Section.survey(
     invariant is_writing(writer, first_pixel, finder.rows, map is not none)
 
     verdicts = judge.strip(before, after, sieve, strip)
+    if keeps_rows {
+      measured = falls.measure(sieve.method, judge.first, judge.second, verdicts)
+      for row in max(strip.first_row, part.first_row)..min(strip.end(), part.end()) {
+        waiting.push_back(copy measured.chunk(row - strip.first_row, width))
+      }
+    }
+
     for row in strip.first_row..strip.end() {
       invariant margin.seen.size == row - top
       invariant margin.pixels == cloud_margin and were_judged(margin.seen, top, width)
@@ -101,13 +114,16 @@ pub fn Section.survey(
         prove end_to_end(finder.rows) == end_to_end(earlier) + widened
         prove wrote_only(first_pixel, end_to_end(finder.rows))
         if map is some(draft) { writer.add(widened, draft) }
+        if keeps_rows {
+          kept.push(Row.new(widened, waiting.pop_front() else panic("the row was judged")))
+        }
       }
     }
   }
 
   if map is some(draft) { writer.flush(draft) }
   finder.settle()
-  Section { finder, judged: margin.seen }
+  Section { finder, kept, judged: margin.seen }
 }
 
 // The buffers that each strip is read into.

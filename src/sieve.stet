@@ -12,7 +12,7 @@ import ./pixels { Pixels }
 import ./screening { Pixel }
 
 pub type Sieve {
-  method: Method,
+  pub readonly method: Method,
   estimator: Estimator,
   // The thresholds, as fractions.
   forest_cover: F32,

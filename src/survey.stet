@@ -3,6 +3,7 @@ import cores
 import ./change { Verdict }
 import ./envi { Header }
 import ./images { Capture, all_line_up }
+import ./kept_rows { Row }
 import ./output { Draft }
 import ./patch_list { PatchList }
 import ./patches { Finder, Found }
@@ -14,6 +15,7 @@ import ./strips { Strip }
 pub type Survey {
   pub readonly patches: PatchList,
   pub readonly totals: [Int; 8],  // the number of pixels for each Verdict
+  pub readonly kept: List<Row>,   // every row, if they were asked for
   // Each pixel's verdict, and the pixels that each patch stands for.
   pub readonly rows: ProofOnly<List<List<Verdict>>>,
   regions: ProofOnly<List<Region>>,
@@ -27,7 +29,7 @@ pub type Survey {
     area_with(@patches.all, verdict) == if verdict.was_forest() { @totals[Int(verdict)] } else { 0 }
   }
 
-fn Survey.new(take finder: Finder) -> Survey {
+fn Survey.new(take finder: Finder, take kept: List<Row>) -> Survey {
   claim result.rows == (old finder).rows
 
   (totals, rows) = (finder.totals, finder.rows)
@@ -39,7 +41,7 @@ fn Survey.new(take finder: Finder) -> Survey {
     areas_add_up(patches.all, regions, rows, verdict)
   }
 
-  Survey { patches, totals, rows, regions }
+  Survey { patches, totals, kept, rows, regions }
 }
 
 // Writes each pixel's verdict to `map`, if there's one.
@@ -49,11 +51,12 @@ pub fn Survey.of(
   sieve: Sieve,
   cloud_margin: u8,
   map: Draft?,
+  keeps_rows: Bool = false,
 ) -> Survey {
   proved require all_line_up(after, before)
 
   rows = rows_per_section(before.image.header, cloud_margin, cores.count())
-  Survey.in_sections(before, after, sieve, cloud_margin, map, rows)
+  Survey.in_sections(before, after, sieve, cloud_margin, map, rows, keeps_rows)
 }
 
 // A section also has to judge the margin's rows above and below it, and to make its buffers,
@@ -73,18 +76,27 @@ fn Survey.in_sections(
   cloud_margin: u8,
   map: Draft?,
   section_rows: Size,
+  keeps_rows: Bool = false,
 ) -> Survey {
   claim if succeeds { result.rows.size == before.image.header.height }
 
   header = before.image.header
-  finder = cores.fold(
+  Joined { finder, kept } = cores.fold(
     Strip.whole(header).cut(section_rows),
     :in_order,
-    Finder.new(header.width, first_row: 0),
-    part => Section.survey(before, after, sieve, cloud_margin, map, part),
-    (edit above, take below) => above.append(take below.finder),
+    Joined { finder: Finder.new(header.width, first_row: 0), kept: [] },
+    part => Section.survey(before, after, sieve, cloud_margin, map, part, keeps_rows),
+    (edit above, take below) => above.append(take below),
   )
 
   if finder.row != header.height { panic("the sections cover the image") }
-  Survey.new(finder)
+  Survey.new(finder, kept)
+}
+
+// The sections so far.
+type Joined { finder: Finder, kept: List<Row> }
+
+fn Joined.append(edit self, take below: Section) {
+  @finder.append(take below.finder)
+  @kept.append(take below.kept)
 }

@@ -43,6 +43,44 @@ test "a survey in sections, on several cores, matches a plain one of the whole i
   expect survey.totals[..] == Verdict.all.map(kind => grid.flatten().count(found => found == kind))
 }
 
+test "the rows that are kept have their margins, and each loss pixel's own fall" (seed: u32) {
+  var rng = random.new(seed)
+  (width, height) = (1 + rng.below(9), 1 + rng.below(12))
+  (margin, section_rows) = ([0, 1, 1, 2, 255][rng.below(5)], 1 + rng.below(6))
+
+  // A cover of 1,000 falls to twice the leaves that are left. -1 stands for a cloud.
+  leaves = List.filled_by(width * height, _ => if rng.chance(0.04) { -1 } else { rng.below(501) })
+  Fs.files["a.img"] = image_bytes(leaves.map(_ => mixture(500, 0, 0)))
+  Fs.files["b.img"] = image_bytes(leaves.map(left => if left < 0 {
+    copy cloud
+  } else {
+    mixture(left, 0, 500 - left)
+  }))
+
+  for name in ["a", "b"] {
+    Fs.files["{name}.hdr"] = header_text(width, height).into_bytes()
+  }
+
+  verdicts: List<Verdict> = leaves.map(left => match left {
+    -1 => :cloudy
+    0..=199 => :cleared
+    200..=450 => :damaged
+    else => :intact
+  })
+
+  (before, after) = (Capture.open("a.img", none, landsat()), Capture.open("b.img", none, landsat()))
+  sieve = Sieve.new(samples.method())
+  kept =
+    Survey.in_sections(before, after, sieve, u8(margin), none, section_rows, keeps_rows: true).kept
+
+  grid = plain_margin(verdicts.chunks(width).map(row => copy row), margin)
+  expect kept.map(row => row.verdicts) == grid
+  for y, row in kept {
+    columns = List.filled_by(width, x => x).filter(x => grid[y][x].is_loss())
+    expect row.falls == columns.map(x => u16(1000 - 2 * leaves[y * width + x]))
+  }
+}
+
 // Saves a mask of any type and byte order, which may declare a no-data value. Returns that, and the
 // values that it holds. Most are 0, and many of the rest share a byte with each other.
 fn any_mask(name: Str, width: Int, height: Int, edit rng: random.Rng) -> (Int?, List<Int>) {
