@@ -50,3 +50,22 @@ fn distance(a: Place, b: Place) -> Int { max((a.0 - b.0).abs(), (a.1 - b.1).abs(
 pub fn Land.ground_of(self, losses: [Place], reach: Int) -> List<Place> {
   @places().filter(place => losses.any(loss => distance(place, loss) <= reach))
 }
+
+// Each site's loss pixels, row by row, with the most first. Two squares meet if their centers are
+// near enough, and cutting them off at the edges never parts them.
+pub fn Land.sites(self, reach: Int) -> List<List<Place>> {
+  var left = @losses(), sites = List<List<Place>>()
+  while not left.is_empty() {
+    var members: List<Place> = [left.remove(0)], done = 0
+    while done < members.size {
+      member = members[done]
+      done += 1
+      members.extend(left.filter(place => distance(place, member) <= 2 * reach + 1))
+      left.retain(place => distance(place, member) > 2 * reach + 1)
+    }
+
+    sites.push(members.sorted())
+  }
+
+  sites.sorted_by(losses => (-losses.size, losses[0]))
+}
