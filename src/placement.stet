@@ -50,6 +50,38 @@ pub fn Placement.pixel_area(self) -> F64? {
   (try PixelSize.of(try width.to_float())) * (try PixelSize.of(try height.to_float()))
 }
 
+// Ties the pixels to the map, in the map's own units. The point at `column` and `row`, which are 1
+// and 1 at the image's top left corner, is at `x` and `y`.
+pub type MapGrid { column: F64, row: F64, x: F64, y: F64, pixel_width: F64, pixel_height: F64 }
+
+// Returns none if the map is rotated, or lacks a usable number.
+pub fn Placement.grid(self) -> MapGrid? {
+  info = fields(try @map_info)
+  for field in info {
+    (key, value) = field.cut('=')
+    if key.trim() == "rotation" and (try value).trim().to_float() != 0.0 { return none }
+  }
+
+  [_, column, row, x, y, width, height, ..] = info else return none
+  grid = MapGrid {
+    column: try column.to_float(),
+    row: try row.to_float(),
+    x: try x.to_float(),
+    y: try y.to_float(),
+    pixel_width: try width.to_float(),
+    pixel_height: try height.to_float(),
+  }
+
+  if grid.pixel_width > 0.0 and grid.pixel_height > 0.0 { grid } else { none }
+}
+
+// The x and y of a pixel's center, unless they overflow. Its row and column count from 0.
+pub fn MapGrid.center(self, row: u32, column: u32) -> (F64, F64)? {
+  x = @x + (F64(column) + 1.5 - @column) * @pixel_width
+  y = @y - (F64(row) + 1.5 - @row) * @pixel_height
+  if x.is_finite() and y.is_finite() { (x, y) } else { none }
+}
+
 // Meters are the default, and only some programs write them.
 fn fields(info: Str) -> List<Text> {
   info.lower_ascii()

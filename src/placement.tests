@@ -19,6 +19,27 @@ expect pixel_area("Arbitrary, 1, 1, 0, 0, 1, 1") is none
 expect pixel_area(utm.replace("30", each("0", "-30", "1e300", "wide"))) is none
 expect pixel_area("UTM, 1, 1") is none
 
+// The center of the pixel in row 2 and column 3.
+fn center(map_info: Str) -> (F64, F64)? { (try Placement { map_info }.grid()).center(2, 3) }
+
+expect center(utm) == (600_105.0, 9_499_950.0)
+expect center(utm.replace("1, 1,", "4.5, 3.5,")) == (600_000.0, 9_500_000.0)
+expect center("Arbitrary, 1, 11, -7, 0, 2, 1e8, units=Feet") == (0.0, 7.5e8)
+expect center(utm + each(", rotation=0", ", Rotation = -0.0e0", ",rotation\t=\n0")) == center(utm)
+
+expect center(utm + each(", rotation=360", ", ROTATION\t= 1e-9", ", rotation=", ", rotation"))
+  is none
+
+expect center(utm.replace(each("30", "20"), each("0", "-30", "1e308"))) is none
+expect center("UTM, 1, 1, 600000, 9500000, 30") is none
+expect Placement {}.grid() is none
+
+test "each of a grid's six numbers is needed" {
+  var parts = utm.split(',').map(part => Text(part))
+  parts[each(1..7)] = each("", "nan", "inf", "1e999", "east")
+  expect center(parts.join(",")) is none
+}
+
 // One projection in the styles of Esri's WKT, the same with heights in feet, OGC's WKT and WKT 2.
 const esri = `
   PROJCS["WGS_1984_UTM_Zone_21S",GEOGCS["GCS_WGS_1984",DATUM["D_WGS_1984",
