@@ -7,7 +7,7 @@ import ./change { Cover, CoverDrop, Method, Thresholds }
 import ./change_map
 import ./colors { Colors }
 import ./envi { Header }
-import ./images { Capture, have_same_units }
+import ./images { Capture, all_line_up, have_same_units }
 import ./output
 import ./placement { PixelSize, Placement }
 import ./report
@@ -102,7 +102,15 @@ fn run_unmix(setup: Setup, image: cli.File, choices: Unmix) {
   })
 }
 
-fn run_compare(setup: Setup, first: cli.File, second: cli.File, choices: Compare) {
+// Two dates that can be compared. `ground` is their size and place, and `area` a pixel's.
+type Pair { before: Capture, after: Capture, ground: Header, area: F64, sieve: Sieve }
+  claim all_line_up(@after, @before)
+
+fn Pair.open(setup: Setup, first: cli.File, second: cli.File, choices: Compare) -> Pair {
+  claim if succeeds {
+    choices.same_units or have_same_units(result.after.image.header, result.before.image.header)
+  }
+
   before = Capture.open(first.setting(), choices.clouds_before?.setting(), setup.colors)
   after = Capture.open(second.setting(), choices.clouds_after?.setting(), setup.colors)
   after.check_lines_up(before)
@@ -114,17 +122,26 @@ fn run_compare(setup: Setup, first: cli.File, second: cli.File, choices: Compare
   placed = if before.image.header.placement.map_info is none { after.image } else { before.image }
   area = pixel_area(choices.pixel_size, placement, placed.header_path)
 
-  Compare { forest_cover, damage_drop, cleared_cover, cloud_margin, .. } = choices
+  Compare { forest_cover, damage_drop, cleared_cover, .. } = choices
   thresholds = Thresholds { forest_cover, damage_drop, cleared_cover }
   sieve = Sieve.new(Method { solver: setup.solver, limits: setup.limits, thresholds })
+  Pair { before, after, ground, area, sieve }
+}
+
+fn Pair.inputs(self, setup: Setup) -> List<Path> {
+  @before.paths() + @after.paths() + [setup.colors_path]
+}
+
+fn run_compare(setup: Setup, first: cli.File, second: cli.File, choices: Compare) {
+  pair = Pair.open(setup, first, second, choices)
+  Pair { before, after, ground, area, sieve } = pair
   survey = match choices.out {
-    none => Survey.of(before, after, sieve, cloud_margin, none)
+    none => Survey.of(before, after, sieve, choices.cloud_margin, none)
     some(folder) => {
       header = change_map.header_text(ground)
-      inputs = before.paths() + after.paths() + [setup.colors_path]
       size = ground.pixel_count()
-      output.save_image(folder.path(), "change", header, size, inputs, draft => {
-        Survey.of(before, after, sieve, cloud_margin, draft)
+      output.save_image(folder.path(), "change", header, size, pair.inputs(setup), draft => {
+        Survey.of(before, after, sieve, choices.cloud_margin, draft)
       })
     }
   }

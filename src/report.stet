@@ -14,12 +14,18 @@ const lines_per_page = 1 << 11
 
 pub fn write_patches<E>(patches: PatchList, pixel_area: F64, add: fn([u8]) fails E) {
   add("patch,class,pixels,hectares,top,left,bottom,right\n")
-  count = patches.size
+  write_pages(patches.size, add, (start, end, edit page) => {
+    format_lines(patches, start, end, pixel_area, edit page)
+  })
+}
+
+// Writes `count` lines. `format` sets a page to those from one position up to another.
+fn write_pages<E>(count: Size, add: fn([u8]) fails E, format: pure fn(Size, Size, edit List<u8>)) {
   var pages = List.filled(min(count.ceil_div(lines_per_page), 8), List<u8>()), done: Size = 0
   while done < count {
     pages.parallel_each((i, edit page) => {
       start = min(done + i * lines_per_page, count)
-      format_lines(patches, start, min(start + lines_per_page, count), pixel_area, edit page)
+      format(start, min(start + lines_per_page, count), edit page)
     })
 
     for page in pages { add(page) }
@@ -91,7 +97,7 @@ pub fn summary(survey: Survey, pixel_area: F64) -> Text {
     pixels = survey.totals[Int(verdict)]
     if pixels == 0 and not verdict.was_forest() { continue }
 
-    var line = "{verdict.name.pad_end(10)} {hectares(pixels, pixel_area).pad_start(13)} ha"
+    var line = total_line(verdict.name, pixels, pixel_area)
     if verdict.was_forest() {
       count = survey.patches.counts[Int(verdict)]
       line.add(" in {count.with_noun("patch", "patches")}")
@@ -101,4 +107,8 @@ pub fn summary(survey: Survey, pixel_area: F64) -> Text {
   }
 
   lines.join("\n")
+}
+
+fn total_line(name: Str, pixels: Int, pixel_area: F64) -> Text {
+  "{name.pad_end(10)} {hectares(pixels, pixel_area).pad_start(13)} ha"
 }
