@@ -13,6 +13,7 @@ import ./placement { PixelSize, Placement }
 import ./report
 import ./screening { Limits, MaxShade }
 import ./sieve { Sieve }
+import ./sites { Sites }
 import ./solver { Solver }
 import ./survey { Survey }
 import ./unmix
@@ -32,6 +33,8 @@ type Command =
   | unmix(image: cli.File, Unmix)  // save an image of each pixel's shares
   // list patches of intact, damaged and cleared forest
   | compare(before: cli.File, after: cli.File, Compare)
+  // list logging sites, with their place and their harm
+  | sites(before: cli.File, after: cli.File, Compare, Grouping)
 
 data Unmix {
   out: cli.File,      // where to save shares.img and shares.hdr
@@ -50,6 +53,13 @@ data Compare {
   same_units: Bool,              // compare the levels whatever gains and offsets are declared
 }
 
+data Grouping {
+  reach: u8 = 1,           // how many pixels around each loss pixel belong to its site
+  min_loss: MinLoss = 10,  // the fewest loss pixels that a listed site has
+}
+
+type MinLoss = Int where it >= 1, "has to be at least 1"
+
 Options is cli.Cli {
   command as "COMMAND", max_error as "--max-error LEVEL", cloud_level as "--cloud-level LEVEL"
 }
@@ -63,6 +73,8 @@ Compare is cli.Cli {
   pixel_size as "--pixel-size METERS"
 }
 
+Grouping is cli.Cli
+
 fn Options.limits(self, colors: Colors) -> Limits {
   Limits {
     cloud_level: bands.level_below(@cloud_level else screening.default_cloud_level(colors)),
@@ -71,13 +83,14 @@ fn Options.limits(self, colors: Colors) -> Limits {
   }
 }
 
-// What both commands start from.
+// What every command start from.
 data Setup { colors_path: Path, colors: Colors, solver: Solver, limits: Limits }
 
 fn run(options: Options) {
   // Two dates that declare different gains or offsets are never compared, without --same-units.
   claim before Survey.of(first, second, _, _, _, _) {
     (options.command is :compare(_, _, choices) and choices.same_units)
+      or (options.command is :sites(_, _, choices, _) and choices.same_units)
       or have_same_units(second.image.header, first.image.header)
   }
 
@@ -89,6 +102,7 @@ fn run(options: Options) {
   match options.command {
     :unmix(image, choices) => run_unmix(setup, image, choices)
     :compare(before, after, choices) => run_compare(setup, before, after, choices)
+    :sites(before, after, choices, grouping) => run_sites(setup, before, after, choices, grouping)
   }
 }
 
@@ -148,6 +162,22 @@ fn run_compare(setup: Setup, first: cli.File, second: cli.File, choices: Compare
 
   io.with_stdout(add => report.write_patches(survey.patches, area, add))
   io.print_error(report.summary(survey, area))
+}
+
+fn run_sites(
+  setup: Setup,
+  first: cli.File,
+  second: cli.File,
+  choices: Compare,
+  grouping: Grouping,
+) {
+  pair = Pair.open(setup, first, second, choices)
+  Pair { before, after, ground, area, sieve } = pair
+  survey = Survey.of(before, after, sieve, choices.cloud_margin, none, keeps_rows: true)
+  found = Sites.find(survey.kept, ground.width, grouping.reach, grouping.min_loss)
+
+  io.with_stdout(add => report.write_sites(found.listed, area, ground.placement.grid(), add))
+  io.print_error(report.site_summary(survey, found, area))
 }
 
 fn pixel_area(given_size: PixelSize?, placement: Placement, header_path: Path) -> F64 {

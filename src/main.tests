@@ -395,6 +395,10 @@ fn draw_bytes(name: Str, rows: [Str], extra_keys: Str = "") {
     'F' => [u8(2), 5, 3, 47, 23, 8]
     'd' => [u8(5), 8, 7, 43, 33, 14]
     '.' => [u8(15), 18, 19, 49, 73, 35]
+    'D' => [u8(7), 10, 9, 40, 40, 18]    // worse damage
+    'o' => [u8(15), 19, 19, 59, 76, 36]  // open ground
+    'R' => [u8(60), 5, 60, 5, 60, 5]
+    '~' => [u8(0), 1, 1, 9, 5, 2]
     'h' => [u8(7), 9, 8, 38, 20, 10]
     '+' => [u8(8), 11, 9, 53, 29, 14]  // forest, 6 higher in every band
     else => [u8(127); 6]
@@ -635,5 +639,155 @@ test "the reflectance scale factor is one number, which has to agree" with scena
     refused = refusal("b.img: its {key} (in b.hdr) {problem}. {same_units_hint}")
     expect run_command(compare_a_b) == if problem == "" { overruled } else { refused }
     expect run_command("unmix b.img --colors colors.csv --out out") == CommandResult {}
+  })
+}
+
+const sites_a_b = "sites a.img b.img --colors colors.csv"
+const sites_heading = "site,hectares,damaged,cleared,unseen,canopy_lost,x,y,top,left,bottom,right\n"
+
+// Draws the second date, after a first that's all forest.
+fn draw_logging(rows: [Str]) {
+  draw_bytes("a", List.filled(rows.size, "F".repeat(rows[0].size)).map(row => row[..]))
+  draw_bytes("b", rows)
+}
+
+test "sites lists a logged block, and counts the rest of the loss as scattered" with scenarios {
+  with_tool(() => {
+    draw_logging([
+      "FFFFFFFFFFFFFFFF",
+      "FdFFdFFFFFFFdddF",
+      "FFFFFFdFFFFFdddF",
+      "FFddFFFFFFFFdddF",
+      "FFFDFFdFFFFFFFFF",
+      "FFFFFFFFFFFFFFFF",
+      "FdFFd.FFFFFFFFFF",
+      "FFFFFFFFFFFFFFdF",
+    ])
+    expect run_command(sites_a_b) == CommandResult {
+      stdout: sites_heading + "1,5.2200,0.8100,0.0900,0.0000,0.2760,600165,9499805,0,0,7,7\n",
+      stderr: run_command(compare_with_margin).stderr + """
+        in_sites          0.9000 ha
+        scattered         0.9000 ha
+
+        """,
+    }
+  })
+}
+
+test "sites with as much loss go by their first loss pixels" with scenarios {
+  with_tool(() => {
+    draw_logging([
+      "FFFFFFFFFFFFd", "dFFFdFFFFFFFF", "FFFFFFFFFFFFF", "FFFFFFFFFFFFF", "FFFFFFFdFFFFF",
+    ])
+    expect run_command("{sites_a_b} --min-loss 1").stdout == sites_heading + """
+      1,1.3500,0.1800,0.0000,0.0000,0.0439,600135,9499955,0,3,4,8
+      2,0.3600,0.0900,0.0000,0.0000,0.0220,600375,9499985,0,11,1,12
+      3,0.5400,0.0900,0.0000,0.0000,0.0220,600015,9499955,0,0,2,1
+
+      """
+  })
+}
+
+test "with no reach, a site is the loss that touches, of either class" with scenarios {
+  with_tool(() => {
+    draw_logging(["d.FFD", "FFdFD", "FFFFF", ".FFFF"])
+    expect run_command("{sites_a_b} --reach 0 --min-loss 2").stdout == sites_heading + """
+      1,0.2700,0.1800,0.0900,0.0000,0.1072,600045,9499985,0,0,1,2
+      2,0.1800,0.1800,0.0000,0.0000,0.0742,600135,9499985,0,4,1,4
+
+      """
+  })
+}
+
+test "a site spans a cloud, and the clearing in its margin is only unseen" with scenarios {
+  with_tool(() => {
+    draw_bytes("a", ["FFFFFFFFF", "FFFFFFFFF", "FFFFFFFFF", "FFFFFFFoF", "FFFFFFFFF"])
+    draw_bytes("b", ["FFFFFFFFF", "F?FF.FFRF", "FFdFFFDFF", "F~FFFFFoF", "FFFFFFFFF"])
+    draw_mask("m", ["         ", "         ", "    #    ", "         ", "         "])
+    options = "--reach 2 --min-loss 2 --cloud-margin 1 --clouds-after m.img"
+    expect run_command("{sites_a_b} {options}").stdout
+      == sites_heading + "1,2.8800,0.1800,0.0000,1.0800,0.0590,600195,9499925,0,0,4,8\n"
+  })
+}
+
+fn set_map_info(name: Str, info: Str?) {
+  header = read_file("{name}.hdr") else panic("it was just drawn")
+  write_file(
+    "{name}.hdr",
+    if info is some(text) {
+      header.replace(samples.map_info, text)
+    } else {
+      header.replace("map info", "notes")
+    },
+  )
+}
+
+test "coordinates are in the map's own units, from whichever date has them" with scenarios {
+  (placed, unplaced) = each(("a", "b"), ("b", "a"))
+  degrees = "Geographic Lat/Lon, 2.5, 1.5, -55.125, -3.5, 0.00025, 0.0005, WGS-84, units=Degrees"
+  with_tool(() => {
+    draw_logging(["FFFFF", "FFFFF", "FdFFD"])
+    set_map_info(placed, degrees)
+    set_map_info(unplaced, none)
+    expect run_command("{sites_a_b} --pixel-size 100 --min-loss 1 --reach 255").stdout
+      == sites_heading + "1,15.0000,2.0000,0.0000,0.0000,0.6560,-55.12425,-3.501,0,0,2,4\n"
+  })
+}
+
+test "a rotated map gives no coordinates, and nor does a missing one" with scenarios {
+  is_rotated = each(true, false)
+  with_tool(() => {
+    draw_logging(["FFF", "F.F"])
+    for name in ["a", "b"] {
+      if is_rotated {
+        set_map_info(name, "{samples.map_info}, rotation=12.5")
+      } else {
+        set_map_info(name, none)
+      }
+    }
+
+    size = if is_rotated { "" } else { "--pixel-size 30" }
+    expect run_command("{sites_a_b} --min-loss 1 {size}").stdout
+      == sites_heading + "1,0.5400,0.0000,0.0900,0.0000,0.0633,,,0,0,1,2\n"
+  })
+}
+
+test "with no site to list, there's still a heading, and both totals" with scenarios {
+  with_tool(() => {
+    draw_logging(["FFF", "FdF"])
+    outcome = run_command(sites_a_b)
+    expect outcome.exit_code == 0 and outcome.stdout == sites_heading
+    expect outcome.stderr.ends_with("in_sites          0.0000 ha\nscattered         0.0900 ha\n")
+  })
+}
+
+test "a reach or a least loss that's out of range is a wrong command line" with scenarios {
+  option = each("--reach -1", "--reach 256", "--reach 1.5", "--min-loss 0", "--min-loss -1")
+  with_tool(() => {
+    draw_logging(["d"])
+    expect run_command("{sites_a_b} {option}").exit_code == 2
+  })
+}
+
+test "sites refuses what compare does, and has its totals under any of its options" with scenarios {
+  options = each(
+    "",
+    "--forest-cover 999",
+    "--damage-drop 300",
+    "--cleared-cover 700",
+    "--max-shade 999 --max-error 200",
+    "--cloud-level 10 --cloud-margin 1",
+    "--clouds-before m.img",
+    "--pixel-size 10 --same-units",
+  )
+  extra_key = each("", "reflectance scale factor = 2", "lines = 2", "map info = \{Arbitrary}")
+  with_tool(() => {
+    draw_bytes("a", ["FFFFFFF"])
+    draw_bytes("b", ["dDFF.R~"], extra_key)
+    draw_mask("m", ["#      "])
+    (compared, listed) =
+      (run_command("{compare_with_margin} {options}"), run_command("{sites_a_b} {options}"))
+    expect listed.exit_code == compared.exit_code and listed.stderr.starts_with(compared.stderr)
+    if compared.exit_code != 0 { expect listed == compared }
   })
 }

@@ -1,6 +1,9 @@
-// What `compare` prints. Each `pixel_area` is in square meters.
+// What `compare` and `sites` print. Each `pixel_area` is in square meters.
 import ./change { Verdict }
 import ./patch_list { Patch, PatchList }
+import ./placement { MapGrid }
+import ./site { Site }
+import ./sites { Sites }
 import ./survey { Survey }
 
 const square_meters_per_hectare = 10_000.0
@@ -90,6 +93,44 @@ inline fn format_line(
   page.push('\n')
 }
 
+pub fn write_sites<E>(listed: [Site], pixel_area: F64, grid: MapGrid?, add: fn([u8]) fails E) {
+  add("site,hectares,damaged,cleared,unseen,canopy_lost,x,y,top,left,bottom,right\n")
+  write_pages(listed.size, add, (start, end, edit page) => {
+    page.clear()
+    for i in start..end { page.extend(site_line(i + 1, listed[i], pixel_area, grid)) }
+  })
+}
+
+fn site_line(number: Size, site: Site, pixel_area: F64, grid: MapGrid?) -> Text {
+  var line = "{number}"
+  for pixels in [site.forest(), site.damaged, site.cleared, site.unseen] {
+    line.add(",{hectares(pixels, pixel_area)}")
+  }
+
+  line.add(",{canopy_lost(site.total_fall, pixel_area)},{place_of(site, grid)}")
+  line.add(",{site.top},{site.left},{site.bottom},{site.right}\n")
+  line
+}
+
+// With Landsat's pixels, a tenth of these end in half a square meter. That's exact as a float
+// until it's turned into hectares, so it's rounded first.
+fn canopy_lost(total_fall: Int, pixel_area: F64) -> Text {
+  square_meters = (F64(total_fall) * pixel_area / 1000.0).round()
+  (square_meters / square_meters_per_hectare).to_fixed(4)
+}
+
+// The columns x and y.
+fn place_of(site: Site, grid: MapGrid?) -> Text {
+  gap = site.worst else panic("a listed site has some loss")
+  (x, y) = grid?.center(gap.row, gap.column) else return ","
+  "{coordinate(x)},{coordinate(y)}"
+}
+
+fn coordinate(value: F64) -> Text {
+  text = value.to_fixed(6).without_trailing_zeros()
+  if text == "-0" { "0" } else { text }
+}
+
 // Accounts for every pixel, so that a reader sees how much couldn't be judged.
 pub fn summary(survey: Survey, pixel_area: F64) -> Text {
   var lines = List<Text>()
@@ -107,6 +148,12 @@ pub fn summary(survey: Survey, pixel_area: F64) -> Text {
   }
 
   lines.join("\n")
+}
+
+pub fn site_summary(survey: Survey, found: Sites, pixel_area: F64) -> Text {
+  in_sites = total_line("in_sites", found.listed_loss(), pixel_area)
+  scattered = total_line("scattered", found.scattered, pixel_area)
+  "{summary(survey, pixel_area)}\n{in_sites}\n{scattered}"
 }
 
 fn total_line(name: Str, pixels: Int, pixel_area: F64) -> Text {

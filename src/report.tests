@@ -16,3 +16,18 @@ test "a list of many pages is printed as it would be a line at a time" {
   write_patches(patches.sorted(), 900.0, bytes => printed.extend(bytes))
   expect printed == expected.bytes
 }
+
+expect canopy_lost(250, 900.0) == "0.0225"
+
+test "half a square meter of canopy always rounds up" (tens: u16) {
+  total_fall = 10 * Int(tens) + 5
+  square_meters = (9 * total_fall + 5) / 10
+  expect canopy_lost(total_fall, 900.0)
+    == "{square_meters / 10_000}.{(square_meters % 10_000).zero_pad(4)}"
+}
+
+expect coordinate(9_500_000.0) == "9500000"
+expect coordinate(-55.1242504) == "-55.12425"
+expect coordinate(0.9999996) == "1"
+expect coordinate(0.0000006) == "0.000001"
+expect coordinate(each(0.0, -0.0, -0.0000004)) == "0"
