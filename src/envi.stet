@@ -159,15 +159,15 @@ fn Fields.dimension(self, key: Str) -> Dimension {
 }
 
 // Returns the header's text, without its units. `extras` are further keys and values, such as the
-// names of the bands.
-pub fn Header.format(self, extras: [(Str, Text)]) -> Text {
+// names of the bands. `data_type` replaces the sample type's code, for a type that's only written.
+pub fn Header.format(self, extras: [(Str, Text)], data_type: Int? = none) -> Text {
   var text = """
     ENVI
     samples = {@width}
     lines = {@height}
     bands = {@band_count}
     header offset = {@offset}
-    data type = {@sample_type.code}
+    data type = {data_type else @sample_type.code}
     interleave = {@interleave.name}
     byte order = {Int(@is_big_endian)}
 

@@ -55,6 +55,7 @@ test "a value that can't be used is refused by its key" {
     ("lines", "2147483648"),
     ("bands", "six"),
     ("data type", "4"),
+    ("data type", "13"),
     ("interleave", "tiled"),
     ("byte order", "2"),
     ("header offset", "-1"),

@@ -13,6 +13,7 @@ import ./placement { PixelSize, Placement }
 import ./report
 import ./screening { Limits, MaxShade }
 import ./sieve { Sieve }
+import ./site_map
 import ./sites { Sites }
 import ./solver { Solver }
 import ./survey { Survey }
@@ -42,7 +43,7 @@ data Unmix {
 }
 
 data Compare {
-  out: cli.File?,                // where to save a map, as change.img and change.hdr
+  out: cli.File?,                // where to save a map, as change.img or sites.img, with its header
   clouds_before: cli.File?,      // an image that isn't 0 where there's cloud on the first date
   clouds_after: cli.File?,       // the same for the second date
   cloud_margin: u8 = 2,          // how many pixels around each cloud to count as cloudy
@@ -175,6 +176,13 @@ fn run_sites(
   Pair { before, after, ground, area, sieve } = pair
   survey = Survey.of(before, after, sieve, choices.cloud_margin, none, keeps_rows: true)
   found = Sites.find(survey.kept, ground.width, grouping.reach, grouping.min_loss)
+  if choices.out is some(folder) {
+    header = site_map.header_text(ground)
+    size = ground.pixel_count() * site_map.pixel_bytes
+    output.save_image(folder.path(), "sites", header, size, pair.inputs(setup), draft => {
+      site_map.write(ground, survey.kept, found.lines, draft)
+    })
+  }
 
   io.with_stdout(add => report.write_sites(found.listed, area, ground.placement.grid(), add))
   io.print_error(report.site_summary(survey, found, area))

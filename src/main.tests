@@ -663,7 +663,7 @@ test "sites lists a logged block, and counts the rest of the loss as scattered" 
       "FdFFd.FFFFFFFFFF",
       "FFFFFFFFFFFFFFdF",
     ])
-    expect run_command(sites_a_b) == CommandResult {
+    expect run_command("{sites_a_b} --out result") == CommandResult {
       stdout: sites_heading + "1,5.2200,0.8100,0.0900,0.0000,0.2760,600165,9499805,0,0,7,7\n",
       stderr: run_command(compare_with_margin).stderr + """
         in_sites          0.9000 ha
@@ -789,5 +789,59 @@ test "sites refuses what compare does, and has its totals under any of its optio
       (run_command("{compare_with_margin} {options}"), run_command("{sites_a_b} {options}"))
     expect listed.exit_code == compared.exit_code and listed.stderr.starts_with(compared.stderr)
     if compared.exit_code != 0 { expect listed == compared }
+  })
+}
+
+test "the map of sites has each listed one's number on its forest, and nothing else"
+    with scenarios {
+  unplaced = each("a", "b")
+  with_tool(() => {
+    draw_bytes("a", ["FFFFFFFFFFFF", "oFFFFFFFFFFF"])
+    draw_bytes("b", ["dd?FF.ddFFFd", "oR~FFFFFFFFF"])
+    set_map_info(unplaced, none)
+    listing = "{sites_a_b} --min-loss 2"
+    expect run_command("{listing} --out out") == run_command(listing)
+
+    numbers: List<u32> = [2, 2, 0, 0, 1, 1, 1, 1, 1, 0, 0, 0, 0, 0, 0, 0, 1, 1, 1, 1, 1, 0, 0, 0]
+    expect read_file_bytes("out/sites.img")
+      == numbers.flat_map(number => copy number.le_bytes()[..])
+    expect read_file("out/sites.hdr") == """
+      ENVI
+      samples = 12
+      lines = 2
+      bands = 1
+      header offset = 0
+      data type = 13
+      interleave = bip
+      byte order = 0
+      map info = \{{samples.map_info}}
+      file type = ENVI Standard
+      band names = \{site}
+
+      """
+    expect read_file_bytes("out/change.img") is none and read_file("out/change.hdr") is none
+  })
+}
+
+test "a map of sites never overwrites an input" with scenarios {
+  inputs = each("sites.img b.img", "a.img sites.img", "a.img b.img --clouds-after sites.img")
+  with_tool(() => {
+    draw_logging(["d"])
+    if inputs.contains("--clouds") { draw_mask("sites", [" "]) } else { draw_bytes("sites", ["F"]) }
+    original = read_file_bytes("sites.img")
+    expect run_command("sites {inputs} --colors colors.csv --out .")
+      == refusal("sites.img: the output would overwrite this input")
+    expect read_file_bytes("sites.img") == original
+  })
+}
+
+test "two maps of sites into one folder are saved one after the other" with scenarios {
+  with_tool(() => {
+    draw_logging(["dF"])
+    draw_bytes("c", ["F", "d", "F"])
+    check_concurrent(
+      "{sites_a_b} --min-loss 1 --out out",
+      "sites c.img c.img --colors colors.csv --out out",
+    )
   })
 }

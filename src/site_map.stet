@@ -1,0 +1,48 @@
+// An ENVI image that has each listed site's number on its forest, and 0 elsewhere.
+import cores
+import ./change { Verdict }
+import ./envi { Header }
+import ./ground { Span }
+import ./kept_rows { Row }
+import ./output { Draft }
+import ./strips { Strip }
+
+pub const pixel_bytes = 4
+
+// This isn't a SampleType, since those are the ones that can be read.
+const unsigned32_code = 13
+
+pub fn header_text(source: Header) -> Text {
+  extras: List<(Str, Text)> = [("file type", "ENVI Standard"), ("band names", "\{site}")]
+  source.on_same_ground(1, :unsigned16).format(extras, data_type: unsigned32_code)
+}
+
+// A core takes about this many pixels at a time.
+const job_size = 1 << 18
+
+pub fn write(source: Header, rows: [Row], lines: [List<Span>], draft: Draft) {
+  row_bytes = source.width * pixel_bytes
+  jobs = Strip.whole(source).cut(job_size.ceil_div(source.width))
+  _ = cores.map(jobs, strip => {
+    var bytes = List.filled(strip.row_count * row_bytes, u8(0))
+    for y in strip.first_row..strip.end() {
+      encode(rows[y].verdicts, lines[y], edit bytes.chunk(y - strip.first_row, row_bytes))
+    }
+
+    draft.write_at(strip.first_row * row_bytes, bytes)
+  })
+}
+
+// `bytes` has to start as zeros.
+simd fn encode(verdicts: [Verdict], line: [Span], edit bytes: [u8]) {
+  require bytes.size == verdicts.size * pixel_bytes
+
+  for span in line {
+    for column in Int(span.start)..span.end {
+      bytes.store_le32(
+        column * pixel_bytes,
+        if verdicts[column].was_forest() { span.site } else { 0 },
+      )
+    }
+  }
+}
