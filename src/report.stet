@@ -95,21 +95,54 @@ inline fn format_line(
 
 pub fn write_sites<E>(listed: [Site], pixel_area: F64, grid: MapGrid?, add: fn([u8]) fails E) {
   add("site,hectares,damaged,cleared,unseen,canopy_lost,x,y,top,left,bottom,right\n")
+
+  // A long list is nearly all small sites, so their areas are only formatted once.
+  small_areas = List.filled_by(256, pixels => hectares(pixels, pixel_area))
   write_pages(listed.size, add, (start, end, edit page) => {
     page.clear()
-    for i in start..end { page.extend(site_line(i + 1, listed[i], pixel_area, grid)) }
+    for i in start..end {
+      format_site(i + 1, listed[i], pixel_area, small_areas, grid, edit page)
+    }
   })
 }
 
-fn site_line(number: Size, site: Site, pixel_area: F64, grid: MapGrid?) -> Text {
-  var line = "{number}"
+fn format_site(
+  number: Size,
+  site: Site,
+  pixel_area: F64,
+  small_areas: [Text],
+  grid: MapGrid?,
+  edit page: List<u8>,
+) {
+  page.extend_number(number, 10)
   for pixels in [site.forest(), site.damaged, site.cleared, site.unseen] {
-    line.add(",{hectares(pixels, pixel_area)}")
+    page.push(',')
+    if small_areas.get(pixels) is some(area) {
+      page.extend(area)
+    } else {
+      page.extend(hectares(pixels, pixel_area))
+    }
   }
 
-  line.add(",{canopy_lost(site.total_fall, pixel_area)},{place_of(site, grid)}")
-  line.add(",{site.top},{site.left},{site.bottom},{site.right}\n")
-  line
+  page.push(',')
+  page.extend(canopy_lost(site.total_fall, pixel_area))
+
+  gap = site.worst else panic("a listed site has some loss")
+  if grid?.center(gap.row, gap.column) is some((x, y)) {
+    for value in [x, y] {
+      page.push(',')
+      format_coordinate(value, edit page)
+    }
+  } else {
+    page.extend(",,")
+  }
+
+  for bound in [site.top, site.left, site.bottom, site.right] {
+    page.push(',')
+    page.extend_number(bound, 10)
+  }
+
+  page.push('\n')
 }
 
 // With Landsat's pixels, a tenth of these end in half a square meter. That's exact as a float
@@ -119,16 +152,13 @@ fn canopy_lost(total_fall: Int, pixel_area: F64) -> Text {
   (square_meters / square_meters_per_hectare).to_fixed(4)
 }
 
-// The columns x and y.
-fn place_of(site: Site, grid: MapGrid?) -> Text {
-  gap = site.worst else panic("a listed site has some loss")
-  (x, y) = grid?.center(gap.row, gap.column) else return ","
-  "{coordinate(x)},{coordinate(y)}"
-}
-
-fn coordinate(value: F64) -> Text {
-  text = value.to_fixed(6).without_trailing_zeros()
-  if text == "-0" { "0" } else { text }
+fn format_coordinate(value: F64, edit page: List<u8>) {
+  if value.to_int() is some(whole) and F64(whole) == value {
+    page.extend_number(whole, 10)
+  } else {
+    text = value.to_fixed(6).without_trailing_zeros()
+    page.extend(if text == "-0" { "0" } else { text })
+  }
 }
 
 // Accounts for every pixel, so that a reader sees how much couldn't be judged.
