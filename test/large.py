@@ -1,5 +1,5 @@
 #!/usr/bin/env python3
-"""Runs the built program, $PROGRAM, on two large noisy images whose patches are known.
+"""Runs the built program, $PROGRAM, on two large noisy images whose patches and sites are known.
 
 It covers what the simulated tests can't: real vector instructions, every core, and patches that
 cross strips and sections. Pass 7800 as the side for a whole Landsat scene, which takes 2 GB of disk.
@@ -110,6 +110,34 @@ def check_compare():
     assert counts == [0, intact, SIDE, blocks * 1500, 0, cloudy, blocks * 300, 0], counts
 
 
+def check_sites():
+    def sites(reach):
+        lines = run("sites", "before.img", "after.img", "--reach", str(reach)).splitlines()[1:]
+        rows = [line.split(",") for line in lines]
+        with open("out/sites.img", "rb") as image:
+            numbers = collections.Counter(array.array("I", image.read()))
+
+        # The map has each site's forest, and its coordinates are those of a loss pixel.
+        assert sum(numbers.values()) == SIDE * SIDE and len(numbers) == len(rows) + 1
+        for number, row in enumerate(rows, 1):
+            assert row[:2] == [str(number), f"{numbers[number] * 0.09:.4f}"], row
+            y, x = (-int(row[7]) - 15) // 30, (int(row[6]) - 15) // 30
+            assert any(kind in (DAMAGED, BARE) and 0 <= x - left < width for kind, left, width in second_date(y))
+        return [(*(round(float(area) / 0.09) for area in row[2:5]), *map(int, row[8:])) for row in rows]
+
+    blocks, last, trail_end = SIDE // 100, SIDE - 1, 10 + (SIDE - 1) // 2
+    assert sites(1) == [(SIDE, 0, 0, 0, 9, last, trail_end + 1)] + [
+        (0, 1500, 0, top - 1, SIDE - 301, min(top + 30, last), SIDE - 250) for top in range(70, SIDE, 100)
+    ]
+
+    # The longest reach joins the clearings, and takes in the clouds and the roofs.
+    unseen = (blocks * 34 - 2) * 44 + blocks * 300
+    assert sites(255) == [
+        (0, blocks * 1500, unseen, 0, SIDE - 555, last, last),
+        (SIDE, 0, 0, 0, 0, last, trail_end + 255),
+    ]
+
+
 def check_unmix():
     run("unmix", "after.img")
     with open("out/shares.img", "rb") as shares, open("after.img", "rb") as image:
@@ -137,4 +165,5 @@ with open("colors.csv", "w") as file:
 write_image("before", "bsq", lambda row: [])
 write_image("after", "bil", second_date)
 check_compare()
+check_sites()
 check_unmix()

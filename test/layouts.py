@@ -5,12 +5,15 @@ The proofs stop at the pixels that were read, and at each core's own section. Th
 it compares all of the output with a plain model's, for images and masks of many strips and sections.
 """
 import array
+import collections
 import itertools
 import os
 import random
 import subprocess
 
 WIDTH, HEIGHT, MARGIN = 701, 411, 2
+MAP_INFO = "UTM, 1, 1, 600000, 9500000, 30, 30, 21, South"
+MASKS = ["--clouds-before", "a-mask.img", "--clouds-after", "b-mask.img"]
 COLORS = {
     "leaves": [120, 480, 170, 6250, 2400, 680],
     "dead_wood": [1510, 1600, 1420, 3050, 7700, 1980],
@@ -89,6 +92,42 @@ def plain_list(grid):
     return ["patch,class,pixels,hectares,top,left,bottom,right"] + lines
 
 
+def cover(kind):
+    leaves, _, _, shade = SHARES[kind]
+    return 1000 * leaves // (1000 - shade)
+
+
+def plain_sites(grid, before, after, reach, min_loss):
+    """Returns the list's lines, the hectares in sites and scattered, and the map."""
+    kinds = zip(PIXELS, before[0], after[0])
+    falls = {pixel: cover(was) - cover(now) for pixel, was, now in kinds if grid[pixel] in CLASSES[2:4]}
+    left, sites = {pixel for loss in falls for pixel in square(*loss, reach) if pixel in grid}, []
+    for first in falls:
+        if first in left:
+            left.remove(first)
+            ground = [first]
+            for member in ground:
+                touching = left.intersection(square(*member, 1))
+                left -= touching
+                ground += touching
+            sites.append((ground, sorted(pixel for pixel in ground if pixel in falls)))
+    listed = sorted((site for site in sites if len(site[1]) >= min_loss), key=lambda site: -len(site[1]))
+
+    lines, numbers = ["site,hectares,damaged,cleared,unseen,canopy_lost,x,y,top,left,bottom,right"], {}
+    for number, (ground, losses) in enumerate(listed, 1):
+        counts = collections.Counter(grid[pixel] for pixel in ground)
+        groups = [CLASSES[1:4], ["damaged"], ["cleared"], QUALITIES[1:]]
+        areas = ",".join(f"{sum(counts[kind] for kind in group) * 0.09:.4f}" for group in groups)
+        canopy = (9 * sum(map(falls.get, losses)) + 5) // 10 / 10_000
+        (row, column), (rows, columns) = max(losses, key=falls.get), zip(*ground)
+        bounds = f"{min(rows)},{min(columns)},{max(rows)},{max(columns)}"
+        lines.append(f"{number},{areas},{canopy:.4f},{600015 + 30 * column},{9499985 - 30 * row},{bounds}")
+        numbers |= {pixel: number for pixel in ground if grid[pixel] in CLASSES[1:4]}
+    in_sites = sum(len(losses) for _, losses in listed)
+    totals = [["in_sites", f"{in_sites * 0.09:.4f}"], ["scattered", f"{(len(falls) - in_sites) * 0.09:.4f}"]]
+    return lines, totals, [numbers.get(pixel, 0) for pixel in PIXELS]
+
+
 def write(name, bands, data_type, interleave, byte_order, extra=""):
     samples = array.array("B" if data_type == 1 else "H")
     if interleave == "bip":
@@ -110,7 +149,7 @@ def write(name, bands, data_type, interleave, byte_order, extra=""):
 def write_date(name, date, interleave, byte_order, data_type, mask_type):
     kinds, marks = date
     bands = [[LEVELS[kind][band] for kind in kinds] for band in range(6)]
-    write(name, bands, data_type, interleave, byte_order, "data ignore value = 12345\n")
+    write(name, bands, data_type, interleave, byte_order, f"data ignore value = 12345\nmap info = {{{MAP_INFO}}}\n")
     gap = {1: 255, 2: -9999, 12: 2}[mask_type]
     values = {"clear": [0], "cloud": [1, 128] if mask_type == 1 else [1, 256, 512], "gap": [gap % 65536]}
     mask = [random.choice(values[mark]) for mark in marks]
@@ -123,14 +162,22 @@ def run(*arguments):
 
 
 def check_compare(grid, lines):
-    masks = ["--clouds-before", "a-mask.img", "--clouds-after", "b-mask.img"]
-    result = run("compare", "a.img", "b.img", *masks, "--pixel-size", "30")
+    result = run("compare", "a.img", "b.img", *MASKS, "--pixel-size", "30")
     assert result.stdout.splitlines() == lines
     classes = list(grid.values())
     totals = [[kind, f"{classes.count(kind) * 0.09:.4f}"] for kind in CLASSES]
     assert [line.split()[:2] for line in result.stderr.splitlines()] == totals, result.stderr
     with open("out/change.img", "rb") as image:
         assert image.read() == bytes(map(CLASSES.index, classes))
+
+
+def check_sites(reach, min_loss, expected):
+    lines, totals, numbers = expected
+    result = run("sites", "a.img", "b.img", *MASKS, "--reach", str(reach), "--min-loss", str(min_loss))
+    assert result.stdout.splitlines() == lines
+    assert [line.split()[:2] for line in result.stderr.splitlines()[len(CLASSES) :]] == totals, result.stderr
+    with open("out/sites.img", "rb") as image:
+        assert list(array.array("I", image.read())) == numbers
 
 
 def check_unmix(date):
@@ -148,6 +195,7 @@ with open("colors.csv", "w") as file:
 before, after = any_date(damaged=10), any_date(damaged=300)
 grid = plain_map(before, after)
 lines = plain_list(grid)
+groupings = {(reach, least): plain_sites(grid, before, after, reach, least) for reach, least in [(0, 3), (1, 10)]}
 
 # Each layout is used on both dates, and the two dates never share one.
 layouts = [
@@ -163,4 +211,6 @@ for first, second in zip(layouts, layouts[1:] + layouts[:1]):
     write_date("a", before, *first)
     write_date("b", after, *second)
     check_compare(grid, lines)
+    for grouping, expected in groupings.items():
+        check_sites(*grouping, expected)
     check_unmix(after)
