@@ -39,7 +39,7 @@ pub spec fn Method.verdict(self, before: Pixel, after: Pixel) -> Verdict {
   change_of(@shares_of(before), @shares_of(after), @thresholds)
 }
 
-spec fn Method.shares_of(self, pixel: Pixel) -> Shares { @solver.fit_of(pixel.samples).shares }
+pub spec fn Method.shares_of(self, pixel: Pixel) -> Shares { @solver.fit_of(pixel.samples).shares }
 
 spec fn change_of(before: Shares, after: Shares, thresholds: Thresholds) -> Verdict {
   (lit_before, lit_after) = (1000 - before.shade, 1000 - after.shade)

@@ -3,7 +3,7 @@ import ./change { Verdict }
 import ./change_map { MapWriter, wrote_all, wrote_only }
 import ./falls { Fall }
 import ./images { Capture }
-import ./kept_rows { Row }
+import ./kept_rows { Row, are_kept }
 import ./margin { Margin, is_widened }
 import ./output { Draft }
 import ./patches { Finder }
@@ -49,6 +49,11 @@ pub fn Section.survey(
     wrote_all(first_pixel, first_pixel + end_to_end(result.finder.rows).size)
   }
 
+  // So do the rows that are kept.
+  claim if succeeds {
+    are_kept(result.kept, if keeps_rows { result.finder.rows } else { [] })
+  }
+
   header = before.image.header
   width = header.width
   var judge = Judge { first: Pixels.new(header), second: Pixels.new(after.image.header) }
@@ -74,6 +79,7 @@ pub fn Section.survey(
 
     invariant are_widened(finder.rows, margin.seen, part.first_row - top, cloud_margin)
     invariant is_writing(writer, first_pixel, finder.rows, map is not none)
+    invariant are_kept(kept, if keeps_rows { finder.rows } else { [] })
 
     verdicts = judge.strip(before, after, sieve, strip)
     if keeps_rows {
@@ -91,6 +97,7 @@ pub fn Section.survey(
         == if row == bottom { part.end() } else { max(part.first_row, row - cloud_margin) }
       invariant are_widened(finder.rows, margin.seen, part.first_row - top, cloud_margin)
       invariant is_writing(writer, first_pixel, finder.rows, map is not none)
+      invariant are_kept(kept, if keeps_rows { finder.rows } else { [] })
 
       spec seen = margin.seen
       line = verdicts.chunk(row - strip.first_row, width)
@@ -107,6 +114,7 @@ pub fn Section.survey(
           and finder.row >= row - cloud_margin
         invariant are_widened(finder.rows, margin.seen, part.first_row - top, cloud_margin)
         invariant is_writing(writer, first_pixel, finder.rows, map is not none)
+        invariant are_kept(kept, if keeps_rows { finder.rows } else { [] })
 
         margin.widen(u8(row - finder.row), edit widened)
         spec earlier = finder.rows

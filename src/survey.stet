@@ -3,7 +3,7 @@ import cores
 import ./change { Verdict }
 import ./envi { Header }
 import ./images { Capture, all_line_up }
-import ./kept_rows { Row }
+import ./kept_rows { Row, are_kept }
 import ./output { Draft }
 import ./patch_list { PatchList }
 import ./patches { Finder, Found }
@@ -21,6 +21,7 @@ pub type Survey {
   regions: ProofOnly<List<Region>>,
 }
   claim every verdict: Verdict { @totals[Int(verdict)] == pixels_with(@rows, verdict) }
+  claim @kept.size < @rows.size or are_kept(@kept, @rows)
   // Every intact, damaged or cleared pixel is in exactly one patch, with all that it touches.
   claim is_permutation(@patches.all, @regions.map(region => region.patch))
   claim is_partition(@regions, @rows) and are_whole(@regions, @rows)
@@ -30,7 +31,8 @@ pub type Survey {
   }
 
 fn Survey.new(take finder: Finder, take kept: List<Row>) -> Survey {
-  claim result.rows == (old finder).rows
+  proved require kept.size < finder.rows.size or are_kept(kept, finder.rows)
+  claim result.rows == (old finder).rows and result.kept.size == (old kept).size
 
   (totals, rows) = (finder.totals, finder.rows)
   Found { patches, regions } = finder.finish()
@@ -79,24 +81,30 @@ fn Survey.in_sections(
   keeps_rows: Bool = false,
 ) -> Survey {
   claim if succeeds { result.rows.size == before.image.header.height }
+  claim if succeeds and keeps_rows { are_kept(result.kept, result.rows) }
 
   header = before.image.header
   Joined { finder, kept } = cores.fold(
     Strip.whole(header).cut(section_rows),
     :in_order,
     Joined { finder: Finder.new(header.width, first_row: 0), kept: [] },
-    part => Section.survey(before, after, sieve, cloud_margin, map, part, keeps_rows),
+    part => {
+      section = Section.survey(before, after, sieve, cloud_margin, map, part, keeps_rows)
+      Joined { finder: take section.finder, kept: take section.kept }
+    },
     (edit above, take below) => above.append(take below),
   )
 
   if finder.row != header.height { panic("the sections cover the image") }
+  if keeps_rows and kept.size != header.height { panic("each section kept its rows") }
   Survey.new(finder, kept)
 }
 
-// The sections so far.
+// One section, or several in a row.
 type Joined { finder: Finder, kept: List<Row> }
+  claim @kept.size < @finder.rows.size or are_kept(@kept, @finder.rows)
 
-fn Joined.append(edit self, take below: Section) {
+fn Joined.append(edit self, take below: Joined) {
   @finder.append(take below.finder)
   @kept.append(take below.kept)
 }
