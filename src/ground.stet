@@ -12,6 +12,10 @@ pub spec fn covers(line: [Span], column: Int) -> Bool {
   any span in line { span.has(column) }
 }
 
+pub spec fn has_site(line: [Span], column: Int, number: Int) -> Bool {
+  any span in line { span.has(column) and span.site == number }
+}
+
 // Whether the spans go from the left, and none is empty, or overlaps or touches another.
 pub spec fn are_apart(line: [Span], width: Int) -> Bool {
   (every span in line { span.start < span.end <= width }) and every j in 0..line.size {

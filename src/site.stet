@@ -4,6 +4,9 @@ import ./falls { Fall }
 
 pub data Gap { row: u32, column: u32, fall: Fall }
 
+// A pixel of a site's ground. Its fall is 0 unless it's loss.
+pub spec data Plot { row: Int, column: Int, verdict: Verdict, fall: Int }
+
 pub type Site {
   // These count pixels.
   pub readonly intact: Int = 0,
@@ -17,9 +20,32 @@ pub type Site {
   pub readonly left: u32 = u32.max_value(),
   pub readonly bottom: u32 = 0,
   pub readonly right: u32 = 0,
+  pub readonly plots: ProofOnly<List<Plot>> = proof_only([]),  // every pixel that was added
 }
+  // Ground that couldn't be judged only counts as unseen, and never gives the coordinates.
+  claim @intact == @plots.count(plot => plot.verdict == :intact)
+  claim @damaged == @plots.count(plot => plot.verdict == :damaged)
+  claim @cleared == @plots.count(plot => plot.verdict == :cleared)
+  claim @unseen == @plots.count(plot => plot.verdict.is_set_aside())
+  claim @total_fall
+    == @plots.sum(plot => if plot.verdict is :damaged | :cleared { plot.fall } else { 0 })
+  claim if @worst is some(gap) {
+    any plot in @plots {
+      plot.verdict is :damaged | :cleared
+        and plot.row == gap.row
+        and plot.column == gap.column
+        and plot.fall == gap.fall
+    }
+  }
+  claim every plot in @plots {
+    if plot.verdict is :damaged | :cleared { @worst is some(gap) and plot.fall <= gap.fall }
+  }
 
-pub fn Site.new() -> Site { Site {} }
+pub fn Site.new() -> Site {
+  claim result.plots == []
+
+  Site {}
+}
 
 pub fn Site.loss(self) -> Int { @damaged + @cleared }
 
@@ -27,6 +53,10 @@ pub fn Site.forest(self) -> Int { @intact + @damaged + @cleared }
 
 // Pixels have to be added row by row. `fall` only counts if this one is loss.
 pub inline fn Site.add(edit self, row: u32, column: u32, verdict: Verdict, fall: Fall) {
+  claim @plots == old @plots + [Plot { row, column, verdict, fall }]
+  claim @damaged + @cleared == old @damaged + old @cleared + Int(verdict.is_loss())
+
+  @plots = proof_only(@plots + [Plot { row, column, verdict, fall }])
   @intact += Int(verdict == :intact)
   @damaged += Int(verdict == :damaged)
   @cleared += Int(verdict == :cleared)

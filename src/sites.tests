@@ -1,5 +1,4 @@
 import random
-import ./change { Verdict }
 import ./plain_sites { Land, Place, any_land, any_reach }
 
 fn expect_tally(site: Site, land: Land, losses: [Place], reach: u8) {
