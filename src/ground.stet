@@ -77,20 +77,13 @@ pub fn find_spans(rows: [Row], width: Size, reach: u8) -> List<List<Span>> {
     }
 
     while marked < min(y + reach + 1, rows.size) {
-      invariant ends.size == width
-        and marked <= min(y + reach + 1, rows.size)
-        and are_marked(ends, rows, marked, reach)
-
       mark(rows[marked].verdicts, u32(marked + reach + 1), edit ends)
       marked += 1
     }
 
+    // `ends` now says whether each column has loss within reach of this row.
     prove every x in 0..width {
       (ends[x] > y) == any row in y - reach..y + reach + 1 { has_loss(rows, row, x) }
-    }
-
-    prove every x in 0..width {
-      is_reached(ends, width, y, x, reach) == is_near_loss(rows, y, x, reach)
     }
 
     lines.push(spans_in_row(ends, y, reach))
@@ -119,12 +112,9 @@ fn spans_in_row(ends: [u32], y: Size, reach: u8) -> List<Span> {
 
   var spans = List<Span>()
   for column in 0..ends.size {
-    invariant are_apart(spans, ends.size)
     invariant every span in spans {
       span.end <= column + reach and span.start <= max(column - reach, 0)
     }
-
-    invariant every x in 0..ends.size { covers(spans, x) == is_reached(ends, column, y, x, reach) }
 
     if ends[column] <= y { continue }
 

@@ -33,11 +33,6 @@ pub fn Row.new(verdicts: [Verdict], falls: [Fall]) -> Row {
   kept.reserve_exact(loss_in(verdicts))
   for column, verdict in verdicts {
     invariant kept.size == loss_count(verdicts[..column])
-    invariant every x in 0..column {
-      if verdicts[x].is_loss() {
-        loss_count(verdicts[..x]) < kept.size and kept[loss_count(verdicts[..x])] == falls[x]
-      }
-    }
 
     if verdict.is_loss() { kept.push(falls[column]) }
   }

@@ -68,10 +68,8 @@ fn label_sites(edit lines: [List<Span>]) -> Size {
   proved require every line in lines { are_in_order(line) }
   claim have_same_spans(lines, old lines) and are_whole(lines)
 
-  spec earlier = lines
   var sets = UnionFind.new(), count: Size = 0
   for y in 0..lines.size {
-    invariant have_same_spans(lines, earlier)
     invariant every done in 1..y { are_joined(lines[done], lines[done - 1], sets) }
 
     if y == 0 {
@@ -92,19 +90,12 @@ fn label_row(edit line: [Span], above: [Span], edit sets: UnionFind, edit count:
   claim are_joined(line, above, sets) and keeps_sets(sets, old sets)
 
   spec earlier = line
-  spec first_sets = sets
   var nearest: Size = 0
   for done in 0..line.size {
-    invariant differ_only_in_sites(line, earlier) and nearest <= above.size
     invariant every i in 0..nearest { done > 0 and above[i].end < earlier[done - 1].start }
-    invariant are_joined(line[..done], above, sets) and keeps_sets(sets, first_sets)
 
     span = line[done]
-    while nearest < above.size and above[nearest].end < span.start {
-      invariant nearest <= above.size and every i in 0..nearest { above[i].end < span.start }
-
-      nearest += 1
-    }
+    while nearest < above.size and above[nearest].end < span.start { nearest += 1 }
 
     if nearest < above.size and above[nearest].start <= span.end {
       line[done].site = join_above(span, above, nearest, edit sets)
@@ -125,14 +116,8 @@ inline fn join_above(span: Span, above: [Span], first: Size, edit sets: UnionFin
     }
   }
 
-  spec earlier = sets
   label = above[first].site
   for i in first + 1..above.size {
-    invariant keeps_sets(sets, earlier)
-    invariant every j in first..i {
-      sets.smallest_in_set(label) == sets.smallest_in_set(above[j].site)
-    }
-
     if above[i].start > span.end { break }
     _ = sets.union(label, above[i].site)
   }

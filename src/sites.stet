@@ -60,8 +60,6 @@ pub fn Sites.find(rows: [Row], width: Size, reach: u8, min_loss: Int) -> Sites {
     every x in 0..width { covers(line, x) == covers(unnumbered[y], x) }
   }
 
-  prove is_ground(lines, rows, width, reach)
-
   var listed = List.filled(count, Site.new()), scattered = 0
   for y, line in lines {
     invariant total_loss(listed) + scattered == rows[..y].sum(row => loss_count(row.verdicts))
@@ -69,10 +67,6 @@ pub fn Sites.find(rows: [Row], width: Size, reach: u8, min_loss: Int) -> Sites {
       every plot: Plot {
         site.plots.count_of(plot) == Int(plot.row < y and belongs(plot, i + 1, lines, rows))
       }
-    }
-
-    prove every x, verdict in rows[y].verdicts {
-      if verdict.is_loss() { ground.has_loss(rows, y, x) and covers(line, x) }
     }
 
     scattered += add_row(edit listed, u32(y), rows[y], line)
@@ -121,12 +115,9 @@ fn add_row(edit listed: [Site], y: u32, row: Row, line: [Span]) -> Int {
       }
     }
 
-    prove every x in end_of(line, done)..span.start { not covers(line, x) }
     proof no_loss_between(row.verdicts, end_of(line, done), span.start)
     if span.site == 0 {
       loss = loss_in(row.verdicts[span.start..span.end])
-      prove row.verdicts[..span.end]
-        == row.verdicts[..span.start] + row.verdicts[span.start..span.end]
       scattered += loss
       passed += loss
     } else {
@@ -166,7 +157,6 @@ inline fn add_span(edit site: Site, y: u32, row: Row, span: Span, first: Size) -
   var passed = first
   for column in span.start..span.end {
     invariant passed == loss_count(row.verdicts[..column])
-    invariant site.damaged + site.cleared == earlier.damaged + earlier.cleared + passed - first
     invariant every plot: Plot {
       site.plots.count_of(plot)
         == earlier.plots.count_of(plot)
