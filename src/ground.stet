@@ -1,4 +1,6 @@
 // Finds the ground that sites are made of: the squares around the loss pixels.
+part proofs/ground
+
 import ./change { Verdict }
 import ./kept_rows { Row }
 
@@ -42,21 +44,6 @@ pub spec fn is_ground(lines: [List<Span>], rows: [Row], width: Int, reach: Int) 
     are_apart(line, width)
       and every x in 0..width { covers(line, x) == is_near_loss(rows, y, x, reach) }
   }
-}
-
-// Whether `ends` is right for the rows above `marked`.
-spec fn are_marked(ends: [u32], rows: [Row], marked: Int, reach: Int) -> Bool {
-  every x, end in ends {
-    end <= marked + reach
-      and (end == 0 or has_loss(rows, end - reach - 1, x))
-      and every y in 0..marked {
-        if has_loss(rows, y, x) { y + reach < end }
-      }
-  }
-}
-
-spec fn is_reached(ends: [u32], done: Int, y: Int, x: Int, reach: Int) -> Bool {
-  any column in x - reach..x + reach + 1 { 0 <= column < min(done, ends.size) and ends[column] > y }
 }
 
 // Returns each row's spans, from the left, with no sites yet. The work doesn't grow with `reach`.

@@ -1,4 +1,6 @@
 // Groups the ground's spans into sites, and numbers those that are to be listed.
+part proofs/numbering
+
 import graph { UnionFind }
 import ./ground { Span, are_apart }
 import ./kept_rows { Row, loss_in }
@@ -9,7 +11,7 @@ spec fn differ_only_in_sites(line: [Span], earlier: [Span]) -> Bool {
   }
 }
 
-pub spec fn have_same_spans(lines: [List<Span>], earlier: [List<Span>]) -> Bool {
+spec fn have_same_spans(lines: [List<Span>], earlier: [List<Span>]) -> Bool {
   lines.size == earlier.size and every y, line in lines { differ_only_in_sites(line, earlier[y]) }
 }
 
@@ -26,28 +28,6 @@ pub spec fn are_whole(lines: [List<Span>]) -> Bool {
     }
   }
 }
-
-spec fn are_joined(line: [Span], above: [Span], sets: UnionFind) -> Bool {
-  every span in line {
-    every other in above {
-      if touch(span, other) {
-        sets.smallest_in_set(span.site) == sets.smallest_in_set(other.site)
-      }
-    }
-  }
-}
-
-spec fn keeps_sets(sets: UnionFind, earlier: UnionFind) -> Bool {
-  every a: Int {
-    every b: Int {
-      if earlier.smallest_in_set(a) == earlier.smallest_in_set(b) {
-        sets.smallest_in_set(a) == sets.smallest_in_set(b)
-      }
-    }
-  }
-}
-
-spec fn are_in_order(line: [Span]) -> Bool { are_apart(line, 1 << 32) }
 
 // Sets each span's site, and returns how many sites have at least `min_loss` loss pixels.
 pub fn number_sites(edit lines: [List<Span>], rows: [Row], min_loss: Int) -> Size {

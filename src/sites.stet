@@ -1,4 +1,6 @@
 // Finds an image's logging sites, and adds up each one's harm.
+part proofs/sites
+
 import ./change { Verdict }
 import ./ground { Span, are_apart, covers, has_site, is_ground }
 import ./kept_rows { Row, loss_count, loss_in }
@@ -127,19 +129,6 @@ fn add_row(edit listed: [Site], y: u32, row: Row, line: [Span]) -> Int {
 
   proof no_loss_between(row.verdicts, end_of(line, line.size), row.verdicts.size)
   scattered
-}
-
-// The column after the first `count` spans.
-spec fn end_of(line: [Span], count: Int) -> Int {
-  if 0 < count <= line.size { line[count - 1].end } else { 0 }
-}
-
-proof fn no_loss_between(verdicts: [Verdict], from: Int, to: Int) {
-  require 0 <= from <= to <= verdicts.size, every x in from..to { not verdicts[x].is_loss() }
-  decreases to - from
-  claim loss_count(verdicts[..to]) == loss_count(verdicts[..from])
-
-  if from < to { no_loss_between(verdicts, from, to - 1) }
 }
 
 // `first` is the number of loss pixels left of the span. Returns that up to its end.
