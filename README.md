@@ -8,6 +8,7 @@ reveals selective logging, which changes only part of each pixel.
     stet build -o tmp/forest
     python3 demo/make_scene.py tmp/demo
     tmp/forest compare tmp/demo/before.img tmp/demo/after.img --colors demo/colors.csv --out tmp/demo
+    tmp/forest sites tmp/demo/before.img tmp/demo/after.img --colors demo/colors.csv --out tmp/demo
     tmp/forest unmix tmp/demo/after.img --colors demo/colors.csv --out tmp/demo
 
 `compare` prints the patches as CSV, largest first. The last four columns are a patch's first and
@@ -22,6 +23,13 @@ last row and column, counted from 0. Here the damaged patch is a logging road wi
 
 Totals go to standard error, and include the ground that couldn't be judged. With `--out` it also
 saves a map, change.img, whose header names and colors its classes.
+
+`sites` judges the pixels just as `compare` does, with all of its options and refusals, and prints a
+line for each logging operation, with the most loss first (see [Sites](#sites)):
+
+    site,hectares,damaged,cleared,unseen,canopy_lost,x,y,top,left,bottom,right
+    1,173.2500,0.0000,162.0000,0.0000,129.5735,600105,9496715,105,0,159,70
+    2,152.7300,45.0000,5.8500,0.2700,14.6057,601485,9498065,35,0,103,170
 
 `unmix` saves shares.img, with six 16-bit bands: leaves, dead wood, soil and shade in thousandths,
 the rounded fit error, and a quality (0 good, 1 no data, 2 cloudy, 3 bad fit, 4 dark).
@@ -71,6 +79,26 @@ the leaves' thousandths of the part that isn't shade. The first row that applies
 Pixels of one class that touch at a side or a corner are one patch. The default limits haven't been
 checked against field data.
 
+## Sites
+
+*Loss* means damaged or cleared. Each loss pixel covers a square that goes `--reach` pixels out on
+every side (0 to 255, and 1 by default). Squares that overlap, or touch at a side or a corner, are
+one site, and their pixels are its *ground*. A site is listed if it has at least `--min-loss` loss
+pixels (10 by default). Sites with equal loss go by their first loss pixels, row by row.
+
+| Column | What it holds |
+|-|-|
+| `hectares` | the forest on its ground: intact, damaged and cleared together |
+| `damaged`, `cleared` | those parts of it |
+| `unseen` | its hectares that are cloudy, no_data, bad_fit or dark, where there may be more loss |
+| `canopy_lost` | each loss pixel's hectares times its *fall*, added up. The fall is the first date's leaf cover less the second's, each rounded down to a thousandth |
+| `x`, `y` | the center of the first loss pixel that has the greatest fall, in the map's own units. They're empty if `map info` is missing, is rotated or lacks a usable number |
+| `top`, `left`, `bottom`, `right` | its ground's first and last row and column, counted from 0 |
+
+After `compare`'s totals, standard error has `in_sites`, the hectares of loss in the listed sites,
+and `scattered`, those in the rest. With `--out` it saves sites.img, and no change map. That has an
+unsigned 32-bit number for each pixel: a listed site's number on its forest, and 0 everywhere else.
+
 ## Speed
 
 These times are for whole Landsat scenes (7,800 by 7,800 pixels, six bands, with cloud masks) that
@@ -79,10 +107,13 @@ are in the disk cache, on four cores with AVX-512. They include syncing the save
 | Command | Time | Memory |
 |-|-|-|
 | `compare`, saving a map and listing 300,000 patches | 0.2 s, or 0.24 s with AVX2 | 14 MB |
+| `sites`, saving a map, at any reach | 0.6 to 0.8 s | 130 MB |
 | `unmix` | 0.47 s, which is how long the disk takes to write 730 MB | 6 MB |
 
-Memory grows with the number of patches: 8 million single pixels take 0.5 s and 50 MB. To time a
-season of six pairs, which needs 15 GB of disk:
+Memory grows with the number of patches: 8 million single pixels take 0.5 s and 50 MB. `sites` also
+keeps a byte for every pixel, and two more for each loss pixel. Its worst case is listing 15 million
+lone pixels with `--reach 0 --min-loss 1`, which takes 3.5 s and 1.5 GB, before any time to store the
+list. To time `compare` and `unmix` on a season of six pairs, which needs 15 GB of disk:
 
     python3 demo/make_season.py tmp/season
     python3 demo/time_season.py tmp/forest tmp/season tmp/out
@@ -91,7 +122,7 @@ Two shortcuts save most of the work, and both leave room for rounding so as to c
 
 - The solver tries the four subsets that have both leaves and shade first, and the other eleven only
   if those leave any doubt.
-- `compare` *sifts* its pixels. It settles those that are missing or cloudy, and those that an
+- `compare` and `sites` *sift* pixels. They settle those that are missing or cloudy, and those that an
   estimate shows to be well inside intact or not_forest. The rest get the *full fit*.
 
 ## What's proved, and what's tested
@@ -124,14 +155,23 @@ Proved, for every input:
   hang together. This holds through the joining of sections and the packing of small patches.
 - **Totals.** Each class's total is its number of pixels, and if it has patches, their sizes add up
   to that. A patch's line has its number, class, pixel count and exact bounds.
+- **Sites.** They're made from the same classes as the totals, margins included. The ground is
+  exactly the loss pixels' squares, and ground that touches is never split between sites. No ground
+  belongs to two sites, and each listed site counts each of its pixels once. The loss in listed
+  sites and the scattered loss add up to all of the loss.
+- **A site's harm.** Its forest counts only intact, damaged and cleared pixels, and ground that
+  couldn't be judged counts only as unseen. Only its loss pixels add to its fall, and the pixel
+  that's chosen for its coordinates is one of them, with the greatest fall. A fall is measured as the
+  difference of the two rounded covers.
 - **Refusals.** An image is only opened if its file is as long as its header says. Images and
   masks are only used together if they have one size, and no two were found to be in different
-  places. Without `--same-units`, two dates are only compared if each band's gain and offset were
-  found to agree, and that check refuses no others.
+  places. Without `--same-units`, two dates are only compared if their gains, offsets and scale
+  factors were found to agree, and that check refuses no others.
 
 Checked as it runs, with a panic if it's ever false:
 
-- The sections are joined in order, with no gap, down to the image's last row.
+- The sections are joined in order, with no gap, down to the image's last row. For `sites`, each
+  of those rows was kept.
 - A small patch fits the four bytes that it's packed into.
 
 Only tested:
@@ -144,13 +184,16 @@ Only tested:
   pixels that are as near to each limit as they can be.
 - Reading the right date's pixels, mask and no-data values from their files, parsing headers,
   comparing map info and projections, and turning the options into limits.
-- Reading the lists of gains and offsets, with their defaults, and whether two numbers agree.
+- Reading the gains, offsets and scale factors, with their defaults, and whether two numbers agree.
 - That every section that writes to the map is also joined into the list, and where `unmix` puts
   each run of pixels in its file.
 - The order of the list and of its pages, the hectares, the text of the totals, and saved headers.
+- That squares that don't meet stay separate sites, which sites are listed, and their order. Also a
+  site's bounds, ties for the greatest fall, and that each measured fall stays with its own pixel.
+- Map coordinates, the text of the list of sites, and their map.
 - That an input is never overwritten, and saving safely.
 
-The claims are in the code that they're about. src/pixel_fit.stet and src/regions.stet define their
-terms, and src/proofs/ has only what the proofs need.
+The claims are in the code that they're about. src/pixel_fit.stet, src/regions.stet and
+src/ground.stet define their terms, and src/proofs/ has only what the proofs need.
 
 All of the test images are made up. It hasn't been tried on real satellite data, or with GDAL itself.
