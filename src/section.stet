@@ -100,6 +100,11 @@ pub fn Section.survey(
       invariant are_kept(kept, if keeps_rows { finder.rows } else { [] })
 
       spec seen = margin.seen
+
+      // Each row that's finished has had all of its margin.
+      prove finder.rows.size == 0
+        or part.first_row - top + finder.rows.size + cloud_margin <= seen.size
+
       line = verdicts.chunk(row - strip.first_row, width)
       margin.add(line)
       proof later_rows_are_too_far(finder.rows, seen, copy line, part.first_row - top, cloud_margin)
