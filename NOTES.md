@@ -1,8 +1,9 @@
 # Notes
 
 ## Open questions about the spec
-- **Is a pixel size of 0 or less in `map info` usable?** It's taken not to be, so `sites` leaves `x`
-  and `y` empty. Some programs may write a negative height for an image whose top is south.
+- **Should a window of a rotated scene keep its `map info`?** It's left out, unless the window begins
+  at row 0 and column 0. The program never applies a rotation, for `x` and `y` either, and a map with
+  no place is safer than one in the wrong place.
 
 ## Rules that must always hold
 1. A pixel's shares are nonnegative whole numbers that total exactly 1,000.
@@ -11,16 +12,19 @@
    version's.
 4. Loss is only reported where there was forest, and its leaf cover fell. A change of shade alone
    is never loss, though an image's noise can be at very low limits (see below).
-5. Every intact, damaged or cleared pixel is in exactly one patch, so no area is lost or counted
-   twice.
+5. Every intact, damaged or cleared pixel in the window is in exactly one patch, so no area is lost or
+   counted twice. Without `--window`, the window is the whole image.
 6. Images that are cut short or don't line up are refused, and an input is never overwritten.
 7. No pixel within the margin of a masked cloud, on either date, is reported as loss, whether or not
-   the cloud was blanked out.
+   the cloud was blanked out, and even if it's outside the window.
 8. Two dates that declare different gains, offsets or reflectance scale factors are never compared
    without `--same-units`.
-9. Every loss pixel is counted exactly once, in one listed site or as scattered, and no ground belongs
-   to two sites.
+9. Every loss pixel in the window is counted exactly once, in one listed site or as scattered, and no
+   ground belongs to two sites.
 10. Ground that couldn't be judged never adds to a site's loss or forest, or gives its coordinates.
+11. Every pixel in the window is counted exactly once in the totals by class, and none outside it is
+    counted.
+12. A window that's the whole image gives the same lists, totals and saved pixels as no window.
 
 ## Other rules
 - The default cloud level is the lowest of the bands' brightest reference levels, plus the default
@@ -57,6 +61,12 @@
 - A site's `x` and `y` are worked out in F64s, so one that's halfway between two millionths may round
   either way. Neither is ever `-0`. Both are empty if either is too large for an F64, or if the
   rotation isn't a number.
+- A pixel size of 0 or less in `map info` is unusable.
+- A window's numbers are plain digits, with no signs or spaces. One that's too large for any image
+  goes beyond the image, so it exits with 1.
+- A window's saved `map info` has its easting and northing moved, in F64s, and the rest as it was. It's
+  left out if it's rotated or lacks a usable number, but the projection's keys stay. A window that
+  begins at row 0 and column 0 keeps it unchanged, whatever it holds.
 - `in_sites` and `scattered` are printed even if they're 0.
 - Saving replaces an earlier result in the folder, and removes its header under either name. Runs
   that save there take turns. A run that's killed may leave an image with no header, but never with
