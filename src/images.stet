@@ -191,7 +191,7 @@ pub fn Capture.check_lines_up(self, other: Capture) {
 // have to be rearranged.
 pub fn Capture.read(self, strip: Strip, edit into: Pixels, edit scratch: List<u8>) {
   header = @image.header
-  count = strip.row_count * header.width
+  count = strip.row_count * strip.width
   into.resize(count)
 
   if @mask is some(mask) {

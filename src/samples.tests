@@ -1,10 +1,12 @@
 // Colors and pixels that several modules' tests share.
+import random
 import ./bands
 import ./change { Method, Thresholds }
 import ./colors { Colors }
 import ./pixels { Pixels }
 import ./screening { Limits }
 import ./solver { Solver }
+import ./strips { Strip }
 
 // Surface reflectance times 10,000, in Landsat's six bands.
 pub const colors_csv = """
@@ -90,3 +92,20 @@ pub const albers_coordinate_system = `
   PARAMETER["Standard_Parallel_1",-5.0],PARAMETER["Standard_Parallel_2",-42.0],
   PARAMETER["Latitude_Of_Origin",-32.0],UNIT["Meter",1.0]]
   `
+
+// Any rectangle of an image's pixels.
+pub fn any_window(width: Int, height: Int, edit rng: random.Rng) -> Strip {
+  (first_row, first_column) = (rng.below(height), rng.below(width))
+  Strip {
+    first_row,
+    row_count: 1 + rng.below(height - first_row),
+    first_column,
+    width: 1 + rng.below(width - first_column),
+  }
+}
+
+// The part of a grid that's in the window.
+pub fn crop<T: Plain>(grid: [List<T>], window: Strip) -> List<List<T>> {
+  Strip { first_row, row_count, first_column, width } = window
+  grid[first_row..first_row + row_count].map(row => copy row[first_column..first_column + width])
+}

@@ -65,7 +65,7 @@ pub fn Section.survey(
   var kept = List<Row>(), waiting = Deque<List<Fall>>()
 
   needed = part.with_margin(cloud_margin, header)
-  cuts = needed.cut(strips.rows_per_strip(header))
+  cuts = needed.cut(needed.rows_per_read(header))
   for number, strip in cuts {
     invariant margin.seen.size == needed.row_at(cuts, number) - top
     invariant margin.pixels == cloud_margin and were_judged(margin.seen, top, width)

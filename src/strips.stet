@@ -1,26 +1,37 @@
 // An image is worked on a strip of rows at a time, so that it never has to fit in memory.
 import cpu/simd512
-import ./envi { Header }
+import ./envi { Dimension, Header }
 
-pub data Strip { first_row: Size, row_count: Size }
+// Some columns of some rows.
+pub data Strip { first_row: Size, row_count: Size, first_column: Size, width: Dimension }
 
 // Two dates' strips then fit in a core's own cache.
 const samples_per_strip = 3 << 16
 
-pub fn Strip.whole(header: Header) -> Strip { Strip { first_row: 0, row_count: header.height } }
+pub fn Strip.whole(header: Header) -> Strip {
+  Strip { first_row: 0, row_count: header.height, first_column: 0, width: header.width }
+}
 
 // The row after its last.
 pub fn Strip.end(self) -> Size { @first_row + @row_count }
 
-// Adds this many rows above and below, as far as the image goes.
-pub fn Strip.with_margin(self, rows: Size, header: Header) -> Strip {
-  first_row = max(0, @first_row - rows)
-  Strip { first_row, row_count: min(@end() + rows, header.height) - first_row }
+// The column after its last.
+pub fn Strip.end_column(self) -> Size { @first_column + @width }
+
+// Adds this many pixels on every side, as far as the image goes.
+pub fn Strip.with_margin(self, pixels: Size, header: Header) -> Strip {
+  (first_row, first_column) = (max(0, @first_row - pixels), max(0, @first_column - pixels))
+  Strip {
+    first_row,
+    row_count: min(@end() + pixels, header.height) - first_row,
+    first_column,
+    width: min(@end_column() + pixels, header.width) - first_column,
+  }
 }
 
 // How many rows to read at a time.
-pub fn rows_per_strip(header: Header) -> Size {
-  rows = max(1, samples_per_strip / (header.width * header.band_count))
+pub fn Strip.rows_per_read(self, header: Header) -> Size {
+  rows = max(1, samples_per_strip / (@width * header.band_count))
 
   // Longer strips would save few reads of these files, and a lone row of `bil` is already planar.
   if header.interleave is not :bsq and rows < 8 { 1 } else { rows }
@@ -42,8 +53,10 @@ pub fn Strip.cut(self, rows: Size) -> List<Strip> {
       and part.first_row + part.row_count == @row_at(result, i + 1) <= @first_row + @row_count
   }
 
+  claim every part in result { part.first_column == @first_column and part.width == @width }
+
   List.filled_by(@row_count.ceil_div(rows), i => {
-    Strip { first_row: @first_row + i * rows, row_count: min(rows, @row_count - i * rows) }
+    Strip { ..self, first_row: @first_row + i * rows, row_count: min(rows, @row_count - i * rows) }
   })
 }
 
@@ -52,6 +65,19 @@ pub data Extent { at: Size, size: Size }
 
 // Where a strip's samples are in the file.
 pub fn Strip.extents(self, header: Header) -> List<Extent> {
+  whole_rows = @row_extents(header)
+  if @width == header.width { return whole_rows }
+
+  // Those are made of lines that cross the image, in one band or in all of them at once.
+  column = header.sample_type.bytes * if header.interleave is :bip { header.band_count } else { 1 }
+  line = header.width * column
+  whole_rows.flat_map(extent => List.filled_by(extent.size / line, i => {
+    Extent { at: extent.at + i * line + @first_column * column, size: @width * column }
+  }))
+}
+
+// The same, with all of the image's columns.
+fn Strip.row_extents(self, header: Header) -> List<Extent> {
   line = header.width * header.sample_type.bytes
   match header.interleave {
     :bsq => List.filled_by(header.band_count, band => Extent {
@@ -76,13 +102,13 @@ pub fn Strip.is_planar(self, header: Header) -> Bool {
 
 // Turns the bytes of the strip's extents, joined in order, into planes.
 pub fn Strip.arrange(self, header: Header, stored: [u8], edit planes: [u8]) {
-  Header { width, band_count, sample_type, .. } = header
+  Header { band_count, sample_type, .. } = header
   match header.interleave {
     :bsq => widen(stored, sample_type, edit planes)
     :bil => for band in 0..band_count {
       for row in 0..@row_count {
-        line = stored.chunk(row * band_count + band, width * sample_type.bytes)
-        widen(line, sample_type, edit planes.chunk(band * @row_count + row, 2 * width))
+        line = stored.chunk(row * band_count + band, @width * sample_type.bytes)
+        widen(line, sample_type, edit planes.chunk(band * @row_count + row, 2 * @width))
       }
     }
     :bip => if sample_type.bytes == 2 {
@@ -114,7 +140,7 @@ simd fn swap_each(edit samples: [u8]) {
 
 // Splits 16-bit samples that are stored by pixel. Vectors can only be shuffled for a number of
 // bands that's known in advance, so the usual ones each have their own code.
-fn split(stored: [u8], band_count: envi.Dimension, edit planes: [u8]) {
+fn split(stored: [u8], band_count: Dimension, edit planes: [u8]) {
   done = match band_count {
     3 => split_groups<3>(stored, edit planes)
     4 => split_groups<4>(stored, edit planes)

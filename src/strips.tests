@@ -36,7 +36,7 @@ fn encode(header: Header, levels: [List<List<Int>>]) -> List<u8> {
   file
 }
 
-test "the strips of any layout hold each sample once, in order" (
+test "the strips of any layout, or of any window, hold each sample once, in order" (
   width: Few,
   height: Few,
   band_count: Few,
@@ -75,12 +75,13 @@ fn expect_every_layout(
   file = encode(header, levels)
   expect file.size == header.file_size()
 
+  window = each(Strip.whole(header), samples.any_window(width, height, edit rng))
   var decoded = List.filled(band_count, List<Int>())
   var pixels = Pixels.new(header)
-  for strip in Strip.whole(header).cut(strip_rows) {
+  for strip in window.cut(strip_rows) {
     bytes = strip.extents(header).flat_map(extent => copy file[extent.at..extent.at + extent.size])
-    pixels.resize(strip.row_count * width)
-    edit planes = pixels.planes[..2 * strip.row_count * width * band_count]
+    pixels.resize(strip.row_count * window.width)
+    edit planes = pixels.planes[..2 * strip.row_count * window.width * band_count]
     strip.arrange(header, bytes, edit planes)
     if strip.is_planar(header) { expect planes == bytes }
     for band, part in pixels.scene(0, pixels.count).bands {
@@ -88,5 +89,5 @@ fn expect_every_layout(
     }
   }
 
-  expect decoded == levels.map(rows => rows.flatten())
+  expect decoded == levels.map(rows => samples.crop(rows, window).flatten())
 }

@@ -67,7 +67,7 @@ fn rows_per_section(header: Header, cloud_margin: u8, core_count: Size) -> Size 
   require core_count > 0
 
   ideal = max((1 << 20).ceil_div(header.width), 32 * Int(cloud_margin))
-  least = max(strips.rows_per_strip(header), 2 * Int(cloud_margin))
+  least = max(Strip.whole(header).rows_per_read(header), 2 * Int(cloud_margin))
   max(least, min(ideal, header.height.ceil_div(core_count)))
 }
 

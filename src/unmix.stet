@@ -39,7 +39,7 @@ fn write_rows(capture: Capture, rows: Strip, solver: Solver, limits: Limits, dra
   var done = rows.first_row * header.width
   last = rows.end() * header.width
   var bytes = List.filled(min(write_size, last - done) * pixel_bytes, u8(0)), unwritten: Size = 0
-  for strip in rows.cut(strips.rows_per_strip(header)) {
+  for strip in rows.cut(rows.rows_per_read(header)) {
     capture.read(strip, edit pixels, edit scratch)
     var start: Size = 0
     while start < pixels.count {
