@@ -16,6 +16,7 @@ import ./sieve { Sieve }
 import ./site_map
 import ./sites { Sites }
 import ./solver { Solver }
+import ./strips { Strip }
 import ./survey { Survey }
 import ./unmix
 
@@ -89,7 +90,7 @@ data Setup { colors_path: Path, colors: Colors, solver: Solver, limits: Limits }
 
 fn run(options: Options) {
   // Two dates that declare different gains or offsets are never compared, without --same-units.
-  claim before Survey.of(first, second, _, _, _, _) {
+  claim before Survey.of(first, second, _, _, _, _, _) {
     (options.command is :compare(_, _, choices) and choices.same_units)
       or (options.command is :sites(_, _, choices, _) and choices.same_units)
       or have_same_units(second.image.header, first.image.header)
@@ -151,12 +152,12 @@ fn run_compare(setup: Setup, first: cli.File, second: cli.File, choices: Compare
   pair = Pair.open(setup, first, second, choices)
   Pair { before, after, ground, area, sieve } = pair
   survey = match choices.out {
-    none => Survey.of(before, after, sieve, choices.cloud_margin, none)
+    none => Survey.of(before, after, Strip.whole(ground), sieve, choices.cloud_margin, none)
     some(folder) => {
       header = change_map.header_text(ground)
       size = ground.pixel_count()
       output.save_image(folder.path(), "change", header, size, pair.inputs(setup), draft => {
-        Survey.of(before, after, sieve, choices.cloud_margin, draft)
+        Survey.of(before, after, Strip.whole(ground), sieve, choices.cloud_margin, draft)
       })
     }
   }
@@ -174,7 +175,15 @@ fn run_sites(
 ) {
   pair = Pair.open(setup, first, second, choices)
   Pair { before, after, ground, area, sieve } = pair
-  survey = Survey.of(before, after, sieve, choices.cloud_margin, none, keeps_rows: true)
+  survey = Survey.of(
+    before,
+    after,
+    Strip.whole(ground),
+    sieve,
+    choices.cloud_margin,
+    none,
+    keeps_rows: true,
+  )
   found = Sites.find(survey.kept, ground.width, grouping.reach, grouping.min_loss)
   if choices.out is some(folder) {
     header = site_map.header_text(ground)

@@ -14,12 +14,23 @@ pub spec fn is_near_cloud(grid: [List<Verdict>], y: Int, x: Int, pixels: Int) ->
   }
 }
 
-// Whether `widened` is row y of the grid, with just the pixels that are near a cloud made cloudy,
-// unless they have no data.
-pub spec fn is_widened(grid: [List<Verdict>], y: Int, pixels: Int, widened: [Verdict]) -> Bool {
-  0 <= y < grid.size and widened.size == grid[y].size and every x, verdict in grid[y] {
-    widened[x]
-      == if verdict != :no_data and is_near_cloud(grid, y, x, pixels) { :cloudy } else { verdict }
+// Whether `widened` is row y of the grid from column `left` on, with just the pixels that are near
+// a cloud made cloudy, unless they have no data.
+pub spec fn is_widened(
+  grid: [List<Verdict>],
+  y: Int,
+  left: Int,
+  pixels: Int,
+  widened: [Verdict],
+) -> Bool {
+  0 <= y < grid.size and 0 <= left <= grid[y].size - widened.size and every x, verdict in widened {
+    judged = grid[y][left + x]
+    verdict
+      == if judged != :no_data and is_near_cloud(grid, y, left + x, pixels) {
+        :cloudy
+      } else {
+        judged
+      }
   }
 }
 
@@ -72,23 +83,23 @@ pub simd fn Margin.add(edit self, row: [Verdict]) {
   }
 }
 
-// Writes the row that's `rows_up` above the last one, with its clouds widened. That has to be the
-// whole margin, unless the last one is the image's last.
-pub simd fn Margin.widen(edit self, rows_up: u8, edit widened: [Verdict]) {
-  require rows_up <= @pixels, rows_up < @added, widened.size == @clear_rows.size
+// Writes the row that's `rows_up` above the last one, from column `left` on, with its clouds
+// widened. `rows_up` has to be the whole margin, unless the last row is the image's last.
+pub simd fn Margin.widen(edit self, rows_up: u8, left: Size, edit widened: [Verdict]) {
+  require rows_up <= @pixels, rows_up < @added, left + widened.size <= @clear_rows.size
   claim @seen == old @seen and @pixels == old @pixels
 
   // The margin covers its square, and nothing else.
-  claim is_widened(@seen, @seen.size - 1 - rows_up, @pixels, widened)
+  claim is_widened(@seen, @seen.size - 1 - rows_up, left, @pixels, widened)
 
   // It never makes a loss, or uncovers a cloud.
   claim every x, verdict in widened {
-    verdict == :cloudy or verdict == @seen[@seen.size - 1 - rows_up][x]
+    verdict == :cloudy or verdict == @seen[@seen.size - 1 - rows_up][left + x]
   }
 
   simd512.enable()
 
-  (border, width) = (Int(@pixels), widened.size)
+  (border, width) = (Int(@pixels), @clear_rows.size)
   @near[..border].fill(false)
   @near[border + width..].fill(false)
   reach = u16(rows_up) + u16(@pixels)
@@ -102,7 +113,8 @@ pub simd fn Margin.widen(edit self, rows_up: u8, edit widened: [Verdict]) {
   }
 
   spread(edit @near, edit @spare, 2 * border + 1)
-  hide(@rows[(@added - 1 - rows_up) % (border + 1)], @near[..width], edit widened)
+  judged = @rows[(@added - 1 - rows_up) % (border + 1)]
+  hide(judged[left..left + widened.size], @near[left..left + widened.size], edit widened)
 }
 
 spec fn has_flag(flags: [Bool], from: Int, count: Int) -> Bool {

@@ -14,7 +14,7 @@ test "matches a plain version" (seed: u32) {
   for y, row in grid {
     margin.add(row)
     while finished.size + pixels <= y or (y == height - 1 and finished.size < height) {
-      margin.widen(u8(y - finished.size), edit widened)
+      margin.widen(u8(y - finished.size), 0, edit widened)
       finished.push(widened)
     }
   }
@@ -28,9 +28,9 @@ test "the widest margin reaches just as far down and across" {
   for _ in 0..510 { margin.add(row) }
 
   var widened = copy row
-  margin.widen(255, edit widened)
+  margin.widen(255, 0, edit widened)
   expect widened.count(verdict => verdict == :cloudy) == 256 and widened[256] == :intact
   margin.add(row)
-  margin.widen(255, edit widened)
+  margin.widen(255, 0, edit widened)
   expect widened == row
 }

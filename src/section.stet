@@ -1,4 +1,4 @@
-// Surveys some of an image's rows, on one core.
+// Surveys some of a window's rows, on one core.
 import ./change { Verdict }
 import ./change_map { MapWriter, wrote_all, wrote_only }
 import ./falls { Fall }
@@ -11,10 +11,13 @@ import ./pixels { Pixels }
 import ./sieve { Sieve }
 import ./strips { Strip }
 
-// `judged` has the sieve's verdicts, for the section's rows and for the margin's around them.
+// `judged` has the sieve's verdicts, for the section's pixels and for the margin's around them.
 pub data Section { finder: Finder, kept: List<Row>, judged: ProofOnly<List<List<Verdict>>> }
 
 // Writes each pixel's verdict to `map`, if there's one. `kept` is empty unless `keeps_rows`.
+//
+// `part` is a place in the image. The map and the patches are the window's, so they count from the
+// image's row `window_top`, and from the part's first column.
 pub fn Section.survey(
   before: Capture,
   after: Capture,
@@ -22,25 +25,27 @@ pub fn Section.survey(
   cloud_margin: u8,
   map: Draft?,
   part: Strip,
+  window_top: Size,
   keeps_rows: Bool,
 ) -> Section {
-  require part.row_count > 0, part.end() <= before.image.header.height
+  require part.row_count > 0, part.is_within(before.image.header), window_top <= part.first_row
 
   spec top = max(0, part.first_row - cloud_margin)
   spec bottom = min(part.end() + cloud_margin, before.image.header.height)
-  spec first_pixel = part.first_row * before.image.header.width
+  spec left = max(0, part.first_column - cloud_margin)
+  spec right = min(part.end_column() + cloud_margin, before.image.header.width)
+  spec first_pixel = (part.first_row - window_top) * part.width
 
-  // It judges each of its rows, and each that's within the margin of one.
+  // It judges each of its pixels, and each that's within the margin of one, in the window or not.
   claim if succeeds {
-    result.judged.size == bottom - top
-      and were_judged(result.judged, top, before.image.header.width)
+    result.judged.size == bottom - top and were_judged(result.judged, top, left, right - left)
   }
 
-  // Its patches and totals are for just its own rows, with their clouds widened.
+  // Its patches and totals are for just its own pixels, with their clouds widened.
   claim if succeeds {
-    result.finder.first_row == part.first_row
+    result.finder.first_row == part.first_row - window_top
       and result.finder.rows.size == part.row_count
-      and are_widened(result.finder.rows, result.judged, part.first_row - top, cloud_margin)
+      and are_widened(result.finder.rows, result.judged, part, top, left, cloud_margin)
   }
 
   // The map gets those same verdicts, each at its own position, and nothing else.
@@ -55,29 +60,29 @@ pub fn Section.survey(
   }
 
   header = before.image.header
-  width = header.width
+  needed = part.with_margin(cloud_margin, header)
+  (width, skipped) = (needed.width, part.first_column - needed.first_column)
   var judge = Judge { first: Pixels.new(header), second: Pixels.new(after.image.header) }
-  var margin = Margin.new(cloud_margin, width), widened = List.filled(width, Verdict.no_data)
-  var finder = Finder.new(width, u32(part.first_row))
-  var writer = MapWriter.new(at: part.first_row * width)
+  var margin = Margin.new(cloud_margin, width), widened = List.filled(part.width, Verdict.no_data)
+  var finder = Finder.new(part.width, u32(part.first_row - window_top))
+  var writer = MapWriter.new(at: (part.first_row - window_top) * part.width)
 
   // A row's falls wait until its clouds have been widened.
   var kept = List<Row>(), waiting = Deque<List<Fall>>()
 
-  needed = part.with_margin(cloud_margin, header)
   cuts = needed.cut(needed.rows_per_read(header))
   for number, strip in cuts {
     invariant margin.seen.size == needed.row_at(cuts, number) - top
-    invariant margin.pixels == cloud_margin and were_judged(margin.seen, top, width)
-    invariant finder.first_row == part.first_row
-    invariant finder.row
+    invariant margin.pixels == cloud_margin and were_judged(margin.seen, top, left, width)
+    invariant finder.first_row == part.first_row - window_top
+    invariant window_top + finder.row
       == if needed.row_at(cuts, number) == bottom {
         part.end()
       } else {
         max(part.first_row, needed.row_at(cuts, number) - cloud_margin)
       }
 
-    invariant are_widened(finder.rows, margin.seen, part.first_row - top, cloud_margin)
+    invariant are_widened(finder.rows, margin.seen, part, top, left, cloud_margin)
     invariant is_writing(writer, first_pixel, finder.rows, map is not none)
     invariant are_kept(kept, if keeps_rows { finder.rows } else { [] })
 
@@ -85,17 +90,19 @@ pub fn Section.survey(
     if keeps_rows {
       measured = falls.measure(sieve.method, judge.first, judge.second, verdicts)
       for row in max(strip.first_row, part.first_row)..min(strip.end(), part.end()) {
-        waiting.push_back(copy measured.chunk(row - strip.first_row, width))
+        waiting.push_back(
+          copy measured.chunk(row - strip.first_row, width)[skipped..skipped + part.width]
+        )
       }
     }
 
     for row in strip.first_row..strip.end() {
       invariant margin.seen.size == row - top
-      invariant margin.pixels == cloud_margin and were_judged(margin.seen, top, width)
-      invariant finder.first_row == part.first_row
-      invariant finder.row
+      invariant margin.pixels == cloud_margin and were_judged(margin.seen, top, left, width)
+      invariant finder.first_row == part.first_row - window_top
+      invariant window_top + finder.row
         == if row == bottom { part.end() } else { max(part.first_row, row - cloud_margin) }
-      invariant are_widened(finder.rows, margin.seen, part.first_row - top, cloud_margin)
+      invariant are_widened(finder.rows, margin.seen, part, top, left, cloud_margin)
       invariant is_writing(writer, first_pixel, finder.rows, map is not none)
       invariant are_kept(kept, if keeps_rows { finder.rows } else { [] })
 
@@ -107,21 +114,21 @@ pub fn Section.survey(
 
       line = verdicts.chunk(row - strip.first_row, width)
       margin.add(line)
-      proof later_rows_are_too_far(finder.rows, seen, copy line, part.first_row - top, cloud_margin)
+      proof later_rows_are_too_far(finder.rows, seen, copy line, part, top, left, cloud_margin)
 
       ready = if row + 1 == needed.end() { part.end() } else { row + 1 - cloud_margin }
-      while finder.row < ready {
+      while window_top + finder.row < ready {
         invariant margin.seen.size == row + 1 - top
           and margin.seen == seen + [copy line]
           and margin.pixels == cloud_margin
-        invariant finder.first_row == part.first_row
-          and finder.row <= max(part.first_row, ready)
-          and finder.row >= row - cloud_margin
-        invariant are_widened(finder.rows, margin.seen, part.first_row - top, cloud_margin)
+        invariant finder.first_row == part.first_row - window_top
+          and window_top + finder.row <= max(part.first_row, ready)
+          and window_top + finder.row >= row - cloud_margin
+        invariant are_widened(finder.rows, margin.seen, part, top, left, cloud_margin)
         invariant is_writing(writer, first_pixel, finder.rows, map is not none)
         invariant are_kept(kept, if keeps_rows { finder.rows } else { [] })
 
-        margin.widen(u8(row - finder.row), edit widened)
+        margin.widen(u8(row - window_top - finder.row), skipped, edit widened)
         spec earlier = finder.rows
         finder.add_row(widened)
         prove end_to_end(finder.rows) == end_to_end(earlier) + widened
@@ -156,11 +163,14 @@ fn Judge.strip(
   sieve.compare(@first, @second)
 }
 
-// Whether each of these rows, which begin at row `top`, is that row of a strip that was judged.
-spec fn were_judged(rows: [List<Verdict>], top: Int, width: Int) -> Bool {
+// Whether each of these rows, which begin at the image's row `top` and column `left`, is that row
+// of a strip that was judged.
+spec fn were_judged(rows: [List<Verdict>], top: Int, left: Int, width: Int) -> Bool {
   every i, row in rows {
     any Judge.strip(_, _, _, _, strip) returned verdicts {
-      is_row_of(row, top + i - strip.first_row, width, verdicts)
+      strip.first_column == left
+        and strip.width == width
+        and is_row_of(row, top + i - strip.first_row, width, verdicts)
     }
   }
 }
@@ -172,21 +182,34 @@ spec fn is_row_of(row: [Verdict], y: Int, width: Int, verdicts: [Verdict]) -> Bo
     and row == verdicts[y * width..y * width + width]
 }
 
-// Whether these are the grid's rows from `first` on, with their clouds widened.
-spec fn are_widened(rows: [List<Verdict>], grid: [List<Verdict>], first: Int, pixels: Int) -> Bool {
-  every i, row in rows { is_widened(grid, first + i, pixels, row) }
+// Whether these are the part's first rows, with their clouds widened. The grid begins at the
+// image's row `top` and column `left`.
+spec fn are_widened(
+  rows: [List<Verdict>],
+  grid: [List<Verdict>],
+  part: Strip,
+  top: Int,
+  left: Int,
+  pixels: Int,
+) -> Bool {
+  every i, row in rows {
+    row.size == part.width
+      and is_widened(grid, part.first_row - top + i, part.first_column - left, pixels, row)
+  }
 }
 
 proof fn later_rows_are_too_far(
   rows: [List<Verdict>],
   grid: [List<Verdict>],
   next: List<Verdict>,
-  first: Int,
+  part: Strip,
+  top: Int,
+  left: Int,
   pixels: Int,
 ) {
-  require are_widened(rows, grid, first, pixels),
-    rows.size == 0 or first + rows.size + pixels <= grid.size
-  claim are_widened(rows, grid + [next], first, pixels)
+  require are_widened(rows, grid, part, top, left, pixels),
+    rows.size == 0 or part.first_row - top + rows.size + pixels <= grid.size
+  claim are_widened(rows, grid + [next], part, top, left, pixels)
 }
 
 // Whether the writer has had just these rows, and all that it no longer holds is in the map.

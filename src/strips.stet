@@ -18,6 +18,10 @@ pub fn Strip.end(self) -> Size { @first_row + @row_count }
 // The column after its last.
 pub fn Strip.end_column(self) -> Size { @first_column + @width }
 
+pub fn Strip.is_within(self, header: Header) -> Bool {
+  @end() <= header.height and @end_column() <= header.width
+}
+
 // Adds this many pixels on every side, as far as the image goes.
 pub fn Strip.with_margin(self, pixels: Size, header: Header) -> Strip {
   (first_row, first_column) = (max(0, @first_row - pixels), max(0, @first_column - pixels))

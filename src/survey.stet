@@ -1,4 +1,5 @@
-// Compares two whole images. Each core surveys a tall section, and the sections are then joined.
+// Compares one window of two images, which may be all of them. Each core surveys a tall section,
+// and the sections are then joined.
 import cores
 import ./change { Verdict }
 import ./envi { Header }
@@ -12,6 +13,7 @@ import ./section { Section }
 import ./sieve { Sieve }
 import ./strips { Strip }
 
+// Its rows and columns count from the window's first.
 pub type Survey {
   pub readonly patches: PatchList,
   pub readonly totals: [Int; 8],  // the number of pixels for each Verdict
@@ -50,6 +52,7 @@ fn Survey.new(take finder: Finder, take kept: List<Row>) -> Survey {
 pub fn Survey.of(
   before: Capture,
   after: Capture,
+  window: Strip,
   sieve: Sieve,
   cloud_margin: u8,
   map: Draft?,
@@ -57,46 +60,48 @@ pub fn Survey.of(
 ) -> Survey {
   proved require all_line_up(after, before)
 
-  rows = rows_per_section(before.image.header, cloud_margin, cores.count())
-  Survey.in_sections(before, after, sieve, cloud_margin, map, rows, keeps_rows)
+  rows = rows_per_section(before.image.header, window, cloud_margin, cores.count())
+  Survey.in_sections(before, after, window, sieve, cloud_margin, map, rows, keeps_rows)
 }
 
 // A section also has to judge the margin's rows above and below it, and to make its buffers,
 // so it should be tall, as long as that leaves work for every core.
-fn rows_per_section(header: Header, cloud_margin: u8, core_count: Size) -> Size {
+fn rows_per_section(header: Header, window: Strip, cloud_margin: u8, core_count: Size) -> Size {
   require core_count > 0
 
-  ideal = max((1 << 20).ceil_div(header.width), 32 * Int(cloud_margin))
-  least = max(Strip.whole(header).rows_per_read(header), 2 * Int(cloud_margin))
-  max(least, min(ideal, header.height.ceil_div(core_count)))
+  needed = window.with_margin(cloud_margin, header)
+  ideal = max((1 << 20).ceil_div(needed.width), 32 * Int(cloud_margin))
+  least = max(needed.rows_per_read(header), 2 * Int(cloud_margin))
+  max(least, min(ideal, window.row_count.ceil_div(core_count)))
 }
 
 fn Survey.in_sections(
   before: Capture,
   after: Capture,
+  window: Strip,
   sieve: Sieve,
   cloud_margin: u8,
   map: Draft?,
   section_rows: Size,
   keeps_rows: Bool = false,
 ) -> Survey {
-  claim if succeeds { result.rows.size == before.image.header.height }
+  claim if succeeds { result.rows.size == window.row_count }
   claim if succeeds and keeps_rows { are_kept(result.kept, result.rows) }
 
-  header = before.image.header
   Joined { finder, kept } = cores.fold(
-    Strip.whole(header).cut(section_rows),
+    window.cut(section_rows),
     :in_order,
-    Joined { finder: Finder.new(header.width, first_row: 0), kept: [] },
+    Joined { finder: Finder.new(window.width, first_row: 0), kept: [] },
     part => {
-      section = Section.survey(before, after, sieve, cloud_margin, map, part, keeps_rows)
+      section =
+        Section.survey(before, after, sieve, cloud_margin, map, part, window.first_row, keeps_rows)
       Joined { finder: take section.finder, kept: take section.kept }
     },
     (edit above, take below) => above.append(take below),
   )
 
-  if finder.row != header.height { panic("the sections cover the image") }
-  if keeps_rows and kept.size != header.height { panic("each section kept its rows") }
+  if finder.row != window.row_count { panic("the sections cover the window") }
+  if keeps_rows and kept.size != window.row_count { panic("each section kept its rows") }
   Survey.new(finder, kept)
 }
 

@@ -1,11 +1,16 @@
 import random
 import system { FakeDisk }
-import ./envi { SampleType }
+import ./envi { Dimension, SampleType }
 import ./output
 import ./plain_maps { flood_fill, listed, plain_margin }
-import ./samples { blue_roof, cloud, header_text, image_bytes, landsat, mixture }
+import ./samples { blue_roof, cloud, crop, header_text, image_bytes, landsat, mixture }
 
 with Fs, Disk, FileInfo, FileControl = FakeDisk.new()
+
+fn whole_or_window(width: Dimension, height: Int, edit rng: random.Rng) -> Strip {
+  whole = Strip { first_row: 0, row_count: height, first_column: 0, width }
+  each(whole, samples.any_window(width, height, edit rng))
+}
 
 fn any_pixel(edit rng: random.Rng) -> List<Int> {
   match rng.below(40) {
@@ -18,7 +23,9 @@ fn any_pixel(edit rng: random.Rng) -> List<Int> {
   }
 }
 
-test "a survey in sections, on several cores, matches a plain one of the whole image" (seed: u32) {
+test "a survey in sections, on several cores, matches its part of a plain one of the whole image" (
+  seed: u32,
+) {
   var rng = random.new(seed)
   (width, height) = (1 + rng.below(9), 1 + rng.below(12))
   (margin, section_rows) = ([0, 0, 1, 2, 255][rng.below(5)], 1 + rng.below(6))
@@ -31,11 +38,12 @@ test "a survey in sections, on several cores, matches a plain one of the whole i
   method = samples.method()
   (first, second) = (samples.stored(dates[0], -9999), samples.stored(dates[1], -9999))
   verdicts = method.compare(first.scene(0, first.count), second.scene(0, second.count))
-  grid = plain_margin(verdicts.chunks(width).map(row => copy row), margin)
+  window = whole_or_window(width, height, edit rng)
+  grid = crop(plain_margin(verdicts.chunks(width).map(row => copy row), margin), window)
 
   (before, after) = (Capture.open("a.img", none, landsat()), Capture.open("b.img", none, landsat()))
-  survey = output.save_image("out", "map", "", width * height, [], map => {
-    Survey.in_sections(before, after, Sieve.new(method), u8(margin), map, section_rows)
+  survey = output.save_image("out", "map", "", window.width * window.row_count, [], map => {
+    Survey.in_sections(before, after, window, Sieve.new(method), u8(margin), map, section_rows)
   })
 
   expect Fs.files["out/map.img"] == grid.flatten().map(verdict => u8(Int(verdict)))
@@ -70,14 +78,24 @@ test "the rows that are kept have their margins, and each loss pixel's own fall"
 
   (before, after) = (Capture.open("a.img", none, landsat()), Capture.open("b.img", none, landsat()))
   sieve = Sieve.new(samples.method())
-  kept =
-    Survey.in_sections(before, after, sieve, u8(margin), none, section_rows, keeps_rows: true).kept
+  window = whole_or_window(width, height, edit rng)
+  kept = Survey.in_sections(
+    before,
+    after,
+    window,
+    sieve,
+    u8(margin),
+    none,
+    section_rows,
+    keeps_rows: true,
+  ).kept
 
-  grid = plain_margin(verdicts.chunks(width).map(row => copy row), margin)
+  grid = crop(plain_margin(verdicts.chunks(width).map(row => copy row), margin), window)
   expect kept.map(row => row.verdicts) == grid
+  leaves_left = crop(leaves.chunks(width).map(row => copy row), window)
   for y, row in kept {
-    columns = List.filled_by(width, x => x).filter(x => grid[y][x].is_loss())
-    expect row.falls == columns.map(x => u16(1000 - 2 * leaves[y * width + x]))
+    columns = List.filled_by(window.width, x => x).filter(x => grid[y][x].is_loss())
+    expect row.falls == columns.map(x => u16(1000 - 2 * leaves_left[y][x]))
   }
 }
 
@@ -131,10 +149,11 @@ test "every masked cloud has its margin, blanked or not, and no gap has one" (se
 
   before = Capture.open("a.img", "a-mask.img", landsat())
   after = Capture.open("b.img", "b-mask.img", landsat())
-  _ = output.save_image("out", "map", "", width * height, [], map => {
-    Survey.in_sections(before, after, Sieve.new(samples.method()), u8(margin), map, 2)
+  window = whole_or_window(width, height, edit rng)
+  _ = output.save_image("out", "map", "", window.width * window.row_count, [], map => {
+    Survey.in_sections(before, after, window, Sieve.new(samples.method()), u8(margin), map, 2)
   })
 
-  grid = plain_margin(verdicts.chunks(width).map(row => copy row), margin)
+  grid = crop(plain_margin(verdicts.chunks(width).map(row => copy row), margin), window)
   expect Fs.files["out/map.img"] == grid.flatten().map(verdict => u8(Int(verdict)))
 }
