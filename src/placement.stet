@@ -82,6 +82,26 @@ pub fn MapGrid.center(self, row: u32, column: u32) -> (F64, F64)? {
   if x.is_finite() and y.is_finite() { (x, y) } else { none }
 }
 
+// The placement of the part of the image that begins at this row and column, which count from 0. It
+// has no map info if that can't be worked out.
+pub fn Placement.moved(self, row: Size, column: Size) -> Placement {
+  if row == 0 and column == 0 { return self }
+  Placement { ..self, map_info: @moved_map_info(row, column) }
+}
+
+fn Placement.moved_map_info(self, row: Size, column: Size) -> Text? {
+  grid = try @grid()
+  (x, y) = (grid.x + F64(column) * grid.pixel_width, grid.y - F64(row) * grid.pixel_height)
+  if (MapGrid { ..grid, x, y }).center(0, 0) is none { return none }
+
+  // The other fields keep their spelling. `fields` skips some, so those aren't counted here either.
+  var parts = (try @map_info).split(',').map(part => Text(part))
+  counted = List.filled_by(parts.size, i => i).filter(i => not fields(parts[i]).is_empty())
+  parts[counted[3]] = " {x}"
+  parts[counted[4]] = " {y}"
+  parts.join(",")
+}
+
 // Meters are the default, and only some programs write them.
 fn fields(info: Str) -> List<Text> {
   info.lower_ascii()

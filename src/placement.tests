@@ -38,6 +38,40 @@ test "each of a grid's six numbers is needed" {
   var parts = utm.split(',').map(part => Text(part))
   parts[each(1..7)] = each("", "nan", "inf", "1e999", "east")
   expect center(parts.join(",")) is none
+  expect moved(parts.join(",")) is none
+}
+
+// The map info of a part that begins at row 2 and column 3.
+fn moved(map_info: Str) -> Text? { Placement { map_info }.moved(2, 3).map_info }
+
+expect moved(utm) == "UTM, 1, 1, 600090, 9499960, 30, 20, 21, South, WGS-84"
+
+expect moved("UTM,1.5,2.5,6e5,\n0,3e1,.25,rotation=0")
+  == "UTM,1.5,2.5, 600090, -0.5,3e1,.25,rotation=0"
+
+expect moved("UTM, units=Meters, 1, 1, 0, 0, 1, 1") == "UTM, units=Meters, 1, 1, 3, -2, 1, 1"
+expect moved(utm + ", rotation=12") is none
+expect moved(utm.replace(each("30", "20"), each("0", "-30", "1e308"))) is none
+expect moved("UTM, 1, 1, 600000, 9500000, 30") is none
+expect Placement {}.moved(2, 3).map_info is none
+
+test "a part that begins where the image does is placed as that is, even if it's rotated" {
+  rotated = Placement { map_info: utm + ", rotation=12", projection_info: "9, 1" }
+  expect rotated.moved(0, 0) == rotated
+  expect rotated.moved(0, 1) == Placement { projection_info: "9, 1" }
+  expect rotated.moved(1, 0) == Placement { projection_info: "9, 1" }
+}
+
+test "each pixel of a part is where it was" (top: u16, left: u16, row: u16, column: u16) {
+  (map_info, tolerance) = each(
+    (utm, 0.0),
+    ("Arbitrary, 4.5, -11, -7, 0, 0.5, 1e8", 0.0),
+    ("Geographic Lat/Lon, 2.5, 1.5, -55.1234567891, -3.5, 0.000269494585236, 1e-7", 1e-12),
+  )
+  whole = Placement { map_info }
+  was = whole.grid()?.center(u32(top) + row, u32(left) + column) else panic("it's usable")
+  now = whole.moved(top, left).grid()?.center(row, column) else panic("it has lost its place")
+  expect now.0.is_near(was.0, tolerance) and now.1.is_near(was.1, tolerance)
 }
 
 // One projection in the styles of Esri's WKT, the same with heights in feet, OGC's WKT and WKT 2.
