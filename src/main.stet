@@ -7,9 +7,9 @@ import ./change { Cover, CoverDrop, Method, Thresholds }
 import ./change_map
 import ./colors { Colors }
 import ./envi { Header }
-import ./images { Capture, all_line_up, have_same_units }
+import ./images { Capture, Image, all_line_up, have_same_units }
 import ./output
-import ./placement { PixelSize, Placement }
+import ./placement { MapGrid, PixelSize, Placement }
 import ./report
 import ./screening { Limits, MaxShade }
 import ./sieve { Sieve }
@@ -19,6 +19,7 @@ import ./solver { Solver }
 import ./strips { Strip }
 import ./survey { Survey }
 import ./unmix
+import ./window { Window }
 
 // Splits satellite pixels into shares of leaves, dead wood, soil and shade, to reveal logging.
 data Options {
@@ -53,6 +54,7 @@ data Compare {
   cleared_cover: Cover = 400,    // loss that leaves less cover than this is clearing
   pixel_size: PixelSize?,        // a pixel's side (default: from the images' map info)
   same_units: Bool,              // compare the levels whatever gains and offsets are declared
+  window: Window?,               // look at just these rows and columns, counted from 0
 }
 
 data Grouping {
@@ -72,7 +74,8 @@ Compare is cli.Cli {
   out as "--out FOLDER",
   clouds_before as "--clouds-before MASK",
   clouds_after as "--clouds-after MASK",
-  pixel_size as "--pixel-size METERS"
+  pixel_size as "--pixel-size METERS",
+  window as "--window TOP,LEFT,BOTTOM,RIGHT"
 }
 
 Grouping is cli.Cli
@@ -118,8 +121,16 @@ fn run_unmix(setup: Setup, image: cli.File, choices: Unmix) {
   })
 }
 
-// Two dates that can be compared. `ground` is their size and place, and `area` a pixel's.
-type Pair { before: Capture, after: Capture, ground: Header, area: F64, sieve: Sieve }
+// Two dates that can be compared.
+type Pair {
+  before: Capture,
+  after: Capture,
+  window: Strip,   // the pixels to look at
+  ground: Header,  // the window's size and place
+  grid: MapGrid?,  // the whole image's
+  area: F64,       // a pixel's
+  sieve: Sieve,
+}
   claim all_line_up(@after, @before)
 
 fn Pair.open(setup: Setup, first: cli.File, second: cli.File, choices: Compare) -> Pair {
@@ -131,17 +142,33 @@ fn Pair.open(setup: Setup, first: cli.File, second: cli.File, choices: Compare) 
   after = Capture.open(second.setting(), choices.clouds_after?.setting(), setup.colors)
   after.check_lines_up(before)
   if not choices.same_units { after.image.check_same_units(before.image) }
+  window = pixels_in(choices.window, before.image)
 
   // Either date may be the one that says where the images are.
   placement = before.image.header.placement.merged(after.image.header.placement)
-  ground = Header { ..before.image.header, placement }
+  ground = Header {
+    ..before.image.header,
+    width: window.width,
+    height: window.row_count,
+    placement: placement.moved(window.first_row, window.first_column),
+  }
+
   placed = if before.image.header.placement.map_info is none { after.image } else { before.image }
   area = pixel_area(choices.pixel_size, placement, placed.header_path)
 
   Compare { forest_cover, damage_drop, cleared_cover, .. } = choices
   thresholds = Thresholds { forest_cover, damage_drop, cleared_cover }
   sieve = Sieve.new(Method { solver: setup.solver, limits: setup.limits, thresholds })
-  Pair { before, after, ground, area, sieve }
+  Pair { before, after, window, ground, grid: placement.grid(), area, sieve }
+}
+
+fn pixels_in(given: Window?, image: Image) -> Strip {
+  window = given else return Strip.whole(image.header)
+  window.strip(image.header) else {
+    Header { width, height, .. } = image.header
+    size = "{width} by {height} pixels, so it ends at row {height - 1} and column {width - 1}"
+    fail images.bad_file(image.path, "the window {window} goes beyond it. It's {size}")
+  }
 }
 
 fn Pair.inputs(self, setup: Setup) -> List<Path> {
@@ -150,19 +177,19 @@ fn Pair.inputs(self, setup: Setup) -> List<Path> {
 
 fn run_compare(setup: Setup, first: cli.File, second: cli.File, choices: Compare) {
   pair = Pair.open(setup, first, second, choices)
-  Pair { before, after, ground, area, sieve } = pair
+  Pair { before, after, window, ground, area, sieve, .. } = pair
   survey = match choices.out {
-    none => Survey.of(before, after, Strip.whole(ground), sieve, choices.cloud_margin, none)
+    none => Survey.of(before, after, window, sieve, choices.cloud_margin, none)
     some(folder) => {
       header = change_map.header_text(ground)
       size = ground.pixel_count()
       output.save_image(folder.path(), "change", header, size, pair.inputs(setup), draft => {
-        Survey.of(before, after, Strip.whole(ground), sieve, choices.cloud_margin, draft)
+        Survey.of(before, after, window, sieve, choices.cloud_margin, draft)
       })
     }
   }
 
-  io.with_stdout(add => report.write_patches(survey.patches, area, add))
+  io.with_stdout(add => report.write_patches(survey.patches, window, area, add))
   io.print_error(report.summary(survey, area))
 }
 
@@ -174,16 +201,8 @@ fn run_sites(
   grouping: Grouping,
 ) {
   pair = Pair.open(setup, first, second, choices)
-  Pair { before, after, ground, area, sieve } = pair
-  survey = Survey.of(
-    before,
-    after,
-    Strip.whole(ground),
-    sieve,
-    choices.cloud_margin,
-    none,
-    keeps_rows: true,
-  )
+  Pair { before, after, window, ground, grid, area, sieve } = pair
+  survey = Survey.of(before, after, window, sieve, choices.cloud_margin, none, keeps_rows: true)
   found = Sites.find(survey.kept, ground.width, grouping.reach, grouping.min_loss)
   if choices.out is some(folder) {
     header = site_map.header_text(ground)
@@ -193,7 +212,7 @@ fn run_sites(
     })
   }
 
-  io.with_stdout(add => report.write_sites(found.listed, area, ground.placement.grid(), add))
+  io.with_stdout(add => report.write_sites(found.listed, window, area, grid, add))
   io.print_error(report.site_summary(survey, found, area))
 }
 

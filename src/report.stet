@@ -1,9 +1,13 @@
 // What `compare` and `sites` print. Each `pixel_area` is in square meters.
+//
+// Patches and sites count their rows and columns from the window's first, and are printed with the
+// whole image's.
 import ./change { Verdict }
 import ./patch_list { Patch, PatchList }
 import ./placement { MapGrid }
 import ./site { Site }
 import ./sites { Sites }
+import ./strips { Strip }
 import ./survey { Survey }
 
 const square_meters_per_hectare = 10_000.0
@@ -15,10 +19,10 @@ fn hectares(pixels: Int, pixel_area: F64) -> Text {
 // Each core formats this many lines at a time.
 const lines_per_page = 1 << 11
 
-pub fn write_patches<E>(patches: PatchList, pixel_area: F64, add: fn([u8]) fails E) {
+pub fn write_patches<E>(patches: PatchList, window: Strip, pixel_area: F64, add: fn([u8]) fails E) {
   add("patch,class,pixels,hectares,top,left,bottom,right\n")
   write_pages(patches.size, add, (start, end, edit page) => {
-    format_lines(patches, start, end, pixel_area, edit page)
+    format_lines(patches, start, end, window, pixel_area, edit page)
   })
 }
 
@@ -36,28 +40,38 @@ fn write_pages<E>(count: Size, add: fn([u8]) fails E, format: pure fn(Size, Size
   }
 }
 
-spec fn line_of(number: Int, patch: Patch, pixel_area: F64) -> [u8] {
+spec fn line_of(number: Int, patch: Patch, window: Strip, pixel_area: F64) -> [u8] {
   opaque
 
-  Patch { verdict, pixels, top, left, bottom, right, .. } = patch
+  Patch { verdict, pixels, .. } = patch
+  (top, bottom) = (window.first_row + patch.top, window.first_row + patch.bottom)
+  (left, right) = (window.first_column + patch.left, window.first_column + patch.right)
   "{number},{verdict.name},{pixels},{hectares(pixels, pixel_area)},{top},{left},{bottom},{right}\n".bytes
 }
 
 // The lines for the patches from position `start` up to `end`.
-spec fn lines_of(patches: [Patch], start: Int, end: Int, pixel_area: F64) -> [u8] {
+spec fn lines_of(patches: [Patch], start: Int, end: Int, window: Strip, pixel_area: F64) -> [u8] {
   if not (0 <= start < end <= patches.size) { return [] }
-  lines_of(patches, start, end - 1, pixel_area) + line_of(end, patches[end - 1], pixel_area)
+  lines_of(patches, start, end - 1, window, pixel_area)
+    + line_of(end, patches[end - 1], window, pixel_area)
 }
 
-fn format_lines(patches: PatchList, start: Size, end: Size, pixel_area: F64, edit page: List<u8>) {
-  claim page == lines_of(patches.all, start, end, pixel_area)
+fn format_lines(
+  patches: PatchList,
+  start: Size,
+  end: Size,
+  window: Strip,
+  pixel_area: F64,
+  edit page: List<u8>,
+) {
+  claim page == lines_of(patches.all, start, end, window, pixel_area)
 
   page.clear()
 
   // Neighbors in the list are mostly of one size, and share these columns.
   var pixels = 0, area_columns = format_area(0, pixel_area)
   for i, patch in patches.part(start, end) {
-    invariant page == lines_of(patches.all, start, start + i, pixel_area)
+    invariant page == lines_of(patches.all, start, start + i, window, pixel_area)
     invariant area_columns == format_area(pixels, pixel_area)
 
     if patch.pixels != pixels {
@@ -65,7 +79,7 @@ fn format_lines(patches: PatchList, start: Size, end: Size, pixel_area: F64, edi
       area_columns = format_area(pixels, pixel_area)
     }
 
-    format_line(start + i + 1, patch, area_columns, proof_only(pixel_area), edit page)
+    format_line(start + i + 1, patch, window, area_columns, proof_only(pixel_area), edit page)
   }
 }
 
@@ -74,18 +88,19 @@ fn format_area(pixels: Int, pixel_area: F64) -> Text { ",{pixels},{hectares(pixe
 inline fn format_line(
   number: Size,
   patch: Patch,
+  window: Strip,
   area_columns: Str,
   pixel_area: ProofOnly<F64>,
   edit page: List<u8>,
 ) {
   proved require area_columns == format_area(patch.pixels, pixel_area)
-  claim page == old page + line_of(number, patch, pixel_area)
+  claim page == old page + line_of(number, patch, window, pixel_area)
 
   page.extend_number(number, 10)
   page.push(',')
   page.extend(patch.verdict.name)
   page.extend(area_columns)
-  for bound in [patch.top, patch.left, patch.bottom, patch.right] {
+  for bound in in_image(window, patch.top, patch.left, patch.bottom, patch.right) {
     page.push(',')
     page.extend_number(bound, 10)
   }
@@ -93,7 +108,19 @@ inline fn format_line(
   page.push('\n')
 }
 
-pub fn write_sites<E>(listed: [Site], pixel_area: F64, grid: MapGrid?, add: fn([u8]) fails E) {
+inline fn in_image(window: Strip, top: u32, left: u32, bottom: u32, right: u32) -> [u32; 4] {
+  (row, column) = (u32(window.first_row), u32(window.first_column))
+  [row + top, column + left, row + bottom, column + right]
+}
+
+// `grid` is the whole image's.
+pub fn write_sites<E>(
+  listed: [Site],
+  window: Strip,
+  pixel_area: F64,
+  grid: MapGrid?,
+  add: fn([u8]) fails E,
+) {
   add("site,hectares,damaged,cleared,unseen,canopy_lost,x,y,top,left,bottom,right\n")
 
   // A long list is nearly all small sites, so their areas are only formatted once.
@@ -101,7 +128,7 @@ pub fn write_sites<E>(listed: [Site], pixel_area: F64, grid: MapGrid?, add: fn([
   write_pages(listed.size, add, (start, end, edit page) => {
     page.clear()
     for i in start..end {
-      format_site(i + 1, listed[i], pixel_area, small_areas, grid, edit page)
+      format_site(i + 1, listed[i], window, pixel_area, small_areas, grid, edit page)
     }
   })
 }
@@ -109,6 +136,7 @@ pub fn write_sites<E>(listed: [Site], pixel_area: F64, grid: MapGrid?, add: fn([
 fn format_site(
   number: Size,
   site: Site,
+  window: Strip,
   pixel_area: F64,
   small_areas: [Text],
   grid: MapGrid?,
@@ -128,7 +156,8 @@ fn format_site(
   page.extend(canopy_lost(site.total_fall, pixel_area))
 
   gap = site.worst else panic("a listed site has some loss")
-  if grid?.center(gap.row, gap.column) is some((x, y)) {
+  if grid?.center(u32(window.first_row) + gap.row, u32(window.first_column) + gap.column)
+      is some((x, y)) {
     for value in [x, y] {
       page.push(',')
       format_coordinate(value, edit page)
@@ -137,7 +166,7 @@ fn format_site(
     page.extend(",,")
   }
 
-  for bound in [site.top, site.left, site.bottom, site.right] {
+  for bound in in_image(window, site.top, site.left, site.bottom, site.right) {
     page.push(',')
     page.extend_number(bound, 10)
   }

@@ -1,5 +1,7 @@
 import ./patch_list { PatchPile }
 
+const whole = Strip { first_row: 0, row_count: 20_000, first_column: 0, width: 400 }
+
 test "a list of many pages is printed as it would be a line at a time" {
   count = each(0, 1, lines_per_page, 8 * lines_per_page + 1)
   var patches = PatchPile.new(100, 0)
@@ -13,7 +15,7 @@ test "a list of many pages is printed as it would be a line at a time" {
   }
 
   var printed = List<u8>()
-  write_patches(patches.sorted(), 900.0, bytes => printed.extend(bytes))
+  write_patches(patches.sorted(), whole, 900.0, bytes => printed.extend(bytes))
   expect printed == expected.bytes
 }
 
@@ -52,6 +54,6 @@ test "a long list of sites, large and small, is printed as it would be a line at
   }
 
   var printed = List<u8>()
-  write_sites(listed, 10_000.0, none, bytes => printed.extend(bytes))
+  write_sites(listed, whole, 10_000.0, none, bytes => printed.extend(bytes))
   expect printed == expected.bytes
 }
