@@ -72,7 +72,7 @@ def run(*arguments):
     start = time.monotonic()
     command = [os.environ["PROGRAM"], *arguments, "--colors", "colors.csv", "--out", "out"]
     result = subprocess.run(command, stdout=subprocess.PIPE, text=True, check=True)
-    print(f"{arguments[0]}: {SIDE * SIDE:,} pixels in {time.monotonic() - start:.2f} s")
+    print(f"{' '.join(arguments)}: {time.monotonic() - start:.2f} s, with {SIDE * SIDE:,} pixels in each image")
     return result.stdout
 
 
@@ -138,6 +138,33 @@ def check_sites():
     ]
 
 
+def bytes_read():
+    """Counts this process's reads, and those of its children that have ended."""
+    with open("/proc/self/io") as counts:
+        return int(counts.readline().split()[1])
+
+
+def check_window():
+    # It cuts two clearings, and ends just short of the clouds, whose margins reach a column into it.
+    top, left, bottom, right = 580, SIDE - 701, 1079, SIDE - 202
+    arguments = ["before.img", "after.img", "--window", f"{top},{left},{bottom},{right}"]
+    start = bytes_read()
+    rows = [line.split(",") for line in run("compare", *arguments).splitlines()[1:]]
+    blocks = [(row, row + 29) for row in range(670, 1000, 100)] + [(top, 599), (1070, bottom)]
+    cloudy = 4 * 34 + 22 + 12
+    assert [(row[1], int(row[2]), *map(int, row[4:])) for row in rows] == [
+        ("intact", 500 * 500 - 150 * 50 - cloudy, top, left, bottom, right)
+    ] + [("cleared", 50 * (last - first + 1), first, SIDE - 300, last, SIDE - 251) for first, last in blocks], rows
+
+    rows = [line.split(",") for line in run("sites", *arguments, "--reach", "255").splitlines()[1:]]
+    areas = [f"{pixels * 0.09:.4f}" for pixels in (150 * 50, cloudy)]
+    assert [row[3:5] + row[8:] for row in rows] == [areas + [str(n) for n in (top, SIDE - 555, bottom, right)]], rows
+
+    # Times are too noisy to test, but it's quick because it reads little more than its own pixels.
+    needed = 2 * 2 * 12 * 500 * 500  # for two runs, on two dates
+    assert needed <= bytes_read() - start < 1.2 * needed
+
+
 def check_unmix():
     run("unmix", "after.img")
     with open("out/shares.img", "rb") as shares, open("after.img", "rb") as image:
@@ -166,4 +193,5 @@ write_image("before", "bsq", lambda row: [])
 write_image("after", "bil", second_date)
 check_compare()
 check_sites()
+check_window()
 check_unmix()

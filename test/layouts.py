@@ -2,7 +2,8 @@
 """Runs the built program, $PROGRAM, on one speckled scene that's stored in every layout.
 
 The proofs stop at the pixels that were read, and at each core's own section. This covers the rest:
-it compares all of the output with a plain model's, for images and masks of many strips and sections.
+it compares all of the output with a plain model's, for images and masks of many strips and sections,
+and for a window of them.
 """
 import array
 import collections
@@ -37,6 +38,7 @@ LEVELS = {
     "no_data": [100, 300, 200, 12345, 1400, 500],  # One missing band is enough.
 }
 PIXELS = list(itertools.product(range(HEIGHT), range(WIDTH)))
+WHOLE, WINDOW = (0, 0, HEIGHT - 1, WIDTH - 1), (37, 101, 389, 640)
 random.seed(1)
 
 
@@ -75,9 +77,13 @@ def plain_map(before, after):
     return grid
 
 
+def cut_out(grid, top, left, bottom, right):
+    return {(y, x): kind for (y, x), kind in grid.items() if top <= y <= bottom and left <= x <= right}
+
+
 def plain_list(grid):
     left, patches = {pixel: kind for pixel, kind in grid.items() if kind in CLASSES[1:4]}, []
-    for first in PIXELS:
+    for first in grid:
         if kind := left.pop(first, None):
             members = [first]
             for member in members:
@@ -100,7 +106,7 @@ def cover(kind):
 def plain_sites(grid, before, after, reach, min_loss):
     """Returns the list's lines, the hectares in sites and scattered, and the map."""
     kinds = zip(PIXELS, before[0], after[0])
-    falls = {pixel: cover(was) - cover(now) for pixel, was, now in kinds if grid[pixel] in CLASSES[2:4]}
+    falls = {pixel: cover(was) - cover(now) for pixel, was, now in kinds if grid.get(pixel) in CLASSES[2:4]}
     left, sites = {pixel for loss in falls for pixel in square(*loss, reach) if pixel in grid}, []
     for first in falls:
         if first in left:
@@ -125,7 +131,7 @@ def plain_sites(grid, before, after, reach, min_loss):
         numbers |= {pixel: number for pixel in ground if grid[pixel] in CLASSES[1:4]}
     in_sites = sum(len(losses) for _, losses in listed)
     totals = [["in_sites", f"{in_sites * 0.09:.4f}"], ["scattered", f"{(len(falls) - in_sites) * 0.09:.4f}"]]
-    return lines, totals, [numbers.get(pixel, 0) for pixel in PIXELS]
+    return lines, totals, [numbers.get(pixel, 0) for pixel in grid]
 
 
 def write(name, bands, data_type, interleave, byte_order, extra=""):
@@ -161,8 +167,15 @@ def run(*arguments):
     return subprocess.run(command, capture_output=True, text=True, check=True)
 
 
-def check_compare(grid, lines):
-    result = run("compare", "a.img", "b.img", *MASKS, "--pixel-size", "30")
+def check_header(name, top, left, bottom, right):
+    with open(f"out/{name}.hdr") as file:
+        header = file.read()
+    assert f"samples = {right - left + 1}\nlines = {bottom - top + 1}\n" in header, header
+    assert f"{{UTM, 1, 1, {600000 + 30 * left}, {9500000 - 30 * top}, 30, 30, 21, South}}" in header, header
+
+
+def check_compare(options, grid, lines):
+    result = run("compare", "a.img", "b.img", *MASKS, *options, "--pixel-size", "30")
     assert result.stdout.splitlines() == lines
     classes = list(grid.values())
     totals = [[kind, f"{classes.count(kind) * 0.09:.4f}"] for kind in CLASSES]
@@ -171,9 +184,9 @@ def check_compare(grid, lines):
         assert image.read() == bytes(map(CLASSES.index, classes))
 
 
-def check_sites(reach, min_loss, expected):
+def check_sites(options, reach, min_loss, expected):
     lines, totals, numbers = expected
-    result = run("sites", "a.img", "b.img", *MASKS, "--reach", str(reach), "--min-loss", str(min_loss))
+    result = run("sites", "a.img", "b.img", *MASKS, *options, "--reach", str(reach), "--min-loss", str(min_loss))
     assert result.stdout.splitlines() == lines
     assert [line.split()[:2] for line in result.stderr.splitlines()[len(CLASSES) :]] == totals, result.stderr
     with open("out/sites.img", "rb") as image:
@@ -193,9 +206,11 @@ with open("colors.csv", "w") as file:
     file.write("ingredient,blue,green,red,nir,swir1,swir2\n")
     file.writelines(f"{name},{','.join(map(str, color))}\n" for name, color in COLORS.items())
 before, after = any_date(damaged=10), any_date(damaged=300)
-grid = plain_map(before, after)
-lines = plain_list(grid)
-groupings = {(reach, least): plain_sites(grid, before, after, reach, least) for reach, least in [(0, 3), (1, 10)]}
+whole_grid, expectations = plain_map(before, after), []
+for window, options in [(WHOLE, []), (WINDOW, ["--window", ",".join(map(str, WINDOW))])]:
+    grid = cut_out(whole_grid, *window)
+    groupings = {(reach, least): plain_sites(grid, before, after, reach, least) for reach, least in [(0, 3), (1, 10)]}
+    expectations.append((window, options, grid, plain_list(grid), groupings))
 
 # Each layout is used on both dates, and the two dates never share one.
 layouts = [
@@ -210,7 +225,10 @@ for first, second in zip(layouts, layouts[1:] + layouts[:1]):
     print(first, second, flush=True)
     write_date("a", before, *first)
     write_date("b", after, *second)
-    check_compare(grid, lines)
-    for grouping, expected in groupings.items():
-        check_sites(*grouping, expected)
+    for window, options, grid, lines, groupings in expectations:
+        check_compare(options, grid, lines)
+        check_header("change", *window)
+        for grouping, expected in groupings.items():
+            check_sites(options, *grouping, expected)
+        check_header("sites", *window)
     check_unmix(after)
