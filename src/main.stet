@@ -99,6 +99,14 @@ fn run(options: Options) {
       or have_same_units(second.image.header, first.image.header)
   }
 
+  // Just the pixels that were asked for are surveyed.
+  claim before Survey.of(first, _, window, _, _, _, _) {
+    (options.command is :compare(_, _, choices)
+        and is_asked_for(window, choices.window, first.image.header))
+      or (options.command is :sites(_, _, choices, _)
+        and is_asked_for(window, choices.window, first.image.header))
+  }
+
   colors_path = options.colors.path()
   colors = images.read_colors(colors_path)
   solver = Solver.new(colors) catch problem { fail images.bad_file(colors_path, "{problem}") }
@@ -138,6 +146,10 @@ fn Pair.open(setup: Setup, first: cli.File, second: cli.File, choices: Compare) 
     choices.same_units or have_same_units(result.after.image.header, result.before.image.header)
   }
 
+  claim if succeeds {
+    is_asked_for(result.window, choices.window, result.before.image.header)
+  }
+
   before = Capture.open(first.setting(), choices.clouds_before?.setting(), setup.colors)
   after = Capture.open(second.setting(), choices.clouds_after?.setting(), setup.colors)
   after.check_lines_up(before)
@@ -162,7 +174,23 @@ fn Pair.open(setup: Setup, first: cli.File, second: cli.File, choices: Compare) 
   Pair { before, after, window, ground, grid: placement.grid(), area, sieve }
 }
 
+// Whether the strip has just the window's pixels, or the whole image's if there's no window.
+spec fn is_asked_for(strip: Strip, given: Window?, header: Header) -> Bool {
+  if given is some(window) { return window.is_exactly(strip) }
+  strip.first_row == 0
+    and strip.first_column == 0
+    and strip.row_count == header.height
+    and strip.width == header.width
+}
+
 fn pixels_in(given: Window?, image: Image) -> Strip {
+  claim if succeeds { is_asked_for(result, given, image.header) }
+
+  // A window that's the whole image is the same as none.
+  claim if given is some(window) and window.is_exactly(Strip.whole(image.header)) {
+    succeeds and result == Strip.whole(image.header)
+  }
+
   window = given else return Strip.whole(image.header)
   window.strip(image.header) else {
     Header { width, height, .. } = image.header

@@ -8,7 +8,9 @@ import ./kept_rows { Row, are_kept }
 import ./output { Draft }
 import ./patch_list { PatchList }
 import ./patches { Finder, Found }
-import ./regions { Region, are_whole, area_with, areas_add_up, is_partition, pixels_with }
+import ./regions {
+  Region, are_whole, area_with, areas_add_up, is_partition, pixels_with, verdicts_add_up,
+}
 import ./section { Section }
 import ./sieve { Sieve }
 import ./strips { Strip }
@@ -85,31 +87,43 @@ fn Survey.in_sections(
   section_rows: Size,
   keeps_rows: Bool = false,
 ) -> Survey {
-  claim if succeeds { result.rows.size == window.row_count }
+  // The totals count as many rows and columns as the window has, and so each of its pixels once.
+  claim if succeeds {
+    result.rows.size == window.row_count and every row in result.rows { row.size == window.width }
+  }
+
+  claim if succeeds { result.totals.sum() == window.row_count * window.width }
   claim if succeeds and keeps_rows { are_kept(result.kept, result.rows) }
 
-  Joined { finder, kept } = cores.fold(
+  Joined { finder, kept, width } = cores.fold(
     window.cut(section_rows),
     :in_order,
-    Joined { finder: Finder.new(window.width, first_row: 0), kept: [] },
+    Joined { finder: Finder.new(window.width, first_row: 0), kept: [], width: window.width },
     part => {
       section =
         Section.survey(before, after, sieve, cloud_margin, map, part, window.first_row, keeps_rows)
-      Joined { finder: take section.finder, kept: take section.kept }
+      Joined { finder: take section.finder, kept: take section.kept, width: part.width }
     },
     (edit above, take below) => above.append(take below),
   )
 
-  if finder.row != window.row_count { panic("the sections cover the window") }
+  if finder.row != window.row_count or width != window.width {
+    panic("the sections cover the window")
+  }
+
   if keeps_rows and kept.size != window.row_count { panic("each section kept its rows") }
+  proof verdicts_add_up(finder.rows, width)
   Survey.new(finder, kept)
 }
 
 // One section, or several in a row.
-type Joined { finder: Finder, kept: List<Row> }
+type Joined { finder: Finder, kept: List<Row>, width: Size }
+  claim every row in @finder.rows { row.size == @width }
   claim @kept.size < @finder.rows.size or are_kept(@kept, @finder.rows)
 
 fn Joined.append(edit self, take below: Joined) {
+  require below.width == @width
+
   @finder.append(take below.finder)
   @kept.append(take below.kept)
 }

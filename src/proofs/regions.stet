@@ -56,3 +56,22 @@ spec fn forest_in_row(verdicts: List<Verdict>, row: Int) -> [Cell] {
   earlier = forest_in_row(verdicts[..column], row)
   if verdict.was_forest() { earlier + [Cell { row, column, verdict }] } else { earlier }
 }
+
+// Every pixel has exactly one verdict.
+pub proof fn verdicts_add_up(rows: [List<Verdict>], width: Int) {
+  require every row in rows { row.size == width }
+  decreases rows.size
+  claim Verdict.all.sum(verdict => pixels_with(rows, verdict)) == rows.size * width
+
+  if rows.size > 0 {
+    verdicts_add_up(rows[..rows.size - 1], width)
+    row_adds_up(rows[rows.size - 1])
+  }
+}
+
+proof fn row_adds_up(row: [Verdict]) {
+  decreases row.size
+  claim Verdict.all.sum(verdict => row.count_of(verdict)) == row.size
+
+  if row.size > 0 { row_adds_up(row[..row.size - 1]) }
+}
