@@ -31,10 +31,13 @@ line for each logging operation, with the most loss first (see [Sites](#sites)):
     1,173.2500,0.0000,162.0000,0.0000,129.5735,600105,9496715,105,0,159,70
     2,152.7300,45.0000,5.8500,0.2700,14.6057,601485,9498065,35,0,103,170
 
+Both take `--window TOP,LEFT,BOTTOM,RIGHT`, to look at one part of a scene (see [Windows](#windows)).
+
 `unmix` saves shares.img, with six 16-bit bands: leaves, dead wood, soil and shade in thousandths,
 the rounded fit error, and a quality (0 good, 1 no data, 2 cloudy, 3 bad fit, 4 dark).
 
-The exit code is 1 for a file that can't be used, and 2 for a wrong command line.
+The exit code is 1 for a file that can't be used or a window that goes beyond it, and 2 for a wrong
+command line.
 
 ## Inputs
 
@@ -99,6 +102,22 @@ After `compare`'s totals, standard error has `in_sites`, the hectares of loss in
 and `scattered`, those in the rest. With `--out` it saves sites.img, and no change map. That has an
 unsigned 32-bit number for each pixel: a listed site's number on its forest, and 0 everywhere else.
 
+## Windows
+
+A window's four numbers are its first and last row and column, counted from 0, so you can paste a
+site's last four columns:
+
+    tmp/forest compare tmp/demo/before.img tmp/demo/after.img --colors demo/colors.csv --window 35,0,103,170
+
+- The lists and the totals cover only the window's pixels. Patches and a site's ground are cut off at
+  its edges. Loss outside it makes no ground, joins nothing, and doesn't count toward `--min-loss`.
+- Each pixel has the class that it has in the whole scene. So a cloud just outside the window still
+  has its margin inside it, which it wouldn't if you cut the images down first.
+- Rows, columns, `x` and `y` in the lists are those of the whole image.
+- A saved map has just the window's rows and columns, and its `map info` puts them where they were.
+  That's left out if the scene's is rotated or lacks a usable number, unless the window begins at row
+  0 and column 0.
+
 ## Speed
 
 These times are for whole Landsat scenes (7,800 by 7,800 pixels, six bands, with cloud masks) that
@@ -108,6 +127,7 @@ are in the disk cache, on four cores with AVX-512. They include syncing the save
 |-|-|-|
 | `compare`, saving a map and listing 300,000 patches | 0.2 s, or 0.24 s with AVX2 | 14 MB |
 | `sites`, saving a map, at any reach | 0.6 to 0.8 s | 130 MB |
+| `compare` or `sites`, saving the map of a window of 500 by 500 | 0.01 s | 8 MB |
 | `unmix` | 0.47 s, which is how long the disk takes to write 730 MB | 6 MB |
 
 Memory grows with the number of patches: 8 million single pixels take 0.5 s and 50 MB. `sites` also
@@ -130,7 +150,7 @@ Two shortcuts save most of the work, and both leave room for rounding so as to c
 The proofs are about every run that finishes. They don't rule out a panic. They begin with the pixels
 that were read, and end with the bytes that are handed over to be written.
 
-Proved, for every input:
+Proved, for every input (with `--window`, the pixels, patches and ground are those in the window):
 
 - **Shares.** A pixel's shares are nonnegative whole numbers that total exactly 1,000. `unmix`
   encodes just those four, and the pixel's quality, each in its own band.
@@ -147,7 +167,8 @@ Proved, for every input:
 - **The margin.** Every cloud on either date has one, even if the other date has no data there, or
   it's a masked cloud that was blanked out. No other gap is a cloud, however bright the no-data
   value is. The margin makes cloudy just the pixels in the cloud's square that have data, so none of
-  them is loss, and leaves the rest as they were, also at the edges of a core's section.
+  them is loss, and leaves the rest as they were, also at the edges of a core's section, and for
+  a cloud that's outside the window.
 - **The map.** Each section writes its rows' classes at their own positions, leaves none out, and
   writes nothing else. Those same rows go to the totals and the patches.
 - **Patches.** Every intact, damaged or cleared pixel is in exactly one listed patch, and no other
@@ -155,6 +176,10 @@ Proved, for every input:
   hang together. This holds through the joining of sections and the packing of small patches.
 - **Totals.** Each class's total is its number of pixels, and if it has patches, their sizes add up
   to that. A patch's line has its number, class, pixel count and exact bounds.
+- **Windows.** The rectangle that's surveyed is exactly the window, or the whole image if there's
+  none. A window that's the whole image is never refused, and gives that same rectangle. Each section
+  counts just its own part of the rectangle, and the totals add up to the window's number of pixels,
+  given the check on joining below.
 - **Sites.** They're made from the same classes as the totals, margins included. The ground is
   exactly the loss pixels' squares, and ground that touches is never split between sites. No ground
   belongs to two sites, and each listed site counts each of its pixels once. The loss in listed
@@ -170,8 +195,8 @@ Proved, for every input:
 
 Checked as it runs, with a panic if it's ever false:
 
-- The sections are joined in order, with no gap, down to the image's last row. For `sites`, each
-  of those rows was kept.
+- The sections are joined in order, with no gap, down to the window's last row, and each is as wide
+  as the window. For `sites`, each of those rows was kept.
 - A small patch fits the four bytes that it's packed into.
 
 Only tested:
@@ -191,6 +216,9 @@ Only tested:
 - That squares that don't meet stay separate sites, which sites are listed, and their order. Also a
   site's bounds, ties for the greatest fall, and that each measured fall stays with its own pixel.
 - Map coordinates, the text of the list of sites, and their map.
+- Reading a window's four numbers, finding its columns in the files, and its saved map's size and
+  `map info`. Also that the lists are given the window's place, and that a window that's the whole
+  image prints and saves the same bytes as none.
 - That an input is never overwritten, and saving safely.
 
 The claims are in the code that they're about. src/pixel_fit.stet, src/regions.stet and
