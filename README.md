@@ -147,79 +147,84 @@ Two shortcuts save most of the work, and both leave room for rounding so as to c
 
 ## What's proved, and what's tested
 
-The proofs are about every run that finishes. They don't rule out a panic. They begin with the pixels
-that were read, and end with the bytes that are handed over to be written.
+The proofs hold for every input, in every run that finishes. They don't rule out a panic. They begin
+with the pixels that were read, and end with the bytes that are handed over to be written. Each
+proof covers one step of the work. That the steps are all handed the right dates, options and window
+is only tested.
 
-Proved, for every input (with `--window`, the pixels, patches and ground are those in the window):
+The cores split the rows among them, in *sections*. With `--window`, the pixels, patches and ground
+below are those in the window.
 
-- **Shares.** A pixel's shares are nonnegative whole numbers that total exactly 1,000. `unmix`
-  encodes just those four, and the pixel's quality, each in its own band.
-- **Fits.** The vector code gives each pixel the same shares and error, bit for bit, as the solver's
-  arithmetic gives it alone. Below, a pixel's shares and fit error mean those.
-- **Loss.** `compare` never judges a pixel damaged or cleared if, on either date, it lacks data, is
-  masked, is above the cloud level in every band, or has a fit error above the limit. It only does
-  so if its shares show forest on the first date, and less leaf cover on the second. It doesn't if
-  one cover is within rounding of both dates' shares.
-- **Classes.** Before the margin, each pixel gets its own class from the table above. The one
-  exception is a pixel that has data and no cloud, which an estimate may settle as intact or
-  not_forest. A pixel that has data, no cloud, a good fit and enough light on both dates is always
-  judged, unless it's in a margin.
-- **The margin.** Every cloud on either date has one, even if the other date has no data there, or
-  it's a masked cloud that was blanked out. No other gap is a cloud, however bright the no-data
-  value is. The margin makes cloudy just the pixels in the cloud's square that have data, so none of
-  them is loss, and leaves the rest as they were, also at the edges of a core's section, and for
-  a cloud that's outside the window.
-- **The map.** Each section writes its rows' classes at their own positions, leaves none out, and
-  writes nothing else. Those same rows go to the totals and the patches.
-- **Patches.** Every intact, damaged or cleared pixel is in exactly one listed patch, and no other
-  pixel is in any. Pixels of one class that touch are in the same patch, and a patch's pixels all
-  hang together. This holds through the joining of sections and the packing of small patches.
+Proved:
+
+- **Shares.** A pixel's shares are nonnegative whole numbers that total exactly 1,000. `unmix` puts
+  each share, and the pixel's quality, in its own band.
+- **Fits.** A pixel's shares and fit error don't depend on its neighbors, or on where it is. The
+  vector code gives the same ones, bit for bit, as the same arithmetic does for that pixel alone.
+- **Loss.** A pixel is never damaged or cleared if, on either date, it lacks data, is masked, is
+  above the cloud level in every band, or has a fit error above the limit. It's only loss if its
+  shares show forest on the first date, and then a fall in leaf cover that rounding them can't
+  explain. Noise or unmasked haze can still cause such a fall, even with the default limits.
+- **Classes.** Before the margin, each pixel gets its class from the table above, unless an estimate
+  settles it as intact or not_forest, as it does for most clear pixels (see [Speed](#speed)). So each
+  loss that's reported meets the table, but it's only tested that none is missed. A pixel that has
+  data, no cloud, a good fit and enough light on both dates always gets one of the table's last four
+  classes, unless it's in a margin.
+- **The margin.** Every pixel that's masked as cloud, or has data and is bright in every band, has a
+  margin. That holds on either date, even if the cloud was blanked out, the other date has no data
+  there, or it's outside the window. A bright no-data value never makes a cloud. The pixels in a
+  margin that have data become cloudy, so none of them is loss, and no other pixel changes.
+- **The map.** Each section writes every one of its pixels' classes in its own place, and nothing
+  else. The totals and the patches are made from those same classes.
+- **Patches.** Every intact, damaged or cleared pixel is in exactly one patch, and no other pixel is
+  in any. Pixels of one class that touch are in the same patch, even across sections, and a patch's
+  pixels all hang together. A patch's line has its number, class, pixel count and exact bounds.
 - **Totals.** Each class's total is its number of pixels, and if it has patches, their sizes add up
-  to that. A patch's line has its number, class, pixel count and exact bounds.
-- **Windows.** The rectangle that's surveyed is exactly the window, or the whole image if there's
-  none. A window that's the whole image is never refused, and gives that same rectangle. Each section
-  counts just its own part of the rectangle, and the totals add up to the window's number of pixels,
-  given the check on joining below.
+  to that.
+- **Windows.** The rectangle that's chosen to look at is exactly the window, or the whole image
+  if there's none. A window that's the whole image is never refused, and gives that same rectangle.
+  Each section counts just the pixels that it's given. Thanks to the first check below, the totals
+  add up to the rectangle's size. It's only tested that the sections are in the right place in the
+  image.
 - **Sites.** They're made from the same classes as the totals, margins included. The ground is
   exactly the loss pixels' squares, and ground that touches is never split between sites. No ground
   belongs to two sites, and each listed site counts each of its pixels once. The loss in listed
   sites and the scattered loss add up to all of the loss.
-- **A site's harm.** Its forest counts only intact, damaged and cleared pixels, and ground that
-  couldn't be judged counts only as unseen. Only its loss pixels add to its fall, and the pixel
-  that's chosen for its coordinates is one of them, with the greatest fall. A fall is measured as the
-  difference of the two rounded covers.
-- **Refusals.** An image is only opened if its file is as long as its header says. Images and
-  masks are only used together if they have one size, and no two were found to be in different
-  places. Without `--same-units`, two dates are only compared if their gains, offsets and scale
-  factors were found to agree, and that check refuses no others.
+- **A site's harm.** Its intact, damaged, cleared and unseen pixels are each counted exactly, so
+  ground that couldn't be judged counts only as unseen. Only its loss pixels add to its fall, and
+  the pixel that's chosen for its coordinates is one of them, with the greatest fall. A fall is the
+  difference of the two rounded covers. It's only tested that `hectares` adds up just the three
+  classes of forest.
+- **Refusals.** An image is only opened if its file has the length that was worked out from its
+  header. Images and masks are only used together if they have one size, and no two were found to be
+  in different places. Without `--same-units`, two dates are only compared if their gains, offsets
+  and scale factors were found to agree, and that check refuses no others. Working out the length,
+  and whether two places or two numbers agree, is only tested.
 
-Checked as it runs, with a panic if it's ever false:
+Checked on every run, with a panic if it's ever false:
 
 - The sections are joined in order, with no gap, down to the window's last row, and each is as wide
-  as the window. For `sites`, each of those rows was kept.
+  as the window. `sites` has every one of those rows.
 - A small patch fits the four bytes that it's packed into.
 
-Only tested:
+Also only tested:
 
-- The fit is the best one. Its error is within 0.1 image units of a plain F64 version's, for 3 to
-  1,000 bands, and for colors that are nearly alike.
-- Neither shortcut changes an answer. So it's only tested that an estimate never settles a pixel
-  that's really loss, a bad fit or dark. Both rest on bounds on rounding that were derived by hand.
-  Tests measure the real rounding, and fail if it uses more than a seventh of them. They also try
+- **That the fit is the best one.** Its error is within 0.1 image units of a plain F64 version's, for
+  3 to 1,000 bands, and for colors that are nearly alike.
+- **That neither shortcut changes an answer.** Both rest on bounds on rounding that were derived by
+  hand. Tests measure the real rounding, and fail if it uses more than a seventh of them. They also try
   pixels that are as near to each limit as they can be.
-- Reading the right date's pixels, mask and no-data values from their files, parsing headers,
-  comparing map info and projections, and turning the options into limits.
-- Reading the gains, offsets and scale factors, with their defaults, and whether two numbers agree.
-- That every section that writes to the map is also joined into the list, and where `unmix` puts
-  each run of pixels in its file.
-- The order of the list and of its pages, the hectares, the text of the totals, and saved headers.
-- That squares that don't meet stay separate sites, which sites are listed, and their order. Also a
-  site's bounds, ties for the greatest fall, and that each measured fall stays with its own pixel.
-- Map coordinates, the text of the list of sites, and their map.
-- Reading a window's four numbers, finding its columns in the files, and its saved map's size and
-  `map info`. Also that the lists are given the window's place, and that a window that's the whole
-  image prints and saves the same bytes as none.
-- That an input is never overwritten, and saving safely.
+- **Reading.** Parsing headers and options, working out the default limits, and finding the pixels,
+  the masks and a window's columns in their files.
+- **Grouping sites.** That squares that don't meet stay separate sites, and which sites are listed.
+  Also a site's bounds, ties for the greatest fall, and that each fall stays with its own pixel.
+- **Printing.** That each patch and site is printed exactly once, and in order. Also all hectares, map
+  coordinates, and the text of the totals and of the list of sites.
+- **Saving.** That every section that writes to the map is also in the list. Also the map of sites,
+  `unmix`'s band of fit errors and where it puts its pixels in the file, and saved headers, with a
+  window's size and `map info`.
+- That a window that's the whole image prints and saves the same bytes as none.
+- That an input is never overwritten, and that a failed save never leaves a wrong header.
 
 The claims are in the code that they're about. src/pixel_fit.stet, src/regions.stet and
 src/ground.stet define their terms, and src/proofs/ has only what the proofs need.
