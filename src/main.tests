@@ -1025,3 +1025,55 @@ test "unmix takes no window" with scenarios {
     expect run_command("{unmix_a} --window 0,0,0,0").exit_code == 2
   })
 }
+
+// Writes two 8-bit dates that have just some of the bands of `byte_colors_csv`.
+fn write_few_bands(first_band: Size, width: Int, before: [List<u8>], after: [List<u8>]) {
+  band_count = before[0].size
+  rows = byte_colors_csv.lines().map(line => {
+    cells = line.split(',').map(cell => Text(cell))
+    (cells[..1] + cells[1 + first_band..1 + first_band + band_count]).join(",")
+  })
+
+  write_file("colors.csv", rows.join("\n"))
+  header = header_text(width, before.size / width).replace("type = 2", "type = 1")
+  for (name, pixels) in [("a", before), ("b", after)] {
+    write_file("{name}.img", pixels.flatten())
+    write_file("{name}.hdr", header.replace("bands = 6", "bands = {band_count}"))
+  }
+}
+
+test "deeper shade in four bands is dark, and real loss beside it is still found" with scenarios {
+  with_tool(() => {
+    write_few_bands(
+      0,
+      6,
+      [[2, 5, 3, 47], [2, 5, 3, 47], [1, 3, 2, 32], [1, 3, 2, 32], [2, 5, 3, 47], [2, 5, 3, 47]],
+      [
+        [2, 5, 3, 47],
+        [2, 5, 3, 47],
+        [1, 2, 1, 16],
+        [1, 2, 1, 16],
+        [7, 10, 9, 40],
+        [15, 18, 19, 49],
+      ],
+    )
+    outcome = run_command(compare_with_margin)
+    expect outcome.stdout == heading + """
+      1,intact,2,0.1800,0,0,0,1
+      2,damaged,1,0.0900,0,4,0,4
+      3,cleared,1,0.0900,0,5,0,5
+
+      """
+    expect outcome.stderr.contains("dark              0.1800 ha")
+  })
+}
+
+test "deeper shade in three bands makes no site" with scenarios {
+  with_tool(() => {
+    before: List<List<u8>> = [[3, 2, 28], [3, 2, 27], [6, 4, 53], [4, 3, 36]]
+    write_few_bands(1, 2, before, before.map(_ => [3, 2, 20]))
+    outcome = run_command("{sites_a_b} --min-loss 1")
+    expect outcome.stdout == sites_heading
+    expect outcome.stderr.contains("dark              0.3600 ha")
+  })
+}
