@@ -54,6 +54,21 @@ pub fn any_colors(palette: Palette, edit rng: random.Rng) -> Colors {
   }
 }
 
+// Colors that span so few levels that rounding a pixel's to whole numbers moves its shares a lot.
+pub fn coarse_colors(edit rng: random.Rng) -> Colors {
+  (band_count, spread) = ([3, 3, 4, 6, 17, 60][rng.below(6)], [8.0, 60.0, 255.0][rng.below(3)])
+  loop {
+    var levels: [List<Level>; 4] = [[], [], [], []]
+    for edit color in levels {
+      color = List.filled_by(band_count, _ => Level(spread * rng.float()))
+    }
+
+    colors = Colors { levels }
+    _ = Space.new(colors) catch _ { continue }
+    return colors
+  }
+}
+
 // Of either sign, and as likely to be near `most` as near a tenth of it, and so on down to `least`.
 pub fn any_scale(least: F64, most: F64, edit rng: random.Rng) -> F64 {
   size = least * (most / least).pow(rng.float())

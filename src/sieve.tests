@@ -173,3 +173,41 @@ test "more doubtful pixels than fit in a batch are each put back in their place"
       Verdict.cleared
     })
 }
+
+// The levels of ground that has these fractions of leaves, dead wood and soil, when `lit` of it
+// isn't shade.
+fn shaded_and_rounded(colors: Colors, ground: [F64], lit: F64) -> List<Int> {
+  List.filled_by(colors.band_count(), band => {
+    var level = (1.0 - lit) * colors.levels[3][band]
+    for i, fraction in ground { level += lit * fraction * colors.levels[i][band] }
+    level.round().to_int() else panic("it's within the colors' range")
+  })
+}
+
+// These limits are the lowest, so any others find less loss.
+test "unchanged ground that was only shaded and rounded is never loss, in any colors" (seed: u32) {
+  var rng = random.new(seed)
+  colors = if rng.chance(0.7) {
+    hard_cases.coarse_colors(edit rng)
+  } else {
+    hard_cases.any_colors(Palette.all[rng.below(Palette.all.size)], edit rng)
+  }
+
+  grounds = List.filled_by(2 * group_size, _ => {
+    leaves = [1.0, 0.9, rng.float(), rng.float()][rng.below(4)]
+    wood = (1.0 - leaves) * [0.0, 1.0, rng.float()][rng.below(3)]
+    [leaves, wood, 1.0 - leaves - wood]
+  })
+
+  dates = List.filled_by(2, _ => samples.stored(grounds.map(ground => {
+    shaded_and_rounded(colors, ground, [1.0, rng.float(), rng.float().powi(4)][rng.below(3)])
+  })))
+
+  sieve = Sieve.new(Method {
+    solver: Solver.new(colors),
+    limits: Limits { cloud_level: 65_535, max_error: 1e9, max_shade: 999 },
+    thresholds: Thresholds { forest_cover: 0, damage_drop: 1, cleared_cover: 400 },
+  })
+
+  expect sieve.compare(dates[0], dates[1]).count(verdict => verdict.is_loss()) == 0
+}
