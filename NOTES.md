@@ -10,8 +10,9 @@
 2. A pixel that's cloudy or fits badly, on either date, is never reported as forest loss.
 3. Each pixel gets the best valid mixture: its fit error is within 0.1 image units of a plain
    version's.
-4. Loss is only reported where there was forest, and its leaf cover fell. A change of shade alone
-   is never loss, though an image's noise can be at very low limits (see below).
+4. Loss is only reported where there was forest, and its leaf cover fell. Unchanged forest whose
+   levels were only shaded and rounded is never loss, in any number of bands and at any limits. Noise
+   and haze can still pass for loss, even at the default limits.
 5. Every intact, damaged or cleared pixel in the window is in exactly one patch, so no area is lost or
    counted twice. Without `--window`, the window is the whole image.
 6. Images that are cut short or don't line up are refused, and an input is never overwritten.
@@ -40,8 +41,8 @@
 - A fall in cover is `intact` if moving each date's leaves and lit part by a thousandth could undo
   it. That never matters with the default limits.
 - Very low limits are allowed, as the researcher's choice. With a `--damage-drop` of about 20 or
-  less, or a `--max-shade` near 999, an image's noise can turn a change of light into loss, above
-  all in 8 bits or in deep shade.
+  less, or a `--max-shade` near 999, far less noise passes for loss than at the defaults.
+- `unmix` sees one date, so its quality `dark` only means too much shade.
 - Forest that grew, and ground that became forest, are `intact` and `not_forest`.
 - Colors are refused if one is within 1 image unit of the plane of the other three, or lies outside
   the range of an image's data type.

@@ -75,12 +75,32 @@ the leaves' thousandths of the part that isn't shade. The first row that applies
 | bad_fit | on either date, the fit error is too large | `--max-error` 1/40 of the colors' range |
 | dark | on either date, there's too much shade | `--max-shade 850` |
 | not_forest | the first date's cover is too low | `--forest-cover 750` |
-| intact | the cover fell by less than the limit, or by no more than rounding could explain | `--damage-drop 100` |
+| intact | the cover fell by less than the limit, or by no more than rounding the shares could explain | `--damage-drop 100` |
+| dark | rounding the levels to whole numbers could explain the whole fall (see below) | |
 | cleared | the cover that's left is below the limit | `--cleared-cover 400` |
 | damaged | otherwise | |
 
 Pixels of one class that touch at a side or a corner are one patch. The default limits haven't been
-checked against field data.
+checked against field data. Noise and unmasked haze can pass for loss even at those limits, above
+all in 8 bits or in deep shade.
+
+### What rounding the levels could explain
+
+The bound errs toward `dark`. Half a level in each of *n* bands moves a pixel by at most √*n* / 2,
+and its mixture by no more. That distance, with a little added for the solver's arithmetic, gives
+each date a *leeway*, which is rounded up to a ten-thousandth of a pixel:
+
+- For the leaves, it's that over the distance from their color to the plane of the other three, plus
+  0.51 thousandths for the rounding of the shares.
+- For the *bare* part, which is dead wood and soil together, it's that over the distance between two
+  lines, one through shade and leaves and one through dead wood and soil, plus 1.02 thousandths.
+
+The first date loses its leeway of leaves and gains that of bare part, and the second does the
+reverse. If the cover then hasn't fallen, or either part that shrank is gone, the pixel is `dark`.
+
+With the demo's colors the leeways are 1.2 and 1.5 thousandths, which never matters at the default
+limits. With such colors in 8 bits they're about 18 and 14 in six bands, and 19 and 47 in the first
+four. Slight damage in deep shade is then `dark` too, and a site counts it as `unseen`.
 
 ## Sites
 
@@ -165,11 +185,14 @@ Proved:
   above the cloud level in every band, or has a fit error above the limit. It's only loss if its
   shares show forest on the first date, and then a fall in leaf cover that rounding them can't
   explain. Noise or unmasked haze can still cause such a fall, even with the default limits.
+- **Shade.** If a pixel's true cover didn't fall, and its shares are within their leeway of the truth
+  on both dates, it's never loss, at any limits. That the leeway is large enough is only tested. A
+  leeway of up to 2 thousandths makes no pixel `dark` at the default limits.
 - **Classes.** Before the margin, each pixel gets its class from the table above, unless an estimate
   settles it as intact or not_forest, as it does for most clear pixels (see [Speed](#speed)). So each
   loss that's reported meets the table, but it's only tested that none is missed. A pixel that has
-  data, no cloud, a good fit and enough light on both dates always gets one of the table's last four
-  classes, unless it's in a margin.
+  data, no cloud, a good fit and enough light on both dates is always not_forest, intact, damaged or
+  cleared, unless it's in a margin, or it's dark for a fall in cover that the leeway could undo.
 - **The margin.** Every pixel that's masked as cloud, or has data and is bright in every band, has a
   margin. That holds on either date, even if the cloud was blanked out, the other date has no data
   there, or it's outside the window. A bright no-data value never makes a cloud. The pixels in a
@@ -211,6 +234,8 @@ Also only tested:
 
 - **That the fit is the best one.** Its error is within 0.1 image units of a plain F64 version's, for
   3 to 1,000 bands, and for colors that are nearly alike.
+- **That the leeway covers half a level in each band,** and so that ground that was only shaded and
+  rounded is never loss, for 3 to 240 bands, and for colors that span only a few levels.
 - **That neither shortcut changes an answer.** Both rest on bounds on rounding that were derived by
   hand. Tests measure the real rounding, and fail if it uses more than a seventh of them. They also try
   pixels that are as near to each limit as they can be.

@@ -3,7 +3,7 @@
 // The measure is leaf cover: the leaves' thousandths of the part of a pixel that isn't shade.
 // Logging replaces leaves with dead wood and soil, while the sun's angle only changes the shade.
 import ./screening { Limits, Pixel, Quality, Scene }
-import ./shares { Shares }
+import ./shares { Leeway, Shares }
 import ./solver { Solver }
 
 // Saved maps hold each case's position.
@@ -36,12 +36,17 @@ pub spec fn Method.verdict(self, before: Pixel, after: Pixel) -> Verdict {
   if first == :no_data or second == :no_data { return :no_data }
   if first == :bad_fit or second == :bad_fit { return :bad_fit }
   if first == :dark or second == :dark { return :dark }
-  change_of(@shares_of(before), @shares_of(after), @thresholds)
+  change_of(@shares_of(before), @shares_of(after), @thresholds, @solver.leeway)
 }
 
 pub spec fn Method.shares_of(self, pixel: Pixel) -> Shares { @solver.fit_of(pixel.samples).shares }
 
-spec fn change_of(before: Shares, after: Shares, thresholds: Thresholds) -> Verdict {
+spec fn change_of(
+  before: Shares,
+  after: Shares,
+  thresholds: Thresholds,
+  leeway: Leeway,
+) -> Verdict {
   (lit_before, lit_after) = (1000 - before.shade, 1000 - after.shade)
   fall = 1000 * (before.leaves * lit_after - after.leaves * lit_before)
   if 1000 * before.leaves < thresholds.forest_cover * lit_before { return :not_forest }
@@ -50,7 +55,16 @@ spec fn change_of(before: Shares, after: Shares, thresholds: Thresholds) -> Verd
     return :intact
   }
 
+  if leeway_undoes_fall(before, after, leeway) { return :dark }
   if 1000 * after.leaves < thresholds.cleared_cover * lit_after { :cleared } else { :damaged }
+}
+
+// Whether the least cover that the first date could have is at most the greatest that the second
+// could.
+spec fn leeway_undoes_fall(before: Shares, after: Shares, leeway: Leeway) -> Bool {
+  (least_leaves, least_bare) = (10 * before.leaves - leeway.leaves, 10 * after.bare() - leeway.bare)
+  (most_leaves, most_bare) = (10 * after.leaves + leeway.leaves, 10 * before.bare() + leeway.bare)
+  least_leaves <= 0 or least_bare <= 0 or least_leaves * least_bare <= most_leaves * most_bare
 }
 
 pub spec fn Method.sees_cloud(self, pixel: Pixel) -> Bool { pixel.is_cloudy(@limits.cloud_level) }
@@ -77,6 +91,12 @@ pub spec fn Method.lost_leaves(self, before: Pixel, after: Pixel) -> Bool {
     and now.leaves * was.lit() < was.leaves * now.lit()
 }
 
+// Whether it seems to have lost leaves, but the rounding of its levels could explain that.
+pub spec fn Method.doubts_loss(self, before: Pixel, after: Pixel) -> Bool {
+  @lost_leaves(before, after)
+    and leeway_undoes_fall(@shares_of(before), @shares_of(after), @solver.leeway)
+}
+
 // What the table can't do, whatever its limits are.
 pub proof fn table_is_safe(method: Method, before: Pixel, after: Pixel) {
   about method.verdict(before, after)
@@ -85,7 +105,11 @@ pub proof fn table_is_safe(method: Method, before: Pixel, after: Pixel) {
   claim if verdict.is_loss() { method.lost_leaves(before, after) }
   claim (verdict == :cloudy) == (method.sees_cloud(before) or method.sees_cloud(after))
   claim if before.is_masked() or after.is_masked() { verdict == :cloudy }
-  claim verdict.is_set_aside() == not (method.can_judge(before) and method.can_judge(after))
+  claim if method.can_judge(before) and method.can_judge(after) {
+    not verdict.is_set_aside() or (verdict == :dark and method.doubts_loss(before, after))
+  } else {
+    verdict.is_set_aside()
+  }
 }
 
 // Whether shares are within a thousandth of those of a pixel whose cover is `part / whole`.
@@ -103,13 +127,61 @@ pub proof fn light_is_not_loss(method: Method, before: Pixel, after: Pixel, part
   claim not method.verdict(before, after).is_loss()
 }
 
-// With the default limits, or stricter ones, every drop that reaches the limit is beyond rounding.
-pub proof fn rounding_hides_no_usual_loss(before: Shares, after: Shares, thresholds: Thresholds) {
+// What a pixel really holds, in parts of any size: `per_unit` of them make a ten-thousandth.
+pub spec data Truth { leaves: Int, bare: Int }
+
+spec fn is_within(shares: Shares, leeway: Leeway, truth: Truth, per_unit: Int) -> Bool {
+  truth.leaves >= 0
+    and truth.bare >= 0
+    and (10 * shares.leaves - leeway.leaves) * per_unit <= truth.leaves
+    and truth.leaves <= (10 * shares.leaves + leeway.leaves) * per_unit
+    and (10 * shares.bare() - leeway.bare) * per_unit <= truth.bare
+    and truth.bare <= (10 * shares.bare() + leeway.bare) * per_unit
+}
+
+// If the true cover didn't fall, and the shares are within their leeway of the truth, there's no
+// loss, whatever the light and the limits.
+pub proof fn rounded_levels_are_not_loss(
+  method: Method,
+  before: Pixel,
+  after: Pixel,
+  was: Truth,
+  now: Truth,
+  per_unit: Int,
+) {
+  require per_unit > 0, now.leaves * (was.leaves + was.bare) >= was.leaves * (now.leaves + now.bare)
+  require is_within(method.shares_of(before), method.solver.leeway, was, per_unit)
+  require is_within(method.shares_of(after), method.solver.leeway, now, per_unit)
+  claim not method.verdict(before, after).is_loss()
+
+  spec leeway = method.solver.leeway
+  spec (first, second) = (method.shares_of(before), method.shares_of(after))
+  spec least_leaves = max(10 * first.leaves - leeway.leaves, 0)
+  spec least_bare = max(10 * second.bare() - leeway.bare, 0)
+  spec most_leaves = 10 * second.leaves + leeway.leaves
+  spec most_bare = 10 * first.bare() + leeway.bare
+  prove (least_leaves * per_unit) * (least_bare * per_unit) <= was.leaves * now.bare
+  prove was.leaves * now.bare <= now.leaves * was.bare
+  prove now.leaves * was.bare <= (most_leaves * per_unit) * (most_bare * per_unit)
+  prove least_leaves * least_bare <= most_leaves * most_bare
+}
+
+// With the default limits, or stricter ones, every drop that reaches the limit is beyond rounding,
+// if the leeway is as small as that of 16-bit colors like the demo's.
+pub proof fn rounding_hides_no_usual_loss(
+  before: Shares,
+  after: Shares,
+  thresholds: Thresholds,
+  leeway: Leeway,
+) {
   require before.shade <= 850, after.shade <= 850, thresholds.damage_drop >= 100
   require 1000 * before.leaves >= thresholds.forest_cover * before.lit()
   require 1000 * (before.leaves * after.lit() - after.leaves * before.lit())
     >= thresholds.damage_drop * before.lit() * after.lit()
-  claim change_of(before, after, thresholds).is_loss()
+
+  spec verdict = change_of(before, after, thresholds, leeway)
+  claim verdict.is_loss() or verdict == :dark
+  claim if leeway.leaves <= 20 and leeway.bare <= 20 { verdict.is_loss() }
 }
 
 pub fn Method.compare(self, before: Scene, after: Scene) -> List<Verdict> {
@@ -117,19 +189,21 @@ pub fn Method.compare(self, before: Scene, after: Scene) -> List<Verdict> {
   claim result.size == before.pixel_count()
   claim every at, verdict in result { verdict == @verdict(before.pixel(at), after.pixel(at)) }
 
-  judge_all(before.read(@solver, @limits), after.read(@solver, @limits), @thresholds)
+  (first, second) = (before.read(@solver, @limits), after.read(@solver, @limits))
+  judge_all(first, second, @thresholds, @solver.leeway)
 }
 
 simd fn judge_all(
   before: screening.Readings,
   after: screening.Readings,
   thresholds: Thresholds,
+  leeway: Leeway,
 ) -> List<Verdict> {
   require before.shares.size == after.shares.size
 
   var verdicts = List.filled(before.shares.size, Verdict.no_data)
   for pixel in 0..verdicts.size {
-    verdicts[pixel] = classify(before.shares[pixel], after.shares[pixel], thresholds)
+    verdicts[pixel] = classify(before.shares[pixel], after.shares[pixel], thresholds, leeway)
   }
 
   // Merged with the loop above, this leaves that one's arithmetic scalar.
@@ -159,8 +233,13 @@ inline fn judge(before: Quality, after: Quality, change: Verdict) -> Verdict {
 }
 
 // Covers are fractions, so they're compared by multiplying across, which is exact.
-inline fn classify(before: Shares, after: Shares, thresholds: Thresholds) -> Verdict {
-  claim result == change_of(before, after, thresholds)
+inline fn classify(
+  before: Shares,
+  after: Shares,
+  thresholds: Thresholds,
+  leeway: Leeway,
+) -> Verdict {
+  claim result == change_of(before, after, thresholds, leeway)
 
   (leaves_before, lit_before) = (i32(before.leaves), i32(before.lit()))
   (leaves_after, lit_after) = (i32(after.leaves), i32(after.lit()))
@@ -171,12 +250,21 @@ inline fn classify(before: Shares, after: Shares, thresholds: Thresholds) -> Ver
 
   // Rounding moves the leaves and the lit part by up to a thousandth each, on both dates.
   is_beyond_rounding = (leaves_before - 1) * (lit_after - 1) > (leaves_after + 1) * (lit_before + 1)
-  is_bare = leaves_after * 1000 < thresholds.cleared_cover * lit_after
+
+  // The images' levels were rounded too, which moves the shares by up to their leeway.
+  least_leaves_before = max(10 * leaves_before - leeway.leaves, 0)
+  least_bare_after = 10 * i32(after.bare()) - leeway.bare
+  most_leaves_after = 10 * leaves_after + leeway.leaves
+  most_bare_before = 10 * i32(before.bare()) + leeway.bare
+  is_beyond_leeway = least_leaves_before * least_bare_after > most_leaves_after * most_bare_before
+  is_cleared = leaves_after * 1000 < thresholds.cleared_cover * lit_after
   if not was_forest {
     :not_forest
   } else if not (has_fallen & is_beyond_rounding) {
     :intact
-  } else if is_bare {
+  } else if not is_beyond_leeway {
+    :dark
+  } else if is_cleared {
     :cleared
   } else {
     :damaged

@@ -65,10 +65,28 @@ test "a change of light alone isn't loss, however low the limit on the drop is" 
 
 test "a low limit still finds a drop that's just beyond rounding" {
   low = Thresholds { ..thresholds, damage_drop: 1 }
-  expect classify(Shares.rounded(0.45, 0.05, 0.0), Shares.rounded(0.447, 0.053, 0.0), low)
-    == :intact
-  expect classify(Shares.rounded(0.45, 0.05, 0.0), Shares.rounded(0.446, 0.054, 0.0), low)
-    == :damaged
+  (before, leeway) = (Shares.rounded(0.45, 0.05, 0.0), Solver.new(landsat()).leeway)
+  expect classify(before, Shares.rounded(0.447, 0.053, 0.0), low, leeway) == :intact
+  expect classify(before, Shares.rounded(0.446, 0.054, 0.0), low, leeway) == :damaged
+}
+
+test "loss is dark just where the leeway could undo it, and nothing else is" {
+  (before, open) = (Shares.rounded(0.4, 0.0, 0.0), Shares.rounded(0.2, 0.2, 0.0))
+  (damaged, cleared) = (Shares.rounded(0.3, 0.1, 0.0), Shares.rounded(0.1, 0.1, 0.2))
+  expect classify(before, damaged, thresholds, Leeway { leaves: 499, bare: 500 }) == :damaged
+  expect classify(before, damaged, thresholds, Leeway { leaves: 500, bare: 500 }) == :dark
+  expect classify(before, cleared, thresholds, Leeway { leaves: 1499, bare: 1500 }) == :cleared
+  expect classify(before, cleared, thresholds, Leeway { leaves: 1500, bare: 1500 }) == :dark
+
+  most = Leeway { leaves: 10_000, bare: 10_000 }
+  expect classify(before, cleared, thresholds, most) == :dark
+  expect classify(before, before, thresholds, most) == :intact
+  expect classify(open, cleared, thresholds, most) == :not_forest
+}
+
+// README.md gives these. `rounding_hides_no_usual_loss` needs them to be at most 20.
+test "the demo's colors have too little leeway to matter at the default limits" {
+  expect Solver.new(landsat()).leeway == Leeway { leaves: 12, bare: 15 }
 }
 
 test "a change of light alone is never loss" (

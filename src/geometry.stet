@@ -4,6 +4,7 @@
 // space of three dimensions. Each subset of the ingredients is a corner, an edge, a face or the
 // inside of that tetrahedron.
 import ./colors { Colors }
+import ./shares { Leeway }
 
 // One color is a mixture of the others, or too near one for whole-numbered pixels to tell.
 pub data TooAlike {}
@@ -47,6 +48,19 @@ pub fn Space.rounding(self, epsilon: F64, distance: F64) -> Rounding {
   // 2 * distance * in_form, and that's enough to hide a step sideways of the square root of both.
   plain = 16.0 * (in_point + in_form) * @thinness / @longest_edge
   Rounding { plain, total: plain + (4.0 * distance * in_form).sqrt() }
+}
+
+// How far the solver's shares can be from those of a pixel's levels before they were rounded.
+//
+// Half a level in each band moves a pixel a certain distance, and its best mixture moves no
+// farther. The leaves go from none to all over their corner's height. The bare part does so over
+// the gap between two edges: that from shade to leaves, and that from dead wood to soil.
+pub fn Space.leeway(self, epsilon: F64) -> Leeway {
+  by_levels = 0.5 * F64(@origin.size).sqrt()
+  moved = by_levels + @rounding(epsilon, by_levels).total
+  across = cross(@corners[0], minus(@corners[1], @corners[2]))
+  gap = dot(across, @corners[1]).abs() / dot(across, across).sqrt()
+  Leeway.of(moved / @heights[0], moved / gap)
 }
 
 pub fn Space.new(colors: Colors) -> Space {

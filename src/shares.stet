@@ -36,4 +36,23 @@ pub inline fn Shares.lit(self) -> Share {
   whole - @shade
 }
 
+// The dead wood and the soil together.
+pub inline fn Shares.bare(self) -> Share { @dead_wood + @soil }
+
 pub inline fn Shares.in_order(self) -> [Share; 4] { [@leaves, @dead_wood, @soil, @shade] }
+
+type TenThousandths = i32 where 0 <= it <= 10_000
+
+// The most that a pixel's leaves and its bare part can be from the truth, in ten-thousandths.
+pub data Leeway { leaves: TenThousandths, bare: TenThousandths }
+
+// For shares that were rounded from fractions that are off by at most these. Rounding moves the
+// leaves by up to half a thousandth, and the bare part by twice that, with a little more for F32s.
+pub fn Leeway.of(leaves: F64, bare: F64) -> Leeway {
+  Leeway { leaves: rounded_up(leaves + 0.000_51), bare: rounded_up(bare + 0.001_02) }
+}
+
+// No share can be off by more than the whole pixel.
+fn rounded_up(fraction: F64) -> TenThousandths {
+  i32((10_000.0 * fraction).ceil().to_int_clamped(0, 10_000))
+}

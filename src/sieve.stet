@@ -88,10 +88,12 @@ pub fn Sieve.compare(self, before: Pixels, after: Pixels) -> List<Verdict> {
     if verdict.is_loss() { @method.lost_leaves(before.pixel(at), after.pixel(at)) }
   }
 
-  // No pixel that can be trusted is set aside, unless it's too dark.
+  // No pixel that can be trusted is set aside, unless it's too dark to judge, or to show that what
+  // it seems to have lost is more than the rounding of its levels.
   claim every at, verdict in result {
     if @method.can_judge(before.pixel(at)) and @method.can_judge(after.pixel(at)) {
       not verdict.is_set_aside()
+        or (verdict == :dark and @method.doubts_loss(before.pixel(at), after.pixel(at)))
     }
   }
 

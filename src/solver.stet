@@ -10,7 +10,7 @@ import cpu/simd512
 import ./bands { Band, Sample, samples_at }
 import ./colors { Colors }
 import ./geometry { Form, Space }
-import ./shares { Shares }
+import ./shares { Leeway, Shares }
 
 // Each pixel's shares, and its fit error: the root mean square, over the bands, of the difference
 // between the pixel and its best mixture, in image units.
@@ -24,7 +24,7 @@ const max_thinness_for_f32 = 200_000.0
 // Adding up the bands in F32 can also move the largest fit errors by about 0.002 for each band.
 const max_bands_for_f32 = 16
 
-pub type Solver { pub readonly space: Space, precision: Precision }
+pub type Solver { pub readonly space: Space, pub readonly leeway: Leeway, precision: Precision }
 
 type Precision = fast(Kernel<F32>) | precise(Kernel<F64>)
 
@@ -32,13 +32,14 @@ pub fn Solver.new(colors: Colors) -> Solver {
   space = Space.new(colors)
   is_f32_enough =
     space.thinness <= max_thinness_for_f32 and colors.band_count() <= max_bands_for_f32
+  epsilon = if is_f32_enough { F64(F32.epsilon()) } else { F64.epsilon() }
   precision: Precision = if is_f32_enough {
-    :fast(Kernel.new(space, F64(F32.epsilon())))
+    :fast(Kernel.new(space, epsilon))
   } else {
-    :precise(Kernel.new(space, F64.epsilon()))
+    :precise(Kernel.new(space, epsilon))
   }
 
-  Solver { space, precision }
+  Solver { space, leeway: space.leeway(epsilon), precision }
 }
 
 // Vector loops take this many pixels at a time.

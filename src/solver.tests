@@ -1,3 +1,4 @@
+import arrays
 import random
 import ./colors { Level }
 import ./hard_cases {
@@ -260,6 +261,48 @@ test "four subsets are only enough where the others are clearly worse" {
       }
     }
   }
+}
+
+// Each band is half a level off, or nearly, and some of the pixels are outside the tetrahedron.
+test "shares are within their leeway of those of any levels that round to the pixel's" (seed: u32) {
+  var rng = random.new(seed)
+  colors = if rng.chance(0.5) {
+    hard_cases.coarse_colors(edit rng)
+  } else {
+    any_colors(Palette.all[rng.below(Palette.all.size)], edit rng)
+  }
+
+  solver = Solver.new(colors)
+  pixel = pixel_at(solver.space, point_at(solver.space, arrays.map([0.8, 0.3, 0.3], most => {
+    most * (rng.float() - 0.1)
+  })))
+
+  shares = fit_pixels(colors, [pixel]).shares[0]
+
+  // These are the corners that move the leaves and the bare part the most, if no share is 0.
+  inside = solver.space.forms<F64>([0, 1, 2, 3])
+  for (first, end) in [(0, 1), (1, 3)] {
+    slopes = projections<F64>(solver.space).map(axis => {
+      inside[first..end].map(form => form.x * axis.x + form.y * axis.y + form.z * axis.z).sum()
+    })
+
+    for step in [-0.5, 0.5] {
+      levels =
+        List.filled_by(pixel.size, i => F64(pixel[i]) + if slopes[i] < 0.0 { -step } else { step })
+      truth = plain_fit(colors, levels).fractions.map(fraction => 10_000.0 * fraction)
+      expect truth[0].is_near(10.0 * F64(shares.leaves), F64(solver.leeway.leaves))
+      expect (truth[1] + truth[2]).is_near(10.0 * F64(shares.bare()), F64(solver.leeway.bare))
+    }
+  }
+}
+
+test "the leeway is half a level in each band, and the rounding of the shares" {
+  colors =
+    Colors.parse("i,a,b,c,d\nleaves,100,0,0,0\ndead_wood,0,30,0,0\nsoil,0,0,40,0\nshade,0,0,0,0")
+
+  // The levels move a pixel by 1, and F32s by 0.035. The leaves are 100 from the other colors, and
+  // the two edges are 24 apart. So these are 103.5 + 5.1 and 431.3 + 10.2, rounded up.
+  expect Solver.new(colors).leeway == Leeway { leaves: 109, bare: 442 }
 }
 
 test "real colors get the fast kernel" { expect Solver.new(landsat()).precision is :fast(_) }
