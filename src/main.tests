@@ -1077,3 +1077,33 @@ test "deeper shade in three bands makes no site" with scenarios {
     expect outcome.stderr.contains("dark              0.3600 ha")
   })
 }
+
+// A plot in a projection that's centered on it, as each key would give that.
+fn centered_on(key: Str, latitude: Int, longitude: Int) -> Text {
+  if key == "projection info" {
+    return "11, 6378137, 6356752.314245179, {latitude}, {longitude}, 0, 0,WGS-84, Lambert"
+  }
+
+  `PROJCS["plot",GEOGCS["GCS_WGS_1984",DATUM["D_WGS_1984",`
+    + `SPHEROID["WGS_1984",6378137.0,298.257223563]],PRIMEM["Greenwich",0.0],`
+    + `UNIT["Degree",0.0174532925199433]],PROJECTION["Lambert_Azimuthal_Equal_Area"],`
+    + `PARAMETER["False_Easting",0.0],PARAMETER["False_Northing",0.0],`
+    + "PARAMETER[\"Central_Meridian\",{longitude}.0],"
+    + "PARAMETER[\"Latitude_Of_Origin\",{latitude}.0],UNIT[\"Meter\",1.0]]"
+}
+
+test "plots that are centered on different places are refused, and so is such a mask"
+    with scenarios {
+  key = each("projection info", "coordinate system string")
+  (here, there) = each(((0, 25), (1, 25)), ((2, 25), (25, 2)))
+  (ours, theirs) = (centered_on(key, here.0, here.1), centered_on(key, there.0, there.1))
+  with_tool(() => {
+    draw_bytes("a", ["FF"], "{key} = \{{ours}}\n")
+    draw_bytes("b", [".."], "{key} = \{{theirs}}\n")
+    expect run_command(compare_a_b) == refusal("b.img: its {key} differs from that of a.img")
+
+    draw_marks("m", ["00"], "{key} = \{{theirs}}\n")
+    expect run_command("{unmix_a} --clouds m.img")
+      == refusal("m.img: its {key} differs from that of a.img")
+  })
+}
