@@ -124,3 +124,54 @@ test "any text agrees with itself" (text: Text, kept: u16) {
   placement = Placement { map_info: damaged, projection_info: damaged, coordinate_system: damaged }
   expect placement.conflict(placement) is none
 }
+
+// These are the likeliest to be taken for each other, or for a default.
+type Degrees = Int where -1 <= it <= 2
+
+// A conic projection's origin and its two standard parallels.
+data Conic { latitude: Degrees, longitude: Degrees, first: Degrees, second: Degrees }
+
+fn Conic.info(self) -> Text {
+  "4, 6378137, 6356752.3, {@latitude}, {@longitude}, 0, 0, {@first}, {@second}, WGS-84, Conic"
+}
+
+// A terse program leaves out the defaults, and has its own order and case.
+fn Conic.wkt(self, is_terse: Bool) -> Text {
+  var parameters = [
+    ("Latitude_Of_Origin", Int(@latitude)),
+    ("Central_Meridian", Int(@longitude)),
+    ("Standard_Parallel_1", Int(@first)),
+    ("Standard_Parallel_2", Int(@second)),
+  ].map(((name, value)) => "PARAMETER[\"{name}\",{value}]")
+  if is_terse {
+    parameters =
+      parameters.filter(node => not node.ends_with(",0]")).map(node => node.lower_ascii())
+    parameters.reverse()
+  } else {
+    parameters.push(`PARAMETER["Scale_Factor",1.0],UNIT["Meter",1.0]`)
+  }
+
+  "PROJCS[\"Conic\",SPHEROID[\"WGS_1984\",6378137,298.257223563],{parameters.join(",")}]"
+}
+
+// The same projection, with one number changed, or with two that have changed places.
+fn Conic.altered(self, at: Int, to: Int, is_swap: Bool) -> Conic {
+  var numbers = [@latitude, @longitude, @first, @second]
+  if is_swap { numbers.swap(at, to) } else { numbers[at] = to - 1 }
+  Conic { latitude: numbers[0], longitude: numbers[1], first: numbers[2], second: numbers[3] }
+}
+
+test "two projections agree just if they're the same, by either key" (ours: Conic) {
+  for change in 0..32 {
+    theirs = ours.altered(change % 4, change / 4 % 4, change >= 16)
+    (first, second) =
+      (Placement { projection_info: ours.info() }, Placement { projection_info: theirs.info() })
+    expect (first.conflict(second) is none) == (ours == theirs)
+
+    // Two terse ones may have no name in common, and then can't be told from other spellings.
+    for (is_terse, is_other_terse) in [(false, false), (false, true), (true, false)] {
+      conflict = in_system(ours.wkt(is_terse)).conflict(in_system(theirs.wkt(is_other_terse)))
+      expect (conflict is none) == (ours == theirs)
+    }
+  }
+}
