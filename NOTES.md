@@ -1,6 +1,10 @@
 # Notes
 
 ## Open questions about the spec
+- **Should `projection info` count if both headers also have a `coordinate system string`, and those
+  agree?** It does, since coordinate systems can't always be told apart, and images in different places
+  must never be compared. So a pair whose `projection info` is stale on one date is refused, until
+  that key is mended or removed.
 - **Should a window of a rotated scene keep its `map info`?** It's left out, unless the window begins
   at row 0 and column 0. The program never applies a rotation, for `x` and `y` either, and a map with
   no place is safer than one in the wrong place.
@@ -15,7 +19,8 @@
    and haze can still pass for loss, even at the default limits.
 5. Every intact, damaged or cleared pixel in the window is in exactly one patch, so no area is lost or
    counted twice. Without `--window`, the window is the whole image.
-6. Images that are cut short or don't line up are refused, and an input is never overwritten.
+6. Images and masks that are cut short or differ in size are refused, and so are those whose headers
+   show them to be in different places, by README.md's rules. An input is never overwritten.
 7. No pixel within the margin of a masked cloud, on either date, is reported as loss, whether or not
    the cloud was blanked out, and even if it's outside the window.
 8. Two dates that declare different gains, offsets or reflectance scale factors are never compared
@@ -48,9 +53,8 @@
   the range of an image's data type.
 - An image's file has to be exactly as long as its header says. For a.img, a.img.hdr is tried before
   a.hdr.
-- Two images or masks are compared by their `map info`, and by their `coordinate system string` or
-  else their `projection info`, each only if both have it. Of the last two, only the numbers count,
-  in any order, and to a part in ten million.
+- In a `coordinate system string`, an underscore in a parameter's name is the same as a space, and a
+  scale factor is a parameter with "scale factor" in its name.
 - A saved image gets those three keys from whichever date has them.
 - Gains, offsets and scale factors are compared as F64s, with room for rounding, so that 1 and
   0.999999 agree. A number that's too large for an F64 isn't finite, and one that's too small is 0.

@@ -61,6 +61,26 @@ command line.
   still a cloud elsewhere. A mask that marks gaps without declaring that value puts a margin along
   them.
 
+## Whether two images line up
+
+Images and masks have to have one size. Each of these keys is then compared, if both headers have it:
+
+- **`map info`:** every field, though a number may be spelled in any way.
+- **`projection info`:** every number, in order, to a part in ten million.
+- **`coordinate system string`:** the Earth's radius, the parameters and the unit, to the same
+  tolerance. A parameter that both name alike, ignoring case, has to have one value. Programs name
+  and order them differently, so all of the numbers are also compared in any order, leaving out each
+  0, and a 1 that's a scale factor, a unit or the direction of heights.
+
+Some pairs can't be checked, and are compared wherever they are, so make sure of these yourself:
+
+- Those with none of the three keys in common, such as images that are placed only by `geo points`,
+  `x start` and `y start`, or not at all.
+- Those whose `map info` agrees, if one gives its projection only as `projection info`, and the other
+  only as a `coordinate system string`, or not at all.
+- Coordinate systems that have the same numbers in other roles, under names that they don't share.
+- Projections that differ only in what isn't compared, such as a name or a prime meridian.
+
 ## How a pixel is judged
 
 A pixel's mixture is the best least-squares fit, among the 15 subsets of ingredients, that has no

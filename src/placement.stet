@@ -19,11 +19,11 @@ pub fn Placement.conflict(self, other: Placement) -> Text? {
   }
 
   if (@coordinate_system, other.coordinate_system) is (some(ours), some(theirs)) {
-    if not is_same_projection(wkt_numbers(ours), wkt_numbers(theirs)) {
-      return "coordinate system string"
-    }
-  } else if (@projection_info, other.projection_info) is (some(ours), some(theirs)) {
-    if not is_same_projection(numbers(ours), numbers(theirs)) { return "projection info" }
+    if not is_same_system(ours, theirs) { return "coordinate system string" }
+  }
+
+  if (@projection_info, other.projection_info) is (some(ours), some(theirs)) {
+    if not are_same_values(numbers(ours), numbers(theirs)) { return "projection info" }
   }
 
   none
@@ -125,26 +125,38 @@ fn is_same_grid(first: Str, second: Str) -> Bool {
   true
 }
 
-// Programs name, order and round a projection's numbers differently, and may leave out a 0 or a 1.
-// So this only compares the other values, to within about a meter on the ground.
-fn is_same_projection(first: [F64], second: [F64]) -> Bool {
-  (ours, theirs) = (without_defaults(first).sorted(), without_defaults(second).sorted())
-  if ours.size != theirs.size { return false }
-  for i, number in ours {
-    if not number.is_near(theirs[i], 1e-7 * number.abs()) { return false }
+// Programs round a projection's numbers differently. This is about a meter on the ground.
+fn is_same_value(ours: F64, theirs: F64) -> Bool { ours.is_near(theirs, 1e-7 * ours.abs()) }
+
+fn are_same_values(ours: [F64], theirs: [F64]) -> Bool {
+  ours.size == theirs.size and every i, value in ours { is_same_value(value, theirs[i]) }
+}
+
+// Programs name and order a projection's parameters differently, and may leave out the defaults. So
+// those that both name alike are compared by name, and then all but the defaults in any order.
+fn is_same_system(first: Str, second: Str) -> Bool {
+  (ours, theirs) = (wkt_nodes(first, "parameter"), wkt_nodes(second, "parameter"))
+  their_values = values_by_name(theirs)
+  for name, values in values_by_name(ours) {
+    if their_values.get(name) is some(others) and not are_same_values(values, others) {
+      return false
+    }
   }
 
-  true
+  are_same_values(wkt_numbers(first).sorted(), wkt_numbers(second).sorted())
 }
 
-fn without_defaults(values: [F64]) -> List<F64> {
-  values.filter(value => value != 0.0 and value != 1.0)
+fn values_by_name(nodes: [Node]) -> Map<Text, List<F64>> {
+  var values = Map<Text, List<F64>>()
+  for node in nodes { values.get_or_insert(node.name, []).push(node.value) }
+  values
 }
 
-// The Earth's radius, the projection's parameters, and the unit.
+// The Earth's radius, the projection's parameters, and the unit, except for the defaults.
 fn wkt_numbers(wkt: Str) -> List<F64> {
-  ["spheroid", "ellipsoid", "parameter"].flat_map(keyword => wkt_values(wkt, keyword))
-    + [wkt_unit(wkt) else 1.0]
+  var nodes = ["spheroid", "ellipsoid", "parameter"].flat_map(keyword => wkt_nodes(wkt, keyword))
+  nodes.push(Node { name: "unit", value: wkt_unit(wkt) else 1.0 })
+  nodes.filter(node => not node.is_default()).map(node => node.value)
 }
 
 // The unit of eastings and northings, in meters or radians. It's the last before any for heights.
@@ -154,14 +166,23 @@ fn wkt_unit(wkt: Str) -> F64? {
     flat.truncate(flat.cut_text(heights).0.size)
   }
 
-  wkt_values(flat, "unit").last()
+  wkt_nodes(flat, "unit").last()?.value
 }
 
-// The number in each KEYWORD["name", number, ...].
-fn wkt_values(wkt: Str, keyword: Str) -> List<F64> {
+// A name, in lower case and with spaces for underscores, and its number.
+data Node { name: Text, value: F64 }
+
+// A direction of 1 only says that heights are measured upward.
+fn Node.is_default(self) -> Bool {
+  is_factor = @name.contains("scale factor") or @name is "unit" | "direction"
+  @value == 0.0 or (is_factor and is_same_value(1.0, @value))
+}
+
+// Each KEYWORD["name", number, ...].
+fn wkt_nodes(wkt: Str, keyword: Str) -> List<Node> {
   lowered = wkt.lower_ascii()
   lowered.split_text("{keyword}[")[1..].filter_map(node => {
-    after_name = try node.split('"').get(2)
-    numbers(after_name.cut(']').0).first()
+    (name, rest) = (try node.split('"').get(1), try node.split('"').get(2))
+    Node { name: name.replace("_", " "), value: try numbers(rest.cut(']').0).first() }
   })
 }

@@ -119,6 +119,30 @@ test "a coordinate system is known by its numbers, whoever wrote it" {
     == "coordinate system string"
 }
 
+test "a 1 counts, whatever its name, unless it's a scale factor or a unit" {
+  (first, second) = (each(esri, with_heights, ogc, wkt2), each(esri, with_heights, ogc, wkt2))
+  unscaled = in_system(first.replace("0.9996", each("1", "1.00000001")))
+  expect unscaled.conflict(in_system(second.replace("0.9996", "1.0"))) is none
+  expect unscaled.conflict(in_system(ogc.replace(`PARAMETER["scale_factor",0.9996],`, ""))) is none
+  expect in_system(first.replace("-57", "0")).conflict(in_system(second.replace("-57", "1")))
+    == "coordinate system string"
+
+  true_scale = `,PARAMETER["Latitude_Of_True_Scale",1]`
+  expect in_system(first).conflict(in_system(second + true_scale)) == "coordinate system string"
+}
+
+test "a name is the same with spaces as with underscores" {
+  swapped =
+    wkt2.replace("easting", "x").replace("northing", "easting").replace("False x", "False northing")
+  expect in_system(esri).conflict(in_system(swapped)) == "coordinate system string"
+}
+
+test "projection info counts even if the coordinate systems agree" {
+  here = Placement { ..in_system(esri), projection_info: "11, 6378137, 2, 25" }
+  there = Placement { ..in_system(each(esri, wkt2)), projection_info: "11, 6378137, 25, 2" }
+  expect here.conflict(there) == "projection info"
+}
+
 test "any text agrees with itself" (text: Text, kept: u16) {
   damaged = esri.first_bytes(kept) + text
   placement = Placement { map_info: damaged, projection_info: damaged, coordinate_system: damaged }
