@@ -1107,3 +1107,25 @@ test "plots that are centered on different places are refused, and so is such a 
       == refusal("m.img: its {key} differs from that of a.img")
   })
 }
+
+test "a header that belongs to another image is left alone" with scenarios {
+  (command, name) = each(
+    (unmix_a, "shares"),
+    ("{compare_a_b} --out out", "change"),
+    ("{sites_a_b} --out out", "sites"),
+  )
+  with_tool(() => {
+    draw_logging(["F."])
+    write_file("out/{name}.dat", "123456")
+    write_file("out/{name}.hdr", samples.mask_header_text(3, 2))
+    problem = "there's no {name}.img beside it, so it may be another image's header"
+    expect run_command(command) == refusal("out/{name}.hdr: {problem}. Move or remove it")
+    expect read_file("out/{name}.hdr") == samples.mask_header_text(3, 2)
+    expect read_file("out/{name}.dat") == "123456" and read_file_bytes("out/{name}.img") is none
+
+    // Any image of that name counts as an earlier result.
+    write_file("out/{name}.img", "earlier")
+    expect run_command(command).exit_code == 0
+    expect read_file("out/{name}.hdr") is some(header) and header.contains("samples = 2\n")
+  })
+}
