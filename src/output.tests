@@ -72,3 +72,46 @@ test "several cores write one image" {
     expect Fs.files["out/map.img"] == "abcdefghijklmnopqrstuvwxyz".bytes
   })
 }
+
+test "whatever the folder holds, saving either changes nothing or replaces just an earlier result" {
+  Fs.files.clear()
+  for name in ["map.img", "map.hdr", "map.img.hdr", "map.dat", "other.hdr"] {
+    if each(false, true) { Fs.files["out/{name}"] = copy name.bytes }
+  }
+
+  var expected = copy Fs.files
+  if expected.has("out/map.img") or not expected.has("out/map.hdr") {
+    _ = expected.swap_remove("out/map.img.hdr")
+    for name in ["out/map.img", "out/map.hdr"] { expected[name] = copy "new".bytes }
+  }
+
+  save_image(
+    "out",
+    "map",
+    "new",
+    3,
+    [],
+    draft => draft.write_at(0, "new"),
+  ) catch images.BadFile(_) {}
+  expect Fs.files == expected
+}
+
+// Another program saves its own image in the folder, once.
+fn add_other_image() {
+  if Fs.files.has("out/map.dat") { return }
+  for name in ["out/map.dat", "out/map.hdr"] { Fs.files[name] = copy "theirs".bytes }
+}
+
+test "whatever fails, a header with no image stays, even if it's put there during the work" {
+  Fs.files.clear()
+  if each(false, true) { add_other_image() }
+  simulate(() => sim.with_crashes(() => {
+    save_image("out", "map", "new", 3, [], draft => {
+      draft.write_at(0, "new")
+      add_other_image()
+    }) catch _ {}
+  }))
+
+  expect Fs.files.get("out/map.hdr") == Fs.files.get("out/map.dat")
+  expect not Fs.files.has("out/map.img")
+}
