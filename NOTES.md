@@ -31,6 +31,7 @@
 11. Every pixel in the window is counted exactly once in the totals by class, and none outside it is
     counted.
 12. A window that's the whole image gives the same lists, totals and saved pixels as no window.
+13. Saving never replaces or removes a NAME.hdr that has no NAME.img beside it.
 
 ## Other rules
 - The default cloud level is the lowest of the bands' brightest reference levels, plus the default

@@ -36,6 +36,10 @@ Both take `--window TOP,LEFT,BOTTOM,RIGHT`, to look at one part of a scene (see 
 `unmix` saves shares.img, with six 16-bit bands: leaves, dead wood, soil and shade in thousandths,
 the rounded fit error, and a quality (0 good, 1 no data, 2 cloudy, 3 bad fit, 4 dark).
 
+Saving replaces an earlier result. If the folder has the result's NAME.hdr but no NAME.img, that may
+be another image's header, so the command changes no file and asks you to move or remove it. Any
+NAME.img counts as an earlier result, even one of your own, and is replaced along with its header.
+
 The exit code is 1 for a file that can't be used or a window that goes beyond it, and 2 for a wrong
 command line.
 
@@ -269,7 +273,8 @@ Also only tested:
   `unmix`'s band of fit errors and where it puts its pixels in the file, and saved headers, with a
   window's size and `map info`.
 - That a window that's the whole image prints and saves the same bytes as none.
-- That an input is never overwritten, and that a failed save never leaves a wrong header.
+- That an input is never overwritten, and nor is a NAME.hdr that has no NAME.img, and that a failed
+  save never leaves a wrong header.
 
 The claims are in the code that they're about. src/pixel_fit.stet, src/regions.stet and
 src/ground.stet define their terms, and src/proofs/ has only what the proofs need.

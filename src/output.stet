@@ -31,6 +31,7 @@ pub inline fn save_image<R: Owned, E>(
     }
   }
 
+  check_header_is_ours(header_path, image_path, name)
   place = io.Folder.open_to_edit(folder)
   options = SaveOptions { mode: 0o666 }
   outcome = file_changes.with_uncommitted_file_in(place, "{name}.img", options, pending => {
@@ -48,6 +49,8 @@ pub inline fn save_image<R: Owned, E>(
       () => draft.keep_syncing(),
     )
 
+    // Other programs don't take the lock, so one may have saved a header since.
+    check_header_is_ours(header_path, image_path, name)
     io.remove(header_path)
     io.remove(rival_header)
     pending.commit()
@@ -56,6 +59,15 @@ pub inline fn save_image<R: Owned, E>(
 
   io.save(header_path, header)
   outcome
+}
+
+// A result's image is saved before its header, and never removed, so a lone header isn't a
+// result's.
+fn check_header_is_ours(header_path: Path, image_path: Path, name: Str) {
+  if io.exists(header_path) and not io.exists(image_path) {
+    problem = "there's no {name}.img beside it, so it may be another image's header"
+    fail images.bad_file(header_path, "{problem}. Move or remove it")
+  }
 }
 
 // An image that's being saved.

@@ -27,6 +27,17 @@ test "whatever fails, a header is only beside the image that it describes" {
   })))
 }
 
+test "a first save that's cut short leaves no lone header to refuse the next one" {
+  Fs.files.clear()
+  always(has_no_wrong_header, () => {
+    simulate(() => sim.with_crashes(() => {
+      save_image("out", "map", "new", 3, [], draft => draft.write_at(0, "new")) catch _ {}
+    }))
+
+    Disk.restart(Sim.below(9))
+  })
+}
+
 test "saving changes no input, whatever its name" {
   name = each("map.img", "map.hdr", "map.img.hdr", "map.dat", "map")
   Fs.files["out/{name}"] = copy "input".bytes
