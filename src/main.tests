@@ -1129,3 +1129,17 @@ test "a header that belongs to another image is left alone" with scenarios {
     expect read_file("out/{name}.hdr") is some(header) and header.contains("samples = 2\n")
   })
 }
+
+test "a comma in a projection's name doesn't make a northing the pixel's size" with scenarios {
+  with_tool(() => {
+    draw_logging(["."])
+    for date in ["a", "b"] {
+      set_map_info(date, "SIRGAS 2000, UTM 21S, 1, 1, 600000, 9500000, 30, 30")
+    }
+
+    expect run_command(compare_a_b)
+      == refusal("a.hdr: it gives no pixel size in meters, so pass --pixel-size")
+    expect run_command("{compare_a_b} --pixel-size 30").stdout
+      == heading + "1,cleared,1,0.0900,0,0,0,0\n"
+  })
+}
