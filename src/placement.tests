@@ -41,6 +41,19 @@ test "each of a grid's six numbers is needed" {
   expect moved(parts.join(",")) is none
 }
 
+test "a map info with a stray field, a spoiled number or a lost comma gives no area and no place" {
+  var parts = utm.split(',').map(part => Text(part))
+  at = each(1..7)
+  stray = each("", " UTM 21S", " nan", " -inf", " 1e999", " 3 0")
+  match each(0..3) {
+    0 => parts.insert(at, stray)
+    1 => parts[at] = stray
+    else => parts[at] += parts.remove(at + 1)
+  }
+
+  expect pixel_area(parts.join(",")) is none and center(parts.join(",")) is none
+}
+
 // The map info of a part that begins at row 2 and column 3.
 fn moved(map_info: Str) -> Text? { Placement { map_info }.moved(2, 3).map_info }
 
