@@ -67,7 +67,7 @@
 - A site's `x` and `y` are worked out in F64s, so one that's halfway between two millionths may round
   either way. Neither is ever `-0`. Both are empty if either is too large for an F64, or if the
   rotation isn't a number.
-- A pixel size of 0 or less in `map info` is unusable.
+- In `map info`, a pixel size of 0 or less is unusable, and so is a number with a space inside it.
 - A window's numbers are plain digits, with no signs or spaces. One that's too large for any image
   goes beyond the image, so it exits with 1.
 - A window's saved `map info` has its easting and northing moved, in F64s, and the rest as it was. It's

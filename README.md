@@ -47,7 +47,8 @@ command line.
 
 - **Images** are ENVI files of 8-bit or 16-bit whole numbers, in any interleave, with a `.hdr`
   beside them. `gdal_translate -of ENVI` converts a GeoTIFF. Both dates have to be on one grid. If
-  the header gives no pixel size in meters, pass `--pixel-size`.
+  the header gives no pixel size in meters, pass `--pixel-size`. A `map info` only gives one if the six
+  fields after its name are all finite numbers.
 - **Units** have to be the same on both dates, since gains and offsets are never applied. `compare`
   refuses two images whose `data gain values`, `data offset values`, `data reflectance gain values`
   or `data reflectance offset values` differ in any band by more than a millionth of the larger, and

@@ -40,14 +40,15 @@ pub fn Placement.merged(self, other: Placement) -> Placement {
 
 // A pixel's area in square meters, or none unless its size is given in meters.
 pub fn Placement.pixel_area(self) -> F64? {
-  grid = fields(try @map_info)
-  [projection, _, _, _, _, width, height, ..] = grid else return none
+  info = try @map_info
+  grid = try MapGrid.parse(info.split(',').list())
+  projection = try fields(info).first()
   if projection.starts_with("geographic") or projection == "arbitrary" { return none }
 
-  details = grid + fields(@projection_info else "")
+  details = fields(info) + fields(@projection_info else "")
   if details.any(field => field.starts_with("units=")) { return none }
   if wkt_unit(@coordinate_system else "") is some(unit) and unit != 1.0 { return none }
-  (try PixelSize.of(try width.to_float())) * (try PixelSize.of(try height.to_float()))
+  (try PixelSize.of(grid.pixel_width)) * (try PixelSize.of(grid.pixel_height))
 }
 
 // Ties the pixels to the map, in the map's own units. The point at `column` and `row`, which are 1
@@ -56,20 +57,26 @@ pub type MapGrid { column: F64, row: F64, x: F64, y: F64, pixel_width: F64, pixe
 
 // Returns none if the map is rotated, or lacks a usable number.
 pub fn Placement.grid(self) -> MapGrid? {
-  info = fields(try @map_info)
-  for field in info {
+  info = try @map_info
+  for field in fields(info) {
     (key, value) = field.cut('=')
     if key.trim() == "rotation" and (try value).trim().to_float() != 0.0 { return none }
   }
 
-  [_, column, row, x, y, width, height, ..] = info else return none
+  MapGrid.parse(info.split(',').filter(part => not fields(part).is_empty()))
+}
+
+// Reads the six numbers after the projection's name. If one isn't a number, the rest may have
+// moved.
+fn MapGrid.parse(parts: [Str]) -> MapGrid? {
+  [_, column, row, x, y, width, height, ..] = parts else return none
   grid = MapGrid {
-    column: try column.to_float(),
-    row: try row.to_float(),
-    x: try x.to_float(),
-    y: try y.to_float(),
-    pixel_width: try width.to_float(),
-    pixel_height: try height.to_float(),
+    column: try column.trim().to_float(),
+    row: try row.trim().to_float(),
+    x: try x.trim().to_float(),
+    y: try y.trim().to_float(),
+    pixel_width: try width.trim().to_float(),
+    pixel_height: try height.trim().to_float(),
   }
 
   if grid.pixel_width > 0.0 and grid.pixel_height > 0.0 { grid } else { none }

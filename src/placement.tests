@@ -18,6 +18,8 @@ expect pixel_area("Geographic Lat/Lon, 1, 1, -55, -4, 0.00027, 0.00027, WGS-84")
 expect pixel_area("Arbitrary, 1, 1, 0, 0, 1, 1") is none
 expect pixel_area(utm.replace("30", each("0", "-30", "1e300", "wide"))) is none
 expect pixel_area("UTM, 1, 1") is none
+expect pixel_area(utm.replace("30,", "units=Meters,")) is none
+expect pixel_area(utm + ", rotation=12") == 600.0
 
 // The center of the pixel in row 2 and column 3.
 fn center(map_info: Str) -> (F64, F64)? { (try Placement { map_info }.grid()).center(2, 3) }
