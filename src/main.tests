@@ -1143,3 +1143,27 @@ test "a comma in a projection's name doesn't make a northing the pixel's size" w
       == heading + "1,cleared,1,0.0900,0,0,0,0\n"
   })
 }
+
+test "one rotation is compared, however it's spelled" with scenarios {
+  (ours, theirs) =
+    each((", rotation=12.5", ", units=Meters, rotation=12.500000"), (", rotation=0.0", ""))
+  with_tool(() => {
+    draw_logging(["FFd"])
+    set_map_info("a", samples.map_info + ours)
+    set_map_info("b", samples.map_info + theirs)
+    expect run_command(compare_with_margin).stdout == one_damaged_of_three
+  })
+}
+
+test "one grid is compared, wherever its images and masks are tied to the map" with scenarios {
+  with_tool(() => {
+    draw_logging(["FFFF", "FFd."])
+    set_map_info(
+      "b",
+      samples.map_info.replace("1, 1, 600000, 9500000", "1.5, 1.5, 600015, 9499985"),
+    )
+    draw_marks("m", ["0000", "0000"], "map info = \{{samples.map_info}, rotation=0.0}\n")
+    expect run_command("{sites_a_b} --clouds-after m.img --min-loss 1").stdout
+      == sites_heading + "1,0.5400,0.0900,0.0900,0.0000,0.0852,600105,9499955,0,1,1,3\n"
+  })
+}
