@@ -214,3 +214,60 @@ test "two projections agree just if they're the same, by either key" (ours: Coni
     }
   }
 }
+
+fn is_one_grid(first: Str, second: Str) -> Bool {
+  (ours, theirs) = (Placement { map_info: first }, Placement { map_info: second })
+  expect ours.conflict(theirs) == theirs.conflict(ours)
+  ours.conflict(theirs) is none
+}
+
+// The grid of `utm`, tied at any quarter of a pixel, and moved by ten-thousandths of a pixel.
+fn tied_at(quarters: (i8, i8), east: Int, north: Int) -> Text {
+  (across, down) = (F64(quarters.0) / 4.0, F64(quarters.1) / 4.0)
+  x = 600_000.0 + 30.0 * (across + F64(east) / 10_000.0)
+  y = 9_500_000.0 - 20.0 * (down - F64(north) / 10_000.0)
+  "UTM, {1.0 + across}, {1.0 + down}, {x.to_fixed(3)}, {y.to_fixed(3)}, 30, 20, 21, South, WGS-84"
+}
+
+test "unrotated grids agree just if their corners are within a thousandth of a pixel each way" (
+  ours: (i8, i8),
+  theirs: (i8, i8),
+) {
+  shifts = [-10_000, -11, -10, 0, 10, 11, 5_000]
+  for east in shifts {
+    for north in shifts {
+      expect is_one_grid(tied_at(ours, 0, 0), tied_at(theirs, east, north) + ", rotation=0")
+        == (east.abs() <= 10 and north.abs() <= 10)
+    }
+  }
+}
+
+test "grids agree just if they have one rotation, and if that isn't 0, one tie point" {
+  rotations = [
+    ("", 0.0),
+    (", rotation=0.0", 0.0),
+    (", units=Meters, ROTATION\t= -0e0", 0.0),
+    (", rotation=12.5", 12.5),
+    (", Rotation = 1.2500e+001, units=Meters", 12.5),
+    (", rotation=-12.5", -12.5),
+    (", rotation=1e-9", 1e-9),
+  ]
+  ((first, ours), (second, theirs)) = (each(rotations), each(rotations))
+  expect is_one_grid(utm + first, utm + second) == (ours == theirs)
+  expect is_one_grid(utm + first, tied_at((2, 2), 0, 0) + second) == (ours == 0.0 and theirs == 0.0)
+}
+
+test "whatever the tie points are, each other field has to agree" {
+  (field, other) = each(
+    ("UTM", "Albers"),
+    (" 30,", " 30.00001,"),
+    (" 20,", " 20.00001,"),
+    (" 21,", " 22,"),
+    ("South", "North"),
+    (", WGS-84", ""),
+    ("WGS-84", "WGS-84, units=Feet"),
+    ("WGS-84", "WGS-84, rotation=steep"),
+    ("WGS-84", "WGS-84, rotation=0, rotation=5"),
+  )
+  expect not is_one_grid(utm, each(Text(utm), tied_at((2, 2), 0, 0)).replace(field, other))
+}
