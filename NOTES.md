@@ -5,9 +5,6 @@
   agree?** It does, since coordinate systems can't always be told apart, and images in different places
   must never be compared. So a pair whose `projection info` is stale on one date is refused, until
   that key is mended or removed.
-- **Should a window of a rotated scene keep its `map info`?** It's left out, unless the window begins
-  at row 0 and column 0. The program never applies a rotation, for `x` and `y` either, and a map with
-  no place is safer than one in the wrong place.
 
 ## Rules that must always hold
 1. A pixel's shares are nonnegative whole numbers that total exactly 1,000.
@@ -56,7 +53,10 @@
   a.hdr.
 - In a `coordinate system string`, an underscore in a parameter's name is the same as a space, and a
   scale factor is a parameter with "scale factor" in its name.
-- A saved image gets those three keys from whichever date has them.
+- A saved image gets its `map info`, `projection info` and `coordinate system string` from whichever
+  date has them, and from the first if both do. So do `x` and `y`.
+- Rotations have to be exactly equal, so 360 isn't 0. One that isn't a number only agrees with the
+  same text.
 - Gains, offsets and scale factors are compared as F64s, with room for rounding, so that 1 and
   0.999999 agree. A number that's too large for an F64 isn't finite, and one that's too small is 0.
   Each key is compared by itself, so a gain can't make up for a scale factor.

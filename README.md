@@ -70,7 +70,9 @@ command line.
 
 Images and masks have to have one size. Each of these keys is then compared, if both headers have it:
 
-- **`map info`:** every field, though a number may be spelled in any way.
+- **`map info`:** every field, though a number may be spelled in any way, and no rotation means 0. Two
+  unrotated grids with usable numbers may be tied to the map at any points, if their top left corners
+  are within a thousandth of a pixel each way. Rotated ones need the same tie point.
 - **`projection info`:** every number, in order, to a part in ten million.
 - **`coordinate system string`:** the Earth's radius, the parameters and the unit, to the same
   tolerance. A parameter that both name alike, ignoring case, has to have one value. Programs name

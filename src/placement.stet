@@ -56,13 +56,10 @@ pub fn Placement.pixel_area(self) -> F64? {
 pub type MapGrid { column: F64, row: F64, x: F64, y: F64, pixel_width: F64, pixel_height: F64 }
 
 // Returns none if the map is rotated, or lacks a usable number.
-pub fn Placement.grid(self) -> MapGrid? {
-  info = try @map_info
-  for field in fields(info) {
-    (key, value) = field.cut('=')
-    if key.trim() == "rotation" and (try value).trim().to_float() != 0.0 { return none }
-  }
+pub fn Placement.grid(self) -> MapGrid? { unrotated_grid(try @map_info) }
 
+fn unrotated_grid(info: Str) -> MapGrid? {
+  if not rotations(info).is_empty() { return none }
   MapGrid.parse(info.split(',').filter(part => not fields(part).is_empty()))
 }
 
@@ -120,9 +117,42 @@ fn fields(info: Str) -> List<Text> {
 
 fn numbers(info: Str) -> List<F64> { fields(info).filter_map(field => field.to_float()) }
 
-// Numbers may be spelled differently.
+fn is_rotation(field: Str) -> Bool { field.cut('=').0.trim() == "rotation" }
+
+// The value of each rotation that isn't 0, even if it's no number.
+fn rotations(info: Str) -> List<Text> {
+  fields(info)
+    .filter(field => is_rotation(field))
+    .map(field => Text((field.cut('=').1 else "").trim()))
+    .filter(value => value.to_float() != 0.0)
+}
+
 fn is_same_grid(first: Str, second: Str) -> Bool {
-  (ours, theirs) = (fields(first), fields(second))
+  var ours = fields(first), theirs = fields(second)
+
+  // These may be tied to the map at different points, so their corners stand in for those fields.
+  if (unrotated_grid(first), unrotated_grid(second)) is (some(our_grid), some(their_grid)) {
+    if not our_grid.has_same_corner(their_grid) { return false }
+    ours.remove_range(1, 5)
+    theirs.remove_range(1, 5)
+  }
+
+  ours.retain(field => not is_rotation(field))
+  theirs.retain(field => not is_rotation(field))
+  are_same_fields(ours, theirs) and are_same_fields(rotations(first), rotations(second))
+}
+
+// A thousandth of a pixel, and room for the rounding of decimals that are exactly that far apart.
+const corner_tolerance = 1e-3 + 1e-8
+
+// For two grids whose pixels have one size.
+fn MapGrid.has_same_corner(self, other: MapGrid) -> Bool {
+  ((@x - other.x) / @pixel_width).is_near(@column - other.column, corner_tolerance)
+    and ((other.y - @y) / @pixel_height).is_near(@row - other.row, corner_tolerance)
+}
+
+// Numbers may be spelled differently.
+fn are_same_fields(ours: [Text], theirs: [Text]) -> Bool {
   if ours.size != theirs.size { return false }
   for i, field in ours {
     is_same_number = field.to_float() is some(number) and theirs[i].to_float() == number

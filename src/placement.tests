@@ -257,6 +257,11 @@ test "grids agree just if they have one rotation, and if that isn't 0, one tie p
   expect is_one_grid(utm + first, tied_at((2, 2), 0, 0) + second) == (ours == 0.0 and theirs == 0.0)
 }
 
+// A name that looks like a rotation doesn't move the other fields.
+expect is_one_grid("rotation=0, 1, 1, 0, 0, 30, 30", "rotation=0, 2, 2, 30, -30, 30, 30")
+expect not is_one_grid("rotation=0, 1, 1, 0, 0, 30, 30", "rotation=0, 2, 2, 30, -30, 30, 60")
+expect not is_one_grid("rotation=0, 1, 1, 0, 0, 30, 30", "rotation=0, 1, 1, 0, 0, 60, 30")
+
 test "whatever the tie points are, each other field has to agree" {
   (field, other) = each(
     ("UTM", "Albers"),
