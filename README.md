@@ -214,7 +214,7 @@ Proved:
   explain. Noise or unmasked haze can still cause such a fall, even with the default limits.
 - **Shade.** If a pixel's true cover didn't fall, and its shares are within their leeway of the truth
   on both dates, it's never loss, at any limits. That the leeway is large enough is only tested. A
-  leeway of up to 2 thousandths makes no pixel `dark` at the default limits.
+  leeway of up to 2 thousandths changes no class at the default limits.
 - **Classes.** Before the margin, each pixel gets its class from the table above, unless an estimate
   settles it as intact or not_forest, as it does for most clear pixels (see [Speed](#speed)). So each
   loss that's reported meets the table, but it's only tested that none is missed. A pixel that has
@@ -266,7 +266,7 @@ Also only tested:
 - **That neither shortcut changes an answer.** Both rest on bounds on rounding that were derived by
   hand. Tests measure the real rounding, and fail if it uses more than a seventh of them. They also try
   pixels that are as near to each limit as they can be.
-- **Reading.** Parsing headers and options, working out the default limits, and finding the pixels,
+- **Reading.** Parsing headers, pixel sizes and options, working out the default limits, and finding the pixels,
   the masks and a window's columns in their files.
 - **Grouping sites.** That squares that don't meet stay separate sites, and which sites are listed.
   Also a site's bounds, ties for the greatest fall, and that each fall stays with its own pixel.

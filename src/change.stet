@@ -161,6 +161,8 @@ pub proof fn rounded_levels_are_not_loss(
   spec most_leaves = 10 * second.leaves + leeway.leaves
   spec most_bare = 10 * first.bare() + leeway.bare
   prove (least_leaves * per_unit) * (least_bare * per_unit) <= was.leaves * now.bare
+
+  // This is the true cover not falling, and the steps around it are the leeway.
   prove was.leaves * now.bare <= now.leaves * was.bare
   prove now.leaves * was.bare <= (most_leaves * per_unit) * (most_bare * per_unit)
   prove least_leaves * least_bare <= most_leaves * most_bare
