@@ -1,4 +1,3 @@
-import arrays
 import random
 import ./colors { Level }
 import ./hard_cases {
@@ -273,10 +272,9 @@ test "shares are within their leeway of those of any levels that round to the pi
   }
 
   solver = Solver.new(colors)
-  pixel = pixel_at(solver.space, point_at(solver.space, arrays.map([0.8, 0.3, 0.3], most => {
-    most * (rng.float() - 0.1)
-  })))
-
+  var fractions = [0.8, 0.3, 0.3]
+  for edit fraction in fractions { fraction *= rng.float() - 0.1 }
+  pixel = pixel_at(solver.space, point_at(solver.space, fractions))
   shares = fit_pixels(colors, [pixel]).shares[0]
 
   // These are the corners that move the leaves and the bare part the most, if no share is 0.
