@@ -4,7 +4,8 @@ import system { Setting }
 import ./colors { Colors }
 import ./envi { Header }
 import ./pixels { Pixels }
-import ./strips { Strip }
+import ./rectangle { Rectangle }
+import ./strips
 import ./units { UnitKey }
 
 // A file that can't be used, and why.
@@ -63,9 +64,9 @@ fn find_header(name: Setting) -> Path? {
 }
 
 // Fills `into` with the bytes of the strip's extents, joined in order.
-fn Image.read(self, strip: Strip, edit into: [u8]) {
+fn Image.read(self, strip: Rectangle, edit into: [u8]) {
   var filled: Size = 0
-  for extent in strip.extents(@header) {
+  for extent in strips.extents(strip, @header) {
     if @file.read_at(extent.at, edit into[filled..filled + extent.size]) < extent.size {
       fail bad_file(@path, "it shrank while it was being read")
     }
@@ -189,7 +190,7 @@ pub fn Capture.check_lines_up(self, other: Capture) {
 
 // Reads a strip into `into`, which has to be for this capture alone. `scratch` holds any bytes that
 // have to be rearranged.
-pub fn Capture.read(self, strip: Strip, edit into: Pixels, edit scratch: List<u8>) {
+pub fn Capture.read(self, strip: Rectangle, edit into: Pixels, edit scratch: List<u8>) {
   header = @image.header
   count = strip.row_count * strip.width
   into.resize(count)
@@ -208,13 +209,13 @@ pub fn Capture.read(self, strip: Strip, edit into: Pixels, edit scratch: List<u8
   }
 
   sample_count = count * header.band_count
-  if strip.is_planar(header) {
+  if strips.is_planar(strip, header) {
     @image.read(strip, edit into.planes)
   } else {
     size = sample_count * header.sample_type.bytes
     pixels.grow(edit scratch, size)
     @image.read(strip, edit scratch)
-    strip.arrange(header, scratch[..size], edit into.planes[..2 * sample_count])
+    strips.arrange(strip, header, scratch[..size], edit into.planes[..2 * sample_count])
   }
 }
 

@@ -23,7 +23,11 @@ fn edit_file(name: Str, from: Str, to: Str) { Fs.files[name] = Fs.files[name].re
 
 fn first_row(capture: Capture) -> Pixels {
   var row = Pixels.new(capture.image.header), scratch = List<u8>()
-  capture.read(Strip { ..Strip.whole(capture.image.header), row_count: 1 }, edit row, edit scratch)
+  capture.read(
+    Rectangle { ..Rectangle.whole(capture.image.header), row_count: 1 },
+    edit row,
+    edit scratch,
+  )
   row
 }
 

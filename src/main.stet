@@ -10,16 +10,16 @@ import ./envi { Header }
 import ./images { Capture, Image, all_line_up, have_same_units }
 import ./output
 import ./placement { MapGrid, PixelSize, Placement }
+import ./rectangle { Rectangle }
 import ./report
 import ./screening { Limits, MaxShade }
 import ./sieve { Sieve }
 import ./site_map
 import ./sites { Sites }
 import ./solver { Solver }
-import ./strips { Strip }
 import ./survey { Survey }
 import ./unmix
-import ./window { Window }
+import ./window { WindowRequest }
 
 // Splits satellite pixels into shares of leaves, dead wood, soil and shade, to reveal logging.
 data Options {
@@ -54,7 +54,7 @@ data Compare {
   cleared_cover: Cover = 400,    // loss that leaves less cover than this is clearing
   pixel_size: PixelSize?,        // a pixel's side (default: from the images' map info)
   same_units: Bool,              // compare the levels whatever gains and offsets are declared
-  window: Window?,               // look at just these rows and columns, counted from 0
+  window: WindowRequest?,        // look at just these rows and columns, counted from 0
 }
 
 data Grouping {
@@ -133,10 +133,10 @@ fn run_unmix(setup: Setup, image: cli.File, choices: Unmix) {
 type Pair {
   before: Capture,
   after: Capture,
-  window: Strip,   // the pixels to look at
-  ground: Header,  // the window's size and place
-  grid: MapGrid?,  // the whole image's
-  area: F64,       // a pixel's
+  window: Rectangle,  // the pixels to look at
+  ground: Header,     // the window's size and place
+  grid: MapGrid?,     // the whole image's
+  area: F64,          // a pixel's
   sieve: Sieve,
 }
   claim all_line_up(@after, @before)
@@ -174,25 +174,25 @@ fn Pair.open(setup: Setup, first: cli.File, second: cli.File, choices: Compare) 
   Pair { before, after, window, ground, grid: placement.grid(), area, sieve }
 }
 
-// Whether the strip has just the window's pixels, or the whole image's if there's no window.
-spec fn is_asked_for(strip: Strip, given: Window?, header: Header) -> Bool {
-  if given is some(window) { return window.is_exactly(strip) }
-  strip.first_row == 0
-    and strip.first_column == 0
-    and strip.row_count == header.height
-    and strip.width == header.width
+// Whether the rectangle has just the window's pixels, or the whole image's if there's no window.
+spec fn is_asked_for(chosen: Rectangle, given: WindowRequest?, header: Header) -> Bool {
+  if given is some(window) { return window.is_exactly(chosen) }
+  chosen.first_row == 0
+    and chosen.first_column == 0
+    and chosen.row_count == header.height
+    and chosen.width == header.width
 }
 
-fn pixels_in(given: Window?, image: Image) -> Strip {
+fn pixels_in(given: WindowRequest?, image: Image) -> Rectangle {
   claim if succeeds { is_asked_for(result, given, image.header) }
 
   // A window that's the whole image is the same as none.
-  claim if given is some(window) and window.is_exactly(Strip.whole(image.header)) {
-    succeeds and result == Strip.whole(image.header)
+  claim if given is some(window) and window.is_exactly(Rectangle.whole(image.header)) {
+    succeeds and result == Rectangle.whole(image.header)
   }
 
-  window = given else return Strip.whole(image.header)
-  window.strip(image.header) else {
+  window = given else return Rectangle.whole(image.header)
+  window.rectangle(image.header) else {
     Header { width, height, .. } = image.header
     size = "{width} by {height} pixels, so it ends at row {height - 1} and column {width - 1}"
     fail images.bad_file(image.path, "the window {window} goes beyond it. It's {size}")

@@ -5,9 +5,9 @@
 import ./change { Verdict }
 import ./patch_list { Patch, PatchList }
 import ./placement { MapGrid }
+import ./rectangle { Rectangle }
 import ./site { Site }
 import ./sites { Sites }
-import ./strips { Strip }
 import ./survey { Survey }
 
 const square_meters_per_hectare = 10_000.0
@@ -19,7 +19,12 @@ fn hectares(pixels: Int, pixel_area: F64) -> Text {
 // Each core formats this many lines at a time.
 const lines_per_page = 1 << 11
 
-pub fn write_patches<E>(patches: PatchList, window: Strip, pixel_area: F64, add: fn([u8]) fails E) {
+pub fn write_patches<E>(
+  patches: PatchList,
+  window: Rectangle,
+  pixel_area: F64,
+  add: fn([u8]) fails E,
+) {
   add("patch,class,pixels,hectares,top,left,bottom,right\n")
   write_pages(patches.size, add, (start, end, edit page) => {
     format_lines(patches, start, end, window, pixel_area, edit page)
@@ -40,7 +45,7 @@ fn write_pages<E>(count: Size, add: fn([u8]) fails E, format: pure fn(Size, Size
   }
 }
 
-spec fn line_of(number: Int, patch: Patch, window: Strip, pixel_area: F64) -> [u8] {
+spec fn line_of(number: Int, patch: Patch, window: Rectangle, pixel_area: F64) -> [u8] {
   opaque
 
   Patch { verdict, pixels, .. } = patch
@@ -50,7 +55,13 @@ spec fn line_of(number: Int, patch: Patch, window: Strip, pixel_area: F64) -> [u
 }
 
 // The lines for the patches from position `start` up to `end`.
-spec fn lines_of(patches: [Patch], start: Int, end: Int, window: Strip, pixel_area: F64) -> [u8] {
+spec fn lines_of(
+  patches: [Patch],
+  start: Int,
+  end: Int,
+  window: Rectangle,
+  pixel_area: F64,
+) -> [u8] {
   if not (0 <= start < end <= patches.size) { return [] }
   lines_of(patches, start, end - 1, window, pixel_area)
     + line_of(end, patches[end - 1], window, pixel_area)
@@ -60,7 +71,7 @@ fn format_lines(
   patches: PatchList,
   start: Size,
   end: Size,
-  window: Strip,
+  window: Rectangle,
   pixel_area: F64,
   edit page: List<u8>,
 ) {
@@ -88,7 +99,7 @@ fn format_area(pixels: Int, pixel_area: F64) -> Text { ",{pixels},{hectares(pixe
 inline fn format_line(
   number: Size,
   patch: Patch,
-  window: Strip,
+  window: Rectangle,
   area_columns: Str,
   pixel_area: ProofOnly<F64>,
   edit page: List<u8>,
@@ -108,7 +119,7 @@ inline fn format_line(
   page.push('\n')
 }
 
-inline fn in_image(window: Strip, top: u32, left: u32, bottom: u32, right: u32) -> [u32; 4] {
+inline fn in_image(window: Rectangle, top: u32, left: u32, bottom: u32, right: u32) -> [u32; 4] {
   (row, column) = (u32(window.first_row), u32(window.first_column))
   [row + top, column + left, row + bottom, column + right]
 }
@@ -116,7 +127,7 @@ inline fn in_image(window: Strip, top: u32, left: u32, bottom: u32, right: u32) 
 // `grid` is the whole image's.
 pub fn write_sites<E>(
   listed: [Site],
-  window: Strip,
+  window: Rectangle,
   pixel_area: F64,
   grid: MapGrid?,
   add: fn([u8]) fails E,
@@ -136,7 +147,7 @@ pub fn write_sites<E>(
 fn format_site(
   number: Size,
   site: Site,
-  window: Strip,
+  window: Rectangle,
   pixel_area: F64,
   small_areas: [Text],
   grid: MapGrid?,

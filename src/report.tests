@@ -1,6 +1,6 @@
 import ./patch_list { PatchPile }
 
-const whole = Strip { first_row: 0, row_count: 20_000, first_column: 0, width: 400 }
+const whole = Rectangle { first_row: 0, row_count: 20_000, first_column: 0, width: 400 }
 
 test "a list of many pages is printed as it would be a line at a time" {
   count = each(0, 1, lines_per_page, 8 * lines_per_page + 1)

@@ -4,9 +4,9 @@ import ./bands
 import ./change { Method, Thresholds }
 import ./colors { Colors }
 import ./pixels { Pixels }
+import ./rectangle { Rectangle }
 import ./screening { Limits }
 import ./solver { Solver }
-import ./strips { Strip }
 
 // Surface reflectance times 10,000, in Landsat's six bands.
 pub const colors_csv = """
@@ -94,9 +94,9 @@ pub const albers_coordinate_system = `
   `
 
 // Any rectangle of an image's pixels.
-pub fn any_window(width: Int, height: Int, edit rng: random.Rng) -> Strip {
+pub fn any_window(width: Int, height: Int, edit rng: random.Rng) -> Rectangle {
   (first_row, first_column) = (rng.below(height), rng.below(width))
-  Strip {
+  Rectangle {
     first_row,
     row_count: 1 + rng.below(height - first_row),
     first_column,
@@ -105,7 +105,7 @@ pub fn any_window(width: Int, height: Int, edit rng: random.Rng) -> Strip {
 }
 
 // The part of a grid that's in the window.
-pub fn crop<T: Plain>(grid: [List<T>], window: Strip) -> List<List<T>> {
-  Strip { first_row, row_count, first_column, width } = window
+pub fn crop<T: Plain>(grid: [List<T>], window: Rectangle) -> List<List<T>> {
+  Rectangle { first_row, row_count, first_column, width } = window
   grid[first_row..first_row + row_count].map(row => copy row[first_column..first_column + width])
 }

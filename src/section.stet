@@ -8,8 +8,9 @@ import ./margin { Margin, is_widened }
 import ./output { Draft }
 import ./patches { Finder }
 import ./pixels { Pixels }
+import ./rectangle { Rectangle }
 import ./sieve { Sieve }
-import ./strips { Strip }
+import ./strips
 
 // `judged` has the sieve's verdicts, for the section's pixels and for the margin's around them.
 pub data Section { finder: Finder, kept: List<Row>, judged: ProofOnly<List<List<Verdict>>> }
@@ -24,7 +25,7 @@ pub fn Section.survey(
   sieve: Sieve,
   cloud_margin: u8,
   map: Draft?,
-  part: Strip,
+  part: Rectangle,
   window_top: Size,
   keeps_rows: Bool,
 ) -> Section {
@@ -70,7 +71,7 @@ pub fn Section.survey(
   // A row's falls wait until its clouds have been widened.
   var kept = List<Row>(), waiting = Deque<List<Fall>>()
 
-  cuts = needed.cut(needed.rows_per_read(header))
+  cuts = needed.cut(strips.rows_per_strip(needed.width, header))
   for number, strip in cuts {
     invariant margin.seen.size == needed.row_at(cuts, number) - top
     invariant margin.pixels == cloud_margin and were_judged(margin.seen, top, left, width)
@@ -154,7 +155,7 @@ fn Judge.strip(
   before: Capture,
   after: Capture,
   sieve: Sieve,
-  strip: Strip,
+  strip: Rectangle,
 ) -> List<Verdict> {
   claim if succeeds { result == sieve.compare(@first, @second) }
 
@@ -187,7 +188,7 @@ spec fn is_row_of(row: [Verdict], y: Int, width: Int, verdicts: [Verdict]) -> Bo
 spec fn are_widened(
   rows: [List<Verdict>],
   grid: [List<Verdict>],
-  part: Strip,
+  part: Rectangle,
   top: Int,
   left: Int,
   pixels: Int,
@@ -202,7 +203,7 @@ proof fn later_rows_are_too_far(
   rows: [List<Verdict>],
   grid: [List<Verdict>],
   next: List<Verdict>,
-  part: Strip,
+  part: Rectangle,
   top: Int,
   left: Int,
   pixels: Int,

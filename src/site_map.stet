@@ -5,7 +5,7 @@ import ./envi { Header }
 import ./ground { Span }
 import ./kept_rows { Row }
 import ./output { Draft }
-import ./strips { Strip }
+import ./rectangle { Rectangle }
 
 pub const pixel_bytes = 4
 
@@ -22,14 +22,14 @@ const job_size = 1 << 18
 
 pub fn write(source: Header, rows: [Row], lines: [List<Span>], draft: Draft) {
   row_bytes = source.width * pixel_bytes
-  jobs = Strip.whole(source).cut(job_size.ceil_div(source.width))
-  _ = cores.map(jobs, strip => {
-    var bytes = List.filled(strip.row_count * row_bytes, u8(0))
-    for y in strip.first_row..strip.end() {
-      encode(rows[y].verdicts, lines[y], edit bytes.chunk(y - strip.first_row, row_bytes))
+  jobs = Rectangle.whole(source).cut(job_size.ceil_div(source.width))
+  _ = cores.map(jobs, job => {
+    var bytes = List.filled(job.row_count * row_bytes, u8(0))
+    for y in job.first_row..job.end() {
+      encode(rows[y].verdicts, lines[y], edit bytes.chunk(y - job.first_row, row_bytes))
     }
 
-    draft.write_at(strip.first_row * row_bytes, bytes)
+    draft.write_at(job.first_row * row_bytes, bytes)
   })
 }
 

@@ -1,97 +1,47 @@
-// An image is worked on a strip of rows at a time, so that it never has to fit in memory.
+// A *strip* is the few rows that are read at once, so that an image never has to fit in memory.
 import cpu/simd512
 import ./envi { Dimension, Header }
-
-// Some columns of some rows.
-pub data Strip { first_row: Size, row_count: Size, first_column: Size, width: Dimension }
+import ./rectangle { Rectangle }
 
 // Two dates' strips then fit in a core's own cache.
 const samples_per_strip = 3 << 16
 
-pub fn Strip.whole(header: Header) -> Strip {
-  Strip { first_row: 0, row_count: header.height, first_column: 0, width: header.width }
-}
-
-// The row after its last.
-pub fn Strip.end(self) -> Size { @first_row + @row_count }
-
-// The column after its last.
-pub fn Strip.end_column(self) -> Size { @first_column + @width }
-
-pub fn Strip.is_within(self, header: Header) -> Bool {
-  @end() <= header.height and @end_column() <= header.width
-}
-
-// Adds this many pixels on every side, as far as the image goes.
-pub fn Strip.with_margin(self, pixels: Size, header: Header) -> Strip {
-  (first_row, first_column) = (max(0, @first_row - pixels), max(0, @first_column - pixels))
-  Strip {
-    first_row,
-    row_count: min(@end() + pixels, header.height) - first_row,
-    first_column,
-    width: min(@end_column() + pixels, header.width) - first_column,
-  }
-}
-
-// How many rows to read at a time.
-pub fn Strip.rows_per_read(self, header: Header) -> Size {
-  rows = max(1, samples_per_strip / (@width * header.band_count))
+// How many rows of this width to read at a time.
+pub fn rows_per_strip(width: Dimension, header: Header) -> Size {
+  rows = max(1, samples_per_strip / (width * header.band_count))
 
   // Longer strips would save few reads of these files, and a lone row of `bil` is already planar.
   if header.interleave is not :bsq and rows < 8 { 1 } else { rows }
-}
-
-// Where one of its parts begins, or where it ends if there are no more.
-pub spec fn Strip.row_at(self, parts: [Strip], i: Int) -> Int {
-  if 0 <= i < parts.size { parts[i].first_row } else { @first_row + @row_count }
-}
-
-pub fn Strip.cut(self, rows: Size) -> List<Strip> {
-  require rows > 0
-
-  // The parts follow one another, and have each row once.
-  claim @row_at(result, 0) == @first_row
-  claim every i, part in result {
-    part.row_count > 0
-      and part.first_row >= @first_row
-      and part.first_row + part.row_count == @row_at(result, i + 1) <= @first_row + @row_count
-  }
-
-  claim every part in result { part.first_column == @first_column and part.width == @width }
-
-  List.filled_by(@row_count.ceil_div(rows), i => {
-    Strip { ..self, first_row: @first_row + i * rows, row_count: min(rows, @row_count - i * rows) }
-  })
 }
 
 // A run of bytes in a file.
 pub data Extent { at: Size, size: Size }
 
 // Where a strip's samples are in the file.
-pub fn Strip.extents(self, header: Header) -> List<Extent> {
-  whole_rows = @row_extents(header)
-  if @width == header.width { return whole_rows }
+pub fn extents(strip: Rectangle, header: Header) -> List<Extent> {
+  whole_rows = row_extents(strip, header)
+  if strip.width == header.width { return whole_rows }
 
   // Those are made of lines that cross the image, in one band or in all of them at once.
   column = header.sample_type.bytes * if header.interleave is :bip { header.band_count } else { 1 }
   line = header.width * column
   whole_rows.flat_map(extent => List.filled_by(extent.size / line, i => {
-    Extent { at: extent.at + i * line + @first_column * column, size: @width * column }
+    Extent { at: extent.at + i * line + strip.first_column * column, size: strip.width * column }
   }))
 }
 
 // The same, with all of the image's columns.
-fn Strip.row_extents(self, header: Header) -> List<Extent> {
+fn row_extents(strip: Rectangle, header: Header) -> List<Extent> {
   line = header.width * header.sample_type.bytes
   match header.interleave {
     :bsq => List.filled_by(header.band_count, band => Extent {
-      at: header.offset + (band * header.height + @first_row) * line,
-      size: @row_count * line,
+      at: header.offset + (band * header.height + strip.first_row) * line,
+      size: strip.row_count * line,
     })
     :bil | :bip => [
       Extent {
-        at: header.offset + @first_row * header.band_count * line,
-        size: @row_count * header.band_count * line,
+        at: header.offset + strip.first_row * header.band_count * line,
+        size: strip.row_count * header.band_count * line,
       },
     ]
   }
@@ -99,20 +49,20 @@ fn Strip.row_extents(self, header: Header) -> List<Extent> {
 
 // Whether the strip's extents, joined in order, are already *planes*: each band in turn, as
 // little-endian samples of 16 bits.
-pub fn Strip.is_planar(self, header: Header) -> Bool {
-  is_in_order = header.interleave is :bsq or (header.interleave is :bil and @row_count == 1)
+pub fn is_planar(strip: Rectangle, header: Header) -> Bool {
+  is_in_order = header.interleave is :bsq or (header.interleave is :bil and strip.row_count == 1)
   is_in_order and header.sample_type.bytes == 2 and not header.is_big_endian
 }
 
 // Turns the bytes of the strip's extents, joined in order, into planes.
-pub fn Strip.arrange(self, header: Header, stored: [u8], edit planes: [u8]) {
+pub fn arrange(strip: Rectangle, header: Header, stored: [u8], edit planes: [u8]) {
   Header { band_count, sample_type, .. } = header
   match header.interleave {
     :bsq => widen(stored, sample_type, edit planes)
     :bil => for band in 0..band_count {
-      for row in 0..@row_count {
-        line = stored.chunk(row * band_count + band, @width * sample_type.bytes)
-        widen(line, sample_type, edit planes.chunk(band * @row_count + row, 2 * @width))
+      for row in 0..strip.row_count {
+        line = stored.chunk(row * band_count + band, strip.width * sample_type.bytes)
+        widen(line, sample_type, edit planes.chunk(band * strip.row_count + row, 2 * strip.width))
       }
     }
     :bip => if sample_type.bytes == 2 {

@@ -75,15 +75,15 @@ fn expect_every_layout(
   file = encode(header, levels)
   expect file.size == header.file_size()
 
-  window = each(Strip.whole(header), samples.any_window(width, height, edit rng))
+  window = each(Rectangle.whole(header), samples.any_window(width, height, edit rng))
   var decoded = List.filled(band_count, List<Int>())
   var pixels = Pixels.new(header)
   for strip in window.cut(strip_rows) {
-    bytes = strip.extents(header).flat_map(extent => copy file[extent.at..extent.at + extent.size])
+    bytes = extents(strip, header).flat_map(extent => copy file[extent.at..extent.at + extent.size])
     pixels.resize(strip.row_count * window.width)
     edit planes = pixels.planes[..2 * strip.row_count * window.width * band_count]
-    strip.arrange(header, bytes, edit planes)
-    if strip.is_planar(header) { expect planes == bytes }
+    arrange(strip, header, bytes, edit planes)
+    if is_planar(strip, header) { expect planes == bytes }
     for band, part in pixels.scene(0, pixels.count).bands {
       decoded[band].extend(samples.levels(part))
     }

@@ -8,12 +8,13 @@ import ./kept_rows { Row, are_kept }
 import ./output { Draft }
 import ./patch_list { PatchList }
 import ./patches { Finder, Found }
+import ./rectangle { Rectangle }
 import ./regions {
   Region, are_whole, area_with, areas_add_up, is_partition, pixels_with, verdicts_add_up,
 }
 import ./section { Section }
 import ./sieve { Sieve }
-import ./strips { Strip }
+import ./strips
 
 // Its rows and columns count from the window's first.
 pub type Survey {
@@ -54,7 +55,7 @@ fn Survey.new(take finder: Finder, take kept: List<Row>) -> Survey {
 pub fn Survey.of(
   before: Capture,
   after: Capture,
-  window: Strip,
+  window: Rectangle,
   sieve: Sieve,
   cloud_margin: u8,
   map: Draft?,
@@ -68,19 +69,19 @@ pub fn Survey.of(
 
 // A section also has to judge the margin's rows above and below it, and to make its buffers,
 // so it should be tall, as long as that leaves work for every core.
-fn rows_per_section(header: Header, window: Strip, cloud_margin: u8, core_count: Size) -> Size {
+fn rows_per_section(header: Header, window: Rectangle, cloud_margin: u8, core_count: Size) -> Size {
   require core_count > 0
 
   needed = window.with_margin(cloud_margin, header)
   ideal = max((1 << 20).ceil_div(needed.width), 32 * Int(cloud_margin))
-  least = max(needed.rows_per_read(header), 2 * Int(cloud_margin))
+  least = max(strips.rows_per_strip(needed.width, header), 2 * Int(cloud_margin))
   max(least, min(ideal, window.row_count.ceil_div(core_count)))
 }
 
 fn Survey.in_sections(
   before: Capture,
   after: Capture,
-  window: Strip,
+  window: Rectangle,
   sieve: Sieve,
   cloud_margin: u8,
   map: Draft?,

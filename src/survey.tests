@@ -7,8 +7,8 @@ import ./samples { blue_roof, cloud, crop, header_text, image_bytes, landsat, mi
 
 with Fs, Disk, FileInfo, FileControl = FakeDisk.new()
 
-fn whole_or_window(width: Dimension, height: Int, edit rng: random.Rng) -> Strip {
-  whole = Strip { first_row: 0, row_count: height, first_column: 0, width }
+fn whole_or_window(width: Dimension, height: Int, edit rng: random.Rng) -> Rectangle {
+  whole = Rectangle { first_row: 0, row_count: height, first_column: 0, width }
   each(whole, samples.any_window(width, height, edit rng))
 }
 

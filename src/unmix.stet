@@ -5,10 +5,11 @@ import ./envi { Header }
 import ./images { Capture }
 import ./output { Draft }
 import ./pixels { Pixels }
+import ./rectangle { Rectangle }
 import ./screening { Limits, Quality, Readings }
 import ./shares { Shares }
 import ./solver { Solver }
-import ./strips { Strip }
+import ./strips
 
 const band_names: List<Text> = ["leaves", "dead wood", "soil", "shade", "fit error", "quality"]
 pub const pixel_bytes = 12
@@ -29,17 +30,17 @@ const write_size = 1 << 14
 
 pub fn write(capture: Capture, solver: Solver, limits: Limits, draft: Draft) {
   header = capture.image.header
-  jobs = Strip.whole(header).cut(job_size.ceil_div(header.width))
+  jobs = Rectangle.whole(header).cut(job_size.ceil_div(header.width))
   _ = cores.map(jobs, rows => write_rows(capture, rows, solver, limits, draft))
 }
 
-fn write_rows(capture: Capture, rows: Strip, solver: Solver, limits: Limits, draft: Draft) {
+fn write_rows(capture: Capture, rows: Rectangle, solver: Solver, limits: Limits, draft: Draft) {
   header = capture.image.header
   var pixels = Pixels.new(header), scratch = List<u8>()
   var done = rows.first_row * header.width
   last = rows.end() * header.width
   var bytes = List.filled(min(write_size, last - done) * pixel_bytes, u8(0)), unwritten: Size = 0
-  for strip in rows.cut(rows.rows_per_read(header)) {
+  for strip in rows.cut(strips.rows_per_strip(rows.width, header)) {
     capture.read(strip, edit pixels, edit scratch)
     var start: Size = 0
     while start < pixels.count {
