@@ -6,14 +6,12 @@ import ./bands
 import ./change { Cover, CoverDrop, Method, Thresholds }
 import ./change_map
 import ./colors { Colors }
-import ./envi { Header }
-import ./images { Capture, Image, all_line_up, have_same_units }
+import ./images { Capture }
 import ./output
-import ./placement { MapGrid, PixelSize, Placement }
-import ./rectangle { Rectangle }
+import ./pair { Pair, PairOptions, is_asked_for }
+import ./placement { PixelSize }
 import ./report
 import ./screening { Limits, MaxShade }
-import ./sieve { Sieve }
 import ./site_map
 import ./sites { Sites }
 import ./solver { Solver }
@@ -88,24 +86,24 @@ fn Options.limits(self, colors: Colors) -> Limits {
   }
 }
 
-// What every command start from.
+// What every command starts from.
 data Setup { colors_path: Path, colors: Colors, solver: Solver, limits: Limits }
 
-fn run(options: Options) {
-  // Two dates that declare different gains or offsets are never compared, without --same-units.
-  claim before Survey.of(first, second, _, _, _, _, _) {
-    (options.command is :compare(_, _, choices) and choices.same_units)
-      or (options.command is :sites(_, _, choices, _) and choices.same_units)
-      or have_same_units(second.image.header, first.image.header)
+// Whether the pair is one that this command line may survey.
+spec fn Command.allows(self, pair: Pair) -> Bool {
+  choices = match self {
+    :compare(_, _, given) | :sites(_, _, given, _) => given
+    :unmix(_, _) => return false
   }
 
-  // Just the pixels that were asked for are surveyed.
-  claim before Survey.of(first, _, window, _, _, _, _) {
-    (options.command is :compare(_, _, choices)
-        and is_asked_for(window, choices.window, first.image.header))
-      or (options.command is :sites(_, _, choices, _)
-        and is_asked_for(window, choices.window, first.image.header))
-  }
+  (choices.same_units or pair.has_same_units())
+    and is_asked_for(pair.window, choices.window, pair.before.image.header)
+}
+
+fn run(options: Options) {
+  // Two dates that declare different gains or offsets are never compared, without --same-units, and
+  // just the pixels that were asked for are surveyed.
+  claim before Survey.of(pair, _, _) { options.command.allows(pair) }
 
   colors_path = options.colors.path()
   colors = images.read_colors(colors_path)
@@ -129,96 +127,33 @@ fn run_unmix(setup: Setup, image: cli.File, choices: Unmix) {
   })
 }
 
-// Two dates that can be compared.
-type Pair {
-  before: Capture,
-  after: Capture,
-  window: Rectangle,  // the pixels to look at
-  ground: Header,     // the window's size and place
-  grid: MapGrid?,     // the whole image's
-  area: F64,          // a pixel's
-  sieve: Sieve,
-}
-  claim all_line_up(@after, @before)
-
-fn Pair.open(setup: Setup, first: cli.File, second: cli.File, choices: Compare) -> Pair {
-  claim if succeeds {
-    choices.same_units or have_same_units(result.after.image.header, result.before.image.header)
-  }
-
-  claim if succeeds {
-    is_asked_for(result.window, choices.window, result.before.image.header)
-  }
-
+fn open_pair(setup: Setup, first: cli.File, second: cli.File, choices: Compare) -> Pair {
   before = Capture.open(first.setting(), choices.clouds_before?.setting(), setup.colors)
   after = Capture.open(second.setting(), choices.clouds_after?.setting(), setup.colors)
-  after.check_lines_up(before)
-  if not choices.same_units { after.image.check_same_units(before.image) }
-  window = pixels_in(choices.window, before.image)
-
-  // Either date may be the one that says where the images are.
-  placement = before.image.header.placement.merged(after.image.header.placement)
-  ground = Header {
-    ..before.image.header,
-    width: window.width,
-    height: window.row_count,
-    placement: placement.moved(window.first_row, window.first_column),
-  }
-
-  placed = if before.image.header.placement.map_info is none { after.image } else { before.image }
-  area = pixel_area(choices.pixel_size, placement, placed.header_path)
 
   Compare { forest_cover, damage_drop, cleared_cover, .. } = choices
   thresholds = Thresholds { forest_cover, damage_drop, cleared_cover }
-  sieve = Sieve.new(Method { solver: setup.solver, limits: setup.limits, thresholds })
-  Pair { before, after, window, ground, grid: placement.grid(), area, sieve }
-}
+  method = Method { solver: setup.solver, limits: setup.limits, thresholds }
 
-// Whether the rectangle has just the window's pixels, or the whole image's if there's no window.
-spec fn is_asked_for(chosen: Rectangle, given: WindowRequest?, header: Header) -> Bool {
-  if given is some(window) { return window.is_exactly(chosen) }
-  chosen.first_row == 0
-    and chosen.first_column == 0
-    and chosen.row_count == header.height
-    and chosen.width == header.width
-}
-
-fn pixels_in(given: WindowRequest?, image: Image) -> Rectangle {
-  claim if succeeds { is_asked_for(result, given, image.header) }
-
-  // A window that's the whole image is the same as none.
-  claim if given is some(window) and window.is_exactly(Rectangle.whole(image.header)) {
-    succeeds and result == Rectangle.whole(image.header)
-  }
-
-  window = given else return Rectangle.whole(image.header)
-  window.rectangle(image.header) else {
-    Header { width, height, .. } = image.header
-    size = "{width} by {height} pixels, so it ends at row {height - 1} and column {width - 1}"
-    fail images.bad_file(image.path, "the window {window} goes beyond it. It's {size}")
-  }
-}
-
-fn Pair.inputs(self, setup: Setup) -> List<Path> {
-  @before.paths() + @after.paths() + [setup.colors_path]
+  Compare { cloud_margin, window, pixel_size, same_units, .. } = choices
+  Pair.new(before, after, method, PairOptions { cloud_margin, window, pixel_size, same_units })
 }
 
 fn run_compare(setup: Setup, first: cli.File, second: cli.File, choices: Compare) {
-  pair = Pair.open(setup, first, second, choices)
-  Pair { before, after, window, ground, area, sieve, .. } = pair
+  pair = open_pair(setup, first, second, choices)
+  Pair { window, window_header, pixel_area, .. } = pair
   survey = match choices.out {
-    none => Survey.of(before, after, window, sieve, choices.cloud_margin, none)
+    none => Survey.of(pair, none)
     some(folder) => {
-      header = change_map.header_text(ground)
-      size = ground.pixel_count()
-      output.save_image(folder.path(), "change", header, size, pair.inputs(setup), draft => {
-        Survey.of(before, after, window, sieve, choices.cloud_margin, draft)
-      })
+      header = change_map.header_text(window_header)
+      size = window_header.pixel_count()
+      inputs = pair.paths() + [setup.colors_path]
+      output.save_image(folder.path(), "change", header, size, inputs, map => Survey.of(pair, map))
     }
   }
 
-  io.with_stdout(add => report.write_patches(survey.patches, window, area, add))
-  io.print_error(report.summary(survey, area))
+  io.with_stdout(add => report.write_patches(survey.patches, window, pixel_area, add))
+  io.print_error(report.summary(survey, pixel_area))
 }
 
 fn run_sites(
@@ -228,26 +163,21 @@ fn run_sites(
   choices: Compare,
   grouping: Grouping,
 ) {
-  pair = Pair.open(setup, first, second, choices)
-  Pair { before, after, window, ground, grid, area, sieve } = pair
-  survey = Survey.of(before, after, window, sieve, choices.cloud_margin, none, keeps_rows: true)
-  found = Sites.find(survey.kept, ground.width, grouping.reach, grouping.min_loss)
+  pair = open_pair(setup, first, second, choices)
+  Pair { window, window_header, grid, pixel_area, .. } = pair
+  survey = Survey.of(pair, none, keeps_rows: true)
+  found = Sites.find(survey.kept, window.width, grouping.reach, grouping.min_loss)
   if choices.out is some(folder) {
-    header = site_map.header_text(ground)
-    size = ground.pixel_count() * site_map.pixel_bytes
-    output.save_image(folder.path(), "sites", header, size, pair.inputs(setup), draft => {
-      site_map.write(ground, survey.kept, found.lines, draft)
+    header = site_map.header_text(window_header)
+    size = window_header.pixel_count() * site_map.pixel_bytes
+    inputs = pair.paths() + [setup.colors_path]
+    output.save_image(folder.path(), "sites", header, size, inputs, draft => {
+      site_map.write(window_header, survey.kept, found.lines, draft)
     })
   }
 
-  io.with_stdout(add => report.write_sites(found.listed, window, area, grid, add))
-  io.print_error(report.site_summary(survey, found, area))
-}
-
-fn pixel_area(given_size: PixelSize?, placement: Placement, header_path: Path) -> F64 {
-  if given_size is some(size) { return size * size }
-  placement.pixel_area()
-    else fail images.bad_file(header_path, "it gives no pixel size in meters, so pass --pixel-size")
+  io.with_stdout(add => report.write_sites(found.listed, window, pixel_area, grid, add))
+  io.print_error(report.site_summary(survey, found, pixel_area))
 }
 
 fn main() -> u8 {

@@ -2,18 +2,15 @@
 // and the sections are then joined.
 import cores
 import ./change { Verdict }
-import ./envi { Header }
-import ./images { Capture, all_line_up }
 import ./kept_rows { Row, are_kept }
 import ./output { Draft }
+import ./pair { Pair }
 import ./patch_list { PatchList }
 import ./patches { Finder, Found }
-import ./rectangle { Rectangle }
 import ./regions {
   Region, are_whole, area_with, areas_add_up, is_partition, pixels_with, verdicts_add_up,
 }
 import ./section { Section }
-import ./sieve { Sieve }
 import ./strips
 
 // Its rows and columns count from the window's first.
@@ -52,26 +49,16 @@ fn Survey.new(take finder: Finder, take kept: List<Row>) -> Survey {
 }
 
 // Writes each pixel's verdict to `map`, if there's one.
-pub fn Survey.of(
-  before: Capture,
-  after: Capture,
-  window: Rectangle,
-  sieve: Sieve,
-  cloud_margin: u8,
-  map: Draft?,
-  keeps_rows: Bool = false,
-) -> Survey {
-  proved require all_line_up(after, before)
-
-  rows = rows_per_section(before.image.header, window, cloud_margin, cores.count())
-  Survey.in_sections(before, after, window, sieve, cloud_margin, map, rows, keeps_rows)
+pub fn Survey.of(pair: Pair, map: Draft?, keeps_rows: Bool = false) -> Survey {
+  Survey.in_sections(pair, map, rows_per_section(pair, cores.count()), keeps_rows)
 }
 
 // A section also has to judge the margin's rows above and below it, and to make its buffers,
 // so it should be tall, as long as that leaves work for every core.
-fn rows_per_section(header: Header, window: Rectangle, cloud_margin: u8, core_count: Size) -> Size {
+fn rows_per_section(pair: Pair, core_count: Size) -> Size {
   require core_count > 0
 
+  (header, window, cloud_margin) = (pair.before.image.header, pair.window, pair.cloud_margin)
   needed = window.with_margin(cloud_margin, header)
   ideal = max((1 << 20).ceil_div(needed.width), 32 * Int(cloud_margin))
   least = max(strips.rows_per_strip(needed.width, header), 2 * Int(cloud_margin))
@@ -79,23 +66,24 @@ fn rows_per_section(header: Header, window: Rectangle, cloud_margin: u8, core_co
 }
 
 fn Survey.in_sections(
-  before: Capture,
-  after: Capture,
-  window: Rectangle,
-  sieve: Sieve,
-  cloud_margin: u8,
+  pair: Pair,
   map: Draft?,
   section_rows: Size,
   keeps_rows: Bool = false,
 ) -> Survey {
   // The totals count as many rows and columns as the window has, and so each of its pixels once.
   claim if succeeds {
-    result.rows.size == window.row_count and every row in result.rows { row.size == window.width }
+    result.rows.size == pair.window.row_count
+      and every row in result.rows { row.size == pair.window.width }
   }
 
-  claim if succeeds { result.totals.sum() == window.row_count * window.width }
+  claim if succeeds {
+    result.totals.sum() == pair.window.row_count * pair.window.width
+  }
+
   claim if succeeds and keeps_rows { are_kept(result.kept, result.rows) }
 
+  Pair { before, after, window, sieve, cloud_margin, .. } = pair
   Joined { finder, kept, width } = cores.fold(
     window.cut(section_rows),
     :in_order,

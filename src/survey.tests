@@ -1,15 +1,31 @@
 import random
 import system { FakeDisk }
 import ./envi { Dimension, SampleType }
+import ./images { Capture }
 import ./output
+import ./pair { PairOptions }
 import ./plain_maps { flood_fill, listed, plain_margin }
+import ./rectangle { Rectangle }
 import ./samples { blue_roof, cloud, crop, header_text, image_bytes, landsat, mixture }
+import ./window { WindowRequest }
 
 with Fs, Disk, FileInfo, FileControl = FakeDisk.new()
 
 fn whole_or_window(width: Dimension, height: Int, edit rng: random.Rng) -> Rectangle {
   whole = Rectangle { first_row: 0, row_count: height, first_column: 0, width }
   each(whole, samples.any_window(width, height, edit rng))
+}
+
+// Opens a.img and b.img, and with `has_masks`, a-mask.img and b-mask.img.
+fn open_pair(window: Rectangle, margin: Int, has_masks: Bool = false) -> Pair {
+  before = Capture.open("a.img", if has_masks { "a-mask.img" } else { none }, landsat())
+  after = Capture.open("b.img", if has_masks { "b-mask.img" } else { none }, landsat())
+  bounds = "{window.first_row},{window.first_column},{window.end() - 1},{window.end_column() - 1}"
+  request = WindowRequest.read(bounds) else panic("a rectangle's bounds are in order")
+  Pair.new(before, after, samples.method(), PairOptions {
+    cloud_margin: u8(margin),
+    window: request,
+  })
 }
 
 fn any_pixel(edit rng: random.Rng) -> List<Int> {
@@ -41,9 +57,9 @@ test "a survey in sections, on several cores, matches its part of a plain one of
   window = whole_or_window(width, height, edit rng)
   grid = crop(plain_margin(verdicts.chunks(width).map(row => copy row), margin), window)
 
-  (before, after) = (Capture.open("a.img", none, landsat()), Capture.open("b.img", none, landsat()))
+  pair = open_pair(window, margin)
   survey = output.save_image("out", "map", "", window.width * window.row_count, [], map => {
-    Survey.in_sections(before, after, window, Sieve.new(method), u8(margin), map, section_rows)
+    Survey.in_sections(pair, map, section_rows)
   })
 
   expect Fs.files["out/map.img"] == grid.flatten().map(verdict => u8(Int(verdict)))
@@ -76,19 +92,8 @@ test "the rows that are kept have their margins, and each loss pixel's own fall"
     else => :intact
   })
 
-  (before, after) = (Capture.open("a.img", none, landsat()), Capture.open("b.img", none, landsat()))
-  sieve = Sieve.new(samples.method())
   window = whole_or_window(width, height, edit rng)
-  kept = Survey.in_sections(
-    before,
-    after,
-    window,
-    sieve,
-    u8(margin),
-    none,
-    section_rows,
-    keeps_rows: true,
-  ).kept
+  kept = Survey.in_sections(open_pair(window, margin), none, section_rows, keeps_rows: true).kept
 
   grid = crop(plain_margin(verdicts.chunks(width).map(row => copy row), margin), window)
   expect kept.map(row => row.verdicts) == grid
@@ -147,11 +152,10 @@ test "every masked cloud has its margin, blanked or not, and no gap has one" (se
     Fs.files["{name}.hdr"] = header_text(width, height).replace("-9999", "{no_data}").into_bytes()
   }
 
-  before = Capture.open("a.img", "a-mask.img", landsat())
-  after = Capture.open("b.img", "b-mask.img", landsat())
   window = whole_or_window(width, height, edit rng)
+  pair = open_pair(window, margin, has_masks: true)
   _ = output.save_image("out", "map", "", window.width * window.row_count, [], map => {
-    Survey.in_sections(before, after, window, Sieve.new(samples.method()), u8(margin), map, 2)
+    Survey.in_sections(pair, map, 2)
   })
 
   grid = crop(plain_margin(verdicts.chunks(width).map(row => copy row), margin), window)
