@@ -18,8 +18,17 @@ pub fn Rectangle.is_within(self, header: Header) -> Bool {
   @end() <= header.height and @end_column() <= header.width
 }
 
-// Adds this many pixels on every side, as far as the image goes.
+// Whether it's `inner` with this many pixels more on every side, as far as the image goes.
+pub spec fn Rectangle.surrounds(self, inner: Rectangle, pixels: Int, header: Header) -> Bool {
+  @first_row == max(0, inner.first_row - pixels)
+    and @first_row + @row_count == min(inner.first_row + inner.row_count + pixels, header.height)
+    and @first_column == max(0, inner.first_column - pixels)
+    and @first_column + @width == min(inner.first_column + inner.width + pixels, header.width)
+}
+
 pub fn Rectangle.with_margin(self, pixels: Size, header: Header) -> Rectangle {
+  claim result.surrounds(self, pixels, header)
+
   (first_row, first_column) = (max(0, @first_row - pixels), max(0, @first_column - pixels))
   Rectangle {
     first_row,
