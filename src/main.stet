@@ -103,7 +103,8 @@ spec fn Command.allows(self, pair: Pair) -> Bool {
 fn run(options: Options) {
   // Two dates that declare different gains or offsets are never compared, without --same-units, and
   // just the pixels that were asked for are surveyed.
-  claim before Survey.of(pair, _, _) { options.command.allows(pair) }
+  claim before Survey.of(pair, _) { options.command.allows(pair) }
+  claim before Survey.with_rows(pair) { options.command.allows(pair) }
 
   colors_path = options.colors.path()
   colors = images.read_colors(colors_path)
@@ -165,14 +166,14 @@ fn run_sites(
 ) {
   pair = open_pair(setup, first, second, choices)
   Pair { window, window_header, grid, pixel_area, .. } = pair
-  survey = Survey.of(pair, none, keeps_rows: true)
-  found = Sites.find(survey.kept, window.width, grouping.reach, grouping.min_loss)
+  (survey, rows) = Survey.with_rows(pair)
+  found = Sites.find(rows, window.width, grouping.reach, grouping.min_loss)
   if choices.out is some(folder) {
     header = site_map.header_text(window_header)
     size = window_header.pixel_count() * site_map.pixel_bytes
     inputs = pair.paths() + [setup.colors_path]
     output.save_image(folder.path(), "sites", header, size, inputs, draft => {
-      site_map.write(window_header, survey.kept, found.lines, draft)
+      site_map.write(window_header, rows, found.lines, draft)
     })
   }
 

@@ -59,7 +59,7 @@ test "a survey in sections, on several cores, matches its part of a plain one of
 
   pair = open_pair(window, margin)
   survey = output.save_image("out", "map", "", window.width * window.row_count, [], map => {
-    Survey.in_sections(pair, map, section_rows)
+    Survey.in_sections(pair, section_rows, map)
   })
 
   expect Fs.files["out/map.img"] == grid.flatten().map(verdict => u8(Int(verdict)))
@@ -93,7 +93,7 @@ test "the rows that are kept have their margins, and each loss pixel's own fall"
   })
 
   window = whole_or_window(width, height, edit rng)
-  kept = Survey.in_sections(open_pair(window, margin), none, section_rows, keeps_rows: true).kept
+  (_, kept) = Survey.in_sections_with_rows(open_pair(window, margin), section_rows)
 
   grid = crop(plain_margin(verdicts.chunks(width).map(row => copy row), margin), window)
   expect kept.map(row => row.verdicts) == grid
@@ -155,7 +155,7 @@ test "every masked cloud has its margin, blanked or not, and no gap has one" (se
   window = whole_or_window(width, height, edit rng)
   pair = open_pair(window, margin, has_masks: true)
   _ = output.save_image("out", "map", "", window.width * window.row_count, [], map => {
-    Survey.in_sections(pair, map, 2)
+    Survey.in_sections(pair, 2, map)
   })
 
   grid = crop(plain_margin(verdicts.chunks(width).map(row => copy row), margin), window)

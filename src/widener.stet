@@ -56,18 +56,18 @@ pub spec fn Widener.is_like(self, other: Widener) -> Bool {
   @part == other.part and @needed == other.needed and @margin.pixels == other.margin.pixels
 }
 
-fn Widener.has_taken_all(self) -> Bool { @next_taken == @needed.end() }
+inline fn Widener.has_taken_all(self) -> Bool { @next_taken == @needed.end() }
 
-pub fn Widener.has_given_all(self) -> Bool { @next_given == @part.end() }
+pub inline fn Widener.has_given_all(self) -> Bool { @next_given == @part.end() }
 
 // Whether the next row of `part` has had all of its margin.
-pub fn Widener.can_give_row(self) -> Bool {
+pub inline fn Widener.can_give_row(self) -> Bool {
   not @has_given_all() and (@next_given + @margin.pixels < @next_taken or @has_taken_all())
 }
 
 // Takes the next row of `needed`. Any row that can be given has to be given first, since the Margin
 // only keeps the last few.
-pub fn Widener.take_row(edit self, row: [Verdict]) {
+pub inline fn Widener.take_row(edit self, row: [Verdict]) {
   require not @has_taken_all(), not @can_give_row()
   claim @is_like(old self) and @given == old @given
   claim @margin.seen == old @margin.seen + [copy row]
@@ -77,7 +77,7 @@ pub fn Widener.take_row(edit self, row: [Verdict]) {
 }
 
 // Sets `row` to the next row of `part`, with its clouds widened.
-pub fn Widener.give_row(edit self, edit row: [Verdict]) {
+pub inline fn Widener.give_row(edit self, edit row: [Verdict]) {
   require @can_give_row(), row.size == @part.width
   claim @is_like(old self) and @margin.seen == old @margin.seen
   claim @given == old @given + [copy row]
