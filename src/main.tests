@@ -2,40 +2,14 @@
 import server/scenarios {
   CommandResult, check_concurrent, read_file, read_file_bytes, run_command, write_file,
 }
+import ./end_to_end/drawing {
+  draw_logging, draw_mask, header_line, in_8_bits, in_16_bits, set_map_info,
+}
 import ./geometry
-import ./samples { blue_roof, cloud, colors_csv, header_text, image_bytes, mixture }
+import ./samples { colors_csv, header_text }
 
 fn with_tool(scene: fn()) {
   scenarios.run(main, autostart: false, files: [("colors.csv", colors_csv)], scene)
-}
-
-// Writes an image with a character for each pixel.
-fn draw(name: Str, rows: [Str]) {
-  pixels = rows.flat_map(row => row.bytes.map(symbol => match symbol {
-    'F' => mixture(450, 30, 20)    // forest
-    'd' => mixture(350, 130, 70)   // damaged forest
-    '.' => mixture(100, 250, 500)  // bare ground
-    '~' => mixture(20, 10, 30)     // water or deep shadow
-    'C' => cloud
-    'h' => hazy_forest()
-    'R' => blue_roof
-    else => List.filled(6, -9999)
-  }))
-
-  write_file("{name}.img", image_bytes(pixels))
-  write_file("{name}.hdr", header_text(rows[0].size, rows.size))
-}
-
-// Forest under a twentieth of a cloud. It fits well, but its leaf cover seems to have fallen by 86.
-fn hazy_forest() -> List<Int> {
-  forest = mixture(450, 30, 20)
-  List.filled_by(6, band => (19 * forest[band] + cloud[band]) / 20)
-}
-
-// Writes a mask that's cloudy at each #.
-fn draw_mask(name: Str, rows: [Str]) {
-  write_file("{name}.img", rows.flat_map(row => row.bytes.map(symbol => u8(Int(symbol == '#')))))
-  write_file("{name}.hdr", samples.mask_header_text(rows[0].size, rows.size))
 }
 
 fn saved_pixels() -> List<List<u16>> {
@@ -51,8 +25,8 @@ const unmix_a = "unmix a.img --colors colors.csv --out out"
 
 test "unmix saves each pixel's shares, fit error and quality" with scenarios {
   with_tool(() => {
-    draw("a", ["Fd.F", "~CR?"])
-    draw_mask("mask", ["   #", "    "])
+    in_16_bits.draw("a", ["Fd.F", "~CR?"])
+    draw_mask("mask", ["0001", "0000"])
     expect run_command("{unmix_a} --clouds mask.img") == CommandResult {}
 
     pixels = saved_pixels()
@@ -79,9 +53,9 @@ test "unmix saves each pixel's shares, fit error and quality" with scenarios {
   })
 }
 
-test "the limits are options" with scenarios {
+test "unmix takes its limits on shade, clouds and fit errors as options" with scenarios {
   with_tool(() => {
-    draw("a", ["~CR"])
+    in_16_bits.draw("a", ["~CR"])
     limits = "--max-shade 999 --cloud-level 9000 --max-error 9000"
     expect run_command("{unmix_a} {limits}") == CommandResult {}
     expect saved_pixels().map(pixel => pixel[5]) == [0, 0, 0]
@@ -94,16 +68,16 @@ test "the limits are options" with scenarios {
 test "bad input is named, and nothing is saved" with scenarios {
   with_tool(() => {
     expect run_command(unmix_a) == refusal("a.img: no such file or folder")
-    draw("a", ["F"])
+    in_16_bits.draw("a", ["F"])
     write_file("colors.csv", colors_csv.replace("1510,1600,1420,3050,7700,1980", "0,0,0,0,0,0"))
     expect run_command(unmix_a) == refusal("colors.csv: {geometry.TooAlike {}}")
     expect read_file_bytes("out/shares.img") is none
   })
 }
 
-test "an input is never overwritten" with scenarios {
+test "unmix never overwrites an input" with scenarios {
   with_tool(() => {
-    draw("shares", ["F"])
+    in_16_bits.draw("shares", ["F"])
     original = read_file_bytes("shares.img") else panic("it was just drawn")
     write_file("shares.dat", original)
     expect run_command("unmix shares.img --colors colors.csv --out .")
@@ -117,21 +91,23 @@ test "an input is never overwritten" with scenarios {
 
 test "two runs into one folder act as if one ran after the other" with scenarios {
   with_tool(() => {
-    draw("a", ["F"])
-    draw("b", ["d."])
+    in_16_bits.draw("a", ["F"])
+    in_16_bits.draw("b", ["d."])
     check_concurrent(unmix_a, "unmix b.img --colors colors.csv --out out")
   })
 }
 
-// These images are so small that a margin around their clouds would cover most of them.
-const compare_a_b = "compare a.img b.img --colors colors.csv --cloud-margin 0"
+const compare_a_b = "compare a.img b.img --colors colors.csv"
+
+// For images so small that a margin around their clouds would cover most of them.
+const compare_without_margin = "{compare_a_b} --cloud-margin 0"
 const heading = "patch,class,pixels,hectares,top,left,bottom,right\n"
 
 test "compare lists the patches, and accounts for every pixel" with scenarios {
   with_tool(() => {
-    draw("a", ["FFFFFF.", "FFFFFF.", "FFFFFC?", "FFFFF~F"])
-    draw("b", ["dFFF...", "FdFF..F", "FFdFF..", "CFFdR.F"])
-    expect run_command(compare_a_b) == CommandResult {
+    in_16_bits.draw("a", ["FFFFFF.", "FFFFFF.", "FFFFFC?", "FFFFF~F"])
+    in_16_bits.draw("b", ["dFFF...", "FdFF..F", "FFdFF..", "CFFdR.F"])
+    expect run_command(compare_without_margin) == CommandResult {
       stdout: heading + """
         1,intact,12,1.0800,0,0,3,4
         2,damaged,4,0.3600,0,0,3,3
@@ -156,16 +132,16 @@ test "compare lists the patches, and accounts for every pixel" with scenarios {
 
 test "each date's mask hides loss" with scenarios {
   with_tool(() => {
-    draw("a", ["FFF"])
-    draw("b", ["..."])
-    draw_mask("m", ["#  "])
-    draw_mask("n", ["  #"])
-    expect run_command("{compare_a_b} --clouds-before m.img --clouds-after n.img").stdout
+    in_16_bits.draw("a", ["FFF"])
+    in_16_bits.draw("b", ["..."])
+    draw_mask("m", ["100"])
+    draw_mask("n", ["001"])
+    expect run_command("{compare_without_margin} --clouds-before m.img --clouds-after n.img").stdout
       == heading + "1,cleared,1,0.0900,0,1,0,1\n"
   })
 }
 
-test "the thresholds are options" with scenarios {
+test "compare takes its thresholds and the pixel size as options" with scenarios {
   (options, patch) = each(
     ("", "1,damaged,1,0.0900,0,0,0,0\n"),
     ("--forest-cover 901", ""),
@@ -174,38 +150,39 @@ test "the thresholds are options" with scenarios {
     ("--pixel-size 10", "1,damaged,1,0.0100,0,0,0,0\n"),
   )
   with_tool(() => {
-    draw("a", ["F"])
-    draw("b", ["d"])
-    expect run_command("{compare_a_b} {options}").stdout == heading + patch
+    in_16_bits.draw("a", ["F"])
+    in_16_bits.draw("b", ["d"])
+    expect run_command("{compare_without_margin} {options}").stdout == heading + patch
   })
 }
 
 test "the dates have to line up, and an area is never guessed" with scenarios {
   with_tool(() => {
-    draw("a", ["FF"])
-    draw("b", ["F", "F"])
-    expect run_command(compare_a_b) == refusal("b.img: it's 1 by 2 pixels, but a.img is 2 by 1")
-    write_file("b.hdr", header_text(2, 1).replace("South", "North"))
-    expect run_command(compare_a_b) == refusal("b.img: its map info differs from that of a.img")
+    in_16_bits.draw("a", ["FF"])
+    in_16_bits.draw("b", ["F", "F"])
+    expect run_command(compare_without_margin)
+      == refusal("b.img: it's 1 by 2 pixels, but a.img is 2 by 1")
+    in_16_bits.draw("b", ["FF"])
+    set_map_info("b", samples.map_info.replace("South", "North"))
+    expect run_command(compare_without_margin)
+      == refusal("b.img: its map info differs from that of a.img")
 
-    for name in ["a.hdr", "b.hdr"] {
-      write_file(name, header_text(2, 1).replace("map info", "notes"))
-    }
-
-    expect run_command(compare_a_b)
+    in_16_bits.draw("b", ["FF"])
+    for name in ["a", "b"] { set_map_info(name, none) }
+    expect run_command(compare_without_margin)
       == refusal("b.hdr: it gives no pixel size in meters, so pass --pixel-size")
-    expect run_command("{compare_a_b} --pixel-size 30").exit_code == 0
-    expect run_command("{compare_a_b} --pixel-size 0").exit_code == 2
+    expect run_command("{compare_without_margin} --pixel-size 30").exit_code == 0
+    expect run_command("{compare_without_margin} --pixel-size 0").exit_code == 2
   })
 }
 
 test "compare can save a map, which is placed by whichever date has map info" with scenarios {
-  unplaced = each("a.hdr", "b.hdr")
+  unplaced = each("a", "b")
   with_tool(() => {
-    draw("a", ["FFFF", ".FFF"])
-    draw("b", ["?Fd.", ".CR~"])
-    write_file(unplaced, header_text(4, 2).replace("map info", "notes"))
-    expect run_command("{compare_a_b} --out out") == run_command(compare_a_b)
+    in_16_bits.draw("a", ["FFFF", ".FFF"])
+    in_16_bits.draw("b", ["?Fd.", ".CR~"])
+    set_map_info(unplaced, none)
+    expect run_command("{compare_without_margin} --out out") == run_command(compare_without_margin)
     expect read_file_bytes("out/change.img") == [0, 1, 2, 3, 4, 5, 6, 7]
 
     header = read_file("out/change.hdr") else panic("no header was saved")
@@ -219,10 +196,10 @@ test "compare can save a map, which is placed by whichever date has map info" wi
 
 test "a map never overwrites a mask" with scenarios {
   with_tool(() => {
-    draw("a", ["F"])
-    draw("b", ["."])
-    draw_mask("change", [" "])
-    expect run_command("{compare_a_b} --clouds-after change.img --out .")
+    in_16_bits.draw("a", ["F"])
+    in_16_bits.draw("b", ["."])
+    draw_mask("change", ["0"])
+    expect run_command("{compare_without_margin} --clouds-after change.img --out .")
       == refusal("change.img: the output would overwrite this input")
   })
 }
@@ -239,8 +216,8 @@ test "no input of compare is overwritten, whichever it is" with scenarios {
     ("colors.csv", "change.hdr"),
   )
   with_tool(() => {
-    for name in ["a", "b"] { draw(name, ["F"]) }
-    for name in ["m", "n"] { draw_mask(name, [" "]) }
+    for name in ["a", "b"] { in_16_bits.draw(name, ["F"]) }
+    for name in ["m", "n"] { draw_mask(name, ["0"]) }
     original = read_file_bytes(input) else panic("it was just written")
     write_file(output, original)
     if read_file(input.replace(".img", ".hdr")) is some(header) and input != "colors.csv" {
@@ -255,9 +232,9 @@ test "no input of compare is overwritten, whichever it is" with scenarios {
 
 test "a cloud's thin edge isn't reported as damage, on either date" with scenarios {
   with_tool(() => {
-    draw("a", ["FFFFFFFFFC"])
-    draw("b", ["ChhFdFFd.F"])
-    compare = "compare a.img b.img --colors colors.csv --out out --damage-drop 80"
+    in_16_bits.draw("a", ["FFFFFFFFFC"])
+    in_16_bits.draw("b", ["ChhFdFFd.F"])
+    compare = "{compare_a_b} --out out --damage-drop 80"
     expect run_command(compare).exit_code == 0
     expect read_file_bytes("out/change.img") == [5, 5, 5, 1, 2, 1, 1, 5, 5, 5]
     expect run_command("{compare} --cloud-margin 0").exit_code == 0
@@ -267,9 +244,9 @@ test "a cloud's thin edge isn't reported as damage, on either date" with scenari
 
 test "a cloud keeps its margin where the other date has no data" with scenarios {
   with_tool(() => {
-    draw("a", ["FFF?FFF"])
-    draw("b", ["FhhChhF"])
-    compare = "compare a.img b.img --colors colors.csv --out out --damage-drop 80"
+    in_16_bits.draw("a", ["FFF?FFF"])
+    in_16_bits.draw("b", ["FhhChhF"])
+    compare = "{compare_a_b} --out out --damage-drop 80"
     expect run_command(compare).stdout
       == heading + "1,intact,1,0.0900,0,0,0,0\n2,intact,1,0.0900,0,6,0,6\n"
   })
@@ -277,22 +254,19 @@ test "a cloud keeps its margin where the other date has no data" with scenarios 
 
 test "a mask has to line up with the other date too" with scenarios {
   with_tool(() => {
-    draw("a", ["FF"])
-    draw("b", ["Fh"])
-    write_file("b.hdr", header_text(2, 1).replace("map info", "notes"))
-    draw_mask("n", ["# "])
-    shifted = samples.map_info.replace("600000", "600030")
-    write_file("n.hdr", samples.mask_header_text(2, 1) + "map info = \{{shifted}}")
-    expect run_command("{compare_a_b} --clouds-after n.img --damage-drop 80")
+    in_16_bits.draw("a", ["FF"])
+    in_16_bits.draw("b", ["Fh"])
+    set_map_info("b", none)
+    draw_mask("n", ["10"], header_line("map info", samples.map_info.replace("600000", "600030")))
+    expect run_command("{compare_without_margin} --clouds-after n.img --damage-drop 80")
       == refusal("n.img: its map info differs from that of a.img")
   })
 }
 
-// Draws forest in an Albers projection, with one more key in its header.
-fn draw_in_albers(name: Str, key: Str, value: Str) {
-  draw(name, ["F"])
-  header = header_text(1, 1).replace(samples.map_info, samples.albers_map_info)
-  write_file("{name}.hdr", "{header}{key} = \{{value}}\n")
+// Draws forest in an Albers projection, which only `extra_keys` tell from any other.
+fn draw_in_albers(name: Str, extra_keys: Str) {
+  in_16_bits.draw(name, ["F"], extra_keys)
+  set_map_info(name, samples.albers_map_info)
 }
 
 const projection_keys: List<(Text, Text)> = [
@@ -303,10 +277,11 @@ const projection_keys: List<(Text, Text)> = [
 test "dates in different projections are refused, though their map info agrees" with scenarios {
   (key, value) = each(projection_keys)
   with_tool(() => {
-    for name in ["a", "b"] { draw_in_albers(name, key, value) }
-    expect run_command(compare_a_b).exit_code == 0
-    draw_in_albers("b", key, value.replace("-60.0", "-54.0"))
-    expect run_command(compare_a_b) == refusal("b.img: its {key} differs from that of a.img")
+    for name in ["a", "b"] { draw_in_albers(name, header_line(key, value)) }
+    expect run_command(compare_without_margin).exit_code == 0
+    draw_in_albers("b", header_line(key, value.replace("-60.0", "-54.0")))
+    expect run_command(compare_without_margin)
+      == refusal("b.img: its {key} differs from that of a.img")
   })
 }
 
@@ -314,8 +289,8 @@ test "a pixel that's measured in feet isn't taken to be in meters" with scenario
   (key, value) = each(projection_keys)
   in_feet = value.replace(`"Meter",1.0`, `"Foot",0.3048`).replace("Area", "Area, units=Feet")
   with_tool(() => {
-    for name in ["a", "b"] { draw_in_albers(name, key, in_feet) }
-    expect run_command(compare_a_b)
+    for name in ["a", "b"] { draw_in_albers(name, header_line(key, in_feet)) }
+    expect run_command(compare_without_margin)
       == refusal("a.hdr: it gives no pixel size in meters, so pass --pixel-size")
   })
 }
@@ -325,13 +300,13 @@ test "a saved image keeps its projection, whichever date gives it" with scenario
   giver = each("a", "b")
   with_tool(() => {
     for name in ["a", "b"] {
-      draw_in_albers(name, if name == giver { key } else { "notes" }, value)
+      draw_in_albers(name, if name == giver { header_line(key, value) } else { "" })
     }
 
-    expect run_command("{compare_a_b} --out out").exit_code == 0
+    expect run_command("{compare_without_margin} --out out").exit_code == 0
     expect run_command("unmix {giver}.img --colors colors.csv --out out").exit_code == 0
     for saved in ["out/change.hdr", "out/shares.hdr"] {
-      expect read_file(saved) is some(header) and header.contains("{key} = \{{value}}\n")
+      expect read_file(saved) is some(header) and header.contains(header_line(key, value))
     }
   })
 }
@@ -347,9 +322,12 @@ test "any number that moves an image gets it refused, and no spelling of one doe
     (Text("0.0"), 1),
   )
   with_tool(() => {
-    draw_in_albers("a", key, value)
-    draw_in_albers("b", key, value.replace(number, changed).upper_ascii().replace(",", ",\n "))
-    expect run_command(compare_a_b).exit_code == exit_code
+    draw_in_albers("a", header_line(key, value))
+    draw_in_albers(
+      "b",
+      header_line(key, value.replace(number, changed).upper_ascii().replace(",", ",\n ")),
+    )
+    expect run_command(compare_without_margin).exit_code == exit_code
     expect run_command("compare b.img a.img --colors colors.csv").exit_code == exit_code
   })
 }
@@ -362,18 +340,18 @@ test "an area needs --pixel-size if either date gives any unit but meters" with 
     value.replace(`"Meter",1.0`, "\"{unit}\",{meters}").replace("Area", "Area, units={unit}")
   with_tool(() => {
     for name in ["a", "b"] {
-      draw_in_albers(name, if name == giver { key } else { "notes" }, measured)
+      draw_in_albers(name, if name == giver { header_line(key, measured) } else { "" })
     }
 
-    expect run_command(compare_a_b).exit_code == if unit == "Meters" { 0 } else { 1 }
-    expect run_command("{compare_a_b} --pixel-size 10").stdout
+    expect run_command(compare_without_margin).exit_code == if unit == "Meters" { 0 } else { 1 }
+    expect run_command("{compare_without_margin} --pixel-size 10").stdout
       == heading + "1,intact,1,0.0100,0,0,0,0\n"
   })
 }
 
 test "a saved image isn't left under the header of the one that it replaced" with scenarios {
   with_tool(() => {
-    draw("a", ["Fd"])
+    in_16_bits.draw("a", ["Fd"])
     write_file("shares.img", List.filled(24, u8(0)))
     write_file("shares.img.hdr", header_text(1, 2).replace("600000", "700000"))
     expect run_command("unmix a.img --colors colors.csv --out .") == CommandResult {}
@@ -381,51 +359,14 @@ test "a saved image isn't left under the header of the one that it replaced" wit
   })
 }
 
-const byte_colors_csv = """
-  ingredient,blue,green,red,nir,swir1,swir2
-  leaves,2,8,3,98,38,11
-  dead_wood,24,25,22,48,120,31
-  soil,28,39,49,85,120,104
-  shade,0,0,0,0,0,0
-  """
-
-// Like `draw`, but in 8 bits, with colors to match. The no-data value is bright.
-fn draw_bytes(name: Str, rows: [Str], extra_keys: Str = "") {
-  pixels: List<[u8; 6]> = rows.flat_map(row => row.bytes.map(symbol => match symbol {
-    'F' => [u8(2), 5, 3, 47, 23, 8]
-    'd' => [u8(5), 8, 7, 43, 33, 14]
-    '.' => [u8(15), 18, 19, 49, 73, 35]
-    'D' => [u8(7), 10, 9, 40, 40, 18]    // worse damage
-    'o' => [u8(15), 19, 19, 59, 76, 36]  // open ground
-    'C' => [u8(109), 112, 116, 125, 102, 78]
-    'R' => [u8(60), 5, 60, 5, 60, 5]
-    '~' => [u8(0), 1, 1, 9, 5, 2]
-    'h' => [u8(7), 9, 8, 38, 20, 10]
-    '+' => [u8(8), 11, 9, 53, 29, 14]  // forest, 6 higher in every band
-    else => [u8(127); 6]
-  }))
-
-  header = header_text(rows[0].size, rows.size).replace("type = 2", "type = 1")
-  write_file("colors.csv", byte_colors_csv)
-  write_file("{name}.img", pixels.flat_map(pixel => copy pixel[..]))
-  write_file("{name}.hdr", header.replace("-9999", "127") + extra_keys)
-}
-
-// Writes a mask that holds these digits.
-fn draw_marks(name: Str, rows: [Str], extra_keys: Str = "") {
-  write_file("{name}.img", rows.flat_map(row => row.bytes.map(digit => digit - '0')))
-  write_file("{name}.hdr", samples.mask_header_text(rows[0].size, rows.size) + extra_keys)
-}
-
-const compare_with_margin = "compare a.img b.img --colors colors.csv"
 const nine_is_a_gap = "data ignore value = 9\n"
 
 test "a masked cloud that was blanked out is cloudy, and has its margin" with scenarios {
   with_tool(() => {
-    draw_bytes("a", ["FFFFFFFFF"])
-    draw_bytes("b", ["FFhh?hhFd"])
-    draw_marks("m", ["000010000"])
-    outcome = run_command("{compare_with_margin} --clouds-after m.img --out out")
+    in_8_bits.draw("a", ["FFFFFFFFF"])
+    in_8_bits.draw("b", ["FFhh?hhFd"])
+    draw_mask("m", ["000010000"])
+    outcome = run_command("{compare_a_b} --clouds-after m.img --out out")
     expect outcome.stdout == heading + """
       1,intact,2,0.1800,0,0,0,1
       2,intact,1,0.0900,0,7,0,7
@@ -439,10 +380,10 @@ test "a masked cloud that was blanked out is cloudy, and has its margin" with sc
 
 test "a blanked cloud on the first date has its margin, if its mark isn't a gap's" with scenarios {
   with_tool(() => {
-    draw_bytes("a", ["FFFFF", "F?FFF", "FFFFF", "FFFFF"])
-    draw_bytes("b", ["ddddF", "d?dFF", "dd.FF", "FF..F"])
-    draw_marks("m", ["00000", "02000", "00000", "00000"], nine_is_a_gap)
-    expect run_command("{compare_with_margin} --clouds-before m.img --cloud-margin 1").stdout
+    in_8_bits.draw("a", ["FFFFF", "F?FFF", "FFFFF", "FFFFF"])
+    in_8_bits.draw("b", ["ddddF", "d?dFF", "dd.FF", "FF..F"])
+    draw_mask("m", ["00000", "02000", "00000", "00000"], nine_is_a_gap)
+    expect run_command("{compare_a_b} --clouds-before m.img --cloud-margin 1").stdout
       == heading + """
         1,intact,6,0.5400,0,3,3,4
         2,intact,2,0.1800,3,0,3,1
@@ -455,10 +396,10 @@ test "a blanked cloud on the first date has its margin, if its mark isn't a gap'
 
 test "a mask's own no-data value is a gap, but only where its image has no data" with scenarios {
   with_tool(() => {
-    draw_bytes("a", ["FFFFFFFFFFF"])
-    draw_bytes("b", ["Fd?dFFhFhFF"])
-    draw_marks("m", ["00900009000"], nine_is_a_gap)
-    expect run_command("{compare_with_margin} --clouds-after m.img --cloud-margin 1").stdout
+    in_8_bits.draw("a", ["FFFFFFFFFFF"])
+    in_8_bits.draw("b", ["Fd?dFFhFhFF"])
+    draw_mask("m", ["00900009000"], nine_is_a_gap)
+    expect run_command("{compare_a_b} --clouds-after m.img --cloud-margin 1").stdout
       == heading + """
         1,intact,2,0.1800,0,4,0,5
         2,intact,2,0.1800,0,9,0,10
@@ -472,10 +413,10 @@ test "a mask's own no-data value is a gap, but only where its image has no data"
 
 test "a gap isn't a cloud just because the no-data value is bright" with scenarios {
   with_tool(() => {
-    draw_bytes("a", ["FFFFF"])
-    draw_bytes("b", ["Fd?.F"])
-    draw_marks("m", ["00000"])
-    expect run_command("{compare_with_margin} --clouds-after m.img").stdout == heading + """
+    in_8_bits.draw("a", ["FFFFF"])
+    in_8_bits.draw("b", ["Fd?.F"])
+    draw_mask("m", ["00000"])
+    expect run_command("{compare_a_b} --clouds-after m.img").stdout == heading + """
       1,intact,1,0.0900,0,0,0,0
       2,damaged,1,0.0900,0,1,0,1
       3,cleared,1,0.0900,0,3,0,3
@@ -487,8 +428,8 @@ test "a gap isn't a cloud just because the no-data value is bright" with scenari
 
 test "unmix tells a blanked cloud from a gap" with scenarios {
   with_tool(() => {
-    draw_bytes("a", ["???FFF"])
-    draw_marks("m", ["019019"], nine_is_a_gap)
+    in_8_bits.draw("a", ["???FFF"])
+    draw_mask("m", ["019019"], nine_is_a_gap)
     expect run_command("{unmix_a} --clouds m.img") == CommandResult {}
     expect saved_pixels().map(pixel => pixel[5]) == [1, 2, 1, 0, 2, 2]
   })
@@ -498,10 +439,10 @@ const same_units_hint = "If the levels are comparable anyway, pass --same-units"
 
 test "dates that declare different offsets are refused" with scenarios {
   with_tool(() => {
-    draw_bytes("a", ["FFF"])
-    draw_bytes("b", ["+++"], "data offset values = \{-6, -6, -6, -6, -6, -6}\n")
+    in_8_bits.draw("a", ["FFF"])
+    in_8_bits.draw("b", ["+++"], "data offset values = \{-6, -6, -6, -6, -6, -6}\n")
     problem = "its data offset values (in b.hdr) differ from those of a.img"
-    expect run_command(compare_with_margin) == refusal("b.img: {problem}. {same_units_hint}")
+    expect run_command(compare_a_b) == refusal("b.img: {problem}. {same_units_hint}")
   })
 }
 
@@ -509,9 +450,17 @@ const one_damaged_of_three = heading + "1,intact,2,0.1800,0,0,0,1\n2,damaged,1,0
 
 test "--same-units compares dates whose gains differ" with scenarios {
   with_tool(() => {
-    draw_bytes("a", ["FFF"], "data gain values = \{0.012, 0.012, 0.01, 0.006, 0.0015, 0.0005}\n")
-    draw_bytes("b", ["FFd"], "data gain values = \{0.013, 0.012, 0.01, 0.006, 0.0015, 0.0005}\n")
-    expect run_command("{compare_with_margin} --same-units").stdout == one_damaged_of_three
+    in_8_bits.draw(
+      "a",
+      ["FFF"],
+      "data gain values = \{0.012, 0.012, 0.01, 0.006, 0.0015, 0.0005}\n",
+    )
+    in_8_bits.draw(
+      "b",
+      ["FFd"],
+      "data gain values = \{0.013, 0.012, 0.01, 0.006, 0.0015, 0.0005}\n",
+    )
+    expect run_command("{compare_a_b} --same-units").stdout == one_damaged_of_three
   })
 }
 
@@ -520,18 +469,18 @@ test "gains agree however they're spelled, and an offset of 0 is the same as non
     plain = List.filled(6, Text("0.0000275")).join(", ")
     rounded = List.filled(6, Text("\n2.74999993e-05")).join(",")
     offsets = "data offset values = \{0, 0, 0, 0, 0, 0.0}\n"
-    draw_bytes("a", ["FFF"], "data gain values = \{{plain}}\n")
-    draw_bytes("b", ["FFd"], "data gain values = \{{rounded}}\n{offsets}")
-    expect run_command(compare_with_margin).stdout == one_damaged_of_three
+    in_8_bits.draw("a", ["FFF"], "data gain values = \{{plain}}\n")
+    in_8_bits.draw("b", ["FFd"], "data gain values = \{{rounded}}\n{offsets}")
+    expect run_command(compare_a_b).stdout == one_damaged_of_three
   })
 }
 
 test "a list of gains that lacks a band is refused, though both dates have it" with scenarios {
   with_tool(() => {
-    draw_bytes("a", ["FFF"], "data gain values = \{1, 1, 1, 1, 1}\n")
-    draw_bytes("b", ["FFd"], "data gain values = \{1, 1, 1, 1, 1}\n")
+    in_8_bits.draw("a", ["FFF"], "data gain values = \{1, 1, 1, 1, 1}\n")
+    in_8_bits.draw("b", ["FFd"], "data gain values = \{1, 1, 1, 1, 1}\n")
     problem = "its data gain values (in b.hdr) aren't one finite number for each band"
-    expect run_command(compare_with_margin) == refusal("b.img: {problem}. {same_units_hint}")
+    expect run_command(compare_a_b) == refusal("b.img: {problem}. {same_units_hint}")
   })
 }
 
@@ -564,9 +513,9 @@ test "a gain or an offset may differ by a millionth, in any band, and no more" w
     ("1e308", "-1e308", 1),
   )
   with_tool(() => {
-    draw_bytes("a", ["F"], units_line(key, band, ours))
-    draw_bytes("b", ["F"], units_line(key, band, theirs))
-    expect run_command(compare_a_b).exit_code == exit_code
+    in_8_bits.draw("a", ["F"], units_line(key, band, ours))
+    in_8_bits.draw("b", ["F"], units_line(key, band, theirs))
+    expect run_command(compare_without_margin).exit_code == exit_code
     expect run_command("compare b.img a.img --colors colors.csv").exit_code == exit_code
   })
 }
@@ -584,16 +533,16 @@ test "odd units on either date are refused, and count nowhere but in that check"
     "{key} = \{}\n",
     "{key} = 1\n",
   )
-  compare = "{compare_a_b} --clouds-before m.img --clouds-after m.img --out out"
+  compare = "{compare_without_margin} --clouds-before m.img --clouds-after m.img --out out"
   with_tool(() => {
-    draw_bytes("a", ["FFF"])
-    draw_bytes("b", ["FFd"])
-    draw_marks("m", ["000"], line)
+    in_8_bits.draw("a", ["FFF"])
+    in_8_bits.draw("b", ["FFd"])
+    draw_mask("m", ["000"], line)
     earlier = run_command(compare)
     expect earlier.stdout == one_damaged_of_three
     earlier_header = read_file("out/change.hdr")
 
-    draw_bytes(giver, ["..."], line)
+    in_8_bits.draw(giver, ["..."], line)
     refused = run_command(compare)
     expect refused.exit_code == 1 and refused.stdout == ""
     for word in ["{giver}.img", key, "--same-units"] { expect refused.stderr.contains(word) }
@@ -603,7 +552,7 @@ test "odd units on either date are refused, and count nowhere but in that check"
     expect run_command("unmix {giver}.img --colors colors.csv --out out") == CommandResult {}
     shares = saved_pixels()
     overruled = run_command("{compare} --same-units")
-    draw_bytes(giver, ["..."])
+    in_8_bits.draw(giver, ["..."])
     expect overruled == run_command(compare)
     expect run_command("unmix {giver}.img --colors colors.csv --out out") == CommandResult {}
     expect saved_pixels() == shares
@@ -612,10 +561,10 @@ test "odd units on either date are refused, and count nowhere but in that check"
 
 test "dates that declare different reflectance offsets are refused" with scenarios {
   with_tool(() => {
-    draw_bytes("a", ["FFF"])
-    draw_bytes("b", ["+++"], "data reflectance offset values = \{-6, -6, -6, -6, -6, -6}\n")
+    in_8_bits.draw("a", ["FFF"])
+    in_8_bits.draw("b", ["+++"], "data reflectance offset values = \{-6, -6, -6, -6, -6, -6}\n")
     problem = "its data reflectance offset values (in b.hdr) differ from those of a.img"
-    expect run_command(compare_with_margin) == refusal("b.img: {problem}. {same_units_hint}")
+    expect run_command(compare_a_b) == refusal("b.img: {problem}. {same_units_hint}")
   })
 }
 
@@ -633,24 +582,18 @@ test "the reflectance scale factor is one number, which has to agree" with scena
   )
   key = "reflectance scale factor"
   with_tool(() => {
-    draw_bytes("a", ["FFF"], if ours == "" { "" } else { "{key} = {ours}\n" })
-    draw_bytes("b", ["FFd"], "{key} = {theirs}\n")
-    overruled = run_command("{compare_a_b} --same-units")
+    in_8_bits.draw("a", ["FFF"], if ours == "" { "" } else { "{key} = {ours}\n" })
+    in_8_bits.draw("b", ["FFd"], "{key} = {theirs}\n")
+    overruled = run_command("{compare_without_margin} --same-units")
     expect overruled.stdout == one_damaged_of_three
     refused = refusal("b.img: its {key} (in b.hdr) {problem}. {same_units_hint}")
-    expect run_command(compare_a_b) == if problem == "" { overruled } else { refused }
+    expect run_command(compare_without_margin) == if problem == "" { overruled } else { refused }
     expect run_command("unmix b.img --colors colors.csv --out out") == CommandResult {}
   })
 }
 
 const sites_a_b = "sites a.img b.img --colors colors.csv"
 const sites_heading = "site,hectares,damaged,cleared,unseen,canopy_lost,x,y,top,left,bottom,right\n"
-
-// Draws the second date, after a first that's all forest.
-fn draw_logging(rows: [Str]) {
-  draw_bytes("a", List.filled(rows.size, "F".repeat(rows[0].size)).map(row => row[..]))
-  draw_bytes("b", rows)
-}
 
 test "sites lists a logged block, and counts the rest of the loss as scattered" with scenarios {
   with_tool(() => {
@@ -666,7 +609,7 @@ test "sites lists a logged block, and counts the rest of the loss as scattered" 
     ])
     expect run_command("{sites_a_b} --out result") == CommandResult {
       stdout: sites_heading + "1,5.2200,0.8100,0.0900,0.0000,0.2760,600165,9499805,0,0,7,7\n",
-      stderr: run_command(compare_with_margin).stderr + """
+      stderr: run_command(compare_a_b).stderr + """
         in_sites          0.9000 ha
         scattered         0.9000 ha
 
@@ -702,25 +645,13 @@ test "with no reach, a site is the loss that touches, of either class" with scen
 
 test "a site spans a cloud, and the clearing in its margin is only unseen" with scenarios {
   with_tool(() => {
-    draw_bytes("a", ["FFFFFFFFF", "FFFFFFFFF", "FFFFFFFFF", "FFFFFFFoF", "FFFFFFFFF"])
-    draw_bytes("b", ["FFFFFFFFF", "F?FF.FFRF", "FFdFFFDFF", "F~FFFFFoF", "FFFFFFFFF"])
-    draw_mask("m", ["         ", "         ", "    #    ", "         ", "         "])
+    in_8_bits.draw("a", ["FFFFFFFFF", "FFFFFFFFF", "FFFFFFFFF", "FFFFFFFoF", "FFFFFFFFF"])
+    in_8_bits.draw("b", ["FFFFFFFFF", "F?FF.FFRF", "FFdFFFDFF", "F~FFFFFoF", "FFFFFFFFF"])
+    draw_mask("m", ["000000000", "000000000", "000010000", "000000000", "000000000"])
     options = "--reach 2 --min-loss 2 --cloud-margin 1 --clouds-after m.img"
     expect run_command("{sites_a_b} {options}").stdout
       == sites_heading + "1,2.8800,0.1800,0.0000,1.0800,0.0590,600195,9499925,0,0,4,8\n"
   })
-}
-
-fn set_map_info(name: Str, info: Str?) {
-  header = read_file("{name}.hdr") else panic("it was just drawn")
-  write_file(
-    "{name}.hdr",
-    if info is some(text) {
-      header.replace(samples.map_info, text)
-    } else {
-      header.replace("map info", "notes")
-    },
-  )
 }
 
 test "coordinates are in the map's own units, from whichever date has them" with scenarios {
@@ -783,11 +714,11 @@ test "sites refuses what compare does, and has its totals under any of its optio
   )
   extra_key = each("", "reflectance scale factor = 2", "lines = 2", "map info = \{Arbitrary}")
   with_tool(() => {
-    draw_bytes("a", ["FFFFFFF"])
-    draw_bytes("b", ["dDFF.R~"], extra_key)
-    draw_mask("m", ["#      "])
+    in_8_bits.draw("a", ["FFFFFFF"])
+    in_8_bits.draw("b", ["dDFF.R~"], extra_key)
+    draw_mask("m", ["1000000"])
     (compared, listed) =
-      (run_command("{compare_with_margin} {options}"), run_command("{sites_a_b} {options}"))
+      (run_command("{compare_a_b} {options}"), run_command("{sites_a_b} {options}"))
     expect listed.exit_code == compared.exit_code and listed.stderr.starts_with(compared.stderr)
     if compared.exit_code != 0 { expect listed == compared }
   })
@@ -797,8 +728,8 @@ test "the map of sites has each listed one's number on its forest, and nothing e
     with scenarios {
   unplaced = each("a", "b")
   with_tool(() => {
-    draw_bytes("a", ["FFFFFFFFFFFF", "oFFFFFFFFFFF"])
-    draw_bytes("b", ["dd?FF.ddFFFd", "oR~FFFFFFFFF"])
+    in_8_bits.draw("a", ["FFFFFFFFFFFF", "oFFFFFFFFFFF"])
+    in_8_bits.draw("b", ["dd?FF.ddFFFd", "oR~FFFFFFFFF"])
     set_map_info(unplaced, none)
     listing = "{sites_a_b} --min-loss 2"
     expect run_command("{listing} --out out") == run_command(listing)
@@ -828,7 +759,12 @@ test "a map of sites never overwrites an input" with scenarios {
   inputs = each("sites.img b.img", "a.img sites.img", "a.img b.img --clouds-after sites.img")
   with_tool(() => {
     draw_logging(["d"])
-    if inputs.contains("--clouds") { draw_mask("sites", [" "]) } else { draw_bytes("sites", ["F"]) }
+    if inputs.contains("--clouds") {
+      draw_mask("sites", ["0"])
+    } else {
+      in_8_bits.draw("sites", ["F"])
+    }
+
     original = read_file_bytes("sites.img")
     expect run_command("sites {inputs} --colors colors.csv --out .")
       == refusal("sites.img: the output would overwrite this input")
@@ -839,7 +775,7 @@ test "a map of sites never overwrites an input" with scenarios {
 test "two maps of sites into one folder are saved one after the other" with scenarios {
   with_tool(() => {
     draw_logging(["dF"])
-    draw_bytes("c", ["F", "d", "F"])
+    in_8_bits.draw("c", ["F", "d", "F"])
     check_concurrent(
       "{sites_a_b} --min-loss 1 --out out",
       "sites c.img c.img --colors colors.csv --out out",
@@ -855,7 +791,7 @@ test "a window cuts patches off at its edges, and keeps the image's rows and col
     with scenarios {
   with_tool(() => {
     draw_arch()
-    expect run_command("{compare_with_margin} --window 2,1,4,6") == CommandResult {
+    expect run_command("{compare_a_b} --window 2,1,4,6") == CommandResult {
       stdout: heading + """
         1,intact,8,0.7200,2,3,4,5
         2,intact,3,0.2700,2,1,4,1
@@ -872,7 +808,7 @@ test "a window cuts patches off at its edges, and keeps the image's rows and col
         """,
     }
 
-    expect run_command("{compare_with_margin} --window 5,7,5,7").stdout
+    expect run_command("{compare_a_b} --window 5,7,5,7").stdout
       == heading + "1,cleared,1,0.0900,5,7,5,7\n"
   })
 }
@@ -909,10 +845,10 @@ test "a cloud in the window has its margin" with scenarios {
     draw_logging([
       "FFFFFFFFF", "FFFFFFFFF", "FFFFFFFFd", "FFFFhFFFF", "FFFFCdFdF", "FFFFFFFFF", "FdFFFF?.F",
     ])
-    clear = "         "
-    draw_mask("m", [clear, clear, clear, clear, "    #    ", clear, clear])
+    clear = "000000000"
+    draw_mask("m", [clear, clear, clear, clear, "000010000", clear, clear])
     options = "--clouds-after m.img --cloud-margin 1 --window 2,2,6,7"
-    expect run_command("{compare_with_margin} {options}").stdout == heading + """
+    expect run_command("{compare_a_b} {options}").stdout == heading + """
       1,intact,18,1.6200,2,2,6,7
       2,damaged,1,0.0900,4,7,4,7
       3,cleared,1,0.0900,6,7,6,7
@@ -921,22 +857,22 @@ test "a cloud in the window has its margin" with scenarios {
   })
 }
 
-test "so does one outside it, on any side and either date, just as far as it reaches"
+test "a cloud outside the window, on any side and either date, has just its margin in it"
     with scenarios {
   (row, column, date) = (each(0..7), each(0..7), each("before", "after"))
   with_tool(() => {
     draw_logging(List.filled(7, "......."))
-    draw_mask("m", List.filled(7, "       "))
+    draw_mask("m", List.filled(7, "0000000"))
     write_file("m.img", List.filled_by(49, at => u8(Int(at == 7 * row + column))))
     is_near = 1 <= row <= 5 and 1 <= column <= 5
     options = "--clouds-{date} m.img --window 3,3,3,3"
-    expect run_command("{compare_with_margin} {options}").stdout
+    expect run_command("{compare_a_b} {options}").stdout
       == heading + if is_near { "" } else { "1,cleared,1,0.0900,3,3,3,3\n" }
   })
 }
 
 test "a window that's the whole image changes nothing" with scenarios {
-  (command, name) = each((compare_with_margin, "change"), (sites_a_b, "sites"))
+  (command, name) = each((compare_a_b, "change"), (sites_a_b, "sites"))
   info = samples.map_info + each("", ", rotation=12.5")
   with_tool(() => {
     draw_bridged_sites()
@@ -955,7 +891,7 @@ test "a window's map has just its pixels, where they were" with scenarios {
     draw_bridged_sites()
     set_map_info(unplaced, none)
     options = "--window 3,6,4,8 --out out"
-    expect run_command("{compare_with_margin} {options}").exit_code == 0
+    expect run_command("{compare_a_b} {options}").exit_code == 0
     expect run_command("{sites_a_b} {options} --reach 0 --min-loss 2").exit_code == 0
     expect read_file_bytes("out/change.img") == [1, 2, 1, 1, 1, 3]
     expect read_file_bytes("out/sites.img")
@@ -970,7 +906,7 @@ test "a window's map has just its pixels, where they were" with scenarios {
 
 test "a window's map has no map info if that can't be worked out, but its areas stand"
     with scenarios {
-  (command, name) = each((compare_with_margin, "change"), (sites_a_b, "sites"))
+  (command, name) = each((compare_a_b, "change"), (sites_a_b, "sites"))
   with_tool(() => {
     draw_arch()
     for date in ["a", "b"] { set_map_info(date, "{samples.map_info}, rotation=12.5") }
@@ -984,7 +920,7 @@ test "a window's map has no map info if that can't be worked out, but its areas 
 const huge = "99999999999999999999999"
 
 test "a window that goes beyond the image is refused, and nothing is saved" with scenarios {
-  command = each(compare_with_margin, sites_a_b)
+  command = each(compare_a_b, sites_a_b)
   window = each("0,0,5,8", "0,0,6,7", "6,8,6,8", "0,0,4294967296,0", "0,{huge},0,{huge}")
   with_tool(() => {
     draw_arch()
@@ -995,8 +931,8 @@ test "a window that goes beyond the image is refused, and nothing is saved" with
   })
 }
 
-test "anything but four whole numbers in order is a wrong command line" with scenarios {
-  command = each(compare_with_margin, sites_a_b)
+test "a window that isn't four whole numbers in order is a wrong command line" with scenarios {
+  command = each(compare_a_b, sites_a_b)
   window = each(
     "4,1,3,7",
     "1,4,3,3",
@@ -1021,43 +957,31 @@ test "anything but four whole numbers in order is a wrong command line" with sce
 
 test "unmix takes no window" with scenarios {
   with_tool(() => {
-    draw("a", ["F"])
+    in_16_bits.draw("a", ["F"])
     expect run_command("{unmix_a} --window 0,0,0,0").exit_code == 2
   })
 }
 
-// Writes two 8-bit dates that have just some of the bands of `byte_colors_csv`.
-fn write_few_bands(first_band: Size, width: Int, before: [List<u8>], after: [List<u8>]) {
-  band_count = before[0].size
-  rows = byte_colors_csv.lines().map(line => {
-    cells = line.split(',').map(cell => Text(cell))
-    (cells[..1] + cells[1 + first_band..1 + first_band + band_count]).join(",")
-  })
-
-  write_file("colors.csv", rows.join("\n"))
-  header = header_text(width, before.size / width).replace("type = 2", "type = 1")
-  for (name, pixels) in [("a", before), ("b", after)] {
-    write_file("{name}.img", pixels.flatten())
-    write_file("{name}.hdr", header.replace("bands = 6", "bands = {band_count}"))
-  }
-}
-
 test "deeper shade in four bands is dark, and real loss beside it is still found" with scenarios {
   with_tool(() => {
-    write_few_bands(
-      0,
-      6,
-      [[2, 5, 3, 47], [2, 5, 3, 47], [1, 3, 2, 32], [1, 3, 2, 32], [2, 5, 3, 47], [2, 5, 3, 47]],
-      [
-        [2, 5, 3, 47],
-        [2, 5, 3, 47],
-        [1, 2, 1, 16],
-        [1, 2, 1, 16],
-        [7, 10, 9, 40],
-        [15, 18, 19, 49],
-      ],
-    )
-    outcome = run_command(compare_with_margin)
+    sensor = in_8_bits.with_bands(0, 4)
+    sensor.write("a", 6, [
+      [2, 5, 3, 47],
+      [2, 5, 3, 47],
+      [1, 3, 2, 32],
+      [1, 3, 2, 32],
+      [2, 5, 3, 47],
+      [2, 5, 3, 47],
+    ])
+    sensor.write("b", 6, [
+      [2, 5, 3, 47],
+      [2, 5, 3, 47],
+      [1, 2, 1, 16],
+      [1, 2, 1, 16],
+      [7, 10, 9, 40],
+      [15, 18, 19, 49],
+    ])
+    outcome = run_command(compare_a_b)
     expect outcome.stdout == heading + """
       1,intact,2,0.1800,0,0,0,1
       2,damaged,1,0.0900,0,4,0,4
@@ -1070,8 +994,9 @@ test "deeper shade in four bands is dark, and real loss beside it is still found
 
 test "deeper shade in three bands makes no site" with scenarios {
   with_tool(() => {
-    before: List<List<u8>> = [[3, 2, 28], [3, 2, 27], [6, 4, 53], [4, 3, 36]]
-    write_few_bands(1, 2, before, before.map(_ => [3, 2, 20]))
+    sensor = in_8_bits.with_bands(1, 4)
+    sensor.write("a", 2, [[3, 2, 28], [3, 2, 27], [6, 4, 53], [4, 3, 36]])
+    sensor.write("b", 2, [[3, 2, 20], [3, 2, 20], [3, 2, 20], [3, 2, 20]])
     outcome = run_command("{sites_a_b} --min-loss 1")
     expect outcome.stdout == sites_heading
     expect outcome.stderr.contains("dark              0.3600 ha")
@@ -1098,11 +1023,12 @@ test "plots that are centered on different places are refused, and so is such a 
   (here, there) = each(((0, 25), (1, 25)), ((2, 25), (25, 2)))
   (ours, theirs) = (centered_on(key, here.0, here.1), centered_on(key, there.0, there.1))
   with_tool(() => {
-    draw_bytes("a", ["FF"], "{key} = \{{ours}}\n")
-    draw_bytes("b", [".."], "{key} = \{{theirs}}\n")
-    expect run_command(compare_a_b) == refusal("b.img: its {key} differs from that of a.img")
+    in_8_bits.draw("a", ["FF"], header_line(key, ours))
+    in_8_bits.draw("b", [".."], header_line(key, theirs))
+    expect run_command(compare_without_margin)
+      == refusal("b.img: its {key} differs from that of a.img")
 
-    draw_marks("m", ["00"], "{key} = \{{theirs}}\n")
+    draw_mask("m", ["00"], header_line(key, theirs))
     expect run_command("{unmix_a} --clouds m.img")
       == refusal("m.img: its {key} differs from that of a.img")
   })
@@ -1111,7 +1037,7 @@ test "plots that are centered on different places are refused, and so is such a 
 test "a header that belongs to another image is left alone" with scenarios {
   (command, name) = each(
     (unmix_a, "shares"),
-    ("{compare_a_b} --out out", "change"),
+    ("{compare_without_margin} --out out", "change"),
     ("{sites_a_b} --out out", "sites"),
   )
   with_tool(() => {
@@ -1137,9 +1063,9 @@ test "a comma in a projection's name doesn't make a northing the pixel's size" w
       set_map_info(date, "SIRGAS 2000, UTM 21S, 1, 1, 600000, 9500000, 30, 30")
     }
 
-    expect run_command(compare_a_b)
+    expect run_command(compare_without_margin)
       == refusal("a.hdr: it gives no pixel size in meters, so pass --pixel-size")
-    expect run_command("{compare_a_b} --pixel-size 30").stdout
+    expect run_command("{compare_without_margin} --pixel-size 30").stdout
       == heading + "1,cleared,1,0.0900,0,0,0,0\n"
   })
 }
@@ -1151,7 +1077,7 @@ test "one rotation is compared, however it's spelled" with scenarios {
     draw_logging(["FFd"])
     set_map_info("a", samples.map_info + ours)
     set_map_info("b", samples.map_info + theirs)
-    expect run_command(compare_with_margin).stdout == one_damaged_of_three
+    expect run_command(compare_a_b).stdout == one_damaged_of_three
   })
 }
 
@@ -1162,7 +1088,7 @@ test "one grid is compared, wherever its images and masks are tied to the map" w
       "b",
       samples.map_info.replace("1, 1, 600000, 9500000", "1.5, 1.5, 600015, 9499985"),
     )
-    draw_marks("m", ["0000", "0000"], "map info = \{{samples.map_info}, rotation=0.0}\n")
+    draw_mask("m", ["0000", "0000"], "map info = \{{samples.map_info}, rotation=0.0}\n")
     expect run_command("{sites_a_b} --clouds-after m.img --min-loss 1").stdout
       == sites_heading + "1,0.5400,0.0900,0.0900,0.0000,0.0852,600105,9499955,0,1,1,3\n"
   })
