@@ -8,20 +8,20 @@ import ./end_to_end/drawing {
 import ./geometry
 import ./samples { colors_csv, header_text }
 
-fn with_tool(scene: fn()) {
+pub fn with_tool(scene: fn()) {
   scenarios.run(main, autostart: false, files: [("colors.csv", colors_csv)], scene)
 }
 
-fn saved_pixels() -> List<List<u16>> {
+pub fn saved_pixels() -> List<List<u16>> {
   bytes = read_file_bytes("out/shares.img") else panic("nothing was saved")
   bytes.chunks(12).map(pixel => pixel.load_le16s(level => level))
 }
 
-fn refusal(message: Str) -> CommandResult {
+pub fn refusal(message: Str) -> CommandResult {
   CommandResult { exit_code: 1, stderr: "forest: {message}\n" }
 }
 
-const unmix_a = "unmix a.img --colors colors.csv --out out"
+pub const unmix_a = "unmix a.img --colors colors.csv --out out"
 
 test "unmix saves each pixel's shares, fit error and quality" with scenarios {
   with_tool(() => {
@@ -97,11 +97,12 @@ test "two runs into one folder act as if one ran after the other" with scenarios
   })
 }
 
-const compare_a_b = "compare a.img b.img --colors colors.csv"
+pub const compare_a_b = "compare a.img b.img --colors colors.csv"
 
 // For images so small that a margin around their clouds would cover most of them.
-const compare_without_margin = "{compare_a_b} --cloud-margin 0"
-const heading = "patch,class,pixels,hectares,top,left,bottom,right\n"
+pub const compare_without_margin = "{compare_a_b} --cloud-margin 0"
+
+pub const heading = "patch,class,pixels,hectares,top,left,bottom,right\n"
 
 test "compare lists the patches, and accounts for every pixel" with scenarios {
   with_tool(() => {
@@ -127,17 +128,6 @@ test "compare lists the patches, and accounts for every pixel" with scenarios {
 
         """,
     }
-  })
-}
-
-test "each date's mask hides loss" with scenarios {
-  with_tool(() => {
-    in_16_bits.draw("a", ["FFF"])
-    in_16_bits.draw("b", ["..."])
-    draw_mask("m", ["100"])
-    draw_mask("n", ["001"])
-    expect run_command("{compare_without_margin} --clouds-before m.img --clouds-after n.img").stdout
-      == heading + "1,cleared,1,0.0900,0,1,0,1\n"
   })
 }
 
@@ -227,28 +217,6 @@ test "no input of compare is overwritten, whichever it is" with scenarios {
     expect run_command(line.replace(input, output))
       == refusal("{output}: the output would overwrite this input")
     expect read_file_bytes(output) == original
-  })
-}
-
-test "a cloud's thin edge isn't reported as damage, on either date" with scenarios {
-  with_tool(() => {
-    in_16_bits.draw("a", ["FFFFFFFFFC"])
-    in_16_bits.draw("b", ["ChhFdFFd.F"])
-    compare = "{compare_a_b} --out out --damage-drop 80"
-    expect run_command(compare).exit_code == 0
-    expect read_file_bytes("out/change.img") == [5, 5, 5, 1, 2, 1, 1, 5, 5, 5]
-    expect run_command("{compare} --cloud-margin 0").exit_code == 0
-    expect read_file_bytes("out/change.img") == [5, 2, 2, 1, 2, 1, 1, 2, 3, 5]
-  })
-}
-
-test "a cloud keeps its margin where the other date has no data" with scenarios {
-  with_tool(() => {
-    in_16_bits.draw("a", ["FFF?FFF"])
-    in_16_bits.draw("b", ["FhhChhF"])
-    compare = "{compare_a_b} --out out --damage-drop 80"
-    expect run_command(compare).stdout
-      == heading + "1,intact,1,0.0900,0,0,0,0\n2,intact,1,0.0900,0,6,0,6\n"
   })
 }
 
@@ -359,241 +327,12 @@ test "a saved image isn't left under the header of the one that it replaced" wit
   })
 }
 
-const nine_is_a_gap = "data ignore value = 9\n"
+pub const one_damaged_of_three = heading + "1,intact,2,0.1800,0,0,0,1\n2,damaged,1,0.0900,0,2,0,2\n"
 
-test "a masked cloud that was blanked out is cloudy, and has its margin" with scenarios {
-  with_tool(() => {
-    in_8_bits.draw("a", ["FFFFFFFFF"])
-    in_8_bits.draw("b", ["FFhh?hhFd"])
-    draw_mask("m", ["000010000"])
-    outcome = run_command("{compare_a_b} --clouds-after m.img --out out")
-    expect outcome.stdout == heading + """
-      1,intact,2,0.1800,0,0,0,1
-      2,intact,1,0.0900,0,7,0,7
-      3,damaged,1,0.0900,0,8,0,8
+pub const sites_a_b = "sites a.img b.img --colors colors.csv"
 
-      """
-    expect outcome.stderr.contains("cloudy            0.4500 ha")
-    expect read_file_bytes("out/change.img") == [1, 1, 5, 5, 5, 5, 5, 1, 2]
-  })
-}
-
-test "a blanked cloud on the first date has its margin, if its mark isn't a gap's" with scenarios {
-  with_tool(() => {
-    in_8_bits.draw("a", ["FFFFF", "F?FFF", "FFFFF", "FFFFF"])
-    in_8_bits.draw("b", ["ddddF", "d?dFF", "dd.FF", "FF..F"])
-    draw_mask("m", ["00000", "02000", "00000", "00000"], nine_is_a_gap)
-    expect run_command("{compare_a_b} --clouds-before m.img --cloud-margin 1").stdout
-      == heading + """
-        1,intact,6,0.5400,0,3,3,4
-        2,intact,2,0.1800,3,0,3,1
-        3,cleared,2,0.1800,3,2,3,3
-        4,damaged,1,0.0900,0,3,0,3
-
-        """
-  })
-}
-
-test "a mask's own no-data value is a gap, but only where its image has no data" with scenarios {
-  with_tool(() => {
-    in_8_bits.draw("a", ["FFFFFFFFFFF"])
-    in_8_bits.draw("b", ["Fd?dFFhFhFF"])
-    draw_mask("m", ["00900009000"], nine_is_a_gap)
-    expect run_command("{compare_a_b} --clouds-after m.img --cloud-margin 1").stdout
-      == heading + """
-        1,intact,2,0.1800,0,4,0,5
-        2,intact,2,0.1800,0,9,0,10
-        3,intact,1,0.0900,0,0,0,0
-        4,damaged,1,0.0900,0,1,0,1
-        5,damaged,1,0.0900,0,3,0,3
-
-        """
-  })
-}
-
-test "a gap isn't a cloud just because the no-data value is bright" with scenarios {
-  with_tool(() => {
-    in_8_bits.draw("a", ["FFFFF"])
-    in_8_bits.draw("b", ["Fd?.F"])
-    draw_mask("m", ["00000"])
-    expect run_command("{compare_a_b} --clouds-after m.img").stdout == heading + """
-      1,intact,1,0.0900,0,0,0,0
-      2,damaged,1,0.0900,0,1,0,1
-      3,cleared,1,0.0900,0,3,0,3
-      4,intact,1,0.0900,0,4,0,4
-
-      """
-  })
-}
-
-test "unmix tells a blanked cloud from a gap" with scenarios {
-  with_tool(() => {
-    in_8_bits.draw("a", ["???FFF"])
-    draw_mask("m", ["019019"], nine_is_a_gap)
-    expect run_command("{unmix_a} --clouds m.img") == CommandResult {}
-    expect saved_pixels().map(pixel => pixel[5]) == [1, 2, 1, 0, 2, 2]
-  })
-}
-
-const same_units_hint = "If the levels are comparable anyway, pass --same-units"
-
-test "dates that declare different offsets are refused" with scenarios {
-  with_tool(() => {
-    in_8_bits.draw("a", ["FFF"])
-    in_8_bits.draw("b", ["+++"], "data offset values = \{-6, -6, -6, -6, -6, -6}\n")
-    problem = "its data offset values (in b.hdr) differ from those of a.img"
-    expect run_command(compare_a_b) == refusal("b.img: {problem}. {same_units_hint}")
-  })
-}
-
-const one_damaged_of_three = heading + "1,intact,2,0.1800,0,0,0,1\n2,damaged,1,0.0900,0,2,0,2\n"
-
-test "--same-units compares dates whose gains differ" with scenarios {
-  with_tool(() => {
-    in_8_bits.draw(
-      "a",
-      ["FFF"],
-      "data gain values = \{0.012, 0.012, 0.01, 0.006, 0.0015, 0.0005}\n",
-    )
-    in_8_bits.draw(
-      "b",
-      ["FFd"],
-      "data gain values = \{0.013, 0.012, 0.01, 0.006, 0.0015, 0.0005}\n",
-    )
-    expect run_command("{compare_a_b} --same-units").stdout == one_damaged_of_three
-  })
-}
-
-test "gains agree however they're spelled, and an offset of 0 is the same as none" with scenarios {
-  with_tool(() => {
-    plain = List.filled(6, Text("0.0000275")).join(", ")
-    rounded = List.filled(6, Text("\n2.74999993e-05")).join(",")
-    offsets = "data offset values = \{0, 0, 0, 0, 0, 0.0}\n"
-    in_8_bits.draw("a", ["FFF"], "data gain values = \{{plain}}\n")
-    in_8_bits.draw("b", ["FFd"], "data gain values = \{{rounded}}\n{offsets}")
-    expect run_command(compare_a_b).stdout == one_damaged_of_three
-  })
-}
-
-test "a list of gains that lacks a band is refused, though both dates have it" with scenarios {
-  with_tool(() => {
-    in_8_bits.draw("a", ["FFF"], "data gain values = \{1, 1, 1, 1, 1}\n")
-    in_8_bits.draw("b", ["FFd"], "data gain values = \{1, 1, 1, 1, 1}\n")
-    problem = "its data gain values (in b.hdr) aren't one finite number for each band"
-    expect run_command(compare_a_b) == refusal("b.img: {problem}. {same_units_hint}")
-  })
-}
-
-const unit_keys: List<Text> = [
-  "data gain values",
-  "data offset values",
-  "data reflectance gain values",
-  "data reflectance offset values",
-]
-
-// A header's line that has `value` for one band, and what a missing key stands for in the rest.
-fn units_line(key: Str, band: Int, value: Str) -> Text {
-  var values = List.filled(6, Text(if key.contains("gain") { "1" } else { "0" }))
-  values[band] = value
-  "{key} = \{{values.join(", ")}}\n"
-}
-
-test "a gain or an offset may differ by a millionth, in any band, and no more" with scenarios {
-  (key, band) = (each(unit_keys), each(0, 3, 5))
-  (ours, theirs, exit_code) = each(
-    ("350", "+3.5E+002", 0),
-    ("0", "-0.0", 0),
-    ("1", "0.999999", 0),
-    ("1", "0.9999989", 1),
-    ("-1000000", "-999999", 0),
-    ("-1000000", "-999998.9999", 1),
-    ("1e-30", "1.000002e-30", 1),
-    ("1e-30", "0", 1),
-    ("350", "-350", 1),
-    ("1e308", "-1e308", 1),
-  )
-  with_tool(() => {
-    in_8_bits.draw("a", ["F"], units_line(key, band, ours))
-    in_8_bits.draw("b", ["F"], units_line(key, band, theirs))
-    expect run_command(compare_without_margin).exit_code == exit_code
-    expect run_command("compare b.img a.img --colors colors.csv").exit_code == exit_code
-  })
-}
-
-test "odd units on either date are refused, and count nowhere but in that check" with scenarios {
-  (key, giver) = (each(unit_keys), each("a", "b"))
-  line = each(
-    units_line(key, 1, "2"),
-    units_line(key, 2, ""),
-    units_line(key, 3, "nan"),
-    units_line(key, 4, "inf"),
-    units_line(key, 0, "1e999"),
-    units_line(key, 5, "one"),
-    units_line(key, 5, "1").replace("1}", "1, 1}"),
-    "{key} = \{}\n",
-    "{key} = 1\n",
-  )
-  compare = "{compare_without_margin} --clouds-before m.img --clouds-after m.img --out out"
-  with_tool(() => {
-    in_8_bits.draw("a", ["FFF"])
-    in_8_bits.draw("b", ["FFd"])
-    draw_mask("m", ["000"], line)
-    earlier = run_command(compare)
-    expect earlier.stdout == one_damaged_of_three
-    earlier_header = read_file("out/change.hdr")
-
-    in_8_bits.draw(giver, ["..."], line)
-    refused = run_command(compare)
-    expect refused.exit_code == 1 and refused.stdout == ""
-    for word in ["{giver}.img", key, "--same-units"] { expect refused.stderr.contains(word) }
-    expect read_file_bytes("out/change.img") == [1, 1, 2]
-      and read_file("out/change.hdr") == earlier_header
-
-    expect run_command("unmix {giver}.img --colors colors.csv --out out") == CommandResult {}
-    shares = saved_pixels()
-    overruled = run_command("{compare} --same-units")
-    in_8_bits.draw(giver, ["..."])
-    expect overruled == run_command(compare)
-    expect run_command("unmix {giver}.img --colors colors.csv --out out") == CommandResult {}
-    expect saved_pixels() == shares
-  })
-}
-
-test "dates that declare different reflectance offsets are refused" with scenarios {
-  with_tool(() => {
-    in_8_bits.draw("a", ["FFF"])
-    in_8_bits.draw("b", ["+++"], "data reflectance offset values = \{-6, -6, -6, -6, -6, -6}\n")
-    problem = "its data reflectance offset values (in b.hdr) differ from those of a.img"
-    expect run_command(compare_a_b) == refusal("b.img: {problem}. {same_units_hint}")
-  })
-}
-
-test "the reflectance scale factor is one number, which has to agree" with scenarios {
-  (differs, is_malformed) = ("differs from that of a.img", "isn't one finite number")
-  (ours, theirs, problem) = each(
-    ("", "1.0", ""),
-    ("10000", "\{1e4}", ""),
-    ("10000", "9999.99", ""),
-    ("10000", "9999.98", differs),
-    ("", "10000", differs),
-    ("", "nan", is_malformed),
-    ("", "\{}", is_malformed),
-    ("", "\{1, 1, 1, 1, 1, 1}", is_malformed),
-  )
-  key = "reflectance scale factor"
-  with_tool(() => {
-    in_8_bits.draw("a", ["FFF"], if ours == "" { "" } else { "{key} = {ours}\n" })
-    in_8_bits.draw("b", ["FFd"], "{key} = {theirs}\n")
-    overruled = run_command("{compare_without_margin} --same-units")
-    expect overruled.stdout == one_damaged_of_three
-    refused = refusal("b.img: its {key} (in b.hdr) {problem}. {same_units_hint}")
-    expect run_command(compare_without_margin) == if problem == "" { overruled } else { refused }
-    expect run_command("unmix b.img --colors colors.csv --out out") == CommandResult {}
-  })
-}
-
-const sites_a_b = "sites a.img b.img --colors colors.csv"
-const sites_heading = "site,hectares,damaged,cleared,unseen,canopy_lost,x,y,top,left,bottom,right\n"
+pub const sites_heading =
+  "site,hectares,damaged,cleared,unseen,canopy_lost,x,y,top,left,bottom,right\n"
 
 test "sites lists a logged block, and counts the rest of the loss as scattered" with scenarios {
   with_tool(() => {
