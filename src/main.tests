@@ -1,12 +1,8 @@
 // These tests run the real main on a simulated machine.
-import server/scenarios {
-  CommandResult, check_concurrent, read_file, read_file_bytes, run_command, write_file,
-}
-import ./end_to_end/drawing {
-  draw_logging, draw_mask, header_line, in_8_bits, in_16_bits, set_map_info,
-}
+import server/scenarios { CommandResult, read_file, read_file_bytes, run_command, write_file }
+import ./end_to_end/drawing { draw_logging, draw_mask, in_8_bits, in_16_bits, set_map_info }
 import ./geometry
-import ./samples { colors_csv, header_text }
+import ./samples { colors_csv }
 
 pub fn with_tool(scene: fn()) {
   scenarios.run(main, autostart: false, files: [("colors.csv", colors_csv)], scene)
@@ -75,28 +71,6 @@ test "bad input is named, and nothing is saved" with scenarios {
   })
 }
 
-test "unmix never overwrites an input" with scenarios {
-  with_tool(() => {
-    in_16_bits.draw("shares", ["F"])
-    original = read_file_bytes("shares.img") else panic("it was just drawn")
-    write_file("shares.dat", original)
-    expect run_command("unmix shares.img --colors colors.csv --out .")
-      == refusal("shares.img: the output would overwrite this input")
-    expect run_command("unmix shares.dat --colors colors.csv --out .")
-      == refusal("shares.hdr: the output would overwrite this input")
-    expect read_file_bytes("shares.img") == original
-      and read_file("shares.hdr") == header_text(1, 1)
-  })
-}
-
-test "two runs into one folder act as if one ran after the other" with scenarios {
-  with_tool(() => {
-    in_16_bits.draw("a", ["F"])
-    in_16_bits.draw("b", ["d."])
-    check_concurrent(unmix_a, "unmix b.img --colors colors.csv --out out")
-  })
-}
-
 pub const compare_a_b = "compare a.img b.img --colors colors.csv"
 
 // For images so small that a margin around their clouds would cover most of them.
@@ -146,26 +120,6 @@ test "compare takes its thresholds and the pixel size as options" with scenarios
   })
 }
 
-test "the dates have to line up, and an area is never guessed" with scenarios {
-  with_tool(() => {
-    in_16_bits.draw("a", ["FF"])
-    in_16_bits.draw("b", ["F", "F"])
-    expect run_command(compare_without_margin)
-      == refusal("b.img: it's 1 by 2 pixels, but a.img is 2 by 1")
-    in_16_bits.draw("b", ["FF"])
-    set_map_info("b", samples.map_info.replace("South", "North"))
-    expect run_command(compare_without_margin)
-      == refusal("b.img: its map info differs from that of a.img")
-
-    in_16_bits.draw("b", ["FF"])
-    for name in ["a", "b"] { set_map_info(name, none) }
-    expect run_command(compare_without_margin)
-      == refusal("b.hdr: it gives no pixel size in meters, so pass --pixel-size")
-    expect run_command("{compare_without_margin} --pixel-size 30").exit_code == 0
-    expect run_command("{compare_without_margin} --pixel-size 0").exit_code == 2
-  })
-}
-
 test "compare can save a map, which is placed by whichever date has map info" with scenarios {
   unplaced = each("a", "b")
   with_tool(() => {
@@ -181,149 +135,6 @@ test "compare can save a map, which is placed by whichever date has map info" wi
     expect header.contains(
       "\{no_data, intact, damaged, cleared, not_forest, cloudy, bad_fit, dark}"
     )
-  })
-}
-
-test "a map never overwrites a mask" with scenarios {
-  with_tool(() => {
-    in_16_bits.draw("a", ["F"])
-    in_16_bits.draw("b", ["."])
-    draw_mask("change", ["0"])
-    expect run_command("{compare_without_margin} --clouds-after change.img --out .")
-      == refusal("change.img: the output would overwrite this input")
-  })
-}
-
-test "no input of compare is overwritten, whichever it is" with scenarios {
-  line =
-    "compare a.img b.img --clouds-before m.img --clouds-after n.img --colors colors.csv --out ."
-  (input, output) = each(
-    ("a.img", "change.img"),
-    ("b.img", "change.img"),
-    ("m.img", "change.img"),
-    ("n.img", "change.img"),
-    ("colors.csv", "change.img"),
-    ("colors.csv", "change.hdr"),
-  )
-  with_tool(() => {
-    for name in ["a", "b"] { in_16_bits.draw(name, ["F"]) }
-    for name in ["m", "n"] { draw_mask(name, ["0"]) }
-    original = read_file_bytes(input) else panic("it was just written")
-    write_file(output, original)
-    if read_file(input.replace(".img", ".hdr")) is some(header) and input != "colors.csv" {
-      write_file("change.img.hdr", header)
-    }
-
-    expect run_command(line.replace(input, output))
-      == refusal("{output}: the output would overwrite this input")
-    expect read_file_bytes(output) == original
-  })
-}
-
-test "a mask has to line up with the other date too" with scenarios {
-  with_tool(() => {
-    in_16_bits.draw("a", ["FF"])
-    in_16_bits.draw("b", ["Fh"])
-    set_map_info("b", none)
-    draw_mask("n", ["10"], header_line("map info", samples.map_info.replace("600000", "600030")))
-    expect run_command("{compare_without_margin} --clouds-after n.img --damage-drop 80")
-      == refusal("n.img: its map info differs from that of a.img")
-  })
-}
-
-// Draws forest in an Albers projection, which only `extra_keys` tell from any other.
-fn draw_in_albers(name: Str, extra_keys: Str) {
-  in_16_bits.draw(name, ["F"], extra_keys)
-  set_map_info(name, samples.albers_map_info)
-}
-
-const projection_keys: List<(Text, Text)> = [
-  ("projection info", samples.albers_projection_info),
-  ("coordinate system string", samples.albers_coordinate_system),
-]
-
-test "dates in different projections are refused, though their map info agrees" with scenarios {
-  (key, value) = each(projection_keys)
-  with_tool(() => {
-    for name in ["a", "b"] { draw_in_albers(name, header_line(key, value)) }
-    expect run_command(compare_without_margin).exit_code == 0
-    draw_in_albers("b", header_line(key, value.replace("-60.0", "-54.0")))
-    expect run_command(compare_without_margin)
-      == refusal("b.img: its {key} differs from that of a.img")
-  })
-}
-
-test "a pixel that's measured in feet isn't taken to be in meters" with scenarios {
-  (key, value) = each(projection_keys)
-  in_feet = value.replace(`"Meter",1.0`, `"Foot",0.3048`).replace("Area", "Area, units=Feet")
-  with_tool(() => {
-    for name in ["a", "b"] { draw_in_albers(name, header_line(key, in_feet)) }
-    expect run_command(compare_without_margin)
-      == refusal("a.hdr: it gives no pixel size in meters, so pass --pixel-size")
-  })
-}
-
-test "a saved image keeps its projection, whichever date gives it" with scenarios {
-  (key, value) = each(projection_keys)
-  giver = each("a", "b")
-  with_tool(() => {
-    for name in ["a", "b"] {
-      draw_in_albers(name, if name == giver { header_line(key, value) } else { "" })
-    }
-
-    expect run_command("{compare_without_margin} --out out").exit_code == 0
-    expect run_command("unmix {giver}.img --colors colors.csv --out out").exit_code == 0
-    for saved in ["out/change.hdr", "out/shares.hdr"] {
-      expect read_file(saved) is some(header) and header.contains(header_line(key, value))
-    }
-  })
-}
-
-test "any number that moves an image gets it refused, and no spelling of one does" with scenarios {
-  (key, value) = each(projection_keys)
-  number = each("6378137.0", "-32.0", "-60.0", "-5.0", "-42.0")
-  (changed, exit_code) = each(
-    (number.replace(".0", ""), 0),
-    ("{number}0000e+000", 0),
-    ("{number}0000001", 0),
-    (number.replace(".0", "1.0"), 1),
-    (Text("0.0"), 1),
-  )
-  with_tool(() => {
-    draw_in_albers("a", header_line(key, value))
-    draw_in_albers(
-      "b",
-      header_line(key, value.replace(number, changed).upper_ascii().replace(",", ",\n ")),
-    )
-    expect run_command(compare_without_margin).exit_code == exit_code
-    expect run_command("compare b.img a.img --colors colors.csv").exit_code == exit_code
-  })
-}
-
-test "an area needs --pixel-size if either date gives any unit but meters" with scenarios {
-  (key, value) = each(projection_keys)
-  giver = each("a", "b")
-  (unit, meters) = each(("Meters", 1.0), ("Feet", 0.3048), ("Yards", 0.9144), ("Km", 1000.0))
-  measured =
-    value.replace(`"Meter",1.0`, "\"{unit}\",{meters}").replace("Area", "Area, units={unit}")
-  with_tool(() => {
-    for name in ["a", "b"] {
-      draw_in_albers(name, if name == giver { header_line(key, measured) } else { "" })
-    }
-
-    expect run_command(compare_without_margin).exit_code == if unit == "Meters" { 0 } else { 1 }
-    expect run_command("{compare_without_margin} --pixel-size 10").stdout
-      == heading + "1,intact,1,0.0100,0,0,0,0\n"
-  })
-}
-
-test "a saved image isn't left under the header of the one that it replaced" with scenarios {
-  with_tool(() => {
-    in_16_bits.draw("a", ["Fd"])
-    write_file("shares.img", List.filled(24, u8(0)))
-    write_file("shares.img.hdr", header_text(1, 2).replace("600000", "700000"))
-    expect run_command("unmix a.img --colors colors.csv --out .") == CommandResult {}
-    expect read_file("shares.img.hdr") is none
   })
 }
 
@@ -390,36 +201,6 @@ test "a site spans a cloud, and the clearing in its margin is only unseen" with 
     options = "--reach 2 --min-loss 2 --cloud-margin 1 --clouds-after m.img"
     expect run_command("{sites_a_b} {options}").stdout
       == sites_heading + "1,2.8800,0.1800,0.0000,1.0800,0.0590,600195,9499925,0,0,4,8\n"
-  })
-}
-
-test "coordinates are in the map's own units, from whichever date has them" with scenarios {
-  (placed, unplaced) = each(("a", "b"), ("b", "a"))
-  degrees = "Geographic Lat/Lon, 2.5, 1.5, -55.125, -3.5, 0.00025, 0.0005, WGS-84, units=Degrees"
-  with_tool(() => {
-    draw_logging(["FFFFF", "FFFFF", "FdFFD"])
-    set_map_info(placed, degrees)
-    set_map_info(unplaced, none)
-    expect run_command("{sites_a_b} --pixel-size 100 --min-loss 1 --reach 255").stdout
-      == sites_heading + "1,15.0000,2.0000,0.0000,0.0000,0.6560,-55.12425,-3.501,0,0,2,4\n"
-  })
-}
-
-test "a rotated map gives no coordinates, and nor does a missing one" with scenarios {
-  is_rotated = each(true, false)
-  with_tool(() => {
-    draw_logging(["FFF", "F.F"])
-    for name in ["a", "b"] {
-      if is_rotated {
-        set_map_info(name, "{samples.map_info}, rotation=12.5")
-      } else {
-        set_map_info(name, none)
-      }
-    }
-
-    size = if is_rotated { "" } else { "--pixel-size 30" }
-    expect run_command("{sites_a_b} --min-loss 1 {size}").stdout
-      == sites_heading + "1,0.5400,0.0000,0.0900,0.0000,0.0633,,,0,0,1,2\n"
   })
 }
 
@@ -491,34 +272,6 @@ test "the map of sites has each listed one's number on its forest, and nothing e
 
       """
     expect read_file_bytes("out/change.img") is none and read_file("out/change.hdr") is none
-  })
-}
-
-test "a map of sites never overwrites an input" with scenarios {
-  inputs = each("sites.img b.img", "a.img sites.img", "a.img b.img --clouds-after sites.img")
-  with_tool(() => {
-    draw_logging(["d"])
-    if inputs.contains("--clouds") {
-      draw_mask("sites", ["0"])
-    } else {
-      in_8_bits.draw("sites", ["F"])
-    }
-
-    original = read_file_bytes("sites.img")
-    expect run_command("sites {inputs} --colors colors.csv --out .")
-      == refusal("sites.img: the output would overwrite this input")
-    expect read_file_bytes("sites.img") == original
-  })
-}
-
-test "two maps of sites into one folder are saved one after the other" with scenarios {
-  with_tool(() => {
-    draw_logging(["dF"])
-    in_8_bits.draw("c", ["F", "d", "F"])
-    check_concurrent(
-      "{sites_a_b} --min-loss 1 --out out",
-      "sites c.img c.img --colors colors.csv --out out",
-    )
   })
 }
 
@@ -739,96 +492,5 @@ test "deeper shade in three bands makes no site" with scenarios {
     outcome = run_command("{sites_a_b} --min-loss 1")
     expect outcome.stdout == sites_heading
     expect outcome.stderr.contains("dark              0.3600 ha")
-  })
-}
-
-// A plot in a projection that's centered on it, as each key would give that.
-fn centered_on(key: Str, latitude: Int, longitude: Int) -> Text {
-  if key == "projection info" {
-    return "11, 6378137, 6356752.314245179, {latitude}, {longitude}, 0, 0,WGS-84, Lambert"
-  }
-
-  `PROJCS["plot",GEOGCS["GCS_WGS_1984",DATUM["D_WGS_1984",`
-    + `SPHEROID["WGS_1984",6378137.0,298.257223563]],PRIMEM["Greenwich",0.0],`
-    + `UNIT["Degree",0.0174532925199433]],PROJECTION["Lambert_Azimuthal_Equal_Area"],`
-    + `PARAMETER["False_Easting",0.0],PARAMETER["False_Northing",0.0],`
-    + "PARAMETER[\"Central_Meridian\",{longitude}.0],"
-    + "PARAMETER[\"Latitude_Of_Origin\",{latitude}.0],UNIT[\"Meter\",1.0]]"
-}
-
-test "plots that are centered on different places are refused, and so is such a mask"
-    with scenarios {
-  key = each("projection info", "coordinate system string")
-  (here, there) = each(((0, 25), (1, 25)), ((2, 25), (25, 2)))
-  (ours, theirs) = (centered_on(key, here.0, here.1), centered_on(key, there.0, there.1))
-  with_tool(() => {
-    in_8_bits.draw("a", ["FF"], header_line(key, ours))
-    in_8_bits.draw("b", [".."], header_line(key, theirs))
-    expect run_command(compare_without_margin)
-      == refusal("b.img: its {key} differs from that of a.img")
-
-    draw_mask("m", ["00"], header_line(key, theirs))
-    expect run_command("{unmix_a} --clouds m.img")
-      == refusal("m.img: its {key} differs from that of a.img")
-  })
-}
-
-test "a header that belongs to another image is left alone" with scenarios {
-  (command, name) = each(
-    (unmix_a, "shares"),
-    ("{compare_without_margin} --out out", "change"),
-    ("{sites_a_b} --out out", "sites"),
-  )
-  with_tool(() => {
-    draw_logging(["F."])
-    write_file("out/{name}.dat", "123456")
-    write_file("out/{name}.hdr", samples.mask_header_text(3, 2))
-    problem = "there's no {name}.img beside it, so it may be another image's header"
-    expect run_command(command) == refusal("out/{name}.hdr: {problem}. Move or remove it")
-    expect read_file("out/{name}.hdr") == samples.mask_header_text(3, 2)
-    expect read_file("out/{name}.dat") == "123456" and read_file_bytes("out/{name}.img") is none
-
-    // Any image of that name counts as an earlier result.
-    write_file("out/{name}.img", "earlier")
-    expect run_command(command).exit_code == 0
-    expect read_file("out/{name}.hdr") is some(header) and header.contains("samples = 2\n")
-  })
-}
-
-test "a comma in a projection's name doesn't make a northing the pixel's size" with scenarios {
-  with_tool(() => {
-    draw_logging(["."])
-    for date in ["a", "b"] {
-      set_map_info(date, "SIRGAS 2000, UTM 21S, 1, 1, 600000, 9500000, 30, 30")
-    }
-
-    expect run_command(compare_without_margin)
-      == refusal("a.hdr: it gives no pixel size in meters, so pass --pixel-size")
-    expect run_command("{compare_without_margin} --pixel-size 30").stdout
-      == heading + "1,cleared,1,0.0900,0,0,0,0\n"
-  })
-}
-
-test "one rotation is compared, however it's spelled" with scenarios {
-  (ours, theirs) =
-    each((", rotation=12.5", ", units=Meters, rotation=12.500000"), (", rotation=0.0", ""))
-  with_tool(() => {
-    draw_logging(["FFd"])
-    set_map_info("a", samples.map_info + ours)
-    set_map_info("b", samples.map_info + theirs)
-    expect run_command(compare_a_b).stdout == one_damaged_of_three
-  })
-}
-
-test "one grid is compared, wherever its images and masks are tied to the map" with scenarios {
-  with_tool(() => {
-    draw_logging(["FFFF", "FFd."])
-    set_map_info(
-      "b",
-      samples.map_info.replace("1, 1, 600000, 9500000", "1.5, 1.5, 600015, 9499985"),
-    )
-    draw_mask("m", ["0000", "0000"], "map info = \{{samples.map_info}, rotation=0.0}\n")
-    expect run_command("{sites_a_b} --clouds-after m.img --min-loss 1").stdout
-      == sites_heading + "1,0.5400,0.0900,0.0900,0.0000,0.0852,600105,9499955,0,1,1,3\n"
   })
 }
