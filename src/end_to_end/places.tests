@@ -136,6 +136,21 @@ test "plots that are centered on different places are refused, and so is such a 
   })
 }
 
+test "dates whose projection info differs are refused, though their coordinate systems agree"
+    with scenarios {
+  system = header_line("coordinate system string", centered_on("coordinate system string", 2, 25))
+  with_tool(() => {
+    for (date, row, latitude) in [("a", "FF", 2), ("b", "F.", 3)] {
+      info = header_line("projection info", centered_on("projection info", latitude, 25))
+      in_8_bits.draw(date, [row], system + info)
+      set_map_info(date, "Lambert Azimuthal Equal Area, 1, 1, -3000, 3000, 30, 30, WGS-84")
+    }
+
+    expect run_command(compare_a_b)
+      == refusal("b.img: its projection info differs from that of a.img")
+  })
+}
+
 test "a pixel that's measured in feet isn't taken to be in meters" with scenarios {
   (key, value) = each(projection_keys)
   in_feet = value.replace(`"Meter",1.0`, `"Foot",0.3048`).replace("Area", "Area, units=Feet")
@@ -174,6 +189,20 @@ test "a comma in a projection's name doesn't make a northing the pixel's size" w
       == refusal("a.hdr: it gives no pixel size in meters, so pass --pixel-size")
     expect run_command("{compare_without_margin} --pixel-size 30").stdout
       == heading + "1,cleared,1,0.0900,0,0,0,0\n"
+  })
+}
+
+test "units among the numbers of map info leave a place, but no pixel size" with scenarios {
+  with_tool(() => {
+    draw_logging(["FFF", "FF."])
+    for date in ["a", "b"] {
+      set_map_info(date, samples.map_info.replace("UTM", "UTM, units=Meters"))
+    }
+
+    expect run_command("{sites_a_b} --min-loss 1")
+      == refusal("a.hdr: it gives no pixel size in meters, so pass --pixel-size")
+    expect run_command("{sites_a_b} --min-loss 1 --pixel-size 30").stdout
+      == sites_heading + "1,0.3600,0.0000,0.0900,0.0000,0.0633,600075,9499955,0,1,1,2\n"
   })
 }
 

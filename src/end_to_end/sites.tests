@@ -74,6 +74,19 @@ test "deeper shade in three bands makes no site" with scenarios {
   })
 }
 
+test "a site counts a pixel that's dark for its leeway as unseen" with scenarios {
+  with_tool(() => {
+    sensor = in_8_bits.with_bands(0, 4)
+    forest: List<Int> = [2, 5, 3, 47]
+    sensor.write("a", 5, [forest, [1, 3, 2, 32], forest, forest, forest])
+    sensor.write("b", 5, [forest, [1, 2, 1, 16], [15, 18, 19, 49], forest, forest])
+    outcome = run_command("{sites_a_b} --min-loss 1")
+    expect outcome.stdout
+      == sites_heading + "1,0.1800,0.0000,0.0900,0.0900,0.0649,600075,9499985,0,1,0,3\n"
+    expect outcome.stderr.contains("dark              0.0900 ha")
+  })
+}
+
 test "with no site to list, there's still a heading, and both totals" with scenarios {
   with_tool(() => {
     draw_logging(["FFF", "FdF"])

@@ -3,7 +3,7 @@ import server/scenarios { CommandResult, read_file, read_file_bytes, run_command
 import /src/geometry
 import /src/main { refusal, saved_pixels, unmix_a, with_tool }
 import /src/samples { colors_csv }
-import ./drawing { draw_mask, in_16_bits }
+import ./drawing { draw_mask, in_8_bits, in_16_bits }
 
 test "unmix saves each pixel's shares, fit error and quality" with scenarios {
   with_tool(() => {
@@ -32,6 +32,18 @@ test "unmix saves each pixel's shares, fit error and quality" with scenarios {
       band names = \{leaves, dead wood, soil, shade, fit error, quality}
 
       """
+  })
+}
+
+test "unmix splits pixels that have only three bands" with scenarios {
+  with_tool(() => {
+    in_8_bits.write("a", 2, [[50, 25, 0], [5, 0, 5]])
+    write_file(
+      "colors.csv",
+      "i,a,b,c\nleaves,100,0,0\ndead_wood,0,100,0\nsoil,0,0,100\nshade,0,0,0",
+    )
+    expect run_command(unmix_a) == CommandResult {}
+    expect saved_pixels() == [[500, 250, 0, 250, 0, 0], [50, 0, 50, 900, 0, 4]]
   })
 }
 

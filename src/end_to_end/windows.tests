@@ -94,6 +94,17 @@ test "a cloud outside the window, on any side and either date, has just its marg
   })
 }
 
+test "a site counts the margin of a blanked cloud outside the window as unseen" with scenarios {
+  with_tool(() => {
+    draw_logging(["FFFFFFF", "F?FFFFF", "FF..DFF", "FF.ddDF", "FFFdFFF"])
+    draw_mask("m", ["0000000", "0100000", "0000000", "0000000", "0000000"])
+    outcome = run_command("{sites_a_b} --clouds-after m.img --min-loss 1 --window 2,2,4,6")
+    expect outcome.stdout
+      == sites_heading + "1,0.9900,0.3600,0.0000,0.2700,0.1181,600135,9499925,2,2,4,6\n"
+    expect outcome.stderr.contains("cloudy            0.3600 ha")
+  })
+}
+
 test "a window that's the whole image changes nothing" with scenarios {
   (command, name) = each((compare_a_b, "change"), (sites_a_b, "sites"))
   info = samples.map_info + each("", ", rotation=12.5")
