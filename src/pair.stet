@@ -2,7 +2,8 @@
 import ./change { Method }
 import ./envi { Header }
 import ./images { Capture, Image, all_line_up, have_same_units }
-import ./placement { MapGrid, PixelSize, Placement }
+import ./map_info { MapGrid }
+import ./placement { PixelSize, Placement }
 import ./rectangle { Rectangle }
 import ./sieve { Sieve }
 import ./window { WindowRequest }

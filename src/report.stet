@@ -3,8 +3,8 @@
 // Patches and sites count their rows and columns from the window's first, and are printed with the
 // whole image's.
 import ./change { Verdict }
+import ./map_info { MapGrid }
 import ./patch_list { Patch, PatchList }
-import ./placement { MapGrid }
 import ./rectangle { Rectangle }
 import ./site { Site }
 import ./sites { Sites }
