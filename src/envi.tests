@@ -40,7 +40,7 @@ test "reads a header with comments, braces, and either line ending" {
   expect header.file_size() == 128 + 7801 * 7651 * 6 * 2
 }
 
-test "what's written reads back the same" {
+test "a header that's written reads back the same" {
   header = Header.parse(sample)
   expect Header.parse(header.format([("band names", "\{a, b}")])) == header
 }

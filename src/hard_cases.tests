@@ -2,7 +2,7 @@
 import random
 import ./colors { Colors, Level }
 import ./geometry { Space }
-import ./samples { landsat }
+import ./samples { colors_by, landsat }
 
 pub type Palette =
   | real
@@ -27,10 +27,7 @@ pub fn any_colors(palette: Palette, edit rng: random.Rng) -> Colors {
   }
 
   loop {
-    var levels: [List<Level>; 4] = [[], [], [], []]
-    for edit color in levels {
-      color = List.filled_by(band_count, _ => Level(lowest + spread * rng.float()))
-    }
+    var levels = scattered_colors(band_count, lowest, spread, edit rng).levels
 
     // These have the least bounds for their size.
     if palette is :far_apart {
@@ -49,8 +46,7 @@ pub fn any_colors(palette: Palette, edit rng: random.Rng) -> Colors {
     }
 
     colors = Colors { levels }
-    _ = Space.new(colors) catch _ { continue }
-    return colors
+    if can_be_told_apart(colors) { return colors }
   }
 }
 
@@ -58,15 +54,24 @@ pub fn any_colors(palette: Palette, edit rng: random.Rng) -> Colors {
 pub fn coarse_colors(edit rng: random.Rng) -> Colors {
   (band_count, spread) = ([3, 3, 4, 6, 17, 60][rng.below(6)], [8.0, 60.0, 255.0][rng.below(3)])
   loop {
-    var levels: [List<Level>; 4] = [[], [], [], []]
-    for edit color in levels {
-      color = List.filled_by(band_count, _ => Level(spread * rng.float()))
-    }
-
-    colors = Colors { levels }
-    _ = Space.new(colors) catch _ { continue }
-    return colors
+    colors = scattered_colors(band_count, 0.0, spread, edit rng)
+    if can_be_told_apart(colors) { return colors }
   }
+}
+
+// Each level is anywhere from `lowest` to `spread` above it.
+pub fn scattered_colors(
+  band_count: Size,
+  lowest: F64,
+  spread: F64,
+  edit rng: random.Rng,
+) -> Colors {
+  colors_by(_ => List.filled_by(band_count, _ => lowest + spread * rng.float()))
+}
+
+fn can_be_told_apart(colors: Colors) -> Bool {
+  _ = Space.new(colors) catch _ { return false }
+  true
 }
 
 // Of either sign, and as likely to be near `most` as near a tenth of it, and so on down to `least`.

@@ -1,7 +1,7 @@
 import random
 import ./plain_maps { plain_margin }
 
-test "matches a plain version" (seed: u32) {
+test "the widened rows match a plain version's" (seed: u32) {
   var rng = random.new(seed)
   (width, height, pixels) =
     (1 + rng.below(9), 1 + rng.below(12), [0, 1, 2, 3, 4, 255][rng.below(6)])

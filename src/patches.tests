@@ -41,7 +41,7 @@ test "patches match a flood fill's, and every pixel is counted once" (seed: u32)
   expect_flood_fill(width, height, edit rng)
 }
 
-test "so do those of rows that are wide enough for vectors, and to need settling" {
+test "patches match a flood fill's in rows that are wide enough for vectors, and to need settling" {
   (width, height) = each((64, 3), (65, 3), (66, 3), (200, 40))
   var rng = random.new(each(1, 2, 3))
   expect_flood_fill(width, height, edit rng)

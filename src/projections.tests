@@ -50,7 +50,7 @@ test "a coordinate system is known by its numbers, whoever wrote it" {
     == "coordinate system string"
 }
 
-test "a 1 counts, whatever its name, unless it's a scale factor or a unit" {
+test "a 1 in a coordinate system counts, whatever its name, unless it's a scale factor or a unit" {
   (first, second) = (each(esri, with_heights, ogc, wkt2), each(esri, with_heights, ogc, wkt2))
   unscaled = in_system(first.replace("0.9996", each("1", "1.00000001")))
   expect unscaled.conflict(in_system(second.replace("0.9996", "1.0"))) is none
@@ -62,7 +62,7 @@ test "a 1 counts, whatever its name, unless it's a scale factor or a unit" {
   expect in_system(first).conflict(in_system(second + true_scale)) == "coordinate system string"
 }
 
-test "a name is the same with spaces as with underscores" {
+test "a parameter's name is the same with spaces as with underscores" {
   swapped =
     wkt2.replace("easting", "x").replace("northing", "easting").replace("False x", "False northing")
   expect in_system(esri).conflict(in_system(swapped)) == "coordinate system string"
@@ -74,7 +74,7 @@ test "projection info counts even if the coordinate systems agree" {
   expect here.conflict(there) == "projection info"
 }
 
-test "any text agrees with itself" (text: Text, kept: u16) {
+test "a placement never conflicts with itself, whatever its text" (text: Text, kept: u16) {
   damaged = esri.first_bytes(kept) + text
   placement = Placement { map_info: damaged, projection_info: damaged, coordinate_system: damaged }
   expect placement.conflict(placement) is none

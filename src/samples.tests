@@ -2,7 +2,7 @@
 import random
 import ./bands
 import ./change { Method, Thresholds }
-import ./colors { Colors }
+import ./colors { Colors, Level }
 import ./pixels { Pixels }
 import ./rectangle { Rectangle }
 import ./screening { Limits }
@@ -19,6 +19,13 @@ pub const colors_csv = """
 
 pub fn landsat() -> Colors {
   Colors.parse(colors_csv) catch _ { panic("the sample is valid") }
+}
+
+// Calls `levels_of` with each Ingredient's position, in order.
+pub fn colors_by(levels_of: fn(Size) -> List<F64>) -> Colors {
+  var levels: [List<Level>; 4] = [[], [], [], []]
+  for i, edit color in levels { color = levels_of(i).map(level => Level(level)) }
+  Colors { levels }
 }
 
 // About what the command's defaults are for those colors.

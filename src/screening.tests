@@ -17,7 +17,7 @@ expect quality_of(cloud) == :cloudy
 expect quality_of(blue_roof) == :bad_fit
 expect quality_of(mixture(450, 30, 20), mask: each(1, 128, 255)) == :cloudy
 
-test "each limit is itself allowed" {
+test "a pixel that's exactly at a limit is within it" {
   expect quality_of(mixture(150, 0, 0)) == :good
   expect quality_of(mixture(149, 0, 0)) == :dark
   expect quality_of([2000, 2480, 3160, 5440, 7700, 6650]) == :good
@@ -26,7 +26,7 @@ test "each limit is itself allowed" {
   expect quality_of(List.filled(6, -201)) == :bad_fit
 }
 
-test "one missing band is enough" {
+test "a pixel has no data if any one band is missing" {
   var pixel = mixture(450, 30, 20)
   pixel[each(0..6)] = 0
   expect quality_of(pixel, no_data: 0) == :no_data

@@ -1,21 +1,16 @@
 import random
 import ./change { Thresholds }
-import ./colors { Colors, Level }
+import ./colors { Colors }
 import ./hard_cases { Palette, any_forest }
 import ./samples { landsat, mixture }
 import ./screening { Limits }
 import ./solver { Solver }
 
-fn any_colors(edit rng: random.Rng) -> Colors {
+fn real_or_scattered_colors(edit rng: random.Rng) -> Colors {
   if rng.chance(0.5) { return landsat() }
   (band_count, spread) = ([3, 4, 6, 13][rng.below(4)], [255, 3_000, 30_000][rng.below(3)])
   lowest = [-30_000, 0, 0, 35_000][rng.below(4)]
-  var levels: [List<Level>; 4] = [[], [], [], []]
-  for edit color in levels {
-    color = List.filled_by(band_count, _ => Level(F64(lowest) + F64(spread) * rng.float()))
-  }
-
-  Colors { levels }
+  hard_cases.scattered_colors(band_count, F64(lowest), F64(spread), edit rng)
 }
 
 // Just above or below `limit`, by anything from nothing to a lot.
@@ -36,9 +31,9 @@ fn any_pixel(colors: Colors, limits: Limits, cover: F64, edit rng: random.Rng) -
   })
 }
 
-test "it agrees with the full fit on pixels that are near every limit" (seed: u32) {
+test "the sieve agrees with the full fit on pixels that are near every limit" (seed: u32) {
   var rng = random.new(seed)
-  colors = any_colors(edit rng)
+  colors = real_or_scattered_colors(edit rng)
   solver = Solver.new(colors) catch _ { return }
   limits = Limits {
     cloud_level: bands.level_below(

@@ -1,10 +1,9 @@
 import random
-import ./colors { Level }
 import ./hard_cases {
   Palette, any_colors, any_scale, inner_point, pixel_at, point_at, point_outside, tied_point,
 }
 import ./plain { fit_error, plain_fit }
-import ./samples { landsat, mixture }
+import ./samples { colors_by, landsat, mixture }
 
 const tolerance = 0.1  // in image units
 
@@ -81,8 +80,7 @@ test "errors match the plain version's for any colors and pixels" (
   levels: [[u16; 5]; 4],
   pixels: [[u16; 5]; 4],
 ) {
-  lists = levels.map(color => color.map(level => Level(F64(level))))
-  colors = Colors { levels: [lists[0], lists[1], lists[2], lists[3]] }
+  colors = colors_by(i => levels[i].map(level => F64(level)))
   expect_plain_errors(
     colors,
     pixels.map(pixel => pixel.map(level => Int(level))),
@@ -96,19 +94,18 @@ test "errors match the plain version's for many bands, and for colors that are a
   spread = [3, 100, 5_000, 30_000, 65_000][rng.below(5)]
   lowest = [-32_768, 0][rng.below(2)]
   direction = List.filled_by(band_count, _ => rng.below(65_536 - spread))
-  var levels: [List<Level>; 4] = [[], [], [], []]
-  for edit color in levels {
+  colors = colors_by(_ => {
     scale = rng.float()
-    color = direction.map(step => Level(F64(lowest) + scale * F64(step) + F64(rng.below(spread))))
-  }
+    direction.map(step => F64(lowest) + scale * F64(step) + F64(rng.below(spread)))
+  })
 
   near = List.filled_by(3, _ => {
-    (a, b, part) = (levels[rng.below(4)], levels[rng.below(4)], rng.float())
+    (a, b, part) = (colors.levels[rng.below(4)], colors.levels[rng.below(4)], rng.float())
     List.filled_by(band_count, band => (part * a[band] + (1.0 - part) * b[band]).to_int() else 0)
   })
 
   far = List.filled_by(band_count, _ => lowest + rng.below(65_536))
-  expect_plain_errors(Colors { levels }, near + [far]) catch geometry.TooAlike(_) {}
+  expect_plain_errors(colors, near + [far]) catch geometry.TooAlike(_) {}
 }
 
 test "a pixel's fit doesn't depend on its neighbors, even if they repeat it" (seed: u32) {
@@ -157,7 +154,7 @@ test "trying four subsets first changes no answer" (seed: u32) {
   var colors = landsat()
   if rng.chance(0.5) {
     spread = [30, 1_000, 30_000][rng.below(3)]
-    for edit color in colors.levels { color = color.map(_ => Level(F64(rng.below(spread)))) }
+    colors = colors_by(_ => List.filled_by(6, _ => F64(rng.below(spread))))
   }
 
   space = Space.new(colors) catch _ { return }
@@ -210,7 +207,7 @@ test "rounding moves a mixture by far less than its bound" {
   }
 }
 
-test "so does a near tie that goes the wrong way" {
+test "a near tie that goes the wrong way moves a mixture by far less than its bound" {
   palette = each(Palette.all)
   var rng = random.new(1)
   for _ in 0..40 {
@@ -305,7 +302,7 @@ test "the leeway is half a level in each band, and the rounding of the shares" {
 
 test "real colors get the fast kernel" { expect Solver.new(landsat()).precision is :fast(_) }
 
-test "a needle of a tetrahedron, which F32 gets wrong" {
+test "errors match the plain version's for a needle of a tetrahedron, which F32 gets wrong" {
   colors = Colors.parse(
     "i,a,b,c,d,e\nleaves,0,0,0,0,0\ndead_wood,0,0,1,1,2\nsoil,2075,0,0,1,0\nshade,0,0,0,0,19824"
   )
@@ -313,21 +310,21 @@ test "a needle of a tetrahedron, which F32 gets wrong" {
 }
 
 test "a very bright pixel's error matches the plain version's, in 425 bands" {
-  var levels: [List<Level>; 4] = [[], [], [], []]
-  for edit color in levels { color = List.filled(425, Level(0.0)) }
-  for i in 0..3 { levels[i][i] = 2000.0 }
-  expect_plain_errors(Colors { levels }, [List.filled(425, 53_500)])
+  colors =
+    colors_by(i => List.filled_by(425, band => if i < 3 and band == i { 2000.0 } else { 0.0 }))
+  expect_plain_errors(colors, [List.filled(425, 53_500)])
 }
 
 // Each band then adds the same amount to the squared error, so that its rounding doesn't cancel.
 test "errors match the plain version's for flat pixels that are far from the colors" {
   band_count = each(3, 8, 16, 17, 32, 64, 128, 240, 425, 1000)
-  var rng = random.new(1), levels: [List<Level>; 4] = [[], [], [], []]
-  for edit color in levels {
-    color = List.filled(band_count, Level(0.0))
-    for band in 0..3 { color[band] = 2000.0 * rng.float() }
-  }
+  var rng = random.new(1)
+  colors = colors_by(_ => List.filled_by(band_count, band => if band < 3 {
+    2000.0 * rng.float()
+  } else {
+    0.0
+  }))
 
   pixels = List.filled_by(64, _ => List.filled(band_count, rng.between(40_000, 65_535)))
-  expect_plain_errors(Colors { levels }, pixels)
+  expect_plain_errors(colors, pixels)
 }

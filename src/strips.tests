@@ -47,7 +47,7 @@ test "the strips of any layout, or of any window, hold each sample once, in orde
   expect_every_layout(width, height, band_count, offset, strip_rows, seed)
 }
 
-test "rows that are wide enough for vectors are split too" {
+test "strips that are wide enough for vectors hold each sample once, in order" {
   expect_every_layout(35, 3, each(3..=9), 0, 2, 1)
 }
 
