@@ -2,8 +2,13 @@
 //
 // The measure is leaf cover: the leaves' thousandths of the part of a pixel that isn't shade.
 // Logging replaces leaves with dead wood and soil, while the sun's angle only changes the shade.
+//
+// A fall in cover has to get past two doubts to be loss (leeway.stet explains the terms). If
+// rounding the shares could undo it, it's too slight to be a change, so it's intact. If only the
+// leeway could, the images are too coarse or too dim to tell, so it's dark.
+import ./leeway { Leeway }
 import ./screening { Limits, Pixel, Quality, Scene }
-import ./shares { Leeway, Shares }
+import ./shares { Shares }
 import ./solver { Solver }
 
 // Saved maps hold each case's position.
@@ -51,12 +56,15 @@ spec fn change_of(
   fall = 1000 * (before.leaves * lit_after - after.leaves * lit_before)
   if 1000 * before.leaves < thresholds.forest_cover * lit_before { return :not_forest }
   if fall < thresholds.damage_drop * lit_before * lit_after { return :intact }
-  if (before.leaves - 1) * (lit_after - 1) <= (after.leaves + 1) * (lit_before + 1) {
-    return :intact
-  }
-
+  if rounding_undoes_fall(before, after) { return :intact }
   if leeway_undoes_fall(before, after, leeway) { return :dark }
   if 1000 * after.leaves < thresholds.cleared_cover * lit_after { :cleared } else { :damaged }
+}
+
+// Whether moving each date's leaves and lit part by a thousandth could leave no fall in cover.
+spec fn rounding_undoes_fall(before: Shares, after: Shares) -> Bool {
+  (lit_before, lit_after) = (1000 - before.shade, 1000 - after.shade)
+  (before.leaves - 1) * (lit_after - 1) <= (after.leaves + 1) * (lit_before + 1)
 }
 
 // Whether the least cover that the first date could have is at most the greatest that the second
@@ -91,7 +99,7 @@ pub spec fn Method.lost_leaves(self, before: Pixel, after: Pixel) -> Bool {
     and now.leaves * was.lit() < was.leaves * now.lit()
 }
 
-// Whether it seems to have lost leaves, but the rounding of its levels could explain that.
+// Whether it seems to have lost leaves, but its leeway could explain that.
 pub spec fn Method.doubts_loss(self, before: Pixel, after: Pixel) -> Bool {
   @lost_leaves(before, after)
     and leeway_undoes_fall(@shares_of(before), @shares_of(after), @solver.leeway)
@@ -120,7 +128,18 @@ spec fn could_have_cover(shares: Shares, part: Int, whole: Int) -> Bool {
 
 // If one cover could explain both dates' shares, there's no loss, whatever the light and the
 // limits.
-pub proof fn light_is_not_loss(method: Method, before: Pixel, after: Pixel, part: Int, whole: Int) {
+//
+// This is for the first doubt, and `quantized_levels_are_not_loss` is for the second. Neither
+// follows from the other, since a leeway may be far more than a thousandth, or less. This one also
+// holds whatever the leeway is, while that one is only as good as the leeway, whose size is only
+// tested.
+pub proof fn rounded_shares_are_not_loss(
+  method: Method,
+  before: Pixel,
+  after: Pixel,
+  part: Int,
+  whole: Int,
+) {
   require 0 <= part <= whole, whole > 0
   require could_have_cover(method.shares_of(before), part, whole)
   require could_have_cover(method.shares_of(after), part, whole)
@@ -141,7 +160,7 @@ spec fn is_within(shares: Shares, leeway: Leeway, truth: Truth, per_unit: Int) -
 
 // If the true cover didn't fall, and the shares are within their leeway of the truth, there's no
 // loss, whatever the light and the limits.
-pub proof fn rounded_levels_are_not_loss(
+pub proof fn quantized_levels_are_not_loss(
   method: Method,
   before: Pixel,
   after: Pixel,
@@ -168,22 +187,37 @@ pub proof fn rounded_levels_are_not_loss(
   prove least_leaves * least_bare <= most_leaves * most_bare
 }
 
-// With the default limits, or stricter ones, every drop that reaches the limit is beyond rounding,
-// if the leeway is as small as that of 16-bit colors like the demo's.
-pub proof fn rounding_hides_no_usual_loss(
+// Whether forest's cover fell by the limit, and neither date is too shaded, at the default limits
+// or stricter ones.
+spec fn is_usual_loss(before: Shares, after: Shares, thresholds: Thresholds) -> Bool {
+  before.shade <= 850
+    and after.shade <= 850
+    and thresholds.damage_drop >= 100
+    and 1000 * before.leaves >= thresholds.forest_cover * before.lit()
+    and 1000 * (before.leaves * after.lit() - after.leaves * before.lit())
+      >= thresholds.damage_drop * before.lit() * after.lit()
+}
+
+// The first doubt never applies to such a loss, though the second may.
+pub proof fn usual_loss_is_never_intact(
   before: Shares,
   after: Shares,
   thresholds: Thresholds,
   leeway: Leeway,
 ) {
-  require before.shade <= 850, after.shade <= 850, thresholds.damage_drop >= 100
-  require 1000 * before.leaves >= thresholds.forest_cover * before.lit()
-  require 1000 * (before.leaves * after.lit() - after.leaves * before.lit())
-    >= thresholds.damage_drop * before.lit() * after.lit()
+  require is_usual_loss(before, after, thresholds)
+  claim change_of(before, after, thresholds, leeway) is :damaged | :cleared | :dark
+}
 
-  spec verdict = change_of(before, after, thresholds, leeway)
-  claim verdict.is_loss() or verdict == :dark
-  claim if leeway.leaves <= 20 and leeway.bare <= 20 { verdict.is_loss() }
+// Neither doubt does, if the leeway is as small as that of 16-bit colors like the demo's.
+pub proof fn small_leeway_hides_no_usual_loss(
+  before: Shares,
+  after: Shares,
+  thresholds: Thresholds,
+  leeway: Leeway,
+) {
+  require is_usual_loss(before, after, thresholds), leeway.leaves <= 20, leeway.bare <= 20
+  claim change_of(before, after, thresholds, leeway).is_loss()
 }
 
 pub fn Method.compare(self, before: Scene, after: Scene) -> List<Verdict> {
@@ -249,26 +283,34 @@ inline fn classify(
 
   was_forest = leaves_before * 1000 >= thresholds.forest_cover * lit_before
   has_fallen = drop * 1000 >= thresholds.damage_drop * lit_before * lit_after
-
-  // Rounding moves the leaves and the lit part by up to a thousandth each, on both dates.
-  is_beyond_rounding = (leaves_before - 1) * (lit_after - 1) > (leaves_after + 1) * (lit_before + 1)
-
-  // The images' levels were rounded too, which moves the shares by up to their leeway.
-  least_leaves_before = max(10 * leaves_before - leeway.leaves, 0)
-  least_bare_after = 10 * i32(after.bare()) - leeway.bare
-  most_leaves_after = 10 * leaves_after + leeway.leaves
-  most_bare_before = 10 * i32(before.bare()) + leeway.bare
-  is_beyond_leeway = least_leaves_before * least_bare_after > most_leaves_after * most_bare_before
+  is_a_change = has_fallen & is_beyond_share_rounding(before, after)
+  is_certain = is_beyond_leeway(before, after, leeway)
   is_cleared = leaves_after * 1000 < thresholds.cleared_cover * lit_after
   if not was_forest {
     :not_forest
-  } else if not (has_fallen & is_beyond_rounding) {
+  } else if not is_a_change {
     :intact
-  } else if not is_beyond_leeway {
+  } else if not is_certain {
     :dark
   } else if is_cleared {
     :cleared
   } else {
     :damaged
   }
+}
+
+// Whether the cover still fell if each date's leaves and lit part are off by a thousandth.
+inline fn is_beyond_share_rounding(before: Shares, after: Shares) -> Bool {
+  (least_leaves_before, most_lit_before) = (i32(before.leaves) - 1, i32(before.lit()) + 1)
+  (most_leaves_after, least_lit_after) = (i32(after.leaves) + 1, i32(after.lit()) - 1)
+  least_leaves_before * least_lit_after > most_leaves_after * most_lit_before
+}
+
+// Whether the cover still fell if each date's leaves and bare part are off by their leeway.
+inline fn is_beyond_leeway(before: Shares, after: Shares, leeway: Leeway) -> Bool {
+  least_leaves_before = max(10 * i32(before.leaves) - leeway.leaves, 0)
+  most_bare_before = 10 * i32(before.bare()) + leeway.bare
+  most_leaves_after = 10 * i32(after.leaves) + leeway.leaves
+  least_bare_after = 10 * i32(after.bare()) - leeway.bare
+  least_leaves_before * least_bare_after > most_leaves_after * most_bare_before
 }

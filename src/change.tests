@@ -46,7 +46,7 @@ expect verdict(blue_roof, cloud) == :cloudy
 
 type Thousandths = Int where 0 <= it <= 1000
 
-// Rounding alone moves these pixels' covers by a few thousandths.
+// Rounding the shares alone moves these pixels' covers by a few thousandths.
 test "a change of light alone isn't loss, however low the limit on the drop is" {
   limits = Limits { cloud_level: 2000, max_error: 200.0, max_shade: each(850, 999) }
   method = Method {
@@ -63,7 +63,7 @@ test "a change of light alone isn't loss, however low the limit on the drop is" 
     .any(found => found.is_loss())
 }
 
-test "a low limit still finds a drop that's just beyond rounding" {
+test "a low limit still finds a drop that's just beyond the rounding of the shares" {
   low = Thresholds { ..thresholds, damage_drop: 1 }
   (before, leeway) = (Shares.rounded(0.45, 0.05, 0.0), Solver.new(landsat()).leeway)
   expect classify(before, Shares.rounded(0.447, 0.053, 0.0), low, leeway) == :intact
@@ -84,7 +84,7 @@ test "loss is dark just where the leeway could undo it, and nothing else is" {
   expect classify(open, cleared, thresholds, most) == :not_forest
 }
 
-// README.md gives these. `rounding_hides_no_usual_loss` needs them to be at most 20.
+// README.md gives these. `small_leeway_hides_no_usual_loss` needs them to be at most 20.
 test "the demo's colors have too little leeway to matter at the default limits" {
   expect Solver.new(landsat()).leeway == Leeway { leaves: 12, bare: 15 }
 }

@@ -6,6 +6,7 @@ import masks
 import ./geometry { Space }
 import ./pixels { Pixels }
 import ./screening { Limits }
+import ./shares { max_rounding }
 import ./solver { Projection }
 
 pub const group_size = 32
@@ -30,14 +31,14 @@ pub type Estimator {
 
 pub fn Estimator.new(space: Space, limits: Limits) -> Estimator {
   distance = min(F64(limits.max_error) * F64(space.origin.size).sqrt(), space.reach())
-  rounding = space.rounding(F64(F32.epsilon()), distance)
+  float_error = space.float_error(F64(F32.epsilon()), distance)
 
-  // An estimate and the solver each have their own errors, and a share is then rounded.
-  moved = rounding.plain + rounding.total
-  slack = moved / min(space.heights[0], space.heights[3]) + 0.000_51
+  // An estimate and the solver each have their own float error, and a share is then rounded.
+  moved = float_error.plain + float_error.total
+  slack = moved / min(space.heights[0], space.heights[3]) + max_rounding
 
   // A squared distance is estimated as the difference between two large squares.
-  in_squares = 2.0 * (space.longest_edge + distance) * rounding.plain
+  in_squares = 2.0 * (space.longest_edge + distance) * float_error.plain
   (wood, soil) = (space.corners[1], space.corners[2])
   soil_squared = soil[1] * soil[1] + soil[2] * soil[2]
   Estimator {
@@ -55,7 +56,7 @@ pub fn Estimator.new(space: Space, limits: Limits) -> Estimator {
   }
 }
 
-// It isn't if the colors are so alike, or the largest error so small, that rounding hides it.
+// It isn't if the colors are so alike, or the largest error so small, that float error hides it.
 pub inline fn Estimator.is_useful(self) -> Bool { @most_squared_distance > 0.0 }
 
 // Fractions of each pixel of a group. They only mean anything where `surely_good` has its bit set,

@@ -27,7 +27,7 @@ test "an estimate that's surely good is within its slack of the solver's shares"
     }
   }
 
-  // Rounding hides everything about a needle, so all of its pixels get the full fit.
+  // Float error hides everything about a needle, so all of its pixels get the full fit.
   expect good >= 100 or palette is :needle
 }
 

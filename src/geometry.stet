@@ -4,7 +4,7 @@
 // space of three dimensions. Each subset of the ingredients is a corner, an edge, a face or the
 // inside of that tetrahedron.
 import ./colors { Colors }
-import ./shares { Leeway }
+import ./leeway { Leeway }
 
 // One color is a mixture of the others, or too near one for whole-numbered pixels to tell.
 pub data TooAlike {}
@@ -28,18 +28,18 @@ pub data Space {
   thinness: F64,  // the longest edge squared, over the least height
 }
 
-// Rounding is only bounded for pixels that are at most this far from their best mixture.
+// Float error is only bounded for pixels that are at most this far from their best mixture.
 pub fn Space.reach(self) -> F64 { @longest_edge / 8.0 }
 
-// Generous bounds on how far rounding can move such a pixel's mixture, as distances in image units.
-// They let a shortcut know when the full search would have to agree with it.
-pub data Rounding {
+// Generous bounds on how far float error can move such a pixel's mixture, as distances in image
+// units. They let a shortcut know when the full search would have to agree with it.
+pub data FloatError {
   plain: F64,  // by the errors in the pixel's coordinates, and in the fractions that come from them
   total: F64,  // by those, and by a near tie between two subsets going the wrong way
 }
 
 // `epsilon` is that of the floats that are used, and `distance` is from the pixel to its mixture.
-pub fn Space.rounding(self, epsilon: F64, distance: F64) -> Rounding {
+pub fn Space.float_error(self, epsilon: F64, distance: F64) -> FloatError {
   radius = @longest_edge + distance  // The pixel is at most this far from the origin.
   in_point = epsilon * (F64(@origin.size + 4) * radius + dot(@origin, @origin).sqrt())
   in_form = 4.0 * epsilon * (radius + @longest_edge)
@@ -47,20 +47,20 @@ pub fn Space.rounding(self, epsilon: F64, distance: F64) -> Rounding {
   // A thin tetrahedron magnifies an error. In a tie, two squared distances are each off by up to
   // 2 * distance * in_form, and that's enough to hide a step sideways of the square root of both.
   plain = 16.0 * (in_point + in_form) * @thinness / @longest_edge
-  Rounding { plain, total: plain + (4.0 * distance * in_form).sqrt() }
+  FloatError { plain, total: plain + (4.0 * distance * in_form).sqrt() }
 }
 
-// How far the solver's shares can be from those of a pixel's levels before they were rounded.
+// How far the solver's shares can be from those of a pixel's levels before they were quantized.
 //
 // Half a level in each band moves a pixel a certain distance, and its best mixture moves no
 // farther. The leaves go from none to all over their corner's height. The bare part does so over
-// the gap between two edges: that from shade to leaves, and that from dead wood to soil.
+// the distance between two edges: that from shade to leaves, and that from dead wood to soil.
 pub fn Space.leeway(self, epsilon: F64) -> Leeway {
   by_levels = 0.5 * F64(@origin.size).sqrt()
-  moved = by_levels + @rounding(epsilon, by_levels).total
+  moved = by_levels + @float_error(epsilon, by_levels).total
   across = cross(@corners[0], minus(@corners[1], @corners[2]))
-  gap = dot(across, @corners[1]).abs() / dot(across, across).sqrt()
-  Leeway.of(moved / @heights[0], moved / gap)
+  between_edges = dot(across, @corners[1]).abs() / dot(across, across).sqrt()
+  Leeway.of(moved / @heights[0], moved / between_edges)
 }
 
 pub fn Space.new(colors: Colors) -> Space {

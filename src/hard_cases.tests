@@ -1,4 +1,5 @@
-// Colors and pixels that make rounding as large as it gets, for the tests of `Space.rounding`.
+// Colors and pixels that make float error as large as it gets, for the tests of
+// `Space.float_error`.
 import random
 import ./colors { Colors, Level }
 import ./geometry { Space }
@@ -50,7 +51,7 @@ pub fn any_colors(palette: Palette, edit rng: random.Rng) -> Colors {
   }
 }
 
-// Colors that span so few levels that rounding a pixel's to whole numbers moves its shares a lot.
+// Colors that span so few levels that quantizing a pixel moves its shares a lot.
 pub fn coarse_colors(edit rng: random.Rng) -> Colors {
   (band_count, spread) = ([3, 3, 4, 6, 17, 60][rng.below(6)], [8.0, 60.0, 255.0][rng.below(3)])
   loop {

@@ -134,7 +134,7 @@ pub fn MapGrid.center(self, row: u32, column: u32) -> (F64, F64)? {
   if x.is_finite() and y.is_finite() { (x, y) } else { none }
 }
 
-// A thousandth of a pixel, and room for the rounding of decimals that are exactly that far apart.
+// A thousandth of a pixel, and room for float error in decimals that are exactly that far apart.
 const corner_tolerance = 1e-3 + 1e-8
 
 // For two grids whose pixels have one size.

@@ -23,6 +23,10 @@ pub inline fn Shares.rounded(leaves: F32, dead_wood: F32, soil: F32) -> Shares {
   Shares { leaves: first, dead_wood: second - first, soil: third - second, shade: whole - third }
 }
 
+// The most that `Shares.rounded` moves a running total, such as the leaves or the lit part, as a
+// fraction. It's half a thousandth, and a little more because it works in F32s.
+pub const max_rounding = 0.000_51
+
 inline fn nearest_share(fraction: F32) -> Share {
   u16(fraction.mul_add(F32(whole), 0.5).to_int_clamped(0, whole))
 }
@@ -40,19 +44,3 @@ pub inline fn Shares.lit(self) -> Share {
 pub inline fn Shares.bare(self) -> Share { @dead_wood + @soil }
 
 pub inline fn Shares.in_order(self) -> [Share; 4] { [@leaves, @dead_wood, @soil, @shade] }
-
-type TenThousandths = i32 where 0 <= it <= 10_000
-
-// The most that a pixel's leaves and its bare part can be from the truth, in ten-thousandths.
-pub data Leeway { leaves: TenThousandths, bare: TenThousandths }
-
-// For shares that were rounded from fractions that are off by at most these. Rounding moves the
-// leaves by up to half a thousandth, and the bare part by twice that, with a little more for F32s.
-pub fn Leeway.of(leaves: F64, bare: F64) -> Leeway {
-  Leeway { leaves: rounded_up(leaves + 0.000_51), bare: rounded_up(bare + 0.001_02) }
-}
-
-// No share can be off by more than the whole pixel.
-fn rounded_up(fraction: F64) -> TenThousandths {
-  i32((10_000.0 * fraction).ceil().to_int_clamped(0, 10_000))
-}

@@ -1,7 +1,7 @@
 // Compares two dates quickly, by sparing most pixels the full fit.
 //
 // Nearly every pixel is missing, cloudy, plainly intact or plainly not forest. The sieve estimates
-// its mixture, and settles it only if it clears every limit by more than rounding could explain.
+// its mixture, and settles it only if it clears every limit by more than it could be off.
 // The rest, which include every loss, go to `Method.compare`.
 import masks
 import cpu/simd512
@@ -89,7 +89,7 @@ pub fn Sieve.compare(self, before: Pixels, after: Pixels) -> List<Verdict> {
   }
 
   // No pixel that can be trusted is set aside, unless it's too dark to judge, or to show that what
-  // it seems to have lost is more than the rounding of its levels.
+  // it seems to have lost is more than its leeway.
   claim every at, verdict in result {
     if @method.can_judge(before.pixel(at)) and @method.can_judge(after.pixel(at)) {
       not verdict.is_set_aside()

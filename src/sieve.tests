@@ -171,7 +171,7 @@ test "more doubtful pixels than fit in a batch are each put back in their place"
 
 // The levels of ground that has these fractions of leaves, dead wood and soil, when `lit` of it
 // isn't shade.
-fn shaded_and_rounded(colors: Colors, ground: [F64], lit: F64) -> List<Int> {
+fn shaded_and_quantized(colors: Colors, ground: [F64], lit: F64) -> List<Int> {
   List.filled_by(colors.band_count(), band => {
     var level = (1.0 - lit) * colors.levels[3][band]
     for i, fraction in ground { level += lit * fraction * colors.levels[i][band] }
@@ -180,7 +180,9 @@ fn shaded_and_rounded(colors: Colors, ground: [F64], lit: F64) -> List<Int> {
 }
 
 // These limits are the lowest, so any others find less loss.
-test "unchanged ground that was only shaded and rounded is never loss, in any colors" (seed: u32) {
+test "unchanged ground that was only shaded and quantized is never loss, in any colors" (
+  seed: u32,
+) {
   var rng = random.new(seed)
   colors = if rng.chance(0.7) {
     hard_cases.coarse_colors(edit rng)
@@ -195,7 +197,7 @@ test "unchanged ground that was only shaded and rounded is never loss, in any co
   })
 
   dates = List.filled_by(2, _ => samples.stored(grounds.map(ground => {
-    shaded_and_rounded(colors, ground, [1.0, rng.float(), rng.float().powi(4)][rng.below(3)])
+    shaded_and_quantized(colors, ground, [1.0, rng.float(), rng.float().powi(4)][rng.below(3)])
   })))
 
   sieve = Sieve.new(Method {

@@ -10,13 +10,14 @@ import cpu/simd512
 import ./bands { Band, Sample, samples_at }
 import ./colors { Colors }
 import ./geometry { Form, Space }
-import ./shares { Leeway, Shares }
+import ./leeway { Leeway }
+import ./shares { Shares }
 
 // Each pixel's shares, and its fit error: the root mean square, over the bands, of the difference
 // between the pixel and its best mixture, in image units.
 pub data Fits { shares: List<Shares>, errors: List<F32> } where shares.size == errors.size
 
-// Rounding moves a fit error by about the float's epsilon times the Space's thinness. Up to this
+// A fit error is off by about the float's epsilon times the Space's thinness. Up to this
 // limit, which is several times that of real reference colors, F32 is well within the tolerance of
 // 0.1. Beyond it, the same code runs in F64, at half the speed.
 const max_thinness_for_f32 = 200_000.0
@@ -106,7 +107,7 @@ fn Solver.fit_groups(self, bands: [Band], edit shares: [Shares], edit errors: [F
 type Kernel<T: Float + Ordered> {
   projections: List<Projection<T>>,  // one for each band
   forms: [[Form<T>; 3]; 16],  // for each subset, whose index has a bit for each of its members
-  clearance: T,  // a fraction of leaves or shade that's too large to be rounding,
+  clearance: T,  // a fraction of leaves or shade that's too large to be float error,
   squared_reach: T,  // in a pixel whose squared distance from its mixture is at most this
 }
 
@@ -129,7 +130,8 @@ fn Kernel.new<T: Float + Ordered>(space: Space, epsilon: F64) -> Kernel<T> {
   }
 
   reach = space.reach()
-  clearance = 4.0 * space.rounding(epsilon, reach).total / min(space.heights[0], space.heights[3])
+  clearance =
+    4.0 * space.float_error(epsilon, reach).total / min(space.heights[0], space.heights[3])
   Kernel {
     projections: projections<T>(space),
     forms,
@@ -323,7 +325,7 @@ inline fn Mixtures.untried<T: Float>() -> Mixtures<T> {
 
 // Nearly all of a forest has both leaves and shade, so the four subsets that have both are tried
 // first. If each of them wants clearly more than none of both, then so does the best mixture, and
-// every other subset is worse by more than rounding could hide. So this always agrees with
+// every other subset is worse by more than float error could hide. So this always agrees with
 // `try_every_subset`.
 inline fn Kernel.nearest(self, points: Points<T>) -> Mixtures<T> {
   claim every k in 0..group_size { identical(result.lane(k), @nearest_to(points.lane(k))) }

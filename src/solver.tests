@@ -168,11 +168,11 @@ test "trying four subsets first changes no answer" (seed: u32) {
 }
 
 // How far the F32 kernel puts each of a group's mixtures from the plain version's, as a part of
-// what `Space.rounding` allows. Returns the largest.
+// what `Space.float_error` allows. Returns the largest.
 fn part_of_bound_used(
   colors: Colors,
   pixels: [List<Int>],
-  bound: fn(geometry.Rounding) -> F64,
+  bound: fn(geometry.FloatError) -> F64,
 ) -> F64 {
   (space, strip, epsilon) = (Space.new(colors), samples.stored(pixels), F64(F32.epsilon()))
   kernel = Kernel.new<F32>(space, epsilon)
@@ -187,7 +187,7 @@ fn part_of_bound_used(
       F64(found.dead_wood[k]) - dead_wood,
       F64(found.soil[k]) - soil,
     ])
-    allowed = bound(space.rounding(epsilon, best.error * F64(colors.band_count()).sqrt()))
+    allowed = bound(space.float_error(epsilon, best.error * F64(colors.band_count()).sqrt()))
     most = max(most, (x * x + y * y + z * z).sqrt() / allowed)
   }
 
@@ -196,14 +196,14 @@ fn part_of_bound_used(
 
 // A search can't find the very worst pixel. So these two ask for room to spare, and fail long
 // before the bounds are too small. They still pass on 40,000 pixels of each palette.
-test "rounding moves a mixture by far less than its bound" {
+test "float error moves a mixture by far less than its bound" {
   palette = each(Palette.all)
   var rng = random.new(1)
   for _ in 0..20 {
     colors = any_colors(palette, edit rng)
     space = Space.new(colors)
     pixels = List.filled_by(group_size, _ => pixel_at(space, inner_point(space, edit rng)))
-    expect part_of_bound_used(colors, pixels, rounding => rounding.plain) <= 1.0 / 64.0
+    expect part_of_bound_used(colors, pixels, error => error.plain) <= 1.0 / 64.0
   }
 }
 
@@ -215,7 +215,7 @@ test "a near tie that goes the wrong way moves a mixture by far less than its bo
     space = Space.new(colors)
     pixels =
       List.filled_by(group_size, _ => pixel_at(space, tied_point(space, space.reach(), edit rng)))
-    expect part_of_bound_used(colors, pixels, rounding => rounding.total) <= 1.0 / 7.0
+    expect part_of_bound_used(colors, pixels, error => error.total) <= 1.0 / 7.0
   }
 }
 
@@ -260,7 +260,9 @@ test "four subsets are only enough where the others are clearly worse" {
 }
 
 // Each band is half a level off, or nearly, and some of the pixels are outside the tetrahedron.
-test "shares are within their leeway of those of any levels that round to the pixel's" (seed: u32) {
+test "shares are within their leeway of those of any levels that quantize to the pixel's" (
+  seed: u32,
+) {
   var rng = random.new(seed)
   colors = if rng.chance(0.5) {
     hard_cases.coarse_colors(edit rng)
@@ -315,7 +317,7 @@ test "a very bright pixel's error matches the plain version's, in 425 bands" {
   expect_plain_errors(colors, [List.filled(425, 53_500)])
 }
 
-// Each band then adds the same amount to the squared error, so that its rounding doesn't cancel.
+// Each band then adds the same amount to the squared error, so that its float error doesn't cancel.
 test "errors match the plain version's for flat pixels that are far from the colors" {
   band_count = each(3, 8, 16, 17, 32, 64, 128, 240, 425, 1000)
   var rng = random.new(1)

@@ -39,7 +39,7 @@ pub fn Units.values(self, which: UnitKey, band_count: Size) -> List<F64>? {
   if values.size == count { values } else { none }
 }
 
-// A millionth, and room for the rounding of decimals that are exactly that far apart.
+// A millionth, and room for float error in decimals that are exactly that far apart.
 const tolerance = 1e-6 + 2.0 * F64.epsilon()
 
 pub fn agree(a: F64, b: F64) -> Bool { a.is_near(b, tolerance * max(a.abs(), b.abs())) }
