@@ -1,7 +1,7 @@
 // ENVI headers. An ENVI image is a file of raw samples, and a text file that describes it.
 import ./bands
 import ./placement { Placement }
-import ./units { UnitKey, Units }
+import ./units { Units }
 
 // The format's sizes are 32-bit numbers.
 pub type Dimension = Int where 1 <= it < 1 << 31
@@ -90,13 +90,7 @@ pub fn Header.parse(text: Str) -> Header {
       projection_info: fields.text("projection info"),
       coordinate_system: fields.text("coordinate system string"),
     },
-    units: Units {
-      gains: fields.text(UnitKey.gains.key),
-      offsets: fields.text(UnitKey.offsets.key),
-      reflectance_gains: fields.text(UnitKey.reflectance_gains.key),
-      reflectance_offsets: fields.text(UnitKey.reflectance_offsets.key),
-      reflectance_scale: fields.text(UnitKey.reflectance_scale.key),
-    },
+    units: Units.from_header(fields.values),
   }
 }
 

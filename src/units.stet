@@ -10,12 +10,16 @@ pub table UnitKey     | key: Str                         | default: F64 | is_per
 }
 
 // The lists stay as text, since a bad one only matters when two dates' units are compared.
-pub data Units {
-  gains: Text? = none,
-  offsets: Text? = none,
-  reflectance_gains: Text? = none,
-  reflectance_offsets: Text? = none,
-  reflectance_scale: Text? = none,
+pub data Units { declared: Map<UnitKey, Text> = Map() }
+
+// `header_values` has each of a header's keys.
+pub fn Units.from_header(header_values: Map<Text, Text>) -> Units {
+  var declared = Map<UnitKey, Text>()
+  for which in UnitKey.all {
+    if header_values.get(which.key) is some(list) { declared[which] = list }
+  }
+
+  Units { declared }
 }
 
 // Returns none unless the list has as many numbers as its key should, and all are finite.
@@ -24,16 +28,8 @@ pub fn Units.values(self, which: UnitKey, band_count: Size) -> List<F64>? {
     values.size == if which.is_per_band { band_count } else { 1 }
   }
 
-  declared = match which {
-    :gains => @gains
-    :offsets => @offsets
-    :reflectance_gains => @reflectance_gains
-    :reflectance_offsets => @reflectance_offsets
-    :reflectance_scale => @reflectance_scale
-  }
-
   count = if which.is_per_band { band_count } else { 1 }
-  list = declared else return List.filled(count, which.default)
+  list = @declared.get(which) else return List.filled(count, which.default)
   var values = List<F64>()
   for field in list.split(',') { values.push(try field.trim().to_float()) }
   if values.size == count { values } else { none }
