@@ -10,7 +10,11 @@ pub table SampleType | code: Int | bytes: Int | lowest: Int | highest: Int {
   unsigned8          | 1         | 1          | 0           | 255
   signed16           | 2         | 2          | -32_768     | 32_767
   unsigned16         | 12        | 2          | 0           | 65_535
+  unsigned32         | 13        | 4          | 0           | 4_294_967_295
 }
+
+// The rest are only saved.
+pub fn SampleType.can_be_read(self) -> Bool { @bytes <= 2 }
 
 // The file holds the bands one after another, or interleaves them by line, or by pixel.
 pub type Interleave = bsq | bil | bip
@@ -72,6 +76,8 @@ pub Problem is Shown {
 }
 
 pub fn Header.parse(text: Str) -> Header {
+  claim if succeeds { result.sample_type.can_be_read() }
+
   fields = Fields.parse(text)
   sample_types = "1, 2 or 12 (whole numbers of 8 or 16 bits)"
   Header {
@@ -96,7 +102,7 @@ pub fn Header.parse(text: Str) -> Header {
 
 fn parse_sample_type(value: Str) -> SampleType? {
   code = try value.to_int()
-  SampleType.all.first_where(sample_type => sample_type.code == code)
+  SampleType.all.first_where(sample_type => sample_type.code == code and sample_type.can_be_read())
 }
 
 fn parse_flag(value: Str) -> Bool? {
@@ -153,15 +159,15 @@ fn Fields.dimension(self, key: Str) -> Dimension {
 }
 
 // Returns the header's text, without its units. `extras` are further keys and values, such as the
-// names of the bands. `data_type` replaces the sample type's code, for a type that's only written.
-pub fn Header.format(self, extras: [(Str, Text)], data_type: Int? = none) -> Text {
+// names of the bands.
+pub fn Header.format(self, extras: [(Str, Text)]) -> Text {
   var text = """
     ENVI
     samples = {@width}
     lines = {@height}
     bands = {@band_count}
     header offset = {@offset}
-    data type = {data_type else @sample_type.code}
+    data type = {@sample_type.code}
     interleave = {@interleave.name}
     byte order = {Int(@is_big_endian)}
 

@@ -28,6 +28,7 @@ pub type Image {
   pub readonly header: Header,
   file: io.File,
 }
+  claim @header.sample_type.can_be_read()
 
 // `name` is the file of samples. For a.img, the header is a.img.hdr or else a.hdr.
 pub fn Image.open(name: Setting) -> Image {

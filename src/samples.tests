@@ -3,6 +3,7 @@ import random
 import ./bands
 import ./change { Method, Thresholds }
 import ./colors { Colors, Level }
+import ./envi { SampleType }
 import ./pixels { Pixels }
 import ./rectangle { Rectangle }
 import ./screening { Limits }
@@ -68,6 +69,8 @@ pub fn stored(pixels: [List<Int>], no_data: bands.Level? = none) -> Pixels {
 pub fn levels(band: bands.Band) -> List<Int> {
   List.filled_by(band.samples.size / 2, pixel => Int(band.level(pixel)))
 }
+
+pub const readable_types = SampleType.all.filter(sample_type => sample_type.can_be_read())
 
 pub const map_info = "UTM, 1, 1, 600000, 9500000, 30, 30, 21, South, WGS-84"
 

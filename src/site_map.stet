@@ -1,20 +1,17 @@
 // An ENVI image that has each listed site's number on its forest, and 0 elsewhere.
 import cores
 import ./change { Verdict }
-import ./envi { Header }
+import ./envi { Header, SampleType }
 import ./ground { Span }
 import ./kept_rows { Row }
 import ./output { Draft }
 import ./rectangle { Rectangle }
 
-pub const pixel_bytes = 4
-
-// This isn't a SampleType, since those are the ones that can be read.
-const unsigned32_code = 13
+pub const pixel_bytes = SampleType.unsigned32.bytes
 
 pub fn header_text(source: Header) -> Text {
   extras: List<(Str, Text)> = [("file type", "ENVI Standard"), ("band names", "\{site}")]
-  source.on_same_ground(1, :unsigned16).format(extras, data_type: unsigned32_code)
+  source.on_same_ground(1, :unsigned32).format(extras)
 }
 
 // A core takes about this many pixels at a time.

@@ -1,5 +1,5 @@
 import random
-import ./envi { Dimension, Interleave, SampleType }
+import ./envi { Dimension, Interleave }
 import ./pixels { Pixels }
 import ./samples
 
@@ -59,7 +59,7 @@ fn expect_every_layout(
   strip_rows: Few,
   seed: u32,
 ) {
-  sample_type = each(SampleType.all)
+  sample_type = each(samples.readable_types)
   interleave = each(Interleave.all)
   is_big_endian = each(false, true)
   header = Header { width, height, band_count, sample_type, interleave, is_big_endian, offset }

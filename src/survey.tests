@@ -1,6 +1,6 @@
 import random
 import system { FakeDisk }
-import ./envi { Dimension, SampleType }
+import ./envi { Dimension }
 import ./images { Capture }
 import ./output
 import ./pair { PairOptions }
@@ -107,7 +107,7 @@ test "the rows that are kept have their margins, and each loss pixel's own fall"
 // Saves a mask of any type and byte order, which may declare a no-data value. Returns that, and the
 // values that it holds. Most are 0, and many of the rest share a byte with each other.
 fn any_mask(name: Str, width: Int, height: Int, edit rng: random.Rng) -> (Int?, List<Int>) {
-  (kind, is_big_endian) = (SampleType.all[rng.below(3)], rng.chance(0.5))
+  (kind, is_big_endian) = (samples.readable_types[rng.below(3)], rng.chance(0.5))
   values = [0, 1, 2, 255, 256, 257, 512, 65_535, -1, -256, -9999]
   marks = values.filter(value => kind.lowest <= value <= kind.highest)
   declared = if rng.chance(0.8) { values[rng.below(values.size)] } else { none }
