@@ -7,7 +7,7 @@
 // rounding the shares could undo it, it's too slight to be a change, so it's intact. If only the
 // leeway could, the images are too coarse or too dim to tell, so it's dark.
 import ./leeway { Leeway }
-import ./screening { Limits, Pixel, Quality, Scene }
+import ./screening { Limits, Pixel, Quality, Batch }
 import ./shares { Shares }
 import ./solver { Solver }
 
@@ -29,7 +29,7 @@ pub data Thresholds {
   cleared_cover: Cover,    // and cleared if that leaves it with less than this.
 }
 
-// All that's needed to compare two scenes.
+// All that's needed to compare two dates' pixels.
 pub data Method { solver: Solver, limits: Limits, thresholds: Thresholds }
 
 // The README's table, for one pixel.
@@ -220,7 +220,7 @@ pub proof fn small_leeway_hides_no_usual_loss(
   claim change_of(before, after, thresholds, leeway).is_loss()
 }
 
-pub fn Method.compare(self, before: Scene, after: Scene) -> List<Verdict> {
+pub fn Method.compare(self, before: Batch, after: Batch) -> List<Verdict> {
   require before.pixel_count() == after.pixel_count()
   claim result.size == before.pixel_count()
   claim every at, verdict in result { verdict == @verdict(before.pixel(at), after.pixel(at)) }

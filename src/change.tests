@@ -7,7 +7,7 @@ fn verdict(before: [Int], after: [Int], masks: (u8, u8) = (0, 0)) -> Verdict {
   limits = Limits { cloud_level: 2000, max_error: 200.0, max_shade: 850 }
   method = Method { solver: Solver.new(landsat()), limits, thresholds }
   (first, second) = (strip_of(before, masks.0), strip_of(after, masks.1))
-  method.compare(first.scene(0, 1), second.scene(0, 1))[0]
+  method.compare(first.batch(0, 1), second.batch(0, 1))[0]
 }
 
 fn strip_of(pixel: [Int], mask: u8) -> Pixels {
@@ -59,7 +59,7 @@ test "a change of light alone isn't loss, however low the limit on the drop is" 
   lights = List.filled_by(1000, lit => full_light.map(level => (level * lit + 500) / 1000))
   (before, after) =
     (samples.stored(List.filled(1000, lights[each(150, 500)])), samples.stored(lights))
-  expect not method.compare(before.scene(0, 1000), after.scene(0, 1000))
+  expect not method.compare(before.batch(0, 1000), after.batch(0, 1000))
     .any(found => found.is_loss())
 }
 

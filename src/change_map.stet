@@ -15,7 +15,7 @@ table color(verdict: Verdict) -> Str {
 }
 
 pub fn header_text(source: Header) -> Text {
-  source.on_same_ground(1, :unsigned8).format([
+  source.in_same_place(1, :unsigned8).format([
     ("file type", "ENVI Classification"),
     ("classes", "{Verdict.all.size}"),
     ("class names", "\{{Verdict.all.map(verdict => verdict.name).join(", ")}}"),

@@ -7,10 +7,10 @@ pub type Ingredient = leaves | dead_wood | soil | shade
 const min_bands = 3
 
 // A value in one band, in the units of the images, which hold up to 16 bits, signed or not.
-pub type Level = F64 where -32_768.0 <= it <= 65_535.0
+pub type ColorLevel = F64 where -32_768.0 <= it <= 65_535.0
 
 // A color for each Ingredient, in order. Each has a level for every band.
-pub data Colors { levels: [List<Level>; 4] }
+pub data Colors { levels: [List<ColorLevel>; 4] }
   where levels[0].size >= min_bands and every color in levels { color.size == levels[0].size }
 
 pub fn Colors.band_count(self) -> Size { @levels[0].size }
@@ -19,7 +19,7 @@ pub fn Colors.lowest(self) -> F64 { @all_levels().min() else panic("colors have 
 
 pub fn Colors.highest(self) -> F64 { @all_levels().max() else panic("colors have bands") }
 
-fn Colors.all_levels(self) -> List<Level> { @levels.flat_map(color => copy color) }
+fn Colors.all_levels(self) -> List<ColorLevel> { @levels.flat_map(color => copy color) }
 
 pub type Problem =
   | too_few_bands
@@ -46,7 +46,7 @@ pub fn Colors.parse(text: Str) -> Colors {
   if not reader.next() or reader.row.size < 1 + min_bands { fail Problem.too_few_bands }
   band_count = reader.row.size - 1
 
-  var levels: [List<Level>; 4] = [[], [], [], []]
+  var levels: [List<ColorLevel>; 4] = [[], [], [], []]
   while reader.next() {
     ingredient = Ingredient.from_name(reader.row[0].trim().lower_ascii().replace(" ", "_"))
       else fail Problem.unknown_ingredient(reader.line)
@@ -66,4 +66,4 @@ pub fn Colors.parse(text: Str) -> Colors {
   Colors { levels }
 }
 
-fn parse_level(cell: Str) -> Level? { Level.of(try cell.trim().to_float()) }
+fn parse_level(cell: Str) -> ColorLevel? { ColorLevel.of(try cell.trim().to_float()) }

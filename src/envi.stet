@@ -47,7 +47,7 @@ pub fn Header.stored_no_data(self) -> u16? {
 }
 
 // The header of a new image whose pixels are where this one's are.
-pub fn Header.on_same_ground(self, band_count: Dimension, sample_type: SampleType) -> Header {
+pub fn Header.in_same_place(self, band_count: Dimension, sample_type: SampleType) -> Header {
   Header {
     width: @width,
     height: @height,

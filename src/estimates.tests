@@ -13,7 +13,7 @@ test "an estimate that's surely good is within its slack of the solver's shares"
   for _ in 0..150 {
     solver = Solver.new(any_colors(palette, edit rng))
     pixels = samples.stored(List.filled_by(group_size, _ => any_forest(solver.space, edit rng)))
-    fits = solver.fit(pixels.scene(0, group_size).bands, group_size)
+    fits = solver.fit(pixels.batch(0, group_size).bands, group_size)
 
     // A low limit on the error leaves the least slack.
     max_error = F32(solver.space.reach()) * [F32(0.03), 1.0][rng.below(2)]
@@ -38,7 +38,7 @@ test "a pixel that's beyond a limit by the least amount is never surely good" {
   for _ in 0..20 {
     solver = Solver.new(any_colors(palette, edit rng))
     pixels = samples.stored(List.filled_by(group_size, _ => any_forest(solver.space, edit rng)))
-    fits = solver.fit(pixels.scene(0, group_size).bands, group_size)
+    fits = solver.fit(pixels.batch(0, group_size).bands, group_size)
     for k in 0..group_size {
       (error, shade) = (fits.errors[k], fits.shares[k].shade)
       if error == 0.0 or shade == 0 { continue }

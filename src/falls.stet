@@ -57,7 +57,7 @@ fn shares_at(method: Method, pixels: Pixels, positions: [Size]) -> List<Shares> 
   claim every i, at in positions { result[i] == method.shares_of(pixels.pixel(at)) }
 
   picked = pixels.pick(positions)
-  method.solver.fit(picked.scene(0, positions.size).bands, positions.size).shares
+  method.solver.fit(picked.batch(0, positions.size).bands, positions.size).shares
 }
 
 // A pixel that's all shade is dark, so it's never loss.

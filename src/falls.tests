@@ -6,7 +6,7 @@ fn falls_of(before: [List<Int>], after: [List<Int>]) -> List<Fall> {
     method,
     first,
     second,
-    method.compare(first.scene(0, first.count), second.scene(0, second.count)),
+    method.compare(first.batch(0, first.count), second.batch(0, second.count)),
   )
 }
 

@@ -1,7 +1,7 @@
 // Colors and pixels that make float error as large as it gets, for the tests of
 // `Space.float_error`.
 import random
-import ./colors { Colors, Level }
+import ./colors { Colors, ColorLevel }
 import ./geometry { Space }
 import ./samples { colors_by, landsat }
 
@@ -42,7 +42,7 @@ pub fn any_colors(palette: Palette, edit rng: random.Rng) -> Colors {
       (a, b) = (levels[(odd + 1) % 4], levels[(odd + 2) % 4])
       levels[odd] = List.filled_by(
         band_count,
-        i => Level((1.0 - own) * (a[i] + b[i]) / 2.0 + own * levels[odd][i]),
+        i => ColorLevel((1.0 - own) * (a[i] + b[i]) / 2.0 + own * levels[odd][i]),
       )
     }
 

@@ -80,7 +80,7 @@ spec fn lines_up(a: Header, b: Header) -> Bool {
   a.width == b.width and a.height == b.height and a.placement.conflict(b.placement) is none
 }
 
-// Fails if this image's pixels don't cover the same ground as `other`'s, as far as the headers say.
+// Fails if this image's pixels aren't in the same places as `other`'s, as far as the headers say.
 fn Image.check_lines_up(self, other: Image) {
   claim succeeds == lines_up(@header, other.header)
 

@@ -33,7 +33,7 @@ fn first_row(capture: Capture) -> Pixels {
 
 test "reads an image with its mask" {
   row = first_row(Capture.open("a.img", "mask", landsat()))
-  bands = row.scene(0, row.count).bands
+  bands = row.batch(0, row.count).bands
   expect samples.levels(bands[0]) == [120, 1800] and samples.levels(bands[5]) == [680, 6650]
   expect row.mask == [0, 7]
   expect first_row(Capture.open("a.img", none, landsat())).mask == [0, 0]

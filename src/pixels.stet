@@ -1,7 +1,7 @@
 // A strip of one date's pixels, still as whole numbers. Its memory is reused for the next strip.
 import ./bands { Band, Level, Sample }
 import ./envi { Header }
-import ./screening { Pixel, Scene }
+import ./screening { Pixel, Batch }
 
 pub data Pixels {
   band_count: envi.Dimension,
@@ -87,7 +87,7 @@ inline fn pick_samples(band: Band, positions: [Size], edit plane: [u8]) {
 }
 
 // The pixels from `start` up to `end`.
-pub fn Pixels.scene(self, start: Size, end: Size) -> Scene {
+pub fn Pixels.batch(self, start: Size, end: Size) -> Batch {
   require start <= end <= @count
   claim result.pixel_count() == end - start
   claim every at in 0..end - start { result.pixel(at) == @pixel(start + at) }
@@ -96,5 +96,5 @@ pub fn Pixels.scene(self, start: Size, end: Size) -> Scene {
   parts.reserve_exact(@band_count)
   for band in 0..@band_count { parts.push(@band(band, start, end - start)) }
 
-  Scene { bands: parts, cloud_mask: @mask[start..end], gap_mark: @gap_mark, no_data: @no_data }
+  Batch { bands: parts, cloud_mask: @mask[start..end], gap_mark: @gap_mark, no_data: @no_data }
 }

@@ -1,4 +1,4 @@
-// A plain version of the sites, from the ticket's words. It shares no code with the real one.
+// A plain version of the sites, as README.md defines them. It shares no code with the real one.
 import random
 import ./change { Verdict }
 import ./falls { Fall }

@@ -166,8 +166,8 @@ fn format_site(
   page.push(',')
   page.extend(canopy_lost(site.total_fall, pixel_area))
 
-  gap = site.worst else panic("a listed site has some loss")
-  if grid?.center(u32(window.first_row) + gap.row, u32(window.first_column) + gap.column)
+  worst = site.worst else panic("a listed site has some loss")
+  if grid?.center(u32(window.first_row) + worst.row, u32(window.first_column) + worst.column)
       is some((x, y)) {
     for value in [x, y] {
       page.push(',')

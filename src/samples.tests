@@ -2,7 +2,7 @@
 import random
 import ./bands
 import ./change { Method, Thresholds }
-import ./colors { Colors, Level }
+import ./colors { Colors, ColorLevel }
 import ./envi { SampleType }
 import ./pixels { Pixels }
 import ./rectangle { Rectangle }
@@ -24,8 +24,8 @@ pub fn landsat() -> Colors {
 
 // Calls `levels_of` with each Ingredient's position, in order.
 pub fn colors_by(levels_of: fn(Size) -> List<F64>) -> Colors {
-  var levels: [List<Level>; 4] = [[], [], [], []]
-  for i, edit color in levels { color = levels_of(i).map(level => Level(level)) }
+  var levels: [List<ColorLevel>; 4] = [[], [], [], []]
+  for i, edit color in levels { color = levels_of(i).map(level => ColorLevel(level)) }
   Colors { levels }
 }
 

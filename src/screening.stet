@@ -34,17 +34,17 @@ pub fn default_cloud_level(colors: Colors) -> F32 {
   F32(level) + default_max_error(colors)
 }
 
-// A run of pixels on one date. The mask is 0 where the sky is clear, and may be `gap_mark` where
-// there's no data.
-pub data Scene { bands: List<Band>, cloud_mask: [u8], gap_mark: u8, no_data: Level? = none }
+// Pixels of one date that are fitted together. The mask is 0 where the sky is clear, and may be
+// `gap_mark` where there's no data.
+pub data Batch { bands: List<Band>, cloud_mask: [u8], gap_mark: u8, no_data: Level? = none }
   where every band in bands { band.samples.size == 2 * cloud_mask.size }
 
-pub fn Scene.pixel_count(self) -> Size { @cloud_mask.size }
+pub fn Batch.pixel_count(self) -> Size { @cloud_mask.size }
 
 // All that's known of one pixel on one date.
 pub spec data Pixel { samples: List<Sample>, mask: u8, gap_mark: u8, no_data: Level? }
 
-pub spec fn Scene.pixel(self, at: Int) -> Pixel {
+pub spec fn Batch.pixel(self, at: Int) -> Pixel {
   Pixel {
     samples: samples_at(@bands, at),
     mask: @cloud_mask.get(at) else 0,
@@ -81,7 +81,7 @@ pub spec fn Pixel.quality(self, solver: Solver, limits: Limits) -> Quality {
 pub data Readings { shares: List<Shares>, errors: List<F32>, qualities: List<Quality> }
   where errors.size == shares.size and qualities.size == shares.size
 
-pub fn Scene.read(self, solver: Solver, limits: Limits) -> Readings {
+pub fn Batch.read(self, solver: Solver, limits: Limits) -> Readings {
   claim result.shares.size == @pixel_count()
   claim every at in 0..@pixel_count() {
     solver.fit_of(@pixel(at).samples).matches(result.shares[at], result.errors[at])
@@ -95,7 +95,7 @@ pub fn Scene.read(self, solver: Solver, limits: Limits) -> Readings {
   Readings { shares: fits.shares, errors: fits.errors, qualities }
 }
 
-simd fn Scene.gaps(self) -> List<Bool> {
+simd fn Batch.gaps(self) -> List<Bool> {
   claim result.size == @pixel_count()
   claim every at in 0..result.size { result[at] == @pixel(at).lacks_data() }
 
@@ -111,7 +111,7 @@ simd fn Scene.gaps(self) -> List<Bool> {
   gaps
 }
 
-simd fn Scene.clouds(self, gaps: [Bool], cloud_level: Level) -> List<Bool> {
+simd fn Batch.clouds(self, gaps: [Bool], cloud_level: Level) -> List<Bool> {
   require gaps.size == @pixel_count()
   proved require every at, is_gap in gaps { is_gap == @pixel(at).lacks_data() }
   claim result.size == @pixel_count()

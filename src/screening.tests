@@ -5,7 +5,7 @@ const limits = Limits { cloud_level: 2000, max_error: 200.0, max_shade: 850 }
 fn quality_of(pixel: [Int], mask: u8 = 0, no_data: Level? = none) -> Quality {
   var strip = samples.stored([copy pixel], no_data)
   strip.mask[0] = mask
-  strip.scene(0, 1).read(Solver.new(landsat()), limits).qualities[0]
+  strip.batch(0, 1).read(Solver.new(landsat()), limits).qualities[0]
 }
 
 expect default_max_error(landsat()) == 192.5

@@ -42,5 +42,3 @@ pub inline fn Shares.lit(self) -> Share {
 
 // The dead wood and the soil together.
 pub inline fn Shares.bare(self) -> Share { @dead_wood + @soil }
-
-pub inline fn Shares.in_order(self) -> [Share; 4] { [@leaves, @dead_wood, @soil, @shade] }

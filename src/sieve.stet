@@ -118,7 +118,7 @@ fn Sieve.fit_all(self, before: Pixels, after: Pixels, edit verdicts: [Verdict]) 
   for start in 0..verdicts.size by batch_size {
     end = min(start + batch_size, verdicts.size)
     verdicts[start..end].copy_from(
-      @method.compare(before.scene(start, end), after.scene(start, end))
+      @method.compare(before.batch(start, end), after.batch(start, end))
     )
   }
 }
@@ -140,7 +140,7 @@ fn Sieve.fit_some(
   for start in 0..positions.size by batch_size {
     batch = positions[start..min(start + batch_size, positions.size)]
     (first, second) = (before.pick(batch), after.pick(batch))
-    judged = @method.compare(first.scene(0, batch.size), second.scene(0, batch.size))
+    judged = @method.compare(first.batch(0, batch.size), second.batch(0, batch.size))
 
     for i, pixel in batch {
       invariant every at, verdict in verdicts {
@@ -171,7 +171,6 @@ simd fn Sieve.sift(self, before: Pixels, after: Pixels, edit verdicts: [Verdict]
     list_pixels(rest, start, edit doubtful)
   }
 
-  spec grouped = doubtful
   for pixel in verdicts.size / group_size * group_size..verdicts.size {
     invariant every at in 0..pixel {
       doubtful.has(at) or @is_judged(before, after, at, verdicts[at])

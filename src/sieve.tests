@@ -71,7 +71,7 @@ test "the sieve agrees with the full fit on pixels that are near every limit" (s
 
   method = Method { solver, limits, thresholds }
   sieve = Sieve.new(method)
-  expected = method.compare(first.scene(0, first.count), second.scene(0, second.count))
+  expected = method.compare(first.batch(0, first.count), second.batch(0, second.count))
   expect sieve.compare(first, second) == expected
 
   // What it settles is right too, even if there's too little of that to use.
@@ -90,7 +90,7 @@ test "a pixel that only just is forest, or only just falls far enough, is never 
       samples.stored(List.filled_by(group_size, _ => any_forest(solver.space, edit rng)))
     })
 
-    (first, second) = (dates[0].scene(0, group_size), dates[1].scene(0, group_size))
+    (first, second) = (dates[0].batch(0, group_size), dates[1].batch(0, group_size))
     (before, after) = (solver.fit(first.bands, group_size), solver.fit(second.bands, group_size))
     for k in 0..group_size {
       (was, now) = (before.shares[k], after.shares[k])
@@ -119,7 +119,7 @@ test "a pixel that only just is forest, or only just falls far enough, is never 
 
         var settled = List.filled(group_size, Verdict.no_data)
         if Sieve.new(method).sift(dates[0], dates[1], edit settled).has(k) { continue }
-        expect settled[k] == method.compare(dates[0].scene(k, k + 1), dates[1].scene(k, k + 1))[0]
+        expect settled[k] == method.compare(dates[0].batch(k, k + 1), dates[1].batch(k, k + 1))[0]
       }
     }
   }
@@ -169,20 +169,18 @@ test "more doubtful pixels than fit in a batch are each put back in their place"
     })
 }
 
-// The levels of ground that has these fractions of leaves, dead wood and soil, when `lit` of it
+// The levels of land that has these fractions of leaves, dead wood and soil, when `lit` of it
 // isn't shade.
-fn shaded_and_quantized(colors: Colors, ground: [F64], lit: F64) -> List<Int> {
+fn shaded_and_quantized(colors: Colors, unshaded: [F64], lit: F64) -> List<Int> {
   List.filled_by(colors.band_count(), band => {
     var level = (1.0 - lit) * colors.levels[3][band]
-    for i, fraction in ground { level += lit * fraction * colors.levels[i][band] }
+    for i, fraction in unshaded { level += lit * fraction * colors.levels[i][band] }
     level.round().to_int() else panic("it's within the colors' range")
   })
 }
 
 // These limits are the lowest, so any others find less loss.
-test "unchanged ground that was only shaded and quantized is never loss, in any colors" (
-  seed: u32,
-) {
+test "unchanged land that was only shaded and quantized is never loss, in any colors" (seed: u32) {
   var rng = random.new(seed)
   colors = if rng.chance(0.7) {
     hard_cases.coarse_colors(edit rng)
@@ -190,14 +188,14 @@ test "unchanged ground that was only shaded and quantized is never loss, in any 
     hard_cases.any_colors(Palette.all[rng.below(Palette.all.size)], edit rng)
   }
 
-  grounds = List.filled_by(2 * group_size, _ => {
+  mixtures = List.filled_by(2 * group_size, _ => {
     leaves = [1.0, 0.9, rng.float(), rng.float()][rng.below(4)]
     wood = (1.0 - leaves) * [0.0, 1.0, rng.float()][rng.below(3)]
     [leaves, wood, 1.0 - leaves - wood]
   })
 
-  dates = List.filled_by(2, _ => samples.stored(grounds.map(ground => {
-    shaded_and_quantized(colors, ground, [1.0, rng.float(), rng.float().powi(4)][rng.below(3)])
+  dates = List.filled_by(2, _ => samples.stored(mixtures.map(unshaded => {
+    shaded_and_quantized(colors, unshaded, [1.0, rng.float(), rng.float().powi(4)][rng.below(3)])
   })))
 
   sieve = Sieve.new(Method {

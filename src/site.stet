@@ -2,7 +2,8 @@
 import ./change { Verdict }
 import ./falls { Fall }
 
-pub data Gap { row: u32, column: u32, fall: Fall }
+// The first of a site's loss pixels that has the greatest fall.
+pub data WorstPixel { row: u32, column: u32, fall: Fall }
 
 // A pixel of a site's ground. Its fall is 0 unless it's loss.
 pub spec data Plot { row: Int, column: Int, verdict: Verdict, fall: Int }
@@ -14,7 +15,7 @@ pub type Site {
   pub readonly cleared: Int = 0,
   pub readonly unseen: Int = 0,
   pub readonly total_fall: Int = 0,
-  pub readonly worst: Gap? = none,  // the first loss pixel that has the greatest fall
+  pub readonly worst: WorstPixel? = none,
   // The first and last row and column, once it has a pixel.
   pub readonly top: u32 = u32.max_value(),
   pub readonly left: u32 = u32.max_value(),
@@ -29,16 +30,16 @@ pub type Site {
   claim @unseen == @plots.count(plot => plot.verdict.is_set_aside())
   claim @total_fall
     == @plots.sum(plot => if plot.verdict is :damaged | :cleared { plot.fall } else { 0 })
-  claim if @worst is some(gap) {
+  claim if @worst is some(worst) {
     any plot in @plots {
       plot.verdict is :damaged | :cleared
-        and plot.row == gap.row
-        and plot.column == gap.column
-        and plot.fall == gap.fall
+        and plot.row == worst.row
+        and plot.column == worst.column
+        and plot.fall == worst.fall
     }
   }
   claim every plot in @plots {
-    if plot.verdict is :damaged | :cleared { @worst is some(gap) and plot.fall <= gap.fall }
+    if plot.verdict is :damaged | :cleared { @worst is some(worst) and plot.fall <= worst.fall }
   }
 
 pub fn Site.new() -> Site {
@@ -66,6 +67,6 @@ pub inline fn Site.add(edit self, row: u32, column: u32, verdict: Verdict, fall:
   if not verdict.is_loss() { return }
 
   @total_fall += fall
-  if @worst is some(gap) and gap.fall >= fall { return }
-  @worst = Gap { row, column, fall }
+  if @worst is some(worst) and worst.fall >= fall { return }
+  @worst = WorstPixel { row, column, fall }
 }

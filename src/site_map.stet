@@ -11,7 +11,7 @@ pub const pixel_bytes = SampleType.unsigned32.bytes
 
 pub fn header_text(source: Header) -> Text {
   extras: List<(Str, Text)> = [("file type", "ENVI Standard"), ("band names", "\{site}")]
-  source.on_same_ground(1, :unsigned32).format(extras)
+  source.in_same_place(1, :unsigned32).format(extras)
 }
 
 // A core takes about this many pixels at a time.

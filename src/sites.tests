@@ -11,7 +11,7 @@ fn expect_tally(site: Site, land: Land, losses: [Place], reach: u8) {
   expect site.total_fall == losses.sum(((y, x)) => Int(land.falls[y][x]))
 
   worst = losses.sorted_by(((y, x)) => (-Int(land.falls[y][x]), y, x))[0]
-  expect site.worst is some(gap) and (Int(gap.row), Int(gap.column)) == worst
+  expect site.worst is some(pixel) and (Int(pixel.row), Int(pixel.column)) == worst
 
   (rows, columns) = (places.map(place => place.0), places.map(place => place.1))
   expect rows.min() == Int(site.top) and rows.max() == Int(site.bottom)

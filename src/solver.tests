@@ -9,7 +9,7 @@ const tolerance = 0.1  // in image units
 
 fn fit_pixels(colors: Colors, pixels: [List<Int>]) -> Fits {
   strip = samples.stored(pixels)
-  Solver.new(colors).fit(strip.scene(0, strip.count).bands, strip.count)
+  Solver.new(colors).fit(strip.batch(0, strip.count).bands, strip.count)
 }
 
 // Also checks that the shares belong to that error: rounding them moves no band by more than two
@@ -22,7 +22,7 @@ fn expect_plain_errors(colors: Colors, pixels: [List<Int>]) {
     best = plain_fit(colors, levels)
     expect F64(fits.errors[i]).is_near(best.error, tolerance)
 
-    fractions = fits.shares[i].in_order().map(share => F64(share) / 1000.0)
+    fractions = shares.in_order(fits.shares[i]).map(share => F64(share) / 1000.0)
     expect fit_error(colors, levels, fractions) <= best.error + rounding + tolerance
   }
 }
@@ -46,7 +46,7 @@ test "an exact mixture of any subset is recovered" {
     (380, 90, 40),
   )
   fits = fit_pixels(landsat(), [mixture(leaves, dead_wood, soil)])
-  expect fits.shares[0].in_order().map(share => Int(share))
+  expect shares.in_order(fits.shares[0]).map(share => Int(share))
     == [leaves, dead_wood, soil, 1000 - leaves - dead_wood - soil]
   expect fits.errors[0] <= 0.5
 }
@@ -70,7 +70,7 @@ test "shares and errors match the plain version's, in whole groups and in the la
   fits = fit_pixels(colors, pixels)
   for i, pixel in pixels {
     best = plain_fit(colors, pixel.map(level => F64(level)))
-    for k, share in fits.shares[i].in_order() {
+    for k, share in shares.in_order(fits.shares[i]) {
       expect F64(share).is_near(1000.0 * best.fractions[k], 1.5)
     }
   }
@@ -176,7 +176,7 @@ fn part_of_bound_used(
 ) -> F64 {
   (space, strip, epsilon) = (Space.new(colors), samples.stored(pixels), F64(F32.epsilon()))
   kernel = Kernel.new<F32>(space, epsilon)
-  found = kernel.try_every_subset(kernel.project(strip.scene(0, group_size).bands, 0))
+  found = kernel.try_every_subset(kernel.project(strip.batch(0, group_size).bands, 0))
 
   var most = 0.0
   for k in 0..group_size {

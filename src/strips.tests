@@ -84,7 +84,7 @@ fn expect_every_layout(
     edit planes = pixels.planes[..2 * strip.row_count * window.width * band_count]
     arrange(strip, header, bytes, edit planes)
     if is_planar(strip, header) { expect planes == bytes }
-    for band, part in pixels.scene(0, pixels.count).bands {
+    for band, part in pixels.batch(0, pixels.count).bands {
       decoded[band].extend(samples.levels(part))
     }
   }

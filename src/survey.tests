@@ -53,7 +53,7 @@ test "a survey in sections, on several cores, matches its part of a plain one of
 
   method = samples.method()
   (first, second) = (samples.stored(dates[0], -9999), samples.stored(dates[1], -9999))
-  verdicts = method.compare(first.scene(0, first.count), second.scene(0, second.count))
+  verdicts = method.compare(first.batch(0, first.count), second.batch(0, second.count))
   window = whole_or_window(width, height, edit rng)
   grid = crop(plain_margin(verdicts.chunks(width).map(row => copy row), margin), window)
 
@@ -134,13 +134,13 @@ test "every masked cloud has its margin, blanked or not, and no gap has one" (se
   var rng = random.new(seed)
   (width, height, margin) = (1 + rng.below(40), 1 + rng.below(4), rng.below(3))
   var verdicts = List.filled(width * height, Verdict.cleared)
-  for (name, ground) in [("a", mixture(450, 30, 20)), ("b", mixture(100, 250, 500))] {
+  for (name, clear_pixel) in [("a", mixture(450, 30, 20)), ("b", mixture(100, 250, 500))] {
     no_data = [-9999, 20_000][rng.below(2)]
     (declared, mask) = any_mask("{name}-mask", width, height, edit rng)
     var pixels = List<List<Int>>()
     for at, mark in mask {
       is_blank = rng.chance(if mark == 0 { 0.1 } else { 0.7 })
-      pixels.push(if is_blank { List.filled(6, no_data) } else { copy ground })
+      pixels.push(if is_blank { List.filled(6, no_data) } else { copy clear_pixel })
       if mark != 0 and not (is_blank and declared == mark) {
         verdicts[at] = :cloudy
       } else if is_blank and verdicts[at] != :cloudy {

@@ -15,7 +15,7 @@ const band_names: List<Text> = ["leaves", "dead wood", "soil", "shade", "fit err
 pub const pixel_bytes = 12
 
 pub fn header_text(source: Header) -> Text {
-  header = source.on_same_ground(band_names.size, :unsigned16)
+  header = source.in_same_place(band_names.size, :unsigned16)
   header.format([("file type", "ENVI Standard"), ("band names", "\{{band_names.join(", ")}}")])
 }
 
@@ -45,7 +45,7 @@ fn write_rows(capture: Capture, rows: Rectangle, solver: Solver, limits: Limits,
     var start: Size = 0
     while start < pixels.count {
       size = min(batch_size - done % batch_size, pixels.count - start)
-      readings = pixels.scene(start, start + size).read(solver, limits)
+      readings = pixels.batch(start, start + size).read(solver, limits)
       encode(readings, edit bytes[unwritten..unwritten + size * pixel_bytes])
       unwritten += size * pixel_bytes
       start += size
