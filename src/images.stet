@@ -98,26 +98,32 @@ fn Image.check_lines_up(self, other: Image) {
 
 // Whether both have all of their gains, offsets and scale factor, and all of them agree.
 pub spec fn have_same_units(a: Header, b: Header) -> Bool {
-  every which: UnitKey {
-    a.units.values(which, a.band_count) is some(ours)
-      and b.units.values(which, b.band_count) is some(theirs)
-      and ours.size == theirs.size
-      and every band, value in ours { units.agree(value, theirs[band]) }
-  }
+  every which: UnitKey { agree_on(which, a, b) }
+}
+
+spec fn agree_on(which: UnitKey, a: Header, b: Header) -> Bool {
+  a.units.values(which, a.band_count) is some(ours)
+    and b.units.values(which, b.band_count) is some(theirs)
+    and ours.size == theirs.size
+    and every band, value in ours { units.agree(value, theirs[band]) }
 }
 
 // Fails if this image's levels aren't in the same units as `other`'s, as far as the headers say.
 pub fn Image.check_same_units(self, other: Image) {
   claim succeeds == have_same_units(@header, other.header)
 
-  for which in UnitKey.all {
-    (ours, theirs) = (@unit_values(which), other.unit_values(which))
-    is_same = ours.size == theirs.size
-      and every band, value in ours { units.agree(value, theirs[band]) }
-    if not is_same {
-      differ = if which.is_per_band { "differ from those" } else { "differs from that" }
-      fail @bad_units(which, "{differ} of {other.path}")
-    }
+  for which in UnitKey.all { @check_agrees_on(which, other) }
+}
+
+fn Image.check_agrees_on(self, which: UnitKey, other: Image) {
+  claim succeeds == agree_on(which, @header, other.header)
+
+  (ours, theirs) = (@unit_values(which), other.unit_values(which))
+  is_same = ours.size == theirs.size
+    and every band, value in ours { units.agree(value, theirs[band]) }
+  if not is_same {
+    differ = if which.is_per_band { "differ from those" } else { "differs from that" }
+    fail @bad_units(which, "{differ} of {other.path}")
   }
 }
 
