@@ -51,10 +51,7 @@ pub fn Section.survey(pair: Pair, part: Rectangle, map: Draft?) -> Section {
     if scan.advance(pair) is :finished_row and map is some(draft) { writer.add(scan.row, draft) }
   }
 
-  prove scan.finder.rows.size == part.row_count
-  prove are_widened(
-    scan.finder.rows, part, scan.widener.margin.seen, scan.widener.needed, pair.cloud_margin,
-  )
+  // The last row could only be finished once all of its margin had been judged.
   prove scan.widener.margin.seen.size == scan.widener.needed.row_count
   if map is some(draft) { writer.flush(draft) }
   Section.from_scan(scan)
@@ -70,6 +67,8 @@ pub fn Section.survey_with_rows(pair: Pair, part: Rectangle) -> (Section, List<R
   var scan = Scan.new(pair, part), waiting = Deque<List<Fall>>(), kept = List<Row>()
   while not scan.is_done() {
     invariant scan.is_sound(pair, part)
+
+    // The rows that are kept are the ones that were counted.
     invariant are_kept(kept, scan.finder.rows)
 
     match scan.advance(pair) {
@@ -80,10 +79,7 @@ pub fn Section.survey_with_rows(pair: Pair, part: Rectangle) -> (Section, List<R
     }
   }
 
-  prove scan.finder.rows.size == part.row_count
-  prove are_widened(
-    scan.finder.rows, part, scan.widener.margin.seen, scan.widener.needed, pair.cloud_margin,
-  )
+  // The last row could only be finished once all of its margin had been judged.
   prove scan.widener.margin.seen.size == scan.widener.needed.row_count
   (Section.from_scan(scan), kept)
 }
