@@ -59,11 +59,8 @@
   largest fit error.
 - The cloud margin is a square.
 - `unmix` applies no cloud margin, and its quality `dark` only means too much shade.
-- Very low limits are allowed. With a `--damage-drop` of about 20 or less, or a `--max-shade` near
-  999, far less noise passes for loss than at the defaults.
 
 ### Results
-- Areas are in the map's projection, with no correction for its distortion or for slope.
 - Hectares have four decimals, so a lone pixel of half a meter is listed as 0.0000.
 - Patches of one size are listed in the order of their first pixels, row by row.
 - `canopy_lost` is rounded to the nearest square meter, and a half goes up.

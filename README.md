@@ -1,40 +1,57 @@
 # forest
 
-Splits satellite pixels into shares of leaves, dead wood, soil and shade. Comparing two dates then
-reveals selective logging, which changes only part of each pixel.
+`forest` is a command for researchers who look for selective logging in satellite images. Such logging
+takes a few trees and leaves most of the canopy, so it changes only part of each pixel. You give the
+command two images of one place on different dates, and the colors of pure leaves, dead wood, soil
+and shade. It works out each pixel's share of those four, compares the dates, and lists the intact,
+damaged and cleared forest with its area.
+
+It has only been tried on made-up images, so read [Limits](#limits) before you rely on its answers.
 
 ## Try it
+
+You need Stet and Python 3. From the project's folder, these lines build the command, make up a pair
+of images, and compare them:
 
     stet build -o tmp/forest
     python3 demo/make_scene.py tmp/demo
     tmp/forest compare tmp/demo/before.img tmp/demo/after.img --colors demo/colors.csv --out tmp/demo
-    tmp/forest sites tmp/demo/before.img tmp/demo/after.img --colors demo/colors.csv --out tmp/demo
-    tmp/forest unmix tmp/demo/after.img --colors demo/colors.csv --out tmp/demo
 
-`compare` prints the patches as CSV, largest first. The last four columns are a patch's first and
-last row and column, counted from 0. Here the damaged patch is a logging road with its skid trails:
+`compare` prints a line of CSV for each *patch*, which is a group of touching pixels of one class,
+with the largest first. The last four columns are a patch's first and last row and column, counted
+from 0. The list begins like this, and its damaged patch is a logging road with its skid trails:
 
     patch,class,pixels,hectares,top,left,bottom,right
     1,intact,26521,2386.8900,0,0,159,220
     2,intact,3364,302.7600,0,210,159,239
     3,cleared,1800,162.0000,106,0,159,69
     4,damaged,500,45.0000,36,0,102,169
-    ...
 
-Totals go to standard error, and include the ground that couldn't be judged. With `--out` it also
+The totals go to standard error, and include the pixels that couldn't be judged. With `--out` it also
 saves a map, change.img, whose header names and colors its classes.
+
+### The other commands
 
 `sites` judges the pixels just as `compare` does, with all of its options and refusals, and prints a
 line for each logging operation, with the most loss first (see [Sites](#sites)):
+
+    tmp/forest sites tmp/demo/before.img tmp/demo/after.img --colors demo/colors.csv --out tmp/demo
+
+That prints:
 
     site,hectares,damaged,cleared,unseen,canopy_lost,x,y,top,left,bottom,right
     1,173.2500,0.0000,162.0000,0.0000,129.5735,600105,9496715,105,0,159,70
     2,152.7300,45.0000,5.8500,0.2700,14.6057,601485,9498065,35,0,103,170
 
-Both take `--window TOP,LEFT,BOTTOM,RIGHT`, to look at one part of a scene (see [Windows](#windows)).
+`compare` and `sites` both take `--window TOP,LEFT,BOTTOM,RIGHT`, to look at one part of a scene
+(see [Windows](#windows)).
 
-`unmix` saves shares.img, with six 16-bit bands: leaves, dead wood, soil and shade in thousandths,
-the rounded fit error, and a quality (0 good, 1 no data, 2 cloudy, 3 bad fit, 4 dark).
+`unmix` looks at one date, and saves each pixel's shares:
+
+    tmp/forest unmix tmp/demo/after.img --colors demo/colors.csv --out tmp/demo
+
+Its shares.img has six 16-bit bands: leaves, dead wood, soil and shade in thousandths, the rounded
+fit error, and a quality (0 good, 1 no data, 2 cloudy, 3 bad fit, 4 dark).
 
 Saving replaces an earlier result. If the folder has the result's NAME.hdr but no NAME.img, that may
 be another image's header, so the command changes no file and asks you to move or remove it. Any
@@ -57,14 +74,13 @@ command line.
   are comparable anyway, as when the headers only give gains to radiance, pass `--same-units`.
   `unmix` ignores all of these keys, and so do masks.
 - **Colors** are CSV like [demo/colors.csv](demo/colors.csv), with a column for each of the images'
-  bands, in the same order and units. Three bands are the least, but a bad fit needs more to show.
+  bands, in the same order and units. There have to be at least three bands.
 - **Cloud masks** are optional one-band images that are 0 where the sky is clear. Pass them as
-  `--clouds-before` and `--clouds-after`, or to `unmix` as `--clouds`. Use them if you have them:
-  without one, a thin haze that's far from any thick cloud can pass for damage. A masked cloud counts
-  even if it was replaced by the no-data value. If a mask marks gaps too, give that mark as the
-  `data ignore value` in the mask's own header. It then means a gap where the image has no data, and
-  still a cloud elsewhere. A mask that marks gaps without declaring that value puts a margin along
-  them.
+  `--clouds-before` and `--clouds-after`, or to `unmix` as `--clouds`. Use them if you have them.
+  A masked cloud counts even if it was replaced by the no-data value. If a mask marks gaps too, give
+  that mark as the `data ignore value` in the mask's own header. It then means a gap where the image
+  has no data, and still a cloud elsewhere. A mask that marks gaps without declaring that value puts a
+  margin along them.
 
 ## Whether two images line up
 
@@ -79,14 +95,7 @@ Images and masks have to have one size. Each of these keys is then compared, if 
   and order them differently, so all of the numbers are also compared in any order, leaving out each
   0, and a 1 that's a scale factor, a unit or the direction of heights.
 
-Some pairs can't be checked, and are compared wherever they are, so make sure of these yourself:
-
-- Those with none of the three keys in common, such as images that are placed only by `geo points`,
-  `x start` and `y start`, or not at all.
-- Those whose `map info` agrees, if one gives its projection only as `projection info`, and the other
-  only as a `coordinate system string`, or not at all.
-- Coordinate systems that have the same numbers in other roles, under names that they don't share.
-- Projections that differ only in what isn't compared, such as a name or a prime meridian.
+Some pairs can't be checked at all, and [Limits](#limits) lists them.
 
 ## How a pixel is judged
 
@@ -107,9 +116,7 @@ the leaves' thousandths of the part that isn't shade. The first row that applies
 | cleared | the cover that's left is below the limit | `--cleared-cover 400` |
 | damaged | otherwise | |
 
-Pixels of one class that touch at a side or a corner are one patch. The default limits haven't been
-checked against field data. Noise and unmasked haze can pass for loss even at those limits, above
-all in 8 bits or in deep shade.
+Pixels of one class that touch at a side or a corner are one patch.
 
 ### What rounding the levels could explain
 
@@ -127,7 +134,7 @@ reverse. If the cover then hasn't fallen, or either part that shrank is gone, th
 
 With the demo's colors the leeways are 1.2 and 1.5 thousandths, which never matters at the default
 limits. With such colors in 8 bits they're about 18 and 14 in six bands, and 19 and 47 in the first
-four. Slight damage in deep shade is then `dark` too, and a site counts it as `unseen`.
+four. Real damage can then be `dark` too (see [Limits](#limits)).
 
 ## Sites
 
@@ -165,6 +172,52 @@ site's last four columns:
   That's left out if the scene's is rotated or lacks a usable number, unless the window begins at row
   0 and column 0.
 
+## Limits
+
+**It's untried in the field.** All of the test images are made up. It hasn't been tried on real
+satellite data or with GDAL itself, and the default limits haven't been checked against field data.
+
+**Unchanged forest can pass for loss,** even at the default limits, and above all in 8 bits or in deep
+shade.
+
+- As little as 4% of unmasked haze is enough at 70% shade. Haze that's thin enough to fit well looks
+  like a little more soil, and only a mask or a nearby cloud's margin keeps it out.
+- In 8-bit images, noise of one level is enough at 80% shade.
+- Very low limits are allowed. With a `--damage-drop` of about 20 or less, or a `--max-shade` near
+  999, far less noise passes for loss.
+- A band that's 0 everywhere stops clouds from being found by their brightness. Unless they're
+  masked, they then have no margin.
+- Three bands are enough to find the shares, but a bad fit needs more to show.
+
+**Real loss can go unreported.**
+
+- In three or four 8-bit bands, much real damage is `dark`, and not only in deep shade. With one set
+  of 8-bit colors in four bands, that was so for three quarters of the pixels whose cover fell by 150,
+  at 50% shade. A site counts such pixels as `unseen`.
+- A clearing that's brighter than the soil color can be `bad_fit` or `cloudy`. It's then in no site,
+  and only the totals hint at it.
+
+**Headers are only partly checked.**
+
+- Acquisition times and wavelengths aren't checked, so make sure that the dates are in order and have
+  the same bands.
+- Areas are those on the map, with no correction for its projection's distortion or for slope.
+- An unclosed brace can swallow the keys that follow it, up to the next closing brace.
+- In `map info`, a projection's name that ends in a comma and a number, such as `SIRGAS, 2000`, gives
+  a wrong area.
+
+**Some pairs are compared wherever they are,** because their places can't be checked. Make sure of
+these yourself:
+
+- Those with none of the [three keys](#whether-two-images-line-up) in common, such as images that
+  are placed only by `geo points`, `x start` and `y start`, or not at all.
+- Those whose `map info` agrees, if one gives its projection only as `projection info`, and the other
+  only as a `coordinate system string`, or not at all.
+- Coordinate systems that have the same numbers in other roles, under names that they don't share.
+- Projections that differ only in what isn't compared, such as a name or a prime meridian.
+
+**An `--out` that ends in `/.` is refused,** with a message about an invalid path. Leave the `/.` off.
+
 ## Speed
 
 These times are for whole Landsat scenes (7,800 by 7,800 pixels, six bands, with cloud masks) that
@@ -185,101 +238,110 @@ list. To time `compare` and `unmix` on a season of six pairs, which needs 15 GB 
     python3 demo/make_season.py tmp/season
     python3 demo/time_season.py tmp/forest tmp/season tmp/out
 
-Two shortcuts save most of the work, and both leave room for rounding so as to change no answer:
+Two shortcuts save most of the work, and both leave room for the errors of floating point, so as
+to change no answer:
 
 - The solver tries the four subsets that have both leaves and shade first, and the other eleven only
   if those leave any doubt.
 - `compare` and `sites` *sift* pixels. They settle those that are missing or cloudy, and those that an
   estimate shows to be well inside intact or not_forest. The rest get the *full fit*.
 
-## What's proved, and what's tested
+## What's proved, and what's only tested
 
-The proofs hold for every input, in every run that finishes. They don't rule out a panic. They begin
-with the pixels that were read, and end with the bytes that are handed over to be written. Each
-proof covers one step of the work. That the steps are all handed the right dates, options and window
-is only tested.
+Stet's compiler proves some of the program's rules for every input, in every run that finishes. The
+proofs don't rule out a crash. Each covers one step between the pixels that were read and the bytes
+that are handed over to be written. It's only tested that each step is given the right dates and
+options. With `--window`, the pixels below are those in the window.
 
-The cores split the rows among them, in *sections*. With `--window`, the pixels, patches and ground
-below are those in the window.
+### Proved
 
-Proved:
+- **The shares always add up.** They're whole numbers, none is negative, and they total exactly 1,000.
+  `unmix` puts each share, and the pixel's quality, in its own band.
+- **A pixel's shares and fit error depend on that pixel alone,** and not on its neighbors or its place.
+- **A pixel that can't be trusted is never loss.** That's one that, on either date, lacks data, is
+  masked, is above the cloud level in every band, or has a fit error above the limit.
+- **Loss means that forest lost leaves.** A pixel is only damaged or cleared if its shares show forest
+  on the first date, and then a fall in leaf cover that rounding them can't explain. Before the cloud
+  margin, each pixel gets its class from the [table](#how-a-pixel-is-judged), unless a shortcut
+  settles it as intact or not_forest. So it's only tested that no loss is missed.
+- **A change of light isn't loss.** If a pixel's true cover didn't fall, and its shares are within
+  their [leeway](#what-rounding-the-levels-could-explain) of the truth on both dates, it's never loss,
+  at any limits. It's only tested that the leeway is large enough. A leeway of up to 2 thousandths,
+  like the demo's, changes no class at the default limits.
+- **No pixel is set aside without a reason.** One that has data, no cloud, a good fit and enough light
+  on both dates is not_forest, intact, damaged or cleared, unless it's in a cloud's margin, or it's
+  dark for a fall in cover that the leeway could undo.
+- **Every cloud has its margin,** if it's masked, or has data and is bright in every band. That holds
+  on either date, even if the cloud was blanked out, the other date has no data there, or it's outside
+  the window. A bright no-data value never makes a cloud. The pixels in a margin that have data become
+  cloudy, so none of them is loss, and no other pixel changes.
+- **No area is lost or counted twice.** Every intact, damaged or cleared pixel is in exactly one patch,
+  and no other pixel is in any. Pixels of one class that touch are in the same patch, and a patch's
+  pixels all hang together. A patch's line has its number, class, pixel count and exact bounds. Each
+  class's total is its number of pixels, and its patches add up to that.
+- **The map agrees with the list.** Each core writes the classes that it counted to their own places
+  in change.img, and writes nothing else.
+- **The window is the one that you asked for,** or the whole image if you gave none. A window that's
+  the whole image is never refused, and covers the same pixels as none. It's only tested that the
+  rows that the cores are given lie in the right place.
+- **Every loss pixel is counted once, in a listed site or as scattered.** Sites are made from the same
+  classes as the totals. Their ground is exactly the loss pixels' squares, ground that touches is
+  never split between sites, and no ground belongs to two.
+- **A site's harm comes only from its own loss.** Its intact, damaged, cleared and unseen pixels are
+  each counted exactly, so ground that couldn't be judged counts only as unseen. Only its loss pixels
+  add to its fall, and the pixel that gives its coordinates is one of those, with the greatest fall. A
+  fall is the difference of the two rounded covers.
+- **A file that fails a check is never used.** An image's file has the length that was worked out from
+  its header. Images and masks that are used together have one size, and no two were found to be in
+  different places. Without `--same-units`, two dates' gains, offsets and scale factors were found to
+  agree, and that check refuses no others. Working out the length, and whether two places or two
+  numbers agree, is only tested.
 
-- **Shares.** A pixel's shares are nonnegative whole numbers that total exactly 1,000. `unmix` puts
-  each share, and the pixel's quality, in its own band.
-- **Fits.** A pixel's shares and fit error don't depend on its neighbors, or on where it is. The
-  vector code gives the same ones, bit for bit, as the same arithmetic does for that pixel alone.
-- **Loss.** A pixel is never damaged or cleared if, on either date, it lacks data, is masked, is
-  above the cloud level in every band, or has a fit error above the limit. It's only loss if its
-  shares show forest on the first date, and then a fall in leaf cover that rounding them can't
-  explain. Noise or unmasked haze can still cause such a fall, even with the default limits.
-- **Shade.** If a pixel's true cover didn't fall, and its shares are within their leeway of the truth
-  on both dates, it's never loss, at any limits. That the leeway is large enough is only tested. A
-  leeway of up to 2 thousandths changes no class at the default limits.
-- **Classes.** Before the margin, each pixel gets its class from the table above, unless an estimate
-  settles it as intact or not_forest, as it does for most clear pixels (see [Speed](#speed)). So each
-  loss that's reported meets the table, but it's only tested that none is missed. A pixel that has
-  data, no cloud, a good fit and enough light on both dates is always not_forest, intact, damaged or
-  cleared, unless it's in a margin, or it's dark for a fall in cover that the leeway could undo.
-- **The margin.** Every pixel that's masked as cloud, or has data and is bright in every band, has a
-  margin. That holds on either date, even if the cloud was blanked out, the other date has no data
-  there, or it's outside the window. A bright no-data value never makes a cloud. The pixels in a
-  margin that have data become cloudy, so none of them is loss, and no other pixel changes.
-- **The map.** Each section writes every one of its pixels' classes in its own place, and nothing
-  else. The totals and the patches are made from those same classes.
-- **Patches.** Every intact, damaged or cleared pixel is in exactly one patch, and no other pixel is
-  in any. Pixels of one class that touch are in the same patch, even across sections, and a patch's
-  pixels all hang together. A patch's line has its number, class, pixel count and exact bounds.
-- **Totals.** Each class's total is its number of pixels, and if it has patches, their sizes add up
-  to that.
-- **Windows.** The rectangle that's chosen to look at is exactly the window, or the whole image
-  if there's none. A window that's the whole image is never refused, and gives that same rectangle.
-  Each section counts just the pixels that it's given. Thanks to the first check below, the totals
-  add up to the rectangle's size. It's only tested that the sections are in the right place in the
-  image.
-- **Sites.** They're made from the same classes as the totals, margins included. The ground is
-  exactly the loss pixels' squares, and ground that touches is never split between sites. No ground
-  belongs to two sites, and each listed site counts each of its pixels once. The loss in listed
-  sites and the scattered loss add up to all of the loss.
-- **A site's harm.** Its intact, damaged, cleared and unseen pixels are each counted exactly, so
-  ground that couldn't be judged counts only as unseen. Only its loss pixels add to its fall, and
-  the pixel that's chosen for its coordinates is one of them, with the greatest fall. A fall is the
-  difference of the two rounded covers. It's only tested that `hectares` adds up just the three
-  classes of forest.
-- **Refusals.** An image is only opened if its file has the length that was worked out from its
-  header. Images and masks are only used together if they have one size, and no two were found to be
-  in different places. Without `--same-units`, two dates are only compared if their gains, offsets
-  and scale factors were found to agree, and that check refuses no others. Working out the length,
-  and whether two places or two numbers agree, is only tested.
+### Checked on every run
 
-Checked on every run, with a panic if it's ever false:
+The command crashes, and doesn't give a wrong answer, if either of these is ever false:
 
-- The sections are joined in order, with no gap, down to the window's last row, and each is as wide
-  as the window. `sites` has every one of those rows.
-- A small patch fits the four bytes that it's packed into.
+- The cores' rows are joined in order, with none missing, and are as many and as wide as the window's.
+  Given that, it's proved that the totals add up to the window's size.
+- A small patch fits the four bytes that it's stored in.
 
-Also only tested:
+### Only tested
 
-- **That the fit is the best one.** Its error is within 0.1 image units of a plain F64 version's, for
-  3 to 1,000 bands, and for colors that are nearly alike.
-- **That the leeway covers half a level in each band,** and so that ground that was only shaded and
-  rounded is never loss, for 3 to 240 bands, and for colors that span only a few levels.
-- **That neither shortcut changes an answer.** Both rest on bounds on rounding that were derived by
-  hand. Tests measure the real rounding, and fail if it uses more than a seventh of them. They also try
+- **Each pixel gets the best fit.** Its error is within 0.1 image units of a plain, slow version's,
+  for 3 to 1,000 bands, and for colors that are nearly alike.
+- **The leeway covers half a level in each band,** so land that was only shaded and stored as whole
+  levels is never loss. The tests have 3 to 240 bands, and colors that span only a few levels.
+- **Neither [shortcut](#speed) changes an answer,** though one of them decides most intact and
+  not_forest pixels. Both rest on bounds on the errors of floating point that were derived by hand.
+  Tests measure the real errors, and fail if those use more than a seventh of the bounds. They also try
   pixels that are as near to each limit as they can be.
-- **Reading.** Parsing headers, pixel sizes and options, working out the default limits, and finding the pixels,
-  the masks and a window's columns in their files.
-- **Grouping sites.** That squares that don't meet stay separate sites, and which sites are listed.
-  Also a site's bounds, ties for the greatest fall, and that each fall stays with its own pixel.
-- **Printing.** That each patch and site is printed exactly once, and in order. Also all hectares, map
+- **The inputs are read correctly.** That covers headers, pixel sizes, options, the default limits,
+  and finding the pixels, the masks and a window's columns in their files.
+- **The right sites are listed,** and squares that don't meet stay separate sites. The same goes for a
+  site's bounds, ties for the greatest fall, that each fall stays with its own pixel, and that
+  `hectares` adds up just the three classes of forest.
+- **Each patch and site is printed once, and in order.** The same goes for all hectares and map
   coordinates, and the text of the totals and of the list of sites.
-- **Saving.** That every section that writes to the map is also in the list. Also the map of sites,
-  `unmix`'s band of fit errors and where it puts its pixels in the file, and saved headers, with a
-  window's size and `map info`.
-- That a window that's the whole image prints and saves the same bytes as none.
-- That an input is never overwritten, and nor is a NAME.hdr that has no NAME.img, and that a failed
-  save never leaves a wrong header.
+- **The saved files are right.** That covers the map of sites, `unmix`'s fit errors and the places of
+  its pixels, and all saved headers. It also covers that every core that wrote to change.img is
+  counted in the list, and that a window that's the whole image prints and saves the same bytes as none.
+- **Saving destroys nothing but an earlier result.** An input is never overwritten, and nor is a
+  NAME.hdr that has no NAME.img. A save that fails never leaves a wrong header.
+
+## Working on it
+
+`stet prove --thorough` checks the proofs, and `stet test --thorough --scripts` runs the tests.
+[NOTES.md](NOTES.md) has the rules that must always hold, and the finer ones that this page leaves out.
+
+| To change | Start in src/ with |
+|-|-|
+| the options, or what a command does | main.stet, and pair.stet, which checks two dates against each other |
+| how headers and files are read | envi.stet, placement.stet and images.stet |
+| how a pixel is split into shares | solver.stet |
+| how a pixel is judged | change.stet, and sieve.stet, which is its shortcut |
+| how a window is worked through | survey.stet, then section.stet and scan.stet |
+| patches, sites or what's printed | patches.stet, sites.stet and report.stet |
 
 The claims are in the code that they're about. src/pixel_fit.stet, src/regions.stet and
-src/ground.stet define their terms, and src/proofs/ has only what the proofs need.
-
-All of the test images are made up. It hasn't been tried on real satellite data, or with GDAL itself.
+src/ground.stet define their terms, and src/proofs/ has only what the proofs need. A module's tests
+are beside it, src/end_to_end/ tests whole commands by topic, and test/ runs the built program.
