@@ -66,7 +66,8 @@ pub fn Finder.new(width: envi.Dimension, first_row: u32) -> Finder {
 // Finished patches are moved out when about this many pieces have gathered.
 const piece_allowance = 1 << 8
 
-pub fn Finder.add_row(edit self, verdicts: [Verdict]) {
+// It's inline because a call for each row shows in a narrow window.
+pub inline fn Finder.add_row(edit self, verdicts: [Verdict]) {
   claim @rows == old @rows + [copy verdicts] and @first_row == old @first_row
 
   if @pieces.size > 2 * (@top.size + @above.size) + piece_allowance { @settle() }
